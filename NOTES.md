@@ -1,0 +1,38 @@
+# Notes
+
+## Open questions
+The brief doesn't settle these. Each says what the app does today.
+
+- **May a researcher record an answer that was given on paper?** No. Only the owner answers, so every owner needs an email address, and land with several owners is answered for by one of them.
+- **Should owners be asked again when a survey's description, or the names of its ends, change?** They aren't. An answer is only cleared when its own spot changes.
+- **Does a permission outlast its owner's account?** Yes. If an account is disabled, its answers still count, though its owner can no longer change them.
+- **Is there more than one research team?** No. Every researcher works on every survey.
+
+## Rules that always hold
+
+### Who may see and do what
+- A **visitor** can only sign in or join. Whoever joins is a landowner, with no land until a researcher lists some.
+- A **landowner** sees their own spots and answers, and the name, description, contact and dates of the surveys that those are in. They never see another owner, another owner's spots or answers, or the state of the line, so nobody is pressed by what a neighbor said.
+- A **researcher** sets up surveys, lists spots, invites landowners, and sees every answer. A researcher who owns land answers for it like anyone else.
+- An **admin** is a researcher who also gives out roles.
+
+### Permission
+1. Nobody but a spot's owner can allow or refuse it, not even an admin.
+2. An answer is for the spot that its owner saw. If the spot is moved, described differently or given to another owner, it's unanswered again.
+3. Nobody can erase an answer and leave its spot as it was.
+4. Only researchers change surveys and spots.
+5. Every spot is on the line of a survey that exists, and has an owner with an account.
+
+### The line
+6. A spot is usable only if its owner has allowed every day of the survey period.
+7. The line is ready only when every gap, including those at both ends, is within the limit.
+8. The spots that are suggested for a gap are unanswered, would close it if they were all allowed, and are as few as possible. A gap is only said to be blocked if no unanswered spots could close it.
+
+## Other rules
+- Distances are whole meters from the start of the line. A gap that's exactly as wide as the limit is within it.
+- The limit has to be shorter than the line, or a line with no sensors would count as ready.
+- No two spots of a survey are at the same distance.
+- A period includes its first and last days. An owner may give several, and those that touch or overlap count together.
+- A spot that's allowed for other dates has been answered, so it's neither usable nor suggested.
+- An owner can change their answer at any time, even during the survey.
+- "Today" is the date in mainland Chile. A survey can't be given dates that are over, and a permission needs at least one day that hasn't passed.
