@@ -1,0 +1,8 @@
+// The surveys are in Chile, so a day is over when it's over there, wherever the server is.
+import time { Date }
+import tzdata
+
+pub fn today(now: Moment) -> Date {
+  chile = tzdata.load("America/Santiago") else panic("the time zone database has Santiago")
+  chile.to_local(now).date
+}
