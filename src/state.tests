@@ -2,7 +2,7 @@
 // would notice if a rule were weakened or removed.
 import ./samples { valley }
 
-const researcher = Role.staff.rank()
+const researcher = Role.researcher.rank()
 
 // Returns whether the rules let `user_id` make this edit, starting from a State with one survey.
 fn is_allowed(user_id: Str, role: Int = 0, make_edit: fn(edit State)) -> Bool {

@@ -16,7 +16,7 @@ Say is translated
 
 pub view Shell(children: view()) in Layout {
   live name = await Server.account.my_name()
-  live is_staff = await Server.account.is_staff()
+  live is_researcher = await Server.account.is_researcher()
 
   // Shows what other people do meanwhile.
   task live { await Server.follow_changes() }
@@ -25,7 +25,7 @@ pub view Shell(children: view()) in Layout {
     <header>
       <a class="brand" href="/"><Icon name={icons.activity}/>{say(:app_name)}</a>
       <nav>
-        if @is_staff {
+        if @is_researcher {
           <a href="/surveys" aria-current={current("surveys")}>
             <Icon name={icons.mountain}/>{say(:surveys)}
           </a>
@@ -51,9 +51,9 @@ fn current(section: Str) -> Literal? {
 
 // Each kind of person starts at the screen that they came for.
 view Home() at "/" in Shell {
-  live is_staff = await Server.account.is_staff()
+  live is_researcher = await Server.account.is_researcher()
 
   task redirect {
-    router.replace(if @is_staff { "/surveys" } else { "/account" })
+    router.replace(if @is_researcher { "/surveys" } else { "/account" })
   }
 }
