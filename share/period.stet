@@ -8,3 +8,19 @@ pub data Period { first: Date, last: Date }
 pub fn Period.day_count(self) -> Int { time.days_between(@first, @last) + 1 }
 
 pub fn Period.is_over(self, today: Date) -> Bool { @last < today }
+
+// Whether every day of `wanted` is in one of `periods`, which may overlap and be in any order.
+pub fn covers(periods: [Period], wanted: Period) -> Bool {
+  claim result == every day in wanted.first.day_number()..=wanted.last.day_number() {
+    any period in periods { period.first.day_number() <= day <= period.last.day_number() }
+  }
+
+  var next: Int = wanted.first.day_number()
+  while next <= wanted.last.day_number() {
+    found = periods.first_where(it => it.first.day_number() <= next <= it.last.day_number())
+      else return false
+    next = found.last.day_number() + 1
+  }
+
+  true
+}

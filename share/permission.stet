@@ -1,0 +1,35 @@
+// What an owner can answer, and what that means for a survey period.
+import ./period { Period, covers }
+import ./survey { Note }
+
+pub const max_periods = 20
+
+pub type Dates = List<Period> where 1 <= it.size <= max_periods, "Give from 1 to 20 sets of dates."
+
+pub type Decision = allow(Dates) | refuse
+
+pub data Answer { decision: Decision, note: Note, given_at: Moment }
+
+// `other_dates` is for a spot that's allowed, but not for the whole period.
+pub type Standing = usable | unanswered | other_dates | refused
+
+pub fn standing(answer: Answer?, period: Period) -> Standing {
+  claim (result is :unanswered) == (answer is none)
+  claim (result is :usable)
+    == (answer is some(given) and given.decision is :allow(dates) and covers(dates, period))
+
+  // No sensor is counted on for a day that the owner didn't agree to.
+  claim if result is :usable {
+    every day in period.first.day_number()..=period.last.day_number() {
+      answer is some(given) and given.decision is :allow(dates) and any allowed in dates {
+        allowed.first.day_number() <= day <= allowed.last.day_number()
+      }
+    }
+  }
+
+  match answer?.decision {
+    none => :unanswered
+    some(:refuse) => :refused
+    some(:allow(dates)) => if covers(dates, period) { :usable } else { :other_dates }
+  }
+}

@@ -1,0 +1,13 @@
+import ./period { days }
+
+pub fn answered(decision: Decision) -> Answer {
+  Answer { decision, note: "", given_at: Moment.epoch() }
+}
+
+test "only a permission for the whole period makes a spot usable" {
+  survey = days("04-05", "04-18")
+  expect standing(none, survey) is :unanswered
+  expect standing(answered(:refuse), survey) is :refused
+  expect standing(answered(:allow([days("04-05", "04-17")])), survey) is :other_dates
+  expect standing(answered(:allow([days("04-05", "04-18")])), survey) is :usable
+}
