@@ -5,6 +5,9 @@ import ./period { Period }
 // No straight line in Chile is longer than this.
 const max_meters = 5_000_000
 
+// Meters from the start of the line.
+pub type Distance = Int where 0 <= it <= max_meters, "Enter whole meters, from 0 to 5,000,000."
+
 pub type Width = Int where 1 <= it <= max_meters, "Enter whole meters, from 1 to 5,000,000."
 
 pub type Name = Text

@@ -1,0 +1,46 @@
+// The gaps that sensors leave along a line.
+import ./survey { Distance, Width }
+
+pub data Stretch { from: Distance, to: Distance }
+
+pub fn Stretch.width(self) -> Int { @to - @from }
+
+pub fn Stretch.surrounds(self, distance: Distance) -> Bool { @from < distance < @to }
+
+// The limit, put without mention of gaps or order: from anywhere on the stretch, it's no further
+// than `limit` to the next sensor or to the far end.
+pub spec fn is_spanned(stretch: Stretch, sensors: [Distance], limit: Width) -> Bool {
+  every point in stretch.from..stretch.to - limit { has_next(sensors, point, limit) }
+}
+
+pub spec fn has_next(sensors: [Distance], point: Int, limit: Width) -> Bool {
+  any sensor in sensors { point < sensor <= point + limit }
+}
+
+// The gaps that are wider than `limit`, in order, including those at both ends of the line.
+pub fn wide_gaps(length: Width, sensors: [Distance], limit: Width) -> List<Stretch> {
+  claim result.is_empty() == is_spanned(Stretch { from: 0, to: length }, sensors, limit)
+  claim every gap in result { is_wide_gap(gap, length, sensors, limit) }
+
+  // None is missed.
+  claim every point in 0..length - limit {
+    has_next(sensors, point, limit) or any gap in result { gap.from <= point < gap.to - limit }
+  }
+
+  var gaps = List<Stretch>(), previous: Distance = 0
+  for sensor in sensors.sorted() {
+    if sensor >= length { break }
+    if sensor - previous > limit { gaps.push(Stretch { from: previous, to: sensor }) }
+    previous = sensor
+  }
+
+  if length - previous > limit { gaps.push(Stretch { from: previous, to: length }) }
+  gaps
+}
+
+pub spec fn is_wide_gap(gap: Stretch, length: Width, sensors: [Distance], limit: Width) -> Bool {
+  gap.to - gap.from > limit
+    and (gap.from == 0 or sensors.has(gap.from))
+    and (gap.to == length or sensors.has(gap.to))
+    and every sensor in sensors { sensor <= gap.from or sensor >= gap.to }
+}

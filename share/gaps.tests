@@ -1,0 +1,19 @@
+// The gaps of over 300 m in a line of 1,000 m.
+fn gaps_between(sensors: [Distance]) -> List<(Int, Int)> {
+  wide_gaps(1_000, sensors, 300).map(gap => (Int(gap.from), Int(gap.to)))
+}
+
+test "a gap that's exactly at the limit is within it" {
+  expect gaps_between([300, 600, 700]) == []
+  expect gaps_between([300, 601, 700]) == [(300, 601)]
+}
+
+test "the gaps at both ends count" {
+  expect gaps_between([301, 500, 699]) == [(0, 301), (699, 1_000)]
+  expect gaps_between([0, 1_000]) == [(0, 1_000)]
+  expect gaps_between([]) == [(0, 1_000)]
+}
+
+test "sensors may be out of order, repeated or past the end" {
+  expect gaps_between([900, 100, 5_000, 100, 400]) == [(400, 900)]
+}
