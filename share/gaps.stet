@@ -29,17 +29,25 @@ pub fn wide_gaps(length: Width, sensors: [Distance], limit: Width) -> List<Stret
 
   var gaps = List<Stretch>(), previous: Distance = 0
   for sensor in sensors.sorted() {
+    invariant every gap in gaps { is_wide_gap(gap, length, sensors, limit) }
+
     if sensor >= length { break }
     if sensor - previous > limit { gaps.push(Stretch { from: previous, to: sensor }) }
     previous = sensor
   }
 
   if length - previous > limit { gaps.push(Stretch { from: previous, to: length }) }
+
+  prove if gaps.size > 0 {
+    is_wide_gap(gaps[0], length, sensors, limit) and not has_next(sensors, gaps[0].from, limit)
+  }
+
   gaps
 }
 
 pub spec fn is_wide_gap(gap: Stretch, length: Width, sensors: [Distance], limit: Width) -> Bool {
   gap.to - gap.from > limit
+    and gap.to <= length
     and (gap.from == 0 or sensors.has(gap.from))
     and (gap.to == length or sensors.has(gap.to))
     and every sensor in sensors { sensor <= gap.from or sensor >= gap.to }
