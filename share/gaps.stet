@@ -27,8 +27,10 @@ pub fn wide_gaps(length: Width, sensors: [Distance], limit: Width) -> List<Stret
     has_next(sensors, point, limit) or any gap in result { gap.from <= point < gap.to - limit }
   }
 
+  in_order = sensors.sorted()
   var gaps = List<Stretch>(), previous: Distance = 0
-  for sensor in sensors.sorted() {
+  for i, sensor in in_order {
+    invariant previous == if i == 0 { 0 } else { in_order[i - 1] }
     invariant every gap in gaps { is_wide_gap(gap, length, sensors, limit) }
 
     if sensor >= length { break }
