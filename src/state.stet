@@ -1,15 +1,38 @@
 // What the server saves, and the rules that it follows. Rows are held in memory, and each change is
 // synced to a log on disk before the reply is sent.
 import server/members
+import server/private_rows { Private }
 import server/saved_state
 import server/store
-import ../share/survey { Name, Survey }
+import ../share/permission { Answer }
+import ../share/spot { Place }
+import ../share/survey { Distance, Name, Survey }
 import ./roles { Role }
+
+pub data Spot { survey_id: Text, distance: Distance, place: Place, owner_id: Text }
+
+pub data SpotIndexes {
+  survey: store.Index<Text>,
+  owner: store.Index<Text>,
+  position: store.Index<(Text, Int)>,
+}
+
+pub SpotIndexes is store.Indexes<Text, Spot> {
+  fn add_keys(edit self, _id: Text, spot: Spot) {
+    @survey.add(spot.survey_id)
+    @owner.add(spot.owner_id)
+    @position.add_unique((spot.survey_id, spot.distance))
+  }
+}
 
 pub type State {
   // By user id. Show these to others, and not email addresses.
   pub names: store.Table<Text, Name> = store.Table(),
-  pub surveys: store.Table<Text, Survey> = store.Table(),  // by id
+  pub surveys: store.Table<Text, Survey> = store.Table(),                           // by id
+  pub spots: store.Table<Text, Spot, store.InMemory, SpotIndexes> = store.Table(),  // by id
+
+  // By spot id. These are private, since a note may say how to get through a locked gate.
+  pub answers: store.Table<Text, Private<Answer>> = store.Table(),
 }
 
 pub State is store.Tables
@@ -35,14 +58,66 @@ pub State is saved_state.Stored {
   // This runs after every change, whichever mutation, job or sign-up made it. If a rule is broken,
   // nothing is saved. state.tests breaks each one on purpose.
   fn rules(before: State, after: State, edit tx: saved_state.Tx) {
-    State { names, surveys } = after
+    State { names, surveys, spots, answers } = after
     is_researcher = tx.role >= Role.researcher.rank()
 
     only_own_name = names.all_changes(before.names, (member_id, _, _) => member_id == tx.user_id)
     tx.guard_rule("only researchers can set someone else's name", only_own_name or is_researcher)
 
-    surveys_stay = surveys.all_changes(before.surveys, (_, _, _) => false)
-    kept_surveys = tx.keeps_rule("only researchers change surveys", is_researcher or surveys_stay)
-    proved require kept_surveys
+    lines_stay = surveys.all_changes(before.surveys, (_, _, _) => false)
+      and spots.all_changes(before.spots, (_, _, _) => false)
+    kept_lines =
+      tx.keeps_rule("only researchers change surveys and spots", is_researcher or lines_stay)
+    proved require kept_lines
+
+    by_owner = answers.all_changes(before.answers, (id, _, answer) => {
+      answer is none or (answer?.owner == tx.user_id and spots.get(id)?.owner_id == tx.user_id)
+    })
+
+    kept_by_owner = tx.keeps_rule("nobody but a spot's owner can allow or refuse it", by_owner)
+    proved require kept_by_owner
+
+    starts_over = spots.all_changes(before.spots, (id, old_spot, new_spot) => {
+      old_spot == new_spot or not answers.has(id)
+    })
+
+    kept_starts_over = tx.keeps_rule("a spot that changes is unanswered again", starts_over)
+    proved require kept_starts_over
+
+    answers_stay = answers.all_changes(before.answers, (id, old_answer, answer) => {
+      old_answer is none or answer is not none or spots.get(id) != before.spots.get(id)
+    })
+
+    kept_answers = tx.keeps_rule("an answer is only erased if its spot changes", answers_stay)
+    proved require kept_answers
   }
+
+  fn invariants(before: State, after: State, edit checks: saved_state.Checks) {
+    State { names, surveys, spots, .. } = after
+
+    is_on_line = spots.all_new_values(
+      before.spots,
+      spot => (spot.survey_id, spot.distance),
+      ((id, distance)) => surveys.get(id) is some(survey) and distance <= survey.length,
+    )
+    checks.guard_rule("a spot is on the line of a survey", is_on_line)
+
+    keeps_spots = surveys.all_changes(before.surveys, (id, _, changed) => match changed {
+      some(survey) => after.spots_fit(id, survey.length)
+      none => spots.count_by(it => it.survey, id) == 0
+    })
+
+    checks.guard_rule("a survey isn't removed or shortened from under its spots", keeps_spots)
+
+    has_owner = spots.all_new_values(before.spots, spot => spot.owner_id, id => names.has(id))
+      and names.all_changes(before.names, (id, _, _) => names.has(id) or not after.owns_land(id))
+    checks.guard_rule("a spot's owner has an account", has_owner)
+  }
+}
+
+pub fn State.owns_land(self, user_id: Str) -> Bool { @spots.count_by(it => it.owner, user_id) > 0 }
+
+// Whether all of a survey's spots would be on a line of this length.
+pub fn State.spots_fit(self, survey_id: Str, length: Int) -> Bool {
+  @spots.all_with_key(it => it.survey, survey_id).values().all(spot => spot.distance <= length)
 }

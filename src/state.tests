@@ -1,28 +1,93 @@
-// These tests break each rule in `State.rules` on purpose. The mutations never do, so nothing else
-// would notice if a rule were weakened or removed.
+// These tests break each rule on purpose. The mutations never do, so nothing else would notice if a
+// rule were weakened or removed.
+import ../share/period { days }
+import ../share/permission { answered }
 import ./samples { valley }
 
-const researcher = Role.researcher.rank()
+// Ann has refused her spot, and Bo hasn't answered for his.
+fn sample_state() -> State {
+  var db = State {}
+  for id in ["ann", "bo", "cy", "admin"] { db.names.insert(id, "Someone") }
+  db.surveys.insert("valley", valley())
+  db.spots.insert("orchard", orchard())
+  db.spots.insert("field", Spot { ..orchard(), distance: 900, owner_id: "bo" })
+  db.answers.insert("orchard", Private("ann", answered(:refuse)))
+  db
+}
 
-// Returns whether the rules let `user_id` make this edit, starting from a State with one survey.
-fn is_allowed(user_id: Str, role: Int = 0, make_edit: fn(edit State)) -> Bool {
-  var before = State {}
-  before.surveys.insert("valley", valley())
-  var after = copy before, tx = saved_state.fake_tx(user_id, Moment.epoch(), role)
+fn orchard() -> Spot {
+  Spot { survey_id: "valley", distance: 400, place: "Orchard", owner_id: "ann" }
+}
+
+fn is_allowed(user_id: Str, make_edit: fn(edit State)) -> Bool {
+  before = sample_state()
+  role: Role = if user_id == "admin" { :admin } else { :landowner }
+  var after = copy before, tx = saved_state.fake_tx(user_id, Moment.epoch(), role.rank())
   make_edit(edit after)
   saved_state.run_rules(before, after, edit tx)
-  tx.broken_rule is none  // It's an Error, whose text() is the rule's message, or else its name.
+  tx.broken_rule is none
 }
 
 test "only researchers can set someone else's name" {
-  expect is_allowed("ann", db => db.names.put("ann", "Ann"))
+  expect is_allowed(each("ann", "admin"), db => db.names.put("ann", "Ann"))
   expect not is_allowed("bo", db => db.names.put("ann", "Ann"))
-  expect is_allowed("bo", researcher, db => db.names.put("ann", "Ann"))
 }
 
 test "only researchers change surveys" {
   renamed = Survey { ..valley(), name: "Another" }
   id = each("valley", "new")
-  expect is_allowed("ines", researcher, db => db.surveys.put(id, renamed))
+  expect is_allowed("admin", db => db.surveys.put(id, renamed))
   expect not is_allowed("ann", db => db.surveys.put(id, renamed))
+}
+
+test "only researchers change spots" {
+  expect is_allowed("admin", db => db.spots.remove("field"))
+  expect not is_allowed("bo", db => db.spots.remove("field"))
+  expect not is_allowed("ann", db => db.spots.put(each("field", "new"), Spot {
+    ..orchard(),
+    distance: 7,
+  }))
+}
+
+test "nobody but a spot's owner can allow or refuse it" {
+  yes = answered(:allow([days("04-01", "04-30")]))
+  expect is_allowed("ann", db => db.answers.put("orchard", Private("ann", yes)))
+  expect not is_allowed("ann", db => db.answers.put("orchard", Private("bo", yes)))
+
+  other = each("bo", "admin")
+  expect not is_allowed(other, db => db.answers.put("orchard", Private("ann", yes)))
+  expect not is_allowed(other, db => db.answers.put("orchard", Private(other, yes)))
+}
+
+test "a spot that changes is unanswered again" {
+  changed = each(
+    Spot { ..orchard(), distance: 401 },
+    Spot { ..orchard(), place: "Kitchen garden" },
+    Spot { ..orchard(), owner_id: "bo" },
+  )
+  expect not is_allowed("admin", db => db.spots.put("orchard", changed))
+  expect is_allowed("admin", db => {
+    db.spots.put("orchard", changed)
+    db.answers.remove("orchard")
+  })
+}
+
+test "an answer is only erased if its spot changes" {
+  expect not is_allowed(each("admin", "bo"), db => db.answers.remove("orchard"))
+}
+
+test "every spot is on the line of a survey that exists" {
+  expect is_allowed("admin", db => db.spots.put("new", Spot { ..orchard(), distance: 3_000 }))
+  expect not is_allowed("admin", db => db.spots.put("new", Spot { ..orchard(), distance: 3_001 }))
+  expect not is_allowed("admin", db => db.spots.put("new", Spot { ..orchard(), survey_id: "gone" }))
+  expect is_allowed("admin", db => db.surveys.put("valley", Survey { ..valley(), length: 900 }))
+  expect not is_allowed("admin", db => db.surveys.put("valley", Survey { ..valley(), length: 899 }))
+  expect not is_allowed("admin", db => db.surveys.remove("valley"))
+}
+
+test "a spot's owner has an account" {
+  ownerless = Spot { ..orchard(), distance: 7, owner_id: "nobody" }
+  expect not is_allowed("admin", db => db.spots.put("new", ownerless))
+  expect not is_allowed("admin", db => db.names.remove("bo"))
+  expect is_allowed("admin", db => db.names.remove("cy"))
 }
