@@ -1,4 +1,5 @@
 // What an owner can answer, and what that means for a survey period.
+import json { Json }
 import ./period { Period, covers }
 import ./survey { Note }
 
@@ -9,6 +10,9 @@ pub type Dates = List<Period> where 1 <= it.size <= max_periods, "Give from 1 to
 pub type Decision = allow(Dates) | refuse
 
 pub data Answer { decision: Decision, note: Note, given_at: Moment }
+
+// Whoever may see a saved answer sees all of it.
+pub Answer is Json
 
 // `other_dates` is for a spot that's allowed, but not for the whole period.
 pub type Standing = usable | unanswered | other_dates | refused

@@ -1,10 +1,57 @@
 // Who may see and do what. Queries and mutations get their rows from these functions, and don't
 // test the user themselves. Only a researcher's call has a `Staff` to pass.
-import server/backend { Staff }
+import calls
+import server/backend { Staff, User }
+import server/private_rows { Private }
+import ../share/permission { Answer }
+import ../share/spot { LineSpot }
 import ../share/survey { Survey }
-import ./state { State }
+import ./account
+import ./roles { Role }
+import ./state { Spot, State }
+
+// This is the only way to look inside a saved answer, as main.stet claims.
+pub fn open_answer(user: User, stored: Private<Answer>) -> Answer? {
+  claim (result is not none) == (stored.owner == user.id or user.role >= Role.researcher.rank())
+
+  if stored.owner != user.id and user.role < Role.researcher.rank() { return none }
+  copy try stored.read(private_rows.read_as(stored.owner))
+}
+
+pub fn answer(db: State, user: User, spot_id: Str) -> Answer? {
+  open_answer(user, try db.answers.get(spot_id))
+}
+
+// ## For researchers
 
 // Every survey and its id, with the newest first.
 pub fn surveys(db: State, _: Staff) -> List<(Text, Survey)> {
   db.surveys.all().reversed().to_list()
+}
+
+pub fn survey(db: State, _: Staff, id: Str) -> Survey {
+  db.surveys.get(id) else fail calls.not_found("That survey has been deleted, or never existed.")
+}
+
+pub fn spot(db: State, _: Staff, id: Str) -> Spot {
+  db.spots.get(id) else fail calls.not_found("That spot has been removed.")
+}
+
+pub fn line_spot(db: State, staff: Staff, id: Str) -> LineSpot {
+  Spot { distance, place, owner_id, .. } = spot(db, staff, id)
+  owner_name = account.name_of(db, owner_id)
+  LineSpot {
+    id,
+    distance,
+    place,
+    owner_id,
+    owner_name,
+    answer: answer(db, User.of_staff(staff), id),
+  }
+}
+
+// A survey's spots, in order along the line.
+pub fn line_spots(db: State, staff: Staff, survey_id: Str) -> List<LineSpot> {
+  ids = db.spots.all_with_key(it => it.survey, survey_id).keys()
+  ids.map(id => line_spot(db, staff, id)).sorted_by(it => it.distance)
 }

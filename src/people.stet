@@ -4,6 +4,8 @@
 //
 // Nothing here sets a password or an address, since whoever can do that can sign in as anyone, and
 // read what's private to them. People choose their own passwords, by a link that's mailed to them.
+import calls
+import email { Email }
 import server/backend { After, Staff, Tx }
 import server/members
 import server/password_reset
@@ -68,8 +70,34 @@ Invitation is backend.Change {
   }
 }
 
+// Returns the id of whoever has this address. If nobody has, they're invited as a landowner.
+pub fn find_or_invite(
+  staff: Staff,
+  edit db: State,
+  edit tx: Tx,
+  email: Str,
+  name: UserName?,
+) -> Text {
+  address = email.trim()
+  if Email.read(address) is none {
+    fail calls.invalid(`“{email}” isn't an email address.`).with_value("email", address)
+  }
+
+  if tx.members.by_name(address) is some(member) { return member.id }
+  new_name = name else fail calls.invalid("Nobody here has that email yet, so give their name too.")
+  member = password_reset.invite(edit tx, address, members.as_staff(staff), database)
+  db.names.put(member.id, new_name)
+  member.id
+}
+
 // Removes someone who hasn't accepted, which ends their link and frees their address.
 export mutation withdraw(staff: Staff, edit db: State, edit tx: Tx, id: Text) {
+  if db.owns_land(id) {
+    fail calls.invalid(
+      "They're listed as a spot's owner. Remove their spots, or give those to someone else, first."
+    )
+  }
+
   members.withdraw_invitation(edit tx, id, members.as_staff(staff), database)
   db.names.remove(id)
 }

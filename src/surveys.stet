@@ -1,7 +1,9 @@
 // Researchers set up surveys.
 import calls
-import server/backend { Staff, Tx }
+import time { Date }
+import server/backend { Now, Staff, Tx }
 import ../share/period { Period }
+import ../share/spot { LineSpot }
 import ../share/survey { Survey }
 import ./access
 import ./calendar
@@ -11,6 +13,13 @@ pub data ListedSurvey { key id: Text, survey: Survey }
 
 export query list(staff: Staff, db: State) -> List<ListedSurvey> {
   access.surveys(db, staff).map(((id, survey)) => ListedSurvey { id, survey })
+}
+
+pub data Line { survey: Survey, spots: List<LineSpot>, today: Date }
+
+export query line(staff: Staff, db: State, now: Now, id: Text) -> Line {
+  survey = access.survey(db, staff, id)
+  Line { survey, spots: access.line_spots(db, staff, id), today: calendar.today(now) }
 }
 
 // Returns the new survey's id.

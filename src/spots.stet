@@ -1,0 +1,95 @@
+// Researchers list the spots along a line. Naming a new owner invites them by mail, and a
+// transaction can't check the mail settings, so such a mutation returns its change in `After`.
+import calls { Edit, Seen }
+import server/backend { After, Staff, Tx }
+import ../share/spot { LineSpot, Place }
+import ../share/survey { Distance, Name }
+import ./access
+import ./account_mail
+import ./people
+import ./state { Spot, State }
+
+// The email says who the owner is. `owner_name` is only used to invite one who has no account.
+pub data SpotDetails {
+  distance: Distance,
+  place: Place,
+  owner_email: Text,
+  owner_name: Name? = none,
+}
+
+export mutation add(_: Staff, survey_id: Text, details: SpotDetails) -> After<Addition, ()> {
+  account_mail.check_can_send()
+  After(Addition { survey_id, details })
+}
+
+data Addition { survey_id: Text, details: SpotDetails }
+
+Addition is backend.Change {
+  fn save(self, staff: Staff, edit db: State, edit tx: Tx) {
+    id = tx.new_id()
+    put(staff, edit db, edit tx, id, @survey_id, @details)
+  }
+}
+
+// A change erases the owner's answer, so it's refused if one has come since `seen`.
+// allow(mass-assignment): the answer in `seen` is only compared.
+export mutation change(
+  _: Staff,
+  seen: Seen<LineSpot>,
+  details: SpotDetails,
+) -> After<Revision, ()> {
+  account_mail.check_can_send()
+  After(Revision { seen, details })
+}
+
+data Revision { seen: Seen<LineSpot>, details: SpotDetails }
+
+Revision is backend.Change {
+  fn save(self, staff: Staff, edit db: State, edit tx: Tx) {
+    id = @seen.value.id
+    @seen.check_unchanged(access.line_spot(db, staff, id))
+    saved = access.spot(db, staff, id)
+    put(staff, edit db, edit tx, id, saved.survey_id, @details)
+  }
+}
+
+// allow(mass-assignment): the answer in `seen` is only compared.
+export mutation remove(staff: Staff, edit db: State, seen: Seen<LineSpot>) {
+  id = seen.value.id
+  seen.check_unchanged(access.line_spot(db, staff, id))
+  db.spots.remove(id)
+  db.answers.remove(id)
+}
+
+pub fn put(
+  staff: Staff,
+  edit db: State,
+  edit tx: Tx,
+  id: Str,
+  survey_id: Str,
+  details: SpotDetails,
+) {
+  check_position(staff, db, id, survey_id, details.distance)
+  owner_id = people.find_or_invite(staff, edit db, edit tx, details.owner_email, details.owner_name)
+  spot = Spot { survey_id, distance: details.distance, place: details.place, owner_id }
+
+  // Saving a spot as it was mustn't cost it its answer.
+  if db.spots.get(id) == spot { return }
+  db.spots.put(id, spot)
+  db.answers.remove(id)
+}
+
+fn check_position(staff: Staff, db: State, id: Str, survey_id: Str, distance: Distance) {
+  length = access.survey(db, staff, survey_id).length
+  if distance > length {
+    fail calls.invalid(`{distance} m is past the end of the line, which is {length} m long.`)
+      .with_value("distance", "{distance}")
+      .with_value("length", "{length}")
+  }
+
+  if db.spots.find(it => it.position, (survey_id, distance)) is some((other_id, _))
+      and other_id != id {
+    fail calls.invalid(`Two spots can't both be at {distance} m.`)
+      .with_value("distance", "{distance}")
+  }
+}

@@ -1,0 +1,85 @@
+import tasks
+import server/scenarios { anonymous, checkpoint }
+import ./account { joined, mailed_code, signed_in }
+import ./main { play }
+import ./reset
+import ./samples { add_valley, spot_of, spots_in }
+
+with scenarios
+
+test "spots are listed in order along the line, and only in their own survey" {
+  play(() => {
+    admin = signed_in("admin")
+    id = add_valley(admin, [spot_of("bo", 3_000), spot_of("ann", 0), spot_of("bo", 900)])
+    _ = add_valley(admin, [spot_of("cy", 900)])
+    expect spots_in(admin, id).map(it => "{it.distance} {it.owner_name}")
+      == ["0 ann", "900 bo", "3000 bo"]
+  })
+}
+
+test "a new owner is invited, and one who has an account is found however their email is typed" {
+  play(() => {
+    (admin, _, since) = (signed_in("admin"), joined("bo"), checkpoint())
+    shouted = SpotDetails { ..spot_of("Robert", 900), owner_email: " BO@Example.com " }
+    id = add_valley(admin, [spot_of("ann", 400), shouted])
+    expect spots_in(admin, id).map(it => it.owner_name) == ["ann", "bo"]
+    anonymous().send(Server.reset.set_password(mailed_code("ann", since), "a-password"))
+    expect not signed_in("ann").send(Server.account.is_researcher())
+  })
+}
+
+test "a spot that can't be added is explained, and nobody is invited for it" {
+  play(() => {
+    admin = signed_in("admin")
+    id = add_valley(admin, [spot_of("ann", 400)])
+    (details, reason) = each(
+      (spot_of("bo", 400), "Two spots can't both be at 400 m."),
+      (spot_of("bo", 3_001), "3001 m is past the end of the line, which is 3000 m long."),
+      (
+        SpotDetails { ..spot_of("bo", 5), owner_name: none },
+        "Nobody here has that email yet, so give their name too.",
+      ),
+      (SpotDetails { ..spot_of("bo", 5), owner_email: "bo" }, "“bo” isn't an email address."),
+    )
+    expect admin.send(Server.spots.add(id, details)) fails e and e.message == reason
+    expect admin.send(Server.people.list()).size == 2
+  })
+}
+
+test "of several spots that are added at one distance at the same time, just one is saved" {
+  play(() => {
+    admin = signed_in("admin")
+    id = add_valley(admin, [])
+    replies =
+      tasks.map_index(4, i => admin.post_call(Server.spots.add(id, spot_of("owner{i}", 400))))
+    expect replies.count(reply => reply.status() == 200) == 1
+    expect spots_in(admin, id).size == 1
+  })
+}
+
+test "a spot isn't changed or removed from a screen that's behind" {
+  play(() => {
+    admin = signed_in("admin")
+    id = add_valley(admin, [spot_of("ann", 400)])
+    stale = Seen.of(spots_in(admin, id)[0])
+    admin.send(Server.spots.change(stale, spot_of("ann", 450)))
+    expect admin.send(Server.spots.change(stale, spot_of("bo", 400))) fails e
+      and e.code == "changed_elsewhere"
+    expect admin.send(Server.spots.remove(stale)) fails e and e.code == "changed_elsewhere"
+    admin.send(Server.spots.remove(Seen.of(spots_in(admin, id)[0])))
+    expect admin.send(Server.spots.remove(stale)) fails e
+      and e.message == "That spot has been removed."
+  })
+}
+
+test "an invitation isn't withdrawn while its owner has a spot" {
+  play(() => {
+    admin = signed_in("admin")
+    listed = spots_in(admin, add_valley(admin, [spot_of("ann", 400)]))[0]
+    withdrawal = Server.people.withdraw(listed.owner_id)
+    expect admin.send(withdrawal) fails e
+      and e.message.starts_with("They're listed as a spot's owner.")
+    admin.send(Server.spots.remove(Seen.of(listed)))
+    admin.send(withdrawal)
+  })
+}
