@@ -22,6 +22,32 @@ pub fn answer(db: State, user: User, spot_id: Str) -> Answer? {
   open_answer(user, try db.answers.get(spot_id))
 }
 
+// ## For landowners
+
+// Someone else's spot is refused in the same words as one that doesn't exist.
+pub fn own_spot(db: State, user_id: Str, id: Str) -> Spot {
+  claim succeeds == (db.spots.row(id)?.owner_id == user_id)
+
+  if db.spots.get(id) is some(found) and found.owner_id == user_id { return found }
+  fail calls.not_found("That spot is no longer listed on your land.")
+}
+
+// A survey, and the spots in it that one person owns.
+pub data Holding { survey_id: Text, survey: Survey, spot_ids: List<Text> }
+
+pub fn holdings(db: State, user: User) -> List<Holding> {
+  var by_survey = Map<Text, List<Text>>()
+  for row in db.spots.all_with_key(it => it.owner, user.id) {
+    by_survey.get_or_insert(row.value().survey_id, []).push(row.key())
+  }
+
+  by_survey.map((survey_id, spot_ids) => Holding {
+    survey_id,
+    survey: db.surveys.get(survey_id) else panic("a spot's survey exists"),
+    spot_ids,
+  })
+}
+
 // ## For researchers
 
 // Every survey and its id, with the newest first.

@@ -4,6 +4,8 @@ import server/two_worlds
 import ./account { joined, signed_in }
 import ./main { play }
 import ./people { invited }
+import ./samples { add_valley, all_april, answering, spot_of }
+import ./spots
 
 // This fails if a user can see or change what's another's, or use what's only for staff. It finds
 // each export by itself. If the app is meant to share
@@ -16,9 +18,8 @@ test "each route keeps users apart" with scenarios {
   ])
 }
 
-// The test above lets a `:shared` route send anything. This one plays a scene twice, changing only
-// a secret, and fails if any route then sends an outsider something different. Copy it for each
-// thing that your app hides, such as a private title or a bid.
+// These tests play a scene twice, changing only a secret, and fail if any route then sends an
+// outsider something different.
 test "only researchers can tell what a member's email address is" with scenarios {
   set_time_limit(5m)
   two_worlds.run(play, worlds => {
@@ -28,6 +29,36 @@ test "only researchers can tell what a member's email address is" with scenarios
       outsiders: [bo, anonymous()],
       () => admin.post_call(Server.people.invite("Ann", "ann@example.com", :landowner)),
       () => admin.post_call(Server.people.invite("Ann", "amy@example.com", :landowner)),
+    )
+  })
+}
+
+test "a landowner can't tell whether or what their neighbor has answered" with scenarios {
+  set_time_limit(5m)
+  decision = each(all_april(), :refuse)
+  two_worlds.run(play, worlds => {
+    (ann, bo) = (joined("ann"), joined("bo"))
+    _ = add_valley(signed_in("admin"), [spot_of("ann", 400), spot_of("bo", 800)])
+    anns_answer = answering(ann, [400], decision, "The gate's code is 4821")
+    _ = worlds.secretly(
+      owner: ann,
+      outsiders: [copy bo, anonymous()],
+      () => ann.post_call(anns_answer),
+    )
+    bo.send(answering(bo, [800], all_april()))
+  })
+}
+
+test "a landowner can't tell where the other spots are, or whose" with scenarios {
+  set_time_limit(5m)
+  two_worlds.run(play, worlds => {
+    (admin, bo, _, _) = (signed_in("admin"), joined("bo"), joined("ann"), joined("amy"))
+    id = add_valley(admin, [spot_of("bo", 800)])
+    _ = worlds.secretly_either(
+      owner: admin,
+      outsiders: [bo, anonymous()],
+      () => admin.post_call(Server.spots.add(id, spot_of("ann", 400, "Orchard"))),
+      () => admin.post_call(Server.spots.add(id, spot_of("amy", 900, "Pasture"))),
     )
   })
 }
@@ -45,6 +76,8 @@ fn set_up_users(name: Str) -> Customer {
   expect signed_out.post("/_calls/sign_out", "").status() == 204
   ((clerk, _), (leaver, leaver_id)) =
     (invited("clerk-{name}", :researcher), invited("left-{name}", :researcher))
+  _ = add_valley(admin, [spot_of(name, 400, "{name}'s orchard")])
+  user.send(answering(user, [400], all_april(), "{name} has the key"))
   Customer {
     people: [user],
     staff: [copy admin, copy clerk],  // They may see every user's data.

@@ -1,8 +1,11 @@
 // The survey that most tests share.
+import calls { ExportCall, Seen }
 import server/scenarios { TestClient }
 import ../share/period { days }
+import ../share/permission { Decision }
 import ../share/spot { LineSpot, Place }
-import ../share/survey { Distance, Survey }
+import ../share/survey { Distance, Note, Survey }
+import ./land { OwnSpot, Reply }
 import ./spots { SpotDetails }
 import ./surveys
 
@@ -32,4 +35,21 @@ pub fn add_valley(researcher: TestClient, listed: [SpotDetails]) -> Text {
 
 pub fn spots_in(researcher: TestClient, survey_id: Str) -> List<LineSpot> {
   researcher.send(Server.surveys.line(survey_id)).spots
+}
+
+pub fn all_april() -> Decision { :allow([days("04-01", "04-30")]) }
+
+pub fn own_spots(owner: TestClient) -> List<OwnSpot> {
+  owner.send(Server.land.mine()).requests.flat_map(request => request.spots)
+}
+
+// The call with which an owner answers for their spots at these distances.
+pub fn answering(
+  owner: TestClient,
+  distances: [Int],
+  decision: Decision,
+  note: Note = "",
+) -> ExportCall<()> {
+  chosen = own_spots(owner).filter(spot => distances.has(spot.distance))
+  Server.land.answer(Seen.of(chosen), Reply { decision, note })
 }

@@ -1,0 +1,110 @@
+import tasks
+import server/scenarios { anonymous, kill, start }
+import ../share/period { days }
+import ./account { joined, signed_in }
+import ./main { play }
+import ./samples { add_valley, all_april, answering, own_spots, spot_of, spots_in }
+import ./spots
+
+with scenarios
+
+test "an owner is sent their own spots, and a stranger none" {
+  play(() => {
+    (admin, ann) = (signed_in("admin"), joined("ann"))
+    _ = add_valley(admin, [spot_of("ann", 900), spot_of("bo", 600), spot_of("ann", 400)])
+    expect own_spots(ann).map(spot => spot.distance) == [400, 900]
+    expect joined("mal").send(Server.land.mine()).requests.is_empty()
+    expect anonymous().send(Server.land.mine()) fails e and e.kind is :signed_out
+  })
+}
+
+test "nobody else can answer for a spot, even an admin who lists it beside their own" {
+  play(() => {
+    (admin, ann, bo) = (signed_in("admin"), joined("ann"), joined("bo"))
+    id = add_valley(admin, [spot_of("ann", 400), spot_of("bo", 600), spot_of("admin", 800)])
+    for other in [bo, copy admin] {
+      both = Seen.of(own_spots(other) + own_spots(ann))
+      expect other.send(Server.land.answer(both, Reply { decision: all_april() })) fails e
+        and e.kind is :not_found
+    }
+
+    expect spots_in(admin, id).all(spot => spot.answer is none)
+  })
+}
+
+test "a permission needs a day that hasn't passed" {
+  play(() => {
+    ann = joined("ann")
+    _ = add_valley(signed_in("admin"), [spot_of("ann", 400)])
+    february = days("02-01", "02-28")
+    expect ann.send(answering(ann, [400], :allow([february]))) fails e
+      and e.message == "Those dates have already passed."
+    ann.send(answering(ann, [400], :allow([february, days("03-01", "03-01")])))
+  })
+}
+
+test "a spot that changes loses its answer, and can't be answered as it was" {
+  play(() => {
+    (admin, ann) = (signed_in("admin"), joined("ann"))
+    id = add_valley(admin, [spot_of("ann", 400)])
+    ann.send(answering(ann, [400], all_april()))
+    from_old_screen = answering(ann, [400], all_april())
+
+    admin.send(Server.spots.change(Seen.of(spots_in(admin, id)[0]), spot_of("ann", 400)))
+    expect spots_in(admin, id)[0].answer is not none
+
+    changed = each(spot_of("ann", 410), spot_of("ann", 400, "The garden"), spot_of("bo", 400))
+    admin.send(Server.spots.change(Seen.of(spots_in(admin, id)[0]), changed))
+    expect ann.send(from_old_screen) fails _
+    expect spots_in(admin, id)[0].answer is none
+  })
+}
+
+test "a researcher doesn't erase an answer that they haven't seen" {
+  play(() => {
+    (admin, ann) = (signed_in("admin"), joined("ann"))
+    unanswered = Seen.of(spots_in(admin, add_valley(admin, [spot_of("ann", 400)]))[0])
+    ann.send(answering(ann, [400], :refuse))
+    expect admin.send(Server.spots.change(unanswered, spot_of("ann", 410))) fails e
+      and e.code == "changed_elsewhere"
+  })
+}
+
+test "a permission that arrives late doesn't undo a newer refusal" {
+  play(() => {
+    ann = joined("ann")
+    _ = add_valley(signed_in("admin"), [spot_of("ann", 400)])
+    late = answering(ann, [400], all_april())
+    ann.send(answering(ann, [400], :refuse))
+    expect ann.send(late) fails e and e.code == "changed_elsewhere"
+  })
+}
+
+test "a spot that's allowed and moved at the same time is never left allowed at its new place" {
+  play(() => {
+    simulate(only: [], () => {
+      (admin, ann) = (signed_in("admin"), joined("ann"))
+      id = add_valley(admin, [spot_of("ann", 400)])
+      moving = Server.spots.change(Seen.of(spots_in(admin, id)[0]), spot_of("ann", 410))
+      racing = [(copy ann, answering(ann, [400], all_april())), (copy admin, moving)]
+      replies = tasks.map_index(2, i => racing[i].0.post_call(racing[i].1))
+      expect replies.count(reply => reply.status() == 200) == 1
+      saved = spots_in(admin, id)[0]
+      expect (saved.distance == 400) == (saved.answer is not none)
+    })
+  })
+}
+
+test "a refusal is saved for all of its spots, through a crash and a restart" {
+  play(() => {
+    ann = joined("ann")
+    _ = add_valley(signed_in("admin"), [spot_of("ann", 400), spot_of("ann", 900)])
+    refusal = answering(ann, [400, 900], :refuse)
+    same_call = ann.with_header("idempotency-key", "refusal")
+    _ = simulate(() => same_call.post_call(refusal))
+    same_call.send(refusal)
+    kill()
+    start([])
+    expect own_spots(ann).count(spot => spot.answer?.decision == :refuse) == 2
+  })
+}
