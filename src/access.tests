@@ -1,10 +1,11 @@
+import calls { Seen }
 import server/access_test { Customer }
 import server/scenarios { anonymous }
 import server/two_worlds
 import ./account { joined, signed_in }
 import ./main { play }
 import ./people { invited }
-import ./samples { add_valley, all_april, answering, spot_of }
+import ./samples { add_valley, all_april, answering, spot_of, spots_in }
 import ./spots
 
 // This fails if a user can see or change what's another's, or use what's only for staff. It finds
@@ -76,7 +77,8 @@ fn set_up_users(name: Str) -> Customer {
   expect signed_out.post("/_calls/sign_out", "").status() == 204
   ((clerk, _), (leaver, leaver_id)) =
     (invited("clerk-{name}", :researcher), invited("left-{name}", :researcher))
-  _ = add_valley(admin, [spot_of(name, 400, "{name}'s orchard")])
+  listed = spots_in(admin, add_valley(admin, [spot_of(name, 300)]))[0]
+  admin.send(Server.spots.change(Seen.of(listed), spot_of(name, 400, "{name}'s orchard")))
   user.send(answering(user, [400], all_april(), "{name} has the key"))
   Customer {
     people: [user],

@@ -57,8 +57,7 @@ Revision is backend.Change {
 export mutation remove(staff: Staff, edit db: State, seen: Seen<LineSpot>) {
   id = seen.value.id
   seen.check_unchanged(access.line_spot(db, staff, id))
-  db.spots.remove(id)
-  db.answers.remove(id)
+  db.remove_spot(id)
 }
 
 pub fn put(
@@ -71,12 +70,7 @@ pub fn put(
 ) {
   check_position(staff, db, id, survey_id, details.distance)
   owner_id = people.find_or_invite(staff, edit db, edit tx, details.owner_email, details.owner_name)
-  spot = Spot { survey_id, distance: details.distance, place: details.place, owner_id }
-
-  // Saving a spot as it was mustn't cost it its answer.
-  if db.spots.get(id) == spot { return }
-  db.spots.put(id, spot)
-  db.answers.remove(id)
+  db.put_spot(id, Spot { survey_id, distance: details.distance, place: details.place, owner_id })
 }
 
 fn check_position(staff: Staff, db: State, id: Str, survey_id: Str, distance: Distance) {

@@ -121,3 +121,16 @@ pub fn State.owns_land(self, user_id: Str) -> Bool { @spots.count_by(it => it.ow
 pub fn State.spots_fit(self, survey_id: Str, length: Int) -> Bool {
   @spots.all_with_key(it => it.survey, survey_id).values().all(spot => spot.distance <= length)
 }
+
+// The spot loses its answer, unless it's saved just as it was.
+pub fn State.put_spot(edit self, id: Str, take spot: Spot) {
+  if @spots.get(id) == spot { return }
+  @spots.put(id, spot)
+  @answers.remove(id)
+}
+
+pub fn State.remove_spot(edit self, id: Str) {
+  if not @spots.has(id) { return }
+  @spots.remove(id)
+  @answers.remove(id)
+}

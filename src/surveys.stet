@@ -1,25 +1,44 @@
-// Researchers set up surveys.
-import calls
+// Researchers set up surveys, and read how their lines stand.
+import calls { Edit, Seen }
 import time { Date }
 import server/backend { Now, Staff, Tx }
 import ../share/period { Period }
+import ../share/plan { Plan }
 import ../share/spot { LineSpot }
 import ../share/survey { Survey }
 import ./access
 import ./calendar
 import ./state { State }
 
-pub data ListedSurvey { key id: Text, survey: Survey }
+// A survey, and how much would be lost with it.
+pub data Summary { id: Text, survey: Survey, spot_count: Int, answer_count: Int }
 
-export query list(staff: Staff, db: State) -> List<ListedSurvey> {
-  access.surveys(db, staff).map(((id, survey)) => ListedSurvey { id, survey })
+fn Summary.new(id: Str, survey: Survey, spots: [LineSpot]) -> Summary {
+  answer_count = spots.count(spot => spot.answer is not none)
+  Summary { id, survey, spot_count: spots.size, answer_count }
 }
 
-pub data Line { survey: Survey, spots: List<LineSpot>, today: Date }
+pub data ListedSurvey { summary: Summary, plan: Plan, is_over: Bool }
+
+export query list(staff: Staff, db: State, now: Now) -> List<ListedSurvey> {
+  today = calendar.today(now)
+  access.surveys(db, staff).map(((id, survey)) => {
+    spots = access.line_spots(db, staff, id)
+    ListedSurvey {
+      summary: Summary(id, survey, spots),
+      plan: Plan(survey, spots),
+      is_over: survey.period.is_over(today),
+    }
+  })
+}
+
+// The page works out the plan from this, so that it can try other dates and answers at once.
+pub data Line { summary: Summary, spots: List<LineSpot>, today: Date }
 
 export query line(staff: Staff, db: State, now: Now, id: Text) -> Line {
   survey = access.survey(db, staff, id)
-  Line { survey, spots: access.line_spots(db, staff, id), today: calendar.today(now) }
+  spots = access.line_spots(db, staff, id)
+  Line { summary: Summary(id, survey, spots), spots, today: calendar.today(now) }
 }
 
 // Returns the new survey's id.
@@ -29,6 +48,34 @@ export mutation add(_: Staff, edit db: State, edit tx: Tx, survey: Survey) -> Te
   id = tx.new_id()
   db.surveys.insert(id, survey)
   id
+}
+
+// allow(mass-assignment): a researcher chooses every field of a survey.
+export mutation update(
+  staff: Staff,
+  edit db: State,
+  now: Now,
+  id: Text,
+  change: Edit<Survey>,
+) -> Survey {
+  saved = access.survey(db, staff, id)
+  survey = change.over(saved)
+  if survey.period != saved.period { check_not_over(survey.period, now) }
+  if not db.spots_fit(id, survey.length) {
+    fail calls.invalid("That would leave some spots past the end of the line.", field: "length")
+  }
+
+  db.surveys.put(id, survey)
+  survey
+}
+
+// allow(mass-assignment): the survey in `seen` is only compared.
+export mutation remove(staff: Staff, edit db: State, seen: Seen<Summary>) {
+  id = seen.value.id
+  spots = access.line_spots(db, staff, id)
+  seen.check_unchanged(Summary(id, access.survey(db, staff, id), spots))
+  for spot in spots { db.remove_spot(spot.id) }
+  db.surveys.remove(id)
 }
 
 fn check_not_over(period: Period, now: Moment) {

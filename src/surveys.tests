@@ -1,9 +1,9 @@
 import test_tabs { css }
-import server/scenarios
+import server/scenarios { wait }
 import ../share/period { days }
-import ./account { signed_in }
+import ./account { joined, signed_in }
 import ./main { play }
-import ./samples { valley }
+import ./samples { add_valley, all_april, answering, own_spots, spot_of, valley }
 
 with scenarios
 
@@ -14,6 +14,61 @@ test "a survey can't be given dates that are over" {
     expect admin.send(Server.surveys.add(too_late)) fails e
       and e.message == "Those dates have already passed."
     _ = admin.send(Server.surveys.add(Survey { ..valley(), period: days("02-20", "03-01") }))
+  })
+}
+
+test "a survey that's over can be renamed, but not moved to other dates that are over" {
+  play(() => {
+    one_day = Survey { ..valley(), period: days("03-01", "03-01") }
+    id = signed_in("admin").send(Server.surveys.add(one_day))
+    wait(24h)
+    admin = signed_in("admin")
+    expect admin.send(Server.surveys.list())[0].is_over
+    earlier = Edit.of(one_day, Survey { ..one_day, period: days("02-28", "03-01") })
+    expect admin.send(Server.surveys.update(id, earlier)) fails e
+      and e.message == "Those dates have already passed."
+    _ = admin.send(Server.surveys.update(id, Edit.of(one_day, Survey { ..one_day, name: "Done" })))
+  })
+}
+
+test "a line isn't shortened past one of its spots" {
+  play(() => {
+    admin = signed_in("admin")
+    id = add_valley(admin, [spot_of("ann", 2_500)])
+    shorter = Edit.of(valley(), Survey { ..valley(), length: 2_499 })
+    expect admin.send(Server.surveys.update(id, shorter)) fails e
+      and e.message == "That would leave some spots past the end of the line."
+  })
+}
+
+test "a ready line stops being ready if its dates, its limit or its length ask for more" {
+  play(() => {
+    (admin, ann) = (signed_in("admin"), joined("ann"))
+    distances = [500, 1_000, 1_500, 2_000, 2_500]
+    id = add_valley(admin, distances.map(distance => spot_of("ann", distance)))
+    ann.send(answering(ann, distances, all_april()))
+    expect admin.send(Server.surveys.list())[0].plan.verdict() is :ready
+
+    changed = each(
+      Survey { ..valley(), period: days("04-20", "05-01") },
+      Survey { ..valley(), gap_limit: 499 },
+      Survey { ..valley(), length: 3_001 },
+    )
+    _ = admin.send(Server.surveys.update(id, Edit.of(valley(), changed)))
+    expect admin.send(Server.surveys.list())[0].plan.verdict() is :blocked
+  })
+}
+
+test "deleting a survey takes its spots with it, unless an answer has come meanwhile" {
+  play(() => {
+    (admin, ann) = (signed_in("admin"), joined("ann"))
+    _ = add_valley(admin, [spot_of("ann", 700)])
+    id = add_valley(admin, [spot_of("ann", 400)])
+    stale = Seen.of(admin.send(Server.surveys.line(id)).summary)
+    ann.send(answering(ann, [400], all_april()))
+    expect admin.send(Server.surveys.remove(stale)) fails e and e.code == "changed_elsewhere"
+    admin.send(Server.surveys.remove(Seen.of(admin.send(Server.surveys.line(id)).summary)))
+    expect own_spots(ann).map(spot => spot.distance) == [700]
   })
 }
 

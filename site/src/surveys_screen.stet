@@ -17,6 +17,8 @@ view SurveysScreen() at "/surveys" in Shell {
   <header><h1>{say(:title)}</h1></header>
   if @listed.is_empty() { <p class="empty">{say(:no_surveys)}</p> }
   <ul class="surveys">
-    for entry in @listed { <li class="card"><h2>{entry.survey.name}</h2></li> }
+    for entry in @listed key entry.summary.id {
+      <li class="card"><h2>{entry.summary.survey.name}</h2></li>
+    }
   </ul>
 }
