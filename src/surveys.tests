@@ -82,3 +82,58 @@ test "the newest survey is listed first" with test_tabs {
     expect admin.open_tab("/surveys").texts(css("li h2")) == ["Maipo", "Aconcagua crossing"]
   })
 }
+
+test "a researcher starts a survey, and is told of their mistakes" with test_tabs {
+  play(() => {
+    tab = signed_in("admin").open_tab("/")
+    tab.click("New survey")
+    tab.type("Name", "Maipo")
+    tab.type("The line starts at", "Pirque")
+    tab.type("The line ends at", "La Obra")
+    tab.type("Length (m)", "2000")
+    tab.type("Widest gap (m)", "2000")
+    tab.type("First day", "2027-04-05")
+    tab.type("Last day", "2027-04-04")
+    tab.click("Create survey")
+    expect tab.has_text(css("dialog"), "The last day can't be before the first.")
+    tab.type("Last day", "2027-04-18")
+    tab.click("Create survey")
+    expect tab.has_text(css("dialog"), "The widest gap has to be shorter than the line.")
+    tab.type("Widest gap (m)", "250")
+    tab.click("Create survey")
+    expect tab.is_visible("Apr 5 – Apr 18, 2027 · 2,000 m long · gaps of up to 250 m")
+  })
+}
+
+test "two researchers' edits to a survey are both kept" with test_tabs {
+  play(() => {
+    admin = signed_in("admin")
+    id = add_valley(admin, [])
+    tab = admin.open_tab("/surveys/{id}")
+    tab.click("Edit survey")
+    tab.type("Widest gap (m)", "400")
+    _ = admin.send(Server.surveys.update(id, Edit.of(valley(), Survey {
+      ..valley(),
+      name: "Maipo",
+    })))
+
+    wait(15s)
+    tab.click("Save")  // The first press points out the other change.
+    tab.click("Save")
+    expect admin.send(Server.surveys.line(id)).summary.survey
+      == Survey { ..valley(), name: "Maipo", gap_limit: 400 }
+  })
+}
+
+test "a researcher is told what deleting a survey would lose" with test_tabs {
+  play(() => {
+    (admin, ann) = (signed_in("admin"), joined("ann"))
+    id = add_valley(admin, [spot_of("ann", 400), spot_of("ann", 800)])
+    ann.send(answering(ann, [400], :refuse))
+    tab = admin.open_tab("/surveys/{id}")
+    tab.click("Delete survey")
+    expect tab.is_visible("This also deletes 2 spots and 1 answer, and can't be undone.")
+    tab.click("Delete")
+    expect tab.address() == "/surveys" and tab.has_text(css("main"), "There are no surveys yet.")
+  })
+}

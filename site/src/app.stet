@@ -7,6 +7,7 @@ import ./account_screen
 import ./people_screen
 import ./reset_screens
 import ./sign_in { SignInForm }
+import ./survey_screen
 import ./surveys_screen
 
 // The page's settings, which an ordinary app leaves as they are.

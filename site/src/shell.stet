@@ -2,6 +2,7 @@
 import icons { Icon }
 import messages
 import router
+import widgets/dialog
 import ../../src/account
 import ./layout { Layout }
 
@@ -43,6 +44,7 @@ pub view Shell(children: view()) in Layout {
     </header>
     <main class="flow">children()</main>
   </div>
+  <dialog.ConfirmDialog/>
 }
 
 fn current(section: Str) -> Literal? {

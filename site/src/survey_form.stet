@@ -1,0 +1,118 @@
+// The dialogs that start a survey and edit one.
+import calls
+import editing { Draft }
+import messages
+import router
+import widgets/dialog
+import ../../share/survey { Survey }
+import ../../src/surveys { Summary }
+import ./forms { FormButtons, PeriodFields }
+import ./layout { Field }
+
+table Say                                 | text: Literal? {
+  new_survey                              | `New survey`
+  create                                  | `Create survey`
+  edit_survey                             | `Edit survey`
+  save                                    | `Save`
+  name                                    | `Name`
+  start_name                              | `The line starts at`
+  end_name                                | `The line ends at`
+  length                                  | `Length (m)`
+  gap_limit                               | `Widest gap (m)`
+  purpose                                 | `What owners should know`
+  purpose_example                         | `What the sensors are like, how you'll get to them, and what the survey is for`
+  contact                                 | `Whom owners can ask`
+  contact_example                         | `A name and a phone number`
+  delete_survey                           | `Delete survey`
+  delete_question(name: Text)             | `Delete {name}?`
+  delete_detail(spots: Int, answers: Int) | `This also deletes {spots, plural, one {# spot} other {# spots}} and {answers, plural, one {# answer} other {# answers}}, and can't be undone.`
+  delete                                  | `Delete`
+}
+
+Say is translated
+
+pub view NewSurveyButton() {
+  var is_open = false
+
+  <button class="primary" on.click={@is_open = true}>{say(:new_survey)}</button>
+  if @is_open { <NewSurveyDialog on.close={@is_open = false}/> }
+}
+
+view NewSurveyDialog(on.close) {
+  var draft = Draft<Survey>.blank()
+
+  <dialog.Dialog aria-label={say(:new_survey)} on.close={on.close()}>
+    <form
+      edits={edit @draft}
+      key={"new survey"}
+      on.submit={
+        id = await Server.surveys.add(form)
+        router.push("/surveys/{id}")
+      }
+    >
+      <h2>{say(:new_survey)}</h2>
+      <SurveyFields survey={edit @draft}/>
+      <FormButtons label={say(:create)} on.cancel={on.close()}/>
+    </form>
+  </dialog.Dialog>
+}
+
+pub view SurveyButtons(summary: Summary) {
+  live decision = calls.deciding_on(summary)
+  var is_editing = false
+
+  <button
+    class="ghost"
+    on.click={
+      question = say(:delete_question(summary.survey.name))
+      detail = say(:delete_detail(summary.spot_count, summary.answer_count))
+      if await dialog.confirm(question, detail, accept: say(:delete), is_destructive: true) {
+        await Server.surveys.remove(@decision.seen)
+        router.replace("/surveys")
+      }
+    }
+  >
+    {say(:delete_survey)}
+  </button>
+  <button on.click={@is_editing = true}>{say(:edit_survey)}</button>
+  if @is_editing {
+    <SurveyEditor summary={summary} on.close={@is_editing = false}/>
+  }
+}
+
+view SurveyEditor(summary: Summary, on.close) {
+  var draft = Draft.of(summary.survey)
+
+  <dialog.Dialog aria-label={say(:edit_survey)} on.close={on.close()}>
+    <form
+      edits={edit @draft}
+      key={summary.id}
+      on.submit={
+        await Server.surveys.update(summary.id, form)
+        on.close()
+      }
+    >
+      <h2>{say(:edit_survey)}</h2>
+      <SurveyFields survey={edit @draft}/>
+      <FormButtons label={say(:save)} on.cancel={on.close()}/>
+    </form>
+  </dialog.Dialog>
+}
+
+view SurveyFields(edit survey: Draft<Survey>) {
+  <Field label={say(:name)} value={edit @survey.name} required/>
+  <div class="pair">
+    <Field label={say(:start_name)} value={edit @survey.start_name} required/>
+    <Field label={say(:end_name)} value={edit @survey.end_name} required/>
+  </div>
+  <div class="pair">
+    <Field label={say(:length)} inputmode="numeric" value={edit @survey.length} required/>
+    <Field label={say(:gap_limit)} inputmode="numeric" value={edit @survey.gap_limit} required/>
+  </div>
+  <PeriodFields period={edit @survey.period}/>
+  <label>
+    {say(:purpose)}
+    <textarea placeholder={say(:purpose_example)} value={edit @survey.purpose}></textarea>
+  </label>
+  <Field label={say(:contact)} placeholder={say(:contact_example)} value={edit @survey.contact}/>
+}

@@ -1,0 +1,46 @@
+// How every screen writes distances, periods and verdicts.
+import locale
+import messages
+import ../../share/period { Period }
+import ../../share/plan { Plan }
+
+table Say             | text: Literal? {
+  ready               | `Ready`
+  waiting(count: Int) | `{count, plural, one {Needs # more approval} other {Needs # more approvals}}`
+  blocked(count: Int) | `{count, plural, one {Blocked in # place} other {Blocked in # places}}`
+  over                | `The dates have passed`
+}
+
+Say is translated
+
+pub fn meters(count: Int) -> Text { "{locale.number(count)} m" }
+
+pub fn dates(period: Period) -> Text {
+  if period.first == period.last { return locale.date(period.first) }
+  style: messages.DateStyle = if period.first.year == period.last.year {
+    :month_and_day
+  } else {
+    :medium
+  }
+
+  "{locale.date(period.first, style)} – {locale.date(period.last)}"
+}
+
+pub fn verdict(plan: Plan, is_over: Bool) -> Text {
+  if is_over { return say(:over) }
+  match plan.verdict() {
+    :ready => say(:ready)
+    :waiting => say(:waiting(plan.to_ask().size))
+    :blocked => say(:blocked(plan.holes.size))
+  }
+}
+
+// The class that colors a verdict.
+pub fn tone(plan: Plan, is_over: Bool) -> Literal {
+  if is_over { return "muted" }
+  match plan.verdict() {
+    :ready => "success"
+    :waiting => "warning"
+    :blocked => "danger"
+  }
+}
