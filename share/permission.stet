@@ -14,6 +14,10 @@ pub data Answer { decision: Decision, note: Note, given_at: Moment }
 // Whoever may see a saved answer sees all of it.
 pub Answer is Json
 
+pub fn allowed_periods(answer: Answer?) -> List<Period> {
+  if answer?.decision is some(:allow(dates)) { dates } else { [] }
+}
+
 // `other_dates` is for a spot that's allowed, but not for the whole period.
 pub type Standing = usable | unanswered | other_dates | refused
 

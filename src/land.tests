@@ -1,5 +1,6 @@
 import tasks
-import server/scenarios { anonymous, kill, start }
+import test_tabs { css, in_row }
+import server/scenarios { anonymous, kill, start, wait }
 import ../share/period { days }
 import ./account { joined, signed_in }
 import ./main { play }
@@ -106,5 +107,70 @@ test "a refusal is saved for all of its spots, through a crash and a restart" {
     kill()
     start([])
     expect own_spots(ann).count(spot => spot.answer?.decision == :refuse) == 2
+  })
+}
+
+// ## Through the page
+
+test "an owner allows a spot, changes its dates, and then refuses it" with test_tabs {
+  play(() => {
+    ann = joined("ann")
+    _ = add_valley(signed_in("admin"), [spot_of("ann", 1_400, "Orchard"), spot_of("bo", 900)])
+    tab = ann.open_tab("/")
+    expect tab.is_visible("Proposed for Apr 5 – Apr 18, 2027 (14 days)")
+    expect tab.is_visible("1,400 m from Cerro Orolonco") and tab.is_visible("1 spot to answer")
+
+    tab.click("Allow")
+    tab.type("Last day", "2027-04-10")
+    expect tab.has_text(css("dialog"), "The survey needs every day of Apr 5 – Apr 18, 2027.")
+    tab.type("Anything that the crew should know (optional)", "Shut the gate")
+    tab.click("Give permission")
+    expect tab.has_text(css(".answer"), "You allowed Apr 5 – Apr 10, 2027. That doesn't cover")
+
+    tab.click("Change dates")
+    tab.click("Add other dates")
+    tab.type(css(".dates + .dates .pair > :first-child input"), "2027-04-11")
+    tab.type(css(".dates + .dates .pair > :last-child input"), "2027-04-20")
+    expect tab.has_text(css("dialog"), "These dates cover the whole survey.")
+    tab.click("Give permission")
+    expect tab.texts(css(".answer"))
+      == ["You allowed Apr 5 – Apr 10, 2027 and Apr 11 – Apr 20, 2027."]
+    expect tab.is_visible("Shut the gate") and tab.is_visible("All answered. Thank you!")
+
+    tab.click("Refuse")
+    tab.click("Send refusal")
+    expect tab.texts(css(".answer")) == ["You refused this spot."]
+      and not tab.is_visible("Shut the gate")
+  })
+}
+
+test "allowing all that are waiting leaves a refusal alone, even if the reply is lost"
+    with test_tabs {
+  play(() => {
+    ann = joined("ann")
+    _ = add_valley(signed_in("admin"), [400, 600, 900].map(distance => spot_of("ann", distance)))
+    ann.send(answering(ann, [600], :refuse))
+    tab = ann.open_tab("/land")
+    tab.click("Allow all")
+    tab.set_network(each(:ok, :lost_reply(1)))
+    tab.click("Give permission")
+    wait(45s)
+    allowed = "You allowed Apr 5 – Apr 18, 2027."
+    expect tab.texts(css(".answer")) == [allowed, "You refused this spot.", allowed]
+    expect tab.count(css("dialog")) == 0
+  })
+}
+
+test "an owner is stopped if the spot changes while they're answering" with test_tabs {
+  play(() => {
+    (admin, ann) = (signed_in("admin"), joined("ann"))
+    id = add_valley(admin, [spot_of("ann", 400, "Orchard")])
+    tab = ann.open_tab("/land")
+    tab.click("Allow")
+    admin.send(Server.spots.change(Seen.of(spots_in(admin, id)[0]), spot_of("ann", 400, "Patio")))
+    wait(15s)
+    tab.click("Give permission")
+    expect tab.has_text(css("dialog"), "has changed since") and tab.has_text(css("dialog"), "Patio")
+    expect own_spots(ann)[0].answer is none
   })
 }

@@ -3,6 +3,7 @@ import icons { Icon }
 import messages
 import router
 import widgets/dialog
+import widgets/toasts
 import ../../src/account
 import ./layout { Layout }
 
@@ -10,6 +11,7 @@ table Say  | text: Literal? {
   app_name | `Permission Along the Line`
   surveys  | `Surveys`
   people   | `People`
+  land | `My land`
   sign_out | `Sign out`
 }
 
@@ -34,6 +36,7 @@ pub view Shell(children: view()) in Layout {
             <Icon name={icons.users}/>{say(:people)}
           </a>
         }
+        <a href="/land" aria-current={current("land")}><Icon name={icons.fence}/>{say(:land)}</a>
         <a href="/account" aria-current={current("account")}>
           <Icon name={icons.circle_user}/>{@name}
         </a>
@@ -45,6 +48,7 @@ pub view Shell(children: view()) in Layout {
     <main class="flow">children()</main>
   </div>
   <dialog.ConfirmDialog/>
+  <toasts.ToastList/>
 }
 
 fn current(section: Str) -> Literal? {
@@ -56,6 +60,6 @@ view Home() at "/" in Shell {
   live is_researcher = await Server.account.is_researcher()
 
   task redirect {
-    router.replace(if @is_researcher { "/surveys" } else { "/account" })
+    router.replace(if @is_researcher { "/surveys" } else { "/land" })
   }
 }

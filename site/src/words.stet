@@ -2,6 +2,7 @@
 import locale
 import messages
 import ../../share/period { Period }
+import ../../share/permission { Answer }
 import ../../share/plan { Plan }
 
 table Say             | text: Literal? {
@@ -24,6 +25,10 @@ pub fn dates(period: Period) -> Text {
   }
 
   "{locale.date(period.first, style)} – {locale.date(period.last)}"
+}
+
+pub fn allowed_dates(answer: Answer?) -> Text {
+  locale.list(permission.allowed_periods(answer).sorted_by(period => period.first).map(dates))
 }
 
 pub fn verdict(plan: Plan, is_over: Bool) -> Text {

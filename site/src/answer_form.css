@@ -1,0 +1,2 @@
+.dates { display: grid; grid-template-columns: 1fr; grid-auto-flow: column; gap: .5rem; align-items: end }
+.link { justify-self: start }

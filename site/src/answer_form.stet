@@ -1,0 +1,120 @@
+// Allowing or refusing one spot, or several at once.
+import calls { Seen }
+import editing { Draft }
+import icons { Icon }
+import locale
+import messages
+import widgets/dialog
+import widgets/toasts
+import ../../share/period { Period, covers }
+import ../../share/permission { Dates, Decision, max_periods }
+import ../../src/land { OwnSpot, Reply }
+import ./forms { FormButtons, PeriodFields }
+import ./words
+
+table Say | text: Literal? {
+  allow(count: Int) | `{count, plural, one {Allow} other {Allow all}}`
+  refuse(count: Int) | `{count, plural, one {Refuse} other {Refuse all}}`
+  change_dates | `Change dates`
+  change_note | `Change note`
+  allow_title | `When is your land available?`
+  refuse_title(count: Int) | `{count, plural, one {Refuse this spot?} other {Refuse these # spots?}}`
+  more_dates | `Add other dates`
+  remove_dates | `Remove these dates`
+  covered | `These dates cover the whole survey. If you can offer more days, that helps in case it has to move.`
+  not_covered(dates: Text) | `The survey needs every day of {dates}. You can still send these dates, in case it moves.`
+  access_note | `Anything that the crew should know (optional)`
+  access_example | `Gates, dogs, crops, or whom to call first`
+  refusal_note | `A note, if you like. You don't have to give a reason.`
+  send_permission | `Give permission`
+  send_refusal | `Send refusal`
+  saved | `Your answer has been saved.`
+}
+
+Say is translated
+
+pub view AnswerButtons(spots: List<OwnSpot>, period: Period) {
+  live deciding = calls.deciding_on(spots)
+  live saved = spots.first()?.answer
+  live is_allowed = @saved?.decision is some(:allow(_))
+  live is_refused = @saved?.decision is some(:refuse)
+  var opened: Reply? = none
+
+  // A note about gates makes no sense on a refusal, so a change of mind starts afresh.
+  fn open(is_same_mind: Bool, decision: Decision) {
+    @opened = if is_same_mind and @saved is some(answer) {
+      Reply { decision: answer.decision, note: answer.note }
+    } else {
+      Reply { decision }
+    }
+  }
+
+  <div class="row" role="group" aria-label={locale.list(spots.map(spot => spot.place))}>
+    <button on.click={open(@is_allowed, :allow([period]))}>
+      if @is_allowed { {say(:change_dates)} } else { {say(:allow(spots.size))} }
+    </button>
+    <button on.click={open(@is_refused, :refuse)}>
+      if @is_refused { {say(:change_note)} } else { {say(:refuse(spots.size))} }
+    </button>
+  </div>
+  if @opened is some(start) {
+    <AnswerDialog
+      spots={spots}
+      period={period}
+      start={start}
+      on.send={
+        await Server.land.answer(@deciding.seen, value)
+        @opened = none
+        toasts.show(say(:saved), kind: :success)
+      }
+      on.close={@opened = none}
+    />
+  }
+}
+
+view AnswerDialog(spots: List<OwnSpot>, period: Period, start: Reply, on.send: Reply, on.close) {
+  var draft = Draft.of(start)
+  live is_refusal = start.decision is :refuse
+  live title = if @is_refusal { say(:refuse_title(spots.size)) } else { say(:allow_title) }
+
+  <dialog.Dialog aria-label={@title} on.close={on.close()}>
+    <form edits={edit @draft} key={start.decision is :refuse} on.submit={await on.send(form)}>
+      <hgroup>
+        <h2>{@title}</h2>
+        for spot in spots { <p>"{spot.place} · {words.meters(spot.distance)}"</p> }
+      </hgroup>
+      if @is_refusal {
+        <label>{say(:refusal_note)}<textarea value={edit @draft.note}></textarea></label>
+        <FormButtons label={say(:send_refusal)} on.cancel={on.close()}/>
+      } else {
+        <DatesFields dates={edit @draft.decision.allow} needed={period}/>
+        <label>
+          {say(:access_note)}
+          <textarea placeholder={say(:access_example)} value={edit @draft.note}></textarea>
+        </label>
+        <FormButtons label={say(:send_permission)} on.cancel={on.close()}/>
+      }
+    </form>
+  </dialog.Dialog>
+}
+
+view DatesFields(edit dates: Draft<Dates>, needed: Period) {
+  for i, _ in @dates key i {
+    <div class="dates">
+      <PeriodFields period={edit @dates[i]}/>
+      if @dates.size > 1 {
+        <button type="button" class="icon ghost" aria-label={say(:remove_dates)} on.click={_ = @dates.remove(i)}>
+          <Icon name={icons.x}/>
+        </button>
+      }
+    </div>
+  }
+  if @dates.size < max_periods {
+    <button type="button" class="link" on.click={_ = @dates.add()}>{say(:more_dates)}</button>
+  }
+  if covers(@dates.filter_map(it => it.value()), needed) {
+    <p class="alert success" role="status">{say(:covered)}</p>
+  } else {
+    <p class="alert warning" role="status">{say(:not_covered(words.dates(needed)))}</p>
+  }
+}

@@ -1,0 +1,93 @@
+// A landowner's own spots, survey by survey.
+import icons { Icon }
+import messages
+import time { Date }
+import ../../share/period { Period }
+import ../../share/permission
+import ../../src/land { OwnSpot, Request }
+import ./answer_form { AnswerButtons }
+import ./shell { Shell }
+import ./standing { Mark }
+import ./words
+
+table Say | text: Literal? {
+  title | `My land`
+  privacy | `Only you and the researchers see your answers, and you can change them at any time.`
+  no_land | `Nobody has asked about your land yet. If you were expecting a request, check that the researchers have the email address that you signed in with.`
+  proposed(dates: Text, days: Int) | `Proposed for {dates} ({days, plural, one {# day} other {# days}})`
+  over | `The dates have passed`
+  to_answer(count: Int) | `{count, plural, =0 {All answered. Thank you!} one {# spot to answer} other {# spots to answer}}`
+  contact(who: Text) | `Questions? {who}`
+  position(distance: Text, start: Text) | `{distance} from {start}`
+  unanswered | `Waiting for your answer.`
+  refused | `You refused this spot.`
+  allowed(dates: Text) | `You allowed {dates}.`
+  other_dates(dates: Text) | `You allowed {dates}. That doesn't cover the whole survey, so this spot won't be used unless the dates change.`
+  all_at_once(count: Int) | `The same answer for all {count} that are waiting:`
+}
+
+Say is translated
+
+view LandScreen() at "/land" in Shell {
+  live own = await Server.land.mine()
+
+  <title>{say(:title)}</title>
+  <header class="reading"><hgroup><h1>{say(:title)}</h1><p>{say(:privacy)}</p></hgroup></header>
+  if @own.requests.is_empty() { <p class="empty">{say(:no_land)}</p> }
+  for request in @own.requests { <RequestCard request={request} today={@own.today}/> }
+}
+
+view RequestCard(request: Request, today: Date) {
+  live waiting = request.spots.filter(spot => spot.answer is none)
+
+  <article class="card stack">
+    <div class="row heading">
+      <hgroup>
+        <h2>{request.name}</h2>
+        <p>{say(:proposed(words.dates(request.period), request.period.day_count()))}</p>
+      </hgroup>
+      if request.period.is_over(today) {
+        <span class="badge">{say(:over)}</span>
+      } else {
+        <span class="badge" class.success={@waiting.is_empty()} class.warning={not @waiting.is_empty()}>
+          {say(:to_answer(@waiting.size))}
+        </span>
+      }
+    </div>
+    if not request.purpose.is_blank() { <p class="typed">{request.purpose}</p> }
+    if not request.contact.is_blank() { <p class="muted">{say(:contact(request.contact))}</p> }
+    <ul>
+      for spot in request.spots { <SpotRow spot={spot} request={request}/> }
+    </ul>
+    if @waiting.size > 1 {
+      <footer class="row">
+        <p>{say(:all_at_once(@waiting.size))}</p>
+        <AnswerButtons spots={@waiting} period={request.period}/>
+      </footer>
+    }
+  </article>
+}
+
+view SpotRow(spot: OwnSpot, request: Request) {
+  <li>
+    <Mark standing={permission.standing(spot.answer, request.period)}/>
+    <div class="about">
+      <h3>{spot.place}</h3>
+      <small class="muted">{say(:position(words.meters(spot.distance), request.start_name))}</small>
+      <p class="answer">{describe_answer(spot, request.period)}</p>
+      if spot.answer is some(answer) and not answer.note.is_blank() {
+        <q class="typed muted">{answer.note}</q>
+      }
+    </div>
+    <AnswerButtons spots={[spot]} period={request.period}/>
+  </li>
+}
+
+fn describe_answer(spot: OwnSpot, period: Period) -> Text {
+  match permission.standing(spot.answer, period) {
+    :unanswered => say(:unanswered)
+    :refused => say(:refused)
+    :usable => say(:allowed(words.allowed_dates(spot.answer)))
+    :other_dates => say(:other_dates(words.allowed_dates(spot.answer)))
+  }
+}

@@ -1,0 +1,6 @@
+.mark { flex: none; width: 1.25rem; height: 1.25rem; fill: var(--card); stroke: currentColor; stroke-width: 2; stroke-linejoin: round; stroke-linecap: round }
+.usable { color: var(--usable); fill: currentColor }
+.unanswered { color: var(--waiting) }
+.other_dates { color: var(--other-dates) }
+.half { fill: currentColor; stroke: none }
+.refused { color: var(--refused); stroke-width: 3 }
