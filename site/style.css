@@ -12,6 +12,7 @@
 }
 
 main { overflow-wrap: break-word }
+.typed { white-space: pre-line; overflow-wrap: anywhere }
 dialog:has(.pair) { width: 36rem }
 .pair { display: grid; gap: 1rem; grid-template-columns: repeat(auto-fit, minmax(8.5rem, 1fr)) }
 

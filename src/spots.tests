@@ -1,9 +1,10 @@
 import tasks
+import test_tabs { css }
 import server/scenarios { anonymous, checkpoint }
 import ./account { joined, mailed_code, signed_in }
 import ./main { play }
 import ./reset
-import ./samples { add_valley, spot_of, spots_in }
+import ./samples { add_valley, all_april, answering, spot_of, spots_in }
 
 with scenarios
 
@@ -81,5 +82,58 @@ test "an invitation isn't withdrawn while its owner has a spot" {
       and e.message.starts_with("They're listed as a spot's owner.")
     admin.send(Server.spots.remove(Seen.of(listed)))
     admin.send(withdrawal)
+  })
+}
+
+// ## Through the page
+
+test "a researcher adds a spot for a new owner, and then finds that owner by name" with test_tabs {
+  play(() => {
+    admin = signed_in("admin")
+    tab = admin.open_tab("/surveys/{add_valley(admin, [])}?tab=spots")
+    tab.click("Add a spot")
+    tab.type("Distance from the start (m)", "1200")
+    tab.type("Place, as its owner would know it", "Orchard")
+    tab.type("Owner's email", "rh@example.com")
+    tab.type("Owner's name", "Rosa Huenchumil")
+    tab.click("Add spot")
+
+    tab.click("Add a spot")
+    tab.type("Distance from the start (m)", "1200")
+    tab.type("Place, as its owner would know it", "Well")
+    tab.type("Owner's email", "rosa")
+    tab.click(css("[role=option]"))
+    expect tab.is_visible("That's Rosa Huenchumil.")
+    tab.click("Add spot")
+    expect tab.is_visible("Two spots can't both be at 1200 m.")
+    tab.type("Distance from the start (m)", "300")
+    tab.click("Add spot")
+    expect tab.texts(css("tbody td")) == [
+      "300 m", "Well", "Rosa Huenchumil", "Unanswered", "",
+      "1,200 m", "Orchard", "Rosa Huenchumil", "Unanswered", "",
+    ]
+  })
+}
+
+test "a researcher reads an answer, is warned before erasing it, and removes the spot"
+    with test_tabs {
+  play(() => {
+    (admin, ann) = (signed_in("admin"), joined("ann"))
+    id = add_valley(admin, [spot_of("ann", 400)])
+    ann.send(answering(ann, [400], all_april(), "Mind the dog"))
+    tab = admin.open_tab("/surveys/{id}?tab=spots")
+    tab.click("400 m")
+    expect tab.texts(css("dialog dd"))[..4]
+      == ["ann (ann@example.com)", "Usable", "Apr 1 – Apr 30, 2027", "Mind the dog"]
+
+    tab.click("Edit")
+    expect tab.has_text(css("dialog"), "Any change erases that answer")
+    tab.type("Distance from the start (m)", "450")
+    tab.click("Save")
+    expect tab.texts(css("dialog dd")) == ["ann (ann@example.com)", "Unanswered"]
+    tab.click("Remove")
+    expect tab.is_visible("Remove the spot at 450 m?")
+    tab.click("Remove spot")
+    expect spots_in(admin, id).is_empty() and tab.count(css("dialog")) == 0
   })
 }

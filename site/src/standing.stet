@@ -1,5 +1,28 @@
-// How a spot's standing is drawn. Each has its own shape, so that nobody has to go by color.
+// How a spot's standing is named and drawn. Each has its own shape, so that nobody has to go by color.
+import messages
 import ../../share/permission { Standing }
+
+table Say | text: Literal? {
+  usable | `Usable`
+  unanswered | `Unanswered`
+  other_dates | `Other dates`
+  refused | `Refused`
+}
+
+Say is translated
+
+pub fn label(standing: Standing) -> Text {
+  match standing {
+    :usable => say(:usable)
+    :unanswered => say(:unanswered)
+    :other_dates => say(:other_dates)
+    :refused => say(:refused)
+  }
+}
+
+pub view StandingLabel(standing: Standing) {
+  <span class="standing"><Mark standing={standing}/>{label(standing)}</span>
+}
 
 // Seismologists draw a sensor as a triangle that points into the ground.
 pub view Mark(standing: Standing) {
