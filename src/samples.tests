@@ -5,6 +5,7 @@ import ../share/period { days }
 import ../share/permission { Decision }
 import ../share/spot { LineSpot, Place }
 import ../share/survey { Distance, Note, Survey }
+import ./account { joined }
 import ./land { OwnSpot, Reply }
 import ./spots { SpotDetails }
 import ./surveys
@@ -52,4 +53,34 @@ pub fn answering(
 ) -> ExportCall<()> {
   chosen = own_spots(owner).filter(spot => distances.has(spot.distance))
   Server.land.answer(Seen.of(chosen), Reply { decision, note })
+}
+
+// A survey that's half answered. For April 5 to 18, with gaps of up to 500 m, it stands like this:
+//
+//     usable       150 550                     1700           2400
+//     unanswered           700 950 1200 1400                       2750
+//     refused                                       1950
+//     other dates                                        2150
+pub fn add_busy_valley(researcher: TestClient) -> Text {
+  (rosa, luis, pedro, elena) = (joined("Rosa"), joined("Luis"), joined("Pedro"), joined("Elena"))
+  _ = joined("Hugo")
+  id = add_valley(researcher, [
+    spot_of("Rosa", 150, "Goat pasture above the chapel"),
+    spot_of("Rosa", 550, "Walnut grove, by the canal"),
+    spot_of("Hugo", 700, "Behind the packing shed"),
+    spot_of("Hugo", 950, "Peach orchard, last row"),
+    spot_of("Marta", 1_200, "Old threshing floor"),
+    spot_of("Marta", 1_400, "North bank of the river"),
+    spot_of("Luis", 1_700, "Vineyard pump house"),
+    spot_of("Pedro", 1_950, "Alfalfa field"),
+    spot_of("Elena", 2_150, "Beside the beehives"),
+    spot_of("Luis", 2_400, "Quarry track"),
+    spot_of("Hugo", 2_750, "Foot of the hill"),
+  ])
+
+  rosa.send(answering(rosa, [150, 550], all_april(), "Please shut the gate behind you."))
+  luis.send(answering(luis, [1_700, 2_400], :allow([days("03-20", "04-25")])))
+  pedro.send(answering(pedro, [1_950], :refuse))
+  elena.send(answering(elena, [2_150], :allow([days("04-12", "05-10")])))
+  id
 }

@@ -4,6 +4,7 @@ import messages
 import router
 import widgets/dialog
 import widgets/toasts
+import widgets/tooltips
 import ../../src/account
 import ./layout { Layout }
 
@@ -49,6 +50,7 @@ pub view Shell(children: view()) in Layout {
   </div>
   <dialog.ConfirmDialog/>
   <toasts.ToastList/>
+  <tooltips.Tooltips/>
 }
 
 fn current(section: Str) -> Literal? {

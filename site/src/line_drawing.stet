@@ -1,0 +1,111 @@
+// The line, drawn as a cut through the valley. The rock shows where the sensors would be close
+// enough to image it, and is hatched over where they wouldn't. Only the distances are to scale.
+import messages
+import ../../share/gaps { Stretch }
+import ../../share/permission { Standing }
+import ../../share/plan { Plan }
+import ../../share/spot { LineSpot }
+import ../../share/survey { Survey, Width }
+import ./scale { percent, ticks }
+import ./standing { Mark, StandingLabel }
+import ./words
+
+table Say | text: Literal? {
+  drawing | `The line`
+  zoom | `Zoom`
+  to_ask | `Ask next`
+  gap | `Too wide for now`
+  hole | `Blocked`
+}
+
+Say is translated
+
+pub view LineDrawing(survey: Survey, spots: List<LineSpot>, plan: Plan, on.open: Text) {
+  live to_ask = Set.of(plan.to_ask())
+  var zoom: Width = 1
+
+  <figure aria-label={say(:drawing)}>
+    <div class="scroller">
+      <div class="track" style.width="{@zoom * 100}%">
+        <div class="sky">
+          <Hills/>
+          <span>{survey.start_name}</span>
+          <span>{survey.end_name}</span>
+        </div>
+        <div class="ground">
+          <Strata/>
+          for gap in plan.gaps key gap.stretch.from {
+            is_open = gap.to_ask is not none
+            <Span kind="gap" stretch={gap.stretch} length={survey.length} has_label={is_open}/>
+          }
+          for hole in plan.holes key hole.from {
+            <Span kind="hole" stretch={hole} length={survey.length} has_label={true}/>
+          }
+          for spot in spots {
+            <Pin spot={spot} survey={survey} is_asked={@to_ask.has(spot.distance)} on.open={on.open(spot.id)}/>
+          }
+        </div>
+        <div class="axis" aria-hidden="true">
+          for tick in ticks(survey.length, 7 * @zoom) {
+            <span style.left="{percent(tick, survey.length)}%">{words.meters(tick)}</span>
+          }
+        </div>
+      </div>
+    </div>
+    <figcaption>
+      <Legend standings={spots.map(spot => spot.standing(survey.period))}/>
+      <label>{say(:zoom)}<input type="range" min="1" max="20" value={edit @zoom}/></label>
+    </figcaption>
+  </figure>
+}
+
+view Pin(spot: LineSpot, survey: Survey, is_asked: Bool, on.open) {
+  stands = spot.standing(survey.period)
+  name = "{words.meters(spot.distance)} · {spot.owner_name} · {standing.label(stands)}"
+  <button
+    class="plain pin"
+    class.asked={is_asked}
+    style.left="{percent(spot.distance, survey.length)}%"
+    aria-label={name}
+    data-tip={name}
+    on.click={on.open()}
+  >
+    <Mark standing={stands}/>
+  </button>
+}
+
+view Span(kind: Literal, stretch: Stretch, length: Width, has_label: Bool) {
+  <div
+    class="span {kind}"
+    style.left="{percent(stretch.from, length)}%"
+    style.width="{percent(stretch.width(), length)}%"
+  >
+    if has_label { <b>{words.meters(stretch.width())}</b> }
+  </div>
+}
+
+view Legend(standings: List<Standing>) {
+  <ul class="legend">
+    for kind in Standing.all {
+      <li><StandingLabel standing={kind}/><b>{standings.count(it => it == kind)}</b></li>
+    }
+    <li><i class="asked"></i>{say(:to_ask)}</li>
+    <li><i class="gap"></i>{say(:gap)}</li>
+    <li><i class="hole"></i>{say(:hole)}</li>
+  </ul>
+}
+
+view Hills() {
+  <svg class="backdrop" viewBox="0 0 100 40" preserveAspectRatio="none" aria-hidden="true">
+    <path class="far" d="M0 40V20l9-4 8 5 9-7 6 4 7-8 5 5 4-2 6-8 6 9 4-2 7 7 8-5 9 6 12-4v24z"/>
+    <path class="near" d="M0 40V12l5 4 4 1 6 8 6 3 8 6 12 3h18l11-2 8-6 7-2 5-7 5-2 5-5v27z"/>
+  </svg>
+}
+
+view Strata() {
+  <svg class="backdrop strata" viewBox="0 0 100 40" preserveAspectRatio="none" aria-hidden="true">
+    <path d="M0 0v14C18 18 26 36 48 36S80 22 100 16V0z"/>
+    <path d="M0 0v7C20 9 30 25 50 24S78 12 100 8V0z"/>
+    <path d="M0 0v2C22 3 32 13 52 12S78 4 100 3V0z"/>
+  </svg>
+}

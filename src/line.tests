@@ -1,0 +1,69 @@
+// What researchers are shown about the line. The answers are worked out by hand, from the picture
+// of the busy valley in samples.tests.
+import test_tabs { BrowserTab, css }
+import server/scenarios { becomes_true, wait }
+import ./account { signed_in }
+import ./main { play }
+import ./samples { add_busy_valley, all_april, answering }
+
+with scenarios, test_tabs
+
+pub fn open_busy_valley() -> BrowserTab {
+  admin = signed_in("admin")
+  admin.open_tab("/surveys/{add_busy_valley(admin)}")
+}
+
+test "the drawing has each spot, gap and hole in its place" {
+  play(() => {
+    tab = open_busy_valley()
+    expect tab.texts(css(".verdict h2")) == ["Blocked in 1 place"]
+    expect tab.texts(css(".legend b")) == ["4", "5", "1", "1"]
+    expect tab.texts(css(".span.gap b")) == ["1,150 m", "600 m"]
+    expect tab.texts(css(".span.hole b")) == ["700 m"]
+    expect tab.attribute(css(".span.hole"), "style") == "left: 56.67%; width: 23.33%;"
+    expect tab.attribute(css(".span.gap", text: "600 m"), "style") == "left: 80%; width: 20%;"
+    expect tab.attribute("1,950 m · Pedro · Refused", "style") == "left: 65%;"
+    expect tab.attribute("150 m · Rosa · Usable", "style") == "left: 5%;"
+    expect tab.count(css(".pin.asked")) == 3
+    for flagged in ["950 m", "1,400 m", "2,750 m"] {
+      expect tab.count(css(".pin.asked[aria-label^='{flagged}']")) == 1
+    }
+
+    tab.click("2,150 m · Elena · Other dates")
+    expect tab.has_text(css("dialog"), "Apr 12 – May 10, 2027")
+  })
+}
+
+test "the list of surveys says the same as the survey's own screen" {
+  play(() => {
+    tab = open_busy_valley()
+    tab.click("Surveys")
+    expect tab.is_visible("Blocked in 1 place") and tab.is_visible("6 of 11 spots answered")
+    hole = css("rect.hole")
+    expect tab.attribute(hole, "x") == "1700" and tab.attribute(hole, "width") == "700"
+  })
+}
+
+test "the verdict follows the owners as they answer, and as one changes their mind" {
+  play(() => {
+    tab = open_busy_valley()
+    (pedro, hugo) = (signed_in("Pedro"), signed_in("Hugo"))
+    pedro.send(answering(pedro, [1_950], all_april()))
+    expect becomes_true(15s, () => tab.is_visible("Needs 3 more approvals"))
+    hugo.send(answering(hugo, [950, 2_750], all_april()))
+    expect becomes_true(15s, () => tab.is_visible("Needs 1 more approval"))
+
+    tab.click("1,200 m · Marta · Unanswered")
+    tab.click("Edit")
+    tab.type("Owner's email", "hugo@example.com")
+    tab.click("Save")
+    tab.click("Close")
+    hugo.send(answering(hugo, [1_200], all_april()))
+    expect becomes_true(15s, () => tab.is_visible("Ready"))
+    expect tab.count(css(".span")) == 0
+
+    hugo.send(answering(hugo, [2_750], :refuse))
+    expect becomes_true(15s, () => tab.is_visible("Blocked in 1 place"))
+    expect tab.texts(css(".span.hole b")) == ["600 m"]
+  })
+}
