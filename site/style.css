@@ -5,13 +5,19 @@
 
 :root {
   --font-heading: Charter, "Iowan Old Style", Georgia, serif;
-  --usable: light-dark(#2b7a4b, #5fc48a);
-  --waiting: light-dark(#d9930d, #efb440);
-  --other-dates: light-dark(#7b52b8, #b79aea);
-  --refused: light-dark(#c23a2e, #f07b6e);
+  --usable: #2b7a4b; --waiting: #c9840a; --other-dates: #7b52b8; --refused: #c23a2e;
+  --sky: #dce8f5; --haze: #f5f3ec; --andes: #cbd6e4; --hills: #e9e2d0; --rock: #96785c; --sand: #f0d9a8;
+}
+
+@media screen and (prefers-color-scheme: dark) {
+  :root {
+    --usable: #5fc48a; --waiting: #efb440; --other-dates: #b79aea; --refused: #f07b6e;
+    --sky: #16202f; --haze: #222a35; --andes: #2b3646; --hills: #34342f; --rock: #3d3025; --sand: #a98a5c;
+  }
 }
 
 main { overflow-wrap: break-word }
+main:has(> .reading) { max-width: 52rem; margin-inline: auto }
 .typed { white-space: pre-line; overflow-wrap: anywhere }
 dialog:has(.pair) { width: 36rem }
 .pair { display: grid; gap: 1rem; grid-template-columns: repeat(auto-fit, minmax(8.5rem, 1fr)) }

@@ -40,7 +40,7 @@ view LandScreen() at "/land" in Shell {
 view RequestCard(request: Request, today: Date) {
   live waiting = request.spots.filter(spot => spot.answer is none)
 
-  <article class="card stack">
+  <div class="card stack request">
     <div class="row heading">
       <hgroup>
         <h2>{request.name}</h2>
@@ -65,7 +65,7 @@ view RequestCard(request: Request, today: Date) {
         <AnswerButtons spots={@waiting} period={request.period}/>
       </footer>
     }
-  </article>
+  </div>
 }
 
 view SpotRow(spot: OwnSpot, request: Request) {

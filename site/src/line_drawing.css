@@ -8,15 +8,15 @@ figure { margin: 0; min-width: 0; print-color-adjust: exact }
 .sky {
   display: flex; justify-content: space-between; gap: 2rem; height: 7.5rem; padding: .5rem .75rem;
   border-radius: var(--radius) var(--radius) 0 0;
-  background: linear-gradient(light-dark(#dce8f5, #16202f), light-dark(#f5f3ec, #222a35));
+  background: linear-gradient(var(--sky), var(--haze));
 }
 .sky span { position: relative; font: italic .9375rem var(--font-heading) }
 .sky span:last-child { text-align: end }
-.far { fill: light-dark(#cbd6e4, #2b3646) }
-.near { fill: light-dark(#e9e2d0, #34342f) }
+.far { fill: var(--andes) }
+.near { fill: var(--hills) }
 
-.ground { height: 6.5rem; border-top: 5px solid var(--usable); background: light-dark(#96785c, #3d3025) }
-.strata { fill: light-dark(#f0d9a8, #a98a5c); fill-opacity: .38 }
+.ground { height: 6.5rem; border-top: 5px solid var(--usable); background: var(--rock) }
+.strata { fill: var(--sand); fill-opacity: .38 }
 
 .gap { --tone: var(--waiting) }
 .hole { --tone: var(--refused) }

@@ -4,5 +4,5 @@
 .other_dates { color: var(--other-dates) }
 .half { fill: currentColor; stroke: none }
 .refused { color: var(--refused); stroke-width: 3 }
-.standing { display: inline-flex; gap: .375rem; align-items: center; white-space: nowrap }
+.standing { display: inline-flex; gap: .375rem; align-items: center; vertical-align: middle; white-space: nowrap }
 .standing .mark { width: 1rem; height: 1rem }
