@@ -7,6 +7,9 @@ pub fn Stretch.width(self) -> Int { @to - @from }
 
 pub fn Stretch.surrounds(self, distance: Distance) -> Bool { @from < distance < @to }
 
+// How many sensors a bare stretch would take, if they could go anywhere.
+pub fn Stretch.sensors_needed(self, limit: Width) -> Int { @width().ceil_div(limit) - 1 }
+
 // The limit, put without mention of gaps or order: from anywhere on the stretch, it's no further
 // than `limit` to the next sensor or to the far end.
 pub spec fn is_spanned(stretch: Stretch, sensors: [Distance], limit: Width) -> Bool {

@@ -17,3 +17,6 @@ test "the gaps at both ends count" {
 test "sensors may be out of order, repeated or past the end" {
   expect gaps_between([900, 100, 5_000, 100, 400]) == [(400, 900)]
 }
+
+expect Stretch { from: 100, to: 700 }.sensors_needed(300) == 1
+expect Stretch { from: 100, to: 701 }.sensors_needed(300) == 2

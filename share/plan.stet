@@ -63,6 +63,10 @@ pub proof fn ready_means_no_wide_gap(survey: Survey, spots: [LineSpot]) {
   )
 }
 
+pub fn Plan.holes_in(self, gap: Gap) -> List<Stretch> {
+  @holes.filter(hole => gap.stretch.from <= hole.from and hole.to <= gap.stretch.to)
+}
+
 // The spots to ask for, in all the gaps that aren't blocked.
 pub fn Plan.to_ask(self) -> List<Distance> { @gaps.flat_map(gap => gap.to_ask else []) }
 

@@ -1,7 +1,7 @@
 // What researchers are shown about the line. The answers are worked out by hand, from the picture
 // of the busy valley in samples.tests.
 import test_tabs { BrowserTab, css }
-import server/scenarios { becomes_true, wait }
+import server/scenarios { becomes_true }
 import ./account { signed_in }
 import ./main { play }
 import ./samples { add_busy_valley, all_april, answering }
@@ -65,5 +65,38 @@ test "the verdict follows the owners as they answer, and as one changes their mi
     hugo.send(answering(hugo, [2_750], :refuse))
     expect becomes_true(15s, () => tab.is_visible("Blocked in 1 place"))
     expect tab.texts(css(".span.hole b")) == ["600 m"]
+  })
+}
+
+test "each gap lists the fewest spots that would close it, or why none would" {
+  play(() => {
+    tab = open_busy_valley()
+    expect tab.is_visible("Gaps to close (3)") and tab.is_visible("Spots (11)")
+    expect tab.texts(css(".gaps h3"))
+      == ["550 m to 1,700 m", "1,700 m to 2,400 m", "2,400 m to 3,000 m"]
+    expect tab.texts(css(".gaps h3 + .badge"))
+      == ["2 approvals close it", "Blocked", "1 approval closes it"]
+    expect tab.is_visible("1,150 m wide, which is 650 m over the limit")
+    expect tab.texts(css(".gaps > :nth-child(1) b")) == ["950 m · Hugo", "1,400 m · Marta"]
+    expect tab.texts(css(".gaps > :nth-child(2) .spot small"))
+      == ["Refused", "Only Apr 12 – May 10, 2027"]
+    expect tab.texts(css(".gaps > :nth-child(3) b")) == ["2,750 m · Hugo"]
+    expect tab.count(css(".spot .badge")) == 1
+    expect tab.has_text(css(".gaps > :nth-child(3)"), "No stand-in")
+  })
+}
+
+test "a spot that's added where the app suggests unblocks the line" {
+  play(() => {
+    tab = open_busy_valley()
+    expect tab.has_text(
+      css(".blocked"),
+      "between 1,700 m and 2,400 m. That takes at least 1 new spot,",
+    )
+    tab.click("Add a spot at 2,050 m")
+    tab.type("Place, as its owner would know it", "Roadside")
+    tab.type("Owner's email", "luis@example.com")
+    tab.click("Add spot")
+    expect tab.is_visible("Needs 4 more approvals") and tab.is_visible("2,050 m · Luis")
   })
 }

@@ -2,8 +2,6 @@
 import server/scenarios
 
 // These are imported so that `stet eval` has them.
-import ./account { joined, signed_in }
-import ./samples { add_busy_valley }
 
 // Starts the server and runs a scene. Put any settings that the server needs here, as in "LIMIT=5".
 pub fn play(scene: fn()) {

@@ -12,23 +12,23 @@ import ../../src/land { OwnSpot, Reply }
 import ./forms { FormButtons, PeriodFields }
 import ./words
 
-table Say | text: Literal? {
-  allow(count: Int) | `{count, plural, one {Allow} other {Allow all}}`
-  refuse(count: Int) | `{count, plural, one {Refuse} other {Refuse all}}`
-  change_dates | `Change dates`
-  change_note | `Change note`
-  allow_title | `When is your land available?`
+table Say                  | text: Literal? {
+  allow(count: Int)        | `{count, plural, one {Allow} other {Allow all}}`
+  refuse(count: Int)       | `{count, plural, one {Refuse} other {Refuse all}}`
+  change_dates             | `Change dates`
+  change_note              | `Change note`
+  allow_title              | `When is your land available?`
   refuse_title(count: Int) | `{count, plural, one {Refuse this spot?} other {Refuse these # spots?}}`
-  more_dates | `Add other dates`
-  remove_dates | `Remove these dates`
-  covered | `These dates cover the whole survey. If you can offer more days, that helps in case it has to move.`
+  more_dates               | `Add other dates`
+  remove_dates             | `Remove these dates`
+  covered                  | `These dates cover the whole survey. If you can offer more days, that helps in case it has to move.`
   not_covered(dates: Text) | `The survey needs every day of {dates}. You can still send these dates, in case it moves.`
-  access_note | `Anything that the crew should know (optional)`
-  access_example | `Gates, dogs, crops, or whom to call first`
-  refusal_note | `A note, if you like. You don't have to give a reason.`
-  send_permission | `Give permission`
-  send_refusal | `Send refusal`
-  saved | `Your answer has been saved.`
+  access_note              | `Anything that the crew should know (optional)`
+  access_example           | `Gates, dogs, crops, or whom to call first`
+  refusal_note             | `A note, if you like. You don't have to give a reason.`
+  send_permission          | `Give permission`
+  send_refusal             | `Send refusal`
+  saved                    | `Your answer has been saved.`
 }
 
 Say is translated
@@ -103,7 +103,12 @@ view DatesFields(edit dates: Draft<Dates>, needed: Period) {
     <div class="dates">
       <PeriodFields period={edit @dates[i]}/>
       if @dates.size > 1 {
-        <button type="button" class="icon ghost" aria-label={say(:remove_dates)} on.click={_ = @dates.remove(i)}>
+        <button
+          type="button"
+          class="icon ghost"
+          aria-label={say(:remove_dates)}
+          on.click={_ = @dates.remove(i)}
+        >
           <Icon name={icons.x}/>
         </button>
       }

@@ -1,5 +1,4 @@
 // A landowner's own spots, survey by survey.
-import icons { Icon }
 import messages
 import time { Date }
 import ../../share/period { Period }
@@ -10,20 +9,20 @@ import ./shell { Shell }
 import ./standing { Mark }
 import ./words
 
-table Say | text: Literal? {
-  title | `My land`
-  privacy | `Only you and the researchers see your answers, and you can change them at any time.`
-  no_land | `Nobody has asked about your land yet. If you were expecting a request, check that the researchers have the email address that you signed in with.`
-  proposed(dates: Text, days: Int) | `Proposed for {dates} ({days, plural, one {# day} other {# days}})`
-  over | `The dates have passed`
-  to_answer(count: Int) | `{count, plural, =0 {All answered. Thank you!} one {# spot to answer} other {# spots to answer}}`
-  contact(who: Text) | `Questions? {who}`
+table Say                               | text: Literal? {
+  title                                 | `My land`
+  privacy                               | `Only you and the researchers see your answers, and you can change them at any time.`
+  no_land                               | `Nobody has asked about your land yet. If you were expecting a request, check that the researchers have the email address that you signed in with.`
+  proposed(dates: Text, days: Int)      | `Proposed for {dates} ({days, plural, one {# day} other {# days}})`
+  over                                  | `The dates have passed`
+  to_answer(count: Int)                 | `{count, plural, =0 {All answered. Thank you!} one {# spot to answer} other {# spots to answer}}`
+  contact(who: Text)                    | `Questions? {who}`
   position(distance: Text, start: Text) | `{distance} from {start}`
-  unanswered | `Waiting for your answer.`
-  refused | `You refused this spot.`
-  allowed(dates: Text) | `You allowed {dates}.`
-  other_dates(dates: Text) | `You allowed {dates}. That doesn't cover the whole survey, so this spot won't be used unless the dates change.`
-  all_at_once(count: Int) | `The same answer for all {count} that are waiting:`
+  unanswered                            | `Waiting for your answer.`
+  refused                               | `You refused this spot.`
+  allowed(dates: Text)                  | `You allowed {dates}.`
+  other_dates(dates: Text)              | `You allowed {dates}. That doesn't cover the whole survey, so this spot won't be used unless the dates change.`
+  all_at_once(count: Int)               | `The same answer for all {count} that are waiting:`
 }
 
 Say is translated
@@ -49,7 +48,11 @@ view RequestCard(request: Request, today: Date) {
       if request.period.is_over(today) {
         <span class="badge">{say(:over)}</span>
       } else {
-        <span class="badge" class.success={@waiting.is_empty()} class.warning={not @waiting.is_empty()}>
+        <span
+          class="badge"
+          class.success={@waiting.is_empty()}
+          class.warning={not @waiting.is_empty()}
+        >
           {say(:to_answer(@waiting.size))}
         </span>
       }

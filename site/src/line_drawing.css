@@ -34,7 +34,7 @@ figure { margin: 0; min-width: 0; print-color-adjust: exact }
 @container (width < 3.25rem) { .span b { display: none } }
 
 .pin { position: absolute; bottom: calc(100% + 1px); display: grid; place-items: center; width: 1.75rem; height: 1.75rem; min-height: 0; padding: 0; translate: -50% }
-.pin:hover, .pin:focus-visible { z-index: 1; scale: 1.2 }
+.pin:hover, .pin:focus-visible { z-index: 1; border-radius: 50%; background: var(--card) }
 
 /* A surveyor's flag marks each spot to ask for next. */
 .asked::before {

@@ -12,10 +12,10 @@ import ./words
 
 table Say | text: Literal? {
   drawing | `The line`
-  zoom | `Zoom`
-  to_ask | `Ask next`
-  gap | `Too wide for now`
-  hole | `Blocked`
+  zoom    | `Zoom`
+  to_ask  | `Ask next`
+  gap     | `Too wide for now`
+  hole    | `Blocked`
 }
 
 Say is translated
@@ -42,7 +42,12 @@ pub view LineDrawing(survey: Survey, spots: List<LineSpot>, plan: Plan, on.open:
             <Span kind="hole" stretch={hole} length={survey.length} has_label={true}/>
           }
           for spot in spots {
-            <Pin spot={spot} survey={survey} is_asked={@to_ask.has(spot.distance)} on.open={on.open(spot.id)}/>
+            <Pin
+              spot={spot}
+              survey={survey}
+              is_asked={@to_ask.has(spot.distance)}
+              on.open={on.open(spot.id)}
+            />
           }
         </div>
         <div class="axis" aria-hidden="true">
@@ -62,6 +67,7 @@ pub view LineDrawing(survey: Survey, spots: List<LineSpot>, plan: Plan, on.open:
 view Pin(spot: LineSpot, survey: Survey, is_asked: Bool, on.open) {
   stands = spot.standing(survey.period)
   name = "{words.meters(spot.distance)} · {spot.owner_name} · {standing.label(stands)}"
+
   <button
     class="plain pin"
     class.asked={is_asked}

@@ -12,7 +12,7 @@ table Say  | text: Literal? {
   app_name | `Permission Along the Line`
   surveys  | `Surveys`
   people   | `People`
-  land | `My land`
+  land     | `My land`
   sign_out | `Sign out`
 }
 

@@ -10,18 +10,18 @@ import ./spot_form { SpotEditor }
 import ./standing { StandingLabel }
 import ./words
 
-table Say | text: Literal? {
-  owner | `Owner`
-  standing | `For these dates`
-  available | `Available`
-  note | `Their note`
-  answered | `Answered`
-  change | `Edit`
-  remove | `Remove`
-  close | `Close`
+table Say                         | text: Literal? {
+  owner                           | `Owner`
+  standing                        | `For these dates`
+  available                       | `Available`
+  note                            | `Their note`
+  answered                        | `Answered`
+  change                          | `Edit`
+  remove                          | `Remove`
+  close                           | `Close`
   remove_question(distance: Text) | `Remove the spot at {distance}?`
-  remove_detail | `Its owner will no longer see it, and any answer for it will be erased.`
-  remove_spot | `Remove spot`
+  remove_detail                   | `Its owner will no longer see it, and any answer for it will be erased.`
+  remove_spot                     | `Remove spot`
 }
 
 Say is translated
@@ -32,7 +32,12 @@ pub view SpotDialog(spot: LineSpot, owner_email: Text, period: Period, on.close)
 
   fn remove() {
     question = say(:remove_question(words.meters(spot.distance)))
-    if await dialog.confirm(question, say(:remove_detail), accept: say(:remove_spot), is_destructive: true) {
+    if await dialog.confirm(
+      question,
+      say(:remove_detail),
+      accept: say(:remove_spot),
+      is_destructive: true,
+    ) {
       await Server.spots.remove(@decision.seen)
     }
   }

@@ -10,20 +10,20 @@ import ../../src/spots { SpotDetails }
 import ./forms { FormButtons }
 import ./layout { Field }
 
-table Say | text: Literal? {
-  add_title | `Add a spot`
-  add | `Add spot`
-  edit_title | `Edit spot`
-  save | `Save`
-  distance | `Distance from the start (m)`
-  place | `Place, as its owner would know it`
-  place_example | `The corner of the orchard, by the canal`
-  owner_email | `Owner's email`
-  owner_hint | `Type an email, or search by name`
-  owner_name | `Owner's name`
+table Say                 | text: Literal? {
+  add_title               | `Add a spot`
+  add                     | `Add spot`
+  edit_title              | `Edit spot`
+  save                    | `Save`
+  distance                | `Distance from the start (m)`
+  place                   | `Place, as its owner would know it`
+  place_example           | `The corner of the orchard, by the canal`
+  owner_email             | `Owner's email`
+  owner_hint              | `Type an email, or search by name`
+  owner_name              | `Owner's name`
   known_owner(name: Text) | `That's {name}.`
-  new_owner | `They're new here, so we'll mail them an invitation.`
-  erases_answer | `The owner has answered for this spot as it is. Any change erases that answer, and they'll have to give a new one.`
+  new_owner               | `They're new here, so we'll mail them an invitation.`
+  erases_answer           | `The owner has answered for this spot as it is. Any change erases that answer, and they'll have to give a new one.`
 }
 
 Say is translated
@@ -49,7 +49,13 @@ pub view NewSpotDialog(survey_id: Text, suggested: Int?, on.close) {
   </dialog.Dialog>
 }
 
-pub view SpotEditor(id: Text, details: SpotDetails, is_answered: Bool, on.save: SpotDetails, on.cancel) {
+pub view SpotEditor(
+  id: Text,
+  details: SpotDetails,
+  is_answered: Bool,
+  on.save: SpotDetails,
+  on.cancel,
+) {
   var draft = Draft.of(details)
 
   <form edits={edit @draft} key={id} on.submit={await on.save(form)}>
@@ -63,7 +69,8 @@ pub view SpotEditor(id: Text, details: SpotDetails, is_answered: Bool, on.save: 
 view SpotFields(edit spot: Draft<SpotDetails>) {
   live everyone = Server.people.list()
   live typed = @spot.owner_email.text()
-  live matches = (@everyone else []).filter(it => text_search.contains("{it.name} {it.email}", @typed.trim()))
+  live matches =
+    (@everyone else []).filter(it => text_search.contains("{it.name} {it.email}", @typed.trim()))
   live owner = @matches.first_where(it => it.email.equals_no_case_ascii(@typed.trim()))
 
   <Field label={say(:distance)} inputmode="numeric" value={edit @spot.distance} required/>
@@ -80,7 +87,9 @@ view SpotFields(edit spot: Draft<SpotDetails>) {
       on.input={@spot.owner_email.set(value)}
       on.pick={@spot.owner_email.set(value.email)}
     >
-      view row(person) { "{person.name} " <small class="muted">{person.email}</small> }
+      view row(person) {
+        "{person.name} " <small class="muted">{person.email}</small>
+      }
     </combobox.Combobox>
   </label>
   if @owner is some(owner) {

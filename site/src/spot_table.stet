@@ -8,19 +8,27 @@ import ../../share/spot { LineSpot }
 import ./standing { StandingLabel }
 import ./words
 
-table Say | text: Literal? {
-  spots | `Spots`
-  no_spots | `There are no spots yet. List more than you need, so that one refusal doesn't break the line.`
-  distance | `Distance`
-  place | `Place`
-  owner | `Owner`
-  standing | `Standing`
+table Say   | text: Literal? {
+  spots     | `Spots`
+  no_spots  | `There are no spots yet. List more than you need, so that one refusal doesn't break the line.`
+  distance  | `Distance`
+  place     | `Place`
+  owner     | `Owner`
+  standing  | `Standing`
   available | `Available`
 }
 
 Say is translated
 
-data Row { id: Text, distance: Int, place: Text, owner: Text, standing: Standing, available: Text, note: Text }
+data Row {
+  id: Text,
+  distance: Int,
+  place: Text,
+  owner: Text,
+  standing: Standing,
+  available: Text,
+  note: Text,
+}
 
 Row is fields.Fields
 
@@ -37,7 +45,8 @@ fn Row.new(spot: LineSpot, period: Period) -> Row {
 }
 
 pub view SpotTable(spots: List<LineSpot>, period: Period, on.open: Text) {
-  live standings = Standing.all.map(it => FilterOption { value: it.name, label: standing.label(it) })
+  live standings =
+    Standing.all.map(it => FilterOption { value: it.name, label: standing.label(it) })
   live columns = [
     column("distance", say(:distance)),
     column("place", say(:place), cell_class: "wrap", also_shows: ["note"]),
@@ -51,7 +60,9 @@ pub view SpotTable(spots: List<LineSpot>, period: Period, on.open: Text) {
   <DataTable table={@table} label={say(:spots)} empty={say(:no_spots)}>
     view cell(row, field) {
       match field {
-        "distance" => <button class="link" on.click={on.open(row.id)}>{words.meters(row.distance)}</button>
+        "distance" => <button class="link" on.click={on.open(row.id)}>
+          {words.meters(row.distance)}
+        </button>
         "place" => {
           {row.place}
           if not row.note.is_blank() { <div><small class="muted"><q>{row.note}</q></small></div> }

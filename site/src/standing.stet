@@ -1,12 +1,13 @@
-// How a spot's standing is named and drawn. Each has its own shape, so that nobody has to go by color.
+// How a spot's standing is named and drawn. Each has its own shape, so that nobody has to go by
+// color.
 import messages
 import ../../share/permission { Standing }
 
-table Say | text: Literal? {
-  usable | `Usable`
-  unanswered | `Unanswered`
+table Say     | text: Literal? {
+  usable      | `Usable`
+  unanswered  | `Unanswered`
   other_dates | `Other dates`
-  refused | `Refused`
+  refused     | `Refused`
 }
 
 Say is translated

@@ -1,8 +1,11 @@
 // One survey, as researchers see it.
 import messages
+import widgets/tabs
 import ../../share/plan { Plan }
+import ../../share/survey { Survey }
 import ../../src/people
 import ../../src/surveys
+import ./gap_list { GapList }
 import ./line_drawing { LineDrawing }
 import ./shell { Shell }
 import ./spot_dialog { SpotDialog }
@@ -14,43 +17,66 @@ import ./words
 
 table Say                                         | text: Literal? {
   outline(dates: Text, length: Text, limit: Text) | `{dates} · {length} long · gaps of up to {limit}`
-  add_spot | `Add a spot`
+  add_spot                                        | `Add a spot`
+  gaps(count: Int)                                | `Gaps to close ({count})`
+  spots(count: Int)                               | `Spots ({count})`
 }
 
 Say is translated
 
-view SurveyScreen(id: Text) at "/surveys/{id}" in Shell {
+type Tab = gaps | spots
+
+view SurveyScreen(id: Text, edit tab: Tab = :gaps) at "/surveys/{id}" in Shell {
   live line = await Server.surveys.line(id)
   live everyone = await Server.people.list()
   live survey = @line.summary.survey
   live plan = Plan(@survey, @line.spots)
   var open_id: Text? = none
   var is_adding = false
+  var suggested_distance: Int? = none
+
+  fn start_adding(distance: Int?) { (@is_adding, @suggested_distance) = (true, distance) }
 
   <title>{@survey.name}</title>
   <header>
-    <hgroup>
-      <h1>{@survey.name}</h1>
-      <p>
-        {say(
-          :outline(
-            words.dates(@survey.period),
-            words.meters(@survey.length),
-            words.meters(@survey.gap_limit),
-          )
-        )}
-      </p>
-    </hgroup>
+    <hgroup><h1>{@survey.name}</h1><p>{outline(@survey)}</p></hgroup>
     <SurveyButtons summary={@line.summary}/>
-    <button class="primary" on.click={@is_adding = true}>{say(:add_spot)}</button>
+    <button class="primary" on.click={start_adding(none)}>{say(:add_spot)}</button>
   </header>
   <div class="card stack">
     <Verdict survey={@survey} plan={@plan} today={@line.today}/>
     <LineDrawing survey={@survey} spots={@line.spots} plan={@plan} on.open={@open_id = value}/>
   </div>
-  <SpotTable spots={@line.spots} period={@survey.period} on.open={@open_id = value}/>
+  <tabs.Tabs
+    id="survey"
+    aria-label={@survey.name}
+    items={Tab.all}
+    selected={@tab}
+    on.select={@tab = value}
+  >
+    view label(item) {
+      match item {
+        :gaps => "{say(:gaps(@plan.gaps.size))}"
+        :spots => "{say(:spots(@line.spots.size))}"
+      }
+    }
+  </tabs.Tabs>
+  <tabs.Panel id="survey" class="stack">
+    match @tab {
+      :gaps => <GapList
+        survey={@survey}
+        spots={@line.spots}
+        plan={@plan}
+        on.open={@open_id = value}
+        on.add={start_adding(value)}
+      />
+      :spots => <SpotTable spots={@line.spots} period={@survey.period} on.open={@open_id = value}/>
+    }
+  </tabs.Panel>
 
-  if @is_adding { <NewSpotDialog survey_id={id} suggested={none} on.close={@is_adding = false}/> }
+  if @is_adding {
+    <NewSpotDialog survey_id={id} suggested={@suggested_distance} on.close={@is_adding = false}/>
+  }
   if @line.spots.first_where(it => it.id == @open_id) is some(spot) {
     <SpotDialog
       spot={spot}
@@ -59,4 +85,9 @@ view SurveyScreen(id: Text) at "/surveys/{id}" in Shell {
       on.close={@open_id = none}
     />
   }
+}
+
+fn outline(survey: Survey) -> Text {
+  (length, limit) = (words.meters(survey.length), words.meters(survey.gap_limit))
+  say(:outline(words.dates(survey.period), length, limit))
 }

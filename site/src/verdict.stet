@@ -6,11 +6,11 @@ import ../../share/plan { Plan }
 import ../../share/survey { Survey }
 import ./words
 
-table Say | text: Literal? {
-  ready(limit: Text) | `Every gap is within {limit}, including those at both ends.`
-  waiting(count: Int) | `{count, plural, one {# gap is} other {# gaps are}} too wide. The line will be ready if the flagged spots are allowed.`
+table Say              | text: Literal? {
+  ready(limit: Text)   | `Every gap is within {limit}, including those at both ends.`
+  waiting(count: Int)  | `{count, plural, one {# gap is} other {# gaps are}} too wide. The line will be ready if the flagged spots are allowed.`
   blocked(limit: Text) | `Even if every unanswered spot were allowed, there would be a gap of over {limit}.`
-  over | `Choose new dates to carry on. The owners' answers are kept.`
+  over                 | `Choose new dates to carry on. The owners' answers are kept.`
 }
 
 Say is translated
