@@ -9,6 +9,12 @@ pub fn Period.day_count(self) -> Int { time.days_between(@first, @last) + 1 }
 
 pub fn Period.is_over(self, today: Date) -> Bool { @last < today }
 
+// A period of the same length, or none if the calendar ends first.
+pub fn Period.starting_on(self, first: Date) -> Period? {
+  last = try first.plus_days(@day_count() - 1)
+  Period { first, last }
+}
+
 // Whether every day of `wanted` is in one of `periods`, which may overlap and be in any order.
 pub fn covers(periods: [Period], wanted: Period) -> Bool {
   claim result == every day in wanted.first.day_number()..=wanted.last.day_number() {

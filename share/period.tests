@@ -7,6 +7,7 @@ pub fn day(month_and_day: Str) -> Date {
 
 expect days("04-05", "04-05").day_count() == 1
 expect days("03-30", "04-02").day_count() == 4
+expect days("04-05", "04-18").starting_on(day("04-20")) == days("04-20", "05-03")
 
 test "a period isn't over on its last day" {
   expect not days("04-05", "04-18").is_over(day("04-18"))

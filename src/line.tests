@@ -2,9 +2,12 @@
 // of the busy valley in samples.tests.
 import test_tabs { BrowserTab, css }
 import server/scenarios { becomes_true }
+import ../share/period { days }
 import ./account { signed_in }
 import ./main { play }
 import ./samples { add_busy_valley, all_april, answering }
+import ./surveys
+import ./land
 
 with scenarios, test_tabs
 
@@ -98,5 +101,45 @@ test "a spot that's added where the app suggests unblocks the line" {
     tab.type("Owner's email", "luis@example.com")
     tab.click("Add spot")
     expect tab.is_visible("Needs 4 more approvals") and tab.is_visible("2,050 m · Luis")
+  })
+}
+
+test "supposing that an owner refuses shows the holes that they'd leave, and saves nothing" {
+  play(() => {
+    tab = open_busy_valley()
+    tab.type("and these owners refuse", "hug")
+    tab.click(css("[role=option]", text: "Hugo"))
+    expect tab.is_visible("Blocked in 3 places") and tab.is_visible("Trial")
+    expect tab.texts(css(".span.hole b")) == ["650 m", "700 m", "600 m"]
+    expect signed_in("admin").send(Server.surveys.list())[0].plan.holes.size == 1
+    tab.press("escape")
+    tab.click("End the trial")
+    expect tab.is_visible("Blocked in 1 place") and not tab.is_visible("Trial")
+  })
+}
+
+test "other dates can be tried, and owners only see them once they're adopted" {
+  play(() => {
+    tab = open_busy_valley()
+    rosa = signed_in("Rosa")
+    tab.type("What if we start on", "2027-04-13")
+    expect tab.value("and finish on") == "2027-04-26"
+    expect tab.texts(css(".span.hole b")) == ["750 m", "600 m"]
+    tab.type("and finish on", "2027-04-25")
+    expect tab.is_visible("Needs 3 more approvals")
+    expect rosa.send(Server.land.mine()).requests[0].period == days("04-05", "04-18")
+    tab.click("Adopt these dates")
+    expect rosa.send(Server.land.mine()).requests[0].period == days("04-13", "04-25")
+    expect tab.is_visible("Needs 3 more approvals") and not tab.is_visible("Trial")
+  })
+}
+
+test "dates that are over can't be adopted" {
+  play(() => {
+    tab = open_busy_valley()
+    tab.type("What if we start on", "2027-02-01")
+    expect tab.is_visible("The dates have passed")
+    tab.click("Adopt these dates")
+    expect tab.has_text(css("body"), "Those dates have already passed.")
   })
 }

@@ -12,7 +12,7 @@ import ./words
 
 table Say                         | text: Literal? {
   owner                           | `Owner`
-  standing                        | `For these dates`
+  standing                        | `For the survey's dates`
   available                       | `Available`
   note                            | `Their note`
   answered                        | `Answered`

@@ -12,6 +12,7 @@ import ./spot_dialog { SpotDialog }
 import ./spot_form { NewSpotDialog }
 import ./spot_table { SpotTable }
 import ./survey_form { SurveyButtons }
+import ./trial { Trial, TrialFields, TrialNotice }
 import ./verdict { Verdict }
 import ./words
 
@@ -29,8 +30,14 @@ type Tab = gaps | spots
 view SurveyScreen(id: Text, edit tab: Tab = :gaps) at "/surveys/{id}" in Shell {
   live line = await Server.surveys.line(id)
   live everyone = await Server.people.list()
-  live survey = @line.summary.survey
-  live plan = Plan(@survey, @line.spots)
+  live saved = @line.summary.survey
+
+  // The drawing and the tabs follow the trial. The heading and the dialogs show what's saved.
+  var trial = Trial {}
+  live survey = @trial.survey(@saved)
+  live spots = @trial.spots(@line.spots)
+  live plan = Plan(@survey, @spots)
+
   var open_id: Text? = none
   var is_adding = false
   var suggested_distance: Int? = none
@@ -39,13 +46,20 @@ view SurveyScreen(id: Text, edit tab: Tab = :gaps) at "/surveys/{id}" in Shell {
 
   <title>{@survey.name}</title>
   <header>
-    <hgroup><h1>{@survey.name}</h1><p>{outline(@survey)}</p></hgroup>
+    <hgroup><h1>{@survey.name}</h1><p>{outline(@saved)}</p></hgroup>
     <SurveyButtons summary={@line.summary}/>
     <button class="primary" on.click={start_adding(none)}>{say(:add_spot)}</button>
   </header>
   <div class="card stack">
-    <Verdict survey={@survey} plan={@plan} today={@line.today}/>
-    <LineDrawing survey={@survey} spots={@line.spots} plan={@plan} on.open={@open_id = value}/>
+    <Verdict
+      survey={@survey}
+      plan={@plan}
+      today={@line.today}
+      is_trial={@trial.differs_from(@saved)}
+    />
+    <LineDrawing survey={@survey} spots={@spots} plan={@plan} on.open={@open_id = value}/>
+    <TrialFields trial={edit @trial} saved={@saved.period} spots={@line.spots}/>
+    <TrialNotice trial={edit @trial} summary={@line.summary}/>
   </div>
   <tabs.Tabs
     id="survey"
@@ -65,12 +79,12 @@ view SurveyScreen(id: Text, edit tab: Tab = :gaps) at "/surveys/{id}" in Shell {
     match @tab {
       :gaps => <GapList
         survey={@survey}
-        spots={@line.spots}
+        spots={@spots}
         plan={@plan}
         on.open={@open_id = value}
         on.add={start_adding(value)}
       />
-      :spots => <SpotTable spots={@line.spots} period={@survey.period} on.open={@open_id = value}/>
+      :spots => <SpotTable spots={@spots} period={@survey.period} on.open={@open_id = value}/>
     }
   </tabs.Panel>
 
@@ -81,7 +95,7 @@ view SurveyScreen(id: Text, edit tab: Tab = :gaps) at "/surveys/{id}" in Shell {
     <SpotDialog
       spot={spot}
       owner_email={@everyone.first_where(it => it.id == spot.owner_id)?.email else ""}
-      period={@survey.period}
+      period={@saved.period}
       on.close={@open_id = none}
     />
   }

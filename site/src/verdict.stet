@@ -11,11 +11,12 @@ table Say              | text: Literal? {
   waiting(count: Int)  | `{count, plural, one {# gap is} other {# gaps are}} too wide. The line will be ready if the flagged spots are allowed.`
   blocked(limit: Text) | `Even if every unanswered spot were allowed, there would be a gap of over {limit}.`
   over                 | `Choose new dates to carry on. The owners' answers are kept.`
+  trial                | `Trial`
 }
 
 Say is translated
 
-pub view Verdict(survey: Survey, plan: Plan, today: Date) {
+pub view Verdict(survey: Survey, plan: Plan, today: Date, is_trial: Bool) {
   is_over = survey.period.is_over(today)
   limit = words.meters(survey.gap_limit)
   (icon, reason) = match plan.verdict() {
@@ -28,5 +29,6 @@ pub view Verdict(survey: Survey, plan: Plan, today: Date) {
   <div class="verdict" role="status">
     <span class={words.tone(plan, is_over)}><Icon name={icon}/></span>
     <hgroup><h2>{words.verdict(plan, is_over)}</h2><p>{reason}</p></hgroup>
+    if is_trial { <strong class="badge primary">{say(:trial)}</strong> }
   </div>
 }
