@@ -1,5 +1,5 @@
 // Allowing or refusing one spot, or several at once.
-import calls { Seen }
+import calls
 import editing { Draft }
 import icons { Icon }
 import locale
@@ -64,7 +64,6 @@ pub view AnswerButtons(spots: List<OwnSpot>, period: Period) {
       start={start}
       on.send={
         await Server.land.answer(@deciding.seen, value)
-        @opened = none
         toasts.show(say(:saved), kind: :success)
       }
       on.close={@opened = none}
@@ -73,12 +72,20 @@ pub view AnswerButtons(spots: List<OwnSpot>, period: Period) {
 }
 
 view AnswerDialog(spots: List<OwnSpot>, period: Period, start: Reply, on.send: Reply, on.close) {
+  // allow(unchecked-edit): the answer is sent with a `Seen` of the one that it replaces.
   var draft = Draft.of(start)
   live is_refusal = start.decision is :refuse
   live title = if @is_refusal { say(:refuse_title(spots.size)) } else { say(:allow_title) }
 
   <dialog.Dialog aria-label={@title} on.close={on.close()}>
-    <form edits={edit @draft} key={start.decision is :refuse} on.submit={await on.send(form)}>
+    <form
+      edits={edit @draft}
+      key={start.decision is :refuse}
+      on.submit={
+        await on.send(form)
+        on.close()
+      }
+    >
       <hgroup>
         <h2>{@title}</h2>
         for spot in spots { <p>"{spot.place} · {words.meters(spot.distance)}"</p> }

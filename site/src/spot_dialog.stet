@@ -77,7 +77,7 @@ view Facts(spot: LineSpot, owner_email: Str, period: Period) {
     if spot.answer is some(answer) {
       if answer.decision is :allow(_) {
         <dt>{say(:available)}</dt>
-        <dd>{words.allowed_dates(answer)}</dd>
+        <dd>{words.allowed_dates(spot.answer)}</dd>
       }
       if not answer.note.is_blank() {
         <dt>{say(:note)}</dt>

@@ -56,6 +56,7 @@ pub view SpotEditor(
   on.save: SpotDetails,
   on.cancel,
 ) {
+  // allow(unchecked-edit): the change is sent with a `Seen` of the spot and its answer.
   var draft = Draft.of(details)
 
   <form edits={edit @draft} key={id} on.submit={await on.save(form)}>
