@@ -36,3 +36,4 @@ The brief doesn't settle these. Each says what the app does today.
 - A spot that's allowed for other dates has been answered, so it's neither usable nor suggested.
 - An owner can change their answer at any time, even during the survey.
 - "Today" is the date in mainland Chile. A survey can't be given dates that are over, and a permission needs at least one day that hasn't passed.
+- Suggested dates keep the survey's length. They leave the fewest meters blocked, and if that's none, need the fewest approvals. They assume that whoever hasn't answered could allow any dates.

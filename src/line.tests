@@ -143,3 +143,22 @@ test "dates that are over can't be adopted" {
     expect tab.has_text(css("body"), "Those dates have already passed.")
   })
 }
+
+test "the chart has each permission's days, and the suggested dates unblock the line" {
+  play(() => {
+    tab = open_busy_valley()
+    tab.click("Dates")
+
+    // The chart has the 70 days from March 8 to May 16.
+    expect tab.attribute(css(".band"), "style") == "top: 40%; height: 20%;"
+    expect tab.attribute(css(".bar.other_dates"), "style")
+      == "left: 71.67%; top: 50%; height: 41.43%;"
+    expect tab.count(css(".bar.usable")) == 4
+    expect tab.is_visible("Apr 12 – Apr 25, 2027 would do better")
+    expect tab.texts(css(".suggestion .badge")) == ["Needs 3 more approvals"]
+
+    tab.click("Try these dates")
+    expect tab.texts(css(".verdict h2")) == ["Needs 3 more approvals"]
+    expect tab.count(css(".bar.usable")) == 5 and tab.has_text(css("main"), "No other 14 days")
+  })
+}

@@ -5,6 +5,7 @@ import ../../share/plan { Plan }
 import ../../share/survey { Survey }
 import ../../src/people
 import ../../src/surveys
+import ./dates_panel { DatesPanel }
 import ./gap_list { GapList }
 import ./line_drawing { LineDrawing }
 import ./shell { Shell }
@@ -16,16 +17,17 @@ import ./trial { Trial, TrialFields, TrialNotice }
 import ./verdict { Verdict }
 import ./words
 
-table Say                                         | text: Literal? {
+table Say           | text: Literal? {
   outline(dates: Text, length: Text, limit: Text) | `{dates} · {length} long · gaps of up to {limit}`
-  add_spot                                        | `Add a spot`
-  gaps(count: Int)                                | `Gaps to close ({count})`
-  spots(count: Int)                               | `Spots ({count})`
+  add_spot          | `Add a spot`
+  gaps(count: Int)  | `Gaps to close ({count})`
+  spots(count: Int) | `Spots ({count})`
+  dates             | `Dates`
 }
 
 Say is translated
 
-type Tab = gaps | spots
+type Tab = gaps | spots | dates
 
 view SurveyScreen(id: Text, edit tab: Tab = :gaps) at "/surveys/{id}" in Shell {
   live line = await Server.surveys.line(id)
@@ -72,6 +74,7 @@ view SurveyScreen(id: Text, edit tab: Tab = :gaps) at "/surveys/{id}" in Shell {
       match item {
         :gaps => "{say(:gaps(@plan.gaps.size))}"
         :spots => "{say(:spots(@line.spots.size))}"
+        :dates => "{say(:dates)}"
       }
     }
   </tabs.Tabs>
@@ -85,6 +88,12 @@ view SurveyScreen(id: Text, edit tab: Tab = :gaps) at "/surveys/{id}" in Shell {
         on.add={start_adding(value)}
       />
       :spots => <SpotTable spots={@spots} period={@survey.period} on.open={@open_id = value}/>
+      :dates => <DatesPanel
+        survey={@survey}
+        spots={@spots}
+        today={@line.today}
+        on.choose={@trial.period = value}
+      />
     }
   </tabs.Panel>
 
