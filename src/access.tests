@@ -7,6 +7,7 @@ import ./main { play }
 import ./people { invited }
 import ./samples { add_valley, all_april, answering, spot_of, spots_in }
 import ./spots
+import ./owners
 
 // This fails if a user can see or change what's another's, or use what's only for staff. It finds
 // each export by itself. If the app is meant to share
@@ -77,13 +78,16 @@ fn set_up_users(name: Str) -> Customer {
   expect signed_out.post("/_calls/sign_out", "").status() == 204
   ((clerk, _), (leaver, leaver_id)) =
     (invited("clerk-{name}", :researcher), invited("left-{name}", :researcher))
-  listed = spots_in(admin, add_valley(admin, [spot_of(name, 300)]))[0]
+  survey_id = add_valley(admin, [spot_of(name, 300), spot_of(name, 900), spot_of(name, 950)])
+  admin.send(Server.spots.remove(Seen.of(spots_in(admin, survey_id)[2])))
+  listed = spots_in(admin, survey_id)[0]
+  admin.send(Server.owners.ask(survey_id, listed.owner_id))
   admin.send(Server.spots.change(Seen.of(listed), spot_of(name, 400, "{name}'s orchard")))
   user.send(answering(user, [400], all_april(), "{name} has the key"))
   Customer {
     people: [user],
     staff: [copy admin, copy clerk],  // They may see every user's data.
-    staff_only: ["/_calls/people/*", "/_calls/spots/*", "/_calls/surveys/*"],
+    staff_only: ["/_calls/owners/*", "/_calls/people/*", "/_calls/spots/*", "/_calls/surveys/*"],
     refused: [(signed_out, "/_calls/account/my_name"), (clerk, only_for_admins)],
     leavers: [(leaver, admin.new_call(Server.people.set_disabled(leaver_id, true)))],
   }

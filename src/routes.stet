@@ -4,6 +4,8 @@ import server/http
 import ./account
 import ./account_mail
 import ./land
+import ./letters
+import ./owners
 import ./people
 import ./reset
 import ./spots
@@ -21,6 +23,7 @@ pub fn config() -> http.Config {
 pub fn add(edit router: backend.Router) {
   account.add_routes(edit router)
   land.add_routes(edit router)
+  owners.add_routes(edit router)
   people.add_routes(edit router)
   reset.add_routes(edit router)
   spots.add_routes(edit router)
@@ -28,6 +31,7 @@ pub fn add(edit router: backend.Router) {
   backend.add_sign_out(edit router, database)
   router.background(() => account_mail.send_codes(database))
   router.background(() => account_mail.send_links(database))
+  router.background(() => letters.send_queued())
 }
 
 // Says who sent each request.

@@ -5,7 +5,7 @@ import ../share/period { days }
 import ../share/permission { Decision }
 import ../share/spot { LineSpot, Place }
 import ../share/survey { Distance, Note, Survey }
-import ./account { joined }
+import ./account { email_of, joined }
 import ./land { OwnSpot, Reply }
 import ./spots { SpotDetails }
 import ./surveys
@@ -24,7 +24,7 @@ pub fn valley() -> Survey {
 }
 
 pub fn spot_of(owner: Str, distance: Distance, place: Place = "A field") -> SpotDetails {
-  SpotDetails { distance, place, owner_email: "{owner}@example.com", owner_name: owner }
+  SpotDetails { distance, place, owner_email: email_of(owner), owner_name: owner }
 }
 
 // Returns the survey's id.

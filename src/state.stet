@@ -33,6 +33,9 @@ pub type State {
 
   // By spot id. These are private, since a note may say how to get through a locked gate.
   pub answers: store.Table<Text, Private<Answer>> = store.Table(),
+
+  // When each owner was last asked by mail, by survey id and then user id.
+  pub asked: store.Table<(Text, Text), Moment> = store.Table(),
 }
 
 pub State is store.Tables
@@ -58,7 +61,7 @@ pub State is saved_state.Stored {
   // This runs after every change, whichever mutation, job or sign-up made it. If a rule is broken,
   // nothing is saved. state.tests breaks each one on purpose.
   fn rules(before: State, after: State, edit tx: saved_state.Tx) {
-    State { names, surveys, spots, answers } = after
+    State { names, surveys, spots, answers, asked: _ } = after
     is_researcher = tx.role >= Role.researcher.rank()
 
     only_own_name = names.all_changes(before.names, (member_id, _, _) => member_id == tx.user_id)

@@ -75,6 +75,7 @@ export mutation remove(staff: Staff, edit db: State, seen: Seen<Summary>) {
   spots = access.line_spots(db, staff, id)
   seen.check_unchanged(Summary(id, access.survey(db, staff, id), spots))
   for spot in spots { db.remove_spot(spot.id) }
+  for key in db.asked.all().under(id).keys() { db.asked.remove(key) }
   db.surveys.remove(id)
 }
 

@@ -3,11 +3,12 @@ import messages
 import widgets/tabs
 import ../../share/plan { Plan }
 import ../../share/survey { Survey }
-import ../../src/people
+import ../../src/owners
 import ../../src/surveys
 import ./dates_panel { DatesPanel }
 import ./gap_list { GapList }
 import ./line_drawing { LineDrawing }
+import ./owner_table { OwnerTable }
 import ./shell { Shell }
 import ./spot_dialog { SpotDialog }
 import ./spot_form { NewSpotDialog }
@@ -17,21 +18,22 @@ import ./trial { Trial, TrialFields, TrialNotice }
 import ./verdict { Verdict }
 import ./words
 
-table Say           | text: Literal? {
+table Say            | text: Literal? {
   outline(dates: Text, length: Text, limit: Text) | `{dates} · {length} long · gaps of up to {limit}`
-  add_spot          | `Add a spot`
-  gaps(count: Int)  | `Gaps to close ({count})`
-  spots(count: Int) | `Spots ({count})`
-  dates             | `Dates`
+  add_spot           | `Add a spot`
+  gaps(count: Int)   | `Gaps to close ({count})`
+  spots(count: Int)  | `Spots ({count})`
+  dates              | `Dates`
+  owners(count: Int) | `Owners ({count})`
 }
 
 Say is translated
 
-type Tab = gaps | spots | dates
+type Tab = gaps | spots | owners | dates
 
 view SurveyScreen(id: Text, edit tab: Tab = :gaps) at "/surveys/{id}" in Shell {
   live line = await Server.surveys.line(id)
-  live everyone = await Server.people.list()
+  live landowners = await Server.owners.list(id)
   live saved = @line.summary.survey
 
   // The drawing and the tabs follow the trial. The heading and the dialogs show what's saved.
@@ -74,6 +76,7 @@ view SurveyScreen(id: Text, edit tab: Tab = :gaps) at "/surveys/{id}" in Shell {
       match item {
         :gaps => "{say(:gaps(@plan.gaps.size))}"
         :spots => "{say(:spots(@line.spots.size))}"
+        :owners => "{say(:owners(@landowners.size))}"
         :dates => "{say(:dates)}"
       }
     }
@@ -88,6 +91,7 @@ view SurveyScreen(id: Text, edit tab: Tab = :gaps) at "/surveys/{id}" in Shell {
         on.add={start_adding(value)}
       />
       :spots => <SpotTable spots={@spots} period={@survey.period} on.open={@open_id = value}/>
+      :owners => <OwnerTable survey_id={id} listed={@landowners} spots={@spots} plan={@plan}/>
       :dates => <DatesPanel
         survey={@survey}
         spots={@spots}
@@ -103,7 +107,7 @@ view SurveyScreen(id: Text, edit tab: Tab = :gaps) at "/surveys/{id}" in Shell {
   if @line.spots.first_where(it => it.id == @open_id) is some(spot) {
     <SpotDialog
       spot={spot}
-      owner_email={@everyone.first_where(it => it.id == spot.owner_id)?.email else ""}
+      owner_email={@landowners.first_where(it => it.id == spot.owner_id)?.email else ""}
       period={@saved.period}
       on.close={@open_id = none}
     />

@@ -1,0 +1,99 @@
+// The owners along a line, and asking them by mail for the answers that are missing.
+import calls
+import server/backend { After, Now, Staff, Tx }
+import server/members { Member }
+import server/password_reset
+import ../share/spot { LineSpot }
+import ../share/survey { Survey }
+import ./access
+import ./account
+import ./account_mail
+import ./calendar
+import ./letters
+import ./state { database, State }
+
+pub data Owner {
+  key id: Text,
+  name: Text,
+  email: Text,
+  is_invited: Bool,
+  is_disabled: Bool,
+  asked_at: Moment?,
+  may_ask: Bool,
+}
+
+// In the order of their first spots. Accounts aren't part of the State, so this doesn't take `db`.
+export query list(staff: Staff, now: Now, survey_id: Text) -> List<Owner> {
+  db = database.state()
+  survey = access.survey(db, staff, survey_id)
+  by_owner(access.line_spots(db, staff, survey_id)).map((id, own_spots) => {
+    member = database.members().get(id) else panic("a spot's owner has an account")
+    asked_at = db.asked.get((survey_id, id))
+    Owner {
+      id,
+      name: account.name_of(db, id),
+      email: member.name,
+      is_invited: member.invited,
+      is_disabled: member.disabled,
+      asked_at,
+      may_ask: reason_not_to_ask(member, survey, own_spots, asked_at, now) is none,
+    }
+  })
+}
+
+fn by_owner(spots: [LineSpot]) -> Map<Text, List<LineSpot>> {
+  var groups = Map<Text, List<LineSpot>>()
+  for spot in spots { groups.get_or_insert(spot.owner_id, []).push(spot) }
+  groups
+}
+
+fn reason_not_to_ask(
+  member: Member,
+  survey: Survey,
+  own_spots: [LineSpot],
+  asked_at: Moment?,
+  now: Moment,
+) -> calls.CallError? {
+  if survey.period.is_over(calendar.today(now)) {
+    return calls.invalid("Those dates have already passed.")
+  }
+
+  if member.disabled { return calls.invalid("That owner's account is disabled.") }
+  if own_spots.all(spot => spot.standing(survey.period) is :usable | :refused) {
+    return calls.invalid("That owner has nothing left to answer.")
+  }
+
+  if asked_at is some(last) and now - last < 24h {
+    return calls.invalid("That owner has already been emailed in the last 24 hours.")
+  }
+
+  none
+}
+
+export mutation ask(_: Staff, survey_id: Text, owner_id: Text) -> After<Asking, ()> {
+  account_mail.check_can_send()
+  After(Asking { survey_id, owner_id })
+}
+
+data Asking { survey_id: Text, owner_id: Text }
+
+Asking is backend.Change {
+  fn save(self, staff: Staff, edit db: State, edit tx: Tx) {
+    survey = access.survey(db, staff, @survey_id)
+    member = tx.members.get(@owner_id) else fail calls.not_found()
+    own_spots = access.line_spots(db, staff, @survey_id).filter(spot => spot.owner_id == @owner_id)
+    asked_at = db.asked.get((@survey_id, @owner_id))
+    if reason_not_to_ask(member, survey, own_spots, asked_at, tx.now) is some(refusal) {
+      fail refusal
+    }
+
+    db.asked.put((@survey_id, @owner_id), tx.now)
+
+    // Someone who hasn't chosen a password can't sign in, and their first link may have expired.
+    if member.invited {
+      _ = password_reset.invite(edit tx, member.name, members.as_staff(staff), database)
+    } else {
+      letters.queue(edit tx, @survey_id, @owner_id)
+    }
+  }
+}
