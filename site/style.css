@@ -19,7 +19,8 @@
 main { overflow-wrap: break-word }
 main:has(> .reading) { max-width: 52rem; margin-inline: auto }
 .typed { white-space: pre-line; overflow-wrap: anywhere }
-dialog:has(.pair) { width: 36rem }
+.pasted { min-height: 10rem; max-height: 45vh }
+dialog:has(.pair, .pasted) { width: 36rem }
 .pair { display: grid; gap: 1rem; grid-template-columns: repeat(auto-fit, minmax(8.5rem, 1fr)) }
 
 .sign-in { width: 100%; max-width: 24rem; margin-inline: auto }

@@ -79,15 +79,18 @@ fn set_up_users(name: Str) -> Customer {
   ((clerk, _), (leaver, leaver_id)) =
     (invited("clerk-{name}", :researcher), invited("left-{name}", :researcher))
   survey_id = add_valley(admin, [spot_of(name, 300), spot_of(name, 900), spot_of(name, 950)])
-  admin.send(Server.spots.remove(Seen.of(spots_in(admin, survey_id)[2])))
   listed = spots_in(admin, survey_id)[0]
   admin.send(Server.owners.ask(survey_id, listed.owner_id))
   admin.send(Server.spots.change(Seen.of(listed), spot_of(name, 400, "{name}'s orchard")))
   user.send(answering(user, [400], all_april(), "{name} has the key"))
+  admin.send(Server.spots.remove(Seen.of(spots_in(admin, survey_id)[2])))
   Customer {
     people: [user],
     staff: [copy admin, copy clerk],  // They may see every user's data.
-    staff_only: ["/_calls/owners/*", "/_calls/people/*", "/_calls/spots/*", "/_calls/surveys/*"],
+    staff_only: [
+      "/_calls/owners/*", "/_calls/pasting/*", "/_calls/people/*", "/_calls/spots/*",
+      "/_calls/surveys/*",
+    ],
     refused: [(signed_out, "/_calls/account/my_name"), (clerk, only_for_admins)],
     leavers: [(leaver, admin.new_call(Server.people.set_disabled(leaver_id, true)))],
   }

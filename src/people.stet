@@ -84,7 +84,9 @@ pub fn find_or_invite(
   }
 
   if tx.members.by_name(address) is some(member) { return member.id }
-  new_name = name else fail calls.invalid("Nobody here has that email yet, so give their name too.")
+  new_name = name
+    else fail calls.invalid(`{email} is new here, so give their name too.`)
+      .with_value("email", address)
   member = password_reset.invite(edit tx, address, members.as_staff(staff), database)
   db.names.put(member.id, new_name)
   member.id

@@ -6,6 +6,7 @@ import ./account_mail
 import ./land
 import ./letters
 import ./owners
+import ./pasting
 import ./people
 import ./reset
 import ./spots
@@ -24,6 +25,7 @@ pub fn add(edit router: backend.Router) {
   account.add_routes(edit router)
   land.add_routes(edit router)
   owners.add_routes(edit router)
+  pasting.add_routes(edit router)
   people.add_routes(edit router)
   reset.add_routes(edit router)
   spots.add_routes(edit router)

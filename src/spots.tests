@@ -38,7 +38,7 @@ test "a spot that can't be added is explained, and nobody is invited for it" {
       (spot_of("bo", 3_001), "3001 m is past the end of the line, which is 3000 m long."),
       (
         SpotDetails { ..spot_of("bo", 5), owner_name: none },
-        "Nobody here has that email yet, so give their name too.",
+        "bo@example.com is new here, so give their name too.",
       ),
       (SpotDetails { ..spot_of("bo", 5), owner_email: "bo" }, "“bo” isn't an email address."),
     )

@@ -9,6 +9,7 @@ import ./dates_panel { DatesPanel }
 import ./gap_list { GapList }
 import ./line_drawing { LineDrawing }
 import ./owner_table { OwnerTable }
+import ./paste_form { PasteButton }
 import ./shell { Shell }
 import ./spot_dialog { SpotDialog }
 import ./spot_form { NewSpotDialog }
@@ -52,6 +53,7 @@ view SurveyScreen(id: Text, edit tab: Tab = :gaps) at "/surveys/{id}" in Shell {
   <header>
     <hgroup><h1>{@survey.name}</h1><p>{outline(@saved)}</p></hgroup>
     <SurveyButtons summary={@line.summary}/>
+    <PasteButton survey_id={id}/>
     <button class="primary" on.click={start_adding(none)}>{say(:add_spot)}</button>
   </header>
   <div class="card stack">

@@ -1,0 +1,71 @@
+// Adding many spots at once, from rows that are pasted out of a spreadsheet.
+import calls
+import csv
+import server/backend { After, Staff, Tx }
+import ../share/spot { Place }
+import ../share/survey { Distance, Name }
+import ./account_mail
+import ./spots { SpotDetails }
+import ./state { State }
+
+// Adds every row or none, and returns how many.
+export mutation add_spots(_: Staff, survey_id: Text, rows: Text) -> After<Paste, Int> {
+  account_mail.check_can_send()
+  After(Paste { survey_id, listed: read_rows(rows) })
+}
+
+data Paste { survey_id: Text, listed: List<SpotDetails> }
+
+Paste is backend.Change {
+  fn save(self, staff: Staff, edit db: State, edit tx: Tx) -> Int {
+    for details in @listed {
+      id = tx.new_id()
+      spots.put(staff, edit db, edit tx, id, @survey_id, details)
+    }
+
+    @listed.size
+  }
+}
+
+fn read_rows(text: Str) -> List<SpotDetails> {
+  var listed = List<SpotDetails>()
+  for index, line in text.lines() {
+    cells = split_cells(line, index + 1)
+    is_heading = listed.is_empty() and not line.has('@') and not line.bytes.any(it => it.is_digit())
+    if is_heading or cells.all(cell => cell.is_empty()) { continue }
+    listed.push(read_row(cells, "{index + 1}"))
+  }
+
+  if listed.is_empty() { fail calls.invalid("Paste at least one row.") }
+  listed
+}
+
+// A spreadsheet copies cells with tabs between them, and doesn't escape a quote in one.
+fn split_cells(line: Str, row: Int) -> List<Text> {
+  if line.has('\t') {
+    return line.split('\t').list().map(cell => Text(cell.trim()))
+  }
+
+  parsed = csv.rows(line, csv.guess_separator(line)) catch _ {
+    fail calls.invalid(`Row {row} has a quotation mark out of place.`).with_value("row", "{row}")
+  }
+
+  parsed.flat_map(cells => cells.map(cell => Text(cell.trim())))
+}
+
+fn read_row(cells: [Text], row: Str) -> SpotDetails {
+  [meters, described, name, owner_email] = cells
+    else fail calls.invalid(`Row {row} needs four cells: distance, place, owner and email.`)
+      .with_value("row", row)
+
+  // 1.200 means different things in Spanish and in English, so it isn't guessed at.
+  distance = Distance.of(meters.to_int() else -1)
+    else fail calls.invalid(`Row {row} needs a distance in whole meters, such as 1200.`)
+      .with_value("row", row)
+
+  place = Place.of(described)
+    else fail calls.invalid(`Row {row} needs a place, of up to 200 characters.`)
+      .with_value("row", row)
+
+  SpotDetails { distance, place, owner_email, owner_name: Name.of(name) }
+}

@@ -1,0 +1,47 @@
+import test_tabs { css }
+import server/scenarios
+import ./account { signed_in }
+import ./main { play }
+import ./people
+import ./samples { add_valley, spot_of, spots_in }
+
+test "rows may have tabs, commas or semicolons, a heading and blank lines" {
+  text = each(
+    "400\tWell, north side\tAnn\tann@example.com",
+    "Distancia;Lugar;Dueño;Correo\r\n400;Well, north side;Ann;ann@example.com\r\n;;;\r\n",
+    "\n 400 ,\"Well, north side\", Ann , ann@example.com\n\n",
+  )
+  expect read_rows(text) == [spot_of("Ann", 400, "Well, north side")]
+}
+
+expect read_rows("5\tFundo \"El Sauce\"\tAnn\tann@example.com")[0].place == `Fundo "El Sauce"`
+
+test "a mistake is reported with its row, and is never taken for a heading" {
+  (text, reason) = each(
+    ("1.200,Well,Ann,a@example.com", "Row 1 needs a distance"),
+    ("far,Well,Ann,a@example.com", "Row 1 needs a distance"),
+    ("5,Well,Ann,a@example.com\n\n-5,Well,Ann,a@example.com", "Row 3 needs a distance"),
+    ("5,Well,Ann", "Row 1 needs four cells"),
+    ("5,,Ann,a@example.com", "Row 1 needs a place"),
+    ("5,\"Well,Ann,a@example.com", "Row 1 has a quotation mark"),
+    (" ", "Paste at least one row."),
+  )
+  expect read_rows(text) fails e and e.message.starts_with(reason)
+}
+
+test "a paste adds all of its rows or none, and invites each owner once" with scenarios, test_tabs {
+  play(() => {
+    admin = signed_in("admin")
+    id = add_valley(admin, [])
+    tab = admin.open_tab("/surveys/{id}")
+    tab.click("Paste spots")
+    tab.type("Rows", "400,Well,Ann,ann@example.com\n400,Barn,,ann@example.com")
+    tab.click("Add spots")
+    expect tab.has_text(css("dialog"), "Two spots can't both be at 400 m.")
+    expect spots_in(admin, id).is_empty() and admin.send(Server.people.list()).size == 1
+
+    tab.type("Rows", "400,Well,Ann,ann@example.com\n800,Barn,,ann@example.com")
+    tab.click("Add spots")
+    expect tab.has_text(css("body"), "Added 2 spots.") and tab.is_visible("Owners (1)")
+  })
+}
