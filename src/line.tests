@@ -1,5 +1,6 @@
 // What researchers are shown about the line. The answers are worked out by hand, from the picture
 // of the busy valley in samples.tests.
+import csv
 import test_tabs { BrowserTab, css }
 import server/scenarios { becomes_true }
 import ../share/period { days }
@@ -160,5 +161,25 @@ test "the chart has each permission's days, and the suggested dates unblock the 
     tab.click("Try these dates")
     expect tab.texts(css(".verdict h2")) == ["Needs 3 more approvals"]
     expect tab.count(css(".bar.usable")) == 5 and tab.has_text(css("main"), "No other 14 days")
+  })
+}
+
+test "the field sheet has just the usable spots, whatever is being tried" {
+  play(() => {
+    tab = open_busy_valley()
+    tab.type("What if we start on", "2027-04-12")
+    tab.click("Field sheet")
+    sheet = tab.downloads()[0]
+    rows = csv.rows(sheet.text(), ',')
+    expect sheet.name == "Aconcagua crossing 2027-04-05 2027-04-18.csv"
+    expect rows[1..].map(row => row[0]) == ["150", "550", "1700", "2400"]
+    expect rows[2] == [
+      "550",
+      "Walnut grove, by the canal",
+      "Rosa",
+      "rosa@example.com",
+      "Apr 1 – Apr 30, 2027",
+      "Please shut the gate behind you.",
+    ]
   })
 }

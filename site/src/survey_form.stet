@@ -1,6 +1,7 @@
 // The dialogs that start a survey and edit one.
 import calls
 import editing { Draft }
+import icons { Icon }
 import messages
 import router
 import widgets/dialog
@@ -62,7 +63,9 @@ pub view SurveyButtons(summary: Summary) {
   var is_editing = false
 
   <button
-    class="ghost"
+    class="ghost icon"
+    aria-label={say(:delete_survey)}
+    data-tip={say(:delete_survey)}
     on.click={
       question = say(:delete_question(summary.survey.name))
       detail = say(:delete_detail(summary.spot_count, summary.answer_count))
@@ -72,9 +75,11 @@ pub view SurveyButtons(summary: Summary) {
       }
     }
   >
-    {say(:delete_survey)}
+    <Icon name={icons.trash}/>
   </button>
-  <button on.click={@is_editing = true}>{say(:edit_survey)}</button>
+  <button class="ghost" on.click={@is_editing = true}>
+    <Icon name={icons.pencil}/>{say(:edit_survey)}
+  </button>
   if @is_editing {
     <SurveyEditor summary={summary} on.close={@is_editing = false}/>
   }

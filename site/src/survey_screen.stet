@@ -6,6 +6,7 @@ import ../../share/survey { Survey }
 import ../../src/owners
 import ../../src/surveys
 import ./dates_panel { DatesPanel }
+import ./field_sheet { FieldSheetButton }
 import ./gap_list { GapList }
 import ./line_drawing { LineDrawing }
 import ./owner_table { OwnerTable }
@@ -53,6 +54,7 @@ view SurveyScreen(id: Text, edit tab: Tab = :gaps) at "/surveys/{id}" in Shell {
   <header>
     <hgroup><h1>{@survey.name}</h1><p>{outline(@saved)}</p></hgroup>
     <SurveyButtons summary={@line.summary}/>
+    <FieldSheetButton survey={@saved} spots={@line.spots} landowners={@landowners}/>
     <PasteButton survey_id={id}/>
     <button class="primary" on.click={start_adding(none)}>{say(:add_spot)}</button>
   </header>
