@@ -1,30 +1,16 @@
 // Adding many spots at once, from rows that are pasted out of a spreadsheet.
 import calls
 import csv
-import server/backend { After, Staff, Tx }
+import server/backend { After, Staff }
 import ../share/spot { Place }
 import ../share/survey { Distance, Name }
 import ./account_mail
-import ./spots { SpotDetails }
-import ./state { State }
+import ./spots { Addition, SpotDetails }
 
 // Adds every row or none, and returns how many.
-export mutation add_spots(_: Staff, survey_id: Text, rows: Text) -> After<Paste, Int> {
+export mutation add_spots(_: Staff, survey_id: Text, rows: Text) -> After<Addition, Int> {
   account_mail.check_can_send()
-  After(Paste { survey_id, listed: read_rows(rows) })
-}
-
-data Paste { survey_id: Text, listed: List<SpotDetails> }
-
-Paste is backend.Change {
-  fn save(self, staff: Staff, edit db: State, edit tx: Tx) -> Int {
-    for details in @listed {
-      id = tx.new_id()
-      spots.put(staff, edit db, edit tx, id, @survey_id, details)
-    }
-
-    @listed.size
-  }
+  After(Addition { survey_id, listed: read_rows(rows) })
 }
 
 fn read_rows(text: Str) -> List<SpotDetails> {

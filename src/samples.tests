@@ -30,7 +30,7 @@ pub fn spot_of(owner: Str, distance: Distance, place: Place = "A field") -> Spot
 // Returns the survey's id.
 pub fn add_valley(researcher: TestClient, listed: [SpotDetails]) -> Text {
   id = researcher.send(Server.surveys.add(valley()))
-  for details in listed { researcher.send(Server.spots.add(id, details)) }
+  for details in listed { _ = researcher.send(Server.spots.add(id, details)) }
   id
 }
 

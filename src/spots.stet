@@ -1,6 +1,6 @@
 // Researchers list the spots along a line. Naming a new owner invites them by mail, and a
 // transaction can't check the mail settings, so such a mutation returns its change in `After`.
-import calls { Edit, Seen }
+import calls { Seen }
 import server/backend { After, Staff, Tx }
 import ../share/spot { LineSpot, Place }
 import ../share/survey { Distance, Name }
@@ -17,17 +17,23 @@ pub data SpotDetails {
   owner_name: Name? = none,
 }
 
-export mutation add(_: Staff, survey_id: Text, details: SpotDetails) -> After<Addition, ()> {
+export mutation add(_: Staff, survey_id: Text, details: SpotDetails) -> After<Addition, Int> {
   account_mail.check_can_send()
-  After(Addition { survey_id, details })
+  After(Addition { survey_id, listed: [details] })
 }
 
-data Addition { survey_id: Text, details: SpotDetails }
+// Saving this returns how many spots it added.
+pub data Addition { survey_id: Text, listed: List<SpotDetails> }
 
-Addition is backend.Change {
-  fn save(self, staff: Staff, edit db: State, edit tx: Tx) {
-    id = tx.new_id()
-    put(staff, edit db, edit tx, id, @survey_id, @details)
+pub Addition is backend.Change {
+  fn save(self, staff: Staff, edit db: State, edit tx: Tx) -> Int {
+    for details in @listed {
+      id = tx.new_id()
+      spot = prepare(staff, edit db, edit tx, id, @survey_id, details)
+      db.add_spot(id, spot)
+    }
+
+    @listed.size
   }
 }
 
@@ -49,7 +55,8 @@ Revision is backend.Change {
     id = @seen.value.id
     @seen.check_unchanged(access.line_spot(db, staff, id))
     saved = access.spot(db, staff, id)
-    put(staff, edit db, edit tx, id, saved.survey_id, @details)
+    spot = prepare(staff, edit db, edit tx, id, saved.survey_id, @details)
+    db.change_spot(id, spot)
   }
 }
 
@@ -60,17 +67,18 @@ export mutation remove(staff: Staff, edit db: State, seen: Seen<LineSpot>) {
   db.remove_spot(id)
 }
 
-pub fn put(
+// Checks the details of the spot with this id, and finds or invites its owner.
+fn prepare(
   staff: Staff,
   edit db: State,
   edit tx: Tx,
   id: Str,
   survey_id: Str,
   details: SpotDetails,
-) {
+) -> Spot {
   check_position(staff, db, id, survey_id, details.distance)
   owner_id = people.find_or_invite(staff, edit db, edit tx, details.owner_email, details.owner_name)
-  db.put_spot(id, Spot { survey_id, distance: details.distance, place: details.place, owner_id })
+  Spot { survey_id, distance: details.distance, place: details.place, owner_id }
 }
 
 fn check_position(staff: Staff, db: State, id: Str, survey_id: Str, distance: Distance) {

@@ -125,8 +125,13 @@ pub fn State.spots_fit(self, survey_id: Str, length: Int) -> Bool {
   @spots.all_with_key(it => it.survey, survey_id).values().all(spot => spot.distance <= length)
 }
 
+pub fn State.add_spot(edit self, id: Str, take spot: Spot) {
+  if @answers.has(id) { panic("a new id has no answer") }
+  @spots.insert(id, spot)
+}
+
 // The spot loses its answer, unless it's saved just as it was.
-pub fn State.put_spot(edit self, id: Str, take spot: Spot) {
+pub fn State.change_spot(edit self, id: Str, take spot: Spot) {
   if @spots.get(id) == spot { return }
   @spots.put(id, spot)
   @answers.remove(id)

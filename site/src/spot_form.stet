@@ -38,7 +38,7 @@ pub view NewSpotDialog(survey_id: Text, suggested: Int?, on.close) {
       edits={edit @draft}
       key={suggested}
       on.submit={
-        await Server.spots.add(survey_id, form)
+        _ = await Server.spots.add(survey_id, form)
         on.close()
       }
     >
