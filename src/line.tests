@@ -126,6 +126,9 @@ test "other dates can be tried, and owners only see them once they're adopted" {
     tab.type("What if we start on", "2027-04-13")
     expect tab.value("and finish on") == "2027-04-26"
     expect tab.texts(css(".span.hole b")) == ["750 m", "600 m"]
+    tab.type("and finish on", "2027-01-26")
+    tab.click("Gaps to close (2)")
+    expect tab.value("and finish on") == "2027-04-26"
     tab.type("and finish on", "2027-04-25")
     expect tab.is_visible("Needs 3 more approvals")
     expect rosa.send(Server.land.mine()).requests[0].period == days("04-05", "04-18")

@@ -1,4 +1,5 @@
 // When each spot is available, and whether other dates would do better.
+import locale
 import messages
 import time { Date }
 import ../../share/period { Period }
@@ -7,6 +8,7 @@ import ../../share/plan { Plan }
 import ../../share/schedule { better_period }
 import ../../share/spot { LineSpot }
 import ../../share/survey { Survey }
+import ./line_drawing { Axis }
 import ./scale { percent }
 import ./words
 
@@ -36,7 +38,10 @@ pub view DatesPanel(survey: Survey, spots: List<LineSpot>, today: Date, on.choos
     } else {
       <p>{say(:no_better(survey.period.day_count()))}</p>
     }
-    <Availability survey={survey} spots={spots}/>
+    <div>
+      <Availability survey={survey} spots={spots}/>
+      <Axis length={survey.length} most={7}/>
+    </div>
     <small class="muted">{say(:caption)}</small>
   </div>
 }
@@ -48,6 +53,12 @@ view Availability(survey: Survey, spots: List<LineSpot>) {
       <div class="band" style.top="{top}%" style.height="{height}%">
         <b>{words.dates(survey.period)}</b>
       </div>
+    }
+    for day in [survey.period.first.plus_days(-14), survey.period.last.plus_days(15)].filter_map(
+      it => it
+    ) {
+      (top, _) = extent(Period { first: day, last: day }, survey.period) else continue
+      <div class="rule" style.top="{top}%">{locale.date(day, :month_and_day)}</div>
     }
     for spot in spots {
       for i, allowed in allowed_periods(spot.answer) key i {

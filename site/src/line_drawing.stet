@@ -50,11 +50,7 @@ pub view LineDrawing(survey: Survey, spots: List<LineSpot>, plan: Plan, on.open:
             />
           }
         </div>
-        <div class="axis" aria-hidden="true">
-          for tick in ticks(survey.length, 7 * @zoom) {
-            <span style.left="{percent(tick, survey.length)}%">{words.meters(tick)}</span>
-          }
-        </div>
+        <Axis length={survey.length} most={7 * @zoom}/>
       </div>
     </div>
     <figcaption>
@@ -62,6 +58,14 @@ pub view LineDrawing(survey: Survey, spots: List<LineSpot>, plan: Plan, on.open:
       <label>{say(:zoom)}<input type="range" min="1" max="20" value={edit @zoom}/></label>
     </figcaption>
   </figure>
+}
+
+pub view Axis(length: Width, most: Int) {
+  <div class="axis" aria-hidden="true">
+    for tick in ticks(length, most) {
+      <span style.left="{percent(tick, length)}%">{words.meters(tick)}</span>
+    }
+  </div>
 }
 
 view Pin(spot: LineSpot, survey: Survey, is_asked: Bool, on.open) {
