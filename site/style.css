@@ -23,7 +23,6 @@ main:has(> .reading) { max-width: 52rem; margin-inline: auto }
 dialog:has(.pair, .pasted) { width: 36rem }
 .pair { display: grid; gap: 1rem; grid-template-columns: repeat(auto-fit, minmax(8.5rem, 1fr)) }
 
-.sign-in { width: 100%; max-width: 24rem; margin-inline: auto }
 .signed-out { visibility: hidden }
 .sign-in-again { width: 26rem; border: 0; background: none; box-shadow: none }
 .sign-in-again[open] { display: grid; gap: 1rem }

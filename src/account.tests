@@ -21,13 +21,12 @@ fn post_join(name: Str, code: Text?) -> Reply {
   anonymous().post_call(Server.account.join(name, email_of(name), "a-password", code))
 }
 
-// Returns the code in the newest mail to them, which starts with that or with a link that ends in
-// it.
+// Returns the code in the newest mail to them, which starts with it or has a link that ends in it.
 pub fn mailed_code(name: Str, since: Checkpoint) -> Text {
   to_them: Text = "MAIL {email_of(name)}"
   expect becomes_true(20s, () => not since.outgoing_calls(to_them).is_empty())
-  line = copy last_as_reply(since.outgoing_calls(to_them)).body.lines()[0]
-  Text(line.cut('#').1 else line)
+  body = copy last_as_reply(since.outgoing_calls(to_them)).body
+  Text((body.cut('#').1 else body).lines()[0])
 }
 
 // The settings in `play` add an admin, who is `signed_in("admin")`.

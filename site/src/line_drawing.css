@@ -3,7 +3,6 @@ figure { margin: 0; min-width: 0; print-color-adjust: exact }
 /* The padding leaves room for a pin at either end of the line. */
 .scroller { overflow-x: auto; margin-inline: -.875rem; padding-inline: .875rem }
 .sky, .ground, .axis { position: relative }
-.backdrop { position: absolute; inset: 0; width: 100%; height: 100% }
 
 .sky {
   display: flex; justify-content: space-between; gap: 2rem; height: 7.5rem; padding: .5rem .75rem;
@@ -12,11 +11,8 @@ figure { margin: 0; min-width: 0; print-color-adjust: exact }
 }
 .sky span { position: relative; font: italic .9375rem var(--font-heading) }
 .sky span:last-child { text-align: end }
-.far { fill: var(--andes) }
-.near { fill: var(--hills) }
 
 .ground { height: 6.5rem; border-top: 5px solid var(--usable); background: var(--rock) }
-.strata { fill: var(--sand); fill-opacity: .38 }
 
 .gap { --tone: var(--waiting) }
 .hole { --tone: var(--refused) }
