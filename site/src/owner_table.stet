@@ -8,6 +8,7 @@ import ../../share/plan { Plan }
 import ../../share/spot { LineSpot }
 import ../../share/survey { Distance }
 import ../../src/owners { Owner }
+import ./identity { Identity }
 
 table Say              | text: Literal? {
   owners               | `Owners`
@@ -17,8 +18,6 @@ table Say              | text: Literal? {
   unanswered           | `Unanswered`
   flagged              | `Ask next`
   asked                | `Last emailed`
-  invited              | `Invited`
-  disabled             | `Disabled`
   email                | `Send email`
   email_to(name: Text) | `Send email to {name}`
   sent(name: Text)     | `An email is on its way to {name}.`
@@ -56,7 +55,12 @@ pub view OwnerTable(survey_id: Text, listed: List<Owner>, spots: List<LineSpot>,
   <DataTable table={@table} label={say(:owners)} empty={say(:no_owners)}>
     view cell(row, field) {
       match field {
-        "owner.name" => <Identity owner={row.owner}/>
+        "owner.name" => <Identity
+          name={row.owner.name}
+          email={row.owner.email}
+          is_invited={row.owner.is_invited}
+          is_disabled={row.owner.is_disabled}
+        />
         "owner.asked_at" => if row.owner.asked_at is some(at) {
           <RelativeTime at={at} is_past={true}/>
         }
@@ -65,18 +69,6 @@ pub view OwnerTable(survey_id: Text, listed: List<Owner>, spots: List<LineSpot>,
       }
     }
   </DataTable>
-}
-
-view Identity(owner: Owner) {
-  <div>
-    <b>{owner.name}</b>
-    if owner.is_disabled {
-      " " <span class="badge danger">{say(:disabled)}</span>
-    } else if owner.is_invited {
-      " " <span class="badge">{say(:invited)}</span>
-    }
-  </div>
-  <small class="muted">{owner.email}</small>
 }
 
 view AskButton(survey_id: Text, owner: Owner) {
