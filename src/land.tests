@@ -1,8 +1,8 @@
 import tasks
-import test_tabs { css, in_row }
-import server/scenarios { anonymous, kill, start, wait }
+import test_tabs { open_tab, css, in_row }
+import server/scenarios { anonymous, checkpoint, kill, start, wait }
 import ../share/period { days }
-import ./account { joined, signed_in }
+import ./account { joined, mailed_code, signed_in }
 import ./main { play }
 import ./samples { add_valley, all_april, answering, own_spots, spot_of, spots_in }
 import ./spots
@@ -172,5 +172,29 @@ test "an owner is stopped if the spot changes while they're answering" with test
     tab.click("Give permission")
     expect tab.has_text(css("dialog"), "has changed since") and tab.has_text(css("dialog"), "Patio")
     expect own_spots(ann)[0].answer is none
+  })
+}
+
+test "an owner goes from their invitation to a permission, in Spanish" with test_tabs {
+  play(() => {
+    since = checkpoint()
+    _ = add_valley(signed_in("admin"), [spot_of("ann", 400)])
+    tab = open_tab("/reset#{mailed_code("ann", since)}")
+    tab.click("Español")
+    tab.type("Contraseña", "una-clave-larga")
+    tab.click("Guardar contraseña")
+    tab.click("Ingresar con ella")
+    tab.type("Correo", "ann@example.com")
+    tab.type("Contraseña", "una-clave-larga")
+    tab.click("Ingresar")
+
+    tab.click("Autorizar")
+    tab.type("Primer día", "2027-02-01")
+    tab.type("Último día", "2027-02-02")
+    tab.click("Dar permiso")
+    expect tab.is_visible("Esas fechas ya pasaron.")
+    tab.type("Último día", "2027-05-02")
+    tab.click("Dar permiso")
+    expect tab.is_visible("Todo respondido. ¡Gracias!")
   })
 }

@@ -1,5 +1,6 @@
 // The frame around what a visitor sees. Most owners arrive here from an email, knowing nothing.
 import messages
+import ./language { LanguageLink }
 import ./scenery { Hills, Strata }
 import ./standing { Mark }
 
@@ -13,6 +14,7 @@ Say is translated
 pub view Entrance(children: view()) {
   <main>
     <div class="stack">
+      <div><LanguageLink/></div>
       <h1>{say(:app_name)}</h1>
       <p class="muted">{say(:about)}</p>
       <div class="picture">

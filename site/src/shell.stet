@@ -6,6 +6,7 @@ import widgets/dialog
 import widgets/toasts
 import widgets/tooltips
 import ../../src/account
+import ./language { LanguageLink }
 import ./layout { Layout }
 
 table Say  | text: Literal? {
@@ -43,6 +44,7 @@ pub view Shell(children: view()) in Layout {
         </a>
       </nav>
       <div class="row">
+        <LanguageLink/>
         <button class="ghost" on.click={Server.sign_out("/")}>{say(:sign_out)}</button>
       </div>
     </header>
