@@ -26,8 +26,8 @@ test "the drawing has each spot, gap and hole in its place" {
     expect tab.texts(css(".span.hole b")) == ["700 m"]
     expect tab.attribute(css(".span.hole"), "style") == "left: 56.67%; width: 23.33%;"
     expect tab.attribute(css(".span.gap", text: "600 m"), "style") == "left: 80%; width: 20%;"
-    expect tab.attribute("1,950 m · Pedro · Refused", "style") == "left: 65%;"
-    expect tab.attribute("150 m · Rosa · Usable", "style") == "left: 5%;"
+    expect tab.attribute("1,950 m · Pedro · Refused", "style") == "left: 65%; width: 9.09%;"
+    expect tab.attribute("150 m · Rosa · Usable", "style") == "left: 5%; width: 9.09%;"
     expect tab.count(css(".pin.asked")) == 3
     for flagged in ["950 m", "1,400 m", "2,750 m"] {
       expect tab.count(css(".pin.asked[aria-label^='{flagged}']")) == 1

@@ -102,6 +102,7 @@ test "a researcher starts a survey, and is told of their mistakes" with test_tab
     tab.type("Widest gap (m)", "250")
     tab.click("Create survey")
     expect tab.is_visible("Apr 5 – Apr 18, 2027 · 2,000 m long · gaps of up to 250 m")
+    expect tab.is_visible("Start by listing the possible spots")
   })
 }
 

@@ -8,3 +8,4 @@ li { display: flex; flex-wrap: wrap; gap: .75rem; align-items: start; margin: 0;
 li:last-child { padding-bottom: 0 }
 .about { display: grid; flex: 1 1 14rem; gap: .25rem; min-width: 0; overflow-wrap: anywhere }
 footer { padding-top: 1rem; border-top: 3px double var(--border) }
+.about > * { margin: 0 }

@@ -29,7 +29,11 @@ figure { margin: 0; min-width: 0; print-color-adjust: exact }
 .span b { padding: 0 .5rem; border: 1px solid var(--tone); border-radius: 1rem; background: var(--card); font-size: .8125rem; white-space: nowrap }
 @container (width < 3.25rem) { .span b { display: none } }
 
-.pin { position: absolute; bottom: calc(100% + 1px); display: grid; place-items: center; width: 1.75rem; height: 1.75rem; min-height: 0; padding: 0; translate: -50% }
+.pin {
+  position: absolute; bottom: calc(100% + 1px); display: flex; justify-content: center; align-items: end;
+  min-width: .5rem; max-width: 1.75rem; height: 1.75rem; min-height: 0; padding: 0 0 .25rem; translate: -50%;
+}
+.pin :global(svg) { max-width: 100%; height: auto }
 .pin:hover, .pin:focus-visible { z-index: 1; border-radius: 50%; background: var(--card) }
 
 /* A surveyor's flag marks each spot to ask for next. */

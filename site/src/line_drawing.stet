@@ -47,6 +47,7 @@ pub view LineDrawing(survey: Survey, spots: List<LineSpot>, plan: Plan, on.open:
               spot={spot}
               survey={survey}
               is_asked={@to_ask.has(spot.distance)}
+              room={percent(1, spots.size)}
               on.open={on.open(spot.id)}
             />
           }
@@ -69,7 +70,8 @@ pub view Axis(length: Width, most: Int) {
   </div>
 }
 
-view Pin(spot: LineSpot, survey: Survey, is_asked: Bool, on.open) {
+// A pin shrinks to its `room`, in percent of the line, so that a crowded line stays legible.
+view Pin(spot: LineSpot, survey: Survey, is_asked: Bool, room: F64, on.open) {
   stands = spot.standing(survey.period)
   name = "{words.meters(spot.distance)} · {spot.owner_name} · {standing.label(stands)}"
 
@@ -77,6 +79,7 @@ view Pin(spot: LineSpot, survey: Survey, is_asked: Bool, on.open) {
     class="plain pin"
     class.asked={is_asked}
     style.left="{percent(spot.distance, survey.length)}%"
+    style.width="{room}%"
     aria-label={name}
     data-tip={name}
     on.click={on.open()}

@@ -94,9 +94,9 @@ view SpotFields(edit spot: Draft<SpotDetails>) {
     </combobox.Combobox>
   </label>
   if @owner is some(owner) {
-    <p class="muted">{say(:known_owner(owner.name))}</p>
+    <small class="muted">{say(:known_owner(owner.name))}</small>
   } else if @everyone is not none and Email.read(@typed.trim()) is not none {
-    <p class="muted">{say(:new_owner)}</p>
+    <small class="muted">{say(:new_owner)}</small>
     <Field label={say(:owner_name)} value={edit @spot.owner_name} required/>
   }
 }

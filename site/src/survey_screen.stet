@@ -27,6 +27,8 @@ table Say            | text: Literal? {
   spots(count: Int)  | `Spots ({count})`
   dates              | `Dates`
   owners(count: Int) | `Owners ({count})`
+  first_step         | `Start by listing the possible spots`
+  first_step_help    | `Add them one at a time, or paste them from a spreadsheet.`
 }
 
 Say is translated
@@ -53,18 +55,24 @@ view SurveyScreen(id: Text, edit tab: Tab = :gaps) at "/surveys/{id}" in Shell {
   <title>{@survey.name}</title>
   <header>
     <hgroup><h1>{@survey.name}</h1><p>{outline(@saved)}</p></hgroup>
-    <SurveyButtons summary={@line.summary}/>
-    <FieldSheetButton survey={@saved} spots={@line.spots} landowners={@landowners}/>
-    <PasteButton survey_id={id}/>
-    <button class="primary" on.click={start_adding(none)}>{say(:add_spot)}</button>
+    <div class="row">
+      <SurveyButtons summary={@line.summary}/>
+      <FieldSheetButton survey={@saved} spots={@line.spots} landowners={@landowners}/>
+      <PasteButton survey_id={id}/>
+      <button class="primary" on.click={start_adding(none)}>{say(:add_spot)}</button>
+    </div>
   </header>
   <div class="card stack">
-    <Verdict
-      survey={@survey}
-      plan={@plan}
-      today={@line.today}
-      is_trial={@trial.differs_from(@saved)}
-    />
+    if @spots.is_empty() {
+      <hgroup><h2>{say(:first_step)}</h2><p>{say(:first_step_help)}</p></hgroup>
+    } else {
+      <Verdict
+        survey={@survey}
+        plan={@plan}
+        today={@line.today}
+        is_trial={@trial.differs_from(@saved)}
+      />
+    }
     <LineDrawing survey={@survey} spots={@spots} plan={@plan} on.open={@open_id = value}/>
     <TrialFields trial={edit @trial} saved={@saved.period} spots={@line.spots}/>
     <TrialNotice trial={edit @trial} summary={@line.summary}/>
