@@ -86,3 +86,13 @@ test "a spot is critical exactly when refusing it changes the holes" (standings:
     expect critical_spots(short_line(), spots).has(spot.distance) == is_missed
   }
 }
+
+test "a waiting line is ready once the suggested spots are allowed" (standings: [Standing; 11]) {
+  var spots = evenly(standings)
+  plan = Plan(short_line(), spots)
+  for edit spot in spots {
+    if plan.to_ask().has(spot.distance) { spot.answer = answered(:allow([short_line().period])) }
+  }
+
+  expect (Plan(short_line(), spots).verdict() is :ready) == (plan.verdict() is not :blocked)
+}

@@ -1,4 +1,4 @@
-import calls { Seen }
+import calls { Edit, Seen }
 import server/access_test { Customer }
 import server/scenarios { anonymous }
 import server/two_worlds
@@ -8,6 +8,8 @@ import ./people { invited }
 import ./samples { add_valley, all_april, answering, spot_of, spots_in }
 import ./spots
 import ./owners
+import ./surveys
+import ./pasting
 
 // This fails if a user can see or change what's another's, or use what's only for staff. It finds
 // each export by itself. If the app is meant to share
@@ -18,6 +20,29 @@ test "each route keeps users apart" with scenarios {
     :shared("/_calls/account/join"),
     :shared("/_calls/reset/*"),
   ])
+}
+
+test "a landowner is refused the researchers' calls, even for their own spot" with scenarios {
+  play(() => {
+    (admin, ann) = (signed_in("admin"), joined("ann"))
+    id = add_valley(admin, [spot_of("ann", 400)])
+    line = admin.send(Server.surveys.line(id))
+    (survey, spot) = (line.summary.survey, line.spots[0])
+    replies = [
+      ann.post_call(Server.surveys.list()),
+      ann.post_call(Server.surveys.line(id)),
+      ann.post_call(Server.surveys.add(survey)),
+      ann.post_call(Server.surveys.update(id, Edit.of(survey, survey))),
+      ann.post_call(Server.surveys.remove(Seen.of(line.summary))),
+      ann.post_call(Server.spots.add(id, spot_of("ann", 500))),
+      ann.post_call(Server.spots.change(Seen.of(spot), spot_of("ann", 500))),
+      ann.post_call(Server.spots.remove(Seen.of(spot))),
+      ann.post_call(Server.pasting.add_spots(id, "500,Well,Ann,ann@example.com")),
+      ann.post_call(Server.owners.list(id)),
+      ann.post_call(Server.owners.ask(id, spot.owner_id)),
+    ]
+    for reply in replies { expect reply.status() == 403 }
+  })
 }
 
 // These tests play a scene twice, changing only a secret, and fail if any route then sends an

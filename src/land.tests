@@ -2,10 +2,12 @@ import tasks
 import test_tabs { open_tab, css, in_row }
 import server/scenarios { anonymous, checkpoint, kill, start, wait }
 import ../share/period { days }
+import ../share/survey { Survey }
 import ./account { joined, mailed_code, signed_in }
 import ./main { play }
-import ./samples { add_valley, all_april, answering, own_spots, spot_of, spots_in }
+import ./samples { add_valley, all_april, answering, own_spots, spot_of, spots_in, valley }
 import ./spots
+import ./surveys
 
 with scenarios
 
@@ -16,6 +18,20 @@ test "an owner is sent their own spots, and a stranger none" {
     expect own_spots(ann).map(spot => spot.distance) == [400, 900]
     expect joined("mal").send(Server.land.mine()).requests.is_empty()
     expect anonymous().send(Server.land.mine()) fails e and e.kind is :signed_out
+  })
+}
+
+test "an owner's surveys are in order of date, with those that are over last" {
+  play(() => {
+    (admin, ann) = (signed_in("admin"), joined("ann"))
+    (may, march, april) = (days("05-01", "05-09"), days("03-01", "03-01"), days("04-01", "04-09"))
+    for period in [may, march, april] {
+      id = admin.send(Server.surveys.add(Survey { ..valley(), period }))
+      _ = admin.send(Server.spots.add(id, spot_of("ann", 400)))
+    }
+
+    wait(24h)
+    expect ann.send(Server.land.mine()).requests.map(it => it.period) == [april, may, march]
   })
 }
 
