@@ -35,8 +35,9 @@ The brief doesn't settle these. Each says what the app does today.
 - A period includes its first and last days. An owner may give several, and those that touch or overlap count together.
 - A spot that's allowed for other dates has been answered, so it's neither usable nor suggested.
 - An owner can change their answer at any time, even during the survey.
+- No spots are suggested for a blocked gap, until a new spot, a new answer or other dates unblock it.
 - "Today" is the date in mainland Chile. A survey can't be given dates that are over, and a permission needs at least one day that hasn't passed.
 - Suggested dates keep the survey's length. They leave the fewest meters blocked, and if that's none, need the fewest approvals. They assume that whoever hasn't answered could allow any dates.
 - Listing a spot for a new email address mails an invitation. Any other mail to an owner is sent when a researcher asks for it, so nobody is told by mail that a spot was added or the dates moved.
-- A researcher can email an owner about a survey once in 24 hours, while it isn't over, and only if they have a spot that's unanswered or allowed for other dates. Someone who has refused is left in peace.
+- A researcher can email an owner about a survey once in 24 hours, while it isn't over, and only if they have a spot that's unanswered or allowed for other dates. A refused spot is never a reason to email them.
 - A paste of several spots adds all of them or none. An owner is known by their email address, and a name only counts when they're first invited.
