@@ -28,6 +28,8 @@ test "the drawing has each spot, gap and hole in its place" {
     expect tab.attribute(css(".span.gap", text: "600 m"), "style") == "left: 80%; width: 20%;"
     expect tab.attribute("1,950 m · Pedro · Refused", "style") == "left: 65%; width: 9.09%;"
     expect tab.attribute("150 m · Rosa · Usable", "style") == "left: 5%; width: 9.09%;"
+    expect tab.attribute(css(".axis span", text: "1,500 m"), "style") == "left: 50%;"
+    expect tab.count(css(".pin .usable")) == 4 and tab.count(css(".pin .refused")) == 1
     expect tab.count(css(".pin.asked")) == 3
     for flagged in ["950 m", "1,400 m", "2,750 m"] {
       expect tab.count(css(".pin.asked[aria-label^='{flagged}']")) == 1
@@ -184,5 +186,29 @@ test "the field sheet has just the usable spots, whatever is being tried" {
       "Apr 1 – Apr 30, 2027",
       "Please shut the gate behind you.",
     ]
+  })
+}
+
+test "the table of spots gives each one's dates, and its standing for the dates on trial" {
+  play(() => {
+    tab = open_busy_valley()
+    tab.click("Spots (11)")
+    elenas_row = css("tbody tr:nth-child(9) td")
+    expect tab.texts(elenas_row)
+      == ["2,150 m", "Beside the beehives", "Elena", "Other dates", "Apr 12 – May 10, 2027"]
+    tab.type("What if we start on", "2027-04-12")
+    expect tab.texts(elenas_row)[3] == "Usable"
+  })
+}
+
+test "new spots are spaced evenly across a hole that needs several" {
+  play(() => {
+    tab = open_busy_valley()
+    tab.type("What if we start on", "2027-06-01")
+    expect tab.has_text(
+      css(".blocked"),
+      "between 1,400 m and 2,750 m. That takes at least 2 new spots,",
+    )
+    expect tab.texts(css(".blocked > .small")) == ["Add a spot at 350 m", "Add a spot at 1,850 m"]
   })
 }
