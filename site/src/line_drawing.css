@@ -31,7 +31,7 @@ figure { margin: 0; min-width: 0; print-color-adjust: exact }
 
 .pin {
   position: absolute; bottom: calc(100% + 1px); display: flex; justify-content: center; align-items: end;
-  min-width: .5rem; max-width: 1.75rem; height: 1.75rem; min-height: 0; padding: 0 0 .25rem; translate: -50%;
+  min-width: .5rem; max-width: 1.75rem; height: auto; min-height: 0; padding: .25rem 0; translate: -50%;
 }
 .pin :global(svg) { max-width: 100%; height: auto }
 .pin:hover, .pin:focus-visible { z-index: 1; border-radius: 50%; background: var(--card) }
@@ -41,7 +41,7 @@ figure { margin: 0; min-width: 0; print-color-adjust: exact }
   content: ""; display: block; width: .875rem; height: 1.125rem; background: var(--primary-text);
   clip-path: polygon(0 0, 100% 28%, 15% 56%, 15% 100%, 0 100%);
 }
-.pin.asked::before { position: absolute; left: calc(50% - 1px); bottom: 75%; height: 1.5rem }
+.pin.asked::before { position: absolute; left: calc(50% - 1px); bottom: calc(100% - .4rem); height: 1.5rem }
 
 .axis { height: 1.75rem; color: var(--muted-foreground); font-size: .75rem }
 .axis span { position: absolute; padding: .25rem 0 0 .25rem; border-left: 1px solid; line-height: 1rem; white-space: nowrap }
