@@ -25,6 +25,9 @@ pub fn wide_gaps(length: Width, sensors: [Distance], limit: Width) -> List<Stret
   claim result.is_empty() == is_spanned(Stretch { from: 0, to: length }, sensors, limit)
   claim every gap in result { is_wide_gap(gap, length, sensors, limit) }
 
+  // They're in order and don't overlap, so none is listed twice.
+  claim are_in_order(result)
+
   // None is missed.
   claim every point in 0..length - limit {
     has_next(sensors, point, limit) or any gap in result { gap.from <= point < gap.to - limit }
@@ -56,4 +59,10 @@ pub spec fn is_wide_gap(gap: Stretch, length: Width, sensors: [Distance], limit:
     and (gap.from == 0 or sensors.has(gap.from))
     and (gap.to == length or sensors.has(gap.to))
     and every sensor in sensors { sensor <= gap.from or sensor >= gap.to }
+}
+
+pub spec fn are_in_order(stretches: [Stretch]) -> Bool {
+  every j in 0..stretches.size {
+    every i in 0..j { stretches[i].to <= stretches[j].from }
+  }
 }

@@ -18,5 +18,9 @@ test "sensors may be out of order, repeated or past the end" {
   expect gaps_between([900, 100, 5_000, 100, 400]) == [(400, 900)]
 }
 
+test "gaps are listed once each, from the start of the line" {
+  expect gaps_between([650, 310, 650, 310]) == [(0, 310), (310, 650), (650, 1_000)]
+}
+
 expect Stretch { from: 100, to: 700 }.sensors_needed(300) == 1
 expect Stretch { from: 100, to: 701 }.sensors_needed(300) == 2
