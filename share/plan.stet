@@ -1,6 +1,8 @@
 // How the line stands for a survey's period, and what would close its gaps.
+part plan_proofs
+
 import ./fewest { fewest_to_close, is_fewest }
-import ./gaps { Stretch, is_spanned, wide_gaps }
+import ./gaps { Stretch, has_next, is_spanned, is_wide_gap, more_sensors_narrow_a_gap, wide_gaps }
 import ./period { Period }
 import ./permission { Standing }
 import ./spot { LineSpot }
@@ -16,10 +18,10 @@ pub data Plan { gaps: List<Gap>, holes: List<Stretch> }
 pub type Verdict = ready | waiting | blocked
 
 pub fn Plan.new(survey: Survey, spots: [LineSpot]) -> Plan {
-  claim result.gaps.map(gap => gap.stretch)
-    == wide_gaps(survey.length, distances(spots, survey.period, :usable), survey.gap_limit)
-
+  spec allowed = distances(spots, survey.period, :usable)
   spec open = distances(spots, survey.period, :unanswered)
+  claim result.gaps.map(gap => gap.stretch) == wide_gaps(survey.length, allowed, survey.gap_limit)
+  claim result.holes == wide_gaps(survey.length, allowed + open, survey.gap_limit)
   claim every gap in result.gaps {
     match gap.to_ask {
       some(chosen) => is_fewest(chosen, gap.stretch, open, survey.gap_limit)
@@ -51,16 +53,6 @@ pub fn distances(spots: [LineSpot], period: Period, standing: Standing) -> List<
 pub fn Plan.verdict(self) -> Verdict {
   if @gaps.is_empty() { return :ready }
   if @gaps.any(gap => gap.to_ask is none) { :blocked } else { :waiting }
-}
-
-// The line is ready exactly when, from anywhere on it, the next usable spot or the far end is
-// within the limit.
-pub proof fn ready_means_no_wide_gap(survey: Survey, spots: [LineSpot]) {
-  claim (Plan(survey, spots).verdict() is :ready) == is_spanned(
-    Stretch { from: 0, to: survey.length },
-    distances(spots, survey.period, :usable),
-    survey.gap_limit,
-  )
 }
 
 pub fn Plan.holes_in(self, gap: Gap) -> List<Stretch> {

@@ -212,3 +212,12 @@ test "new spots are spaced evenly across a hole that needs several" {
     expect tab.texts(css(".blocked > .small")) == ["Add a spot at 350 m", "Add a spot at 1,850 m"]
   })
 }
+
+test "two holes in one gap are counted and drawn as two places" {
+  play(() => {
+    tab = open_busy_valley()
+    tab.type("What if we start on", "2027-06-01")
+    expect tab.is_visible("Gaps to close (1)") and tab.is_visible("Blocked in 2 places")
+    expect tab.texts(css(".span.hole b")) == ["700 m", "1,350 m"]
+  })
+}
