@@ -7,6 +7,7 @@ import ./survey { Distance, Width }
 pub fn fewest_to_close(gap: Stretch, candidates: [Distance], limit: Width) -> List<Distance>? {
   claim (result is none) == (not is_spanned(gap, candidates, limit))
   claim if result is some(chosen) { is_fewest(chosen, gap, candidates, limit) }
+  claim if result is some(chosen) { runs_across(chosen, gap) }
 
   var chosen = List<Distance>(), reached = gap.from
   while gap.to - reached > limit {
@@ -61,6 +62,13 @@ pub spec fn is_fewest(
 
 pub spec fn closes(chosen: [Distance], gap: Stretch, candidates: [Distance], limit: Width) -> Bool {
   is_spanned(gap, chosen, limit) and every spot in chosen { candidates.has(spot) }
+}
+
+// They're in order, with none twice, and all strictly inside the stretch.
+pub spec fn runs_across(spots: [Distance], stretch: Stretch) -> Bool {
+  every j, spot in spots {
+    stretch.surrounds(spot) and every i in 0..j { spots[i] < spot }
+  }
 }
 
 spec fn count_through(spots: [Distance], end: Int) -> Int { spots.count(spot => spot <= end) }

@@ -1,12 +1,14 @@
 // How the line stands for a survey's period, and what would close its gaps.
 part plan_proofs
 
-import ./fewest { fewest_to_close, is_fewest }
-import ./gaps { Stretch, has_next, is_spanned, is_wide_gap, more_sensors_narrow_a_gap, wide_gaps }
+import ./fewest { closes, fewest_to_close, is_fewest, runs_across }
+import ./gaps {
+  Stretch, are_in_order, has_next, is_spanned, is_wide_gap, more_sensors_narrow_a_gap, wide_gaps,
+}
 import ./period { Period }
 import ./permission { Standing }
 import ./spot { LineSpot }
-import ./survey { Distance, Survey }
+import ./survey { Distance, Survey, Width }
 
 // A gap between usable spots that's too wide. `to_ask` has the fewest unanswered spots that would
 // close it, or is none if it's blocked.
@@ -24,7 +26,8 @@ pub fn Plan.new(survey: Survey, spots: [LineSpot]) -> Plan {
   claim result.holes == wide_gaps(survey.length, allowed + open, survey.gap_limit)
   claim every gap in result.gaps {
     match gap.to_ask {
-      some(chosen) => is_fewest(chosen, gap.stretch, open, survey.gap_limit)
+      some(chosen) =>
+        is_fewest(chosen, gap.stretch, open, survey.gap_limit) and runs_across(chosen, gap.stretch)
       none => not is_spanned(gap.stretch, open, survey.gap_limit)
     }
   }
