@@ -13,12 +13,16 @@ import ./state { Spot, State }
 // This is the only way to look inside a saved answer, as main.stet claims.
 pub fn open_answer(user: User, stored: Private<Answer>) -> Answer? {
   claim (result is not none) == (stored.owner == user.id or user.role >= Role.researcher.rank())
+  claim if result is some(opened) { stored == Private(stored.owner, opened) }
 
   if stored.owner != user.id and user.role < Role.researcher.rank() { return none }
   copy try stored.read(private_rows.read_as(stored.owner))
 }
 
 pub fn answer(db: State, user: User, spot_id: Str) -> Answer? {
+  claim result
+    == if db.answers.row(spot_id) is some(stored) { open_answer(user, stored) } else { none }
+
   open_answer(user, try db.answers.get(spot_id))
 }
 
@@ -27,6 +31,7 @@ pub fn answer(db: State, user: User, spot_id: Str) -> Answer? {
 // Someone else's spot is refused in the same words as one that doesn't exist.
 pub fn own_spot(db: State, user_id: Str, id: Str) -> Spot {
   claim succeeds == (db.spots.row(id)?.owner_id == user_id)
+  claim if succeeds { db.spots.row(id) == result }
 
   if db.spots.get(id) is some(found) and found.owner_id == user_id { return found }
   fail calls.not_found("That spot is no longer listed on your land.")
@@ -36,16 +41,58 @@ pub fn own_spot(db: State, user_id: Str, id: Str) -> Spot {
 pub data Holding { survey_id: Text, survey: Survey, spot_ids: List<Text> }
 
 pub fn holdings(db: State, user: User) -> List<Holding> {
-  var by_survey = Map<Text, List<Text>>()
-  for row in db.spots.all_with_key(it => it.owner, user.id) {
-    by_survey.get_or_insert(row.value().survey_id, []).push(row.key())
+  // They hold all of their own spots, and no others.
+  claim every holding in result { is_held_by(holding, db, user.id) }
+  claim every id: Text {
+    if db.spots.row(id)?.owner_id == user.id {
+      any holding in result { holding.spot_ids.has(id) }
+    }
   }
 
-  by_survey.map((survey_id, spot_ids) => Holding {
+  by_survey(own_rows(db, user.id)).map(((survey_id, spot_ids)) => Holding {
     survey_id,
     survey: db.surveys.get(survey_id) else panic("a spot's survey exists"),
     spot_ids,
   })
+}
+
+pub spec fn is_held_by(holding: Holding, db: State, user_id: Str) -> Bool {
+  db.surveys.row(holding.survey_id) == holding.survey
+    and holding.spot_ids.size > 0
+    and every id in holding.spot_ids {
+      db.spots.row(id) is some(spot)
+        and spot.owner_id == user_id
+        and spot.survey_id == holding.survey_id
+    }
+}
+
+// Their spots, in order of id.
+fn own_rows(db: State, user_id: Str) -> List<(Text, Spot)> {
+  claim every (id, spot) in result { db.spots.row(id) == spot and spot.owner_id == user_id }
+  claim every id: Text {
+    result.map(row => row.0).has(id) == (db.spots.row(id)?.owner_id == user_id)
+  }
+
+  claim result.map(row => row.0).strictly_sorted((a, b) => a < b)
+
+  db.spots.all_with_key(it => it.owner, user_id).to_list()
+}
+
+// Each survey's id, with the ids of its spots.
+fn by_survey(rows: [(Text, Spot)]) -> List<(Text, List<Text>)> {
+  claim every (survey_id, ids) in result {
+    ids.size > 0 and every id in ids {
+      any row in rows { row.0 == id and row.1.survey_id == survey_id }
+    }
+  }
+
+  claim every row in rows {
+    any (_, ids) in result { ids.has(row.0) }
+  }
+
+  rows
+    .group_by(row => row.1.survey_id)
+    .map((survey_id, group) => (survey_id, group.map(row => row.0)))
 }
 
 // ## For researchers

@@ -6,7 +6,7 @@ import server/private_rows { Private }
 import ../share/period { Period }
 import ../share/permission { Answer, Decision }
 import ../share/survey { Note }
-import ./access
+import ./access { Holding, is_held_by }
 import ./calendar
 import ./state { State }
 
@@ -27,8 +27,29 @@ pub data Land { requests: List<Request>, today: Date }
 
 // The next survey comes first, and those that are over come last.
 export query mine(user: User, db: State, now: Now) -> Land {
+  // They're sent all of their own spots, as those are saved, and no others.
+  claim succeeds and every request in result.requests { is_own_request(request, db, user) }
+  claim succeeds and every id: Text {
+    if db.spots.row(id)?.owner_id == user.id {
+      any request in result.requests {
+        any spot in request.spots { spot.id == id }
+      }
+    }
+  }
+
   today = calendar.today(now)
-  requests = access.holdings(db, user).map(holding => Request {
+  requests = access.holdings(db, user).map(holding => request_for(db, user, holding))
+  Land { requests: requests.sorted_by(it => (it.period.is_over(today), it.period.first)), today }
+}
+
+fn request_for(db: State, user: User, holding: Holding) -> Request {
+  claim if is_held_by(holding, db, user.id) {
+    succeeds and is_own_request(result, db, user) and every id in holding.spot_ids {
+      any spot in result.spots { spot.id == id }
+    }
+  }
+
+  Request {
     survey_id: holding.survey_id,
     name: holding.survey.name,
     start_name: holding.survey.start_name,
@@ -36,12 +57,13 @@ export query mine(user: User, db: State, now: Now) -> Land {
     contact: holding.survey.contact,
     period: holding.survey.period,
     spots: holding.spot_ids.map(id => own_spot(db, user, id)).sorted_by(spot => spot.distance),
-  })
-
-  Land { requests: requests.sorted_by(it => (it.period.is_over(today), it.period.first)), today }
+  }
 }
 
 fn own_spot(db: State, user: User, id: Str) -> OwnSpot {
+  claim succeeds == (db.spots.row(id)?.owner_id == user.id)
+  claim if succeeds { result.id == id and is_own_spot(result, db, user) }
+
   spot = access.own_spot(db, user.id, id)
   OwnSpot { id, distance: spot.distance, place: spot.place, answer: access.answer(db, user, id) }
 }
@@ -69,4 +91,30 @@ export mutation answer(
     owner_id = access.own_spot(db, tx.user_id, shown.id).owner_id
     db.answers.put(shown.id, Private(owner_id, given))
   }
+}
+
+// ## For the claims
+// These take each record apart, so a new field doesn't compile until they say what's in it.
+
+spec fn is_own_request(request: Request, db: State, user: User) -> Bool {
+  Request { survey_id, name, start_name, purpose, contact, period, spots } = request
+  db.surveys.row(survey_id) is some(saved)
+    and name == saved.name
+    and start_name == saved.start_name
+    and purpose == saved.purpose
+    and contact == saved.contact
+    and period == saved.period
+    and spots.size > 0
+    and every spot in spots {
+      is_own_spot(spot, db, user) and db.spots.row(spot.id)?.survey_id == survey_id
+    }
+}
+
+spec fn is_own_spot(spot: OwnSpot, db: State, user: User) -> Bool {
+  OwnSpot { id, distance, place, answer: shown } = spot
+  db.spots.row(id) is some(saved)
+    and saved.owner_id == user.id
+    and distance == saved.distance
+    and place == saved.place
+    and shown == access.answer(db, user, id)
 }

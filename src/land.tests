@@ -21,6 +21,19 @@ test "an owner is sent their own spots, and a stranger none" {
   })
 }
 
+test "an owner's spots are listed once each, under their own surveys" {
+  play(() => {
+    (admin, ann) = (signed_in("admin"), joined("ann"))
+    first = add_valley(admin, [spot_of("ann", 900)])
+    second = add_valley(admin, [spot_of("ann", 700), spot_of("bo", 400)])
+    _ = add_valley(admin, [spot_of("bo", 900)])
+    _ = admin.send(Server.spots.add(first, spot_of("ann", 400)))
+    requests = ann.send(Server.land.mine()).requests
+    expect requests.map(it => it.survey_id) == [first, second]
+    expect requests.map(it => it.spots.map(spot => spot.distance)) == [[400, 900], [700]]
+  })
+}
+
 test "an owner's surveys are in order of date, with those that are over last" {
   play(() => {
     (admin, ann) = (signed_in("admin"), joined("ann"))
