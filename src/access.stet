@@ -95,6 +95,23 @@ fn by_survey(rows: [(Text, Spot)]) -> List<(Text, List<Text>)> {
     .map((survey_id, group) => (survey_id, group.map(row => row.0)))
 }
 
+pub proof fn same_spots_make_same_holdings(one: State, other: State, user: User) {
+  require every id: Text {
+    if one.spots.row(id)?.owner_id == user.id or other.spots.row(id)?.owner_id == user.id {
+      one.spots.row(id) is some(spot)
+        and other.spots.row(id) == spot
+        and one.surveys.row(spot.survey_id) == other.surveys.row(spot.survey_id)
+    }
+  }
+
+  require holdings(one, user) returns _ and holdings(other, user) returns _
+  claim identical(holdings(one, user), holdings(other, user))
+
+  (rows, other_rows) = (own_rows(one, user.id), own_rows(other, user.id))
+  same_members_sorted(rows.map(row => row.0), other_rows.map(row => row.0), (a, b) => a < b)
+  prove identical(rows, other_rows)
+}
+
 // ## For researchers
 
 // Every survey and its id, with the newest first.

@@ -1,4 +1,6 @@
 // What a landowner is asked, and their answers. Nothing here depends on anyone else's land.
+part privacy
+
 import calls { Seen }
 import time { Date }
 import server/backend { Now, Tx, User }

@@ -1,0 +1,73 @@
+// Proves that owners learn nothing about other people's land, even from a count or an order.
+// Nothing calls this code, and `stet prove` proves it.
+part of land
+
+// Whether two states agree on which spots are this person's, on those spots' details and answers,
+// and on the surveys that they're in. They may differ in anything else.
+spec fn have_same_land(one: State, other: State, user_id: Str) -> Bool {
+  every id: Text {
+    if one.spots.row(id)?.owner_id == user_id or other.spots.row(id)?.owner_id == user_id {
+      one.spots.row(id) is some(spot)
+        and other.spots.row(id) == spot
+        and identical(one.answers.row(id), other.answers.row(id))
+        and one.surveys.row(spot.survey_id) == other.surveys.row(spot.survey_id)
+    }
+  }
+}
+
+// Whatever else is saved, an owner is sent the same reply.
+pub proof fn only_own_land_is_sent(user: User, now: Now, one: State, other: State) {
+  require have_same_land(one, other, user.id)
+  require mine(user, one, now) returns _ and mine(user, other, now) returns _
+  claim mine(user, one, now) == mine(user, other, now)
+
+  access.same_spots_make_same_holdings(one, other, user)
+  held = access.holdings(one, user)
+  prove every holding in held {
+    identical(request_for(one, user, holding), request_for(other, user, holding))
+  } by {
+    same_request(user, one, other, holding)
+  }
+
+  prove identical(
+    held.map(holding => request_for(one, user, holding)),
+    held.map(holding => request_for(other, user, holding)),
+  )
+}
+
+// Whatever else is saved, an answer is accepted or refused alike, and in the same words. That
+// includes one that names a neighbor's spot, or guesses what the neighbor has said.
+pub fn refusals_tell_nothing(
+  user: User,
+  edit one: State,
+  edit other: State,
+  edit tx: Tx,
+  seen: Seen<List<OwnSpot>>,
+  reply: Reply,
+) -> ProofOnly<Bool> fails nothing {
+  claim result
+
+  spec is_alike = have_same_land(one, other, user.id) and tx.user_id == user.id
+  first = refusal_of(() => answer(user, edit one, edit tx, seen, reply))
+  second = refusal_of(() => answer(user, edit other, edit tx, seen, reply))
+  proof_only(not is_alike or identical(first, second))
+}
+
+fn refusal_of<E>(call: fn() fails E) -> E? {
+  call() catch refusal { return refusal }
+  none
+}
+
+proof fn same_request(user: User, one: State, other: State, holding: Holding) {
+  require have_same_land(one, other, user.id) and is_held_by(holding, one, user.id)
+  claim identical(request_for(one, user, holding), request_for(other, user, holding))
+
+  prove every id in holding.spot_ids {
+    identical(own_spot(one, user, id), own_spot(other, user, id))
+  }
+
+  prove identical(
+    holding.spot_ids.map(id => own_spot(one, user, id)),
+    holding.spot_ids.map(id => own_spot(other, user, id)),
+  )
+}
