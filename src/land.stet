@@ -82,6 +82,27 @@ export mutation answer(
   seen: Seen<List<OwnSpot>>,
   reply: Reply,
 ) {
+  // It's accepted exactly when the spots are theirs and as they saw them, and it's a refusal or has
+  // a day that hasn't passed. The server always passes the same person in `user` and `tx`.
+  spec is_theirs = every spot in seen.value { is_own_spot(spot, old db, user) }
+  claim if user.id == tx.user_id {
+    succeeds == (is_theirs and is_in_time(reply.decision, calendar.today(tx.now)))
+  }
+
+  // Each of those spots then reads back just what was given, and nothing else changes.
+  claim if succeeds and user.id == tx.user_id {
+    every spot in seen.value {
+      db.answers.row(spot.id) is some(stored)
+        and access.open_answer(user, stored)
+          == Answer { decision: reply.decision, note: reply.note, given_at: tx.now }
+    }
+  }
+
+  claim identical(db, State { ..old db, answers: db.answers })
+  claim every id: Text {
+    seen.value.any(spot => spot.id == id) or identical(db.answers.row(id), (old db).answers.row(id))
+  }
+
   seen.check_unchanged(seen.value.map(spot => own_spot(db, user, spot.id)))
   today = calendar.today(tx.now)
   if reply.decision is :allow(dates) and dates.all(period => period.is_over(today)) {
@@ -89,15 +110,26 @@ export mutation answer(
   }
 
   given = Answer { decision: reply.decision, note: reply.note, given_at: tx.now }
-  for shown in seen.value {
+  for done, shown in seen.value {
+    invariant every i in 0..done {
+      identical(db.answers.row(seen.value[i].id), some(Private(tx.user_id, given)))
+    }
+
     owner_id = access.own_spot(db, tx.user_id, shown.id).owner_id
     db.answers.put(shown.id, Private(owner_id, given))
   }
 }
 
 // ## For the claims
-// These take each record apart, so a new field doesn't compile until they say what's in it.
 
+spec fn is_in_time(decision: Decision, today: Date) -> Bool {
+  match decision {
+    :refuse => true
+    :allow(dates) => any period in dates { today <= period.last }
+  }
+}
+
+// This and the next take a record apart, so a new field doesn't compile until they mention it.
 spec fn is_own_request(request: Request, db: State, user: User) -> Bool {
   Request { survey_id, name, start_name, purpose, contact, period, spots } = request
   db.surveys.row(survey_id) is some(saved)

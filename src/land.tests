@@ -1,7 +1,7 @@
 import tasks
 import test_tabs { open_tab, css, in_row }
 import server/scenarios { anonymous, checkpoint, kill, start, wait }
-import ../share/period { days }
+import ../share/period { day, days }
 import ../share/survey { Survey }
 import ./account { joined, mailed_code, signed_in }
 import ./main { play }
@@ -59,6 +59,28 @@ test "nobody else can answer for a spot, even an admin who lists it beside their
     }
 
     expect spots_in(admin, id).all(spot => spot.answer is none)
+  })
+}
+
+test "an answer is saved as it was given, for just the spots that were chosen" {
+  play(() => {
+    (admin, ann) = (signed_in("admin"), joined("ann"))
+    id = add_valley(admin, [400, 600, 900].map(distance => spot_of("ann", distance)))
+    for_ever = Period { first: day("04-10"), last: Date.parse("9999-12-31") else never }
+    reply = Reply {
+      decision: :allow([for_ever, days("01-01", "01-02"), days("04-01", "04-12"), for_ever]),
+      note: " Cierre el portón\n",
+    }
+
+    listed = own_spots(ann)
+    ann.send(Server.land.answer(Seen.of([listed[2], listed[0], listed[2]]), reply))
+    saved = spots_in(admin, id)
+    expect saved.map(it => it.standing(valley().period)) == [:usable, :unanswered, :usable]
+    for spot in [saved[0], saved[2]] {
+      expect spot.answer?.decision == reply.decision and spot.answer?.note == reply.note
+    }
+
+    expect own_spots(ann).map(it => it.answer) == saved.map(it => it.answer)
   })
 }
 
