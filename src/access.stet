@@ -128,6 +128,9 @@ pub fn spot(db: State, _: Staff, id: Str) -> Spot {
 }
 
 pub fn line_spot(db: State, staff: Staff, id: Str) -> LineSpot {
+  claim succeeds == (db.spots.row(id) is not none)
+  claim if succeeds { result.id == id and is_as_saved(result, db, staff) }
+
   Spot { distance, place, owner_id, .. } = spot(db, staff, id)
   owner_name = account.name_of(db, owner_id)
   LineSpot {
@@ -142,6 +145,35 @@ pub fn line_spot(db: State, staff: Staff, id: Str) -> LineSpot {
 
 // A survey's spots, in order along the line.
 pub fn line_spots(db: State, staff: Staff, survey_id: Str) -> List<LineSpot> {
+  claim succeeds and is_whole_line(result, db, staff, survey_id)
+
   ids = db.spots.all_with_key(it => it.survey, survey_id).keys()
   ids.map(id => line_spot(db, staff, id)).sorted_by(it => it.distance)
+}
+
+// Whether these are all of the survey's spots and no others, each with its own answer.
+pub spec fn is_whole_line(spots: [LineSpot], db: State, staff: Staff, survey_id: Str) -> Bool {
+  has_no_others = every listed in spots {
+    db.spots.row(listed.id)?.survey_id == survey_id and is_as_saved(listed, db, staff)
+  }
+
+  has_no_others and every id: Text {
+    if db.spots.row(id)?.survey_id == survey_id {
+      any listed in spots { listed.id == id }
+    }
+  }
+}
+
+spec fn is_as_saved(listed: LineSpot, db: State, staff: Staff) -> Bool {
+  has_its_answer = match db.answers.row(listed.id) {
+    some(stored) => listed.answer is some(given) and stored == Private(stored.owner, given)
+    none => listed.answer is none
+  }
+
+  // The server only makes a Staff for a researcher or an admin, but a proof doesn't know that.
+  db.spots.row(listed.id) is some(saved)
+    and listed.distance == saved.distance
+    and listed.place == saved.place
+    and listed.owner_id == saved.owner_id
+    and (has_its_answer or staff.role < Role.researcher.rank())
 }

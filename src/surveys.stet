@@ -21,6 +21,8 @@ fn Summary.new(id: Str, survey: Survey, spots: [LineSpot]) -> Summary {
 pub data ListedSurvey { summary: Summary, plan: Plan, is_over: Bool }
 
 export query list(staff: Staff, db: State, now: Now) -> List<ListedSurvey> {
+  claim succeeds and every listed in result { has_own_plan(listed, db, staff) }
+
   today = calendar.today(now)
   access.surveys(db, staff).map(((id, survey)) => {
     spots = access.line_spots(db, staff, id)
@@ -32,10 +34,24 @@ export query list(staff: Staff, db: State, now: Now) -> List<ListedSurvey> {
   })
 }
 
+// Whether the plan is that of the survey as it's saved, with its own spots and answers.
+spec fn has_own_plan(listed: ListedSurvey, db: State, staff: Staff) -> Bool {
+  Summary { id, survey, .. } = listed.summary
+  db.surveys.row(id) == survey
+    and access.line_spots(db, staff, id) returns spots
+    and listed.plan == Plan(survey, spots)
+}
+
 // The page works out the plan from this, so that it can try other dates and answers at once.
 pub data Line { summary: Summary, spots: List<LineSpot>, today: Date }
 
 export query line(staff: Staff, db: State, now: Now, id: Text) -> Line {
+  claim succeeds == (db.surveys.row(id) is not none)
+  claim if succeeds {
+    db.surveys.row(id) == result.summary.survey
+      and access.is_whole_line(result.spots, db, staff, id)
+  }
+
   survey = access.survey(db, staff, id)
   spots = access.line_spots(db, staff, id)
   Line { summary: Summary(id, survey, spots), spots, today: calendar.today(now) }
