@@ -23,6 +23,7 @@ pub type Standing = usable | unanswered | other_dates | refused
 
 pub fn standing(answer: Answer?, period: Period) -> Standing {
   claim (result is :unanswered) == (answer is none)
+  claim (result is :refused) == (answer?.decision is some(:refuse))
   claim (result is :usable)
     == (answer is some(given) and given.decision is :allow(dates) and covers(dates, period))
 

@@ -54,6 +54,13 @@ fn reason_not_to_ask(
   asked_at: Moment?,
   now: Moment,
 ) -> calls.CallError? {
+  // Nobody is pressed about a refusal, or asked twice in a day.
+  claim if result is none {
+    any spot in own_spots { spot.standing(survey.period) is :unanswered | :other_dates }
+  }
+
+  claim if result is none and asked_at is some(last) { now - last >= 24h }
+
   if survey.period.is_over(calendar.today(now)) {
     return calls.invalid("Those dates have already passed.")
   }

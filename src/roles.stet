@@ -11,6 +11,9 @@ pub table Role.rank(self) -> Int {
   :admin      => 5
 }
 
+// The access rules and their claims all go by these ranks, and whoever joins is given 0.
+claim 0 == Role.landowner.rank() and 0 < Role.researcher.rank() < Role.admin.rank()
+
 pub fn with_rank(rank: Int) -> Role {
   Role.all.filter(role => role.rank() <= rank).max_by(role => role.rank()) else :landowner
 }

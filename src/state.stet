@@ -103,7 +103,8 @@ pub State is saved_state.Stored {
       spot => (spot.survey_id, spot.distance),
       ((id, distance)) => surveys.get(id) is some(survey) and distance <= survey.length,
     )
-    checks.guard_rule("a spot is on the line of a survey", is_on_line)
+    kept_on_line = checks.keeps_rule("a spot is on the line of a survey", is_on_line)
+    proved require kept_on_line
 
     keeps_spots = surveys.all_changes(before.surveys, (id, _, changed) => match changed {
       some(survey) => after.spots_fit(id, survey.length)
