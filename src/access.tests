@@ -1,8 +1,8 @@
 import calls { Edit, Seen }
 import server/access_test { Customer }
-import server/scenarios { anonymous }
+import server/scenarios { TestClient, anonymous, checkpoint }
 import server/two_worlds
-import ./account { joined, signed_in }
+import ./account { email_of, joined, mailed_code, signed_in }
 import ./main { play }
 import ./people { invited }
 import ./samples { add_valley, all_april, answering, spot_of, spots_in }
@@ -10,6 +10,7 @@ import ./spots
 import ./owners
 import ./surveys
 import ./pasting
+import ./reset
 
 // This fails if a user can see or change what's another's, or use what's only for staff. It finds
 // each export by itself. If the app is meant to share
@@ -51,12 +52,14 @@ test "only researchers can tell what a member's email address is" with scenarios
   set_time_limit(5m)
   two_worlds.run(play, worlds => {
     (admin, (bo, _)) = (signed_in("admin"), invited("bo"))
+    id = add_valley(admin, [spot_of("bo", 800)])
     _ = worlds.secretly_either(
       owner: admin,
       outsiders: [bo, anonymous()],
       () => admin.post_call(Server.people.invite("Ann", "ann@example.com", :landowner)),
       () => admin.post_call(Server.people.invite("Ann", "amy@example.com", :landowner)),
     )
+    pry(bo, id)
   })
 }
 
@@ -65,7 +68,7 @@ test "a landowner can't tell whether or what their neighbor has answered" with s
   decision = each(all_april(), :refuse)
   two_worlds.run(play, worlds => {
     (ann, bo) = (joined("ann"), joined("bo"))
-    _ = add_valley(signed_in("admin"), [spot_of("ann", 400), spot_of("bo", 800)])
+    id = add_valley(signed_in("admin"), [spot_of("ann", 400), spot_of("bo", 800)])
     anns_answer = answering(ann, [400], decision, "The gate's code is 4821")
     _ = worlds.secretly(
       owner: ann,
@@ -73,6 +76,7 @@ test "a landowner can't tell whether or what their neighbor has answered" with s
       () => ann.post_call(anns_answer),
     )
     bo.send(answering(bo, [800], all_april()))
+    pry(bo, id)
   })
 }
 
@@ -87,7 +91,23 @@ test "a landowner can't tell where the other spots are, or whose" with scenarios
       () => admin.post_call(Server.spots.add(id, spot_of("ann", 400, "Orchard"))),
       () => admin.post_call(Server.spots.add(id, spot_of("amy", 900, "Pasture"))),
     )
+    pry(bo, id)
   })
+}
+
+// A landowner and a visitor send the two writes whose arguments two_worlds can't make up. The paste
+// has Ann's address and her spot's distance, so its refusal would differ if either were looked up.
+fn pry(landowner: TestClient, survey_id: Str) {
+  paste = Server.pasting.add_spots(survey_id, "400,Orchard,,ann@example.com")
+  expect landowner.post_call(paste).status() == 403
+  expect anonymous().post_call(paste).status() == 401
+
+  for i, outsider in [copy landowner, anonymous()] {
+    spare: Text = "spare{i}"
+    (_, since) = (joined(spare), checkpoint())
+    outsider.send(Server.reset.send_link(email_of(spare)))
+    outsider.send(Server.reset.set_password(mailed_code(spare, since), "another-password"))
+  }
 }
 
 // List what a lower role may use after `except`, so that a route that's added later is refused too.
@@ -103,12 +123,19 @@ fn set_up_users(name: Str) -> Customer {
   expect signed_out.post("/_calls/sign_out", "").status() == 204
   ((clerk, _), (leaver, leaver_id)) =
     (invited("clerk-{name}", :researcher), invited("left-{name}", :researcher))
-  survey_id = add_valley(admin, [spot_of(name, 300), spot_of(name, 900), spot_of(name, 950)])
-  listed = spots_in(admin, survey_id)[0]
-  admin.send(Server.owners.ask(survey_id, listed.owner_id))
-  admin.send(Server.spots.change(Seen.of(listed), spot_of(name, 400, "{name}'s orchard")))
+  survey_id = add_valley(admin, [
+    spot_of(name, 400, "{name}'s orchard"),
+    spot_of(name, 900),
+    spot_of(name, 950),
+  ])
+  admin.send(Server.owners.ask(survey_id, spots_in(admin, survey_id)[0].owner_id))
   user.send(answering(user, [400], all_april(), "{name} has the key"))
-  admin.send(Server.spots.remove(Seen.of(spots_in(admin, survey_id)[2])))
+  _ = admin.send(Server.pasting.add_spots(survey_id, "1200,{name}'s well,,{email_of(name)}"))
+
+  // Each of these only works once, so it's on a spot that nothing later needs.
+  listed = spots_in(admin, survey_id)
+  admin.send(Server.spots.remove(Seen.of(listed[2])))
+  admin.send(Server.spots.change(Seen.of(listed[1]), spot_of(name, 800, "{name}'s barn")))
   Customer {
     people: [user],
     staff: [copy admin, copy clerk],  // They may see every user's data.
