@@ -5,7 +5,7 @@ import server/two_worlds
 import ./account { email_of, joined, mailed_code, signed_in }
 import ./main { play }
 import ./people { invited }
-import ./samples { add_valley, all_april, answering, spot_of, spots_in }
+import ./samples { add_valley, all_april, answering, own_spots, spot_of, spots_in }
 import ./spots
 import ./owners
 import ./surveys
@@ -90,6 +90,90 @@ test "a landowner can't tell where the other spots are, or whose" with scenarios
       outsiders: [bo, anonymous()],
       () => admin.post_call(Server.spots.add(id, spot_of("ann", 400, "Orchard"))),
       () => admin.post_call(Server.spots.add(id, spot_of("amy", 900, "Pasture"))),
+    )
+    pry(bo, id)
+  })
+}
+
+test "a former owner can't tell what the spot's new owner has answered" with scenarios {
+  set_time_limit(5m)
+  two_worlds.run(play, worlds => {
+    (admin, ann, bo) = (signed_in("admin"), joined("ann"), joined("bo"))
+    id = add_valley(admin, [spot_of("bo", 400), spot_of("bo", 800)])
+
+    // This has the spot as unanswered, which it will be in just one of the worlds.
+    from_old_screen = answering(bo, [400], all_april())
+    bo.send(from_old_screen)
+    admin.send(Server.spots.change(Seen.of(spots_in(admin, id)[0]), spot_of("ann", 400)))
+    anns_answer = answering(ann, [400], :refuse, "The gate's code is 4821")
+    _ = worlds.secretly(owner: ann, outsiders: [copy bo], () => ann.post_call(anns_answer))
+    expect bo.send(from_old_screen) fails e and e.kind is :not_found
+    expect own_spots(bo).map(spot => spot.distance) == [800]
+    pry(bo, id)
+  })
+}
+
+test "a former owner can't tell whether their spot was given away or removed" with scenarios {
+  set_time_limit(5m)
+  two_worlds.run(play, worlds => {
+    (admin, _, bo) = (signed_in("admin"), joined("ann"), joined("bo"))
+    id = add_valley(admin, [spot_of("bo", 400), spot_of("bo", 800)])
+    (seen, from_old_screen) = (Seen.of(spots_in(admin, id)[0]), answering(bo, [400], :refuse))
+    _ = worlds.secretly_either(
+      owner: admin,
+      outsiders: [copy bo],
+      () => admin.post_call(Server.spots.change(seen, spot_of("ann", 400))),
+      () => admin.post_call(Server.spots.remove(seen)),
+    )
+    expect bo.send(from_old_screen) fails e and e.kind is :not_found
+    pry(bo, id)
+  })
+}
+
+test "a spot's new owner can't tell what its former owner answered" with scenarios {
+  set_time_limit(5m)
+  two_worlds.run(play, worlds => {
+    (admin, ann, bo) = (signed_in("admin"), joined("ann"), joined("bo"))
+    id = add_valley(admin, [spot_of("ann", 400), spot_of("ann", 800)])
+    anns_answer = answering(ann, [400, 800], :refuse, "The gate's code is 4821")
+    _ = worlds.secretly(owner: ann, outsiders: [copy bo], () => ann.post_call(anns_answer))
+    admin.send(Server.spots.change(Seen.of(spots_in(admin, id)[1]), spot_of("bo", 800)))
+    bo.send(answering(bo, [800], all_april()))
+    pry(bo, id)
+  })
+}
+
+test "a researcher who was demoted can't tell what's answered afterward" with scenarios {
+  set_time_limit(5m)
+  two_worlds.run(play, worlds => {
+    (ann, (bo, bo_id)) = (joined("ann"), invited("bo", :researcher))
+    id = add_valley(bo, [spot_of("ann", 400), spot_of("bo", 800)])
+    anns_spot = Seen.of(spots_in(bo, id)[0])
+    signed_in("admin").send(Server.people.set_role(bo_id, :landowner))
+    anns_answer = answering(ann, [400], :refuse, "The gate's code is 4821")
+    _ = worlds.secretly(owner: ann, outsiders: [copy bo], () => ann.post_call(anns_answer))
+
+    // Bo keeps his session, and all that he saw as a researcher.
+    expect bo.send(Server.surveys.line(id)) fails e and e.kind is :forbidden
+    expect bo.send(Server.spots.remove(anns_spot)) fails e and e.kind is :forbidden
+    expect bo.send(anns_answer) fails e and e.kind is :not_found
+    bo.send(answering(bo, [800], all_april()))
+    pry(bo, id)
+  })
+}
+
+test "a landowner can't tell how many spots were pasted between their own" with scenarios {
+  set_time_limit(5m)
+  two_worlds.run(play, worlds => {
+    (admin, _, bo) = (signed_in("admin"), joined("ann"), joined("bo"))
+    id = add_valley(admin, [])
+    (well, barn) = ("100,Well,,bo@example.com", "800,Barn,,bo@example.com")
+    orchard = "400,Orchard,,ann@example.com"
+    _ = worlds.secretly_either(
+      owner: admin,
+      outsiders: [copy bo],
+      () => admin.post_call(Server.pasting.add_spots(id, "{well}\n{orchard}\n{barn}")),
+      () => admin.post_call(Server.pasting.add_spots(id, "{well}\n{barn}")),
     )
     pry(bo, id)
   })

@@ -27,7 +27,7 @@ pub data Request {
 
 pub data Land { requests: List<Request>, today: Date }
 
-// The next survey comes first, and those that are over come last.
+// The next survey comes first, and those that are over come last. In a tie, the older is first.
 export query mine(user: User, db: State, now: Now) -> Land {
   // They're sent all of their own spots, as those are saved, and no others.
   claim succeeds and every request in result.requests { is_own_request(request, db, user) }
@@ -41,7 +41,8 @@ export query mine(user: User, db: State, now: Now) -> Land {
 
   today = calendar.today(now)
   requests = access.holdings(db, user).map(holding => request_for(db, user, holding))
-  Land { requests: requests.sorted_by(it => (it.period.is_over(today), it.period.first)), today }
+  in_order = requests.sorted_by(it => (it.period.is_over(today), it.period.first, it.survey_id[..]))
+  Land { requests: in_order, today }
 }
 
 fn request_for(db: State, user: User, holding: Holding) -> Request {

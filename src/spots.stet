@@ -1,6 +1,8 @@
 // Researchers list the spots along a line. Naming a new owner invites them by mail, and a
 // transaction can't check the mail settings, so such a mutation returns its change in `After`.
 import calls { Seen }
+import codec
+import sha256
 import server/backend { After, Staff, Tx }
 import ../share/spot { LineSpot, Place }
 import ../share/survey { Distance, Name }
@@ -27,14 +29,20 @@ pub data Addition { survey_id: Text, listed: List<SpotDetails> }
 
 pub Addition is backend.Change {
   fn save(self, staff: Staff, edit db: State, edit tx: Tx) -> Int {
+    addition_id = tx.new_id()
     for details in @listed {
-      id = tx.new_id()
-      spot = prepare(staff, edit db, edit tx, id, @survey_id, details)
-      db.add_spot(id, spot)
+      spot = prepare(staff, edit db, edit tx, none, @survey_id, details)
+      db.add_spot(new_spot_id(addition_id, details.distance), spot)
     }
 
     @listed.size
   }
+}
+
+// Owners are sent their spots' ids, and those from `tx.new_id` count up, which would tell an owner
+// how many spots were pasted between two of theirs. This doesn't depend on the other rows.
+fn new_spot_id(addition_id: Str, distance: Distance) -> Text {
+  codec.hex(sha256.sha256("{addition_id} {distance}")[..16])
 }
 
 // A change erases the owner's answer, so it's refused if one has come since `seen`.
@@ -67,12 +75,12 @@ export mutation remove(staff: Staff, edit db: State, seen: Seen<LineSpot>) {
   db.remove_spot(id)
 }
 
-// Checks the details of the spot with this id, and finds or invites its owner.
+// Checks a spot's details, and finds or invites its owner. `id` is none for a new spot.
 fn prepare(
   staff: Staff,
   edit db: State,
   edit tx: Tx,
-  id: Str,
+  id: Str?,
   survey_id: Str,
   details: SpotDetails,
 ) -> Spot {
@@ -81,7 +89,7 @@ fn prepare(
   Spot { survey_id, distance: details.distance, place: details.place, owner_id }
 }
 
-fn check_position(staff: Staff, db: State, id: Str, survey_id: Str, distance: Distance) {
+fn check_position(staff: Staff, db: State, id: Str?, survey_id: Str, distance: Distance) {
   length = access.survey(db, staff, survey_id).length
   if distance > length {
     fail calls.invalid(`{distance} m is past the end of the line, which is {length} m long.`)
