@@ -1,6 +1,7 @@
+import sim
 import tasks
 import test_tabs { open_tab, css, in_row }
-import server/scenarios { anonymous, checkpoint, kill, start, wait }
+import server/scenarios { Call, anonymous, checkpoint, kill, power_loss, start, wait }
 import ../share/period { day, days }
 import ../share/survey { Survey }
 import ./account { joined, mailed_code, signed_in }
@@ -132,19 +133,53 @@ test "a permission that arrives late doesn't undo a newer refusal" {
   })
 }
 
-test "a spot that's allowed and moved at the same time is never left allowed at its new place" {
+test "a spot that's allowed and moved at the same time is never left allowed at its new place" (
+  delays: Delays,
+) {
   play(() => {
-    simulate(only: [], () => {
-      (admin, ann) = (signed_in("admin"), joined("ann"))
-      id = add_valley(admin, [spot_of("ann", 400)])
-      moving = Server.spots.change(Seen.of(spots_in(admin, id)[0]), spot_of("ann", 410))
-      racing = [(copy ann, answering(ann, [400], all_april())), (copy admin, moving)]
-      replies = tasks.map_index(2, i => racing[i].0.post_call(racing[i].1))
-      expect replies.count(reply => reply.status() == 200) == 1
-      saved = spots_in(admin, id)[0]
-      expect (saved.distance == 400) == (saved.answer is not none)
-    })
+    (admin, ann) = (signed_in("admin"), joined("ann"))
+    id = add_valley(admin, [spot_of("ann", 400)])
+    moving = Server.spots.change(Seen.of(spots_in(admin, id)[0]), spot_of("ann", 410))
+    replies =
+      race(delays, [ann.new_call(answering(ann, [400], all_april())), admin.new_call(moving)])
+    expect replies.count(reply => reply.status() == 200) == 1
+    saved = spots_in(admin, id)[0]
+    expect (saved.distance == 400) == (saved.answer is not none)
   })
+}
+
+test "of two answers that share a spot and are sent at the same time, just one is saved, whole" (
+  delays: Delays,
+) {
+  play(() => {
+    ann = joined("ann")
+    _ = add_valley(signed_in("admin"), [400, 600, 900].map(distance => spot_of("ann", distance)))
+    replies = race(delays, [
+      ann.new_call(answering(ann, [400, 600], all_april())),
+      ann.new_call(answering(ann, [600, 900], :refuse)),
+    ])
+    expect replies.map(reply => reply.status()).sorted() == [200, 400]
+    expect replies.any(reply => reply.contains("changed_elsewhere"))
+    expected: List<Decision?> = if replies[0].status() == 200 {
+      [all_april(), all_april(), none]
+    } else {
+      [none, :refuse, :refuse]
+    }
+
+    expect own_spots(ann).map(spot => spot.answer?.decision) == expected
+  })
+}
+
+type Milliseconds = Int where 0 <= it <= 4
+type Delays = [Milliseconds; 2]
+
+// Sends two calls, each after its own delay. Starting the server makes a run so long that
+// `simulate` only tries a few orders, but it tries more for each pair of delays that's generated.
+fn race(delays: Delays, racing: [Call; 2]) -> List<scenarios.Reply> {
+  simulate(only: [], () => tasks.map_index(2, i => {
+    if delays[i] > 0 { sim.sleep(1ms * delays[i]) }
+    racing[i].send()
+  }))
 }
 
 test "a refusal is saved for all of its spots, through a crash and a restart" {
@@ -158,6 +193,19 @@ test "a refusal is saved for all of its spots, through a crash and a restart" {
     kill()
     start([])
     expect own_spots(ann).count(spot => spot.answer?.decision == :refuse) == 2
+  })
+}
+
+test "whatever fails, an answer is never half saved, or lost once it's confirmed" {
+  play(() => {
+    admin = signed_in("admin")
+    _ = add_valley(admin, [spot_of("admin", 400), spot_of("admin", 900)])
+    refusal = answering(admin, [400, 900], :refuse)
+    reply = simulate(() => admin.post_call(refusal))
+    power_loss()
+    start([])
+    saved = own_spots(admin).count(spot => spot.answer?.decision == :refuse)
+    expect saved == 2 or (saved == 0 and reply.end is not :status(200))
   })
 }
 
