@@ -1,0 +1,173 @@
+// Runs generated actions on both the real server and a plain list of spots, and compares what
+// everyone is sent after each one. The model follows NOTES.md, and calls none of the app's code.
+import calls { Edit, Seen }
+import server/scenarios { TestClient, kill, start }
+import ../share/period { days }
+import ../share/permission { Decision }
+import ../share/plan { Verdict }
+import ../share/survey { Distance, Survey }
+import ./account { joined, signed_in }
+import ./land { OwnSpot, Reply }
+import ./main { play }
+import ./samples { own_spots, spot_of, spots_in, valley }
+import ./spots
+import ./surveys
+
+type Person = ann | bo | admin
+
+// The line is 1,000 m long, and its gaps may be up to 500 m.
+table Site | distance: Distance {
+  start    | 0
+  west     | 300
+  middle   | 500
+  east     | 750
+}
+
+type Choice = april | may | refuse
+
+fn Choice.decision(self) -> Decision {
+  match self {
+    :april => :allow([days("04-01", "04-30")])
+    :may => :allow([days("05-01", "05-31")])
+    :refuse => :refuse
+  }
+}
+
+type Action =
+  | add(Site, owner: Person)
+  | change(Site, to: Site, owner: Person)
+  | remove(Site)
+  | answer(Site, Choice)
+  | answer_for_another(Site, Choice)
+  | switch_month
+  | restart
+
+type Actions = List<Action> where it.size <= 12
+
+data ModelSpot { site: Site, owner: Person, choice: Choice? = none }
+
+data Model { spots: List<ModelSpot> = [], month: Choice = :april }
+
+// Returns whether the server should accept the action.
+fn Model.apply(edit self, action: Action) -> Bool {
+  match action {
+    :add(site, owner) => {
+      if @spots.any(it => it.site == site) { return false }
+      @spots.push(ModelSpot { site, owner })
+    }
+    :change(site, to, owner) => {
+      at = @spots.find_where(it => it.site == site) else return false
+      if to != site and @spots.any(it => it.site == to) { return false }
+      if to != site or owner != @spots[at].owner { @spots[at] = ModelSpot { site: to, owner } }
+    }
+    :remove(site) => {
+      _ = @spots.remove(@spots.find_where(it => it.site == site) else return false)
+    }
+    :answer(site, choice) => {
+      at = @spots.find_where(it => it.site == site) else return false
+      @spots[at].choice = choice
+    }
+    :answer_for_another(_, _) => return false
+    :switch_month => @month = if @month is :april { :may } else { :april }
+    :restart => {}
+  }
+
+  @spots.sort_by(it => it.site.distance)
+  true
+}
+
+fn Model.verdict(self) -> Verdict {
+  if spans_line(@spots.filter(it => it.choice == @month)) { return :ready }
+  hopeful = @spots.filter(it => it.choice == @month or it.choice is none)
+  if spans_line(hopeful) { :waiting } else { :blocked }
+}
+
+fn spans_line(sensors: [ModelSpot]) -> Bool {
+  sites = sensors.map(it => it.site)
+  sites.has(:middle) or (sites.has(:west) and sites.has(:east))
+}
+
+data App { survey_id: Text, clients: List<TestClient> }
+
+fn App.client(self, person: Person) -> TestClient { @clients[Int(person)] }
+
+// Returns whether the server accepted the action. One on a spot that isn't there can't be sent.
+fn App.apply(self, action: Action) -> Bool {
+  admin = @client(:admin)
+  line = admin.send(Server.surveys.line(@survey_id))
+  reply = match action {
+    :add(site, owner) =>
+      admin.post_call(Server.spots.add(@survey_id, spot_of(owner.name, site.distance)))
+    :change(site, to, owner) => {
+      spot = line.spots.first_where(it => it.distance == site.distance) else return false
+      admin.post_call(Server.spots.change(Seen.of(spot), spot_of(owner.name, to.distance)))
+    }
+    :remove(site) => {
+      spot = line.spots.first_where(it => it.distance == site.distance) else return false
+      admin.post_call(Server.spots.remove(Seen.of(spot)))
+    }
+    :answer(site, choice) | :answer_for_another(site, choice) => {
+      spot = line.spots.first_where(it => it.distance == site.distance) else return false
+      owner = Person.from_name(spot.owner_name.lower_ascii()) else panic("an unknown owner")
+      sender = if action is :answer(_, _) { owner } else { Person.all[(Int(owner) + 1) % 3] }
+      shown: List<OwnSpot> = [
+        OwnSpot { id: spot.id, distance: spot.distance, place: spot.place, answer: spot.answer },
+      ]
+      @client(sender)
+        .post_call(Server.land.answer(Seen.of(shown), Reply { decision: choice.decision() }))
+    }
+    :switch_month => {
+      saved = line.summary.survey
+      period = if saved.period == valley().period {
+        days("05-05", "05-18")
+      } else {
+        valley().period
+      }
+
+      admin.post_call(Server.surveys.update(@survey_id, Edit.of(saved, Survey { ..saved, period })))
+    }
+    :restart => {
+      kill()
+      start([])
+      return true
+    }
+  }
+
+  expect reply.status() == 200
+    or reply.status() == if action is :answer_for_another(_, _) { 404 } else { 400 }
+  reply.status() == 200
+}
+
+fn App.compare_with(self, model: Model) {
+  for person in Person.all {
+    theirs = model.spots.filter(it => it.owner == person)
+    expect own_spots(@client(person)).map(it => (it.distance, it.answer?.decision))
+      == theirs.map(outline)
+  }
+
+  admin = @client(:admin)
+  expect spots_in(admin, @survey_id).map(it => (Int(it.distance), it.answer?.decision))
+    == model.spots.map(outline)
+  expect admin.send(Server.surveys.list())[0].plan.verdict() == model.verdict()
+}
+
+fn outline(spot: ModelSpot) -> (Int, Decision?) {
+  (spot.site.distance, spot.choice.map(choice => choice.decision()))
+}
+
+test "the server agrees with a plain list of spots" (actions: Actions) with scenarios {
+  set_time_limit(5m)
+  play(() => {
+    admin = signed_in("admin")
+    survey_id = admin.send(Server.surveys.add(Survey { ..valley(), length: 1_000 }))
+    app = App { survey_id, clients: [joined("ann"), joined("bo"), admin] }
+    var model = Model {}
+    first: List<Action> = [
+      :add(:west, :ann), :add(:east, :bo), :answer(:west, :april), :answer(:east, :april),
+    ]
+    for action in first + actions {
+      expect app.apply(action) == model.apply(action)
+      app.compare_with(model)
+    }
+  })
+}
