@@ -1,6 +1,7 @@
 import calls { Edit, Seen }
+import test_tabs
 import server/access_test { Customer }
-import server/scenarios { TestClient, anonymous, checkpoint }
+import server/scenarios { TestClient, anonymous, becomes_true, checkpoint, wait }
 import server/two_worlds
 import ./account { email_of, joined, mailed_code, signed_in }
 import ./main { play }
@@ -43,6 +44,37 @@ test "a landowner is refused the researchers' calls, even for their own spot" wi
       ann.post_call(Server.owners.ask(id, spot.owner_id)),
     ]
     for reply in replies { expect reply.status() == 403 }
+  })
+}
+
+test "an open page is sent no more answers once its researcher is demoted"
+    with scenarios, test_tabs {
+  play(() => {
+    (ann, (bo, bo_id)) = (joined("ann"), invited("bo", :researcher))
+    tab = bo.open_tab("/surveys/{add_valley(bo, [spot_of("ann", 400)])}")
+    ann.send(answering(ann, [400], all_april(), "Mind the dog"))
+    expect becomes_true(15s, () => tab.received_text().contains("Mind the dog"))
+
+    signed_in("admin").send(Server.people.set_role(bo_id, :landowner))
+    ann.send(answering(ann, [400], all_april(), "The key is under the pot"))
+    wait(1m)
+    expect not tab.received_text().contains("under the pot")
+    expect not tab.is_visible("Aconcagua crossing")
+  })
+}
+
+test "a landowner's open page isn't sent a byte when a neighbor answers" with scenarios, test_tabs {
+  play(() => {
+    (ann, bo) = (joined("ann"), joined("bo"))
+    _ = add_valley(signed_in("admin"), [spot_of("ann", 400), spot_of("bo", 800)])
+    tab = bo.open_tab("/land")
+    bo.send(answering(bo, [800], :refuse))
+    expect becomes_true(5s, () => tab.is_visible("You refused this spot."))
+
+    received = tab.received_text().size
+    ann.send(answering(ann, [400], all_april()))
+    wait(5s)
+    expect tab.received_text().size == received
   })
 }
 
