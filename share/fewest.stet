@@ -12,7 +12,11 @@ pub fn fewest_to_close(gap: Stretch, candidates: [Distance], limit: Width) -> Li
   var chosen = List<Distance>(), reached = gap.from
   while gap.to - reached > limit {
     invariant gap.from <= reached
+
+    // The chosen spots are candidates inside the gap.
     invariant every spot in chosen { candidates.has(spot) and gap.surrounds(spot) }
+
+    // They leave nothing too wide behind them.
     invariant every point in gap.from..reached { has_next(chosen, point, limit) }
 
     // Any other way of closing the gap takes at least as many spots to get this far.
@@ -21,6 +25,8 @@ pub fn fewest_to_close(gap: Stretch, candidates: [Distance], limit: Width) -> Li
     }
 
     next = try furthest_in_reach(candidates, reached, limit)
+
+    // Any other way needs a spot in reach too, and none is further than this one.
     prove every other: [Distance] {
       if closes(other, gap, candidates, limit) {
         count_through(other, reached) < count_through(other, next)

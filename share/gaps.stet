@@ -66,18 +66,3 @@ pub spec fn are_in_order(stretches: [Stretch]) -> Bool {
     every i in 0..j { stretches[i].to <= stretches[j].from }
   }
 }
-
-// A gap that's left after adding sensors is inside any earlier gap that it overlaps.
-pub proof fn more_sensors_narrow_a_gap(
-  gap: Stretch,
-  left: Stretch,
-  length: Width,
-  sensors: [Distance],
-  added: [Distance],
-  limit: Width,
-) {
-  require is_wide_gap(gap, length, sensors, limit)
-  require is_wide_gap(left, length, sensors + added, limit)
-  require gap.from < left.to and left.from < gap.to
-  claim gap.from <= left.from and left.to <= gap.to
-}

@@ -2,9 +2,7 @@
 part plan_proofs
 
 import ./fewest { closes, fewest_to_close, is_fewest, runs_across }
-import ./gaps {
-  Stretch, are_in_order, has_next, is_spanned, is_wide_gap, more_sensors_narrow_a_gap, wide_gaps,
-}
+import ./gaps { Stretch, has_next, is_spanned, is_wide_gap, wide_gaps }
 import ./period { Period }
 import ./permission { Standing }
 import ./spot { LineSpot }

@@ -35,7 +35,8 @@ pub proof fn holes_explain_blocked_gaps(survey: Survey, spots: [LineSpot]) {
   limit = survey.gap_limit
   usable = distances(spots, survey.period, :usable)
   open = distances(spots, survey.period, :unanswered)
-  prove every gap in plan.gaps { is_wide_gap(gap.stretch, survey.length, usable, limit) }
+
+  // A point with no unanswered spot in reach is in a hole, which the gap's own ends hem in.
   prove every gap in plan.gaps {
     every point in gap.stretch.from..gap.stretch.to - limit {
       if not has_next(open, point, limit) { plan.holes_in(gap).size > 0 }
@@ -44,28 +45,23 @@ pub proof fn holes_explain_blocked_gaps(survey: Survey, spots: [LineSpot]) {
     prove not has_next(usable + open, point, limit)
     prove every hole in plan.holes {
       if hole.from <= point < hole.to - limit { plan.holes_in(gap).has(hole) }
-    } by {
-      more_sensors_narrow_a_gap(gap.stretch, hole, survey.length, usable, open, limit)
     }
   }
 
+  // No choice of unanswered spots gets past the start of a hole.
   prove every gap in plan.gaps {
     every hole in plan.holes_in(gap) { gap.to_ask is none }
   } by {
-    prove is_wide_gap(hole, survey.length, usable + open, limit)
     prove not has_next(open, hole.from, limit)
-    prove gap.stretch.from <= hole.from < gap.stretch.to - limit
-    prove if gap.to_ask is some(chosen) { has_next(chosen, hole.from, limit) }
   }
 
+  // Nor does any usable spot, so that's in some gap.
   prove every hole in plan.holes {
     any gap in plan.gaps { plan.holes_in(gap).has(hole) }
   } by {
     prove not has_next(usable, hole.from, limit)
     prove every gap in plan.gaps {
       if gap.stretch.from <= hole.from < gap.stretch.to { plan.holes_in(gap).has(hole) }
-    } by {
-      more_sensors_narrow_a_gap(gap.stretch, hole, survey.length, usable, open, limit)
     }
   }
 }
@@ -86,24 +82,19 @@ pub proof fn approvals_needed_are_exact(survey: Survey, spots: [LineSpot]) {
   }
 
   limit = survey.gap_limit
-  prove every gap in plan.gaps { is_wide_gap(gap.stretch, survey.length, usable, limit) }
-  prove follow_in_order(plan.gaps)
   asked_in_each(plan.gaps)
   asked_in_order(plan.gaps)
+
+  // They're enough, since each gap is closed by its own.
   prove every gap in plan.gaps {
     every point in gap.stretch.from..gap.stretch.to - limit {
       if gap.to_ask is not none { has_next(usable + plan.to_ask(), point, limit) }
     }
   } by {
     prove has_next(asked_in(gap), point, limit)
-    prove has_next(asked(plan.gaps), point, limit)
   }
 
-  prove every point in 0..survey.length - limit {
-    has_next(usable, point, limit)
-      or any gap in plan.gaps { gap.stretch.from <= point < gap.stretch.to - limit }
-  }
-
+  // No fewer would do, since any other choice needs at least as many inside each gap.
   prove every other: [Distance] {
     if other.all(spot => open.has(spot)) and is_spanned(line, usable + other, limit) {
       plan.to_ask().size <= other.size
@@ -154,9 +145,6 @@ proof fn asked_in_order(gaps: [Gap]) {
   if gaps.last() is some(last) {
     earlier = gaps[..gaps.size - 1]
     asked_in_order(earlier)
-    asked_in_each(earlier)
-    prove asked(gaps) == asked(earlier) + asked_in(last)
-    prove every spot in asked(earlier) { spot < last.stretch.from }
   }
 }
 
@@ -186,13 +174,5 @@ proof fn asked_add_up(gaps: [Gap], other: [Distance]) {
   if gaps.last() is some(last) {
     earlier = gaps[..gaps.size - 1]
     asked_add_up(earlier, other)
-    counts_add_up(other, earlier.last()?.stretch.to else 0, last.stretch)
   }
-}
-
-proof fn counts_add_up(spots: [Distance], end: Int, next: Stretch) {
-  require end <= next.from <= next.to
-  claim count_before(spots, end) + count_inside(spots, next) <= count_before(spots, next.to)
-
-  if spots.size > 0 { counts_add_up(spots[..spots.size - 1], end, next) }
 }

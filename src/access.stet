@@ -95,6 +95,7 @@ fn by_survey(rows: [(Text, Spot)]) -> List<(Text, List<Text>)> {
     .map((survey_id, group) => (survey_id, group.map(row => row.0)))
 }
 
+// For privacy.stet. Both walks are in order of id, so the same rows make the same list.
 pub proof fn same_spots_make_same_holdings(one: State, other: State, user: User) {
   require every id: Text {
     if one.spots.row(id)?.owner_id == user.id or other.spots.row(id)?.owner_id == user.id {
