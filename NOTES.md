@@ -5,14 +5,15 @@ The brief doesn't settle these. Each says what the app does today.
 
 - **May a researcher record an answer that was given on paper?** No. Only the owner answers, so every owner needs an email address, and land with several owners is answered for by one of them.
 - **Should owners be asked again when a survey's description, or the names of its ends, change?** They aren't. An answer is only cleared when its own spot changes.
-- **Does a permission outlast its owner's account?** Yes. If an account is disabled, its answers still count, though its owner can no longer change them.
+- **Does a permission outlast its owner's account?** Yes. If an account is disabled, its answers still count, though its owner can no longer change them. Its unanswered spots are still suggested, though nobody can answer for them.
+- **Should a refusal outlast an edit to its spot?** It doesn't. So a researcher who rewords a refused spot, even to change it back, makes it unanswered and can email its owner again.
 - **Is there more than one research team?** No. Every researcher works on every survey.
 
 ## Rules that always hold
 
 ### Who may see and do what
 - A **visitor** can only sign in or join. Whoever joins is a landowner, with no land until a researcher lists some.
-- A **landowner** sees their own spots and answers, and the name, description, contact and dates of the surveys that those are in. They never see another owner, another owner's spots or answers, or the state of the line, so nobody is pressed by what a neighbor said.
+- A **landowner** sees their own spots and answers, and the name, starting place, description, contact and dates of the surveys that those are in. They never see another owner, another owner's spots or answers, how many of those there are, or the state of the line, so nobody is pressed by what a neighbor said.
 - A **researcher** sets up surveys, lists spots, invites landowners, and sees every answer. A researcher who owns land answers for it like anyone else.
 - An **admin** is a researcher who also gives out roles.
 
@@ -34,7 +35,8 @@ The brief doesn't settle these. Each says what the app does today.
 - No two spots of a survey are at the same distance.
 - A period includes its first and last days. An owner may give several, and those that touch or overlap count together.
 - A spot that's allowed for other dates has been answered, so it's neither usable nor suggested.
-- An owner can change their answer at any time, even during the survey.
+- An owner can change their answer at any time, even during the survey. One answer for several spots is saved for all of them or none.
+- An owner's surveys are listed by their first day, with those that are over last. Of two that start on the same day, the one that was set up earlier is first.
 - No spots are suggested for a blocked gap, until a new spot, a new answer or other dates unblock it.
 - "Today" is the date in mainland Chile. A survey can't be given dates that are over, and a permission needs at least one day that hasn't passed.
 - Suggested dates keep the survey's length. They leave the fewest meters blocked, and if that's none, need the fewest approvals. They assume that whoever hasn't answered could allow any dates.

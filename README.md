@@ -20,28 +20,48 @@ Open http://127.0.0.1:8081, sign in, and start a survey. Invite other researcher
     stet release        # writes the server, with the page in it, to out/
 
 ## What's proved
-For every survey, list of spots and set of answers (share/):
+**The line,** for every survey, list of spots and set of answers (share/):
 - A spot is usable exactly when its owner has allowed every day of the period.
-- The line is ready exactly when every gap between usable spots, including those at both ends, is within the limit. Every gap that's too wide is reported, and no other.
+- The line is ready exactly when every gap between usable spots, including those at both ends, is within the limit. Every gap that's too wide is reported, once and in order, and no other.
+- It's blocked exactly when it wouldn't be ready even if every unanswered spot were allowed. Its holes, which the page counts and draws in red, are just the gaps that would then be too wide, once each. Every hole is in a blocked gap, and every blocked gap has one.
 - The spots that are suggested for a gap are unanswered and would close it, and no fewer would. A gap is blocked only if all the unanswered spots together wouldn't close it.
+- If a line "needs N more approvals", the suggestions are N different unanswered spots that would leave no gap too wide, and no fewer would.
 
-For every change that the server can make (src/state.stet):
+**What owners are sent and can save,** by the two calls that they have for their land (src/land.stet and src/privacy.stet):
+- An owner is sent all of their own spots, as those are saved, and no others. Of a survey that has one, they're sent the id, name, starting place, description, contact and dates, and of any other survey, nothing.
+- That reply, with its counts and its order, stays the same whatever is saved about anyone else or their land. So does whether an answer is refused, and in what words.
+- An answer is accepted exactly when its spots are the sender's and still as they saw them, and it's a refusal or has a day that hasn't passed. It's then saved as given, for those spots, and no other spot, answer or survey changes.
+
+**What researchers are sent** (src/surveys.stet and src/access.stet):
+- A survey's screen gets all of its spots and no others, each with its own saved answer. Each plan in the list of surveys is made from the same.
+- A saved answer can only be opened by one function, and that opens it just for its owner, a researcher or an admin.
+
+**Every change** that the server can make (src/state.stet):
 - Nobody but a spot's owner can answer for it.
 - A spot that changes is unanswered again, and no answer is erased unless its spot changes or is removed.
 - Only researchers and admins change surveys and spots.
+- A spot is only added or moved to a point on its survey's line.
 
-A saved answer can only be opened by one function, and that opens it just for its owner, a researcher or an admin (src/access.stet).
+### Where the proofs stop
+- They take Stet's word for who is calling, for their role, and for how rows are stored. They don't cover a call that panics, how long a reply takes, or what the page does with one.
+- The privacy proofs compare two sets of saved data in which the owner's own spots, answers and surveys are the same. So they'd miss a leak that's saved into those, such as an id that counts the neighbors, or a name that a researcher types in a description. A call that's added for owners needs a proof of its own.
+- They cover the changes that this version makes, and not rows that another saved.
+
+## What's only checked as the server runs
+On every change: that a survey isn't removed or shortened from under its spots, that each spot's owner has an account, and that only researchers set other people's names.
 
 ## What's only tested
-- Fetching the right spots and answers for those proved functions, saving the answer that was typed, and all that the page shows. Page tests compare the drawing, the lists and the figures with a valley that was worked out by hand.
-- That a landowner learns nothing of other people's spots, answers or email addresses. Tests compare what they're sent with a secret and without it.
-- Where the holes in a blocked gap are, which spots have no stand-in, and the suggested dates.
-- Pasting, the field sheet, mail, accounts, screens that are out of date, races, lost replies and restarts.
+- All that the page shows and sends. Page tests compare the drawing, the lists and the figures with a valley that was worked out by hand.
+- That the researchers' calls refuse everyone else, and that no other call tells a landowner of other people's spots, answers or email addresses. Tests compare what's sent with a secret and without it, to a visitor, a neighbor, a spot's former and new owners, and a demoted researcher.
+- That spots and surveys are listed once each and in order, and that the researchers' list has every survey. One test compares the whole server with a plain list of spots, on generated actions.
+- Which spots have no stand-in, how many new spots a hole needs, the suggested dates, and what day it is in Chile.
+- Mail. The check before an email is proved to need a spot that's unanswered or allowed for other dates, and 24 hours since the last. Finding that owner's spots and last email is only tested.
+- Pasting, the field sheet, accounts, races, lost replies, crashes and power cuts.
 
-That every spot is on its survey's line and has an owner is checked on every change. The Spanish hasn't been read by a native speaker.
+The Spanish hasn't been read by a native speaker.
 
 ## Finding your way
-Start with share/plan.stet, which both the server and the page use to work out how a line stands. In src/, state.stet has the saved data and its rules, access.stet says who sees what, and most other files export what the screens in site/src/ call. Each screen's words are in a table at the top of its file, and their Spanish is in site/catalogs/es.json.
+Start with share/plan.stet, which both the server and the page use to work out how a line stands. share/plan_proofs.stet says what its verdicts mean. In src/, state.stet has the saved data and its rules, access.stet says who sees what, and most other files export what the screens in site/src/ call. Each screen's words are in a table at the top of its file, and their Spanish is in site/catalogs/es.json.
 
 The page uses Stet's look, data table, dialogs, tabs, menus, toasts, tooltips and comboboxes. It leaves out extra/zoomable, which would enlarge the pins along with the line, so that crowded ones would still overlap. The drawing's slider stretches only the distances.
 
