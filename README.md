@@ -34,7 +34,7 @@ Open http://127.0.0.1:8081, sign in, and start a survey. Invite other researcher
 
 **What researchers are sent** (src/surveys.stet and src/access.stet):
 - A survey's screen gets all of its spots and no others, each with its own saved answer. Each plan in the list of surveys is made from the same.
-- A saved answer can only be opened by one function, and that opens it just for its owner, a researcher or an admin.
+- A saved answer can only be opened by two functions. One opens it just for its owner, a researcher or an admin. The other is private to the job that sends letters.
 
 **Every change** that the server can make (src/state.stet):
 - Nobody but a spot's owner can answer for it.
@@ -55,7 +55,7 @@ On every change: that a survey isn't removed or shortened from under its spots, 
 - That the researchers' calls refuse everyone else, and that no other call tells a landowner of other people's spots, answers or email addresses. Tests compare what's sent with a secret and without it, to a visitor, a neighbor, a spot's former and new owners, and a demoted researcher.
 - That spots and surveys are listed once each and in order, and that the researchers' list has every survey. One test compares the whole server with a plain list of spots, on generated actions.
 - Which spots have no stand-in, how many new spots a hole needs, the suggested dates, and what day it is in Chile.
-- Mail. The check before an email is proved to need a spot that's unanswered or allowed for other dates, and 24 hours since the last. Finding that owner's spots and last email is only tested.
+- Mail. The check before an email is proved to need a spot that's unanswered or allowed for other dates, and 24 hours since the last. Finding that owner's spots and last email is only tested, and so is checking again when an email has had to wait.
 - Pasting, the field sheet, accounts, races, lost replies, crashes and power cuts.
 
 The Spanish hasn't been read by a native speaker.

@@ -10,7 +10,7 @@ import ./account
 import ./roles { Role }
 import ./state { Spot, State }
 
-// This is the only way to look inside a saved answer, as main.stet claims.
+// This is the only way for a call to look inside a saved answer, as main.stet claims.
 pub fn open_answer(user: User, stored: Private<Answer>) -> Answer? {
   claim (result is not none) == (stored.owner == user.id or user.role >= Role.researcher.rank())
   claim if result is some(opened) { stored == Private(stored.owner, opened) }

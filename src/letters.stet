@@ -1,14 +1,20 @@
 // The mail that asks an owner for their answers. It's queued in the change that asks for it, so
 // it's still sent if the server restarts or the relay is down.
+import calls
 import error
 import json { Json }
 import smtp
 import server/jobs
 import server/mail
+import server/members { Member }
+import server/private_rows
 import server/saved_state { Tx }
+import ../share/period { Period }
+import ../share/permission { Standing }
 import ../share/survey { Survey }
+import ./calendar
 import ./mail_settings { Mailer }
-import ./state { database }
+import ./state { database, State }
 
 data Letter { survey_id: Text, owner_id: Text }
 
@@ -21,8 +27,36 @@ Letters is jobs.Queue {
   Value = Letter
 }
 
+// `standings` are those of the owner's spots in this survey.
+pub fn reason_not_to_send(
+  owner: Member,
+  survey: Survey,
+  standings: [Standing],
+  now: Moment,
+) -> calls.CallError? {
+  // Nobody is pressed about a refusal.
+  claim (result is none)
+    == (not owner.disabled
+      and calendar.today(now) <= survey.period.last
+      and any it in standings { it is :unanswered | :other_dates })
+
+  if survey.period.is_over(calendar.today(now)) {
+    return calls.invalid("Those dates have already passed.")
+  }
+
+  if owner.disabled { return calls.invalid("That owner's account is disabled.") }
+  if standings.all(it => it is :usable | :refused) {
+    return calls.invalid("That owner has nothing left to answer.")
+  }
+
+  none
+}
+
+// This replaces any letter about the same survey that's still waiting to go to them.
 pub fn queue(edit tx: Tx, survey_id: Str, owner_id: Str) {
-  Letters {}.add(edit tx, survey_id, Letter { survey_id, owner_id })
+  addressee: Text = "{survey_id} {owner_id}"
+  Letters {}.remove_for(edit tx, addressee)
+  Letters {}.add(edit tx, addressee, Letter { survey_id, owner_id })
 }
 
 // Runs until the server stops. account_mail.send_links logs what's wrong with the settings.
@@ -32,8 +66,14 @@ pub fn send_queued() {
 }
 
 fn send(mailer: Mailer, site_url: Href, letter: Letter) {
-  survey = database.state().surveys.get(letter.survey_id) else return
+  db = database.state()
+  survey = db.surveys.get(letter.survey_id) else return
   owner = database.members().get(letter.owner_id) else return
+
+  // The letter may have waited for days, so it's checked again.
+  standings = standings_for(db, letter, survey.period)
+  if reason_not_to_send(owner, survey, standings, Clock.now()) is not none { return }
+
   address =
     smtp.Address.parse_international(owner.name) else fail jobs.give_up(error.other("bad address"))
   message = smtp.Mail {
@@ -44,6 +84,19 @@ fn send(mailer: Mailer, site_url: Href, letter: Letter) {
   }
 
   with mail.Transport = mailer.relay { jobs.require_sent(mail.try_send("", message)) }
+}
+
+// A job has no user to pass to access.open_answer, so this reads as the owner whom it's writing to.
+fn standings_for(db: State, letter: Letter, period: Period) -> List<Standing> {
+  reader = private_rows.read_as(letter.owner_id)
+  var standings = List<Standing>()
+  for (id, spot) in db.spots.all_with_key(it => it.owner, letter.owner_id).to_list() {
+    if spot.survey_id != letter.survey_id { continue }
+    stored = db.answers.get(id)
+    standings.push(permission.standing(stored?.read(reader), period))
+  }
+
+  standings
 }
 
 // The server doesn't know which language someone reads, so the mail has both.

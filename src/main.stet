@@ -13,12 +13,14 @@ import server/http
 import server/private_rows
 import server/saved_state
 import ./access
+import ./letters
 import ./people
 import ./routes
 import ./state { database }
 
-// Only access.open_answer can look inside a saved answer.
-claim never uses private_rows.read_as except [access.open_answer]
+// A call can only look inside a saved answer by access.open_answer. The job that sends letters
+// looks too, to tell whether one is still needed.
+claim never uses private_rows.read_as except [access.open_answer, letters.standings_for]
 
 fn main() {
   system.private_file_modes()  // so that this machine's other users can't read what it saves

@@ -8,7 +8,6 @@ import ../share/survey { Survey }
 import ./access
 import ./account
 import ./account_mail
-import ./calendar
 import ./letters
 import ./state { database, State }
 
@@ -61,15 +60,8 @@ fn reason_not_to_ask(
 
   claim if result is none and asked_at is some(last) { now - last >= 24h }
 
-  if survey.period.is_over(calendar.today(now)) {
-    return calls.invalid("Those dates have already passed.")
-  }
-
-  if member.disabled { return calls.invalid("That owner's account is disabled.") }
-  if own_spots.all(spot => spot.standing(survey.period) is :usable | :refused) {
-    return calls.invalid("That owner has nothing left to answer.")
-  }
-
+  standings = own_spots.map(spot => spot.standing(survey.period))
+  if letters.reason_not_to_send(member, survey, standings, now) is some(reason) { return reason }
   if asked_at is some(last) and now - last < 24h {
     return calls.invalid("That owner has already been emailed in the last 24 hours.")
   }
