@@ -113,6 +113,21 @@ test "a spot that changes loses its answer, and can't be answered as it was" {
   })
 }
 
+test "a researcher can't clear a refusal by rewording its spot, and then changing it back" {
+  play(() => {
+    (admin, ann) = (signed_in("admin"), joined("ann"))
+    id = add_valley(admin, [spot_of("ann", 400, "Orchard")])
+    ann.send(answering(ann, [400], :refuse, "Please don't ask again"))
+    refused = spots_in(admin, id)
+    for place in ["Orchard ", "Orchard"] {
+      admin.send(Server.spots.change(Seen.of(spots_in(admin, id)[0]), spot_of("ann", 400, place)))
+      expect own_spots(ann)[0].place == place
+    }
+
+    expect spots_in(admin, id) == refused
+  })
+}
+
 test "a researcher doesn't erase an answer that they haven't seen" {
   play(() => {
     (admin, ann) = (signed_in("admin"), joined("ann"))
