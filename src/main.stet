@@ -19,8 +19,12 @@ import ./routes
 import ./state { database }
 
 // A call can only look inside a saved answer by access.open_answer. The job that sends letters
-// looks too, to tell whether one is still needed.
-claim never uses private_rows.read_as except [access.open_answer, letters.standings_for]
+// looks too, to tell whether one is still needed, and so do the rules, to protect refusals.
+claim never uses private_rows.read_as except [
+  access.open_answer,
+  letters.standings_for,
+  state.State.rules,
+]
 
 fn main() {
   system.private_file_modes()  // so that this machine's other users can't read what it saves

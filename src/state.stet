@@ -93,6 +93,16 @@ pub State is saved_state.Stored {
 
     kept_answers = tx.keeps_rule("an answer is only erased if its spot changes", answers_stay)
     proved require kept_answers
+
+    refusals_stay = answers.all_changes(before.answers, (id, old_answer, answer) => {
+      answer is not none
+        or not is_refusal(old_answer)
+        or not is_same_ground(before.spots.get(id), spots.get(id))
+    })
+
+    kept_refusals =
+      tx.keeps_rule("a refusal stays while its spot's distance and owner do", refusals_stay)
+    proved require kept_refusals
   }
 
   fn invariants(before: State, after: State, edit checks: saved_state.Checks) {
@@ -117,6 +127,21 @@ pub State is saved_state.Stored {
       and names.all_changes(before.names, (id, _, _) => names.has(id) or not after.owns_land(id))
     checks.guard_rule("a spot's owner has an account", has_owner)
   }
+}
+
+// Only the rules may call this, as main.stet claims.
+fn is_refusal(answer: Private<Answer>?) -> Bool {
+  stored = answer else return false
+  stored.read(private_rows.read_as(stored.owner))?.decision is some(:refuse)
+}
+
+// Whether both are the same point of the same person's land, however they're described.
+fn is_same_ground(one: Spot?, other: Spot?) -> Bool {
+  one is some(a)
+    and other is some(b)
+    and a.survey_id == b.survey_id
+    and a.distance == b.distance
+    and a.owner_id == b.owner_id
 }
 
 pub fn State.owns_land(self, user_id: Str) -> Bool { @spots.count_by(it => it.owner, user_id) > 0 }

@@ -76,6 +76,13 @@ test "an answer is only erased if its spot changes" {
   expect not is_allowed(each("admin", "bo"), db => db.answers.remove("orchard"))
 }
 
+test "a refusal stays while its spot's distance and owner do" {
+  expect not is_allowed("admin", db => {
+    db.spots.put("orchard", Spot { ..orchard(), place: "Kitchen garden" })
+    db.answers.remove("orchard")
+  })
+}
+
 test "every spot is on the line of a survey that exists" {
   expect is_allowed("admin", db => db.spots.put("new", Spot { ..orchard(), distance: 3_000 }))
   expect not is_allowed("admin", db => db.spots.put("new", Spot { ..orchard(), distance: 3_001 }))
