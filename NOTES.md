@@ -6,7 +6,7 @@ The brief doesn't settle these. Each says what the app does today.
 - **May a researcher record an answer that was given on paper?** No. Only the owner answers, so every owner needs an email address, and land with several owners is answered for by one of them.
 - **Should owners be asked again when a survey's description, or the names of its ends, change?** They aren't. An answer is only cleared when its own spot changes.
 - **Does a permission outlast its owner's account?** Yes. If an account is disabled, its answers still count, though its owner can no longer change them. Its unanswered spots are still suggested, though nobody can answer for them.
-- **Should a refusal outlast an edit to its spot?** It doesn't. So a researcher who rewords a refused spot, even to change it back, makes it unanswered and can email its owner again.
+- **Should a refusal outlast its spot?** It doesn't. So a researcher who moves a refused spot by a meter and back, or removes it and lists it again, makes it unanswered and can email its owner again. The alternative is to remember each refusal by survey, distance and owner.
 - **Is there more than one research team?** No. Every researcher works on every survey.
 
 ## Rules that always hold
@@ -19,8 +19,8 @@ The brief doesn't settle these. Each says what the app does today.
 
 ### Permission
 1. Nobody but a spot's owner can allow or refuse it, not even an admin.
-2. An answer is for the spot that its owner saw. If the spot is moved, described differently or given to another owner, it's unanswered again.
-3. Nobody can erase an answer and leave its spot as it was.
+2. An answer is for the spot that its owner saw. If the spot is moved or given to another owner, it's unanswered again. Describing it differently ends a permission, but not a refusal.
+3. No single change can erase an answer and leave its spot as it was.
 4. Only researchers change surveys and spots.
 5. Every spot is on the line of a survey that exists, and has an owner with an account.
 

@@ -38,7 +38,7 @@ Open http://127.0.0.1:8081, sign in, and start a survey. Invite other researcher
 
 **Every change** that the server can make (src/state.stet):
 - Nobody but a spot's owner can answer for it.
-- A spot that changes is unanswered again, and no answer is erased unless its spot changes or is removed.
+- A spot that changes is unanswered again, except that a refusal stays as long as its spot's distance and owner do. No answer is erased unless its spot changes or is removed.
 - Only researchers and admins change surveys and spots.
 - A spot is only added or moved to a point on its survey's line.
 

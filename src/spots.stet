@@ -45,7 +45,7 @@ fn new_spot_id(addition_id: Str, distance: Distance) -> Text {
   codec.hex(sha256.sha256("{addition_id} {distance}")[..16])
 }
 
-// A change erases the owner's answer, so it's refused if one has come since `seen`.
+// A change can erase the owner's answer, so it's refused if one has come since `seen`.
 // allow(mass-assignment): the answer in `seen` is only compared.
 export mutation change(
   _: Staff,
@@ -61,10 +61,12 @@ data Revision { seen: Seen<LineSpot>, details: SpotDetails }
 Revision is backend.Change {
   fn save(self, staff: Staff, edit db: State, edit tx: Tx) {
     id = @seen.value.id
-    @seen.check_unchanged(access.line_spot(db, staff, id))
+    listed = access.line_spot(db, staff, id)
+    @seen.check_unchanged(listed)
+    if listed.answer is none and db.answers.has(id) { panic("researchers can open every answer") }
     saved = access.spot(db, staff, id)
     spot = prepare(staff, edit db, edit tx, id, saved.survey_id, @details)
-    db.change_spot(id, spot)
+    db.change_spot(id, spot, is_refused: listed.answer?.decision is some(:refuse))
   }
 }
 

@@ -137,3 +137,18 @@ test "a researcher reads an answer, is warned before erasing it, and removes the
     expect spots_in(admin, id).is_empty() and tab.count(css("dialog")) == 0
   })
 }
+
+test "a researcher is told that a refusal outlasts new words, and it does" with test_tabs {
+  play(() => {
+    (admin, ann) = (signed_in("admin"), joined("ann"))
+    id = add_valley(admin, [spot_of("ann", 400)])
+    ann.send(answering(ann, [400], :refuse))
+    tab = admin.open_tab("/surveys/{id}?tab=spots")
+    tab.click("400 m")
+    tab.click("Edit")
+    expect tab.has_text(css("dialog"), "That stands if you only describe it differently")
+    tab.type("Place, as its owner would know it", "Orchard")
+    tab.click("Save")
+    expect tab.texts(css("tbody td")) == ["400 m", "Orchard", "ann", "Refused", ""]
+  })
+}

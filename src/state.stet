@@ -81,10 +81,15 @@ pub State is saved_state.Stored {
     proved require kept_by_owner
 
     starts_over = spots.all_changes(before.spots, (id, old_spot, new_spot) => {
-      old_spot == new_spot or not answers.has(id)
+      old_spot == new_spot
+        or not answers.has(id)
+        or (is_refusal(answers.get(id)) and is_same_ground(old_spot, new_spot))
     })
 
-    kept_starts_over = tx.keeps_rule("a spot that changes is unanswered again", starts_over)
+    kept_starts_over = tx.keeps_rule(
+      "a spot that changes is unanswered again, unless it's refused and only reworded",
+      starts_over,
+    )
     proved require kept_starts_over
 
     answers_stay = answers.all_changes(before.answers, (id, old_answer, answer) => {
@@ -156,11 +161,11 @@ pub fn State.add_spot(edit self, id: Str, take spot: Spot) {
   @spots.insert(id, spot)
 }
 
-// The spot loses its answer, unless it's saved just as it was.
-pub fn State.change_spot(edit self, id: Str, take spot: Spot) {
+// Any change ends a permission. A refusal stays unless the spot is moved or given to someone else.
+pub fn State.change_spot(edit self, id: Str, take spot: Spot, is_refused: Bool) {
   if @spots.get(id) == spot { return }
+  if not (is_refused and is_same_ground(@spots.get(id), spot)) { @answers.remove(id) }
   @spots.put(id, spot)
-  @answers.remove(id)
 }
 
 pub fn State.remove_spot(edit self, id: Str) {

@@ -2,9 +2,9 @@
 // rule were weakened or removed.
 import ../share/period { days }
 import ../share/permission { answered }
-import ./samples { valley }
+import ./samples { all_april, valley }
 
-// Ann has refused her spot, and Bo hasn't answered for his.
+// Ann has refused her orchard and allowed her well, and Bo hasn't answered for his field.
 fn sample_state() -> State {
   var db = State {}
   for id in ["ann", "bo", "cy", "admin"] { db.names.insert(id, "Someone") }
@@ -12,12 +12,16 @@ fn sample_state() -> State {
   db.spots.insert("orchard", orchard())
   db.spots.insert("field", Spot { ..orchard(), distance: 900, owner_id: "bo" })
   db.answers.insert("orchard", Private("ann", answered(:refuse)))
+  db.spots.insert("well", well())
+  db.answers.insert("well", Private("ann", answered(all_april())))
   db
 }
 
 fn orchard() -> Spot {
   Spot { survey_id: "valley", distance: 400, place: "Orchard", owner_id: "ann" }
 }
+
+fn well() -> Spot { Spot { ..orchard(), distance: 600, place: "Well" } }
 
 fn is_allowed(user_id: Str, make_edit: fn(edit State)) -> Bool {
   before = sample_state()
@@ -59,16 +63,18 @@ test "nobody but a spot's owner can allow or refuse it" {
   expect not is_allowed(other, db => db.answers.put("orchard", Private(other, yes)))
 }
 
-test "a spot that changes is unanswered again" {
-  changed = each(
-    Spot { ..orchard(), distance: 401 },
-    Spot { ..orchard(), place: "Kitchen garden" },
-    Spot { ..orchard(), owner_id: "bo" },
+test "a spot that changes is unanswered again, unless it's refused and only reworded" {
+  (id, changed) = each(
+    ("orchard", Spot { ..orchard(), distance: 401 }),
+    ("orchard", Spot { ..orchard(), owner_id: "bo" }),
+    ("well", Spot { ..well(), distance: 601 }),
+    ("well", Spot { ..well(), place: "Kitchen garden" }),
+    ("well", Spot { ..well(), owner_id: "bo" }),
   )
-  expect not is_allowed("admin", db => db.spots.put("orchard", changed))
+  expect not is_allowed("admin", db => db.spots.put(id, changed))
   expect is_allowed("admin", db => {
-    db.spots.put("orchard", changed)
-    db.answers.remove("orchard")
+    db.spots.put(id, changed)
+    db.answers.remove(id)
   })
 }
 
@@ -77,8 +83,10 @@ test "an answer is only erased if its spot changes" {
 }
 
 test "a refusal stays while its spot's distance and owner do" {
+  reworded = Spot { ..orchard(), place: "Kitchen garden" }
+  expect is_allowed("admin", db => db.spots.put("orchard", reworded))
   expect not is_allowed("admin", db => {
-    db.spots.put("orchard", Spot { ..orchard(), place: "Kitchen garden" })
+    db.spots.put("orchard", reworded)
     db.answers.remove("orchard")
   })
 }

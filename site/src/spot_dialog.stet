@@ -47,7 +47,7 @@ pub view SpotDialog(spot: LineSpot, owner_email: Text, period: Period, on.close)
       <SpotEditor
         id={spot.id}
         details={SpotDetails { distance: spot.distance, place: spot.place, owner_email }}
-        is_answered={spot.answer is not none}
+        answer={spot.answer}
         on.save={
           await Server.spots.change(@decision.seen, value)
           @is_editing = false
