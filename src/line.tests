@@ -6,7 +6,7 @@ import server/scenarios { becomes_true }
 import ../share/period { days }
 import ./account { signed_in }
 import ./main { play }
-import ./samples { add_busy_valley, all_april, answering }
+import ./samples { add_busy_valley, add_valley, all_april, answering, spot_of }
 import ./surveys
 import ./land
 
@@ -104,6 +104,23 @@ test "a spot that's added where the app suggests unblocks the line" {
     tab.type("Owner's email", "luis@example.com")
     tab.click("Add spot")
     expect tab.is_visible("Needs 4 more approvals") and tab.is_visible("2,050 m · Luis")
+  })
+}
+
+test "the suggested spot can be added even if the middle of the hole has been refused" {
+  play(() => {
+    admin = signed_in("admin")
+    id = add_valley(
+      admin,
+      [400, 800, 1_200, 1_600, 2_000, 2_400, 2_800].map(it => spot_of("admin", it)),
+    )
+    admin.send(answering(admin, [1_200], :refuse))
+    tab = admin.open_tab("/surveys/{id}")
+    tab.click(css(".blocked > .small"))
+    tab.type("Place, as its owner would know it", "Roadside")
+    tab.type("Owner's email", "admin@example.com")
+    tab.click("Add spot")
+    expect tab.texts(css(".verdict h2")) == ["Needs 7 more approvals"]
   })
 }
 
