@@ -10,6 +10,29 @@ pub fn Stretch.surrounds(self, distance: Distance) -> Bool { @from < distance < 
 // How many sensors a bare stretch would take, if they could go anywhere.
 pub fn Stretch.sensors_needed(self, limit: Width) -> Int { @width().ceil_div(limit) - 1 }
 
+// Where to put the first new spot in a hole. The `listed` distances have spots already.
+pub fn first_new_spot(hole: Stretch, listed: [Distance], limit: Width) -> Int? {
+  require hole.width() > limit
+
+  // It's free and in reach of the hole's start, and there's none only if no point is.
+  claim if result is some(chosen) {
+    hole.from < chosen <= hole.from + limit and is_free(listed, chosen)
+  }
+
+  claim if result is none {
+    every point in hole.from + 1..=hole.from + limit { not is_free(listed, point) }
+  }
+
+  // If one new spot could close the hole, this one does.
+  claim every point in hole.to - limit..=hole.from + limit {
+    if is_free(listed, point) { result is some(chosen) and hole.to - chosen <= limit }
+  }
+
+  hole.from + hole.width() / (hole.sensors_needed(limit) + 1)
+}
+
+fn is_free(listed: [Distance], point: Int) -> Bool { listed.all(it => it != point) }
+
 // The limit, put without mention of gaps or order: from anywhere on the stretch, it's no further
 // than `limit` to the next sensor or to the far end.
 pub spec fn is_spanned(stretch: Stretch, sensors: [Distance], limit: Width) -> Bool {

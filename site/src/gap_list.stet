@@ -1,5 +1,6 @@
 // Each gap that's too wide, and what would close it.
 import messages
+import ../../share/gaps { first_new_spot }
 import ../../share/plan { Gap, Plan, critical_spots }
 import ../../share/spot { LineSpot }
 import ../../share/survey { Survey }
@@ -25,6 +26,7 @@ Say is translated
 // `on.open` gets a spot's id, and `on.add` a distance at which a new spot would help.
 pub view GapList(survey: Survey, spots: List<LineSpot>, plan: Plan, on.open: Text, on.add: Int) {
   live critical = critical_spots(survey, spots)
+  live listed = spots.map(spot => spot.distance)
 
   if plan.gaps.is_empty() { <p class="empty">{say(:no_gaps)}</p> }
   <div class="gaps">
@@ -41,14 +43,15 @@ pub view GapList(survey: Survey, spots: List<LineSpot>, plan: Plan, on.open: Tex
         }
         for hole in plan.holes_in(gap) key hole.from {
           count = hole.sensors_needed(survey.gap_limit)
-          first_new = hole.from + hole.width() / (count + 1)
           <p>{say(:hole(words.meters(hole.from), words.meters(hole.to), count))}</p>
           for spot in spots if hole.surrounds(spot.distance) {
             <SpotLine spot={spot} survey={survey} on.open={on.open(spot.id)}/>
           }
-          <button class="small" on.click={on.add(first_new)}>
-            {say(:add_at(words.meters(first_new)))}
-          </button>
+          if first_new_spot(hole, @listed, survey.gap_limit) is some(distance) {
+            <button class="small" on.click={on.add(distance)}>
+              {say(:add_at(words.meters(distance)))}
+            </button>
+          }
         }
       </div>
     }
