@@ -38,6 +38,7 @@ The brief doesn't settle these. Each says what the app does today.
 - An owner can change their answer at any time, even during the survey. One answer for several spots is saved for all of them or none.
 - An owner's surveys are listed by their first day, with those that are over last. Of two that start on the same day, the one that was set up earlier is first.
 - No spots are suggested for a blocked gap, until a new spot, a new answer or other dates unblock it.
+- A new spot is suggested where it would space a hole's sensors evenly. If a spot is there already, it's at the furthest free point within the limit of the hole's start.
 - "Today" is the date in mainland Chile. A survey can't be given dates that are over, and a permission needs at least one day that hasn't passed.
 - Suggested dates keep the survey's length. They leave the fewest meters blocked, and if that's none, need the fewest approvals. They assume that whoever hasn't answered could allow any dates.
 - Listing a spot for a new email address mails an invitation. Any other mail to an owner is sent when a researcher asks for it, so nobody is told by mail that a spot was added or the dates moved.

@@ -26,6 +26,7 @@ Open http://127.0.0.1:8081, sign in, and start a survey. Invite other researcher
 - It's blocked exactly when it wouldn't be ready even if every unanswered spot were allowed. Its holes, which the page counts and draws in red, are just the gaps that would then be too wide, once each. Every hole is in a blocked gap, and every blocked gap has one.
 - The spots that are suggested for a gap are unanswered and would close it, and no fewer would. A gap is blocked only if all the unanswered spots together wouldn't close it.
 - If a line "needs N more approvals", the suggestions are N different unanswered spots that would leave no gap too wide, and no fewer would.
+- The place that's suggested for a new spot in a hole has no spot yet, and is within the limit of the hole's start. If one new spot could close the hole, that one does.
 
 **What owners are sent and can save,** by the two calls that they have for their land (src/land.stet and src/privacy.stet):
 - An owner is sent all of their own spots, as those are saved, and no others. Of a survey that has one, they're sent the id, name, starting place, description, contact and dates, and of any other survey, nothing.

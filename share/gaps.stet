@@ -28,7 +28,13 @@ pub fn first_new_spot(hole: Stretch, listed: [Distance], limit: Width) -> Int? {
     if is_free(listed, point) { result is some(chosen) and hole.to - chosen <= limit }
   }
 
-  hole.from + hole.width() / (hole.sensors_needed(limit) + 1)
+  evenly_spaced = hole.from + hole.width() / (hole.sensors_needed(limit) + 1)
+  if is_free(listed, evenly_spaced) { return evenly_spaced }
+  for point in reverse hole.from + 1..=hole.from + limit {
+    if is_free(listed, point) { return point }
+  }
+
+  none
 }
 
 fn is_free(listed: [Distance], point: Int) -> Bool { listed.all(it => it != point) }
