@@ -24,6 +24,11 @@ test "a mistake is reported with its row, and is never taken for a heading" {
     ("5,Well,Ann", "Row 1 needs four cells"),
     ("5,,Ann,a@example.com", "Row 1 needs a place"),
     ("5,\"Well,Ann,a@example.com", "Row 1 has a quotation mark"),
+    (",Well,Ann,\n5,Barn,Bo,b@example.com", "Row 1 needs a distance"),
+    (
+      "Distance,Place,Owner,Email\nTBD,Well,Ann,TBD\n5,Barn,Bo,b@example.com",
+      "Row 2 needs a distance",
+    ),
     (" ", "Paste at least one row."),
   )
   expect read_rows(text) fails e and e.message.starts_with(reason)
