@@ -34,6 +34,25 @@ test "a mistake is reported with its row, and is never taken for a heading" {
   expect read_rows(text) fails e and e.message.starts_with(reason)
 }
 
+test "whichever cells are left blank, no row is skipped without a word" (
+  sheet: List<[Bool; 4]>,
+  has_heading: Bool,
+) {
+  cells: [Str] = ["5", "Well", "Ann", "ann@example.com"]
+  var text = if has_heading { "Distance\tPlace\tOwner\tEmail\n" } else { "" }
+  for is_filled in sheet {
+    text.add(List.filled_by(4, i => if is_filled[i] { cells[i] } else { "" }).join("\t") + "\n")
+  }
+
+  text.add(cells.join("\t"))
+  begun = sheet.filter(is_filled => is_filled.has(true))
+  if begun.all(is_filled => is_filled[0] and is_filled[1]) {
+    expect read_rows(text).size == begun.size + 1
+  } else {
+    expect read_rows(text) fails _
+  }
+}
+
 test "a paste adds all of its rows or none, and invites each owner once" with scenarios, test_tabs {
   play(() => {
     admin = signed_in("admin")
