@@ -14,16 +14,24 @@ export mutation add_spots(_: Staff, survey_id: Text, rows: Text) -> After<Additi
 }
 
 fn read_rows(text: Str) -> List<SpotDetails> {
-  var listed = List<SpotDetails>()
+  var listed = List<SpotDetails>(), is_first = true
   for index, line in text.lines() {
     cells = split_cells(line, index + 1)
-    is_heading = listed.is_empty() and not line.has('@') and not line.bytes.any(it => it.is_digit())
-    if is_heading or cells.all(cell => cell.is_empty()) { continue }
-    listed.push(read_row(cells, "{index + 1}"))
+    if cells.all(cell => cell.is_empty()) { continue }
+    if not (is_first and is_heading(cells)) { listed.push(read_row(cells, "{index + 1}")) }
+    is_first = false
   }
 
   if listed.is_empty() { fail calls.invalid("Paste at least one row.") }
   listed
+}
+
+// A heading names all four columns, and has nothing that could be a distance or an email.
+fn is_heading(cells: [Text]) -> Bool {
+  cells.size == 4
+    and not cells.any(
+      cell => cell.is_empty() or cell.has('@') or cell.bytes.any(it => it.is_digit())
+    )
 }
 
 // A spreadsheet copies cells with tabs between them, and doesn't escape a quote in one.
