@@ -16,6 +16,11 @@ test "rows may have tabs, commas or semicolons, a heading and blank lines" {
 
 expect read_rows("5\tFundo \"El Sauce\"\tAnn\tann@example.com")[0].place == `Fundo "El Sauce"`
 
+test "a row with semicolons may have more commas than that in its cells" {
+  row = "400;Parcela 3, lote B, norte, junto al canal;Tapia, Rosa;rosa@example.com"
+  expect read_rows(row)[0].place == "Parcela 3, lote B, norte, junto al canal"
+}
+
 test "a mistake is reported with its row, and is never taken for a heading" {
   (text, reason) = each(
     ("1.200,Well,Ann,a@example.com", "Row 1 needs a distance"),
