@@ -21,6 +21,30 @@ test "a row with semicolons may have more commas than that in its cells" {
   expect read_rows(row)[0].place == "Parcela 3, lote B, norte, junto al canal"
 }
 
+table Piece | text: Str {
+  word      | "canal"
+  number    | "3"
+  space     | " "
+  comma     | ","
+  semicolon | ";"
+  bar       | "|"
+  quote     | "\""
+}
+
+type Pieces = List<Piece> where it.size <= 16
+
+fn wording(pieces: Pieces) -> Text { "A{pieces.map(it => it.text).join("")}z" }
+
+test "a row of a CSV file reads back as it was written, whatever its punctuation" (
+  place: Pieces,
+  name: Pieces,
+) {
+  var file = csv.Writer.for_programs(each(',', ';', '|'))
+  file.write_row(["400", wording(place), wording(name), "ann@example.com"])
+  expect read_rows(file.take_text())
+    == [SpotDetails { ..spot_of("ann", 400, wording(place)), owner_name: wording(name) }]
+}
+
 test "a mistake is reported with its row, and is never taken for a heading" {
   (text, reason) = each(
     ("1.200,Well,Ann,a@example.com", "Row 1 needs a distance"),
