@@ -40,7 +40,14 @@ fn split_cells(line: Str, row: Int) -> List<Text> {
     return line.split('\t').list().map(cell => Text(cell.trim()))
   }
 
-  parsed = csv.rows(line, csv.guess_separator(line)) catch _ {
+  // A place or a name may have any of these marks in it, but the last one is just before the email.
+  separator: csv.Separator = match line.bytes.last_where(it => it is ',' | ';' | '|') {
+    some(';') => ';'
+    some('|') => '|'
+    else => ','
+  }
+
+  parsed = csv.rows(line, separator) catch _ {
     fail calls.invalid(`Row {row} has a quotation mark out of place.`).with_value("row", "{row}")
   }
 
