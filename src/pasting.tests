@@ -16,6 +16,11 @@ test "rows may have tabs, commas or semicolons, a heading and blank lines" {
 
 expect read_rows("5\tFundo \"El Sauce\"\tAnn\tann@example.com")[0].place == `Fundo "El Sauce"`
 
+test "the no-break spaces that come with text from a web page are trimmed too" {
+  cells = ["400\u{a0}", "\u{a0}Well", "Ann\u{a0}", "ann@example.com\u{a0}"]
+  expect read_rows(cells.join(each("\t", ";"))) == [spot_of("Ann", 400, "Well")]
+}
+
 test "a row with semicolons may have more commas than that in its cells" {
   row = "400;Parcela 3, lote B, norte, junto al canal;Tapia, Rosa;rosa@example.com"
   expect read_rows(row)[0].place == "Parcela 3, lote B, norte, junto al canal"

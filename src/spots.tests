@@ -21,7 +21,11 @@ test "spots are listed in order along the line, and only in their own survey" {
 test "a new owner is invited, and one who has an account is found however their email is typed" {
   play(() => {
     (admin, _, since) = (signed_in("admin"), joined("bo"), checkpoint())
-    shouted = SpotDetails { ..spot_of("Robert", 900), owner_email: " BO@Example.com " }
+    shouted = SpotDetails {
+      ..spot_of("Robert", 900),
+      owner_email: each(" BO@Example.com ", "bo@example.com\u{a0}"),
+    }
+
     id = add_valley(admin, [spot_of("ann", 400), shouted])
     expect spots_in(admin, id).map(it => it.owner_name) == ["ann", "bo"]
     anonymous().send(Server.reset.set_password(mailed_code("ann", since), "a-password"))
