@@ -1,6 +1,7 @@
 // Adding many spots at once, from rows that are pasted out of a spreadsheet.
 import calls
 import csv
+import unicode
 import server/backend { After, Staff }
 import ../share/spot { Place }
 import ../share/survey { Distance, Name }
@@ -37,7 +38,7 @@ fn is_heading(cells: [Text]) -> Bool {
 // A spreadsheet copies cells with tabs between them, and doesn't escape a quote in one.
 fn split_cells(line: Str, row: Int) -> List<Text> {
   if line.has('\t') {
-    return line.split('\t').list().map(cell => Text(cell.trim()))
+    return line.split('\t').list().map(cell => Text(unicode.trim(cell)))
   }
 
   // A place or a name may have any of these marks in it, but the last one is just before the email.
@@ -51,7 +52,7 @@ fn split_cells(line: Str, row: Int) -> List<Text> {
     fail calls.invalid(`Row {row} has a quotation mark out of place.`).with_value("row", "{row}")
   }
 
-  parsed.flat_map(cells => cells.map(cell => Text(cell.trim())))
+  parsed.flat_map(cells => cells.map(cell => Text(unicode.trim(cell))))
 }
 
 fn read_row(cells: [Text], row: Str) -> SpotDetails {

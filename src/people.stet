@@ -6,6 +6,7 @@
 // read what's private to them. People choose their own passwords, by a link that's mailed to them.
 import calls
 import email { Email }
+import unicode
 import server/backend { After, Staff, Tx }
 import server/members
 import server/password_reset
@@ -78,7 +79,7 @@ pub fn find_or_invite(
   email: Str,
   name: UserName?,
 ) -> Text {
-  address = email.trim()
+  address = unicode.trim(email)
   if Email.read(address) is none {
     fail calls.invalid(`“{email}” isn't an email address.`).with_value("email", address)
   }

@@ -3,6 +3,7 @@ import editing { Draft }
 import email { Email }
 import messages
 import text_search
+import unicode
 import widgets/combobox
 import widgets/dialog
 import ../../share/permission { Answer }
@@ -76,9 +77,10 @@ pub view SpotEditor(
 view SpotFields(edit spot: Draft<SpotDetails>) {
   live everyone = Server.people.list()
   live typed = @spot.owner_email.text()
+  live trimmed = Text(unicode.trim(@typed))
   live matches =
-    (@everyone else []).filter(it => text_search.contains("{it.name} {it.email}", @typed.trim()))
-  live owner = @matches.first_where(it => it.email.equals_no_case_ascii(@typed.trim()))
+    (@everyone else []).filter(it => text_search.contains("{it.name} {it.email}", @trimmed))
+  live owner = @matches.first_where(it => it.email.equals_no_case_ascii(@trimmed))
 
   <Field label={say(:distance)} inputmode="numeric" value={edit @spot.distance} required/>
   <Field label={say(:place)} placeholder={say(:place_example)} value={edit @spot.place} required/>
@@ -101,7 +103,7 @@ view SpotFields(edit spot: Draft<SpotDetails>) {
   </label>
   if @owner is some(owner) {
     <small class="muted">{say(:known_owner(owner.name))}</small>
-  } else if @everyone is not none and Email.read(@typed.trim()) is not none {
+  } else if @everyone is not none and Email.read(@trimmed) is not none {
     <small class="muted">{say(:new_owner)}</small>
     <Field label={say(:owner_name)} value={edit @spot.owner_name} required/>
   }
