@@ -33,6 +33,15 @@ test "a new owner is invited, and one who has an account is found however their 
   })
 }
 
+test "someone who has an account can be listed, even with an ñ in their address" {
+  play(() => {
+    (admin, owner_email) = (signed_in("admin"), each("rosa@viña.example", "muñoz@example.com"))
+    admin.send(Server.people.invite("Rosa", owner_email, :landowner))
+    id = add_valley(admin, [SpotDetails { distance: 400, place: "Vineyard", owner_email }])
+    expect spots_in(admin, id)[0].owner_name == "Rosa"
+  })
+}
+
 test "a spot that can't be added is explained, and nobody is invited for it" {
   play(() => {
     admin = signed_in("admin")
