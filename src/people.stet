@@ -79,6 +79,11 @@ pub fn find_or_invite(
   email: Str,
   name: UserName?,
 ) -> Text {
+  // Nobody who has an account is turned away.
+  claim if (old tx).members.by_name(unicode.trim(email)) is some(known) {
+    succeeds and result == known.id
+  }
+
   address = unicode.trim(email)
   if Email.read(address) is none {
     fail calls.invalid(`“{email}” isn't an email address.`).with_value("email", address)
