@@ -85,11 +85,11 @@ pub fn find_or_invite(
   }
 
   address = unicode.trim(email)
+  if tx.members.by_name(address) is some(member) { return member.id }
   if Email.read(address) is none {
     fail calls.invalid(`“{email}” isn't an email address.`).with_value("email", address)
   }
 
-  if tx.members.by_name(address) is some(member) { return member.id }
   new_name = name
     else fail calls.invalid(`{email} is new here, so give their name too.`)
       .with_value("email", address)
