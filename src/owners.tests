@@ -4,9 +4,9 @@ import ../share/period { days }
 import ./account { mailed_code, signed_in }
 import ./line { open_busy_valley }
 import ./main { play }
-import ./people
+import ./people { invited }
 import ./reset
-import ./samples { add_busy_valley, own_spots, valley }
+import ./samples { add_busy_valley, add_valley, own_spots, spot_of, valley }
 import ./surveys
 
 with scenarios
@@ -63,6 +63,14 @@ test "an owner who hasn't signed in yet is sent a new invitation" {
     admin.send(Server.owners.ask(id, owner_named(admin, id, "Marta").id))
     anonymous().send(Server.reset.set_password(mailed_code("Marta", since), "a-password"))
     expect own_spots(signed_in("Marta")).size == 2
+  })
+}
+
+test "a researcher isn't offered to email an owner whom only an admin can invite again" {
+  play(() => {
+    (bo, _) = invited("bo", :researcher)
+    signed_in("admin").send(Server.people.invite("Cy", "cy@example.com", :researcher))
+    expect not owner_named(bo, add_valley(bo, [spot_of("Cy", 400)]), "Cy").may_ask
   })
 }
 
