@@ -6,6 +6,7 @@ import ./line { open_busy_valley }
 import ./main { play }
 import ./people { invited }
 import ./reset
+import ./roles { Role }
 import ./samples { add_busy_valley, add_valley, own_spots, spot_of, valley }
 import ./surveys
 
@@ -71,6 +72,22 @@ test "a researcher isn't offered to email an owner whom only an admin can invite
     (bo, _) = invited("bo", :researcher)
     signed_in("admin").send(Server.people.invite("Cy", "cy@example.com", :researcher))
     expect not owner_named(bo, add_valley(bo, [spot_of("Cy", 400)]), "Cy").may_ask
+  })
+}
+
+test "whatever their roles, an email is offered exactly when it can be sent" {
+  set_time_limit(2m)
+  play(() => {
+    ((sender, _), role) = (invited("bo", each(:researcher, :admin)), each(Role.all))
+    if each(true, false) {
+      _ = invited("cy", role)
+    } else {
+      signed_in("admin").send(Server.people.invite("cy", "cy@example.com", role))
+    }
+
+    id = add_valley(sender, [spot_of("cy", 400)])
+    owner = owner_named(sender, id, "cy")
+    expect owner.may_ask != (sender.send(Server.owners.ask(id, owner.id)) fails _)
   })
 }
 
