@@ -43,6 +43,7 @@ The brief doesn't settle these. Each says what the app does today.
 - Suggested dates keep the survey's length. They leave the fewest meters blocked, and if that's none, need the fewest approvals. They assume that whoever hasn't answered could allow any dates.
 - Listing a spot for a new email address, which has to be in ASCII, mails an invitation. Any other mail to an owner is sent when a researcher asks for it, so nobody is told by mail that a spot was added or the dates moved.
 - A researcher can email an owner about a survey once in 24 hours, while it isn't over, and only if they have a spot that's unanswered or allowed for other dates. A refused spot is never a reason to email them.
-- If that email has to wait, as when the mail relay is down, it's dropped once the owner has nothing left to answer, their account is disabled or the survey is over. A newer one replaces it.
+- An owner who hasn't accepted their invitation gets a new one in place of that email, which ends their earlier link. If they were invited as a researcher or an admin, only an admin can send it.
+- If an email that asks for answers has to wait, as when the mail relay is down, it's dropped once the owner has nothing left to answer, their account is disabled or the survey is over. A newer one replaces it.
 - A paste of several spots adds all of them or none. An owner is known by their email address, and a name only counts when they're first invited.
 - A paste's first row is skipped as a heading if it has four cells of words, with no digit or @. No other row is skipped unless it's blank.

@@ -2,6 +2,7 @@
 // test the user themselves. Only a researcher's call has a `Staff` to pass.
 import calls
 import server/backend { Staff, User }
+import server/members { Member }
 import server/private_rows { Private }
 import ../share/permission { Answer }
 import ../share/spot { LineSpot }
@@ -114,6 +115,12 @@ pub proof fn same_spots_make_same_holdings(one: State, other: State, user: User)
 }
 
 // ## For researchers
+
+// Whether server/members would let them change this account, or send its invitation again.
+pub fn may_manage(staff: Staff, member: Member) -> Bool {
+  member.role < staff.role
+    or (member.role == staff.role and staff.role >= Role.admin.rank() and member.id != staff.id)
+}
 
 // Every survey and its id, with the newest first.
 pub fn surveys(db: State, _: Staff) -> List<(Text, Survey)> {

@@ -35,7 +35,7 @@ export query list(staff: Staff, now: Now, survey_id: Text) -> List<Owner> {
       is_invited: member.invited,
       is_disabled: member.disabled,
       asked_at,
-      may_ask: reason_not_to_ask(member, survey, own_spots, asked_at, now) is none,
+      may_ask: reason_not_to_ask(staff, member, survey, own_spots, asked_at, now) is none,
     }
   })
 }
@@ -47,6 +47,7 @@ fn by_owner(spots: [LineSpot]) -> Map<Text, List<LineSpot>> {
 }
 
 fn reason_not_to_ask(
+  staff: Staff,
   member: Member,
   survey: Survey,
   own_spots: [LineSpot],
@@ -66,6 +67,10 @@ fn reason_not_to_ask(
     return calls.invalid("That owner has already been emailed in the last 24 hours.")
   }
 
+  if member.invited and not access.may_manage(staff, member) {
+    return calls.forbidden("You aren't allowed to do that.")
+  }
+
   none
 }
 
@@ -82,7 +87,7 @@ Asking is backend.Change {
     member = tx.members.get(@owner_id) else fail calls.not_found()
     own_spots = access.line_spots(db, staff, @survey_id).filter(spot => spot.owner_id == @owner_id)
     asked_at = db.asked.get((@survey_id, @owner_id))
-    if reason_not_to_ask(member, survey, own_spots, asked_at, tx.now) is some(refusal) {
+    if reason_not_to_ask(staff, member, survey, own_spots, asked_at, tx.now) is some(refusal) {
       fail refusal
     }
 
