@@ -26,6 +26,11 @@ test "no dates are suggested that have begun, are too few, or are no better" {
   expect better_period(short_line(), [], day("03-01")) is none
 }
 
+test "a survey whose dates have passed is offered new ones, even if its line was ready" {
+  expect better_period(short_line(), with_middle(days("01-01", "12-31")), day("04-19"))
+    == days("04-19", "05-02")
+}
+
 type Small = Int where 0 <= it <= 30
 
 fn from_march(offset: Int) -> Date { day("03-20").plus_days(offset) else never }
