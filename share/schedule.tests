@@ -51,6 +51,9 @@ test "it finds the same dates as trying every day does" (
 
   survey = Survey { ..short_line(), period: days("04-05", "04-07") }
   var best: Period? = none, best_rank = (shortfall(survey, spots), 0)
+
+  // Dates that have passed are no use, however well the line stood then.
+  if day("04-07") < from_march(elapsed) { best_rank = ((Int.max_value(), 0), 0) }
   for start in from_march(elapsed).through(from_march(65)) {
     period = survey.period.starting_on(start) else never
     rank =
