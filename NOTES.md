@@ -40,7 +40,7 @@ The brief doesn't settle these. Each says what the app does today.
 - No spots are suggested for a blocked gap, until a new spot, a new answer or other dates unblock it.
 - A new spot is suggested where it would space a hole's sensors evenly. If a spot is there already, it's at the furthest free point within the limit of the hole's start.
 - "Today" is the date in mainland Chile. A survey can't be given dates that are over, and a permission needs at least one day that hasn't passed.
-- Suggested dates keep the survey's length. They leave the fewest meters blocked, and if that's none, need the fewest approvals. They assume that whoever hasn't answered could allow any dates.
+- Suggested dates keep the survey's length. They leave the fewest meters blocked, and if that's none, need the fewest approvals. They assume that whoever hasn't answered could allow any dates. A survey whose dates are over is always offered some.
 - Listing a spot for a new email address, which has to be in ASCII, mails an invitation. Any other mail to an owner is sent when a researcher asks for it, so nobody is told by mail that a spot was added or the dates moved.
 - A researcher can email an owner about a survey once in 24 hours, while it isn't over, and only if they have a spot that's unanswered or allowed for other dates. A refused spot is never a reason to email them.
 - An owner who hasn't accepted their invitation gets a new one in place of that email, which ends their earlier link. If they were invited as a researcher or an admin, only an admin can send it.

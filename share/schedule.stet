@@ -7,7 +7,8 @@ import ./spot { LineSpot }
 import ./survey { Survey }
 
 // The best period of the same length that starts today or later, or none if no such period does
-// better than the survey's own. Of several that are as good, it's the one that moves least.
+// better than the survey's own. Of several that are as good, it's the one that moves least. Any
+// period does better than one that's over.
 pub fn better_period(survey: Survey, spots: [LineSpot], today: Date) -> Period? {
   best = try worth_trying(survey.period, spots, today).min_by(period => {
     days_moved = time.days_between(survey.period.first, period.first).abs()
@@ -15,7 +16,7 @@ pub fn better_period(survey: Survey, spots: [LineSpot], today: Date) -> Period? 
   })
 
   is_better = shortfall(Survey { ..survey, period: best }, spots) < shortfall(survey, spots)
-  if is_better { best } else { none }
+  if is_better or survey.period.is_over(today) { best } else { none }
 }
 
 // The meters that are blocked, and if there are none, the approvals that are still needed.
