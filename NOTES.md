@@ -47,3 +47,4 @@ The brief doesn't settle these. Each says what the app does today.
 - If an email that asks for answers has to wait, as when the mail relay is down, it's dropped once the owner has nothing left to answer, their account is disabled or the survey is over. A newer one replaces it.
 - A paste of several spots adds all of them or none. An owner is known by their email address, and a name only counts when they're first invited.
 - A paste's first row is skipped as a heading if it has four cells of words, with no digit or @. No other row is skipped unless it's blank.
+- A click outside a dialog doesn't close it. Cancel and Escape do, and discard what was typed.

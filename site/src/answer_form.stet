@@ -4,12 +4,11 @@ import editing { Draft }
 import icons { Icon }
 import locale
 import messages
-import widgets/dialog
 import widgets/toasts
 import ../../share/period { Period, covers }
 import ../../share/permission { Dates, Decision, max_periods }
 import ../../src/land { OwnSpot, Reply }
-import ./forms { FormButtons, PeriodFields }
+import ./forms { FormButtons, FormDialog, PeriodFields }
 import ./words
 
 table Say                  | text: Literal? {
@@ -77,7 +76,7 @@ view AnswerDialog(spots: List<OwnSpot>, period: Period, start: Reply, on.send: R
   live is_refusal = start.decision is :refuse
   live title = if @is_refusal { say(:refuse_title(spots.size)) } else { say(:allow_title) }
 
-  <dialog.Dialog aria-label={@title} on.close={on.close()}>
+  <FormDialog label={@title} on.close={on.close()}>
     <form
       edits={edit @draft}
       key={start.decision is :refuse}
@@ -102,7 +101,7 @@ view AnswerDialog(spots: List<OwnSpot>, period: Period, start: Reply, on.send: R
         <FormButtons label={say(:send_permission)} on.cancel={on.close()}/>
       }
     </form>
-  </dialog.Dialog>
+  </FormDialog>
 }
 
 view DatesFields(edit dates: Draft<Dates>, needed: Period) {

@@ -1,6 +1,7 @@
 // What the forms share.
 import editing { Draft }
 import messages
+import widgets/dialog
 import ../../share/period { Period }
 import ./layout { Field }
 
@@ -11,6 +12,11 @@ table Say   | text: Literal? {
 }
 
 Say is translated
+
+// A plain Dialog closes at a click outside it, which would lose what's been typed.
+pub view FormDialog(label: Str, on.close, children: view()) {
+  <dialog.AlertDialog role="dialog" aria-label={label} on.close={on.close()}>children()</dialog.AlertDialog>
+}
 
 pub view FormButtons(label: Str, on.cancel) {
   <footer>

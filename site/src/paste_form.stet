@@ -1,9 +1,8 @@
 // Adding many spots at once.
 import messages
-import widgets/dialog
 import widgets/toasts
 import ../../src/pasting
-import ./forms { FormButtons }
+import ./forms { FormButtons, FormDialog }
 
 table Say           | text: Literal? {
   title             | `Paste spots`
@@ -26,7 +25,7 @@ pub view PasteButton(survey_id: Text) {
 }
 
 view PasteDialog(survey_id: Text, on.close) {
-  <dialog.Dialog aria-label={say(:title)} on.close={on.close()}>
+  <FormDialog label={say(:title)} on.close={on.close()}>
     <form
       on.submit={
         count = await Server.pasting.add_spots(survey_id, form)
@@ -41,5 +40,5 @@ view PasteDialog(survey_id: Text, on.close) {
       </label>
       <FormButtons label={say(:add)} on.cancel={on.close()}/>
     </form>
-  </dialog.Dialog>
+  </FormDialog>
 }

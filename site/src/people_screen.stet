@@ -3,12 +3,11 @@ import fields
 import icons { Icon }
 import messages
 import extra/data_table { DataTable, FilterOption, actions_column, column }
-import widgets/dialog
 import widgets/menus { Menu, MenuItem }
 import ../../src/account
 import ../../src/people { Person }
 import ../../src/roles { Role }
-import ./forms { FormButtons }
+import ./forms { FormButtons, FormDialog }
 import ./identity { Identity }
 import ./layout { Field }
 import ./shell { Shell }
@@ -106,7 +105,7 @@ view PersonMenu(person: Person, is_admin: Bool) {
 }
 
 view InviteDialog(is_admin: Bool, on.close) {
-  <dialog.Dialog aria-label={say(:invite_someone)} on.close={on.close()}>
+  <FormDialog label={say(:invite_someone)} on.close={on.close()}>
     <form
       on.submit={
         await Server.people.invite(form)
@@ -127,5 +126,5 @@ view InviteDialog(is_admin: Bool, on.close) {
       if is_admin { <p class="muted">{say(:admin_warning)}</p> }
       <FormButtons label={say(:invite)} on.cancel={on.close()}/>
     </form>
-  </dialog.Dialog>
+  </FormDialog>
 }

@@ -6,6 +6,7 @@ import widgets/dialog
 import ../../share/period { Period }
 import ../../share/spot { LineSpot }
 import ../../src/spots { SpotDetails }
+import ./forms { FormDialog }
 import ./spot_form { SpotEditor }
 import ./standing { StandingLabel }
 import ./words
@@ -42,7 +43,7 @@ pub view SpotDialog(spot: LineSpot, owner_email: Text, period: Period, on.close)
     }
   }
 
-  <dialog.Dialog aria-label={spot.place} on.close={on.close()}>
+  <FormDialog label={spot.place} on.close={on.close()}>
     if @is_editing {
       <SpotEditor
         id={spot.id}
@@ -65,7 +66,7 @@ pub view SpotDialog(spot: LineSpot, owner_email: Text, period: Period, on.close)
         </div>
       </div>
     }
-  </dialog.Dialog>
+  </FormDialog>
 }
 
 view Facts(spot: LineSpot, owner_email: Str, period: Period) {

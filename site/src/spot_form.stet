@@ -5,11 +5,10 @@ import messages
 import text_search
 import unicode
 import widgets/combobox
-import widgets/dialog
 import ../../share/permission { Answer }
 import ../../src/people { Person }
 import ../../src/spots { SpotDetails }
-import ./forms { FormButtons }
+import ./forms { FormButtons, FormDialog }
 import ./layout { Field }
 
 table Say                 | text: Literal? {
@@ -36,7 +35,7 @@ pub view NewSpotDialog(survey_id: Text, suggested: Int?, on.close) {
   var draft = Draft<SpotDetails>.blank()
     .preset((edit new) => if suggested is some(distance) { new.distance.set(distance) })
 
-  <dialog.Dialog aria-label={say(:add_title)} on.close={on.close()}>
+  <FormDialog label={say(:add_title)} on.close={on.close()}>
     <form
       edits={edit @draft}
       key={suggested}
@@ -49,7 +48,7 @@ pub view NewSpotDialog(survey_id: Text, suggested: Int?, on.close) {
       <SpotFields spot={edit @draft}/>
       <FormButtons label={say(:add)} on.cancel={on.close()}/>
     </form>
-  </dialog.Dialog>
+  </FormDialog>
 }
 
 pub view SpotEditor(

@@ -7,7 +7,7 @@ import router
 import widgets/dialog
 import ../../share/survey { Survey }
 import ../../src/surveys { Summary }
-import ./forms { FormButtons, PeriodFields }
+import ./forms { FormButtons, FormDialog, PeriodFields }
 import ./layout { Field }
 
 table Say                                 | text: Literal? {
@@ -42,7 +42,7 @@ pub view NewSurveyButton() {
 view NewSurveyDialog(on.close) {
   var draft = Draft<Survey>.blank()
 
-  <dialog.Dialog aria-label={say(:new_survey)} on.close={on.close()}>
+  <FormDialog label={say(:new_survey)} on.close={on.close()}>
     <form
       edits={edit @draft}
       key={"new survey"}
@@ -55,7 +55,7 @@ view NewSurveyDialog(on.close) {
       <SurveyFields survey={edit @draft}/>
       <FormButtons label={say(:create)} on.cancel={on.close()}/>
     </form>
-  </dialog.Dialog>
+  </FormDialog>
 }
 
 pub view SurveyButtons(summary: Summary) {
@@ -88,7 +88,7 @@ pub view SurveyButtons(summary: Summary) {
 view SurveyEditor(summary: Summary, on.close) {
   var draft = Draft.of(summary.survey)
 
-  <dialog.Dialog aria-label={say(:edit_survey)} on.close={on.close()}>
+  <FormDialog label={say(:edit_survey)} on.close={on.close()}>
     <form
       edits={edit @draft}
       key={summary.id}
@@ -101,7 +101,7 @@ view SurveyEditor(summary: Summary, on.close) {
       <SurveyFields survey={edit @draft}/>
       <FormButtons label={say(:save)} on.cancel={on.close()}/>
     </form>
-  </dialog.Dialog>
+  </FormDialog>
 }
 
 view SurveyFields(edit survey: Draft<Survey>) {
