@@ -258,6 +258,24 @@ test "an owner allows a spot, changes its dates, and then refuses it" with test_
   })
 }
 
+test "a double click removes one set of dates, and not the next one too" with test_tabs {
+  play(() => {
+    ann = joined("ann")
+    _ = add_valley(signed_in("admin"), [spot_of("ann", 400)])
+    var periods: List<Period> = [
+      days("04-01", "04-03"), days("04-05", "04-18"), days("05-01", "05-09"),
+    ]
+    ann.send(answering(ann, [400], :allow(periods)))
+    tab = ann.open_tab("/land")
+    tab.click("Change dates")
+    row = 0
+    tab.double_click(css(".dates:nth-of-type({row + 1}) button"))
+    tab.click("Give permission")
+    _ = periods.remove(row)
+    expect own_spots(ann)[0].answer?.decision == :allow(periods)
+  })
+}
+
 test "allowing all that are waiting leaves a refusal alone, even if the reply is lost"
     with test_tabs {
   play(() => {
