@@ -258,7 +258,7 @@ test "an owner allows a spot, changes its dates, and then refuses it" with test_
   })
 }
 
-test "a double click removes one set of dates, and not the next one too" with test_tabs {
+test "a double click or Enter removes just its own set of dates" with test_tabs {
   play(() => {
     ann = joined("ann")
     _ = add_valley(signed_in("admin"), [spot_of("ann", 400)])
@@ -268,8 +268,9 @@ test "a double click removes one set of dates, and not the next one too" with te
     ann.send(answering(ann, [400], :allow(periods)))
     tab = ann.open_tab("/land")
     tab.click("Change dates")
-    row = 0
-    tab.double_click(css(".dates:nth-of-type({row + 1}) button"))
+    row = each(0..3)
+    button = css(".dates:nth-of-type({row + 1}) button")
+    if each(true, false) { tab.double_click(button) } else { tab.press_in(button, "enter") }
     tab.click("Give permission")
     _ = periods.remove(row)
     expect own_spots(ann)[0].answer?.decision == :allow(periods)
