@@ -109,11 +109,12 @@ view DatesFields(edit dates: Draft<Dates>, needed: Period) {
     <div class="dates">
       <PeriodFields period={edit @dates[i]}/>
       if @dates.size > 1 {
+        // The next row takes this one's place, and would get the second half of a double click.
         <button
           type="button"
           class="icon ghost"
           aria-label={say(:remove_dates)}
-          on.click={_ = @dates.remove(i)}
+          on.click={if event.click_count <= 1 { _ = @dates.remove(i) }}
         >
           <Icon name={icons.x}/>
         </button>
