@@ -92,6 +92,15 @@ test "each gap lists the fewest spots that would close it, or why none would" {
   })
 }
 
+test "someone with only a keyboard can find out what No stand-in means" {
+  play(() => {
+    tab = open_busy_valley()
+    tab.press_in("Add a spot at 2,050 m", "tab")
+    expect tab.is_focused(css(".gaps > :nth-child(3) .spot"))
+    expect becomes_true(2s, () => tab.is_visible("If this spot is refused, the line is blocked."))
+  })
+}
+
 test "a spot that's added where the app suggests unblocks the line" {
   play(() => {
     tab = open_busy_valley()
