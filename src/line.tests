@@ -101,6 +101,16 @@ test "someone with only a keyboard can find out what No stand-in means" {
   })
 }
 
+test "every tip is on a button, apart from the chart's, whose words are in the table of spots" {
+  play(() => {
+    tab = open_busy_valley()
+    for panel in ["Gaps to close (3)", "Spots (11)", "Owners (6)", "Dates"] {
+      tab.click(panel)
+      expect tab.count(css("[data-tip]:not(button):not(.bar)")) == 0
+    }
+  })
+}
+
 test "a spot that's added where the app suggests unblocks the line" {
   play(() => {
     tab = open_busy_valley()
