@@ -76,7 +76,7 @@ view GapHeading(gap: Gap, limit: Int) {
 view SpotLine(spot: LineSpot, survey: Survey, is_critical: Bool = false, on.open) {
   stands = spot.standing(survey.period)
 
-  <button class="plain spot" on.click={on.open()}>
+  <button class="plain spot" data-tip={if is_critical { say(:critical_tip) }} on.click={on.open()}>
     <Mark standing={stands}/>
     <span class="about">
       <b>"{words.meters(spot.distance)} · {spot.owner_name}"</b>
@@ -89,7 +89,7 @@ view SpotLine(spot: LineSpot, survey: Survey, is_critical: Bool = false, on.open
       </small>
     </span>
     if is_critical {
-      <span class="badge" data-tip={say(:critical_tip)}>{say(:critical)}</span>
+      <span class="badge">{say(:critical)}</span>
     }
   </button>
 }
