@@ -15,7 +15,9 @@ Say is translated
 
 // A plain Dialog closes at a click outside it, which would lose what's been typed.
 pub view FormDialog(label: Str, on.close, children: view()) {
-  <dialog.AlertDialog role="dialog" aria-label={label} on.close={on.close()}>children()</dialog.AlertDialog>
+  <dialog.AlertDialog role="dialog" aria-label={label} on.close={on.close()}>
+    children()
+  </dialog.AlertDialog>
 }
 
 pub view FormButtons(label: Str, on.cancel) {
