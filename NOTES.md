@@ -1,12 +1,13 @@
 # Notes
 
 ## Open questions
-The brief doesn't settle these. Each says what the app does today.
+The brief doesn't settle these. Each says what the app does today. **Settle the first three before a release,** since each lets a line be ready without an owner's present consent.
 
-- **May a researcher record an answer that was given on paper?** No. Only the owner answers, so every owner needs an email address, and land with several owners is answered for by one of them.
-- **Should owners be asked again when a survey's description, or the names of its ends, change?** They aren't. An answer is only cleared when its own spot changes.
-- **Does a permission outlast its owner's account?** Yes. If an account is disabled, its answers still count, though its owner can no longer change them. Its unanswered spots are still suggested, though nobody can answer for them.
+- **Does a permission outlast its owner's account?** Yes. Any researcher can disable a landowner, whose permissions then still count, though they can't sign in to withdraw them. Their unanswered spots are still suggested, though nobody can answer for them. The alternative is to neither count nor suggest a disabled owner's spots.
+- **Should owners be asked again when a survey's description, or the names of its ends, change?** They aren't. So a line stays ready if its ends are swapped, which changes where each distance is measured from, or if the work becomes something else. The alternative is to end its permissions, which correcting a typo would do too.
+- **May one researcher say who owns a spot?** Yes, and nobody is told of a change. So they can give a refused spot to themselves, and allow it. The alternative is to need an admin for that, or to mail the former owner.
 - **Should a refusal outlast its spot?** It doesn't. So a researcher who moves a refused spot by a meter and back, or removes it and lists it again, makes it unanswered and can email its owner again. The alternative is to remember each refusal by survey, distance and owner.
+- **May a researcher record an answer that was given on paper?** No. Only the owner answers, so every owner needs an email address, and land with several owners is answered for by one of them.
 - **Is there more than one research team?** No. Every researcher works on every survey.
 
 ## Rules that always hold

@@ -35,18 +35,20 @@ Open http://127.0.0.1:8081, sign in, and start a survey. Invite other researcher
 
 **What researchers are sent** (src/surveys.stet and src/access.stet):
 - A survey's screen gets all of its spots and no others, each with its own saved answer. Each plan in the list of surveys is made from the same.
-- A saved answer can only be opened by two functions. One opens it just for its owner, a researcher or an admin. The other is private to the job that sends letters.
+- A saved answer can only be opened in three places. One is a function that opens it just for its owner, a researcher or an admin. The others are the rules on changes, and the job that checks whether a letter is still needed.
 
 **Every change** that the server can make (src/state.stet):
 - Nobody but a spot's owner can answer for it.
-- A spot that changes is unanswered again, except that a refusal stays as long as its spot's distance and owner do. No answer is erased unless its spot changes or is removed.
+- A spot that changes is unanswered again, unless it's refused and only its description changes.
+- No answer is erased unless its spot changes or is removed, and no refusal while its spot has the same distance and owner.
 - Only researchers and admins change surveys and spots.
 - A spot is only added or moved to a point on its survey's line.
 
 ### Where the proofs stop
 - They take Stet's word for who is calling, for their role, and for how rows are stored. They don't cover a call that panics, how long a reply takes, or what the page does with one.
 - The privacy proofs compare two sets of saved data in which the owner's own spots, answers and surveys are the same. So they'd miss a leak that's saved into those, such as an id that counts the neighbors, or a name that a researcher types in a description. A call that's added for owners needs a proof of its own.
-- They cover the changes that this version makes, and not rows that another saved.
+- They cover the changes that this version makes, one at a time, and not rows that another saved. So two changes can clear a refusal, by moving its spot away and back.
+- A spot's owner is whoever a researcher says it is, and a permission counts even if its owner has been disabled or the survey described anew. NOTES.md asks about these.
 
 ## What's only checked as the server runs
 On every change: that a survey isn't removed or shortened from under its spots, that each spot's owner has an account, and that only researchers set other people's names.
@@ -56,7 +58,7 @@ On every change: that a survey isn't removed or shortened from under its spots, 
 - That the researchers' calls refuse everyone else, and that no other call tells a landowner of other people's spots, answers or email addresses. Tests compare what's sent with a secret and without it, to a visitor, a neighbor, a spot's former and new owners, and a demoted researcher.
 - That spots and surveys are listed once each and in order, and that the researchers' list has every survey. One test compares the whole server with a plain list of spots, on generated actions.
 - Which spots have no stand-in, how many new spots a hole needs, the suggested dates, and what day it is in Chile.
-- Mail. The check before an email is proved to need a spot that's unanswered or allowed for other dates, and 24 hours since the last. Finding that owner's spots and last email is only tested, and so is checking again when an email has had to wait.
+- Mail. The check before an email that asks for answers is proved to need a spot that's unanswered or allowed for other dates, and 24 hours since the last. Finding that owner's spots and last email is only tested, and so is checking again when an email has had to wait.
 - Pasting, the field sheet, accounts, races, lost replies, crashes and power cuts.
 
 The Spanish hasn't been read by a native speaker.
