@@ -1,0 +1,108 @@
+// Only the consent that owners still give counts. Each test starts from the same short line.
+import csv
+import test_tabs { BrowserTab, css }
+import server/scenarios { TestClient, becomes_true }
+import ../share/spot { LineSpot }
+import ../share/survey { Survey }
+import ./account { joined }
+import ./main { play }
+import ./people { invited }
+import ./samples { all_april, answering, spot_of, spots_in, valley }
+import ./spots
+import ./surveys
+
+with scenarios, test_tabs
+
+fn west_to_east() -> Survey {
+  Survey { ..valley(), start_name: "West", end_name: "East", length: 1_000, gap_limit: 400 }
+}
+
+// Ines is a researcher. Ann has a spot at 300 m, Bo at 600 m and Cy at 650 m.
+data Scene { id: Text, ines: TestClient, ann: TestClient, bo: TestClient, cy: TestClient }
+
+fn Scene.new() -> Scene {
+  (ines, ann, bo, cy) = (invited("ines", :researcher).0, joined("Ann"), joined("Bo"), joined("Cy"))
+  id = ines.send(Server.surveys.add(west_to_east()))
+  for details in [spot_of("Ann", 300), spot_of("Bo", 600), spot_of("Cy", 650)] {
+    _ = ines.send(Server.spots.add(id, details))
+  }
+
+  Scene { id, ines, ann, bo, cy }
+}
+
+fn allow(owner: TestClient, distance: Int) { owner.send(answering(owner, [distance], all_april())) }
+
+fn refuse(owner: TestClient, distance: Int) { owner.send(answering(owner, [distance], :refuse)) }
+
+fn Scene.spot(self, distance: Int) -> LineSpot {
+  copy spots_in(@ines, @id).first_where(it => it.distance == distance) else panic("no spot there")
+}
+
+fn Scene.set_disabled(self, distance: Int, is_disabled: Bool) {
+  @ines.send(Server.people.set_disabled(@spot(distance).owner_id, is_disabled))
+}
+
+fn Scene.open(self) -> BrowserTab { @ines.open_tab("/surveys/{@id}") }
+
+fn verdict(tab: BrowserTab) -> Text { tab.texts(css(".verdict h2")).join("") }
+
+// The spots that are listed under the gaps. Unless a gap is blocked, they're the suggested ones.
+fn under_gaps(tab: BrowserTab) -> List<Text> { tab.texts(css(".gaps .spot b")) }
+
+fn field_sheet(tab: BrowserTab) -> List<List<Text>> {
+  tab.click("Field sheet")
+  csv.rows(tab.downloads().last()?.text() else "", ',')[1..]
+}
+
+// ## Disabled owners
+
+test "a disabled owner's permission doesn't count until they're enabled" {
+  play(() => {
+    scene = Scene()
+    allow(scene.ann, 300)
+    allow(scene.bo, 600)
+    tab = scene.open()
+    expect verdict(tab) == "Ready"
+
+    scene.set_disabled(600, true)
+    expect becomes_true(15s, () => verdict(tab) == "Needs 1 more approval")
+    expect tab.texts(css(".gaps h3")) == ["300 m to 1,000 m"] and under_gaps(tab) == ["650 m · Cy"]
+    expect tab.is_visible("600 m · Bo · Owner disabled")
+    expect tab.texts(css(".legend b")) == ["1", "1", "0", "0", "1"]
+    expect field_sheet(tab).map(row => row[0]) == ["300"]
+    expect scene.ines.open_tab("/surveys").is_visible("Needs 1 more approval")
+    tab.click("Spots (3)")
+    expect tab.texts(css("tbody td:nth-child(4)")) == ["Usable", "Owner disabled", "Unanswered"]
+    tab.click("Dates")
+    expect tab.count(css(".bar")) == 1 and tab.has_text(css("main"), "No other 14 days")
+    tab.type("What if we start on", "2027-04-10")
+    expect verdict(tab) == "Needs 1 more approval"
+    tab.click("End the trial")
+
+    scene.set_disabled(600, false)
+    expect becomes_true(15s, () => verdict(tab) == "Ready")
+  })
+}
+
+test "a disabled owner's spot isn't suggested, and their refusal still shows" {
+  play(() => {
+    scene = Scene()
+    allow(scene.ann, 300)
+    refuse(scene.bo, 600)
+    scene.set_disabled(650, true)
+    scene.set_disabled(600, each(false, true))
+    tab = scene.open()
+    expect verdict(tab) == "Blocked in 1 place"
+    expect tab.has_text(css(".blocked"), "between 300 m and 1,000 m")
+    expect tab.texts(css(".blocked .spot small")) == ["Refused", "Owner disabled"]
+    tab.click("Dates")
+    expect tab.has_text(css("main"), "No other 14 days")
+    tab.click("Owners (3)")
+    expect tab.texts(css("tbody td:nth-child(3)")) == ["0", "0", "0"]
+
+    tab.click("Gaps to close (1)")
+    scene.set_disabled(650, false)
+    expect becomes_true(15s, () => under_gaps(tab) == ["650 m · Cy"])
+    expect verdict(tab) == "Needs 1 more approval"
+  })
+}
