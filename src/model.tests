@@ -5,10 +5,12 @@ import server/scenarios { TestClient, kill, start }
 import ../share/period { days }
 import ../share/permission { Decision }
 import ../share/plan { Verdict }
+import ../share/spot { LineSpot }
 import ../share/survey { Distance, Survey }
 import ./account { joined, signed_in }
 import ./land { OwnSpot, Reply }
 import ./main { play }
+import ./people
 import ./samples { own_spots, spot_of, spots_in, valley }
 import ./spots
 import ./surveys
@@ -40,13 +42,14 @@ type Action =
   | answer(Site, Choice)
   | answer_for_another(Site, Choice)
   | switch_month
+  | switch_account(Site)  // Disables the spot's owner, or enables them.
   | restart
 
 type Actions = List<Action> where it.size <= 12
 
 data ModelSpot { site: Site, owner: Person, choice: Choice? = none }
 
-data Model { spots: List<ModelSpot> = [], month: Choice = :april }
+data Model { spots: List<ModelSpot> = [], month: Choice = :april, disabled: List<Person> = [] }
 
 // Returns whether the server should accept the action.
 fn Model.apply(edit self, action: Action) -> Bool {
@@ -65,10 +68,16 @@ fn Model.apply(edit self, action: Action) -> Bool {
     }
     :answer(site, choice) => {
       at = @spots.find_where(it => it.site == site) else return false
+      if @disabled.has(@spots[at].owner) { return false }
       @spots[at].choice = choice
     }
     :answer_for_another(_, _) => return false
     :switch_month => @month = if @month is :april { :may } else { :april }
+    :switch_account(site) => {
+      owner = @spots.first_where(it => it.site == site)?.owner else return false
+      if owner is :admin { return false }
+      if @disabled.has(owner) { @disabled.retain(it => it != owner) } else { @disabled.push(owner) }
+    }
     :restart => {}
   }
 
@@ -77,8 +86,9 @@ fn Model.apply(edit self, action: Action) -> Bool {
 }
 
 fn Model.verdict(self) -> Verdict {
-  if spans_line(@spots.filter(it => it.choice == @month)) { return :ready }
-  hopeful = @spots.filter(it => it.choice == @month or it.choice is none)
+  reachable = @spots.filter(it => not @disabled.has(it.owner))
+  if spans_line(reachable.filter(it => it.choice == @month)) { return :ready }
+  hopeful = reachable.filter(it => it.choice == @month or it.choice is none)
   if spans_line(hopeful) { :waiting } else { :blocked }
 }
 
@@ -91,10 +101,19 @@ data App { survey_id: Text, clients: List<TestClient> }
 
 fn App.client(self, person: Person) -> TestClient { @clients[Int(person)] }
 
+fn App.is_disabled(self, person: Person) -> Bool {
+  @client(:admin).send(Server.people.list()).any(it => it.name == person.name and it.is_disabled)
+}
+
+fn owner_of(spot: LineSpot) -> Person {
+  Person.from_name(spot.owner_name.lower_ascii()) else panic("an unknown owner")
+}
+
 // Returns whether the server accepted the action. One on a spot that isn't there can't be sent.
-fn App.apply(self, action: Action) -> Bool {
+fn App.apply(edit self, action: Action) -> Bool {
   admin = @client(:admin)
   line = admin.send(Server.surveys.line(@survey_id))
+  var refused_with = 400
   reply = match action {
     :add(site, owner) =>
       admin.post_call(Server.spots.add(@survey_id, spot_of(owner.name, site.distance)))
@@ -108,8 +127,10 @@ fn App.apply(self, action: Action) -> Bool {
     }
     :answer(site, choice) | :answer_for_another(site, choice) => {
       spot = line.spots.first_where(it => it.distance == site.distance) else return false
-      owner = Person.from_name(spot.owner_name.lower_ascii()) else panic("an unknown owner")
+      owner = owner_of(spot)
       sender = if action is :answer(_, _) { owner } else { Person.all[(Int(owner) + 1) % 3] }
+      if sender != owner { refused_with = 404 }
+      if @is_disabled(sender) { refused_with = 401 }
       shown: List<OwnSpot> = [
         OwnSpot { id: spot.id, distance: spot.distance, place: spot.place, answer: spot.answer },
       ]
@@ -126,6 +147,14 @@ fn App.apply(self, action: Action) -> Bool {
 
       admin.post_call(Server.surveys.update(@survey_id, Edit.of(saved, Survey { ..saved, period })))
     }
+    :switch_account(site) => {
+      spot = line.spots.first_where(it => it.distance == site.distance) else return false
+      owner = owner_of(spot)
+      if owner is :admin { return false }
+      admin.send(Server.people.set_disabled(spot.owner_id, not @is_disabled(owner)))
+      if not @is_disabled(owner) { @clients[Int(owner)] = signed_in(owner.name) }
+      return true
+    }
     :restart => {
       kill()
       start([])
@@ -133,13 +162,12 @@ fn App.apply(self, action: Action) -> Bool {
     }
   }
 
-  expect reply.status() == 200
-    or reply.status() == if action is :answer_for_another(_, _) { 404 } else { 400 }
+  expect reply.status() == 200 or reply.status() == refused_with
   reply.status() == 200
 }
 
 fn App.compare_with(self, model: Model) {
-  for person in Person.all {
+  for person in Person.all.filter(it => not model.disabled.has(it)) {
     theirs = model.spots.filter(it => it.owner == person)
     expect own_spots(@client(person)).map(it => (it.distance, it.answer?.decision))
       == theirs.map(outline)
@@ -160,7 +188,7 @@ test "the server agrees with a plain list of spots" (actions: Actions) with scen
   play(() => {
     admin = signed_in("admin")
     survey_id = admin.send(Server.surveys.add(Survey { ..valley(), length: 1_000 }))
-    app = App { survey_id, clients: [joined("ann"), joined("bo"), admin] }
+    var app = App { survey_id, clients: [joined("ann"), joined("bo"), admin] }
     var model = Model {}
     first: List<Action> = [
       :add(:west, :ann), :add(:east, :bo), :answer(:west, :april), :answer(:east, :april),
