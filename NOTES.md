@@ -1,9 +1,8 @@
 # Notes
 
 ## Open questions
-The brief doesn't settle these. Each says what the app does today. **Settle the first three before a release,** since each lets a line be ready without an owner's present consent.
+The brief doesn't settle these. Each says what the app does today. **Settle the first two before a release,** since each lets a line be ready without an owner's present consent.
 
-- **Does a permission outlast its owner's account?** Yes. Any researcher can disable a landowner, whose permissions then still count, though they can't sign in to withdraw them. Their unanswered spots are still suggested, though nobody can answer for them. The alternative is to neither count nor suggest a disabled owner's spots.
 - **Should owners be asked again when a survey's description, or the names of its ends, change?** They aren't. So a line stays ready if its ends are swapped, which changes where each distance is measured from, or if the work becomes something else. The alternative is to end its permissions, which correcting a typo would do too.
 - **May one researcher say who owns a spot?** Yes, and nobody is told of a change. So they can give a refused spot to themselves, and allow it. The alternative is to need an admin for that, or to mail the former owner.
 - **Should a refusal outlast its spot?** It doesn't. So a researcher who moves a refused spot by a meter and back, or removes it and lists it again, makes it unanswered and can email its owner again. The alternative is to remember each refusal by survey, distance and owner.
@@ -26,7 +25,7 @@ The brief doesn't settle these. Each says what the app does today. **Settle the 
 5. Every spot is on the line of a survey that exists, and has an owner with an account.
 
 ### The line
-6. A spot is usable only if its owner has allowed every day of the survey period.
+6. A spot is usable only if its owner's account is enabled, and they've allowed every day of the survey period.
 7. The line is ready only when every gap, including those at both ends, is within the limit.
 8. The spots that are suggested for a gap are unanswered, would close it if they were all allowed, and are as few as possible. A gap is only said to be blocked if no unanswered spots could close it.
 
@@ -36,6 +35,7 @@ The brief doesn't settle these. Each says what the app does today. **Settle the 
 - No two spots of a survey are at the same distance.
 - A period includes its first and last days. An owner may give several, and those that touch or overlap count together.
 - A spot that's allowed for other dates has been answered, so it's neither usable nor suggested.
+- While an account is disabled, its spots are neither usable nor suggested, for any dates. Researchers see them as "Owner disabled", unless they're refused. The answers are kept, and count again once it's enabled. Meanwhile the chart of dates leaves them out, and those spots aren't counted as unanswered.
 - An owner can change their answer at any time, even during the survey. One answer for several spots is saved for all of them or none.
 - An owner's surveys are listed by their first day, with those that are over last. Of two that start on the same day, the one that was set up earlier is first.
 - No spots are suggested for a blocked gap, until a new spot, a new answer or other dates unblock it.

@@ -21,7 +21,7 @@ Open http://127.0.0.1:8081, sign in, and start a survey. Invite other researcher
 
 ## What's proved
 **The line,** for every survey, list of spots and set of answers (share/):
-- A spot is usable exactly when its owner has allowed every day of the period.
+- A spot is usable exactly when its owner isn't disabled and has allowed every day of the period. A disabled owner's spot never counts as unanswered, so it's never suggested.
 - The line is ready exactly when every gap between usable spots, including those at both ends, is within the limit. Every gap that's too wide is reported, once and in order, and no other.
 - It's blocked exactly when it wouldn't be ready even if every unanswered spot were allowed. Its holes, which the page counts and draws in red, are just the gaps that would then be too wide, once each. Every hole is in a blocked gap, and every blocked gap has one.
 - The spots that are suggested for a gap are unanswered and would close it, and no fewer would. A gap is blocked only if all the unanswered spots together wouldn't close it.
@@ -34,7 +34,7 @@ Open http://127.0.0.1:8081, sign in, and start a survey. Invite other researcher
 - An answer is accepted exactly when its spots are the sender's and still as they saw them, and it's a refusal or has a day that hasn't passed. It's then saved as given, for those spots, and no other spot, answer or survey changes.
 
 **What researchers are sent** (src/surveys.stet and src/access.stet):
-- A survey's screen gets all of its spots and no others, each with its own saved answer. Each plan in the list of surveys is made from the same.
+- A survey's screen gets all of its spots and no others, each with its own saved answer and whether its owner is disabled. Each plan in the list of surveys is made from the same.
 - A saved answer can only be opened in three places. One is a function that opens it just for its owner, a researcher or an admin. The others are the rules on changes, and the job that checks whether a letter is still needed.
 
 **Every change** that the server can make (src/state.stet):
@@ -48,7 +48,7 @@ Open http://127.0.0.1:8081, sign in, and start a survey. Invite other researcher
 - They take Stet's word for who is calling, for their role, and for how rows are stored. They don't cover a call that panics, how long a reply takes, or what the page does with one.
 - The privacy proofs compare two sets of saved data in which the owner's own spots, answers and surveys are the same. So they'd miss a leak that's saved into those, such as an id that counts the neighbors, or a name that a researcher types in a description. A call that's added for owners needs a proof of its own.
 - They cover the changes that this version makes, one at a time, and not rows that another saved. So two changes can clear a refusal, by moving its spot away and back.
-- A spot's owner is whoever a researcher says it is, and a permission counts even if its owner has been disabled or the survey described anew. NOTES.md asks about these.
+- A spot's owner is whoever a researcher says it is, and a permission counts even if the survey has been described anew. NOTES.md asks about these.
 
 ## What's only checked as the server runs
 On every change: that a survey isn't removed or shortened from under its spots, that each spot's owner has an account, and that only researchers set other people's names.

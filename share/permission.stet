@@ -19,9 +19,11 @@ pub fn allowed_periods(answer: Answer?) -> List<Period> {
 }
 
 // `other_dates` is for a spot that's allowed, but not for the whole period.
-pub type Standing = usable | unanswered | other_dates | refused
+pub type Standing = usable | unanswered | other_dates | refused | owner_disabled
 
+// This goes by the answer alone. LineSpot.standing also goes by the owner's account.
 pub fn standing(answer: Answer?, period: Period) -> Standing {
+  claim result is not :owner_disabled
   claim (result is :unanswered) == (answer is none)
   claim (result is :refused) == (answer?.decision is some(:refuse))
   claim (result is :usable)

@@ -44,7 +44,7 @@ pub fn Plan.new(survey: Survey, spots: [LineSpot]) -> Plan {
 pub fn distances(spots: [LineSpot], period: Period, standing: Standing) -> List<Distance> {
   claim every distance: Distance {
     result.has(distance) == any spot in spots {
-      spot.distance == distance and permission.standing(spot.answer, period) == standing
+      spot.distance == distance and spot.standing(period) == standing
     }
   }
 

@@ -20,6 +20,7 @@ pub fn spot_at(distance: Distance, decision: Decision?) -> LineSpot {
     place: "A field",
     owner_id: "ann",
     owner_name: "Ann",
+    is_owner_disabled: false,
     answer,
   }
 }
@@ -30,6 +31,10 @@ fn spots_that_are(standings: [(Distance, Standing)]) -> List<LineSpot> {
     :other_dates => spot_at(distance, :allow([days("04-06", "04-30")]))
     :refused => spot_at(distance, :refuse)
     :unanswered => spot_at(distance, none)
+    :owner_disabled => LineSpot {
+      ..spot_at(distance, :allow([days("04-01", "04-30")])),
+      is_owner_disabled: true,
+    }
   })
 }
 
@@ -44,6 +49,7 @@ test "the middle spot decides whether the line is ready, waiting or blocked" {
     (Standing.unanswered, Verdict.waiting),
     (Standing.other_dates, Verdict.blocked),
     (Standing.refused, Verdict.blocked),
+    (Standing.owner_disabled, Verdict.blocked),
   )
   spots = spots_that_are([(200, :usable), (500, middle), (800, :usable)])
   expect Plan(short_line(), spots).verdict() == verdict

@@ -26,6 +26,12 @@ test "no dates are suggested that have begun, are too few, or are no better" {
   expect better_period(short_line(), [], day("03-01")) is none
 }
 
+test "no dates are suggested for the sake of a disabled owner's permission" {
+  var spots = with_middle(days("05-01", "06-30"))
+  spots[1].is_owner_disabled = true
+  expect better_period(short_line(), spots, day("03-01")) is none
+}
+
 test "a survey whose dates have passed is offered new ones, even if its line was ready" {
   expect better_period(short_line(), with_middle(days("01-01", "12-31")), day("04-19"))
     == days("04-19", "05-02")

@@ -13,7 +13,18 @@ pub data LineSpot {
   place: Place,
   owner_id: Text,
   owner_name: Text,
+  is_owner_disabled: Bool,
   answer: Answer?,
 }
 
-pub fn LineSpot.standing(self, period: Period) -> Standing { permission.standing(@answer, period) }
+pub fn LineSpot.standing(self, period: Period) -> Standing {
+  claim (result is :owner_disabled)
+    == (@is_owner_disabled and @answer?.decision is not some(:refuse))
+  claim result is :owner_disabled or result == permission.standing(@answer, period)
+
+  // Someone who can't sign in to withdraw or to answer is neither counted on nor suggested.
+  claim if result is :usable | :unanswered { not @is_owner_disabled }
+
+  by_answer = permission.standing(@answer, period)
+  if @is_owner_disabled and by_answer is not :refused { :owner_disabled } else { by_answer }
+}

@@ -2,7 +2,7 @@
 // test the user themselves. Only a researcher's call has a `Staff` to pass.
 import calls
 import server/backend { Staff, User }
-import server/members { Member }
+import server/members { Member, Members }
 import server/private_rows { Private }
 import ../share/permission { Answer }
 import ../share/spot { LineSpot }
@@ -135,9 +135,9 @@ pub fn spot(db: State, _: Staff, id: Str) -> Spot {
   db.spots.get(id) else fail calls.not_found("That spot has been removed.")
 }
 
-pub fn line_spot(db: State, staff: Staff, id: Str) -> LineSpot {
+pub fn line_spot(db: State, accounts: Members, staff: Staff, id: Str) -> LineSpot {
   claim succeeds == (db.spots.row(id) is not none)
-  claim if succeeds { result.id == id and is_as_saved(result, db, staff) }
+  claim if succeeds { result.id == id and is_as_saved(result, db, accounts, staff) }
 
   Spot { distance, place, owner_id, .. } = spot(db, staff, id)
   owner_name = account.name_of(db, owner_id)
@@ -147,22 +147,23 @@ pub fn line_spot(db: State, staff: Staff, id: Str) -> LineSpot {
     place,
     owner_id,
     owner_name,
+    is_owner_disabled: accounts.get(owner_id)?.disabled != false,
     answer: answer(db, User.of_staff(staff), id),
   }
 }
 
 // A survey's spots, in order along the line.
-pub fn line_spots(db: State, staff: Staff, survey_id: Str) -> List<LineSpot> {
-  claim succeeds and is_whole_line(result, db, staff, survey_id)
+pub fn line_spots(db: State, accounts: Members, staff: Staff, survey_id: Str) -> List<LineSpot> {
+  claim succeeds and is_whole_line(result, db, accounts, staff, survey_id)
 
   ids = db.spots.all_with_key(it => it.survey, survey_id).keys()
-  ids.map(id => line_spot(db, staff, id)).sorted_by(it => it.distance)
+  ids.map(id => line_spot(db, accounts, staff, id)).sorted_by(it => it.distance)
 }
 
 // Whether these are all of the survey's spots and no others, each with its own answer.
-pub spec fn is_whole_line(spots: [LineSpot], db: State, staff: Staff, survey_id: Str) -> Bool {
+pub spec fn is_whole_line(spots: [LineSpot], db: State, accounts: Members, staff: Staff, survey_id: Str) -> Bool {
   has_no_others = every listed in spots {
-    db.spots.row(listed.id)?.survey_id == survey_id and is_as_saved(listed, db, staff)
+    db.spots.row(listed.id)?.survey_id == survey_id and is_as_saved(listed, db, accounts, staff)
   }
 
   has_no_others and every id: Text {
@@ -172,7 +173,7 @@ pub spec fn is_whole_line(spots: [LineSpot], db: State, staff: Staff, survey_id:
   }
 }
 
-spec fn is_as_saved(listed: LineSpot, db: State, staff: Staff) -> Bool {
+spec fn is_as_saved(listed: LineSpot, db: State, accounts: Members, staff: Staff) -> Bool {
   has_its_answer = match db.answers.row(listed.id) {
     some(stored) => listed.answer is some(given) and stored == Private(stored.owner, given)
     none => listed.answer is none
@@ -183,5 +184,6 @@ spec fn is_as_saved(listed: LineSpot, db: State, staff: Staff) -> Bool {
     and listed.distance == saved.distance
     and listed.place == saved.place
     and listed.owner_id == saved.owner_id
+    and listed.is_owner_disabled != (accounts.get(saved.owner_id) is some(owner) and not owner.disabled)
     and (has_its_answer or staff.role < Role.researcher.rank())
 }

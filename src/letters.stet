@@ -45,7 +45,7 @@ pub fn reason_not_to_send(
   }
 
   if owner.disabled { return calls.invalid("That owner's account is disabled.") }
-  if standings.all(it => it is :usable | :refused) {
+  if not standings.any(it => it is :unanswered | :other_dates) {
     return calls.invalid("That owner has nothing left to answer.")
   }
 

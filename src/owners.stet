@@ -23,10 +23,10 @@ pub data Owner {
 
 // In the order of their first spots. Accounts aren't part of the State, so this doesn't take `db`.
 export query list(staff: Staff, now: Now, survey_id: Text) -> List<Owner> {
-  db = database.state()
+  (db, accounts) = (database.state(), database.members())
   survey = access.survey(db, staff, survey_id)
-  by_owner(access.line_spots(db, staff, survey_id)).map((id, own_spots) => {
-    member = database.members().get(id) else panic("a spot's owner has an account")
+  by_owner(access.line_spots(db, accounts, staff, survey_id)).map((id, own_spots) => {
+    member = accounts.get(id) else panic("a spot's owner has an account")
     asked_at = db.asked.get((survey_id, id))
     Owner {
       id,
@@ -85,7 +85,8 @@ Asking is backend.Change {
   fn save(self, staff: Staff, edit db: State, edit tx: Tx) {
     survey = access.survey(db, staff, @survey_id)
     member = tx.members.get(@owner_id) else fail calls.not_found()
-    own_spots = access.line_spots(db, staff, @survey_id).filter(spot => spot.owner_id == @owner_id)
+    own_spots = access.line_spots(db, tx.members, staff, @survey_id)
+      .filter(spot => spot.owner_id == @owner_id)
     asked_at = db.asked.get((@survey_id, @owner_id))
     if reason_not_to_ask(staff, member, survey, own_spots, asked_at, tx.now) is some(refusal) {
       fail refusal

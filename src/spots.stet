@@ -61,7 +61,7 @@ data Revision { seen: Seen<LineSpot>, details: SpotDetails }
 Revision is backend.Change {
   fn save(self, staff: Staff, edit db: State, edit tx: Tx) {
     id = @seen.value.id
-    listed = access.line_spot(db, staff, id)
+    listed = access.line_spot(db, tx.members, staff, id)
     @seen.check_unchanged(listed)
     if listed.answer is none and db.answers.has(id) { panic("researchers can open every answer") }
     saved = access.spot(db, staff, id)
@@ -71,9 +71,9 @@ Revision is backend.Change {
 }
 
 // allow(mass-assignment): the answer in `seen` is only compared.
-export mutation remove(staff: Staff, edit db: State, seen: Seen<LineSpot>) {
+export mutation remove(staff: Staff, edit db: State, edit tx: Tx, seen: Seen<LineSpot>) {
   id = seen.value.id
-  seen.check_unchanged(access.line_spot(db, staff, id))
+  seen.check_unchanged(access.line_spot(db, tx.members, staff, id))
   db.remove_spot(id)
 }
 

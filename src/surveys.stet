@@ -2,13 +2,14 @@
 import calls { Edit, Seen }
 import time { Date }
 import server/backend { Now, Staff, Tx }
+import server/members { Members }
 import ../share/period { Period }
 import ../share/plan { Plan }
 import ../share/spot { LineSpot }
 import ../share/survey { Survey }
 import ./access
 import ./calendar
-import ./state { State }
+import ./state { database, State }
 
 // A survey, and how much would be lost with it.
 pub data Summary { id: Text, survey: Survey, spot_count: Int, answer_count: Int }
@@ -20,12 +21,17 @@ fn Summary.new(id: Str, survey: Survey, spots: [LineSpot]) -> Summary {
 
 pub data ListedSurvey { summary: Summary, plan: Plan, is_over: Bool }
 
-export query list(staff: Staff, db: State, now: Now) -> List<ListedSurvey> {
-  claim succeeds and every listed in result { has_own_plan(listed, db, staff) }
+// Accounts aren't part of the State, so this and `line` don't take `db`.
+export query list(staff: Staff, now: Now) -> List<ListedSurvey> {
+  list_in(database.state(), database.members(), staff, now)
+}
+
+fn list_in(db: State, accounts: Members, staff: Staff, now: Moment) -> List<ListedSurvey> {
+  claim succeeds and every listed in result { has_own_plan(listed, db, accounts, staff) }
 
   today = calendar.today(now)
   access.surveys(db, staff).map(((id, survey)) => {
-    spots = access.line_spots(db, staff, id)
+    spots = access.line_spots(db, accounts, staff, id)
     ListedSurvey {
       summary: Summary(id, survey, spots),
       plan: Plan(survey, spots),
@@ -35,25 +41,29 @@ export query list(staff: Staff, db: State, now: Now) -> List<ListedSurvey> {
 }
 
 // Whether the plan is that of the survey as it's saved, with its own spots and answers.
-spec fn has_own_plan(listed: ListedSurvey, db: State, staff: Staff) -> Bool {
+spec fn has_own_plan(listed: ListedSurvey, db: State, accounts: Members, staff: Staff) -> Bool {
   Summary { id, survey, .. } = listed.summary
   db.surveys.row(id) == survey
-    and access.line_spots(db, staff, id) returns spots
+    and access.line_spots(db, accounts, staff, id) returns spots
     and listed.plan == Plan(survey, spots)
 }
 
 // The page works out the plan from this, so that it can try other dates and answers at once.
 pub data Line { summary: Summary, spots: List<LineSpot>, today: Date }
 
-export query line(staff: Staff, db: State, now: Now, id: Text) -> Line {
+export query line(staff: Staff, now: Now, id: Text) -> Line {
+  line_in(database.state(), database.members(), staff, now, id)
+}
+
+fn line_in(db: State, accounts: Members, staff: Staff, now: Moment, id: Str) -> Line {
   claim succeeds == (db.surveys.row(id) is not none)
   claim if succeeds {
     db.surveys.row(id) == result.summary.survey
-      and access.is_whole_line(result.spots, db, staff, id)
+      and access.is_whole_line(result.spots, db, accounts, staff, id)
   }
 
   survey = access.survey(db, staff, id)
-  spots = access.line_spots(db, staff, id)
+  spots = access.line_spots(db, accounts, staff, id)
   Line { summary: Summary(id, survey, spots), spots, today: calendar.today(now) }
 }
 
@@ -86,9 +96,9 @@ export mutation update(
 }
 
 // allow(mass-assignment): the survey in `seen` is only compared.
-export mutation remove(staff: Staff, edit db: State, seen: Seen<Summary>) {
+export mutation remove(staff: Staff, edit db: State, edit tx: Tx, seen: Seen<Summary>) {
   id = seen.value.id
-  spots = access.line_spots(db, staff, id)
+  spots = access.line_spots(db, tx.members, staff, id)
   seen.check_unchanged(Summary(id, access.survey(db, staff, id), spots))
   for spot in spots { db.remove_spot(spot.id) }
   for key in db.asked.all().under(id).keys() { db.asked.remove(key) }

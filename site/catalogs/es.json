@@ -191,6 +191,7 @@
   "site/src/spot_table.Say.spots: Spots": "Puntos",
   "site/src/spot_table.Say.standing: Standing": "Estado",
   "site/src/standing.Say.other_dates: Other dates": "Otras fechas",
+  "site/src/standing.Say.owner_disabled: Owner disabled": "Propietario desactivado",
   "site/src/standing.Say.refused: Refused": "Rechazado",
   "site/src/standing.Say.unanswered: Unanswered": "Sin respuesta",
   "site/src/standing.Say.usable: Usable": "Utilizable",

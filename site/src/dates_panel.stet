@@ -60,7 +60,7 @@ view Availability(survey: Survey, spots: List<LineSpot>) {
       (top, _) = extent(Period { first: day, last: day }, survey.period) else continue
       <div class="rule" style.top="{top}%">{locale.date(day, :month_and_day)}</div>
     }
-    for spot in spots {
+    for spot in spots if not spot.is_owner_disabled {
       for i, allowed in allowed_periods(spot.answer) key i {
         (top, height) = extent(allowed, survey.period) else continue
         <div

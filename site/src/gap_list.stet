@@ -83,6 +83,7 @@ view SpotLine(spot: LineSpot, survey: Survey, is_critical: Bool = false, on.open
       <small class="muted">
         match stands {
           :refused => "{say(:refused)}"
+          :owner_disabled => "{standing.label(stands)}"
           :other_dates => "{say(:only(words.allowed_dates(spot.answer)))}"
           else => "{spot.place}"
         }

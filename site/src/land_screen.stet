@@ -92,5 +92,6 @@ fn describe_answer(spot: OwnSpot, period: Period) -> Text {
     :refused => say(:refused)
     :usable => say(:allowed(words.allowed_dates(spot.answer)))
     :other_dates => say(:other_dates(words.allowed_dates(spot.answer)))
+    :owner_disabled => panic("an answer alone never stands that way")
   }
 }

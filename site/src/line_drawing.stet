@@ -100,7 +100,7 @@ view Span(kind: Literal, stretch: Stretch, length: Width, has_label: Bool) {
 
 view Legend(standings: List<Standing>) {
   <ul class="legend">
-    for kind in Standing.all {
+    for kind in Standing.all if kind is not :owner_disabled or standings.has(kind) {
       <li><StandingLabel standing={kind}/><b>{standings.count(it => it == kind)}</b></li>
     }
     <li><i class="asked"></i>{say(:to_ask)}</li>

@@ -34,7 +34,7 @@ fn Row.new(owner: Owner, spots: [LineSpot], to_ask: Set<Distance>) -> Row {
   Row {
     owner,
     spots: own.size,
-    unanswered: own.count(spot => spot.answer is none),
+    unanswered: own.count(spot => spot.answer is none and not spot.is_owner_disabled),
     flagged: own.count(spot => to_ask.has(spot.distance)),
   }
 }

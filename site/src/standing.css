@@ -4,5 +4,6 @@
 .other_dates { color: var(--other-dates) }
 .half { fill: currentColor; stroke: none }
 .refused { color: var(--refused); stroke-width: 3 }
+.owner_disabled { color: var(--muted-foreground) }
 .standing { display: inline-flex; gap: .375rem; align-items: center; vertical-align: middle; white-space: nowrap }
 .standing .mark { width: 1rem; height: 1rem }
