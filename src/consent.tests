@@ -1,7 +1,9 @@
 // Only the consent that owners still give counts. Each test starts from the same short line.
+import calls { Edit }
 import csv
 import test_tabs { BrowserTab, css }
-import server/scenarios { TestClient, becomes_true }
+import server/scenarios { TestClient, becomes_true, checkpoint, wait }
+import ../share/permission { Standing }
 import ../share/spot { LineSpot }
 import ../share/survey { Survey }
 import ./account { joined }
@@ -36,6 +38,10 @@ fn refuse(owner: TestClient, distance: Int) { owner.send(answering(owner, [dista
 
 fn Scene.spot(self, distance: Int) -> LineSpot {
   copy spots_in(@ines, @id).first_where(it => it.distance == distance) else panic("no spot there")
+}
+
+fn Scene.standings(self) -> List<Standing> {
+  spots_in(@ines, @id).map(spot => spot.standing(west_to_east().period))
 }
 
 fn Scene.set_disabled(self, distance: Int, is_disabled: Bool) {
@@ -104,5 +110,73 @@ test "a disabled owner's spot isn't suggested, and their refusal still shows" {
     scene.set_disabled(650, false)
     expect becomes_true(15s, () => under_gaps(tab) == ["650 m · Cy"])
     expect verdict(tab) == "Needs 1 more approval"
+  })
+}
+
+// ## What a permission was given for
+
+fn edit_survey(tab: BrowserTab, field: Str, text: Str) {
+  tab.click("Edit survey")
+  tab.type(field, text)
+  tab.click("Save")
+}
+
+test "a new starting place or description ends the permissions, once that's confirmed" {
+  set_time_limit(2m)
+  (field, first_words) =
+    each(("The line starts at", "West"), ("What owners should know", valley().purpose[..]))
+  play(() => {
+    scene = Scene()
+    allow(scene.ann, 300)
+    allow(scene.bo, 600)
+    refuse(scene.cy, 650)
+    (tab, since) = (scene.open(), checkpoint())
+    for other in ["Name", "Whom owners can ask", "The line ends at"] {
+      edit_survey(tab, other, "Something else")
+      expect tab.count(css("dialog")) == 0 and verdict(tab) == "Ready"
+    }
+
+    edit_survey(tab, field, "East")
+    expect tab.is_visible("End 2 permissions?")
+    tab.click(css("[role=alertdialog] button", text: "Cancel"))
+    expect scene.standings() == [:usable, :usable, :refused] and verdict(tab) == "Ready"
+
+    wait(1s)
+    tab.click("Save")
+    tab.click("Save and end them")
+    expect scene.standings() == [:unanswered, :unanswered, :refused]
+    expect under_gaps(tab) == ["300 m · Ann", "600 m · Bo"]
+
+    edit_survey(tab, field, first_words)
+    expect tab.count(css("dialog")) == 0
+    expect scene.standings() == [:unanswered, :unanswered, :refused]
+    wait(1m)
+    expect since.outgoing_calls("MAIL").is_empty()
+  })
+}
+
+test "an answer from a page that showed the old words isn't saved, and the new ones are shown" {
+  set_time_limit(2m)
+  (changed, new_words) = each(
+    (Survey { ..west_to_east(), purpose: "We will set off explosives" }, "set off explosives"),
+    (Survey { ..west_to_east(), start_name: "East" }, "300 m from East"),
+  )
+  has_heard = each(false, true)
+  play(() => {
+    scene = Scene()
+    tab = scene.ann.open_tab("/land")
+    tab.click("Allow")
+    if not has_heard { tab.set_network(:offline) }
+    _ = scene.ines.send(Server.surveys.update(scene.id, Edit.of(west_to_east(), changed)))
+    wait(5s)
+    tab.click("Give permission")
+    tab.set_network(:ok)
+    wait(15s)
+    expect scene.spot(300).answer is none
+    expect tab.has_text(css("dialog"), "has changed since")
+      and tab.has_text(css("dialog"), new_words)
+
+    tab.click("Give permission")
+    expect scene.standings()[0] is :usable
   })
 }
