@@ -6,7 +6,7 @@ import ../share/period { days }
 import ../share/permission { Decision }
 import ../share/plan { Verdict }
 import ../share/spot { LineSpot }
-import ../share/survey { Distance, Survey }
+import ../share/survey { Distance, Name, Survey }
 import ./account { joined, signed_in }
 import ./land { OwnSpot, Reply }
 import ./main { play }
@@ -35,6 +35,8 @@ fn Choice.decision(self) -> Decision {
   }
 }
 
+type Wording = start_name | purpose | others
+
 type Action =
   | add(Site, owner: Person)
   | change(Site, to: Site, owner: Person)
@@ -42,6 +44,7 @@ type Action =
   | answer(Site, Choice)
   | answer_for_another(Site, Choice)
   | switch_month
+  | reword(Wording)
   | switch_account(Site)  // Disables the spot's owner, or enables them.
   | restart
 
@@ -73,6 +76,8 @@ fn Model.apply(edit self, action: Action) -> Bool {
     }
     :answer_for_another(_, _) => return false
     :switch_month => @month = if @month is :april { :may } else { :april }
+    :reword(:others) => {}
+    :reword(_) => for edit spot in @spots { if spot.choice != :refuse { spot.choice = none } }
     :switch_account(site) => {
       owner = @spots.first_where(it => it.site == site)?.owner else return false
       if owner is :admin { return false }
@@ -104,6 +109,9 @@ fn App.client(self, person: Person) -> TestClient { @clients[Int(person)] }
 fn App.is_disabled(self, person: Person) -> Bool {
   @client(:admin).send(Server.people.list()).any(it => it.name == person.name and it.is_disabled)
 }
+
+// Words that are changed often enough come back to what they were.
+fn other_than(words: Str) -> Name { if words == "West" { "west" } else { "West" } }
 
 fn owner_of(spot: LineSpot) -> Person {
   Person.from_name(spot.owner_name.lower_ascii()) else panic("an unknown owner")
@@ -146,6 +154,21 @@ fn App.apply(edit self, action: Action) -> Bool {
       }
 
       admin.post_call(Server.surveys.update(@survey_id, Edit.of(saved, Survey { ..saved, period })))
+    }
+    :reword(wording) => {
+      saved = line.summary.survey
+      reworded = match wording {
+        :start_name => Survey { ..saved, start_name: other_than(saved.start_name) }
+        :purpose => Survey { ..saved, purpose: other_than(saved.purpose) }
+        :others => Survey {
+          ..saved,
+          name: other_than(saved.name),
+          end_name: other_than(saved.end_name),
+          contact: other_than(saved.contact),
+        }
+      }
+
+      admin.post_call(Server.surveys.update(@survey_id, Edit.of(saved, reworded)))
     }
     :switch_account(site) => {
       spot = line.spots.first_where(it => it.distance == site.distance) else return false

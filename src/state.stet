@@ -92,6 +92,18 @@ pub State is saved_state.Stored {
     )
     proved require kept_starts_over
 
+    permissions_end = surveys.all_changes(before.surveys, (id, old_survey, survey) => {
+      not has_new_terms(old_survey, survey)
+        or spots
+          .all_with_key(it => it.survey, id)
+          .keys()
+          .all(spot_id => { not answers.has(spot_id) or is_refusal(answers.get(spot_id)) })
+    })
+
+    kept_permissions_end =
+      tx.keeps_rule("no permission outlasts its survey's start or description", permissions_end)
+    proved require kept_permissions_end
+
     answers_stay = answers.all_changes(before.answers, (id, old_answer, answer) => {
       old_answer is none or answer is not none or spots.get(id) != before.spots.get(id)
     })
@@ -138,6 +150,12 @@ pub State is saved_state.Stored {
 fn is_refusal(answer: Private<Answer>?) -> Bool {
   stored = answer else return false
   stored.read(private_rows.read_as(stored.owner))?.decision is some(:refuse)
+}
+
+fn has_new_terms(old_survey: Survey?, survey: Survey?) -> Bool {
+  old_survey is some(a)
+    and survey is some(b)
+    and (a.start_name != b.start_name or a.purpose != b.purpose)
 }
 
 // Whether both are the same point of the same person's land, however they're described.

@@ -78,6 +78,11 @@ test "a spot that changes is unanswered again, unless it's refused and only rewo
   })
 }
 
+test "no permission outlasts its survey's start or description" {
+  reworded = each(Survey { ..valley(), start_name: "East" }, Survey { ..valley(), purpose: "" })
+  expect not is_allowed("admin", db => db.surveys.put("valley", reworded))
+}
+
 test "an answer is only erased if its spot changes" {
   expect not is_allowed(each("admin", "bo"), db => db.answers.remove("orchard"))
 }
