@@ -29,3 +29,8 @@ pub data Survey {
 
 // Researchers see and set all of a saved survey. Landowners are sent a type of their own.
 pub Survey is Json
+
+// What a permission is given for. Every distance is measured from the start.
+pub data Terms { start_name: Text, purpose: Text }
+
+pub fn Survey.terms(self) -> Terms { Terms { start_name: @start_name, purpose: @purpose } }

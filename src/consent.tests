@@ -3,13 +3,14 @@ import calls { Edit }
 import csv
 import test_tabs { BrowserTab, css }
 import server/scenarios { TestClient, becomes_true, checkpoint, wait }
+import ../share/period { days }
 import ../share/permission { Standing }
 import ../share/spot { LineSpot }
 import ../share/survey { Survey }
 import ./account { joined }
 import ./main { play }
 import ./people { invited }
-import ./samples { all_april, answering, spot_of, spots_in, valley }
+import ./samples { add_valley, all_april, answering, spot_of, spots_in, valley }
 import ./spots
 import ./surveys
 
@@ -152,6 +153,36 @@ test "a new starting place or description ends the permissions, once that's conf
     expect scene.standings() == [:unanswered, :unanswered, :refused]
     wait(1m)
     expect since.outgoing_calls("MAIL").is_empty()
+  })
+}
+
+test "permissions only end if the researcher was told how many, whatever dates and accounts they have" {
+  play(() => {
+    scene = Scene()
+    allow(scene.ann, 300)
+    scene.set_disabled(300, true)
+    elsewhere = add_valley(scene.ines, [spot_of("Bo", 900)])
+    allow(scene.bo, 900)
+    tab = scene.open()
+    edit_survey(tab, "The line starts at", "West ")
+    expect tab.is_visible("End 1 permission?")
+
+    scene.bo.send(answering(scene.bo, [600], :allow([days("05-01", "05-02")])))
+    wait(5s)
+    tab.click("Save and end it")
+    expect tab.has_text(css("dialog"), "The number of permissions that this would end has changed.")
+    unconfirmed = Edit.of(west_to_east(), Survey { ..west_to_east(), purpose: "" })
+    expect scene.ines.send(Server.surveys.update(scene.id, unconfirmed)) fails e
+      and e.kind is :invalid
+    expect scene.standings() == [:owner_disabled, :other_dates, :unanswered]
+
+    wait(1s)
+    tab.click("Save")
+    expect tab.is_visible("End 2 permissions?")
+    tab.click("Save and end them")
+    scene.set_disabled(300, false)
+    expect scene.standings() == [:unanswered, :unanswered, :unanswered]
+    expect spots_in(scene.ines, elsewhere)[0].answer is not none
   })
 }
 

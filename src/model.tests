@@ -168,7 +168,8 @@ fn App.apply(edit self, action: Action) -> Bool {
         }
       }
 
-      admin.post_call(Server.surveys.update(@survey_id, Edit.of(saved, reworded)))
+      allowed = line.spots.count(it => it.answer?.decision is some(:allow(_)))
+      admin.post_call(Server.surveys.update(@survey_id, Edit.of(saved, reworded), allowed))
     }
     :switch_account(site) => {
       spot = line.spots.first_where(it => it.distance == site.distance) else return false

@@ -105,10 +105,14 @@ pub State is saved_state.Stored {
     proved require kept_permissions_end
 
     answers_stay = answers.all_changes(before.answers, (id, old_answer, answer) => {
-      old_answer is none or answer is not none or spots.get(id) != before.spots.get(id)
+      old_answer is none
+        or answer is not none
+        or spots.get(id) != before.spots.get(id)
+        or (spots.get(id) is some(spot)
+          and has_new_terms(before.surveys.get(spot.survey_id), surveys.get(spot.survey_id)))
     })
 
-    kept_answers = tx.keeps_rule("an answer is only erased if its spot changes", answers_stay)
+    kept_answers = tx.keeps_rule("an answer is only erased if its spot or its terms change", answers_stay)
     proved require kept_answers
 
     refusals_stay = answers.all_changes(before.answers, (id, old_answer, answer) => {

@@ -81,9 +81,24 @@ test "a spot that changes is unanswered again, unless it's refused and only rewo
 test "no permission outlasts its survey's start or description" {
   reworded = each(Survey { ..valley(), start_name: "East" }, Survey { ..valley(), purpose: "" })
   expect not is_allowed("admin", db => db.surveys.put("valley", reworded))
+  expect is_allowed("admin", db => {
+    db.surveys.put("valley", reworded)
+    db.answers.remove("well")
+  })
+
+  expect not is_allowed("admin", db => {
+    db.surveys.put("valley", reworded)
+    db.answers.remove("well")
+    db.answers.remove("orchard")
+  })
 }
 
-test "an answer is only erased if its spot changes" {
+test "an answer is only erased if its spot or its terms change" {
+  expect not is_allowed("admin", db => {
+    db.surveys.put("valley", Survey { ..valley(), name: "Maipo", end_name: "East", contact: "" })
+    db.answers.remove("well")
+  })
+
   expect not is_allowed(each("admin", "bo"), db => db.answers.remove("orchard"))
 }
 

@@ -5,7 +5,7 @@ import server/backend { Now, Staff, Tx }
 import server/members { Members }
 import ../share/period { Period }
 import ../share/plan { Plan }
-import ../share/spot { LineSpot }
+import ../share/spot { LineSpot, losing_permission }
 import ../share/survey { Survey }
 import ./access
 import ./calendar
@@ -76,21 +76,29 @@ export mutation add(_: Staff, edit db: State, edit tx: Tx, survey: Survey) -> Te
   id
 }
 
+// If the change ends any permissions, `confirmed` has to be how many.
 // allow(mass-assignment): a researcher chooses every field of a survey.
 export mutation update(
   staff: Staff,
   edit db: State,
-  now: Now,
+  edit tx: Tx,
   id: Text,
   change: Edit<Survey>,
+  confirmed: Int = 0,
 ) -> Survey {
   saved = access.survey(db, staff, id)
   survey = change.over(saved)
-  if survey.period != saved.period { check_not_over(survey.period, now) }
+  if survey.period != saved.period { check_not_over(survey.period, tx.now) }
   if not db.spots_fit(id, survey.length) {
     fail calls.invalid("That would leave some spots past the end of the line.", field: "length")
   }
 
+  ending = losing_permission(access.line_spots(db, tx.members, staff, id), saved, survey)
+  if not ending.is_empty() and ending.size != confirmed {
+    fail calls.invalid("The number of permissions that this would end has changed. Please try again.")
+  }
+
+  for spot in ending { db.answers.remove(spot.id) }
   db.surveys.put(id, survey)
   survey
 }

@@ -203,7 +203,10 @@
   "site/src/survey_form.Say.delete_question: Delete {name}?": "¿Eliminar {name}?",
   "site/src/survey_form.Say.delete_survey: Delete survey": "Eliminar estudio",
   "site/src/survey_form.Say.edit_survey: Edit survey": "Editar estudio",
+  "site/src/survey_form.Say.end_detail: Owners agreed to where the line starts, and to what they were told. Any change to those leaves every allowed spot unanswered again. Refusals stay, and nobody is emailed.": "Los propietarios aceptaron el inicio de la línea y lo que se les explicó. Cualquier cambio en eso deja otra vez sin respuesta todos los puntos autorizados. Los rechazos se mantienen, y no se envía ningún correo.",
   "site/src/survey_form.Say.end_name: The line ends at": "La línea termina en",
+  "site/src/survey_form.Say.end_permissions: {count, plural, one {Save and end it} other {Save and end them}}": "{count, plural, one {Guardar y anularlo} other {Guardar y anularlos}}",
+  "site/src/survey_form.Say.end_question: {count, plural, one {End # permission?} other {End # permissions?}}": "{count, plural, one {¿Anular # permiso?} other {¿Anular # permisos?}}",
   "site/src/survey_form.Say.gap_limit: Widest gap (m)": "Brecha máxima (m)",
   "site/src/survey_form.Say.length: Length (m)": "Largo (m)",
   "site/src/survey_form.Say.new_survey: New survey": "Nuevo estudio",
@@ -312,6 +315,7 @@
   "text: The form was busy, so it didn't take what you typed: “{text}”": "El formulario estaba ocupado y no recibió lo que escribió: «{text}»",
   "text: The form was busy, so your last press didn't count.": "El formulario estaba ocupado, así que su último clic no contó.",
   "text: The last day can't be before the first.": "El último día no puede ser anterior al primero.",
+  "text: The number of permissions that this would end has changed. Please try again.": "Cambió el número de permisos que esto anularía. Inténtelo de nuevo.",
   "text: The password can't be the name that you sign in with.": "La contraseña no puede ser el nombre con el que ingresa.",
   "text: The password is too long. It can be at most {count} bytes.": "La contraseña es muy larga. Puede tener hasta {count} bytes.",
   "text: The password is too long. It can have at most {count} characters.": "La contraseña es muy larga. Puede tener hasta {count} caracteres.",

@@ -1,10 +1,11 @@
 // The dialogs that start a survey and edit one.
-import calls
+import calls { Edit }
 import editing { Draft }
 import icons { Icon }
 import messages
 import router
 import widgets/dialog
+import ../../share/spot { LineSpot, losing_permission }
 import ../../share/survey { Survey }
 import ../../src/surveys { Summary }
 import ./forms { FormButtons, FormDialog, PeriodFields }
@@ -24,6 +25,9 @@ table Say                                 | text: Literal? {
   purpose_example                         | `What the sensors are like, how you'll get to them, and what the survey is for`
   contact                                 | `Whom owners can ask`
   contact_example                         | `A name and a phone number`
+  end_question(count: Int) | `{count, plural, one {End # permission?} other {End # permissions?}}`
+  end_detail | `Owners agreed to where the line starts, and to what they were told. Any change to those leaves every allowed spot unanswered again. Refusals stay, and nobody is emailed.`
+  end_permissions(count: Int) | `{count, plural, one {Save and end it} other {Save and end them}}`
   delete_survey                           | `Delete survey`
   delete_question(name: Text)             | `Delete {name}?`
   delete_detail(spots: Int, answers: Int) | `This also deletes {spots, plural, one {# spot} other {# spots}} and {answers, plural, one {# answer} other {# answers}}, and can't be undone.`
@@ -58,7 +62,7 @@ view NewSurveyDialog(on.close) {
   </FormDialog>
 }
 
-pub view SurveyButtons(summary: Summary) {
+pub view SurveyButtons(summary: Summary, spots: List<LineSpot>) {
   live decision = calls.deciding_on(summary)
   var is_editing = false
 
@@ -81,21 +85,31 @@ pub view SurveyButtons(summary: Summary) {
     <Icon name={icons.pencil}/>{say(:edit_survey)}
   </button>
   if @is_editing {
-    <SurveyEditor summary={summary} on.close={@is_editing = false}/>
+    <SurveyEditor summary={summary} spots={spots} on.close={@is_editing = false}/>
   }
 }
 
-view SurveyEditor(summary: Summary, on.close) {
+view SurveyEditor(summary: Summary, spots: List<LineSpot>, on.close) {
   var draft = Draft.of(summary.survey)
+
+  fn save(change: Edit<Survey>) {
+    ending = losing_permission(spots, summary.survey, @draft.value() else summary.survey).size
+    if ending == 0 or await dialog.confirm(
+      say(:end_question(ending)),
+      say(:end_detail),
+      accept: say(:end_permissions(ending)),
+      is_destructive: true,
+    ) {
+      await Server.surveys.update(summary.id, change, ending)
+      on.close()
+    }
+  }
 
   <FormDialog label={say(:edit_survey)} on.close={on.close()}>
     <form
       edits={edit @draft}
       key={summary.id}
-      on.submit={
-        await Server.surveys.update(summary.id, form)
-        on.close()
-      }
+      on.submit={await save(form)}
     >
       <h2>{say(:edit_survey)}</h2>
       <SurveyFields survey={edit @draft}/>
