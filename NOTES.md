@@ -1,9 +1,8 @@
 # Notes
 
 ## Open questions
-The brief doesn't settle these. Each says what the app does today. **Settle the first two before a release,** since each lets a line be ready without an owner's present consent.
+The brief doesn't settle these. Each says what the app does today. **Settle the first before a release,** since it lets a line be ready without an owner's present consent.
 
-- **Should owners be asked again when a survey's description, or the names of its ends, change?** They aren't. So a line stays ready if its ends are swapped, which changes where each distance is measured from, or if the work becomes something else. The alternative is to end its permissions, which correcting a typo would do too.
 - **May one researcher say who owns a spot?** Yes, and nobody is told of a change. So they can give a refused spot to themselves, and allow it. The alternative is to need an admin for that, or to mail the former owner.
 - **Should a refusal outlast its spot?** It doesn't. So a researcher who moves a refused spot by a meter and back, or removes it and lists it again, makes it unanswered and can email its owner again. The alternative is to remember each refusal by survey, distance and owner.
 - **May a researcher record an answer that was given on paper?** No. Only the owner answers, so every owner needs an email address, and land with several owners is answered for by one of them.
@@ -20,12 +19,12 @@ The brief doesn't settle these. Each says what the app does today. **Settle the 
 ### Permission
 1. Nobody but a spot's owner can allow or refuse it, not even an admin.
 2. An answer is for the spot that its owner saw. If the spot is moved or given to another owner, it's unanswered again. Describing it differently ends a permission, but not a refusal.
-3. No single change can erase an answer and leave its spot as it was.
+3. Any change to a survey's starting place or description ends all of its permissions, and no refusal. Nothing else erases an answer and leaves its spot as it was.
 4. Only researchers change surveys and spots.
 5. Every spot is on the line of a survey that exists, and has an owner with an account.
 
 ### The line
-6. A spot is usable only if its owner's account is enabled, and they've allowed every day of the survey period.
+6. A spot is usable only if its owner's account is enabled, and they've allowed every day of the survey period, under its present starting place and description.
 7. The line is ready only when every gap, including those at both ends, is within the limit.
 8. The spots that are suggested for a gap are unanswered, would close it if they were all allowed, and are as few as possible. A gap is only said to be blocked if no unanswered spots could close it.
 
@@ -37,6 +36,8 @@ The brief doesn't settle these. Each says what the app does today. **Settle the 
 - A spot that's allowed for other dates has been answered, so it's neither usable nor suggested.
 - While an account is disabled, its spots are neither usable nor suggested, for any dates. Researchers see them as "Owner disabled", unless they're refused. The answers are kept, and count again once it's enabled. Meanwhile the chart of dates leaves them out, and those spots aren't counted as unanswered.
 - An owner can change their answer at any time, even during the survey. One answer for several spots is saved for all of them or none.
+- Before a change to a survey ends any permissions, the researcher is told how many, and confirms or cancels. That counts those for other dates, and those of disabled owners. If the number changes meanwhile, nothing is saved. Changing the words back brings none back, and nobody is mailed.
+- An answer from a page that showed another starting place or description isn't saved, even if it's a refusal. The form for an answer shows both, so the owner sees the new ones.
 - An owner's surveys are listed by their first day, with those that are over last. Of two that start on the same day, the one that was set up earlier is first.
 - No spots are suggested for a blocked gap, until a new spot, a new answer or other dates unblock it.
 - A new spot is suggested where it would space a hole's sensors evenly. If a spot is there already, it's at the furthest free point within the limit of the hole's start.

@@ -31,7 +31,7 @@ Open http://127.0.0.1:8081, sign in, and start a survey. Invite other researcher
 **What owners are sent and can save,** by the two calls that they have for their land (src/land.stet and src/privacy.stet):
 - An owner is sent all of their own spots, as those are saved, and no others. Of a survey that has one, they're sent the id, name, starting place, description, contact and dates, and of any other survey, nothing.
 - That reply, with its counts and its order, stays the same whatever is saved about anyone else or their land. So does whether an answer is refused, and in what words.
-- An answer is accepted exactly when its spots are the sender's and still as they saw them, and it's a refusal or has a day that hasn't passed. It's then saved as given, for those spots, and no other spot, answer or survey changes.
+- An answer is accepted exactly when its spots are the sender's and still as they saw them, so are the survey's starting place and description, and it's a refusal or has a day that hasn't passed. It's then saved as given, for those spots, and no other spot, answer or survey changes.
 
 **What researchers are sent** (src/surveys.stet and src/access.stet):
 - A survey's screen gets all of its spots and no others, each with its own saved answer and whether its owner is disabled. Each plan in the list of surveys is made from the same.
@@ -40,7 +40,8 @@ Open http://127.0.0.1:8081, sign in, and start a survey. Invite other researcher
 **Every change** that the server can make (src/state.stet):
 - Nobody but a spot's owner can answer for it.
 - A spot that changes is unanswered again, unless it's refused and only its description changes.
-- No answer is erased unless its spot changes or is removed, and no refusal while its spot has the same distance and owner.
+- A change to a survey's starting place or description leaves it with no permissions.
+- No answer is erased unless one of those changes, or its spot changes or is removed, and no refusal while its spot has the same distance and owner.
 - Only researchers and admins change surveys and spots.
 - A spot is only added or moved to a point on its survey's line.
 
@@ -48,7 +49,7 @@ Open http://127.0.0.1:8081, sign in, and start a survey. Invite other researcher
 - They take Stet's word for who is calling, for their role, and for how rows are stored. They don't cover a call that panics, how long a reply takes, or what the page does with one.
 - The privacy proofs compare two sets of saved data in which the owner's own spots, answers and surveys are the same. So they'd miss a leak that's saved into those, such as an id that counts the neighbors, or a name that a researcher types in a description. A call that's added for owners needs a proof of its own.
 - They cover the changes that this version makes, one at a time, and not rows that another saved. So two changes can clear a refusal, by moving its spot away and back.
-- A spot's owner is whoever a researcher says it is, and a permission counts even if the survey has been described anew. NOTES.md asks about these.
+- A spot's owner is whoever a researcher says it is. NOTES.md asks about that.
 
 ## What's only checked as the server runs
 On every change: that a survey isn't removed or shortened from under its spots, that each spot's owner has an account, and that only researchers set other people's names.

@@ -6,7 +6,7 @@ import server/members { Member, Members }
 import server/private_rows { Private }
 import ../share/permission { Answer }
 import ../share/spot { LineSpot }
-import ../share/survey { Survey }
+import ../share/survey { Survey, Terms }
 import ./account
 import ./roles { Role }
 import ./state { Spot, State }
@@ -36,6 +36,12 @@ pub fn own_spot(db: State, user_id: Str, id: Str) -> Spot {
 
   if db.spots.get(id) is some(found) and found.owner_id == user_id { return found }
   fail calls.not_found("That spot is no longer listed on your land.")
+}
+
+// The present terms of the survey that one of their spots is in.
+pub fn own_terms(db: State, user_id: Str, spot_id: Str) -> Terms {
+  survey_id = own_spot(db, user_id, spot_id).survey_id
+  (db.surveys.get(survey_id) else panic("a spot's survey exists")).terms()
 }
 
 // A survey, and the spots in it that one person owns.

@@ -10,7 +10,7 @@ import ../share/survey { Survey }
 import ./account { joined }
 import ./main { play }
 import ./people { invited }
-import ./samples { add_valley, all_april, answering, spot_of, spots_in, valley }
+import ./samples { add_valley, all_april, answering, own_spots, spot_of, spots_in, valley }
 import ./spots
 import ./surveys
 
@@ -192,13 +192,14 @@ test "an answer from a page that showed the old words isn't saved, and the new o
     (Survey { ..west_to_east(), purpose: "We will set off explosives" }, "set off explosives"),
     (Survey { ..west_to_east(), start_name: "East" }, "300 m from East"),
   )
-  has_heard = each(false, true)
+  (has_heard, had_allowed) = (each(false, true), each(false, true))
   play(() => {
     scene = Scene()
+    if had_allowed { allow(scene.ann, 300) }
     tab = scene.ann.open_tab("/land")
-    tab.click("Allow")
+    tab.click(if had_allowed { "Change dates" } else { "Allow" })
     if not has_heard { tab.set_network(:offline) }
-    _ = scene.ines.send(Server.surveys.update(scene.id, Edit.of(west_to_east(), changed)))
+    _ = scene.ines.send(Server.surveys.update(scene.id, Edit.of(west_to_east(), changed), 1))
     wait(5s)
     tab.click("Give permission")
     tab.set_network(:ok)
@@ -209,5 +210,15 @@ test "an answer from a page that showed the old words isn't saved, and the new o
 
     tab.click("Give permission")
     expect scene.standings()[0] is :usable
+  })
+}
+
+test "no answer is saved if any of its spots has other terms than the page showed" {
+  play(() => {
+    scene = Scene()
+    _ = add_valley(scene.ines, [spot_of("Ann", 900)])
+    expect scene.ann.send(answering(scene.ann, [300, 900], each(all_april(), :refuse))) fails e
+      and e.code == "changed_elsewhere"
+    expect own_spots(scene.ann).all(spot => spot.answer is none)
   })
 }

@@ -7,7 +7,7 @@ import server/backend { Now, Tx, User }
 import server/private_rows { Private }
 import ../share/period { Period }
 import ../share/permission { Answer, Decision }
-import ../share/survey { Note }
+import ../share/survey { Note, Terms }
 import ./access { Holding, is_held_by }
 import ./calendar
 import ./state { State }
@@ -74,18 +74,24 @@ fn own_spot(db: State, user: User, id: Str) -> OwnSpot {
 pub data Reply { decision: Decision, note: Note = "" }
 
 // Gives one answer for each of the spots in `seen`, provided that they're all still as they were
-// shown. That includes their answers, so a late "yes" can't undo a newer "no".
+// shown, and under the same `terms`. That includes their answers, so a late "yes" can't undo a
+// newer "no".
 // allow(mass-assignment): the answers in `seen` are only compared.
 export mutation answer(
   user: User,
   edit db: State,
   edit tx: Tx,
   seen: Seen<List<OwnSpot>>,
+  terms: Seen<Terms>,
   reply: Reply,
 ) {
-  // It's accepted exactly when the spots are theirs and as they saw them, and it's a refusal or has
-  // a day that hasn't passed. The server always passes the same person in `user` and `tx`.
-  spec is_theirs = every spot in seen.value { is_own_spot(spot, old db, user) }
+  // It's accepted exactly when the spots are theirs, those and the terms are as they saw them, and
+  // it's a refusal or has a day that hasn't passed. The server always passes the same person in
+  // `user` and `tx`.
+  spec is_theirs = every spot in seen.value {
+    is_own_spot(spot, old db, user) and has_terms(old db, spot.id, terms.value)
+  }
+
   claim if user.id == tx.user_id {
     succeeds == (is_theirs and is_in_time(reply.decision, calendar.today(tx.now)))
   }
@@ -105,6 +111,10 @@ export mutation answer(
   }
 
   seen.check_unchanged(seen.value.map(spot => own_spot(db, user, spot.id)))
+  for spot in seen.value {
+    terms.check_unchanged(access.own_terms(db, user.id, spot.id))
+  }
+
   today = calendar.today(tx.now)
   if reply.decision is :allow(dates) and dates.all(period => period.is_over(today)) {
     fail calls.invalid("Those dates have already passed.")
@@ -128,6 +138,13 @@ spec fn is_in_time(decision: Decision, today: Date) -> Bool {
     :refuse => true
     :allow(dates) => any period in dates { today <= period.last }
   }
+}
+
+spec fn has_terms(db: State, spot_id: Str, terms: Terms) -> Bool {
+  db.spots.row(spot_id) is some(spot)
+    and db.surveys.row(spot.survey_id) is some(saved)
+    and terms.start_name == saved.start_name
+    and terms.purpose == saved.purpose
 }
 
 // This and the next take a record apart, so a new field doesn't compile until they mention it.

@@ -55,8 +55,9 @@ test "nobody else can answer for a spot, even an admin who lists it beside their
     id = add_valley(admin, [spot_of("ann", 400), spot_of("bo", 600), spot_of("admin", 800)])
     for other in [bo, copy admin] {
       both = Seen.of(own_spots(other) + own_spots(ann))
-      expect other.send(Server.land.answer(both, Reply { decision: all_april() })) fails e
-        and e.kind is :not_found
+      expect other.send(Server.land.answer(both, Seen.of(valley().terms()), Reply {
+        decision: all_april(),
+      })) fails e and e.kind is :not_found
     }
 
     expect spots_in(admin, id).all(spot => spot.answer is none)
@@ -74,7 +75,13 @@ test "an answer is saved as it was given, for just the spots that were chosen" {
     }
 
     listed = own_spots(ann)
-    ann.send(Server.land.answer(Seen.of([listed[2], listed[0], listed[2]]), reply))
+    ann.send(
+      Server.land.answer(
+        Seen.of([listed[2], listed[0], listed[2]]),
+        Seen.of(valley().terms()),
+        reply,
+      )
+    )
     saved = spots_in(admin, id)
     expect saved.map(it => it.standing(valley().period)) == [:usable, :unanswered, :usable]
     for spot in [saved[0], saved[2]] {
@@ -160,6 +167,22 @@ test "a spot that's allowed and moved at the same time is never left allowed at 
     expect replies.count(reply => reply.status() == 200) == 1
     saved = spots_in(admin, id)[0]
     expect (saved.distance == 400) == (saved.answer is not none)
+  })
+}
+
+test "a spot that's allowed as its survey is reworded is never left allowed under the new words" (
+  delays: Delays,
+) {
+  play(() => {
+    (admin, ann) = (signed_in("admin"), joined("ann"))
+    id = add_valley(admin, [spot_of("ann", 400)])
+    rewording =
+      Server.surveys.update(id, calls.Edit.of(valley(), Survey { ..valley(), purpose: "Blasting" }))
+    replies =
+      race(delays, [ann.new_call(answering(ann, [400], all_april())), admin.new_call(rewording)])
+    expect replies.map(reply => reply.status()).sorted() == [200, 400]
+    saved = admin.send(Server.surveys.line(id))
+    expect (saved.summary.survey == valley()) == (saved.spots[0].answer is not none)
   })
 }
 

@@ -77,7 +77,9 @@ fn Model.apply(edit self, action: Action) -> Bool {
     :answer_for_another(_, _) => return false
     :switch_month => @month = if @month is :april { :may } else { :april }
     :reword(:others) => {}
-    :reword(_) => for edit spot in @spots { if spot.choice != :refuse { spot.choice = none } }
+    :reword(_) => for edit spot in @spots {
+      if spot.choice != :refuse { spot.choice = none }
+    }
     :switch_account(site) => {
       owner = @spots.first_where(it => it.site == site)?.owner else return false
       if owner is :admin { return false }
@@ -111,7 +113,9 @@ fn App.is_disabled(self, person: Person) -> Bool {
 }
 
 // Words that are changed often enough come back to what they were.
-fn other_than(words: Str) -> Name { if words == "West" { "west" } else { "West" } }
+fn other_than(words: Str) -> Name {
+  if words == "West" { "west" } else { "West" }
+}
 
 fn owner_of(spot: LineSpot) -> Person {
   Person.from_name(spot.owner_name.lower_ascii()) else panic("an unknown owner")
@@ -142,8 +146,8 @@ fn App.apply(edit self, action: Action) -> Bool {
       shown: List<OwnSpot> = [
         OwnSpot { id: spot.id, distance: spot.distance, place: spot.place, answer: spot.answer },
       ]
-      @client(sender)
-        .post_call(Server.land.answer(Seen.of(shown), Reply { decision: choice.decision() }))
+      (terms, decision) = (Seen.of(line.summary.survey.terms()), choice.decision())
+      @client(sender).post_call(Server.land.answer(Seen.of(shown), terms, Reply { decision }))
     }
     :switch_month => {
       saved = line.summary.survey

@@ -43,13 +43,14 @@ pub fn refusals_tell_nothing(
   edit other: State,
   edit tx: Tx,
   seen: Seen<List<OwnSpot>>,
+  terms: Seen<Terms>,
   reply: Reply,
 ) -> ProofOnly<Bool> fails nothing {
   claim result
 
   spec is_alike = have_same_land(one, other, user.id) and tx.user_id == user.id
-  first = refusal_of(() => answer(user, edit one, edit tx, seen, reply))
-  second = refusal_of(() => answer(user, edit other, edit tx, seen, reply))
+  first = refusal_of(() => answer(user, edit one, edit tx, seen, terms, reply))
+  second = refusal_of(() => answer(user, edit other, edit tx, seen, terms, reply))
   proof_only(not is_alike or identical(first, second))
 }
 

@@ -4,7 +4,7 @@ import server/scenarios { TestClient }
 import ../share/period { days }
 import ../share/permission { Decision }
 import ../share/spot { LineSpot, Place }
-import ../share/survey { Distance, Note, Survey }
+import ../share/survey { Distance, Note, Survey, Terms }
 import ./account { email_of, joined }
 import ./land { OwnSpot, Reply }
 import ./spots { SpotDetails }
@@ -52,7 +52,9 @@ pub fn answering(
   note: Note = "",
 ) -> ExportCall<()> {
   chosen = own_spots(owner).filter(spot => distances.has(spot.distance))
-  Server.land.answer(Seen.of(chosen), Reply { decision, note })
+  shown = owner.send(Server.land.mine()).requests.first_where(it => it.spots.has(chosen[0])) else never
+  terms = Terms { start_name: shown.start_name, purpose: shown.purpose }
+  Server.land.answer(Seen.of(chosen), Seen.of(terms), Reply { decision, note })
 }
 
 // A survey that's half answered. For April 5 to 18, with gaps of up to 500 m, it stands like this:

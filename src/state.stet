@@ -112,7 +112,8 @@ pub State is saved_state.Stored {
           and has_new_terms(before.surveys.get(spot.survey_id), surveys.get(spot.survey_id)))
     })
 
-    kept_answers = tx.keeps_rule("an answer is only erased if its spot or its terms change", answers_stay)
+    kept_answers =
+      tx.keeps_rule("an answer is only erased if its spot or its terms change", answers_stay)
     proved require kept_answers
 
     refusals_stay = answers.all_changes(before.answers, (id, old_answer, answer) => {

@@ -95,7 +95,9 @@ export mutation update(
 
   ending = losing_permission(access.line_spots(db, tx.members, staff, id), saved, survey)
   if not ending.is_empty() and ending.size != confirmed {
-    fail calls.invalid("The number of permissions that this would end has changed. Please try again.")
+    fail calls.invalid(
+      "The number of permissions that this would end has changed. Please try again."
+    )
   }
 
   for spot in ending { db.answers.remove(spot.id) }

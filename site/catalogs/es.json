@@ -90,7 +90,6 @@
   "site/src/land_screen.Say.no_land: Nobody has asked about your land yet. If you were expecting a request, check that the researchers have the email address that you signed in with.": "Nadie ha preguntado por su terreno todavía. Si esperaba una solicitud, confirme que el equipo tenga el correo con el que usted ingresó.",
   "site/src/land_screen.Say.other_dates: You allowed {dates}. That doesn't cover the whole survey, so this spot won't be used unless the dates change.": "Usted autorizó: {dates}. Eso no cubre todo el estudio, así que este punto no se usará salvo que cambien las fechas.",
   "site/src/land_screen.Say.over: The dates have passed": "Las fechas ya pasaron",
-  "site/src/land_screen.Say.position: {distance} from {start}": "A {distance} de {start}",
   "site/src/land_screen.Say.privacy: Only you and the researchers see your answers, and you can change them at any time.": "Solo usted y el equipo de investigación ven sus respuestas, y puede cambiarlas cuando quiera.",
   "site/src/land_screen.Say.proposed: Proposed for {dates} ({days, plural, one {# day} other {# days}})": "Fechas propuestas: {dates} ({days, plural, one {# día} other {# días}})",
   "site/src/land_screen.Say.refused: You refused this spot.": "Usted rechazó este punto.",
@@ -238,6 +237,7 @@
   "site/src/verdict.Say.waiting: {count, plural, one {# gap is} other {# gaps are}} too wide. The line will be ready if the flagged spots are allowed.": "Hay {count, plural, one {# brecha demasiado ancha} other {# brechas demasiado anchas}}. La línea estará lista si se autorizan los puntos con bandera.",
   "site/src/words.Say.blocked: {count, plural, one {Blocked in # place} other {Blocked in # places}}": "{count, plural, one {Bloqueada en # tramo} other {Bloqueada en # tramos}}",
   "site/src/words.Say.over: The dates have passed": "Las fechas ya pasaron",
+  "site/src/words.Say.position: {distance} from {start}": "A {distance} de {start}",
   "site/src/words.Say.ready: Ready": "Línea lista",
   "site/src/words.Say.waiting: {count, plural, one {Needs # more approval} other {Needs # more approvals}}": "{count, plural, one {Falta # permiso} other {Faltan # permisos}}",
   "text: (what you haven't saved will be lost)": "(se perderá lo que no haya guardado)",

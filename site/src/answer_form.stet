@@ -7,7 +7,8 @@ import messages
 import widgets/toasts
 import ../../share/period { Period, covers }
 import ../../share/permission { Dates, Decision, max_periods }
-import ../../src/land { OwnSpot, Reply }
+import ../../share/survey { Terms }
+import ../../src/land { OwnSpot, Reply, Request }
 import ./forms { FormButtons, FormDialog, PeriodFields }
 import ./words
 
@@ -32,8 +33,9 @@ table Say                  | text: Literal? {
 
 Say is translated
 
-pub view AnswerButtons(spots: List<OwnSpot>, period: Period) {
+pub view AnswerButtons(spots: List<OwnSpot>, request: Request) {
   live deciding = calls.deciding_on(spots)
+  live terms = calls.deciding_on(Terms { start_name: request.start_name, purpose: request.purpose })
   live saved = spots.first()?.answer
   live is_allowed = @saved?.decision is some(:allow(_))
   live is_refused = @saved?.decision is some(:refuse)
@@ -49,7 +51,7 @@ pub view AnswerButtons(spots: List<OwnSpot>, period: Period) {
   }
 
   <div class="row" role="group" aria-label={locale.list(spots.map(spot => spot.place))}>
-    <button on.click={open(@is_allowed, :allow([period]))}>
+    <button on.click={open(@is_allowed, :allow([request.period]))}>
       if @is_allowed { {say(:change_dates)} } else { {say(:allow(spots.size))} }
     </button>
     <button on.click={open(@is_refused, :refuse)}>
@@ -59,10 +61,10 @@ pub view AnswerButtons(spots: List<OwnSpot>, period: Period) {
   if @opened is some(start) {
     <AnswerDialog
       spots={spots}
-      period={period}
+      request={request}
       start={start}
       on.send={
-        await Server.land.answer(@deciding.seen, value)
+        await Server.land.answer(@deciding.seen, @terms.seen, value)
         toasts.show(say(:saved), kind: :success)
       }
       on.close={@opened = none}
@@ -70,7 +72,8 @@ pub view AnswerButtons(spots: List<OwnSpot>, period: Period) {
   }
 }
 
-view AnswerDialog(spots: List<OwnSpot>, period: Period, start: Reply, on.send: Reply, on.close) {
+// This covers the survey's card, so it repeats the terms, which may change while it's open.
+view AnswerDialog(spots: List<OwnSpot>, request: Request, start: Reply, on.send: Reply, on.close) {
   // allow(unchecked-edit): the answer is sent with a `Seen` of the one that it replaces.
   var draft = Draft.of(start)
   live is_refusal = start.decision is :refuse
@@ -87,13 +90,14 @@ view AnswerDialog(spots: List<OwnSpot>, period: Period, start: Reply, on.send: R
     >
       <hgroup>
         <h2>{@title}</h2>
-        for spot in spots { <p>"{spot.place} · {words.meters(spot.distance)}"</p> }
+        for spot in spots { <p>"{spot.place} · {words.position(spot.distance, request.start_name)}"</p> }
       </hgroup>
+      if not request.purpose.is_blank() { <p class="typed">{request.purpose}</p> }
       if @is_refusal {
         <label>{say(:refusal_note)}<textarea value={edit @draft.note}></textarea></label>
         <FormButtons label={say(:send_refusal)} on.cancel={on.close()}/>
       } else {
-        <DatesFields dates={edit @draft.decision.allow} needed={period}/>
+        <DatesFields dates={edit @draft.decision.allow} needed={request.period}/>
         <label>
           {say(:access_note)}
           <textarea placeholder={say(:access_example)} value={edit @draft.note}></textarea>

@@ -17,7 +17,6 @@ table Say                               | text: Literal? {
   over                                  | `The dates have passed`
   to_answer(count: Int)                 | `{count, plural, =0 {All answered. Thank you!} one {# spot to answer} other {# spots to answer}}`
   contact(who: Text)                    | `Questions? {who}`
-  position(distance: Text, start: Text) | `{distance} from {start}`
   unanswered                            | `Waiting for your answer.`
   refused                               | `You refused this spot.`
   allowed(dates: Text)                  | `You allowed {dates}.`
@@ -65,7 +64,7 @@ view RequestCard(request: Request, today: Date) {
     if @waiting.size > 1 {
       <footer class="row">
         <p>{say(:all_at_once(@waiting.size))}</p>
-        <AnswerButtons spots={@waiting} period={request.period}/>
+        <AnswerButtons spots={@waiting} request={request}/>
       </footer>
     }
   </div>
@@ -76,13 +75,13 @@ view SpotRow(spot: OwnSpot, request: Request) {
     <Mark standing={permission.standing(spot.answer, request.period)}/>
     <div class="about">
       <h3>{spot.place}</h3>
-      <small class="muted">{say(:position(words.meters(spot.distance), request.start_name))}</small>
+      <small class="muted">{words.position(spot.distance, request.start_name)}</small>
       <p class="answer">{describe_answer(spot, request.period)}</p>
       if spot.answer is some(answer) and not answer.note.is_blank() {
         <q class="typed muted">{answer.note}</q>
       }
     </div>
-    <AnswerButtons spots={[spot]} period={request.period}/>
+    <AnswerButtons spots={[spot]} request={request}/>
   </li>
 }
 

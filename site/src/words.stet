@@ -6,6 +6,7 @@ import ../../share/permission { Answer }
 import ../../share/plan { Plan }
 
 table Say             | text: Literal? {
+  position(distance: Text, start: Text) | `{distance} from {start}`
   ready               | `Ready`
   waiting(count: Int) | `{count, plural, one {Needs # more approval} other {Needs # more approvals}}`
   blocked(count: Int) | `{count, plural, one {Blocked in # place} other {Blocked in # places}}`
@@ -15,6 +16,8 @@ table Say             | text: Literal? {
 Say is translated
 
 pub fn meters(count: Int) -> Text { "{locale.number(count)} m" }
+
+pub fn position(distance: Int, start: Str) -> Text { say(:position(meters(distance), start)) }
 
 pub fn dates(period: Period) -> Text {
   if period.first == period.last { return locale.date(period.first) }
