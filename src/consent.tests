@@ -1,14 +1,16 @@
 // Only the consent that owners still give counts. Each test starts from the same short line.
-import calls { Edit }
+import calls { Edit, Seen }
 import csv
 import test_tabs { BrowserTab, css }
-import server/scenarios { TestClient, becomes_true, checkpoint, wait }
+import server/scenarios { TestClient, becomes_true, checkpoint, kill, start, wait }
 import ../share/period { days }
 import ../share/permission { Standing }
 import ../share/spot { LineSpot }
-import ../share/survey { Survey }
-import ./account { joined }
+import ../share/survey { Distance, Survey }
+import ./account { joined, signed_in }
 import ./main { play }
+import ./owners
+import ./pasting
 import ./people { invited }
 import ./samples { add_valley, all_april, answering, own_spots, spot_of, spots_in, valley }
 import ./spots
@@ -44,6 +46,14 @@ fn Scene.spot(self, distance: Int) -> LineSpot {
 fn Scene.standings(self) -> List<Standing> {
   spots_in(@ines, @id).map(spot => spot.standing(west_to_east().period))
 }
+
+fn Scene.change(self, from: Int, owner: Str, to: Distance) {
+  @ines.send(Server.spots.change(Seen.of(@spot(from)), spot_of(owner, to)))
+}
+
+fn Scene.remove(self, distance: Int) { @ines.send(Server.spots.remove(Seen.of(@spot(distance)))) }
+
+fn Scene.paste(self, rows: Str) { _ = @ines.send(Server.pasting.add_spots(@id, rows)) }
 
 fn Scene.set_disabled(self, distance: Int, is_disabled: Bool) {
   @ines.send(Server.people.set_disabled(@spot(distance).owner_id, is_disabled))
@@ -220,5 +230,80 @@ test "no answer is saved if any of its spots has other terms than the page showe
     expect scene.ann.send(answering(scene.ann, [300, 900], each(all_april(), :refuse))) fails e
       and e.code == "changed_elsewhere"
     expect own_spots(scene.ann).all(spot => spot.answer is none)
+  })
+}
+
+// ## Refusals
+
+test "a refusal comes back whenever its owner has a spot there, until they answer differently" {
+  play(() => {
+    scene = Scene()
+    scene.bo.send(answering(scene.bo, [600], :refuse, "Lambing"))
+    refused = scene.spot(600)
+    wait(1h)
+    scene.change(600, "Bo", 601)
+    expect scene.spot(601).answer is none
+    scene.change(601, "Bo", 600)
+    expect scene.spot(600) == refused and own_spots(scene.bo)[0].answer == refused.answer
+    expect scene.ines.send(Server.owners.ask(scene.id, refused.owner_id)) fails e
+      and e.message == "That owner has nothing left to answer."
+
+    scene.remove(600)
+    kill()
+    start([])
+    scene.paste("600,By the well,,bo@example.com")
+    expect scene.spot(600).answer == refused.answer
+
+    allow(scene.bo, 600)
+    expect scene.standings()[1] is :usable
+    scene.change(600, "Bo", 601)
+    scene.change(601, "Bo", 600)
+    expect scene.spot(600).answer is none
+  })
+}
+
+test "nobody can put a spot under their own name where someone else has refused" {
+  play(() => {
+    name = each("ines", "admin")
+    scene = Scene { ..Scene(), ines: signed_in(name) }
+    allow(scene.ann, 300)
+    refuse(scene.bo, 600)
+    refuse(scene.cy, 650)
+    reason = "Someone else has refused 600 m, so another researcher has to put it under your name."
+    expect scene.change(600, name, 600) fails e and e.message == reason
+    scene.remove(600)
+    expect scene.paste(
+      "800,Well,,ann@example.com\n600,Barn,, {name.upper_ascii()}@example.com"
+    ) fails e and e.message == reason
+    _ = scene.ines.send(Server.spots.add(scene.id, spot_of(name, 610)))
+    expect scene.change(610, name, 600) fails e and e.message == reason
+    expect spots_in(scene.ines, scene.id).map(spot => spot.distance) == [300, 610, 650]
+  })
+}
+
+test "a refused spot can go to another owner, and the researchers still see the refusal" {
+  play(() => {
+    (scene, di) = (Scene(), joined("Di"))
+    allow(scene.ann, 300)
+    refuse(scene.bo, 600)
+    refuse(scene.cy, 650)
+    wait(25h)
+    since = checkpoint()
+    scene.change(600, "Di", 600)
+    tab = scene.open()
+    expect under_gaps(tab) == ["600 m · Di"] and verdict(tab) == "Needs 1 more approval"
+    tab.click("600 m · Di · Unanswered")
+    refusal = tab.texts(css("dialog dd")).last() else ""
+    expect refusal.starts_with("Bo, on Mar 1, 2027")
+    tab.click("Close")
+
+    allow(di, 600)
+    expect becomes_true(15s, () => verdict(tab) == "Ready")
+    expect field_sheet(tab).map(row => "{row[0]}: {row[6]}") == ["300: ", "600: {refusal}"]
+
+    scene.change(600, "Bo", 600)
+    expect becomes_true(15s, () => tab.is_visible("600 m · Bo · Refused"))
+    expect tab.has_text(css(".blocked"), "between 300 m and 1,000 m")
+    expect since.outgoing_calls("MAIL").is_empty()
   })
 }
