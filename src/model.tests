@@ -52,19 +52,36 @@ type Actions = List<Action> where it.size <= 12
 
 data ModelSpot { site: Site, owner: Person, choice: Choice? = none }
 
-data Model { spots: List<ModelSpot> = [], month: Choice = :april, disabled: List<Person> = [] }
+data Model {
+  spots: List<ModelSpot> = [],
+  month: Choice = :april,
+  disabled: List<Person> = [],
+  refusals: List<(Site, Person)> = [],  // Only an owner's answer changes these.
+}
+
+// A spot that has just been put there, or none if it may not be. The admin makes every change.
+fn Model.new_spot(self, site: Site, owner: Person) -> ModelSpot? {
+  if owner is :admin and not @others_refusing(site, owner).is_empty() { return none }
+  ModelSpot { site, owner, choice: if @refusals.has((site, owner)) { :refuse } else { none } }
+}
+
+fn Model.others_refusing(self, site: Site, owner: Person) -> List<Person> {
+  @refusals.filter(it => it.0 == site and it.1 != owner).map(it => it.1)
+}
 
 // Returns whether the server should accept the action.
 fn Model.apply(edit self, action: Action) -> Bool {
   match action {
     :add(site, owner) => {
       if @spots.any(it => it.site == site) { return false }
-      @spots.push(ModelSpot { site, owner })
+      @spots.push(@new_spot(site, owner) else return false)
     }
     :change(site, to, owner) => {
       at = @spots.find_where(it => it.site == site) else return false
       if to != site and @spots.any(it => it.site == to) { return false }
-      if to != site or owner != @spots[at].owner { @spots[at] = ModelSpot { site: to, owner } }
+      if to != site or owner != @spots[at].owner {
+        @spots[at] = @new_spot(to, owner) else return false
+      }
     }
     :remove(site) => {
       _ = @spots.remove(@spots.find_where(it => it.site == site) else return false)
@@ -73,6 +90,9 @@ fn Model.apply(edit self, action: Action) -> Bool {
       at = @spots.find_where(it => it.site == site) else return false
       if @disabled.has(@spots[at].owner) { return false }
       @spots[at].choice = choice
+      ground = (site, @spots[at].owner)
+      @refusals.retain(it => it != ground)
+      if choice is :refuse { @refusals.push(ground) }
     }
     :answer_for_another(_, _) => return false
     :switch_month => @month = if @month is :april { :may } else { :april }
@@ -211,7 +231,14 @@ fn outline(spot: ModelSpot) -> (Int, Decision?) {
   (spot.site.distance, spot.choice.map(choice => choice.decision()))
 }
 
-test "the server agrees with a plain list of spots" (actions: Actions) with scenarios {
+// Few generated lists would get as far as a refusal whose spot has gone.
+const two_refusals: List<Action> = [
+  :add(:middle, :bo), :answer(:middle, :refuse), :change(:middle, :middle, :ann),
+  :answer(:middle, :refuse),
+]
+
+test "the server agrees with a plain list of spots" (has_refusals: Bool, actions: Actions)
+    with scenarios {
   set_time_limit(5m)
   play(() => {
     admin = signed_in("admin")
@@ -221,7 +248,7 @@ test "the server agrees with a plain list of spots" (actions: Actions) with scen
     first: List<Action> = [
       :add(:west, :ann), :add(:east, :bo), :answer(:west, :april), :answer(:east, :april),
     ]
-    for action in first + actions {
+    for action in first + (if has_refusals { two_refusals } else { [] }) + actions {
       expect app.apply(action) == model.apply(action)
       app.compare_with(model)
     }
