@@ -4,7 +4,6 @@
 The brief doesn't settle these. Each says what the app does today. **Settle the first before a release,** since it lets a line be ready without an owner's present consent.
 
 - **May one researcher say who owns a spot?** Yes, and nobody is told of a change. So they can give a refused spot to themselves, and allow it. The alternative is to need an admin for that, or to mail the former owner.
-- **Should a refusal outlast its spot?** It doesn't. So a researcher who moves a refused spot by a meter and back, or removes it and lists it again, makes it unanswered and can email its owner again. The alternative is to remember each refusal by survey, distance and owner.
 - **May a researcher record an answer that was given on paper?** No. Only the owner answers, so every owner needs an email address, and land with several owners is answered for by one of them.
 - **Is there more than one research team?** No. Every researcher works on every survey.
 
@@ -18,7 +17,7 @@ The brief doesn't settle these. Each says what the app does today. **Settle the 
 
 ### Permission
 1. Nobody but a spot's owner can allow or refuse it, not even an admin.
-2. An answer is for the spot that its owner saw. If the spot is moved or given to another owner, it's unanswered again. Describing it differently ends a permission, but not a refusal.
+2. An answer is for the spot that its owner saw. A permission ends if the spot is moved, described differently or given to another owner. A refusal is remembered, with its note and date, by survey, distance and owner. Whenever that owner has a spot at that distance in that survey, it's refused, however it got there. That ends only when they answer differently there, or the survey is deleted.
 3. Any change to a survey's starting place or description ends all of its permissions, and no refusal. Nothing else erases an answer and leaves its spot as it was.
 4. Only researchers change surveys and spots.
 5. Every spot is on the line of a survey that exists, and has an owner with an account.

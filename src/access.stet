@@ -22,9 +22,17 @@ pub fn open_answer(user: User, stored: Private<Answer>) -> Answer? {
 
 pub fn answer(db: State, user: User, spot_id: Str) -> Answer? {
   claim result
-    == if db.answers.row(spot_id) is some(stored) { open_answer(user, stored) } else { none }
+    == if saved_answer(db, spot_id) is some(stored) { open_answer(user, stored) } else { none }
 
-  open_answer(user, try db.answers.get(spot_id))
+  open_answer(user, try db.answer_for(spot_id))
+}
+
+// A spot with no answer of its own has its owner's refusal of that distance, if there's been one.
+spec fn saved_answer(db: State, spot_id: Str) -> Private<Answer>? {
+  match (db.answers.row(spot_id), db.spots.row(spot_id)) {
+    (none, some(spot)) => db.refusals.row((spot.survey_id, spot.distance, spot.owner_id))
+    (own, _) => own
+  }
 }
 
 // ## For landowners
@@ -180,7 +188,7 @@ pub spec fn is_whole_line(spots: [LineSpot], db: State, accounts: Members, staff
 }
 
 spec fn is_as_saved(listed: LineSpot, db: State, accounts: Members, staff: Staff) -> Bool {
-  has_its_answer = match db.answers.row(listed.id) {
+  has_its_answer = match saved_answer(db, listed.id) {
     some(stored) => listed.answer is some(given) and stored == Private(stored.owner, given)
     none => listed.answer is none
   }

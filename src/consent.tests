@@ -2,7 +2,7 @@
 import calls { Edit, Seen }
 import csv
 import test_tabs { BrowserTab, css }
-import server/scenarios { TestClient, becomes_true, checkpoint, kill, start, wait }
+import server/scenarios { TestClient, becomes_true, checkpoint, kill, start, stored_rows, wait }
 import ../share/period { days }
 import ../share/permission { Standing }
 import ../share/spot { LineSpot }
@@ -259,6 +259,24 @@ test "a refusal comes back whenever its owner has a spot there, until they answe
     scene.change(600, "Bo", 601)
     scene.change(601, "Bo", 600)
     expect scene.spot(600).answer is none
+  })
+}
+
+test "a refusal is just of its own survey and distance, and goes when the survey does" {
+  play(() => {
+    scene = Scene()
+    refuse(scene.bo, 600)
+    scene.change(600, "Bo", 601)
+    allow(scene.bo, 601)
+    expect spots_in(scene.ines, add_valley(scene.ines, [spot_of("Bo", 600)]))[0].answer is none
+    allow(scene.cy, 650)
+    scene.change(650, "Bo", 600)
+    expect scene.standings() == [:unanswered, :refused, :usable]
+
+    expect stored_rows("refusals").size == 1
+    summary = scene.ines.send(Server.surveys.line(scene.id)).summary
+    scene.ines.send(Server.surveys.remove(Seen.of(summary)))
+    expect stored_rows("refusals").is_empty()
   })
 }
 

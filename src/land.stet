@@ -10,7 +10,7 @@ import ../share/permission { Answer, Decision }
 import ../share/survey { Note, Terms }
 import ./access { Holding, is_held_by }
 import ./calendar
-import ./state { State }
+import ./state { Ground, State }
 
 pub data OwnSpot { key id: Text, distance: Int, place: Text, answer: Answer? }
 
@@ -105,9 +105,18 @@ export mutation answer(
     }
   }
 
-  claim identical(db, State { ..old db, answers: db.answers })
+  claim identical(db, State { ..old db, answers: db.answers, refusals: db.refusals })
   claim every id: Text {
     seen.value.any(spot => spot.id == id) or identical(db.answers.row(id), (old db).answers.row(id))
+  }
+
+  // It ends the refusals that were remembered for those spots, and no others.
+  claim every ground: Ground {
+    if seen.value.any(spot => db.spots.row(spot.id)?.ground() == ground) {
+      fails or db.refusals.row(ground) is none
+    } else {
+      identical(db.refusals.row(ground), (old db).refusals.row(ground))
+    }
   }
 
   seen.check_unchanged(seen.value.map(spot => own_spot(db, user, spot.id)))
@@ -126,8 +135,9 @@ export mutation answer(
       identical(db.answers.row(seen.value[i].id), some(Private(tx.user_id, given)))
     }
 
-    owner_id = access.own_spot(db, tx.user_id, shown.id).owner_id
-    db.answers.put(shown.id, Private(owner_id, given))
+    spot = access.own_spot(db, tx.user_id, shown.id)
+    db.answers.put(shown.id, Private(spot.owner_id, given))
+    db.refusals.remove(spot.ground())
   }
 }
 

@@ -92,7 +92,7 @@ fn standings_for(db: State, letter: Letter, period: Period) -> List<Standing> {
   var standings = List<Standing>()
   for (id, spot) in db.spots.all_with_key(it => it.owner, letter.owner_id).to_list() {
     if spot.survey_id != letter.survey_id { continue }
-    stored = db.answers.get(id)
+    stored = db.answer_for(id)
     standings.push(permission.standing(stored?.read(reader), period))
   }
 

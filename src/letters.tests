@@ -27,6 +27,23 @@ test "an owner who refuses while their letter is waiting isn't sent it" {
   })
 }
 
+test "an owner isn't sent a waiting letter about a spot that has moved back to their refusal" {
+  play(() => {
+    (admin, ann) = (signed_in("admin"), joined("ann"))
+    id = add_valley(admin, [spot_of("ann", 400)])
+    ann.send(answering(ann, [400], :refuse))
+    admin.send(Server.spots.change(Seen.of(spots_in(admin, id)[0]), spot_of("ann", 401)))
+    set_peer("smtp", :down)
+    since = checkpoint()
+    admin.send(Server.owners.ask(id, spots_in(admin, id)[0].owner_id))
+    wait(1s)
+    admin.send(Server.spots.change(Seen.of(spots_in(admin, id)[0]), spot_of("ann", 400)))
+    set_peer("smtp", :ok)
+    wait(30m)
+    expect since.outgoing_calls("MAIL ann@example.com").size == 0
+  })
+}
+
 type Reaction = silence | refusal | permission | other_dates
 type Obstacle = nothing | spot_given_away | account_disabled | survey_over
 

@@ -10,6 +10,7 @@ spec fn have_same_land(one: State, other: State, user_id: Str) -> Bool {
       one.spots.row(id) is some(spot)
         and other.spots.row(id) == spot
         and identical(one.answers.row(id), other.answers.row(id))
+        and identical(one.refusals.row(spot.ground()), other.refusals.row(spot.ground()))
         and one.surveys.row(spot.survey_id) == other.surveys.row(spot.survey_id)
     }
   }

@@ -3,7 +3,7 @@
 import calls { Seen }
 import codec
 import sha256
-import server/backend { After, Staff, Tx }
+import server/backend { After, Staff, Tx, User }
 import ../share/spot { LineSpot, Place }
 import ../share/survey { Distance, Name }
 import ./access
@@ -61,12 +61,10 @@ data Revision { seen: Seen<LineSpot>, details: SpotDetails }
 Revision is backend.Change {
   fn save(self, staff: Staff, edit db: State, edit tx: Tx) {
     id = @seen.value.id
-    listed = access.line_spot(db, tx.members, staff, id)
-    @seen.check_unchanged(listed)
-    if listed.answer is none and db.answers.has(id) { panic("researchers can open every answer") }
+    @seen.check_unchanged(access.line_spot(db, tx.members, staff, id))
     saved = access.spot(db, staff, id)
     spot = prepare(staff, edit db, edit tx, id, saved.survey_id, @details)
-    db.change_spot(id, spot, is_refused: listed.answer?.decision is some(:refuse))
+    db.change_spot(id, spot, is_refused(staff, db, id))
   }
 }
 
@@ -74,7 +72,13 @@ Revision is backend.Change {
 export mutation remove(staff: Staff, edit db: State, edit tx: Tx, seen: Seen<LineSpot>) {
   id = seen.value.id
   seen.check_unchanged(access.line_spot(db, tx.members, staff, id))
-  db.remove_spot(id)
+  db.remove_spot(id, is_refused(staff, db, id))
+}
+
+fn is_refused(staff: Staff, db: State, id: Str) -> Bool {
+  answer = access.answer(db, User.of_staff(staff), id)
+  if answer is none and db.answers.has(id) { panic("researchers can open every answer") }
+  answer?.decision is some(:refuse)
 }
 
 // Checks a spot's details, and finds or invites its owner. `id` is none for a new spot.

@@ -11,6 +11,11 @@ import ./roles { Role }
 
 pub data Spot { survey_id: Text, distance: Distance, place: Place, owner_id: Text }
 
+// A survey's id, a distance and an owner's id. It's what an owner refuses, however it's described.
+pub type Ground = (Text, Int, Text)
+
+pub fn Spot.ground(self) -> Ground { (@survey_id, @distance, @owner_id) }
+
 pub data SpotIndexes {
   survey: store.Index<Text>,
   owner: store.Index<Text>,
@@ -33,6 +38,10 @@ pub type State {
 
   // By spot id. These are private, since a note may say how to get through a locked gate.
   pub answers: store.Table<Text, Private<Answer>> = store.Table(),
+
+  // A refusal moves here when its spot is moved, removed or given away. It's then the answer for
+  // any spot on that ground, until its owner gives another.
+  pub refusals: store.Table<Ground, Private<Answer>> = store.Table(),
 
   // When each owner was last asked by mail, by survey id and then user id.
   pub asked: store.Table<(Text, Text), Moment> = store.Table(),
@@ -61,7 +70,7 @@ pub State is saved_state.Stored {
   // This runs after every change, whichever mutation, job or sign-up made it. If a rule is broken,
   // nothing is saved. state.tests breaks each one on purpose.
   fn rules(before: State, after: State, edit tx: saved_state.Tx) {
-    State { names, surveys, spots, answers, asked: _ } = after
+    State { names, surveys, spots, answers, refusals, asked: _ } = after
     is_researcher = tx.role >= Role.researcher.rank()
 
     only_own_name = names.all_changes(before.names, (member_id, _, _) => member_id == tx.user_id)
@@ -125,6 +134,39 @@ pub State is saved_state.Stored {
     kept_refusals =
       tx.keeps_rule("a refusal stays while its spot's distance and owner do", refusals_stay)
     proved require kept_refusals
+
+    is_remembered = spots.all_changes(before.spots, (id, old_spot, new_spot) => {
+      not is_refusal(before.answers.get(id))
+        or is_same_ground(old_spot, new_spot)
+        or match old_spot {
+          some(left) =>
+            not surveys.has(left.survey_id) or refusals.get(left.ground()) == before.answers.get(id)
+          none => true
+        }
+    })
+
+    kept_remembered = tx.keeps_rule("a refusal is remembered when its spot goes", is_remembered)
+    proved require kept_remembered
+
+    were_given = refusals.all_changes(before.refusals, (ground, _, refusal) => {
+      refusal is none or (is_refusal(refusal) and refusal == before.answer_on(ground))
+    })
+
+    kept_given = tx.keeps_rule("only a refusal that was given there is remembered", were_given)
+    proved require kept_given
+
+    ended_by_owner = refusals.all_changes(before.refusals, (ground, _, refusal) => {
+      (survey_id, _, owner_id) = ground
+      refusal is not none
+        or not surveys.has(survey_id)
+        or (owner_id == tx.user_id and after.answer_on(ground) is not none)
+    })
+
+    kept_ended_by_owner = tx.keeps_rule(
+      "a remembered refusal only ends with its owner's answer or its survey",
+      ended_by_owner,
+    )
+    proved require kept_ended_by_owner
   }
 
   fn invariants(before: State, after: State, edit checks: saved_state.Checks) {
@@ -172,6 +214,18 @@ fn is_same_ground(one: Spot?, other: Spot?) -> Bool {
     and a.owner_id == b.owner_id
 }
 
+// What's in `answers` for the spot on this ground, if there is one.
+fn State.answer_on(self, ground: Ground) -> Private<Answer>? {
+  (id, spot) = try @spots.find(it => it.position, (ground.0, ground.1))
+  if spot.ground() == ground { @answers.get(id) } else { none }
+}
+
+// The answer that counts for a spot.
+pub fn State.answer_for(self, id: Str) -> Private<Answer>? {
+  if @answers.get(id) is some(own) { return own }
+  @refusals.get((try @spots.get(id)).ground())
+}
+
 pub fn State.owns_land(self, user_id: Str) -> Bool { @spots.count_by(it => it.owner, user_id) > 0 }
 
 // Whether all of a survey's spots would be on a line of this length.
@@ -184,15 +238,34 @@ pub fn State.add_spot(edit self, id: Str, take spot: Spot) {
   @spots.insert(id, spot)
 }
 
-// Any change ends a permission. A refusal stays unless the spot is moved or given to someone else.
+// Any change ends a permission. A refusal stays on its ground, even if the spot leaves that.
 pub fn State.change_spot(edit self, id: Str, take spot: Spot, is_refused: Bool) {
   if @spots.get(id) == spot { return }
-  if not (is_refused and is_same_ground(@spots.get(id), spot)) { @answers.remove(id) }
+  if not (is_refused and is_same_ground(@spots.get(id), spot)) { @detach_answer(id, is_refused) }
   @spots.put(id, spot)
 }
 
-pub fn State.remove_spot(edit self, id: Str) {
+pub fn State.remove_spot(edit self, id: Str, is_refused: Bool) {
   if not @spots.has(id) { return }
+  @detach_answer(id, is_refused)
   @spots.remove(id)
+}
+
+fn State.detach_answer(edit self, id: Str, is_refused: Bool) {
+  if is_refused and @spots.get(id) is some(spot) and @answers.get(id) is some(refusal) {
+    @refusals.put(spot.ground(), refusal)
+  }
+
   @answers.remove(id)
+}
+
+pub fn State.remove_survey(edit self, id: Str) {
+  for spot_id in @spots.all_with_key(it => it.survey, id).keys() {
+    @spots.remove(spot_id)
+    @answers.remove(spot_id)
+  }
+
+  for ground in @refusals.all().under(id).keys() { @refusals.remove(ground) }
+  for key in @asked.all().under(id).keys() { @asked.remove(key) }
+  @surveys.remove(id)
 }

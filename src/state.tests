@@ -4,7 +4,8 @@ import ../share/period { days }
 import ../share/permission { answered }
 import ./samples { all_april, valley }
 
-// Ann has refused her orchard and allowed her well, and Bo hasn't answered for his field.
+// Ann has refused her orchard and allowed her well, and Bo hasn't answered for his field. He
+// refused his barn while it had another id.
 fn sample_state() -> State {
   var db = State {}
   for id in ["ann", "bo", "cy", "admin"] { db.names.insert(id, "Someone") }
@@ -14,7 +15,13 @@ fn sample_state() -> State {
   db.answers.insert("orchard", Private("ann", answered(:refuse)))
   db.spots.insert("well", well())
   db.answers.insert("well", Private("ann", answered(all_april())))
+  db.spots.insert("barn", barn())
+  db.refusals.insert(barn().ground(), Private("bo", answered(:refuse)))
   db
+}
+
+fn barn() -> Spot {
+  Spot { ..orchard(), distance: 800, place: "Barn", owner_id: "bo" }
 }
 
 fn orchard() -> Spot {
@@ -75,6 +82,9 @@ test "a spot that changes is unanswered again, unless it's refused and only rewo
   expect is_allowed("admin", db => {
     db.spots.put(id, changed)
     db.answers.remove(id)
+    if id == "orchard" {
+      db.refusals.put(orchard().ground(), Private("ann", answered(:refuse)))
+    }
   })
 }
 
@@ -108,6 +118,39 @@ test "a refusal stays while its spot's distance and owner do" {
   expect not is_allowed("admin", db => {
     db.spots.put("orchard", reworded)
     db.answers.remove("orchard")
+  })
+}
+
+test "a refusal is remembered when its spot goes" {
+  moved: Spot? =
+    each(none, Spot { ..orchard(), distance: 401 }, Spot { ..orchard(), owner_id: "bo" })
+  is_remembered = each(false, true)
+  expect is_remembered == is_allowed("admin", db => {
+    if moved is some(spot) { db.spots.put("orchard", spot) } else { db.spots.remove("orchard") }
+    db.answers.remove("orchard")
+    if is_remembered {
+      db.refusals.put(orchard().ground(), Private("ann", answered(:refuse)))
+    }
+  })
+}
+
+test "only a refusal that was given there is remembered" {
+  (spot, answer) = each(
+    (well(), answered(all_april())),
+    (well(), answered(:refuse)),
+    (orchard(), Answer { ..answered(:refuse), note: "Ask me again" }),
+    (Spot { ..orchard(), distance: 401 }, answered(:refuse)),
+    (Spot { ..orchard(), owner_id: "bo" }, answered(:refuse)),
+  )
+  expect not is_allowed("admin", db => db.refusals.put(spot.ground(), Private("ann", answer)))
+}
+
+test "a remembered refusal only ends with its owner's answer or its survey" {
+  expect not is_allowed(each("admin", "bo"), db => db.refusals.remove(barn().ground()))
+  expect is_allowed("admin", db => db.remove_survey("valley"))
+  expect is_allowed("bo", db => {
+    db.answers.put("barn", Private("bo", answered(all_april())))
+    db.refusals.remove(barn().ground())
   })
 }
 

@@ -110,9 +110,7 @@ export mutation remove(staff: Staff, edit db: State, edit tx: Tx, seen: Seen<Sum
   id = seen.value.id
   spots = access.line_spots(db, tx.members, staff, id)
   seen.check_unchanged(Summary(id, access.survey(db, staff, id), spots))
-  for spot in spots { db.remove_spot(spot.id) }
-  for key in db.asked.all().under(id).keys() { db.asked.remove(key) }
-  db.surveys.remove(id)
+  db.remove_survey(id)
 }
 
 fn check_not_over(period: Period, now: Moment) {

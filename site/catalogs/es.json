@@ -166,7 +166,7 @@
   "site/src/spot_dialog.Say.change: Edit": "Editar",
   "site/src/spot_dialog.Say.close: Close": "Cerrar",
   "site/src/spot_dialog.Say.remove: Remove": "Quitar",
-  "site/src/spot_dialog.Say.remove_detail: Its owner will no longer see it, and any answer for it will be erased.": "Su propietario dejará de verlo y, si hay una respuesta, se borrará.",
+  "site/src/spot_dialog.Say.remove_detail: Its owner will no longer see it. A permission for it is erased, but a refusal is remembered.": "Su propietario dejará de verlo. Si tiene un permiso, se borra, pero un rechazo queda registrado.",
   "site/src/spot_dialog.Say.remove_question: Remove the spot at {distance}?": "¿Quitar el punto a {distance}?",
   "site/src/spot_dialog.Say.remove_spot: Remove spot": "Quitar punto",
   "site/src/spot_dialog.Say.standing: For the survey's dates": "En las fechas del estudio",
@@ -175,7 +175,7 @@
   "site/src/spot_form.Say.distance: Distance from the start (m)": "Distancia desde el inicio (m)",
   "site/src/spot_form.Say.edit_title: Edit spot": "Editar punto",
   "site/src/spot_form.Say.erases_answer: The owner has answered for this spot as it is. Any change erases that answer, and they'll have to give a new one.": "El propietario respondió por este punto tal como está. Cualquier cambio borra esa respuesta, y tendrá que dar otra.",
-  "site/src/spot_form.Say.erases_refusal: The owner has refused this spot. That stands if you only describe it differently, but another distance or owner erases it.": "El propietario rechazó este punto. El rechazo se mantiene si usted solo cambia la descripción, pero se borra si cambia la distancia o el propietario.",
+  "site/src/spot_form.Say.keeps_refusal: The owner has refused this spot. That stands if you only describe it differently, and whenever they have a spot at this distance.": "El propietario rechazó este punto. El rechazo se mantiene si solo cambia la descripción, y siempre que esa persona tenga un punto a esta distancia.",
   "site/src/spot_form.Say.known_owner: That's {name}.": "Es {name}.",
   "site/src/spot_form.Say.new_owner: They're new here, so we'll mail them an invitation.": "Aún no tiene cuenta, así que le enviaremos una invitación.",
   "site/src/spot_form.Say.owner_email: Owner's email": "Correo del propietario",

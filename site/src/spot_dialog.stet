@@ -21,7 +21,7 @@ table Say                         | text: Literal? {
   remove                          | `Remove`
   close                           | `Close`
   remove_question(distance: Text) | `Remove the spot at {distance}?`
-  remove_detail                   | `Its owner will no longer see it, and any answer for it will be erased.`
+  remove_detail                   | `Its owner will no longer see it. A permission for it is erased, but a refusal is remembered.`
   remove_spot                     | `Remove spot`
 }
 
