@@ -1,9 +1,8 @@
 # Notes
 
 ## Open questions
-The brief doesn't settle these. Each says what the app does today. **Settle the first before a release,** since it lets a line be ready without an owner's present consent.
+The brief doesn't settle these. Each says what the app does today.
 
-- **May one researcher say who owns a spot?** Yes, and nobody is told of a change. So they can give a refused spot to themselves, and allow it. The alternative is to need an admin for that, or to mail the former owner.
 - **May a researcher record an answer that was given on paper?** No. Only the owner answers, so every owner needs an email address, and land with several owners is answered for by one of them.
 - **Is there more than one research team?** No. Every researcher works on every survey.
 
@@ -19,7 +18,7 @@ The brief doesn't settle these. Each says what the app does today. **Settle the 
 1. Nobody but a spot's owner can allow or refuse it, not even an admin.
 2. An answer is for the spot that its owner saw. A permission ends if the spot is moved, described differently or given to another owner. A refusal is remembered, with its note and date, by survey, distance and owner. Whenever that owner has a spot at that distance in that survey, it's refused, however it got there. That ends only when they answer differently there, or the survey is deleted.
 3. Any change to a survey's starting place or description ends all of its permissions, and no refusal. Nothing else erases an answer and leaves its spot as it was.
-4. Only researchers change surveys and spots.
+4. Only researchers change surveys and spots. A refused spot can go to another owner, for whom it's unanswered. But nobody, not even an admin, may put a spot under their own name at a distance that someone else has refused. Another researcher has to do that.
 5. Every spot is on the line of a survey that exists, and has an owner with an account.
 
 ### The line

@@ -136,6 +136,17 @@ pub fn may_manage(staff: Staff, member: Member) -> Bool {
     or (member.role == staff.role and staff.role >= Role.admin.rank() and member.id != staff.id)
 }
 
+// Whoever puts a spot under their own name can allow it, so that takes a second person if it would
+// override someone's refusal.
+pub fn check_may_place(db: State, user_id: Str, spot: Spot) {
+  if spot.owner_id == user_id and db.is_refused_by_another(spot) {
+    fail calls.forbidden(
+      `Someone else has refused {distance} m, so another researcher has to put it under your name.`
+    )
+      .with_value("distance", "{spot.distance}")
+  }
+}
+
 // Every survey and its id, with the newest first.
 pub fn surveys(db: State, _: Staff) -> List<(Text, Survey)> {
   db.surveys.all().reversed().to_list()

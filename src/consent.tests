@@ -299,6 +299,28 @@ test "nobody can put a spot under their own name where someone else has refused"
   })
 }
 
+test "another researcher can give someone a refused spot, which they can then describe anew" {
+  play(() => {
+    scene = Scene()
+    refuse(scene.bo, 600)
+    signed_in("admin").send(Server.spots.change(Seen.of(scene.spot(600)), spot_of("ines", 600)))
+    scene.ines.send(Server.spots.change(Seen.of(scene.spot(600)), spot_of("ines", 600, "My barn")))
+    allow(scene.ines, 600)
+    expect scene.standings()[1] is :usable
+  })
+}
+
+test "a researcher's own refusal doesn't stop them listing their spot again" {
+  play(() => {
+    scene = Scene()
+    scene.change(600, "ines", 600)
+    refuse(scene.ines, 600)
+    scene.remove(600)
+    scene.paste("600,Barn,,ines@example.com")
+    expect scene.standings()[1] is :refused
+  })
+}
+
 test "a refused spot can go to another owner, and the researchers still see the refusal" {
   play(() => {
     (scene, di) = (Scene(), joined("Di"))

@@ -186,6 +186,19 @@ test "a spot that's allowed as its survey is reworded is never left allowed unde
   })
 }
 
+test "a spot that's refused as a researcher takes it for themselves is never both" (
+  delays: Delays,
+) {
+  play(() => {
+    (admin, ann) = (signed_in("admin"), joined("ann"))
+    id = add_valley(admin, [spot_of("ann", 400)])
+    taking = Server.spots.change(Seen.of(spots_in(admin, id)[0]), spot_of("admin", 400))
+    replies = race(delays, [ann.new_call(answering(ann, [400], :refuse)), admin.new_call(taking)])
+    expect replies.count(reply => reply.status() == 200) == 1
+    expect (spots_in(admin, id)[0].answer?.decision == :refuse) == (replies[0].status() == 200)
+  })
+}
+
 test "of two answers that share a spot and are sent at the same time, just one is saved, whole" (
   delays: Delays,
 ) {

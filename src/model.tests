@@ -137,6 +137,10 @@ fn other_than(words: Str) -> Name {
   if words == "West" { "west" } else { "West" }
 }
 
+fn is_free(listed: [LineSpot], site: Site) -> Bool {
+  listed.all(it => it.distance != site.distance)
+}
+
 fn owner_of(spot: LineSpot) -> Person {
   Person.from_name(spot.owner_name.lower_ascii()) else panic("an unknown owner")
 }
@@ -147,10 +151,13 @@ fn App.apply(edit self, action: Action) -> Bool {
   line = admin.send(Server.surveys.line(@survey_id))
   var refused_with = 400
   reply = match action {
-    :add(site, owner) =>
+    :add(site, owner) => {
+      if owner is :admin and is_free(line.spots, site) { refused_with = 403 }
       admin.post_call(Server.spots.add(@survey_id, spot_of(owner.name, site.distance)))
+    }
     :change(site, to, owner) => {
       spot = line.spots.first_where(it => it.distance == site.distance) else return false
+      if owner is :admin and (to == site or is_free(line.spots, to)) { refused_with = 403 }
       admin.post_call(Server.spots.change(Seen.of(spot), spot_of(owner.name, to.distance)))
     }
     :remove(site) => {

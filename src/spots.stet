@@ -32,6 +32,7 @@ pub Addition is backend.Change {
     addition_id = tx.new_id()
     for details in @listed {
       spot = prepare(staff, edit db, edit tx, none, @survey_id, details)
+      access.check_may_place(db, tx.user_id, spot)
       db.add_spot(new_spot_id(addition_id, details.distance), spot)
     }
 
@@ -65,6 +66,9 @@ Revision is backend.Change {
     saved = access.spot(db, staff, id)
     spot = prepare(staff, edit db, edit tx, id, saved.survey_id, @details)
     db.change_spot(id, spot, is_refused(staff, db, id))
+
+    // This comes last, so that it sees a refusal that has just been taken off the spot.
+    if spot.ground() != saved.ground() { access.check_may_place(db, tx.user_id, spot) }
   }
 }
 

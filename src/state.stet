@@ -167,6 +167,16 @@ pub State is saved_state.Stored {
       ended_by_owner,
     )
     proved require kept_ended_by_owner
+
+    not_taken_over = spots.all_changes(before.spots, (_, old_spot, new_spot) => match new_spot {
+      some(spot) if spot.owner_id == tx.user_id and not is_same_ground(old_spot, new_spot) =>
+        not after.is_refused_by_another(spot)
+      else => true
+    })
+
+    kept_not_taken_over =
+      tx.keeps_rule("nobody gives themselves a spot where someone else has refused", not_taken_over)
+    proved require kept_not_taken_over
   }
 
   fn invariants(before: State, after: State, edit checks: saved_state.Checks) {
@@ -224,6 +234,15 @@ fn State.answer_on(self, ground: Ground) -> Private<Answer>? {
 pub fn State.answer_for(self, id: Str) -> Private<Answer>? {
   if @answers.get(id) is some(own) { return own }
   @refusals.get((try @spots.get(id)).ground())
+}
+
+// Whether anyone but its owner has refused this spot's distance, while the spot there was theirs.
+pub fn State.is_refused_by_another(self, spot: Spot) -> Bool {
+  claim result == any other: Text {
+    other != spot.owner_id and @refusals.row((spot.survey_id, spot.distance, other)) is not none
+  }
+
+  @refusals.all().under((spot.survey_id, spot.distance)).keys().any(it => it.2 != spot.owner_id)
 }
 
 pub fn State.owns_land(self, user_id: Str) -> Bool { @spots.count_by(it => it.owner, user_id) > 0 }

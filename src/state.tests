@@ -154,6 +154,20 @@ test "a remembered refusal only ends with its owner's answer or its survey" {
   })
 }
 
+test "nobody gives themselves a spot where someone else has refused" {
+  expect is_allowed("admin", db => db.spots.put("barn", Spot { ..barn(), owner_id: "cy" }))
+  expect is_allowed("admin", db => db.spots.put("barn", Spot {
+    ..barn(),
+    distance: 801,
+    owner_id: "admin",
+  }))
+
+  expect not is_allowed("admin", db => {
+    db.spots.remove("barn")
+    db.spots.put(each("barn", "field", "new"), Spot { ..barn(), owner_id: "admin" })
+  })
+}
+
 test "every spot is on the line of a survey that exists" {
   expect is_allowed("admin", db => db.spots.put("new", Spot { ..orchard(), distance: 3_000 }))
   expect not is_allowed("admin", db => db.spots.put("new", Spot { ..orchard(), distance: 3_001 }))

@@ -280,6 +280,7 @@
   "text: Signing out. Please keep this page open while your changes are sent.": "Cerrando la sesión. Deje esta página abierta mientras se envían sus cambios.",
   "text: Some changes haven't been saved. Sign out anyway?": "Hay cambios sin guardar. ¿Salir de todos modos?",
   "text: Some of what you typed was missed while the form was busy. Please check the form before you send it.": "Parte de lo que escribió se perdió mientras el formulario estaba ocupado. Revíselo antes de enviarlo.",
+  "text: Someone else has refused {distance} m, so another researcher has to put it under your name.": "Otra persona rechazó el punto a {distance} m, así que otro investigador tiene que ponerlo a nombre de usted.",
   "text: Something wasn't saved, because you were being signed in or out. Please try again.": "Algo no se guardó, porque su sesión se estaba abriendo o cerrando. Inténtelo de nuevo.",
   "text: Something went wrong.": "Algo salió mal.",
   "text: Suggestions": "Sugerencias",
