@@ -36,6 +36,7 @@ The brief doesn't settle these. Each says what the app does today.
 - An owner can change their answer at any time, even during the survey. One answer for several spots is saved for all of them or none.
 - Before a change to a survey ends any permissions, the researcher is told how many, and confirms or cancels. That counts those for other dates, and those of disabled owners. If the number changes meanwhile, nothing is saved. Changing the words back brings none back, and nobody is mailed.
 - An answer from a page that showed another starting place or description isn't saved, even if it's a refusal. The form for an answer shows both, so the owner sees the new ones.
+- Where a spot is at a distance that someone else has refused, its details and its row on the field sheet say who refused, and when. No landowner learns of that but the one who refused. A spot's former owner isn't mailed.
 - An owner's surveys are listed by their first day, with those that are over last. Of two that start on the same day, the one that was set up earlier is first.
 - No spots are suggested for a blocked gap, until a new spot, a new answer or other dates unblock it.
 - A new spot is suggested where it would space a hole's sensors evenly. If a spot is there already, it's at the furthest free point within the limit of the hole's start.

@@ -6,6 +6,8 @@ import ./survey { Distance, Survey }
 pub type Place = Text
   where not it.is_blank() and it.char_count() <= 200, "Describe the place in up to 200 characters."
 
+pub data Refusal { owner_name: Text, given_at: Moment }
+
 // A spot as researchers see it. Landowners are never sent one.
 pub data LineSpot {
   key id: Text,
@@ -15,6 +17,7 @@ pub data LineSpot {
   owner_name: Text,
   is_owner_disabled: Bool,
   answer: Answer?,
+  refused_by_others: List<Refusal> = [],  // At this distance, with the oldest first.
 }
 
 pub fn LineSpot.standing(self, period: Period) -> Standing {

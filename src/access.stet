@@ -5,7 +5,7 @@ import server/backend { Staff, User }
 import server/members { Member, Members }
 import server/private_rows { Private }
 import ../share/permission { Answer }
-import ../share/spot { LineSpot }
+import ../share/spot { LineSpot, Refusal }
 import ../share/survey { Survey, Terms }
 import ./account
 import ./roles { Role }
@@ -139,7 +139,7 @@ pub fn may_manage(staff: Staff, member: Member) -> Bool {
 // Whoever puts a spot under their own name can allow it, so that takes a second person if it would
 // override someone's refusal.
 pub fn check_may_place(db: State, user_id: Str, spot: Spot) {
-  if spot.owner_id == user_id and db.is_refused_by_another(spot) {
+  if spot.owner_id == user_id and not db.refusals_by_others(spot).is_empty() {
     fail calls.forbidden(
       `Someone else has refused {distance} m, so another researcher has to put it under your name.`
     )
@@ -164,7 +164,8 @@ pub fn line_spot(db: State, accounts: Members, staff: Staff, id: Str) -> LineSpo
   claim succeeds == (db.spots.row(id) is not none)
   claim if succeeds { result.id == id and is_as_saved(result, db, accounts, staff) }
 
-  Spot { distance, place, owner_id, .. } = spot(db, staff, id)
+  saved = spot(db, staff, id)
+  Spot { distance, place, owner_id, .. } = saved
   owner_name = account.name_of(db, owner_id)
   LineSpot {
     id,
@@ -174,7 +175,17 @@ pub fn line_spot(db: State, accounts: Members, staff: Staff, id: Str) -> LineSpo
     owner_name,
     is_owner_disabled: accounts.get(owner_id)?.disabled != false,
     answer: answer(db, User.of_staff(staff), id),
+    refused_by_others: refused_by_others(db, staff, saved),
   }
+}
+
+fn refused_by_others(db: State, staff: Staff, saved: Spot) -> List<Refusal> {
+  db.refusals_by_others(saved)
+    .filter_map(stored => open_answer(User.of_staff(staff), stored).map(refusal => Refusal {
+      owner_name: account.name_of(db, stored.owner),
+      given_at: refusal.given_at,
+    }))
+    .sorted_by(refusal => refusal.given_at)
 }
 
 // A survey's spots, in order along the line.

@@ -175,6 +175,20 @@ test "a spot's new owner can't tell what its former owner answered" with scenari
   })
 }
 
+test "an owner can't tell that someone refused a spot that was removed from their distance" with scenarios {
+  set_time_limit(5m)
+  two_worlds.run(play, worlds => {
+    (admin, ann, bo) = (signed_in("admin"), joined("ann"), joined("bo"))
+    id = add_valley(admin, [spot_of("ann", 400), spot_of("ann", 800)])
+    anns_answer = answering(ann, [400, 800], :refuse, "The gate's code is 4821")
+    _ = worlds.secretly(owner: ann, outsiders: [copy bo], () => ann.post_call(anns_answer))
+    admin.send(Server.spots.remove(Seen.of(spots_in(admin, id)[1])))
+    _ = admin.send(Server.spots.add(id, spot_of("bo", 800)))
+    bo.send(answering(bo, [800], :refuse))
+    pry(bo, id)
+  })
+}
+
 test "a researcher who was demoted can't tell what's answered afterward" with scenarios {
   set_time_limit(5m)
   two_worlds.run(play, worlds => {

@@ -344,6 +344,7 @@ test "a refused spot can go to another owner, and the researchers still see the 
     scene.change(600, "Bo", 600)
     expect becomes_true(15s, () => tab.is_visible("600 m · Bo · Refused"))
     expect tab.has_text(css(".blocked"), "between 300 m and 1,000 m")
+    expect scene.spot(600).refused_by_others.is_empty()
     expect since.outgoing_calls("MAIL").is_empty()
   })
 }

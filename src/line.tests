@@ -221,6 +221,7 @@ test "the field sheet has just the usable spots, whatever is being tried" {
       "rosa@example.com",
       "Apr 1 – Apr 30, 2027",
       "Please shut the gate behind you.",
+      "",
     ]
   })
 }

@@ -231,6 +231,11 @@ fn App.compare_with(self, model: Model) {
   admin = @client(:admin)
   expect spots_in(admin, @survey_id).map(it => (Int(it.distance), it.answer?.decision))
     == model.spots.map(outline)
+  expect spots_in(admin, @survey_id)
+      .map(it => it.refused_by_others.map(other => other.owner_name.lower_ascii()))
+    == model.spots.map(
+      it => model.others_refusing(it.site, it.owner).map(other => Text(other.name))
+    )
   expect admin.send(Server.surveys.list())[0].plan.verdict() == model.verdict()
 }
 

@@ -170,7 +170,7 @@ pub State is saved_state.Stored {
 
     not_taken_over = spots.all_changes(before.spots, (_, old_spot, new_spot) => match new_spot {
       some(spot) if spot.owner_id == tx.user_id and not is_same_ground(old_spot, new_spot) =>
-        not after.is_refused_by_another(spot)
+        after.refusals_by_others(spot).is_empty()
       else => true
     })
 
@@ -236,13 +236,14 @@ pub fn State.answer_for(self, id: Str) -> Private<Answer>? {
   @refusals.get((try @spots.get(id)).ground())
 }
 
-// Whether anyone but its owner has refused this spot's distance, while the spot there was theirs.
-pub fn State.is_refused_by_another(self, spot: Spot) -> Bool {
-  claim result == any other: Text {
-    other != spot.owner_id and @refusals.row((spot.survey_id, spot.distance, other)) is not none
+// The refusals of this spot's distance by anyone but its owner, from when the spot there was theirs.
+pub fn State.refusals_by_others(self, spot: Spot) -> List<Private<Answer>> {
+  claim result.is_empty() == every other: Text {
+    other == spot.owner_id or @refusals.row((spot.survey_id, spot.distance, other)) is none
   }
 
-  @refusals.all().under((spot.survey_id, spot.distance)).keys().any(it => it.2 != spot.owner_id)
+  rows = @refusals.all().under((spot.survey_id, spot.distance)).to_list()
+  rows.filter(((ground, _)) => ground != spot.ground()).map(((_, refusal)) => refusal)
 }
 
 pub fn State.owns_land(self, user_id: Str) -> Bool { @spots.count_by(it => it.owner, user_id) > 0 }

@@ -67,6 +67,7 @@
   "site/src/field_sheet.Say.note: Their note": "Nota",
   "site/src/field_sheet.Say.owner: Owner": "Propietario",
   "site/src/field_sheet.Say.place: Place": "Lugar",
+  "site/src/field_sheet.Say.refused_by: Refused earlier by": "Rechazado antes por",
   "site/src/field_sheet.Say.tip: The spots that are usable for the survey's saved dates, with their owners' notes": "Los puntos utilizables en las fechas guardadas del estudio, con las notas de sus propietarios",
   "site/src/forms.Say.cancel: Cancel": "Cancelar",
   "site/src/forms.Say.first_day: First day": "Primer día",
@@ -165,6 +166,7 @@
   "site/src/spot_dialog.Say.answered: Answered": "Respondido",
   "site/src/spot_dialog.Say.change: Edit": "Editar",
   "site/src/spot_dialog.Say.close: Close": "Cerrar",
+  "site/src/spot_dialog.Say.refused_by: Refused earlier by": "Rechazado antes por",
   "site/src/spot_dialog.Say.remove: Remove": "Quitar",
   "site/src/spot_dialog.Say.remove_detail: Its owner will no longer see it. A permission for it is erased, but a refusal is remembered.": "Su propietario dejará de verlo. Si tiene un permiso, se borra, pero un rechazo queda registrado.",
   "site/src/spot_dialog.Say.remove_question: Remove the spot at {distance}?": "¿Quitar el punto a {distance}?",
@@ -239,6 +241,7 @@
   "site/src/words.Say.over: The dates have passed": "Las fechas ya pasaron",
   "site/src/words.Say.position: {distance} from {start}": "A {distance} de {start}",
   "site/src/words.Say.ready: Ready": "Línea lista",
+  "site/src/words.Say.refusal: {name}, on {date}": "{name}, el {date}",
   "site/src/words.Say.waiting: {count, plural, one {Needs # more approval} other {Needs # more approvals}}": "{count, plural, one {Falta # permiso} other {Faltan # permisos}}",
   "text: (what you haven't saved will be lost)": "(se perderá lo que no haya guardado)",
   "text: A change made by the previous account may or may not have been saved.": "No se sabe si se guardó un cambio de la cuenta anterior.",

@@ -18,6 +18,7 @@ table Say   | text: Literal? {
   email     | `Email`
   available | `Available`
   note      | `Their note`
+  refused_by | `Refused earlier by`
 }
 
 Say is translated
@@ -40,12 +41,13 @@ fn write_sheet(survey: Survey, spots: [LineSpot], landowners: [Owner]) -> Text {
   // Where numbers have a decimal comma, as in Chile, spreadsheets expect semicolons.
   var sheet = csv.Writer.for_people(if locale.decimal_mark() == "," { ';' } else { ',' })
   sheet.write_row([
-    say(:distance), say(:place), say(:owner), say(:email), say(:available), say(:note),
+    say(:distance), say(:place), say(:owner), say(:email), say(:available), say(:note), say(:refused_by),
   ])
   for spot in spots.filter(it => it.standing(survey.period) is :usable) {
     email = landowners.first_where(owner => owner.id == spot.owner_id)?.email else ""
     (available, note) = (words.allowed_dates(spot.answer), spot.answer?.note else "")
-    sheet.write_row(["{spot.distance}", spot.place, spot.owner_name, email, available, note])
+    refused_by = words.refusals(spot.refused_by_others)
+    sheet.write_row(["{spot.distance}", spot.place, spot.owner_name, email, available, note, refused_by])
   }
 
   // Excel needs the byte-order mark to read accents.

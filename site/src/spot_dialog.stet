@@ -17,6 +17,7 @@ table Say                         | text: Literal? {
   available                       | `Available`
   note                            | `Their note`
   answered                        | `Answered`
+  refused_by | `Refused earlier by`
   change                          | `Edit`
   remove                          | `Remove`
   close                           | `Close`
@@ -86,6 +87,10 @@ view Facts(spot: LineSpot, owner_email: Str, period: Period) {
       }
       <dt>{say(:answered)}</dt>
       <dd>{locale.date_time(answer.given_at)}</dd>
+    }
+    if not spot.refused_by_others.is_empty() {
+      <dt>{say(:refused_by)}</dt>
+      <dd>{words.refusals(spot.refused_by_others)}</dd>
     }
   </dl>
 }

@@ -4,9 +4,11 @@ import messages
 import ../../share/period { Period }
 import ../../share/permission { Answer }
 import ../../share/plan { Plan }
+import ../../share/spot { Refusal }
 
 table Say             | text: Literal? {
   position(distance: Text, start: Text) | `{distance} from {start}`
+  refusal(name: Text, date: Text) | `{name}, on {date}`
   ready               | `Ready`
   waiting(count: Int) | `{count, plural, one {Needs # more approval} other {Needs # more approvals}}`
   blocked(count: Int) | `{count, plural, one {Blocked in # place} other {Blocked in # places}}`
@@ -32,6 +34,10 @@ pub fn dates(period: Period) -> Text {
 
 pub fn allowed_dates(answer: Answer?) -> Text {
   locale.list(permission.allowed_periods(answer).sorted_by(period => period.first).map(dates))
+}
+
+pub fn refusals(given: [Refusal]) -> Text {
+  given.map(it => say(:refusal(it.owner_name, locale.date_time(it.given_at)))).join("; ")
 }
 
 pub fn verdict(plan: Plan, is_over: Bool) -> Text {
