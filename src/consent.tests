@@ -8,6 +8,7 @@ import ../share/permission { Standing }
 import ../share/spot { LineSpot }
 import ../share/survey { Distance, Survey }
 import ./account { joined, signed_in }
+import ./land { Reply }
 import ./main { play }
 import ./owners
 import ./pasting
@@ -346,5 +347,18 @@ test "a refused spot can go to another owner, and the researchers still see the 
     expect tab.has_text(css(".blocked"), "between 300 m and 1,000 m")
     expect scene.spot(600).refused_by_others.is_empty()
     expect since.outgoing_calls("MAIL").is_empty()
+  })
+}
+
+// ## Naming a spot twice
+
+test "an answer that names a spot twice is refused" {
+  play(() => {
+    scene = Scene()
+    twice = Seen.of(own_spots(scene.ann) + own_spots(scene.ann))
+    terms = Seen.of(west_to_east().terms())
+    expect scene.ann.send(Server.land.answer(twice, terms, Reply { decision: all_april() })) fails e
+      and e.message == "An answer can only name each spot once."
+    expect scene.standings()[0] is :unanswered
   })
 }
