@@ -1,14 +1,17 @@
 // Only the consent that owners still give counts. Each test starts from the same short line.
 import calls { Edit, Seen }
 import csv
+import json
 import test_tabs { BrowserTab, css }
-import server/scenarios { TestClient, becomes_true, checkpoint, kill, start, stored_rows, wait }
+import server/scenarios {
+  Reply, TestClient, becomes_true, checkpoint, kill, start, stored_rows, wait,
+}
 import ../share/period { days }
 import ../share/permission { Standing }
 import ../share/spot { LineSpot }
 import ../share/survey { Distance, Survey }
 import ./account { joined, signed_in }
-import ./land { Reply }
+import ./land { OwnSpot }
 import ./main { play }
 import ./owners
 import ./pasting
@@ -352,13 +355,45 @@ test "a refused spot can go to another owner, and the researchers still see the 
 
 // ## Naming a spot twice
 
+// The page never names a spot twice, so this writes the call out. The spots are unanswered.
+fn post_refusal(owner: TestClient, named: [OwnSpot]) -> Reply {
+  seen =
+    named.map(it => "\{\"id\":\"{it.id}\",\"distance\":{it.distance},\"place\":\"{it.place}\"}")
+  terms = `{"start_name":"West","purpose":` + json.encode(valley().purpose) + "}"
+  reply = `{"decision":"refuse","note":""}`
+  owner.post(
+    "/_calls/land/answer",
+    "\{\"seen\":[{seen.join(",")}],\"terms\":{terms},\"reply\":{reply}}",
+  )
+}
+
 test "an answer that names a spot twice is refused" {
   play(() => {
     scene = Scene()
-    twice = Seen.of(own_spots(scene.ann) + own_spots(scene.ann))
-    terms = Seen.of(west_to_east().terms())
-    expect scene.ann.send(Server.land.answer(twice, terms, Reply { decision: all_april() })) fails e
-      and e.message == "An answer can only name each spot once."
+    reply = post_refusal(scene.ann, own_spots(scene.ann) + own_spots(scene.ann))
+    expect reply.status() == 400 and reply.contains("An answer can only name each spot once.")
     expect scene.standings()[0] is :unanswered
+  })
+}
+
+type Pick = Int where 0 <= it <= 2
+type Picks = List<Pick> where it.size <= 5
+
+test "an answer is saved whole if it names no spot twice, and otherwise not at all" (picks: Picks) {
+  set_time_limit(2m)
+  play(() => {
+    admin = signed_in("admin")
+    id = admin.send(Server.surveys.add(west_to_east()))
+    for distance in [100, 200, 300] {
+      _ = admin.send(Server.spots.add(id, spot_of("admin", distance)))
+    }
+
+    listed = own_spots(admin)
+    is_valid = Set.of(picks).size == picks.size
+    expect post_refusal(admin, picks.map(i => listed[i])).status()
+      == if is_valid { 200 } else { 400 }
+    for i, spot in own_spots(admin) {
+      expect (spot.answer is not none) == (is_valid and picks.any(it => it == i))
+    }
   })
 }
