@@ -33,7 +33,7 @@ The brief doesn't settle these. Each says what the app does today.
 - A period includes its first and last days. An owner may give several, and those that touch or overlap count together.
 - A spot that's allowed for other dates has been answered, so it's neither usable nor suggested.
 - While an account is disabled, its spots are neither usable nor suggested, for any dates. Researchers see them as "Owner disabled", unless they're refused. The answers are kept, and count again once it's enabled. Meanwhile the chart of dates leaves them out, and those spots aren't counted as unanswered.
-- An owner can change their answer at any time, even during the survey. One answer for several spots is saved for all of them or none.
+- An owner can change their answer at any time, even during the survey. One answer for several spots is saved for all of them or none, and is refused if it names any spot twice.
 - Before a change to a survey ends any permissions, the researcher is told how many, and confirms or cancels. That counts those for other dates, and those of disabled owners. If the number changes meanwhile, nothing is saved. Changing the words back brings none back, and nobody is mailed.
 - An answer from a page that showed another starting place or description isn't saved, even if it's a refusal. The form for an answer shows both, so the owner sees the new ones.
 - Where a spot is at a distance that someone else has refused, its details and its row on the field sheet say who refused, and when. No landowner learns of that but the one who refused. A spot's former owner isn't mailed.

@@ -6,12 +6,12 @@ import test_tabs { BrowserTab, css }
 import server/scenarios {
   Reply, TestClient, becomes_true, checkpoint, kill, start, stored_rows, wait,
 }
+import ../share/own_spot { OwnSpot }
 import ../share/period { days }
 import ../share/permission { Standing }
 import ../share/spot { LineSpot }
 import ../share/survey { Distance, Survey }
 import ./account { joined, signed_in }
-import ./land { OwnSpot }
 import ./main { play }
 import ./owners
 import ./pasting

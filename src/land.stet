@@ -5,14 +5,13 @@ import calls { Seen }
 import time { Date }
 import server/backend { Now, Tx, User }
 import server/private_rows { Private }
+import ../share/own_spot { ChosenSpots, OwnSpot }
 import ../share/period { Period }
 import ../share/permission { Answer, Decision }
 import ../share/survey { Note, Terms }
 import ./access { Holding, is_held_by }
 import ./calendar
 import ./state { Ground, State }
-
-pub data OwnSpot { key id: Text, distance: Int, place: Text, answer: Answer? }
 
 // What an owner is told about a survey, with their own spots in it.
 pub data Request {
@@ -81,7 +80,7 @@ export mutation answer(
   user: User,
   edit db: State,
   edit tx: Tx,
-  seen: Seen<List<OwnSpot>>,
+  seen: Seen<ChosenSpots>,
   terms: Seen<Terms>,
   reply: Reply,
 ) {

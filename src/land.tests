@@ -54,7 +54,7 @@ test "nobody else can answer for a spot, even an admin who lists it beside their
     (admin, ann, bo) = (signed_in("admin"), joined("ann"), joined("bo"))
     id = add_valley(admin, [spot_of("ann", 400), spot_of("bo", 600), spot_of("admin", 800)])
     for other in [bo, copy admin] {
-      both = Seen.of(own_spots(other) + own_spots(ann))
+      both: Seen<ChosenSpots> = Seen.of(own_spots(other) + own_spots(ann))
       expect other.send(Server.land.answer(both, Seen.of(valley().terms()), Reply {
         decision: all_april(),
       })) fails e and e.kind is :not_found
@@ -75,13 +75,7 @@ test "an answer is saved as it was given, for just the spots that were chosen" {
     }
 
     listed = own_spots(ann)
-    ann.send(
-      Server.land.answer(
-        Seen.of([listed[2], listed[0], listed[2]]),
-        Seen.of(valley().terms()),
-        reply,
-      )
-    )
+    ann.send(Server.land.answer(Seen.of([listed[2], listed[0]]), Seen.of(valley().terms()), reply))
     saved = spots_in(admin, id)
     expect saved.map(it => it.standing(valley().period)) == [:usable, :unanswered, :usable]
     for spot in [saved[0], saved[2]] {

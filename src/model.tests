@@ -2,13 +2,14 @@
 // everyone is sent after each one. The model follows NOTES.md, and calls none of the app's code.
 import calls { Edit, Seen }
 import server/scenarios { TestClient, kill, start }
+import ../share/own_spot { OwnSpot }
 import ../share/period { days }
 import ../share/permission { Decision }
 import ../share/plan { Verdict }
 import ../share/spot { LineSpot }
 import ../share/survey { Distance, Name, Survey }
 import ./account { joined, signed_in }
-import ./land { OwnSpot, Reply }
+import ./land { Reply }
 import ./main { play }
 import ./people
 import ./samples { own_spots, spot_of, spots_in, valley }

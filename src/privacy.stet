@@ -43,7 +43,7 @@ pub fn refusals_tell_nothing(
   edit one: State,
   edit other: State,
   edit tx: Tx,
-  seen: Seen<List<OwnSpot>>,
+  seen: Seen<ChosenSpots>,
   terms: Seen<Terms>,
   reply: Reply,
 ) -> ProofOnly<Bool> fails nothing {

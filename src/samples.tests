@@ -1,12 +1,13 @@
 // The survey that most tests share.
 import calls { ExportCall, Seen }
 import server/scenarios { TestClient }
+import ../share/own_spot { OwnSpot }
 import ../share/period { days }
 import ../share/permission { Decision }
 import ../share/spot { LineSpot, Place }
 import ../share/survey { Distance, Note, Survey, Terms }
 import ./account { email_of, joined }
-import ./land { OwnSpot, Reply }
+import ./land { Reply }
 import ./spots { SpotDetails }
 import ./surveys
 

@@ -249,6 +249,7 @@
   "text: A password has to be 1 to 4,096 bytes.": "Una contraseña debe tener entre 1 y 4.096 bytes.",
   "text: A service that this site needs isn't available. Please try again.": "Un servicio que este sitio necesita no está disponible. Inténtelo de nuevo.",
   "text: Added": "Se agregó",
+  "text: An answer can only name each spot once.": "Una respuesta solo puede nombrar cada punto una vez.",
   "text: Cancel": "Cancelar",
   "text: Choose one of the options.": "Elija una de las opciones.",
   "text: Describe the place in up to 200 characters.": "Describa el lugar en 200 caracteres o menos.",

@@ -5,10 +5,11 @@ import icons { Icon }
 import locale
 import messages
 import widgets/toasts
+import ../../share/own_spot { ChosenSpots, OwnSpot }
 import ../../share/period { Period, covers }
 import ../../share/permission { Dates, Decision, max_periods }
 import ../../share/survey { Terms }
-import ../../src/land { OwnSpot, Reply, Request }
+import ../../src/land { Reply, Request }
 import ./forms { FormButtons, FormDialog, PeriodFields }
 import ./words
 
@@ -33,7 +34,7 @@ table Say                  | text: Literal? {
 
 Say is translated
 
-pub view AnswerButtons(spots: List<OwnSpot>, request: Request) {
+pub view AnswerButtons(spots: ChosenSpots, request: Request) {
   live deciding = calls.deciding_on(spots)
   live terms = calls.deciding_on(Terms { start_name: request.start_name, purpose: request.purpose })
   live saved = spots.first()?.answer

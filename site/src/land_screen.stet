@@ -1,9 +1,10 @@
 // A landowner's own spots, survey by survey.
 import messages
 import time { Date }
+import ../../share/own_spot { OwnSpot }
 import ../../share/period { Period }
 import ../../share/permission
-import ../../src/land { OwnSpot, Request }
+import ../../src/land { Request }
 import ./answer_form { AnswerButtons }
 import ./shell { Shell }
 import ./standing { Mark }
