@@ -142,8 +142,7 @@ pub fn check_may_place(db: State, user_id: Str, spot: Spot) {
   if spot.owner_id == user_id and not db.refusals_by_others(spot).is_empty() {
     fail calls.forbidden(
       `Someone else has refused {distance} m, so another researcher has to put it under your name.`
-    )
-      .with_value("distance", "{spot.distance}")
+    ).with_value("distance", "{spot.distance}")
   }
 }
 
@@ -197,7 +196,13 @@ pub fn line_spots(db: State, accounts: Members, staff: Staff, survey_id: Str) ->
 }
 
 // Whether these are all of the survey's spots and no others, each with its own answer.
-pub spec fn is_whole_line(spots: [LineSpot], db: State, accounts: Members, staff: Staff, survey_id: Str) -> Bool {
+pub spec fn is_whole_line(
+  spots: [LineSpot],
+  db: State,
+  accounts: Members,
+  staff: Staff,
+  survey_id: Str,
+) -> Bool {
   has_no_others = every listed in spots {
     db.spots.row(listed.id)?.survey_id == survey_id and is_as_saved(listed, db, accounts, staff)
   }
@@ -220,6 +225,7 @@ spec fn is_as_saved(listed: LineSpot, db: State, accounts: Members, staff: Staff
     and listed.distance == saved.distance
     and listed.place == saved.place
     and listed.owner_id == saved.owner_id
-    and listed.is_owner_disabled != (accounts.get(saved.owner_id) is some(owner) and not owner.disabled)
+    and listed.is_owner_disabled
+      != (accounts.get(saved.owner_id) is some(owner) and not owner.disabled)
     and (has_its_answer or staff.role < Role.researcher.rank())
 }

@@ -175,7 +175,8 @@ test "a spot's new owner can't tell what its former owner answered" with scenari
   })
 }
 
-test "an owner can't tell that someone refused a spot that was removed from their distance" with scenarios {
+test "an owner can't tell that someone refused a spot that was removed from their distance"
+    with scenarios {
   set_time_limit(5m)
   two_worlds.run(play, worlds => {
     (admin, ann, bo) = (signed_in("admin"), joined("ann"), joined("bo"))

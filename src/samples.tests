@@ -53,7 +53,8 @@ pub fn answering(
   note: Note = "",
 ) -> ExportCall<()> {
   chosen = own_spots(owner).filter(spot => distances.has(spot.distance))
-  shown = owner.send(Server.land.mine()).requests.first_where(it => it.spots.has(chosen[0])) else never
+  shown =
+    owner.send(Server.land.mine()).requests.first_where(it => it.spots.has(chosen[0])) else never
   terms = Terms { start_name: shown.start_name, purpose: shown.purpose }
   Server.land.answer(Seen.of(chosen), Seen.of(terms), Reply { decision, note })
 }

@@ -91,7 +91,9 @@ view AnswerDialog(spots: List<OwnSpot>, request: Request, start: Reply, on.send:
     >
       <hgroup>
         <h2>{@title}</h2>
-        for spot in spots { <p>"{spot.place} · {words.position(spot.distance, request.start_name)}"</p> }
+        for spot in spots {
+          <p>"{spot.place} · {words.position(spot.distance, request.start_name)}"</p>
+        }
       </hgroup>
       if not request.purpose.is_blank() { <p class="typed">{request.purpose}</p> }
       if @is_refusal {

@@ -10,19 +10,19 @@ import ./shell { Shell }
 import ./standing { Mark }
 import ./words
 
-table Say                               | text: Literal? {
-  title                                 | `My land`
-  privacy                               | `Only you and the researchers see your answers, and you can change them at any time.`
-  no_land                               | `Nobody has asked about your land yet. If you were expecting a request, check that the researchers have the email address that you signed in with.`
-  proposed(dates: Text, days: Int)      | `Proposed for {dates} ({days, plural, one {# day} other {# days}})`
-  over                                  | `The dates have passed`
-  to_answer(count: Int)                 | `{count, plural, =0 {All answered. Thank you!} one {# spot to answer} other {# spots to answer}}`
-  contact(who: Text)                    | `Questions? {who}`
-  unanswered                            | `Waiting for your answer.`
-  refused                               | `You refused this spot.`
-  allowed(dates: Text)                  | `You allowed {dates}.`
-  other_dates(dates: Text)              | `You allowed {dates}. That doesn't cover the whole survey, so this spot won't be used unless the dates change.`
-  all_at_once(count: Int)               | `The same answer for all {count} that are waiting:`
+table Say                          | text: Literal? {
+  title                            | `My land`
+  privacy                          | `Only you and the researchers see your answers, and you can change them at any time.`
+  no_land                          | `Nobody has asked about your land yet. If you were expecting a request, check that the researchers have the email address that you signed in with.`
+  proposed(dates: Text, days: Int) | `Proposed for {dates} ({days, plural, one {# day} other {# days}})`
+  over                             | `The dates have passed`
+  to_answer(count: Int)            | `{count, plural, =0 {All answered. Thank you!} one {# spot to answer} other {# spots to answer}}`
+  contact(who: Text)               | `Questions? {who}`
+  unanswered                       | `Waiting for your answer.`
+  refused                          | `You refused this spot.`
+  allowed(dates: Text)             | `You allowed {dates}.`
+  other_dates(dates: Text)         | `You allowed {dates}. That doesn't cover the whole survey, so this spot won't be used unless the dates change.`
+  all_at_once(count: Int)          | `The same answer for all {count} that are waiting:`
 }
 
 Say is translated

@@ -17,7 +17,7 @@ table Say                         | text: Literal? {
   available                       | `Available`
   note                            | `Their note`
   answered                        | `Answered`
-  refused_by | `Refused earlier by`
+  refused_by                      | `Refused earlier by`
   change                          | `Edit`
   remove                          | `Remove`
   close                           | `Close`

@@ -25,7 +25,7 @@ table Say                 | text: Literal? {
   known_owner(name: Text) | `That's {name}.`
   new_owner               | `They're new here, so we'll mail them an invitation.`
   erases_answer           | `The owner has answered for this spot as it is. Any change erases that answer, and they'll have to give a new one.`
-  keeps_refusal | `The owner has refused this spot. That stands if you only describe it differently, and whenever they have a spot at this distance.`
+  keeps_refusal           | `The owner has refused this spot. That stands if you only describe it differently, and whenever they have a spot at this distance.`
 }
 
 Say is translated

@@ -3,11 +3,11 @@
 import messages
 import ../../share/permission { Standing }
 
-table Say     | text: Literal? {
-  usable      | `Usable`
-  unanswered  | `Unanswered`
-  other_dates | `Other dates`
-  refused     | `Refused`
+table Say        | text: Literal? {
+  usable         | `Usable`
+  unanswered     | `Unanswered`
+  other_dates    | `Other dates`
+  refused        | `Refused`
   owner_disabled | `Owner disabled`
 }
 

@@ -25,9 +25,9 @@ table Say                                 | text: Literal? {
   purpose_example                         | `What the sensors are like, how you'll get to them, and what the survey is for`
   contact                                 | `Whom owners can ask`
   contact_example                         | `A name and a phone number`
-  end_question(count: Int) | `{count, plural, one {End # permission?} other {End # permissions?}}`
-  end_detail | `Owners agreed to where the line starts, and to what they were told. Any change to those leaves every allowed spot unanswered again. Refusals stay, and nobody is emailed.`
-  end_permissions(count: Int) | `{count, plural, one {Save and end it} other {Save and end them}}`
+  end_question(count: Int)                | `{count, plural, one {End # permission?} other {End # permissions?}}`
+  end_detail                              | `Owners agreed to where the line starts, and to what they were told. Any change to those leaves every allowed spot unanswered again. Refusals stay, and nobody is emailed.`
+  end_permissions(count: Int)             | `{count, plural, one {Save and end it} other {Save and end them}}`
   delete_survey                           | `Delete survey`
   delete_question(name: Text)             | `Delete {name}?`
   delete_detail(spots: Int, answers: Int) | `This also deletes {spots, plural, one {# spot} other {# spots}} and {answers, plural, one {# answer} other {# answers}}, and can't be undone.`
@@ -94,23 +94,20 @@ view SurveyEditor(summary: Summary, spots: List<LineSpot>, on.close) {
 
   fn save(change: Edit<Survey>) {
     ending = losing_permission(spots, summary.survey, @draft.value() else summary.survey).size
-    if ending == 0 or await dialog.confirm(
-      say(:end_question(ending)),
-      say(:end_detail),
-      accept: say(:end_permissions(ending)),
-      is_destructive: true,
-    ) {
+    if ending == 0
+        or await dialog.confirm(
+          say(:end_question(ending)),
+          say(:end_detail),
+          accept: say(:end_permissions(ending)),
+          is_destructive: true,
+        ) {
       await Server.surveys.update(summary.id, change, ending)
       on.close()
     }
   }
 
   <FormDialog label={say(:edit_survey)} on.close={on.close()}>
-    <form
-      edits={edit @draft}
-      key={summary.id}
-      on.submit={await save(form)}
-    >
+    <form edits={edit @draft} key={summary.id} on.submit={await save(form)}>
       <h2>{say(:edit_survey)}</h2>
       <SurveyFields survey={edit @draft}/>
       <FormButtons label={say(:save)} on.cancel={on.close()}/>

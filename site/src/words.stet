@@ -6,13 +6,13 @@ import ../../share/permission { Answer }
 import ../../share/plan { Plan }
 import ../../share/spot { Refusal }
 
-table Say             | text: Literal? {
+table Say                               | text: Literal? {
   position(distance: Text, start: Text) | `{distance} from {start}`
-  refusal(name: Text, date: Text) | `{name}, on {date}`
-  ready               | `Ready`
-  waiting(count: Int) | `{count, plural, one {Needs # more approval} other {Needs # more approvals}}`
-  blocked(count: Int) | `{count, plural, one {Blocked in # place} other {Blocked in # places}}`
-  over                | `The dates have passed`
+  refusal(name: Text, date: Text)       | `{name}, on {date}`
+  ready                                 | `Ready`
+  waiting(count: Int)                   | `{count, plural, one {Needs # more approval} other {Needs # more approvals}}`
+  blocked(count: Int)                   | `{count, plural, one {Blocked in # place} other {Blocked in # places}}`
+  over                                  | `The dates have passed`
 }
 
 Say is translated
