@@ -1,7 +1,7 @@
 // A place where a sensor could go.
 import ./permission { Answer, Standing }
 import ./period { Period }
-import ./survey { Distance, Survey }
+import ./survey { Distance }
 
 pub type Place = Text
   where not it.is_blank() and it.char_count() <= 200, "Describe the place in up to 200 characters."
@@ -30,10 +30,4 @@ pub fn LineSpot.standing(self, period: Period) -> Standing {
 
   by_answer = permission.standing(@answer, period)
   if @is_owner_disabled and by_answer is not :refused { :owner_disabled } else { by_answer }
-}
-
-// The spots whose permissions end if their survey is changed like this, whatever dates they're for.
-pub fn losing_permission(spots: [LineSpot], saved: Survey, changed: Survey) -> List<LineSpot> {
-  if changed.terms() == saved.terms() { return [] }
-  spots.filter(spot => spot.answer?.decision is some(:allow(_)))
 }

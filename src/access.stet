@@ -46,10 +46,10 @@ pub fn own_spot(db: State, user_id: Str, id: Str) -> Spot {
   fail calls.not_found("That spot is no longer listed on your land.")
 }
 
-// The present terms of the survey that one of their spots is in.
-pub fn own_terms(db: State, user_id: Str, spot_id: Str) -> Terms {
-  survey_id = own_spot(db, user_id, spot_id).survey_id
-  (db.surveys.get(survey_id) else panic("a spot's survey exists")).terms()
+// The present terms of the survey that a spot is in, or none if the spot isn't theirs.
+pub fn own_terms(db: State, user_id: Str, spot_id: Str) -> Terms? {
+  found = try db.spots.get(spot_id)
+  if found.owner_id == user_id { db.surveys.get(found.survey_id)?.terms() } else { none }
 }
 
 // A survey, and the spots in it that one person owns.
@@ -157,6 +157,27 @@ pub fn survey(db: State, _: Staff, id: Str) -> Survey {
 
 pub fn spot(db: State, _: Staff, id: Str) -> Spot {
   db.spots.get(id) else fail calls.not_found("That spot has been removed.")
+}
+
+pub fn is_refused(db: State, staff: Staff, spot_id: Str) -> Bool {
+  claim result == (answer(db, User.of_staff(staff), spot_id)?.decision is some(:refuse))
+
+  opened = answer(db, User.of_staff(staff), spot_id)
+  if opened is none and db.answers.has(spot_id) { panic("researchers can open every answer") }
+  opened?.decision is some(:refuse)
+}
+
+// The ids of a survey's spots that are allowed, whatever the dates.
+pub fn allowed_spots(db: State, staff: Staff, survey_id: Str) -> List<Text> {
+  claim succeeds and every id: Text {
+    result.has(id)
+      == (db.spots.row(id)?.survey_id == survey_id
+        and db.answers.row(id) is not none
+        and answer(db, User.of_staff(staff), id)?.decision is not some(:refuse))
+  }
+
+  ids = db.spots.all_with_key(it => it.survey, survey_id).keys()
+  ids.filter(id => db.answers.has(id) and not is_refused(db, staff, id))
 }
 
 pub fn line_spot(db: State, accounts: Members, staff: Staff, id: Str) -> LineSpot {

@@ -95,6 +95,14 @@ export mutation answer(
     succeeds == (is_theirs and is_in_time(reply.decision, calendar.today(tx.now)))
   }
 
+  // Nothing else refuses it, which privacy.stet relies on.
+  claim if user.id == tx.user_id {
+    match reason_to_refuse(old db, user, seen, terms, reply, calendar.today(tx.now)) {
+      some(reason) => fails calls.CallError(failure) and identical(failure, reason)
+      none => succeeds
+    }
+  }
+
   // Each of those spots then reads back just what was given, and nothing else changes.
   claim if succeeds and user.id == tx.user_id {
     every spot in seen.value {
@@ -118,15 +126,8 @@ export mutation answer(
     }
   }
 
-  seen.check_unchanged(seen.value.map(spot => own_spot(db, user, spot.id)))
-  for spot in seen.value {
-    terms.check_unchanged(access.own_terms(db, user.id, spot.id))
-  }
-
   today = calendar.today(tx.now)
-  if reply.decision is :allow(dates) and dates.all(period => period.is_over(today)) {
-    fail calls.invalid("Those dates have already passed.")
-  }
+  if reason_to_refuse(db, user, seen, terms, reply, today) is some(reason) { fail reason }
 
   given = Answer { decision: reply.decision, note: reply.note, given_at: tx.now }
   for done, shown in seen.value {
@@ -138,6 +139,32 @@ export mutation answer(
     db.answers.put(shown.id, Private(spot.owner_id, given))
     db.refusals.remove(spot.ground())
   }
+}
+
+fn reason_to_refuse(
+  db: State,
+  user: User,
+  seen: Seen<ChosenSpots>,
+  terms: Seen<Terms>,
+  reply: Reply,
+  today: Date,
+) -> calls.CallError? {
+  seen.check_unchanged(seen.value.map(spot => own_spot(db, user, spot.id))) catch changed {
+    return changed
+  }
+
+  are_current = seen.value.map(spot => access.own_terms(db, user.id, spot.id) == terms.value)
+  if are_current.has(false) {
+    return calls.invalid(
+      "What you're being asked has changed since you saw it. Please read it, and answer again."
+    ).with_code("changed_elsewhere")
+  }
+
+  if reply.decision is :allow(dates) and dates.all(period => period.is_over(today)) {
+    return calls.invalid("Those dates have already passed.")
+  }
+
+  none
 }
 
 // ## For the claims

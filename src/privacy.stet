@@ -50,6 +50,16 @@ pub fn refusals_tell_nothing(
   claim result
 
   spec is_alike = have_same_land(one, other, user.id) and tx.user_id == user.id
+  today = calendar.today(tx.now)
+  prove if is_alike {
+    identical(
+      reason_to_refuse(one, user, seen, terms, reply, today),
+      reason_to_refuse(other, user, seen, terms, reply, today),
+    )
+  } by {
+    same_reason(user, one, other, seen, terms, reply, today)
+  }
+
   first = refusal_of(() => answer(user, edit one, edit tx, seen, terms, reply))
   second = refusal_of(() => answer(user, edit other, edit tx, seen, terms, reply))
   proof_only(not is_alike or identical(first, second))
@@ -71,5 +81,21 @@ proof fn same_request(user: User, one: State, other: State, holding: Holding) {
   prove identical(
     holding.spot_ids.map(id => own_spot(one, user, id)),
     holding.spot_ids.map(id => own_spot(other, user, id)),
+  )
+}
+
+proof fn same_reason(
+  user: User,
+  one: State,
+  other: State,
+  seen: Seen<ChosenSpots>,
+  terms: Seen<Terms>,
+  reply: Reply,
+  today: Date,
+) {
+  require have_same_land(one, other, user.id)
+  claim identical(
+    reason_to_refuse(one, user, seen, terms, reply, today),
+    reason_to_refuse(other, user, seen, terms, reply, today),
   )
 }

@@ -3,7 +3,7 @@
 import calls { Seen }
 import codec
 import sha256
-import server/backend { After, Staff, Tx, User }
+import server/backend { After, Staff, Tx }
 import ../share/spot { LineSpot, Place }
 import ../share/survey { Distance, Name }
 import ./access
@@ -65,7 +65,7 @@ Revision is backend.Change {
     @seen.check_unchanged(access.line_spot(db, tx.members, staff, id))
     saved = access.spot(db, staff, id)
     spot = prepare(staff, edit db, edit tx, id, saved.survey_id, @details)
-    db.change_spot(id, spot, is_refused(staff, db, id))
+    db.change_spot(id, spot, access.is_refused(db, staff, id))
 
     // This comes last, so that it sees a refusal that has just been taken off the spot.
     if spot.ground() != saved.ground() { access.check_may_place(db, tx.user_id, spot) }
@@ -76,13 +76,7 @@ Revision is backend.Change {
 export mutation remove(staff: Staff, edit db: State, edit tx: Tx, seen: Seen<LineSpot>) {
   id = seen.value.id
   seen.check_unchanged(access.line_spot(db, tx.members, staff, id))
-  db.remove_spot(id, is_refused(staff, db, id))
-}
-
-fn is_refused(staff: Staff, db: State, id: Str) -> Bool {
-  answer = access.answer(db, User.of_staff(staff), id)
-  if answer is none and db.answers.has(id) { panic("researchers can open every answer") }
-  answer?.decision is some(:refuse)
+  db.remove_spot(id, access.is_refused(db, staff, id))
 }
 
 // Checks a spot's details, and finds or invites its owner. `id` is none for a new spot.

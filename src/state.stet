@@ -102,11 +102,7 @@ pub State is saved_state.Stored {
     proved require kept_starts_over
 
     permissions_end = surveys.all_changes(before.surveys, (id, old_survey, survey) => {
-      not has_new_terms(old_survey, survey)
-        or spots
-          .all_with_key(it => it.survey, id)
-          .keys()
-          .all(spot_id => { not answers.has(spot_id) or is_refusal(answers.get(spot_id)) })
+      not has_new_terms(old_survey, survey) or has_only_refusals(after, id)
     })
 
     kept_permissions_end =
@@ -209,6 +205,18 @@ fn is_refusal(answer: Private<Answer>?) -> Bool {
   stored.read(private_rows.read_as(stored.owner))?.decision is some(:refuse)
 }
 
+// As with is_refusal, only the rules and claims may call this.
+pub fn has_only_refusals(db: State, survey_id: Str) -> Bool {
+  claim result == every id: Text {
+    if db.spots.row(id)?.survey_id == survey_id {
+      db.answers.row(id) is none or is_refusal(db.answers.row(id))
+    }
+  }
+
+  ids = db.spots.all_with_key(it => it.survey, survey_id).keys()
+  ids.all(id => not db.answers.has(id) or is_refusal(db.answers.get(id)))
+}
+
 fn has_new_terms(old_survey: Survey?, survey: Survey?) -> Bool {
   old_survey is some(a)
     and survey is some(b)
@@ -244,7 +252,12 @@ pub fn State.refusals_by_others(self, spot: Spot) -> List<Private<Answer>> {
   }
 
   rows = @refusals.all().under((spot.survey_id, spot.distance)).to_list()
-  rows.filter(((ground, _)) => ground != spot.ground()).map(((_, refusal)) => refusal)
+  others = rows.filter(row => row.0.2 != spot.owner_id)
+  prove if others.size > 0 {
+    @refusals.row((spot.survey_id, spot.distance, others[0].0.2)) is not none
+  }
+
+  others.map(row => row.1)
 }
 
 pub fn State.owns_land(self, user_id: Str) -> Bool { @spots.count_by(it => it.owner, user_id) > 0 }

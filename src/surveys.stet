@@ -5,7 +5,7 @@ import server/backend { Now, Staff, Tx }
 import server/members { Members }
 import ../share/period { Period }
 import ../share/plan { Plan }
-import ../share/spot { LineSpot, losing_permission }
+import ../share/spot { LineSpot }
 import ../share/survey { Survey }
 import ./access
 import ./calendar
@@ -81,26 +81,44 @@ export mutation add(_: Staff, edit db: State, edit tx: Tx, survey: Survey) -> Te
 export mutation update(
   staff: Staff,
   edit db: State,
-  edit tx: Tx,
+  now: Now,
   id: Text,
   change: Edit<Survey>,
   confirmed: Int = 0,
 ) -> Survey {
+  // New terms leave the survey with no permissions, and no other change erases an answer.
+  claim if succeeds {
+    if (old db).surveys.row(id)?.terms() == result.terms() {
+      identical(db.answers, (old db).answers)
+    } else {
+      state.has_only_refusals(db, id)
+    }
+  }
+
   saved = access.survey(db, staff, id)
   survey = change.over(saved)
-  if survey.period != saved.period { check_not_over(survey.period, tx.now) }
+  if survey.period != saved.period { check_not_over(survey.period, now) }
   if not db.spots_fit(id, survey.length) {
     fail calls.invalid("That would leave some spots past the end of the line.", field: "length")
   }
 
-  ending = losing_permission(access.line_spots(db, tx.members, staff, id), saved, survey)
-  if not ending.is_empty() and ending.size != confirmed {
-    fail calls.invalid(
-      "The number of permissions that this would end has changed. Please try again."
-    )
+  if survey.terms() != saved.terms() {
+    ending = access.allowed_spots(db, staff, id)
+    if not ending.is_empty() and ending.size != confirmed {
+      fail calls.invalid(
+        "The number of permissions that this would end has changed. Please try again."
+      )
+    }
+
+    for done, spot_id in ending {
+      invariant every i in 0..done { db.answers.row(ending[i]) is none }
+
+      db.answers.remove(spot_id)
+    }
+
+    prove state.has_only_refusals(db, id)
   }
 
-  for spot in ending { db.answers.remove(spot.id) }
   db.surveys.put(id, survey)
   survey
 }

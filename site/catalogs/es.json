@@ -357,6 +357,7 @@
   "text: Use theirs": "Usar el otro cambio",
   "text: Waiting for the server. Please keep this page open.": "Esperando al servidor. Deje esta página abierta.",
   "text: What you had typed here has been put back.": "Se recuperó lo que había escrito aquí.",
+  "text: What you're being asked has changed since you saw it. Please read it, and answer again.": "Lo que se le pide cambió desde que usted lo vio. Léalo y responda de nuevo.",
   "text: You aren't allowed to do that.": "Usted no tiene permiso para hacer eso.",
   "text: You don't have enough storage left for that.": "No le queda espacio suficiente para eso.",
   "text: You need an invitation to join.": "Necesita una invitación para registrarse.",

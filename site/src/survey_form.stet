@@ -5,7 +5,7 @@ import icons { Icon }
 import messages
 import router
 import widgets/dialog
-import ../../share/spot { LineSpot, losing_permission }
+import ../../share/spot { LineSpot }
 import ../../share/survey { Survey }
 import ../../src/surveys { Summary }
 import ./forms { FormButtons, FormDialog, PeriodFields }
@@ -93,7 +93,8 @@ view SurveyEditor(summary: Summary, spots: List<LineSpot>, on.close) {
   var draft = Draft.of(summary.survey)
 
   fn save(change: Edit<Survey>) {
-    ending = losing_permission(spots, summary.survey, @draft.value() else summary.survey).size
+    allowed = spots.count(spot => spot.answer?.decision is some(:allow(_)))
+    ending = if @draft.value()?.terms() == summary.survey.terms() { 0 } else { allowed }
     if ending == 0
         or await dialog.confirm(
           say(:end_question(ending)),
