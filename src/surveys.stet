@@ -110,11 +110,7 @@ export mutation update(
       )
     }
 
-    for done, spot_id in ending {
-      invariant every i in 0..done { db.answers.row(ending[i]) is none }
-
-      db.answers.remove(spot_id)
-    }
+    for spot_id in ending { db.answers.remove(spot_id) }
 
     prove state.has_only_refusals(db, id)
   }
