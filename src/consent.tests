@@ -303,6 +303,20 @@ test "nobody can put a spot under their own name where someone else has refused"
   })
 }
 
+test "the form says that another researcher has to do it" {
+  play(() => {
+    scene = Scene()
+    refuse(scene.bo, 600)
+    tab = scene.open()
+    tab.click("600 m · Bo · Refused")
+    tab.click("Edit")
+    tab.type("Owner's email", "ines@example.com")
+    tab.click("Save")
+    expect tab.has_text(css("dialog"), "refused 600 m, so another researcher has to put it")
+    expect scene.spot(600).owner_name == "Bo"
+  })
+}
+
 test "another researcher can give someone a refused spot, which they can then describe anew" {
   play(() => {
     scene = Scene()
