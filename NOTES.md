@@ -1,22 +1,16 @@
 # Notes
 
-## Open questions
-The brief doesn't settle these. Each says what the app does today.
-
-- **May a researcher record an answer that was given on paper?** No. Only the owner answers, so every owner needs an email address, and land with several owners is answered for by one of them.
-- **Is there more than one research team?** No. Every researcher works on every survey.
-
 ## Rules that always hold
 
 ### Who may see and do what
 - A **visitor** can only sign in or join. Whoever joins is a landowner, with no land until a researcher lists some.
 - A **landowner** sees their own spots and answers, and the name, starting place, description, contact and dates of the surveys that those are in. They never see another owner, another owner's spots or answers, how many of those there are, or the state of the line, so nobody is pressed by what a neighbor said.
-- A **researcher** sets up surveys, lists spots, invites landowners, and sees every answer. A researcher who owns land answers for it like anyone else.
+- A **researcher** sets up surveys, lists spots, invites landowners, and sees every answer. There's one research team, so every researcher works on every survey. A researcher who owns land answers for it like anyone else.
 - An **admin** is a researcher who also gives out roles.
 
 ### Permission
-1. Nobody but a spot's owner can allow or refuse it, not even an admin.
-2. An answer is for the spot that its owner saw. A permission ends if the spot is moved, described differently or given to another owner. A refusal is remembered, with its note and date, by survey, distance and owner. Whenever that owner has a spot at that distance in that survey, it's refused, however it got there. That ends only when they answer differently there, or the survey is deleted.
+1. Nobody but a spot's owner can allow or refuse it, not even an admin, and no answer is taken on paper. So every owner needs an email address, and land with several owners is answered for by one of them.
+2. An answer is for the spot that its owner saw. A permission ends if the spot is moved, described differently or given to another owner. A refusal is remembered, with its note and date, by survey, distance and owner. Whenever that owner has a spot at that distance in that survey, it's refused, however it got there. That ends only when they answer differently there, or the survey is deleted, so nothing else that a researcher does ends it.
 3. Any change to a survey's starting place or description ends all of its permissions, and no refusal. Nothing else erases an answer and leaves its spot as it was.
 4. Only researchers change surveys and spots. A refused spot can go to another owner, for whom it's unanswered. But nobody, not even an admin, may put a spot under their own name at a distance that someone else has refused. Another researcher has to do that.
 5. Every spot is on the line of a survey that exists, and has an owner with an account.
@@ -37,6 +31,7 @@ The brief doesn't settle these. Each says what the app does today.
 - Before a change to a survey ends any permissions, the researcher is told how many, and confirms or cancels. That counts those for other dates, and those of disabled owners. If the number changes meanwhile, nothing is saved. Changing the words back brings none back, and nobody is mailed.
 - An answer from a page that showed another starting place or description isn't saved, even if it's a refusal. The form for an answer shows both, so the owner sees the new ones.
 - Where a spot is at a distance that someone else has refused, its details and its row on the field sheet say who refused, and when. No landowner learns of that but the one who refused. A spot's former owner isn't mailed.
+- A researcher whom another has given such a spot may still describe it differently.
 - An owner's surveys are listed by their first day, with those that are over last. Of two that start on the same day, the one that was set up earlier is first.
 - No spots are suggested for a blocked gap, until a new spot, a new answer or other dates unblock it.
 - A new spot is suggested where it would space a hole's sensors evenly. If a spot is there already, it's at the furthest free point within the limit of the hole's start.

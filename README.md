@@ -5,7 +5,11 @@ A permission form for an earthquake imaging survey in Chile, which shows where r
 - **Researchers** list the spots along a line, one at a time or pasted from a spreadsheet, which invites their owners by email. The app draws the usable line, and flags the fewest unanswered spots that would close each gap. They can try other dates, suppose that an owner refuses, have better dates suggested, email those who haven't answered, and download a sheet for the field crew.
 - **Landowners** see only their own spots. They refuse each one, or allow it for the dates that suit them, and can change their minds.
 
-NOTES.md has the rules, and the questions that the brief leaves open.
+NOTES.md has the rules.
+
+## What it can't tell
+- **The app can't check who owns land.** A spot's owner is whoever a researcher says it is, so a refused spot can be given to another account, and allowed from there. Its details and the field sheet then say who refused it.
+- **A spot one meter away is a different spot.** A refusal at 600 m says nothing about 601 m, where its owner, or anyone else, can be asked afresh.
 
 ## Starting it
 It's written in Stet. Its tests and `stet run --watch` need Node 22.15 or later, and some tests need Chromium and Python 3.
@@ -31,25 +35,26 @@ Open http://127.0.0.1:8081, sign in, and start a survey. Invite other researcher
 **What owners are sent and can save,** by the two calls that they have for their land (src/land.stet and src/privacy.stet):
 - An owner is sent all of their own spots, as those are saved, and no others. Of a survey that has one, they're sent the id, name, starting place, description, contact and dates, and of any other survey, nothing.
 - That reply, with its counts and its order, stays the same whatever is saved about anyone else or their land. So does whether an answer is refused, and in what words.
-- An answer is accepted exactly when its spots are the sender's and still as they saw them, so are the survey's starting place and description, and it's a refusal or has a day that hasn't passed. It's then saved as given, for those spots, and no other spot, answer or survey changes.
+- An answer is accepted exactly when it names no spot twice, its spots are the sender's, those and their survey's starting place and description are still as the sender saw them, and it's a refusal or has a day that hasn't passed. It's then saved as given, for those spots, in place of any refusal of theirs there. No other spot, answer, refusal or survey changes.
 
 **What researchers are sent** (src/surveys.stet and src/access.stet):
-- A survey's screen gets all of its spots and no others, each with its own saved answer and whether its owner is disabled. Each plan in the list of surveys is made from the same.
+- A survey's screen gets all of its spots and no others, each with whether its owner is disabled, and with its own saved answer, or else its owner's remembered refusal of that distance. Each plan in the list of surveys is made from the same.
 - A saved answer can only be opened in three places. One is a function that opens it just for its owner, a researcher or an admin. The others are the rules on changes, and the job that checks whether a letter is still needed.
 
 **Every change** that the server can make (src/state.stet):
 - Nobody but a spot's owner can answer for it.
-- A spot that changes is unanswered again, unless it's refused and only its description changes.
+- A spot that changes loses its own answer, unless it's refused and only its description changes.
 - A change to a survey's starting place or description leaves it with no permissions.
 - No answer is erased unless one of those changes, or its spot changes or is removed, and no refusal while its spot has the same distance and owner.
+- When a refused spot is moved, removed or given away, its refusal is remembered as it was given. Nothing else is remembered as one, and it only ends when its owner answers there or the survey is deleted.
+- Nobody puts a spot under their own name at a distance that someone else has refused.
 - Only researchers and admins change surveys and spots.
 - A spot is only added or moved to a point on its survey's line.
 
 ### Where the proofs stop
-- They take Stet's word for who is calling, for their role, and for how rows are stored. They don't cover a call that panics, how long a reply takes, or what the page does with one.
+- They take Stet's word for who is calling, for their role, for which accounts are disabled, and for how rows are stored. The two queries for the researchers' screens read the rows and the accounts one after the other, and pass them to the functions that are proved. They don't cover a call that panics, how long a reply takes, or what the page does with one.
 - The privacy proofs compare two sets of saved data in which the owner's own spots, answers and surveys are the same. So they'd miss a leak that's saved into those, such as an id that counts the neighbors, or a name that a researcher types in a description. A call that's added for owners needs a proof of its own.
-- They cover the changes that this version makes, one at a time, and not rows that another saved. So two changes can clear a refusal, by moving its spot away and back.
-- A spot's owner is whoever a researcher says it is. NOTES.md asks about that.
+- They cover the changes that this version makes, one at a time, and not rows that another saved. So a permission still counts if an earlier version let its survey be reworded, and a refusal that one erased is gone.
 
 ## What's only checked as the server runs
 On every change: that a survey isn't removed or shortened from under its spots, that each spot's owner has an account, and that only researchers set other people's names.
@@ -58,6 +63,7 @@ On every change: that a survey isn't removed or shortened from under its spots, 
 - All that the page shows and sends. Page tests compare the drawing, the lists and the figures with a valley that was worked out by hand.
 - That the researchers' calls refuse everyone else, and that no other call tells a landowner of other people's spots, answers or email addresses. Tests compare what's sent with a secret and without it, to a visitor, a neighbor, a spot's former and new owners, and a demoted researcher.
 - That spots and surveys are listed once each and in order, and that the researchers' list has every survey. One test compares the whole server with a plain list of spots, on generated actions.
+- That a researcher is told how many permissions a change would end, and has to confirm it. That a spot's details and the field sheet name the others who refused its distance.
 - Which spots have no stand-in, how many new spots a hole needs, the suggested dates, and what day it is in Chile.
 - Mail. The check before an email that asks for answers is proved to need a spot that's unanswered or allowed for other dates, and 24 hours since the last. Finding that owner's spots and last email is only tested, and so is checking again when an email has had to wait.
 - Pasting, the field sheet, accounts, races, lost replies, crashes and power cuts.

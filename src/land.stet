@@ -153,6 +153,7 @@ fn reason_to_refuse(
     return changed
   }
 
+  // The privacy proof can follow `map` over a table's rows, and not `any`.
   are_current = seen.value.map(spot => access.own_terms(db, user.id, spot.id) == terms.value)
   if are_current.has(false) {
     return calls.invalid(

@@ -244,8 +244,7 @@ pub fn State.answer_for(self, id: Str) -> Private<Answer>? {
   @refusals.get((try @spots.get(id)).ground())
 }
 
-// The refusals of this spot's distance by anyone but its owner, from when the spot there was
-// theirs.
+// The refusals of this spot's distance by anyone but its present owner.
 pub fn State.refusals_by_others(self, spot: Spot) -> List<Private<Answer>> {
   claim result.is_empty() == every other: Text {
     other == spot.owner_id or @refusals.row((spot.survey_id, spot.distance, other)) is none
