@@ -4,8 +4,8 @@
 
 ### Who may see and do what
 - A **visitor** can only sign in or join. Whoever joins is a landowner, with no land until a researcher lists some.
-- A **landowner** sees their own spots and answers, and the name, starting place, description, contact and dates of the surveys that those are in. They never see another owner, another owner's spots or answers, how many of those there are, or the state of the line, so nobody is pressed by what a neighbor said.
-- A **researcher** sets up surveys, lists spots, invites landowners, and sees every answer. There's one research team, so every researcher works on every survey. A researcher who owns land answers for it like anyone else.
+- A **landowner** sees their own spots and answers, since what day a sensor has been on one, and the name, starting place, description, contact and dates of the surveys that those are in. They never see another owner, another owner's spots, answers or sensors, how many of those there are, a serial, where to lay, or the state of the line, so nobody is pressed by what a neighbor said.
+- A **researcher** sets up surveys, lists spots, invites landowners, sees every answer, and records sensors as laid and collected. There's one research team, so every researcher works on every survey. A researcher who owns land answers for it like anyone else.
 - An **admin** is a researcher who also gives out roles.
 
 ### Permission
@@ -19,6 +19,14 @@
 6. A spot is usable only if its owner's account is enabled, and they've allowed every day of the survey period, under its present starting place and description.
 7. The line is ready only when every gap, including those at both ends, is within the limit.
 8. The spots that are suggested for a gap are unanswered, would close it if they were all allowed, and are as few as possible. A gap is only said to be blocked if no unanswered spots could close it.
+
+### Sensors
+9. A sensor stays on record, where it was laid, until a researcher collects it. Meanwhile its spot can't be moved or removed, its survey can't be deleted, and the line's starting place can't change. Its row in the log then lasts, unchanged, until the survey is deleted.
+10. A spot holds one sensor, and a serial is in the ground only once, across all surveys. Collecting from an outdated page never collects a later laying.
+11. A sensor is "Collect now" exactly when it has no permission to be there today. Otherwise it's "Collect by" the last day of the unbroken run, from today, that's in the survey period and allowed by its spot's present owner. A disabled owner allows no day.
+12. Unless a spot is usable and today is in the survey period, a sensor is only recorded there once the researcher has been told why there's no permission, and has confirmed that it's already in the ground. That's judged when it's saved.
+13. The spots marked Lay are the fewest empty usable ones that, with the sensors on usable spots, leave the same too-wide gaps as all the usable spots do. Once the survey is over, none is Lay.
+14. Neither a sensor nor a mail failure ever stops an owner's answer.
 
 ## Other rules
 - Distances are whole meters from the start of the line. A gap that's exactly as wide as the limit is within it.
@@ -41,6 +49,15 @@
 - A researcher can email an owner about a survey once in 24 hours, while it isn't over, and only if they have a spot that's unanswered or allowed for other dates. A refused spot is never a reason to email them.
 - An owner who hasn't accepted their invitation gets a new one in place of that email, which ends their earlier link. If they were invited as a researcher or an admin, only an admin can send it.
 - If an email that asks for answers has to wait, as when the mail relay is down, it's dropped once the owner has nothing left to answer, their account is disabled or the survey is over. A newer one replaces it.
+- In a tie, each spot marked Lay is as far along the line as it can be. Every other empty usable spot is Spare, as all of them are once the survey is over. Trials change neither that nor when to collect, and sensors don't change the verdict or whom to ask.
+- A serial has 1 to 40 characters, ignoring case and surrounding spaces. It's shown as it was typed, without those spaces.
+- A confirmation that a sensor is already in the ground is for the reason that was given. If the reason has changed by then, the researcher is asked again. A sensor isn't recorded if its spot has been moved since the form was opened.
+- If there are several reasons to collect a sensor now, the one that's given is the first of: refused, owner disabled, unanswered, the survey hasn't started or is over, and not allowed today.
+- The Sensors tab lists "Collect now" by distance, the other sensors by date and distance, the spots to lay, and last the spares. A sensor on any other spot is recorded from that spot's details.
+- A change that a sensor stands in the way of is refused with the serial and distance of each one to collect first.
+- The field sheet has every spot that's usable or has a sensor. The sensor log has every laying, oldest first, with places and names as they were then, and times in mainland Chile.
+- When an owner's answer brings a sensor's date forward, or turns it to "Collect now", every researcher and admin who can sign in gets one email, even if the answer is for several surveys. It names the surveys and distances, and never the note. Nothing else sends it.
+- If that email has to wait, it's still sent, whatever has become of the sensor, unless its reader has been demoted or disabled meanwhile.
 - A paste of several spots adds all of them or none. An owner is known by their email address, and a name only counts when they're first invited.
 - A paste's first row is skipped as a heading if it has four cells of words, with no digit or @. No other row is skipped unless it's blank.
 - A click outside a dialog doesn't close it. Cancel and Escape do, and discard what was typed.
