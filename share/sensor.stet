@@ -1,0 +1,40 @@
+// Whether a sensor may be at a spot, and when it has to be collected.
+import time { Date }
+import ./period { Period, last_day_covered }
+import ./permission { Answer, allowed_periods }
+import ./spot { LineSpot }
+
+// Why there's no permission for a sensor. `not_whole_period` only stands in the way of laying one.
+pub type Obstacle =
+  | refused
+  | owner_disabled
+  | unanswered
+  | not_started
+  | over
+  | not_today
+  | not_whole_period
+
+// When to collect a sensor.
+pub type Due = now(Obstacle) | by(Date)
+
+pub fn due_at(spot: LineSpot, period: Period, today: Date) -> Due {
+  if spot.standing(period) is :owner_disabled { return :now(:owner_disabled) }
+  due_under(spot.answer, period, today)
+}
+
+// This goes by the answer alone. `due_at` also goes by the owner's account.
+pub fn due_under(answer: Answer?, period: Period, today: Date) -> Due {
+  if answer is none { return :now(:unanswered) }
+  if answer?.decision is some(:refuse) { return :now(:refused) }
+  if today < period.first { return :now(:not_started) }
+  if period.is_over(today) { return :now(:over) }
+  match last_day_covered(allowed_periods(answer), Period { first: today, last: period.last }) {
+    some(last) => :by(last)
+    none => :now(:not_today)
+  }
+}
+
+pub fn obstacle_to_laying(spot: LineSpot, period: Period, today: Date) -> Obstacle? {
+  if due_at(spot, period, today) is :now(obstacle) { return obstacle }
+  if spot.standing(period) is :usable { none } else { :not_whole_period }
+}
