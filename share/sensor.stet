@@ -1,8 +1,16 @@
-// Whether a sensor may be at a spot, and when it has to be collected.
+// A sensor, whether it may be at its spot, and when it has to be collected.
 import time { Date }
+import unicode
 import ./period { Period, last_day_covered }
 import ./permission { Answer, allowed_periods }
 import ./spot { LineSpot }
+import ./survey { Distance }
+
+pub type Serial = Text
+  where 1 <= unicode.trim(it).char_count() <= 40, "Enter a serial of 1 to 40 characters."
+
+// A sensor that's in the ground, as researchers see it. Each laying has an id of its own.
+pub data Sensor { key id: Text, serial: Text, distance: Distance, since: Date }
 
 // Why there's no permission for a sensor. `not_whole_period` only stands in the way of laying one.
 pub type Obstacle =

@@ -5,6 +5,7 @@ import server/backend { Staff, User }
 import server/members { Member, Members }
 import server/private_rows { Private }
 import ../share/permission { Answer }
+import ../share/sensor { Sensor }
 import ../share/spot { LineSpot, Refusal }
 import ../share/survey { Survey, Terms }
 import ./account
@@ -157,6 +158,16 @@ pub fn survey(db: State, _: Staff, id: Str) -> Survey {
 
 pub fn spot(db: State, _: Staff, id: Str) -> Spot {
   db.spots.get(id) else fail calls.not_found("That spot has been removed.")
+}
+
+// The sensors that a survey has in the ground, in order along the line.
+pub fn sensors(db: State, _: Staff, survey_id: Str) -> List<Sensor> {
+  db.sensors.all().under(survey_id).values().map(laying => Sensor {
+    id: laying.id,
+    serial: laying.serial,
+    distance: laying.distance,
+    since: laying.laid.day,
+  })
 }
 
 pub fn is_refused(db: State, staff: Staff, spot_id: Str) -> Bool {

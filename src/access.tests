@@ -7,6 +7,7 @@ import ./account { email_of, joined, mailed_code, signed_in }
 import ./main { play }
 import ./people { invited }
 import ./samples { add_valley, all_april, answering, own_spots, spot_of, spots_in }
+import ./sensors
 import ./spots
 import ./owners
 import ./surveys
@@ -262,17 +263,21 @@ fn set_up_users(name: Str) -> Customer {
   admin.send(Server.owners.ask(survey_id, spots_in(admin, survey_id)[0].owner_id))
   user.send(answering(user, [400], all_april(), "{name} has the key"))
   _ = admin.send(Server.pasting.add_spots(survey_id, "1200,{name}'s well,,{email_of(name)}"))
+  listed = spots_in(admin, survey_id)
+  _ = admin.send(Server.sensors.lay(listed[0].id, 400, "{name}'s first", :not_started))
+  laid = admin.send(Server.surveys.line(survey_id)).sensors[0]
 
   // Each of these only works once, so it's on a spot that nothing later needs.
-  listed = spots_in(admin, survey_id)
   admin.send(Server.spots.remove(Seen.of(listed[2])))
   admin.send(Server.spots.change(Seen.of(listed[1]), spot_of(name, 800, "{name}'s barn")))
+  admin.send(Server.sensors.collect(survey_id, Seen.of(laid)))
+  _ = admin.send(Server.sensors.lay(listed[3].id, 1_200, "{name}'s second", :unanswered))
   Customer {
     people: [user],
     staff: [copy admin, copy clerk],  // They may see every user's data.
     staff_only: [
-      "/_calls/owners/*", "/_calls/pasting/*", "/_calls/people/*", "/_calls/spots/*",
-      "/_calls/surveys/*",
+      "/_calls/owners/*", "/_calls/pasting/*", "/_calls/people/*", "/_calls/sensors/*",
+      "/_calls/spots/*", "/_calls/surveys/*",
     ],
     refused: [(signed_out, "/_calls/account/my_name"), (clerk, only_for_admins)],
     leavers: [(leaver, admin.new_call(Server.people.set_disabled(leaver_id, true)))],

@@ -9,6 +9,7 @@ import ./owners
 import ./pasting
 import ./people
 import ./reset
+import ./sensors
 import ./spots
 import ./state { database }
 import ./surveys
@@ -28,6 +29,7 @@ pub fn add(edit router: backend.Router) {
   pasting.add_routes(edit router)
   people.add_routes(edit router)
   reset.add_routes(edit router)
+  sensors.add_routes(edit router)
   spots.add_routes(edit router)
   surveys.add_routes(edit router)
   backend.add_sign_out(edit router, database)

@@ -1,5 +1,7 @@
 // What the server saves, and the rules that it follows. Rows are held in memory, and each change is
 // synced to a log on disk before the reply is sent.
+import time { Date, TimeOfDay }
+import unicode
 import server/members
 import server/private_rows { Private }
 import server/saved_state
@@ -30,6 +32,34 @@ pub SpotIndexes is store.Indexes<Text, Spot> {
   }
 }
 
+// A survey's id and a distance.
+pub type Position = (Text, Int)
+
+pub fn Spot.position(self) -> Position { (@survey_id, @distance) }
+
+// Who recorded something, and when that was in Chile.
+pub data Visit { name: Text, day: Date, time: TimeOfDay }
+
+// The place and the names are copies, since the log outlasts spots and invitations.
+pub data Laying {
+  id: Text,
+  serial: Text,
+  distance: Distance,
+  place: Text,
+  owner_name: Text,
+  laid: Visit,
+}
+
+pub data PastLaying { laying: Laying, collected: Visit }
+
+pub data SensorIndexes { serial: store.Index<Text> }
+
+pub SensorIndexes is store.Indexes<Position, Laying> {
+  fn add_keys(edit self, _position: Position, laying: Laying) {
+    @serial.add_unique(unicode.name_key(laying.serial))
+  }
+}
+
 pub type State {
   // By user id. Show these to others, and not email addresses.
   pub names: store.Table<Text, Name> = store.Table(),
@@ -45,6 +75,12 @@ pub type State {
 
   // When each owner was last asked by mail, by survey id and then user id.
   pub asked: store.Table<(Text, Text), Moment> = store.Table(),
+
+  // The sensors that are in the ground.
+  pub sensors: store.Table<Position, Laying, store.InMemory, SensorIndexes> = store.Table(),
+
+  // A sensor moves here when it's collected. These are by survey id and then the laying's id.
+  pub past_layings: store.Table<(Text, Text), PastLaying> = store.Table(),
 }
 
 pub State is store.Tables
@@ -70,7 +106,7 @@ pub State is saved_state.Stored {
   // This runs after every change, whichever mutation, job or sign-up made it. If a rule is broken,
   // nothing is saved. state.tests breaks each one on purpose.
   fn rules(before: State, after: State, edit tx: saved_state.Tx) {
-    State { names, surveys, spots, answers, refusals, asked: _ } = after
+    State { names, surveys, spots, answers, refusals, asked: _, sensors, past_layings } = after
     is_researcher = tx.role >= Role.researcher.rank()
 
     only_own_name = names.all_changes(before.names, (member_id, _, _) => member_id == tx.user_id)
@@ -173,6 +209,35 @@ pub State is saved_state.Stored {
     kept_not_taken_over =
       tx.keeps_rule("nobody gives themselves a spot where someone else has refused", not_taken_over)
     proved require kept_not_taken_over
+
+    sensors_stay = sensors.all_changes(before.sensors, (_, _, _) => false)
+      and past_layings.all_changes(before.past_layings, (_, _, _) => false)
+    kept_sensors =
+      tx.keeps_rule("only researchers lay and collect sensors", is_researcher or sensors_stay)
+    proved require kept_sensors
+
+    is_collected = sensors.all_changes(before.sensors, (position, old_laying, laying) => {
+      match old_laying {
+        some(left) => laying is none and past_layings.get((position.0, left.id))?.laying == left
+        none => true
+      }
+    })
+
+    kept_collected =
+      tx.keeps_rule("a sensor's record only changes by being logged as collected", is_collected)
+    proved require kept_collected
+
+    log_lasts = past_layings.all_changes(before.past_layings, (key, old_row, new_row) => {
+      match new_row {
+        some(row) =>
+          old_row is none and before.sensors.get((key.0, row.laying.distance)) == row.laying
+        none => not surveys.has(key.0)
+      }
+    })
+
+    kept_log =
+      tx.keeps_rule("the log has only real layings, and lasts as long as its survey", log_lasts)
+    proved require kept_log
   }
 
   fn invariants(before: State, after: State, edit checks: saved_state.Checks) {
@@ -300,5 +365,6 @@ pub fn State.remove_survey(edit self, id: Str) {
 
   for ground in @refusals.all().under(id).keys() { @refusals.remove(ground) }
   for key in @asked.all().under(id).keys() { @asked.remove(key) }
+  for key in @past_layings.all().under(id).keys() { @past_layings.remove(key) }
   @surveys.remove(id)
 }

@@ -1,11 +1,11 @@
 // These tests break each rule on purpose. The mutations never do, so nothing else would notice if a
 // rule were weakened or removed.
-import ../share/period { days }
+import ../share/period { day, days }
 import ../share/permission { answered }
 import ./samples { all_april, valley }
 
 // Ann has refused her orchard and allowed her well, and Bo hasn't answered for his field. He
-// refused his barn while it had another id.
+// refused his barn while it had another id. Ann's gate has a sensor, and has had another.
 fn sample_state() -> State {
   var db = State {}
   for id in ["ann", "bo", "cy", "admin"] { db.names.insert(id, "Someone") }
@@ -17,7 +17,32 @@ fn sample_state() -> State {
   db.answers.insert("well", Private("ann", answered(all_april())))
   db.spots.insert("barn", barn())
   db.refusals.insert(barn().ground(), Private("bo", answered(:refuse)))
+  db.spots.insert("gate", gate())
+  db.sensors.insert(gate().position(), at_gate("second"))
+  db.past_layings.insert(("valley", "first"), PastLaying {
+    laying: at_gate("first"),
+    collected: visit(),
+  })
+
   db
+}
+
+fn gate() -> Spot { Spot { ..orchard(), distance: 100, place: "Gate" } }
+
+fn visit() -> Visit {
+  Visit { name: "Someone", day: day("04-06"), time: time.time_of_day(Moment.epoch()) }
+}
+
+fn at_gate(id: Str) -> Laying {
+  Laying { id, serial: id, distance: 100, place: "Gate", owner_name: "Someone", laid: visit() }
+}
+
+fn State.collect_at_gate(edit self) {
+  @sensors.remove(gate().position())
+  @past_layings.put(("valley", "second"), PastLaying {
+    laying: at_gate("second"),
+    collected: visit(),
+  })
 }
 
 fn barn() -> Spot {
@@ -165,6 +190,27 @@ test "nobody gives themselves a spot where someone else has refused" {
   expect not is_allowed("admin", db => {
     db.spots.remove("barn")
     db.spots.put(each("barn", "field", "new"), Spot { ..barn(), owner_id: "admin" })
+  })
+}
+
+test "only researchers lay and collect sensors" {
+  user_id = each("admin", "ann")
+  at_well = Laying { ..at_gate("third"), distance: 600 }
+  expect is_allowed(user_id, db => db.sensors.put(well().position(), at_well))
+    == (user_id == "admin")
+  expect is_allowed(user_id, db => db.collect_at_gate()) == (user_id == "admin")
+}
+
+test "a sensor's record only changes by being logged as collected" {
+  expect not is_allowed("admin", db => db.sensors.remove(gate().position()))
+  expect not is_allowed("admin", db => db.sensors.put(gate().position(), at_gate("third")))
+}
+
+test "the log has only real layings, and lasts as long as its survey" {
+  expect not is_allowed("admin", db => db.past_layings.remove(("valley", "first")))
+  (id, laying) = each(("first", at_gate("second")), ("third", at_gate("third")))
+  expect not is_allowed("admin", db => {
+    db.past_layings.put(("valley", id), PastLaying { laying, collected: visit() })
   })
 }
 

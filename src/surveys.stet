@@ -5,6 +5,7 @@ import server/backend { Now, Staff, Tx }
 import server/members { Members }
 import ../share/period { Period }
 import ../share/plan { Plan }
+import ../share/sensor { Sensor }
 import ../share/spot { LineSpot }
 import ../share/survey { Survey }
 import ./access
@@ -49,7 +50,7 @@ spec fn has_own_plan(listed: ListedSurvey, db: State, accounts: Members, staff: 
 }
 
 // The page works out the plan from this, so that it can try other dates and answers at once.
-pub data Line { summary: Summary, spots: List<LineSpot>, today: Date }
+pub data Line { summary: Summary, spots: List<LineSpot>, sensors: List<Sensor>, today: Date }
 
 export query line(staff: Staff, now: Now, id: Text) -> Line {
   line_in(database.state(), database.members(), staff, now, id)
@@ -64,7 +65,8 @@ fn line_in(db: State, accounts: Members, staff: Staff, now: Moment, id: Str) -> 
 
   survey = access.survey(db, staff, id)
   spots = access.line_spots(db, accounts, staff, id)
-  Line { summary: Summary(id, survey, spots), spots, today: calendar.today(now) }
+  sensors = access.sensors(db, staff, id)
+  Line { summary: Summary(id, survey, spots), spots, sensors, today: calendar.today(now) }
 }
 
 // Returns the new survey's id.

@@ -258,6 +258,7 @@
   "text: Editing": "Editando",
   "text: Enter a date.": "Ingrese una fecha.",
   "text: Enter a name of up to 100 characters.": "Ingrese un nombre de hasta 100 caracteres.",
+  "text: Enter a serial of 1 to 40 characters.": "Ingrese un número de serie de 1 a 40 caracteres.",
   "text: Enter a whole number.": "Ingrese un número entero.",
   "text: Enter the year in full.": "Ingrese el año completo.",
   "text: Enter whole meters, from 0 to 5,000,000.": "Ingrese metros enteros, de 0 a 5.000.000.",
@@ -306,9 +307,12 @@
   "text: That owner has nothing left to answer.": "A ese propietario no le queda nada por responder.",
   "text: That owner's account is disabled.": "La cuenta de ese propietario está desactivada.",
   "text: That password is too common.": "Esa contraseña es demasiado común.",
+  "text: That spot already has a sensor, {serial}.": "Ese punto ya tiene un sensor, {serial}.",
+  "text: That spot has been moved to {distance} m, so nothing was saved.": "Ese punto se trasladó a {distance} m, así que no se guardó nada.",
   "text: That spot has been removed.": "Ese punto fue quitado.",
   "text: That spot is no longer listed on your land.": "Ese punto ya no figura en su terreno.",
   "text: That survey has been deleted, or never existed.": "Ese estudio fue eliminado o nunca existió.",
+  "text: That was already recorded as collected, so nothing was changed.": "Ese retiro ya estaba registrado, así que no se cambió nada.",
   "text: That was saved, but the server's reply was lost. Please reload the page.": "Se guardó, pero se perdió la respuesta del servidor. Vuelva a cargar la página.",
   "text: That was saved, but this page couldn't be brought up to date. {reason}": "Se guardó, pero no se pudo actualizar la página. {reason}",
   "text: That was saved, but this page is out of date. Please reload it.": "Se guardó, pero esta página está desactualizada. Vuelva a cargarla.",
@@ -373,5 +377,6 @@
   "text: {distance} m is past the end of the line, which is {length} m long.": "{distance} m queda más allá del final de la línea, que mide {length} m.",
   "text: {email} is new here, so give their name too.": "{email} aún no tiene cuenta, así que indique también su nombre.",
   "text: {reason} An earlier try may have been saved, so please check.": "{reason} Puede que un intento anterior se haya guardado, así que revíselo.",
+  "text: {serial} is already in the ground, at {distance} m in {survey}. Record it as collected first.": "{serial} ya está instalado, a {distance} m en {survey}. Registre primero su retiro.",
   "text: “{email}” isn't an email address.": "«{email}» no es una dirección de correo."
 }

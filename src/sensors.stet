@@ -1,0 +1,87 @@
+// Researchers record the sensors that they lay and collect.
+import calls { Seen }
+import unicode
+import server/backend { Staff, Tx }
+import ../share/sensor { Obstacle, Sensor, Serial, obstacle_to_laying }
+import ../share/survey { Distance }
+import ./access
+import ./account
+import ./calendar
+import ./state { Laying, PastLaying, Position, State, Visit }
+
+// If there's no permission, this saves nothing and returns why. The researcher can then send that
+// back in `confirmed`, to say that the sensor is in the ground all the same.
+export mutation lay(
+  staff: Staff,
+  edit db: State,
+  edit tx: Tx,
+  spot_id: Text,
+  distance: Distance,
+  serial: Serial,
+  confirmed: Obstacle? = none,
+) -> Obstacle? {
+  spot = access.spot(db, staff, spot_id)
+  if spot.distance != distance {
+    fail calls.invalid(`That spot has been moved to {distance} m, so nothing was saved.`)
+      .with_value("distance", "{spot.distance}")
+  }
+
+  check_free(db, staff, spot.position(), serial)
+
+  laid = visit(db, tx)
+  listed = access.line_spot(db, tx.members, staff, spot_id)
+  obstacle = obstacle_to_laying(listed, access.survey(db, staff, spot.survey_id).period, laid.day)
+  if obstacle is not none and obstacle != confirmed { return obstacle }
+
+  db.sensors.insert(spot.position(), Laying {
+    id: tx.new_id(),
+    serial: unicode.trim(serial),
+    distance,
+    place: spot.place,
+    owner_name: listed.owner_name,
+    laid,
+  })
+
+  none
+}
+
+fn check_free(db: State, staff: Staff, position: Position, serial: Str) {
+  if db.sensors.get(position) is some(there) {
+    fail calls.invalid(`That spot already has a sensor, {serial}.`)
+      .with_value("serial", there.serial)
+  }
+
+  if db.sensors.find(it => it.serial, unicode.name_key(serial)) is some(((survey_id, _), other)) {
+    fail calls.invalid(
+      `{serial} is already in the ground, at {distance} m in {survey}. Record it as collected first.`,
+      field: "serial",
+    )
+      .with_value("serial", other.serial)
+      .with_value("distance", "{other.distance}")
+      .with_value("survey", access.survey(db, staff, survey_id).name)
+  }
+}
+
+// This goes by the laying's id, since the same sensor may have been laid there again.
+export mutation collect(
+  _: Staff,
+  edit db: State,
+  edit tx: Tx,
+  survey_id: Text,
+  seen: Seen<Sensor>,
+) {
+  position: Position = (survey_id, seen.value.distance)
+  laying = db.sensors.get(position) else fail already_collected()
+  if laying.id != seen.value.id { fail already_collected() }
+  db.past_layings.insert((survey_id, laying.id), PastLaying { laying, collected: visit(db, tx) })
+  db.sensors.remove(position)
+}
+
+fn already_collected() -> calls.CallError {
+  calls.not_found("That was already recorded as collected, so nothing was changed.")
+}
+
+fn visit(db: State, tx: Tx) -> Visit {
+  local = calendar.local_time(tx.now)
+  Visit { name: account.name_of(db, tx.user_id), day: local.date, time: local.time }
+}

@@ -1,0 +1,106 @@
+import server/scenarios { kill, start, stored_rows, wait }
+import ../share/period { day, days }
+import ./field_work { Field, answer, by_april, laying }
+import ./main { play }
+import ./samples { spot_of, spots_in }
+import ./spots
+import ./surveys
+
+with scenarios
+
+test "a sensor is on record from the day it's laid until it's collected, through a restart" {
+  play(() => {
+    field = Field()
+    field.lay("S2", 600)
+    wait(18h)  // It's April 7 in UTC, and not yet in Chile.
+    field.lay(" s1\u{a0}", 300)
+    kill()
+    start([])
+    expect field.line().sensors.map(it => (it.serial, Int(it.distance), it.since))
+      == [("s1", 300, day("04-06")), ("S2", 600, day("04-06"))]
+    expect field.due(300) == by_april(18) and field.due(600) == by_april(18)
+
+    field.raul.send(field.collecting(300))
+    expect field.serials() == ["S2"]
+  })
+}
+
+test "with no permission, a sensor is only saved once the present reason has been confirmed" {
+  play(() => {
+    field = Field()
+    shown = field.spot(650)
+    answer(field.cy, [650], :allow([days("04-01", "04-10")]))
+    expect field.ines.send(laying(shown, "S3")) == :not_whole_period
+    answer(field.cy, [650], :refuse)
+    expect field.ines.send(laying(shown, "S3", :not_whole_period)) == :refused
+    expect field.serials().is_empty()
+
+    expect field.ines.send(laying(shown, "S3", :refused)) is none
+    expect field.due(650) == :now(:refused)
+  })
+}
+
+test "a spot holds one sensor, and a serial is in the ground once across all surveys" {
+  play(() => {
+    field = Field()
+    other = Field { ..field, id: field.ines.send(Server.surveys.add(samples.valley())) }
+    _ = field.ines.send(Server.spots.add(other.id, spot_of("Ann", 900)))
+    answer(field.ann, [900], samples.all_april())
+    field.lay("S3", 650)
+    answer(field.cy, [650], :refuse)
+    expect field.ines.send(laying(field.spot(650), "S4", :refused)) fails e
+      and e.message == "That spot already has a sensor, S3."
+    expect other.lay(" s3 ", 900) fails e
+      and e.message.starts_with("S3 is already in the ground, at 650 m in Aconcagua crossing.")
+
+    field.ines.send(field.collecting(650))
+    other.lay(" s3 ", 900)
+    expect field.serials().is_empty() and other.serials() == ["s3"]
+  })
+}
+
+test "a serial has 1 to 40 characters, in any alphabet" {
+  expect Serial.of(each("", " \u{a0} ")) is none and Serial.of("x".repeat(41)) is none
+  play(() => {
+    field = Field()
+    field.lay(Serial.of(" {"Ñ".repeat(40)} ") else never, 300)
+    expect field.lay(Serial.of("ñ".repeat(40)) else never, 350) fails e and e.field == "serial"
+
+    // The key for this one is three times its size.
+    field.lay(Serial.of("\u{1d160}".repeat(40)) else never, 350)
+  })
+}
+
+test "a sensor isn't recorded at a spot that has moved since it was shown" {
+  play(() => {
+    field = Field()
+    shown = field.spot(600)
+    field.raul.send(Server.spots.change(Seen.of(shown), spot_of("Bo", 610)))
+    expect field.ines.send(laying(shown, "S2", :unanswered)) fails e
+      and e.message == "That spot has been moved to 610 m, so nothing was saved."
+    expect field.serials().is_empty()
+  })
+}
+
+test "collecting from an outdated page never collects a later laying" {
+  play(() => {
+    field = Field()
+    field.lay("S2", 600)
+    from_old_page = field.collecting(600)
+    field.ines.send(field.collecting(600))
+    expect field.raul.send(from_old_page) fails e and e.kind is :not_found
+    field.lay("S2", 600)
+    expect field.raul.send(from_old_page) fails e and e.kind is :not_found
+    expect field.serials() == ["S2"] and stored_rows("past_layings").size == 1
+  })
+}
+
+test "an owner can neither lay nor collect a sensor, even on their own land" {
+  play(() => {
+    field = Field()
+    field.lay("S1", 300)
+    expect field.ann.send(laying(field.spot(350), "S2")) fails e and e.kind is :forbidden
+    expect field.ann.send(field.collecting(300)) fails e and e.kind is :forbidden
+    expect field.serials() == ["S1"]
+  })
+}
