@@ -7,7 +7,7 @@ import ../share/survey { Distance }
 import ./access
 import ./account
 import ./calendar
-import ./state { Laying, PastLaying, Position, State, Visit }
+import ./state { Laying, PastLaying, Position, Spot, State, Visit }
 
 // If there's no permission, this saves nothing and returns why. The researcher can then send that
 // back in `confirmed`, to say that the sensor is in the ground all the same.
@@ -84,4 +84,21 @@ fn already_collected() -> calls.CallError {
 fn visit(db: State, tx: Tx) -> Visit {
   local = calendar.local_time(tx.now)
   Visit { name: account.name_of(db, tx.user_id), day: local.date, time: local.time }
+}
+
+// ## Changes that have to wait for a sensor to be collected
+
+pub fn check_none_at(db: State, spot: Spot) {
+  if db.sensors.get(spot.position()) is some(laying) { fail collect_first([laying]) }
+}
+
+pub fn check_none_in(db: State, survey_id: Str) {
+  if db.sensors.count_under(survey_id) > 0 {
+    fail collect_first(db.sensors.all().under(survey_id).values())
+  }
+}
+
+fn collect_first(layings: [Laying]) -> calls.CallError {
+  calls.invalid(`That can't be done while a sensor is in the ground. First collect {sensors}.`)
+    .with_value("sensors", layings.map(it => "{it.serial} ({it.distance} m)").join(", "))
 }

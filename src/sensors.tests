@@ -1,7 +1,10 @@
+import calls { Edit }
 import server/scenarios { kill, start, stored_rows, wait }
 import ../share/period { day, days }
-import ./field_work { Field, answer, by_april, laying }
+import ../share/survey { Survey }
+import ./field_work { Field, answer, by_april, laying, west_to_east }
 import ./main { play }
+import ./people
 import ./samples { spot_of, spots_in }
 import ./spots
 import ./surveys
@@ -102,5 +105,57 @@ test "an owner can neither lay nor collect a sensor, even on their own land" {
     expect field.ann.send(laying(field.spot(350), "S2")) fails e and e.kind is :forbidden
     expect field.ann.send(field.collecting(300)) fails e and e.kind is :forbidden
     expect field.serials() == ["S1"]
+  })
+}
+
+// ## While a sensor is in the ground
+
+fn Field.update(self, survey: Survey, confirmed: Int = 0) {
+  _ = @ines.send(Server.surveys.update(@id, Edit.of(@line().summary.survey, survey), confirmed))
+}
+
+fn names(refusal: calls.CallError, listed: Str) -> Bool {
+  refusal.message == "That can't be done while a sensor is in the ground. First collect {listed}."
+}
+
+test "its spot, its survey and the line's start stay, and each refusal names what to collect" {
+  play(() => {
+    field = Field()
+    (spot, summary) = (Seen.of(field.spot(600)), Seen.of(field.line().summary))
+    field.lay("S2", 600)
+    field.lay("S1", 300)
+    expect field.ines.send(Server.spots.change(spot, spot_of("Bo", 601))) fails e
+      and names(e, "S2 (600 m)")
+    expect field.ines.send(Server.spots.remove(spot)) fails e and names(e, "S2 (600 m)")
+    both = "S1 (300 m), S2 (600 m)"
+    expect field.ines.send(Server.surveys.remove(summary)) fails e and names(e, both)
+    expect field.update(Survey { ..west_to_east(), start_name: "North" }, each(0, 4)) fails e
+      and names(e, both)
+
+    field.raul.send(field.collecting(600))
+    field.ines.send(Server.spots.remove(spot))
+    field.raul.send(field.collecting(300))
+    field.update(Survey { ..west_to_east(), start_name: "North" }, 3)
+    field.ines.send(Server.surveys.remove(Seen.of(field.line().summary)))
+    expect stored_rows("past_layings").is_empty()
+  })
+}
+
+test "every other change works, even one that ends its permission" {
+  play(() => {
+    field = Field()
+    field.lay("S1", 300)
+    field.lay("S2", 600)
+    field.ines.send(Server.people.set_disabled(field.spot(600).owner_id, true))
+    expect field.due(600) == :now(:owner_disabled)
+    field.ines.send(Server.people.set_disabled(field.spot(600).owner_id, false))
+    expect field.due(600) == by_april(18)
+
+    field.ines.send(Server.spots.change(Seen.of(field.spot(300)), spot_of("Ann", 300, "The well")))
+    expect field.due(300) == :now(:unanswered)
+    field.update(Survey { ..west_to_east(), period: days("04-07", "04-18") })
+    expect field.due(600) == :now(:not_started)
+    field.update(Survey { ..west_to_east(), purpose: "We will set off explosives" }, 3)
+    expect field.due(600) == :now(:unanswered) and field.serials() == ["S1", "S2"]
   })
 }

@@ -9,6 +9,7 @@ import ../share/survey { Distance, Name }
 import ./access
 import ./account_mail
 import ./people
+import ./sensors
 import ./state { Spot, State }
 
 // The email says who the owner is. `owner_name` is only used to invite one who has no account.
@@ -64,6 +65,7 @@ Revision is backend.Change {
     id = @seen.value.id
     @seen.check_unchanged(access.line_spot(db, tx.members, staff, id))
     saved = access.spot(db, staff, id)
+    if @details.distance != saved.distance { sensors.check_none_at(db, saved) }
     spot = prepare(staff, edit db, edit tx, id, saved.survey_id, @details)
     db.change_spot(id, spot, access.is_refused(db, staff, id))
 
@@ -76,6 +78,7 @@ Revision is backend.Change {
 export mutation remove(staff: Staff, edit db: State, edit tx: Tx, seen: Seen<LineSpot>) {
   id = seen.value.id
   seen.check_unchanged(access.line_spot(db, tx.members, staff, id))
+  sensors.check_none_at(db, access.spot(db, staff, id))
   db.remove_spot(id, access.is_refused(db, staff, id))
 }
 

@@ -238,10 +238,28 @@ pub State is saved_state.Stored {
     kept_log =
       tx.keeps_rule("the log has only real layings, and lasts as long as its survey", log_lasts)
     proved require kept_log
+
+    spots_stay = spots.all_changes(before.spots, (_, old_spot, new_spot) => match old_spot {
+      some(left) => new_spot?.position() == left.position() or not sensors.has(left.position())
+      none => true
+    })
+
+    kept_spots = tx.keeps_rule("a spot isn't moved or removed from under a sensor", spots_stay)
+    proved require kept_spots
+
+    starts_stay = surveys.all_changes(before.surveys, (id, old_survey, survey) => {
+      old_survey is none
+        or old_survey?.start_name == survey?.start_name
+        or sensors.count_under(id) == 0
+    })
+
+    kept_starts =
+      tx.keeps_rule("a survey with a sensor isn't deleted, and keeps its start", starts_stay)
+    proved require kept_starts
   }
 
   fn invariants(before: State, after: State, edit checks: saved_state.Checks) {
-    State { names, surveys, spots, .. } = after
+    State { names, surveys, spots, sensors, .. } = after
 
     is_on_line = spots.all_new_values(
       before.spots,
@@ -261,6 +279,13 @@ pub State is saved_state.Stored {
     has_owner = spots.all_new_values(before.spots, spot => spot.owner_id, id => names.has(id))
       and names.all_changes(before.names, (id, _, _) => names.has(id) or not after.owns_land(id))
     checks.guard_rule("a spot's owner has an account", has_owner)
+
+    is_at_spot = sensors.all_changes(before.sensors, (position, _, laying) => {
+      laying is none
+        or (laying?.distance == position.1 and spots.find(it => it.position, position) is not none)
+    })
+
+    checks.guard_rule("a sensor is at a spot", is_at_spot)
   }
 }
 

@@ -5,7 +5,8 @@ import ../share/permission { answered }
 import ./samples { all_april, valley }
 
 // Ann has refused her orchard and allowed her well, and Bo hasn't answered for his field. He
-// refused his barn while it had another id. Ann's gate has a sensor, and has had another.
+// refused his barn while it had another id. In another survey, Ann's gate has a sensor, and has
+// had one before.
 fn sample_state() -> State {
   var db = State {}
   for id in ["ann", "bo", "cy", "admin"] { db.names.insert(id, "Someone") }
@@ -17,9 +18,10 @@ fn sample_state() -> State {
   db.answers.insert("well", Private("ann", answered(all_april())))
   db.spots.insert("barn", barn())
   db.refusals.insert(barn().ground(), Private("bo", answered(:refuse)))
+  db.surveys.insert("coast", valley())
   db.spots.insert("gate", gate())
   db.sensors.insert(gate().position(), at_gate("second"))
-  db.past_layings.insert(("valley", "first"), PastLaying {
+  db.past_layings.insert(("coast", "first"), PastLaying {
     laying: at_gate("first"),
     collected: visit(),
   })
@@ -27,7 +29,9 @@ fn sample_state() -> State {
   db
 }
 
-fn gate() -> Spot { Spot { ..orchard(), distance: 100, place: "Gate" } }
+fn gate() -> Spot {
+  Spot { ..orchard(), survey_id: "coast", distance: 100, place: "Gate" }
+}
 
 fn visit() -> Visit {
   Visit { name: "Someone", day: day("04-06"), time: time.time_of_day(Moment.epoch()) }
@@ -39,7 +43,7 @@ fn at_gate(id: Str) -> Laying {
 
 fn State.collect_at_gate(edit self) {
   @sensors.remove(gate().position())
-  @past_layings.put(("valley", "second"), PastLaying {
+  @past_layings.put(("coast", "second"), PastLaying {
     laying: at_gate("second"),
     collected: visit(),
   })
@@ -207,11 +211,39 @@ test "a sensor's record only changes by being logged as collected" {
 }
 
 test "the log has only real layings, and lasts as long as its survey" {
-  expect not is_allowed("admin", db => db.past_layings.remove(("valley", "first")))
+  expect not is_allowed("admin", db => db.past_layings.remove(("coast", "first")))
   (id, laying) = each(("first", at_gate("second")), ("third", at_gate("third")))
   expect not is_allowed("admin", db => {
-    db.past_layings.put(("valley", id), PastLaying { laying, collected: visit() })
+    db.past_layings.put(("coast", id), PastLaying { laying, collected: visit() })
   })
+}
+
+test "a spot isn't moved or removed from under a sensor" {
+  expect not is_allowed("admin", db => db.spots.remove("gate"))
+  expect not is_allowed("admin", db => db.spots.put("gate", Spot { ..gate(), distance: 101 }))
+  expect is_allowed("admin", db => db.spots.put("gate", Spot {
+    ..gate(),
+    place: "Stile",
+    owner_id: "bo",
+  }))
+}
+
+test "a survey with a sensor isn't deleted, and keeps its start" {
+  expect not is_allowed("admin", db => db.remove_survey("coast"))
+  expect not is_allowed("admin", db => db.surveys.put("coast", Survey {
+    ..valley(),
+    start_name: "East",
+  }))
+
+  expect is_allowed("admin", db => db.surveys.put("coast", Survey { ..valley(), purpose: "" }))
+}
+
+test "a sensor is at a spot" {
+  (key, distance) = each((601, Distance(601)), (600, Distance(601)))
+  expect not is_allowed("admin", db => db.sensors.put(("valley", key), Laying {
+    ..at_gate("third"),
+    distance,
+  }))
 }
 
 test "every spot is on the line of a survey that exists" {

@@ -10,6 +10,7 @@ import ../share/spot { LineSpot }
 import ../share/survey { Survey }
 import ./access
 import ./calendar
+import ./sensors
 import ./state { database, State }
 
 // A survey, and how much would be lost with it.
@@ -65,8 +66,12 @@ fn line_in(db: State, accounts: Members, staff: Staff, now: Moment, id: Str) -> 
 
   survey = access.survey(db, staff, id)
   spots = access.line_spots(db, accounts, staff, id)
-  sensors = access.sensors(db, staff, id)
-  Line { summary: Summary(id, survey, spots), spots, sensors, today: calendar.today(now) }
+  Line {
+    summary: Summary(id, survey, spots),
+    spots,
+    sensors: access.sensors(db, staff, id),
+    today: calendar.today(now),
+  }
 }
 
 // Returns the new survey's id.
@@ -104,6 +109,7 @@ export mutation update(
     fail calls.invalid("That would leave some spots past the end of the line.", field: "length")
   }
 
+  if survey.start_name != saved.start_name { sensors.check_none_in(db, id) }
   if survey.terms() != saved.terms() {
     ending = access.allowed_spots(db, staff, id)
     if not ending.is_empty() and ending.size != confirmed {
@@ -126,6 +132,7 @@ export mutation remove(staff: Staff, edit db: State, edit tx: Tx, seen: Seen<Sum
   id = seen.value.id
   spots = access.line_spots(db, tx.members, staff, id)
   seen.check_unchanged(Summary(id, access.survey(db, staff, id), spots))
+  sensors.check_none_in(db, id)
   db.remove_survey(id)
 }
 

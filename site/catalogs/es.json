@@ -291,6 +291,7 @@
   "text: Suggestions": "Sugerencias",
   "text: That account has been disabled.": "Esa cuenta fue desactivada.",
   "text: That account needs a code to sign in, and this page can't take one.": "Esa cuenta necesita un código para ingresar, y esta página no puede recibirlo.",
+  "text: That can't be done while a sensor is in the ground. First collect {sensors}.": "Eso no se puede hacer mientras haya un sensor instalado. Primero retire {sensors}.",
   "text: That changed just as you pressed it, so nothing was done. Please check it and press again.": "Eso cambió justo cuando lo presionó, así que no se hizo nada. Revíselo y presione de nuevo.",
   "text: That code is wrong or has expired.": "Ese código es incorrecto o venció.",
   "text: That could be two numbers. Write {whole} or {decimal}.": "Eso puede leerse de dos maneras. Escriba {whole} o {decimal}.",
