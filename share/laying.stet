@@ -1,11 +1,40 @@
-// Which of the usable spots need a sensor.
+// What the crew has to do at each spot, and which of the usable ones need a sensor.
 import time { Date }
 import ./plan { distances }
+import ./sensor { Due, Sensor, due_at }
 import ./spot { LineSpot }
 import ./survey { Distance, Survey, Width }
 
+pub type Task = collect(Sensor, Due) | lay | spare
+
+// Each spot that's usable or has a sensor has a task. Pass this what's saved, and never a trial,
+// since a crew will go by it.
+pub fn tasks_for(
+  survey: Survey,
+  spots: [LineSpot],
+  sensors: [Sensor],
+  today: Date,
+) -> Map<Distance, Task> {
+  in_ground = Map.of(sensors, it => (it.distance, it))
+  to_lay = Set.of(spots_to_lay(survey, spots, Set.of(in_ground.keys()), today))
+  var tasks = Map<Distance, Task>()
+  for spot in spots {
+    if in_ground.get(spot.distance) is some(sensor) {
+      tasks[spot.distance] = :collect(sensor, due_at(spot, survey.period, today))
+    } else if spot.standing(survey.period) is :usable {
+      tasks[spot.distance] = if to_lay.has(spot.distance) { :lay } else { :spare }
+    }
+  }
+
+  tasks
+}
+
+pub fn Task.serial(self) -> Text {
+  if self is :collect(sensor, _) { sensor.serial } else { "" }
+}
+
 // The spots that are marked Lay, in order. `occupied` has those with a sensor, usable or not.
-pub fn spots_to_lay(
+fn spots_to_lay(
   survey: Survey,
   spots: [LineSpot],
   occupied: Set<Distance>,

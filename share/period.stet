@@ -35,8 +35,8 @@ pub fn covers(periods: [Period], wanted: Period) -> Bool {
 pub fn last_day_covered(periods: [Period], wanted: Period) -> Date? {
   var last: Date? = none, next: Int = wanted.first.day_number()
   while next <= wanted.last.day_number() {
-    found = periods.first_where(it => it.first.day_number() <= next <= it.last.day_number())
-      else break
+    found =
+      periods.first_where(it => it.first.day_number() <= next <= it.last.day_number()) else break
     last = if found.last < wanted.last { found.last } else { wanted.last }
     next = found.last.day_number() + 1
   }

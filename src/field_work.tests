@@ -67,7 +67,11 @@ pub fn Field.due(self, distance: Int) -> Due {
 
 pub fn by_april(day_of_month: Int) -> Due { :by(day("04-{day_of_month.zero_pad(2)}")) }
 
-pub fn laying(spot: LineSpot, serial: Serial, confirmed: Obstacle? = none) -> ExportCall<Obstacle?> {
+pub fn laying(
+  spot: LineSpot,
+  serial: Serial,
+  confirmed: Obstacle? = none,
+) -> ExportCall<Obstacle?> {
   Server.sensors.lay(spot.id, spot.distance, serial, confirmed)
 }
 

@@ -148,6 +148,13 @@
   "site/src/reset_screens.Say.send_link: Send a link": "Enviar un enlace",
   "site/src/reset_screens.Say.set_password: Set password": "Guardar contraseña",
   "site/src/reset_screens.Say.sign_in: Sign in with it": "Ingresar con ella",
+  "site/src/sensor_table.Say.distance: Distance": "Distancia",
+  "site/src/sensor_table.Say.no_tasks: No sensor is in the ground, and no spot is usable yet.": "No hay sensores instalados, y aún no hay puntos utilizables.",
+  "site/src/sensor_table.Say.owner: Owner": "Propietario",
+  "site/src/sensor_table.Say.place: Place": "Lugar",
+  "site/src/sensor_table.Say.sensors: Sensors": "Sensores",
+  "site/src/sensor_table.Say.serial: Serial": "N.º de serie",
+  "site/src/sensor_table.Say.to_do: What to do": "Qué hacer",
   "site/src/shell.Say.land: My land": "Mi terreno",
   "site/src/shell.Say.people: People": "Personas",
   "site/src/shell.Say.sign_out: Sign out": "Salir",
@@ -221,10 +228,22 @@
   "site/src/survey_screen.Say.gaps: Gaps to close ({count})": "Brechas ({count})",
   "site/src/survey_screen.Say.outline: {dates} · {length} long · gaps of up to {limit}": "{dates} · {length} de largo · brechas de hasta {limit}",
   "site/src/survey_screen.Say.owners: Owners ({count})": "Propietarios ({count})",
+  "site/src/survey_screen.Say.sensors: Sensors": "Sensores",
   "site/src/survey_screen.Say.spots: Spots ({count})": "Puntos ({count})",
   "site/src/surveys_screen.Say.no_surveys: There are no surveys yet. Start one by saying how long its line is, and how wide a gap you can tolerate.": "Aún no hay estudios. Para empezar uno, indique el largo de su línea y la brecha máxima que puede tolerar.",
   "site/src/surveys_screen.Say.progress: {spots, plural, =0 {No spots yet} one {{answers} of # spot answered} other {{answers} of # spots answered}}": "{spots, plural, =0 {Aún sin puntos} one {{answers} de # punto con respuesta} other {{answers} de # puntos con respuesta}}",
   "site/src/surveys_screen.Say.title: Surveys": "Estudios",
+  "site/src/task.Say.collect_by: Collect by {date}": "Retirar a más tardar el {date}",
+  "site/src/task.Say.collect_now: Collect now": "Retirar ahora",
+  "site/src/task.Say.lay: Lay": "Instalar",
+  "site/src/task.Say.not_started: The survey hasn't started.": "El estudio aún no comienza.",
+  "site/src/task.Say.not_today: The owner hasn't allowed today.": "El propietario no autorizó el día de hoy.",
+  "site/src/task.Say.not_whole_period: The owner hasn't allowed every day of the survey.": "El propietario no autorizó todos los días del estudio.",
+  "site/src/task.Say.over: The survey is over.": "El estudio ya terminó.",
+  "site/src/task.Say.owner_disabled: The owner's account is disabled.": "La cuenta del propietario está desactivada.",
+  "site/src/task.Say.refused: The spot is refused.": "El punto está rechazado.",
+  "site/src/task.Say.spare: Spare": "De reserva",
+  "site/src/task.Say.unanswered: The spot is unanswered.": "El punto está sin respuesta.",
   "site/src/trial.Say.adopt: Adopt these dates": "Adoptar estas fechas",
   "site/src/trial.Say.choose_owners: Choose owners": "Elija propietarios",
   "site/src/trial.Say.first_day: What if we start on": "Si empezamos el",

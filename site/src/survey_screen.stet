@@ -1,6 +1,7 @@
 // One survey, as researchers see it.
 import messages
 import widgets/tabs
+import ../../share/laying { tasks_for }
 import ../../share/plan { Plan }
 import ../../share/survey { Survey }
 import ../../src/owners
@@ -11,6 +12,7 @@ import ./gap_list { GapList }
 import ./line_drawing { LineDrawing }
 import ./owner_table { OwnerTable }
 import ./paste_form { PasteButton }
+import ./sensor_table { SensorTable }
 import ./shell { Shell }
 import ./spot_dialog { SpotDialog }
 import ./spot_form { NewSpotDialog }
@@ -27,20 +29,22 @@ table Say            | text: Literal? {
   spots(count: Int)  | `Spots ({count})`
   dates              | `Dates`
   owners(count: Int) | `Owners ({count})`
+  sensors            | `Sensors`
   first_step         | `Start by listing the possible spots`
   first_step_help    | `Add them one at a time, or paste them from a spreadsheet.`
 }
 
 Say is translated
 
-type Tab = gaps | spots | owners | dates
+type Tab = gaps | spots | owners | dates | sensors
 
 view SurveyScreen(id: Text, edit tab: Tab = :gaps) at "/surveys/{id}" in Shell {
   live line = await Server.surveys.line(id)
   live landowners = await Server.owners.list(id)
   live saved = @line.summary.survey
+  live tasks = tasks_for(@saved, @line.spots, @line.sensors, @line.today)
 
-  // The drawing and the tabs follow the trial. The heading and the dialogs show what's saved.
+  // The drawing and the tabs follow the trial. The heading, the dialogs and the tasks don't.
   var trial = Trial {}
   live survey = @trial.survey(@saved)
   live spots = @trial.spots(@line.spots)
@@ -90,6 +94,7 @@ view SurveyScreen(id: Text, edit tab: Tab = :gaps) at "/surveys/{id}" in Shell {
         :spots => "{say(:spots(@line.spots.size))}"
         :owners => "{say(:owners(@landowners.size))}"
         :dates => "{say(:dates)}"
+        :sensors => "{say(:sensors)}"
       }
     }
   </tabs.Tabs>
@@ -110,6 +115,7 @@ view SurveyScreen(id: Text, edit tab: Tab = :gaps) at "/surveys/{id}" in Shell {
         today={@line.today}
         on.choose={@trial.period = value}
       />
+      :sensors => <SensorTable spots={@line.spots} tasks={@tasks} on.open={@open_id = value}/>
     }
   </tabs.Panel>
 

@@ -1,0 +1,117 @@
+// What the crew is shown, and what they record from the page. field_work.tests has the line.
+import test_tabs { BrowserTab, css }
+import server/scenarios { becomes_true, wait }
+import ../share/period { days }
+import ./account { signed_in }
+import ./field_work { Field, answer }
+import ./main { play }
+import ./samples { add_valley, all_april }
+
+with scenarios, test_tabs
+
+fn Field.open(self) -> BrowserTab { @ines.open_tab("/surveys/{@id}?tab=sensors") }
+
+// The rows of the Sensors tab, each as its distance and what to do.
+fn listed(tab: BrowserTab) -> List<Text> {
+  var rows = tab.texts(css("tbody td:nth-child(1)"))
+  for i, to_do in tab.texts(css("tbody td:nth-child(5)")) { rows[i] += ": {to_do}" }
+  rows
+}
+
+fn comes_to_list(tab: BrowserTab, rows: [Text]) {
+  _ = becomes_true(15s, () => listed(tab) == rows)
+  expect listed(tab) == rows
+}
+
+const by_18th = "Collect by Apr 18, 2027"
+
+test "the spots to lay follow the sensors, and no trial changes them" {
+  play(() => {
+    field = Field()
+    tab = field.open()
+    expect listed(tab) == ["350 m: Lay", "650 m: Lay", "300 m: Spare", "600 m: Spare"]
+    field.lay("S1", 300)
+    comes_to_list(tab, ["300 m: {by_18th}", "650 m: Lay", "350 m: Spare", "600 m: Spare"])
+    field.lay("S2", 600)
+    all_laid: List<Text> = ["300 m: {by_18th}", "600 m: {by_18th}", "350 m: Spare", "650 m: Spare"]
+    comes_to_list(tab, all_laid)
+    expect tab.texts(css("tbody td:nth-child(4)")) == ["S1", "S2", "", ""]
+
+    tab.type("What if we start on", "2027-04-20")
+    tab.type("and these owners refuse", "bo")
+    tab.click(css("[role=option]", text: "Bo"))
+    expect tab.is_visible("Trial") and listed(tab) == all_laid
+  })
+}
+
+test "on a blocked line, the spots to lay leave the gap no wider" {
+  play(() => {
+    field = Field()
+    answer(field.bo, [600], :refuse)
+    answer(field.cy, [650], :refuse)
+    tab = field.open()
+    expect listed(tab) == ["350 m: Lay", "300 m: Spare"]
+    field.lay("S1", 300)
+    comes_to_list(tab, ["300 m: {by_18th}", "350 m: Lay"])
+    expect tab.texts(css(".span.hole b")) == ["650 m"]
+  })
+}
+
+test "a sensor whose owner withdraws is listed first, until they allow it again" {
+  play(() => {
+    field = Field()
+    field.lay("S1", 300)
+    field.lay("S2", 600)
+    answer(field.bo, [600], :refuse, "Lambing")
+    tab = field.open()
+    expect listed(tab) == [
+      "600 m: Collect now The spot is refused.",
+      "300 m: {by_18th}",
+      "650 m: Lay",
+      "350 m: Spare",
+    ]
+    expect tab.texts(css(".verdict h2")) == ["Ready"]
+    answer(field.bo, [600], all_april())
+    comes_to_list(tab, ["300 m: {by_18th}", "600 m: {by_18th}", "350 m: Spare", "650 m: Spare"])
+  })
+}
+
+test "an open page follows the days in Chile" {
+  set_time_limit(2m)
+  play(() => {
+    field = Field()
+    field.lay("S1", 300)
+    field.lay("S2", 600)
+    answer(field.bo, [600], :allow([
+      days("04-01", "04-08"), days("04-09", "04-12"), days("04-14", "04-30"),
+    ]))
+    empty: List<Text> = ["650 m: Lay", "350 m: Spare"]
+
+    wait(24h * 6 + 18h + 50m)  // It's ten to midnight on April 12.
+    tab = field.open()
+    expect listed(tab) == ["600 m: Collect by Apr 12, 2027", "300 m: {by_18th}"] + empty
+    wait(10m)
+    comes_to_list(
+      tab,
+      ["600 m: Collect now The owner hasn't allowed today.", "300 m: {by_18th}"] + empty,
+    )
+    tab.close()
+    wait(24h)
+    on_14th = field.open()
+    expect listed(on_14th) == ["300 m: {by_18th}", "600 m: {by_18th}"] + empty
+    on_14th.close()
+    wait(24h * 5)
+    over = "Collect now The survey is over."
+    expect listed(field.open())
+      == ["300 m: {over}", "600 m: {over}", "350 m: Spare", "650 m: Spare"]
+  })
+}
+
+test "a survey with no usable spots has nothing to lay" {
+  play(() => {
+    admin = signed_in("admin")
+    tab = admin.open_tab("/surveys/{add_valley(admin, [])}")
+    tab.click("Sensors")
+    expect tab.has_text(css("main"), "No sensor is in the ground, and no spot is usable yet.")
+  })
+}
