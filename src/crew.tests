@@ -115,3 +115,91 @@ test "a survey with no usable spots has nothing to lay" {
     expect tab.has_text(css("main"), "No sensor is in the ground, and no spot is usable yet.")
   })
 }
+
+// ## Recording
+
+fn lay_by_form(tab: BrowserTab, distance: Int, serial: Str) {
+  tab.click("Lay a sensor at {distance} m")
+  tab.type("Serial", serial)
+  tab.click("Record as laid today")
+}
+
+test "a researcher lays a sensor and collects it, from a phone" {
+  play(() => {
+    field = Field()
+    tab = field.open()
+    tab.resize(390, 800)
+    lay_by_form(tab, 300, "x".repeat(41))
+    expect tab.is_visible("Enter a serial of 1 to 40 characters.")
+    tab.type("Serial", " S1 ")
+    tab.click("Record as laid today")
+    expect tab.is_visible("S1 is recorded as laid.") and tab.count(css("dialog")) == 0
+    expect field.serials() == ["S1"] and not tab.overflows_horizontally(css("html"))
+
+    wait(10s)
+    tab.click("Collected at 300 m")
+    tab.click("Cancel")
+    expect field.serials() == ["S1"]
+    wait(1s)
+    tab.click("Collected at 300 m")
+    tab.click("Record as collected")
+    expect tab.is_visible("S1 is recorded as collected.") and field.serials().is_empty()
+  })
+}
+
+test "if the owner refuses while the form is open, nothing is saved until that's confirmed" {
+  play(() => {
+    field = Field()
+    tab = field.open()
+    tab.click("Lay a sensor at 650 m")
+    answer(field.cy, [650], :refuse)
+    wait(5s)
+    tab.type("Serial", "S3")
+    tab.click("Record as laid today")
+    expect tab.has_text(css("[role=alertdialog]"), "The spot is refused. Nothing has been saved.")
+    tab.click(css("[role=alertdialog] button", text: "Cancel"))
+    expect field.serials().is_empty() and tab.value("Serial") == "S3"
+
+    wait(1s)
+    tab.click("Record as laid today")
+    tab.click("It's already in the ground")
+    expect listed(tab)[0] == "650 m: Collect now The spot is refused."
+  })
+}
+
+test "a sensor on a spot that isn't usable is recorded and collected from its details" {
+  play(() => {
+    field = Field()
+    answer(field.cy, [650], :allow([days("04-01", "04-10")]))
+    tab = field.open()
+    tab.click("650 m · Cy · Other dates")
+    lay_by_form(tab, 650, "S3")
+    expect tab.has_text(css("[role=alertdialog]"), "hasn't allowed every day of the survey.")
+    tab.click("It's already in the ground")
+
+    wait(10s)
+    tab.click("650 m")
+    expect tab.texts(css("dialog dd"))[2..4] == ["S3, since Apr 6, 2027", "Collect by Apr 10, 2027"]
+    tab.click(css("dialog button", text: "Collected"))
+    tab.click("Record as collected")
+    expect field.serials().is_empty()
+  })
+}
+
+test "Collected doesn't collect a laying that came after it was pressed" {
+  has_heard = each(false, true)
+  play(() => {
+    field = Field()
+    field.lay("S2", 600)
+    tab = field.raul.open_tab("/surveys/{field.id}?tab=sensors")
+    tab.click("Collected at 600 m")
+    if not has_heard { tab.set_network(:offline) }
+    field.ines.send(field.collecting(600))
+    field.lay("S2", 600)
+    wait(5s)
+    tab.click("Record as collected")
+    tab.set_network(:ok)
+    wait(15s)
+    expect field.serials() == ["S2"] and not tab.is_visible("S2 is recorded as collected.")
+  })
+}

@@ -148,10 +148,24 @@
   "site/src/reset_screens.Say.send_link: Send a link": "Enviar un enlace",
   "site/src/reset_screens.Say.set_password: Set password": "Guardar contraseña",
   "site/src/reset_screens.Say.sign_in: Sign in with it": "Ingresar con ella",
+  "site/src/sensor_form.Say.already_laid: It's already in the ground": "Ya está instalado",
+  "site/src/sensor_form.Say.collect: Record as collected": "Registrar como retirado",
+  "site/src/sensor_form.Say.collect_question: Has {serial} been taken out of the ground at {distance}?": "¿Ya se retiró {serial} del punto a {distance}?",
+  "site/src/sensor_form.Say.collected: Collected": "Retirado",
+  "site/src/sensor_form.Say.collected_at: Collected at {distance}": "Retirado a {distance}",
+  "site/src/sensor_form.Say.laid: {serial} is recorded as laid.": "{serial} quedó registrado como instalado.",
+  "site/src/sensor_form.Say.lay: Lay a sensor": "Instalar un sensor",
+  "site/src/sensor_form.Say.lay_at: Lay a sensor at {distance}": "Instalar un sensor a {distance}",
+  "site/src/sensor_form.Say.no_permission: There's no permission to lay a sensor here": "No hay permiso para instalar un sensor aquí",
+  "site/src/sensor_form.Say.only_if_laid: {reason} Nothing has been saved. Only record this sensor if it's already in the ground.": "{reason} No se guardó nada. Registre este sensor solo si ya está instalado.",
+  "site/src/sensor_form.Say.save: Record as laid today": "Registrar como instalado hoy",
+  "site/src/sensor_form.Say.serial: Serial": "Número de serie",
+  "site/src/sensor_form.Say.was_collected: {serial} is recorded as collected.": "{serial} quedó registrado como retirado.",
   "site/src/sensor_table.Say.distance: Distance": "Distancia",
   "site/src/sensor_table.Say.no_tasks: No sensor is in the ground, and no spot is usable yet.": "No hay sensores instalados, y aún no hay puntos utilizables.",
   "site/src/sensor_table.Say.owner: Owner": "Propietario",
   "site/src/sensor_table.Say.place: Place": "Lugar",
+  "site/src/sensor_table.Say.record: Record": "Registrar",
   "site/src/sensor_table.Say.sensors: Sensors": "Sensores",
   "site/src/sensor_table.Say.serial: Serial": "N.º de serie",
   "site/src/sensor_table.Say.to_do: What to do": "Qué hacer",
@@ -173,12 +187,15 @@
   "site/src/spot_dialog.Say.answered: Answered": "Respondido",
   "site/src/spot_dialog.Say.change: Edit": "Editar",
   "site/src/spot_dialog.Say.close: Close": "Cerrar",
+  "site/src/spot_dialog.Say.in_ground: {serial}, since {date}": "{serial}, desde el {date}",
   "site/src/spot_dialog.Say.refused_by: Refused earlier by": "Rechazado antes por",
   "site/src/spot_dialog.Say.remove: Remove": "Quitar",
   "site/src/spot_dialog.Say.remove_detail: Its owner will no longer see it. A permission for it is erased, but a refusal is remembered.": "Su propietario dejará de verlo. Si tiene un permiso, se borra, pero un rechazo queda registrado.",
   "site/src/spot_dialog.Say.remove_question: Remove the spot at {distance}?": "¿Quitar el punto a {distance}?",
   "site/src/spot_dialog.Say.remove_spot: Remove spot": "Quitar punto",
+  "site/src/spot_dialog.Say.sensor: Sensor": "Sensor",
   "site/src/spot_dialog.Say.standing: For the survey's dates": "En las fechas del estudio",
+  "site/src/spot_dialog.Say.to_do: What to do": "Qué hacer",
   "site/src/spot_form.Say.add: Add spot": "Agregar punto",
   "site/src/spot_form.Say.add_title: Add a spot": "Agregar un punto",
   "site/src/spot_form.Say.distance: Distance from the start (m)": "Distancia desde el inicio (m)",

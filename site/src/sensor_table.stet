@@ -1,10 +1,11 @@
 // What the crew has to do, with the most urgent first.
 import fields
 import messages
-import extra/data_table { DataTable, column }
+import extra/data_table { DataTable, actions_column, column }
 import ../../share/laying { Task }
 import ../../share/spot { LineSpot }
 import ../../share/survey { Distance }
+import ./sensor_form { SensorButton }
 import ./task { TaskLabel }
 import ./words
 
@@ -16,6 +17,7 @@ table Say  | text: Literal? {
   owner    | `Owner`
   serial   | `Serial`
   to_do    | `What to do`
+  record   | `Record`
 }
 
 Say is translated
@@ -47,14 +49,21 @@ fn urgency(wanted: Task) -> (Int, Int) {
   }
 }
 
-// `on.open` gets a spot's id.
-pub view SensorTable(spots: List<LineSpot>, tasks: Map<Distance, Task>, on.open: Text) {
+// `on.open` and `on.lay` get a spot's id.
+pub view SensorTable(
+  survey_id: Text,
+  spots: List<LineSpot>,
+  tasks: Map<Distance, Task>,
+  on.open: Text,
+  on.lay: Text,
+) {
   live columns = [
     column("distance", say(:distance)),
     column("place", say(:place), cell_class: "wrap"),
     column("owner", say(:owner)),
     column("serial", say(:serial)),
     column("to_do", say(:to_do), sortable: false, cell_class: "wrap"),
+    actions_column(say(:record), width: 170),
   ]
   live rows = rows_in_order(spots, tasks)
   live table = data_table.table(@rows, row => row.id, @columns)
@@ -66,6 +75,12 @@ pub view SensorTable(spots: List<LineSpot>, tasks: Map<Distance, Task>, on.open:
           {words.meters(row.distance)}
         </button>
         "to_do" => if tasks.get(row.distance) is some(wanted) { <TaskLabel task={wanted}/> }
+        "actions" => <SensorButton
+          survey_id={survey_id}
+          distance={row.distance}
+          wanted={tasks.get(row.distance)}
+          on.lay={on.lay(row.id)}
+        />
         else => "{@table.cell_text(row, field)}"
       }
     }

@@ -3,6 +3,7 @@ import messages
 import widgets/tabs
 import ../../share/laying { tasks_for }
 import ../../share/plan { Plan }
+import ../../share/spot { LineSpot }
 import ../../share/survey { Survey }
 import ../../src/owners
 import ../../src/surveys
@@ -12,6 +13,7 @@ import ./gap_list { GapList }
 import ./line_drawing { LineDrawing }
 import ./owner_table { OwnerTable }
 import ./paste_form { PasteButton }
+import ./sensor_form { LayDialog }
 import ./sensor_table { SensorTable }
 import ./shell { Shell }
 import ./spot_dialog { SpotDialog }
@@ -53,8 +55,13 @@ view SurveyScreen(id: Text, edit tab: Tab = :gaps) at "/surveys/{id}" in Shell {
   var open_id: Text? = none
   var is_adding = false
   var suggested_distance: Int? = none
+  var laying_at: LineSpot? = none
 
   fn start_adding(distance: Int?) { (@is_adding, @suggested_distance) = (true, distance) }
+
+  fn start_laying(spot_id: Str) {
+    (@open_id, @laying_at) = (none, @line.spots.first_where(it => it.id == spot_id))
+  }
 
   <title>{@survey.name}</title>
   <header>
@@ -115,7 +122,13 @@ view SurveyScreen(id: Text, edit tab: Tab = :gaps) at "/surveys/{id}" in Shell {
         today={@line.today}
         on.choose={@trial.period = value}
       />
-      :sensors => <SensorTable spots={@line.spots} tasks={@tasks} on.open={@open_id = value}/>
+      :sensors => <SensorTable
+        survey_id={id}
+        spots={@line.spots}
+        tasks={@tasks}
+        on.open={@open_id = value}
+        on.lay={start_laying(value)}
+      />
     }
   </tabs.Panel>
 
@@ -124,12 +137,16 @@ view SurveyScreen(id: Text, edit tab: Tab = :gaps) at "/surveys/{id}" in Shell {
   }
   if @line.spots.first_where(it => it.id == @open_id) is some(spot) {
     <SpotDialog
+      survey_id={id}
       spot={spot}
       owner_email={@landowners.first_where(it => it.id == spot.owner_id)?.email else ""}
       period={@saved.period}
+      wanted={@tasks.get(spot.distance)}
+      on.lay={start_laying(spot.id)}
       on.close={@open_id = none}
     />
   }
+  if @laying_at is some(spot) { <LayDialog spot={spot} on.close={@laying_at = none}/> }
 }
 
 fn outline(survey: Survey) -> Text {
