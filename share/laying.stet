@@ -29,6 +29,10 @@ pub fn tasks_for(
   tasks
 }
 
+pub fn Task.has_sensor(self) -> Bool { self is :collect(_, _) }
+
+pub fn Task.is_urgent(self) -> Bool { self is :collect(_, :now(_)) }
+
 pub fn Task.serial(self) -> Text {
   if self is :collect(sensor, _) { sensor.serial } else { "" }
 }

@@ -42,6 +42,11 @@ pub fn due_under(answer: Answer?, period: Period, today: Date) -> Due {
   }
 }
 
+pub fn count_due_now(sensors: [Sensor], spots: [LineSpot], period: Period, today: Date) -> Int {
+  occupied = Set.of(sensors.map(it => it.distance))
+  spots.count(spot => occupied.has(spot.distance) and due_at(spot, period, today) is :now(_))
+}
+
 pub fn obstacle_to_laying(spot: LineSpot, period: Period, today: Date) -> Obstacle? {
   if due_at(spot, period, today) is :now(obstacle) { return obstacle }
   if spot.standing(period) is :usable { none } else { :not_whole_period }

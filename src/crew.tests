@@ -5,7 +5,7 @@ import ../share/period { days }
 import ./account { signed_in }
 import ./field_work { Field, answer }
 import ./main { play }
-import ./samples { add_valley, all_april }
+import ./samples { add_valley, all_april, spot_of }
 
 with scenarios, test_tabs
 
@@ -113,6 +113,28 @@ test "a survey with no usable spots has nothing to lay" {
     tab = admin.open_tab("/surveys/{add_valley(admin, [])}")
     tab.click("Sensors")
     expect tab.has_text(css("main"), "No sensor is in the ground, and no spot is usable yet.")
+  })
+}
+
+test "the drawing marks the sensors, and the list of surveys counts them" {
+  play(() => {
+    field = Field()
+    _ = add_valley(field.ines, [spot_of("Di", 600)])
+    field.lay("S1", 300)
+    field.lay("S2", 600)
+    answer(field.bo, [600], :refuse)
+    answer(field.cy, [650], :refuse)
+    tab = field.open()
+    expect tab.is_visible("300 m · Ann · Usable · S1 · {by_18th}")
+    expect tab.is_visible("600 m · Bo · Refused · S2 · Collect now. The spot is refused.")
+    expect tab.texts(css(".legend li:has(.sensor) b")) == ["2", "1"]
+
+    tab.type("What if we start on", "2027-06-01")
+    expect tab.count(css(".pin .sensor")) == 2 and tab.count(css(".pin .urgent")) == 1
+    expect tab.count(css(".pin[aria-label^='600 m'] .urgent")) == 1
+
+    tab.click("Surveys")
+    expect tab.texts(css(".sensors .badge")) == ["2 sensors in the ground", "1 to collect now"]
   })
 }
 

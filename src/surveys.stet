@@ -5,7 +5,7 @@ import server/backend { Now, Staff, Tx }
 import server/members { Members }
 import ../share/period { Period }
 import ../share/plan { Plan }
-import ../share/sensor { Sensor }
+import ../share/sensor { Sensor, count_due_now }
 import ../share/spot { LineSpot }
 import ../share/survey { Survey }
 import ./access
@@ -21,7 +21,7 @@ fn Summary.new(id: Str, survey: Survey, spots: [LineSpot]) -> Summary {
   Summary { id, survey, spot_count: spots.size, answer_count }
 }
 
-pub data ListedSurvey { summary: Summary, plan: Plan, is_over: Bool }
+pub data ListedSurvey { summary: Summary, plan: Plan, is_over: Bool, in_ground: Int, due_now: Int }
 
 // Accounts aren't part of the State, so this and `line` don't take `db`.
 export query list(staff: Staff, now: Now) -> List<ListedSurvey> {
@@ -34,10 +34,13 @@ fn list_in(db: State, accounts: Members, staff: Staff, now: Moment) -> List<List
   today = calendar.today(now)
   access.surveys(db, staff).map(((id, survey)) => {
     spots = access.line_spots(db, accounts, staff, id)
+    laid = access.sensors(db, staff, id)
     ListedSurvey {
       summary: Summary(id, survey, spots),
       plan: Plan(survey, spots),
       is_over: survey.period.is_over(today),
+      in_ground: laid.size,
+      due_now: count_due_now(laid, spots, survey.period, today),
     }
   })
 }

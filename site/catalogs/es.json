@@ -101,7 +101,9 @@
   "site/src/line_drawing.Say.drawing: The line": "La línea",
   "site/src/line_drawing.Say.gap: Too wide for now": "Muy ancha por ahora",
   "site/src/line_drawing.Say.hole: Blocked": "Bloqueada",
+  "site/src/line_drawing.Say.sensors: In the ground": "Instalados",
   "site/src/line_drawing.Say.to_ask: Ask next": "Pedir ahora",
+  "site/src/line_drawing.Say.urgent: Collect now": "Retirar ahora",
   "site/src/line_drawing.Say.zoom: Zoom": "Acercar",
   "site/src/owner_table.Say.asked: Last emailed": "Último correo",
   "site/src/owner_table.Say.email: Send email": "Enviar correo",
@@ -247,6 +249,8 @@
   "site/src/survey_screen.Say.owners: Owners ({count})": "Propietarios ({count})",
   "site/src/survey_screen.Say.sensors: Sensors": "Sensores",
   "site/src/survey_screen.Say.spots: Spots ({count})": "Puntos ({count})",
+  "site/src/surveys_screen.Say.due_now: {count, number} to collect now": "{count, number} por retirar ahora",
+  "site/src/surveys_screen.Say.in_ground: {count, plural, one {# sensor} other {# sensors}} in the ground": "{count, plural, one {# sensor instalado} other {# sensores instalados}}",
   "site/src/surveys_screen.Say.no_surveys: There are no surveys yet. Start one by saying how long its line is, and how wide a gap you can tolerate.": "Aún no hay estudios. Para empezar uno, indique el largo de su línea y la brecha máxima que puede tolerar.",
   "site/src/surveys_screen.Say.progress: {spots, plural, =0 {No spots yet} one {{answers} of # spot answered} other {{answers} of # spots answered}}": "{spots, plural, =0 {Aún sin puntos} one {{answers} de # punto con respuesta} other {{answers} de # puntos con respuesta}}",
   "site/src/surveys_screen.Say.title: Surveys": "Estudios",

@@ -43,6 +43,12 @@ figure { margin: 0; min-width: 0; print-color-adjust: exact }
 }
 .pin.asked::before { position: absolute; left: calc(50% - 1px); bottom: calc(100% - .4rem); height: 1.5rem }
 
+/* A sensor is buried under its pin. One to collect now has its own shape, as well as its color. */
+.sensor { display: block; width: .75rem; height: .75rem; border: 2px solid var(--card); border-radius: 50%; background: var(--primary-text); box-shadow: 0 0 0 1px var(--primary-text) }
+.sensor.urgent { border-radius: 0; background: var(--refused); box-shadow: 0 0 0 1px var(--refused); rotate: 45deg }
+.pin .sensor { position: absolute; left: 50%; top: calc(100% + .5rem); translate: -50% }
+.pin .sensor.urgent { top: calc(100% + 1.5rem) }
+
 .axis { height: 1.75rem; color: var(--muted-foreground); font-size: .75rem }
 .axis span { position: absolute; padding: .25rem 0 0 .25rem; border-left: 1px solid; line-height: 1rem; white-space: nowrap }
 @media (width < 40rem) { .axis span:nth-child(even) { display: none } }

@@ -2,13 +2,15 @@
 // enough to image it, and is hatched over where they wouldn't. Only the distances are to scale.
 import messages
 import ../../share/gaps { Stretch }
+import ../../share/laying { Task }
 import ../../share/permission { Standing }
 import ../../share/plan { Plan }
 import ../../share/spot { LineSpot }
-import ../../share/survey { Survey, Width }
+import ../../share/survey { Distance, Survey, Width }
 import ./scale { percent, ticks }
 import ./scenery { Hills, Strata }
 import ./standing { Mark, StandingLabel }
+import ./task
 import ./words
 
 table Say | text: Literal? {
@@ -17,11 +19,19 @@ table Say | text: Literal? {
   to_ask  | `Ask next`
   gap     | `Too wide for now`
   hole    | `Blocked`
+  sensors | `In the ground`
+  urgent  | `Collect now`
 }
 
 Say is translated
 
-pub view LineDrawing(survey: Survey, spots: List<LineSpot>, plan: Plan, on.open: Text) {
+pub view LineDrawing(
+  survey: Survey,
+  spots: List<LineSpot>,
+  plan: Plan,
+  tasks: Map<Distance, Task>,
+  on.open: Text,
+) {
   live to_ask = Set.of(plan.to_ask())
   var zoom: Width = 1
 
@@ -47,6 +57,7 @@ pub view LineDrawing(survey: Survey, spots: List<LineSpot>, plan: Plan, on.open:
               spot={spot}
               survey={survey}
               is_asked={@to_ask.has(spot.distance)}
+              wanted={tasks.get(spot.distance)}
               room={percent(1, spots.size)}
               on.open={on.open(spot.id)}
             />
@@ -56,7 +67,7 @@ pub view LineDrawing(survey: Survey, spots: List<LineSpot>, plan: Plan, on.open:
       </div>
     </div>
     <figcaption>
-      <Legend standings={spots.map(spot => spot.standing(survey.period))}/>
+      <Legend standings={spots.map(spot => spot.standing(survey.period))} tasks={tasks.values()}/>
       <label>{say(:zoom)}<input type="range" min="1" max="20" value={edit @zoom}/></label>
     </figcaption>
   </figure>
@@ -71,9 +82,15 @@ pub view Axis(length: Width, most: Int) {
 }
 
 // A pin shrinks to its `room`, in percent of the line, so that a crowded line stays legible.
-view Pin(spot: LineSpot, survey: Survey, is_asked: Bool, room: F64, on.open) {
+view Pin(spot: LineSpot, survey: Survey, is_asked: Bool, wanted: Task?, room: F64, on.open) {
   stands = spot.standing(survey.period)
-  name = "{words.meters(spot.distance)} · {spot.owner_name} · {standing.label(stands)}"
+  about_sensor = match wanted {
+    some(to_do) if to_do.has_sensor() => " · {to_do.serial()} · {task.describe(to_do)}"
+    else => ""
+  }
+
+  name =
+    "{words.meters(spot.distance)} · {spot.owner_name} · {standing.label(stands)}{about_sensor}"
 
   <button
     class="plain pin"
@@ -85,6 +102,7 @@ view Pin(spot: LineSpot, survey: Survey, is_asked: Bool, room: F64, on.open) {
     on.click={on.open()}
   >
     <Mark standing={stands}/>
+    if wanted is some(:collect(_, due)) { <i class="sensor" class.urgent={due is :now(_)}></i> }
   </button>
 }
 
@@ -98,10 +116,18 @@ view Span(kind: Literal, stretch: Stretch, length: Width, has_label: Bool) {
   </div>
 }
 
-view Legend(standings: List<Standing>) {
+view Legend(standings: List<Standing>, tasks: List<Task>) {
+  (in_ground, urgent) = (tasks.count(it => it.has_sensor()), tasks.count(it => it.is_urgent()))
+
   <ul class="legend">
     for kind in Standing.all if kind is not :owner_disabled or standings.has(kind) {
       <li><StandingLabel standing={kind}/><b>{standings.count(it => it == kind)}</b></li>
+    }
+    if in_ground > 0 {
+      <li><i class="sensor"></i>{say(:sensors)}<b>{in_ground}</b></li>
+    }
+    if urgent > 0 {
+      <li><i class="sensor urgent"></i>{say(:urgent)}<b>{urgent}</b></li>
     }
     <li><i class="asked"></i>{say(:to_ask)}</li>
     <li><i class="gap"></i>{say(:gap)}</li>

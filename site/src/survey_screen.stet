@@ -84,7 +84,13 @@ view SurveyScreen(id: Text, edit tab: Tab = :gaps) at "/surveys/{id}" in Shell {
         is_trial={@trial.differs_from(@saved)}
       />
     }
-    <LineDrawing survey={@survey} spots={@spots} plan={@plan} on.open={@open_id = value}/>
+    <LineDrawing
+      survey={@survey}
+      spots={@spots}
+      plan={@plan}
+      tasks={@tasks}
+      on.open={@open_id = value}
+    />
     <TrialFields trial={edit @trial} saved={@saved.period} spots={@line.spots}/>
     <TrialNotice trial={edit @trial} summary={@line.summary}/>
   </div>

@@ -9,6 +9,8 @@ table Say                            | text: Literal? {
   title                              | `Surveys`
   no_surveys                         | `There are no surveys yet. Start one by saying how long its line is, and how wide a gap you can tolerate.`
   progress(answers: Int, spots: Int) | `{spots, plural, =0 {No spots yet} one {{answers} of # spot answered} other {{answers} of # spots answered}}`
+  in_ground(count: Int)              | `{count, plural, one {# sensor} other {# sensors}} in the ground`
+  due_now(count: Int)                | `{count, number} to collect now`
 }
 
 Say is translated
@@ -46,5 +48,11 @@ view SurveyCard(entry: ListedSurvey) {
       </span>
       <small class="end muted">{say(:progress(summary.answer_count, summary.spot_count))}</small>
     </div>
+    if entry.in_ground > 0 {
+      <div class="row sensors">
+        <span class="badge">{say(:in_ground(entry.in_ground))}</span>
+        <span class="badge" class.danger={entry.due_now > 0}>{say(:due_now(entry.due_now))}</span>
+      </div>
+    }
   </li>
 }

@@ -53,7 +53,7 @@ pub view TaskLabel(task: Task) {
   <span>
     <span
       class="badge"
-      class.danger={task is :collect(_, :now(_))}
+      class.danger={task.is_urgent()}
       class.success={task is :collect(_, :by(_))}
       class.primary={task is :lay}
     >
