@@ -1,4 +1,5 @@
 // What the crew is shown, and what they record from the page. field_work.tests has the line.
+import csv
 import test_tabs { BrowserTab, css }
 import server/scenarios { becomes_true, wait }
 import ../share/period { days }
@@ -223,5 +224,35 @@ test "Collected doesn't collect a laying that came after it was pressed" {
     tab.set_network(:ok)
     wait(15s)
     expect field.serials() == ["S2"] and not tab.is_visible("S2 is recorded as collected.")
+  })
+}
+
+// ## Sheets
+
+fn download(tab: BrowserTab, button: Str) -> List<List<Text>> {
+  tab.click(button)
+  csv.rows(tab.downloads().last()?.text() else "", ',')
+}
+
+// Each row's distance, and its last two cells.
+fn field_sheet(tab: BrowserTab) -> List<Text> {
+  download(tab, "Field sheet")[1..].map(row => "{row[0]}|{row[7..].join("|")}")
+}
+
+test "the field sheet says what to do at each spot, and keeps a sensor's row when it's refused" {
+  play(() => {
+    field = Field()
+    tab = field.open()
+    expect download(tab, "Field sheet")[0][7..] == ["Serial", "What to do"]
+    expect field_sheet(tab) == ["300||Spare", "350||Lay", "600||Spare", "650||Lay"]
+
+    field.lay("007", 300)
+    field.lay("S2", 600)
+    answer(field.ann, [350], :refuse)
+    answer(field.bo, [600], :refuse)
+    wait(15s)
+    tab.type("What if we start on", "2027-06-01")
+    expect field_sheet(tab)
+      == ["300|'007|{by_18th}", "600|S2|Collect now. The spot is refused.", "650||Lay"]
   })
 }

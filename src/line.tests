@@ -222,6 +222,8 @@ test "the field sheet has just the usable spots, whatever is being tried" {
       "Apr 1 – Apr 30, 2027",
       "Please shut the gate behind you.",
       "",
+      "",
+      "Lay",
     ]
   })
 }

@@ -68,7 +68,9 @@
   "site/src/field_sheet.Say.owner: Owner": "Propietario",
   "site/src/field_sheet.Say.place: Place": "Lugar",
   "site/src/field_sheet.Say.refused_by: Refused earlier by": "Rechazado antes por",
-  "site/src/field_sheet.Say.tip: The spots that are usable for the survey's saved dates, with their owners' notes": "Los puntos utilizables en las fechas guardadas del estudio, con las notas de sus propietarios",
+  "site/src/field_sheet.Say.serial: Serial": "Número de serie",
+  "site/src/field_sheet.Say.tip: The spots that have a sensor or are usable for the survey's saved dates, with their owners' notes": "Los puntos que tienen un sensor o son utilizables en las fechas guardadas del estudio, con las notas de sus propietarios",
+  "site/src/field_sheet.Say.to_do: What to do": "Qué hacer",
   "site/src/forms.Say.cancel: Cancel": "Cancelar",
   "site/src/forms.Say.first_day: First day": "Primer día",
   "site/src/forms.Say.last_day: Last day": "Último día",

@@ -1,17 +1,17 @@
-// A spreadsheet of the usable spots, for the crew that lays the sensors.
-import browser
-import csv
+// A spreadsheet for the crew, of the spots that are usable or have a sensor.
 import icons { Icon }
-import locale
 import messages
+import ../../share/laying { Task }
 import ../../share/spot { LineSpot }
-import ../../share/survey { Survey }
+import ../../share/survey { Distance, Survey }
 import ../../src/owners { Owner }
+import ./sheet
+import ./task
 import ./words
 
 table Say    | text: Literal? {
   download   | `Field sheet`
-  tip        | `The spots that are usable for the survey's saved dates, with their owners' notes`
+  tip        | `The spots that have a sensor or are usable for the survey's saved dates, with their owners' notes`
   distance   | `Distance (m)`
   place      | `Place`
   owner      | `Owner`
@@ -19,36 +19,47 @@ table Say    | text: Literal? {
   available  | `Available`
   note       | `Their note`
   refused_by | `Refused earlier by`
+  serial     | `Serial`
+  to_do      | `What to do`
 }
 
 Say is translated
 
 // Pass this what's saved, and never a trial, since a crew will go by it.
-pub view FieldSheetButton(survey: Survey, spots: List<LineSpot>, landowners: List<Owner>) {
+pub view FieldSheetButton(
+  survey: Survey,
+  spots: List<LineSpot>,
+  landowners: List<Owner>,
+  tasks: Map<Distance, Task>,
+) {
   <button
     class="ghost"
     data-tip={say(:tip)}
     on.click={
       name = "{survey.name} {survey.period.first} {survey.period.last}.csv"
-      Files.download(File([write_sheet(survey, spots, landowners)], name))
+      sheet.download(name, rows_for(spots, landowners, tasks), serial_column: 7)
     }
   >
     <Icon name={icons.download}/>{say(:download)}
   </button>
 }
 
-fn write_sheet(survey: Survey, spots: [LineSpot], landowners: [Owner]) -> Text {
-  // Where numbers have a decimal comma, as in Chile, spreadsheets expect semicolons.
-  var sheet = csv.Writer.for_people(if locale.decimal_mark() == "," { ';' } else { ',' })
-  sheet.write_row([
+fn rows_for(
+  spots: [LineSpot],
+  landowners: [Owner],
+  tasks: Map<Distance, Task>,
+) -> List<List<Text>> {
+  var rows = List<List<Text>>()
+  rows.push([
     say(:distance), say(:place), say(:owner), say(:email), say(:available), say(:note),
-    say(:refused_by),
+    say(:refused_by), say(:serial), say(:to_do),
   ])
-  for spot in spots.filter(it => it.standing(survey.period) is :usable) {
+  for spot in spots {
+    wanted = tasks.get(spot.distance) else continue
     email = landowners.first_where(owner => owner.id == spot.owner_id)?.email else ""
     (available, note) = (words.allowed_dates(spot.answer), spot.answer?.note else "")
     refused_by = words.refusals(spot.refused_by_others)
-    sheet.write_row([
+    rows.push([
       "{spot.distance}",
       spot.place,
       spot.owner_name,
@@ -56,9 +67,10 @@ fn write_sheet(survey: Survey, spots: [LineSpot], landowners: [Owner]) -> Text {
       available,
       note,
       refused_by,
+      wanted.serial(),
+      task.describe(wanted),
     ])
   }
 
-  // Excel needs the byte-order mark to read accents.
-  "\u{feff}{sheet.take_text()}"
+  rows
 }

@@ -68,7 +68,12 @@ view SurveyScreen(id: Text, edit tab: Tab = :gaps) at "/surveys/{id}" in Shell {
     <hgroup><h1>{@survey.name}</h1><p>{outline(@saved)}</p></hgroup>
     <div class="row">
       <SurveyButtons summary={@line.summary} spots={@line.spots}/>
-      <FieldSheetButton survey={@saved} spots={@line.spots} landowners={@landowners}/>
+      <FieldSheetButton
+        survey={@saved}
+        spots={@line.spots}
+        landowners={@landowners}
+        tasks={@tasks}
+      />
       <PasteButton survey_id={id}/>
       <button class="primary" on.click={start_adding(none)}>{say(:add_spot)}</button>
     </div>
