@@ -10,7 +10,7 @@ import ../share/spot { LineSpot, Refusal }
 import ../share/survey { Survey, Terms }
 import ./account
 import ./roles { Role }
-import ./state { Spot, State }
+import ./state { Laying, Spot, State, Visit }
 
 // This is the only way for a call to look inside a saved answer, as main.stet claims.
 pub fn open_answer(user: User, stored: Private<Answer>) -> Answer? {
@@ -168,6 +168,13 @@ pub fn sensors(db: State, _: Staff, survey_id: Str) -> List<Sensor> {
     distance: laying.distance,
     since: laying.laid.day,
   })
+}
+
+// Every laying in a survey, with the oldest first, and its collection if there's been one.
+pub fn layings(db: State, _: Staff, survey_id: Str) -> List<(Laying, Visit?)> {
+  past = db.past_layings.all().under(survey_id).values().map(it => (it.laying, some(it.collected)))
+  present: List<(Laying, Visit?)> = db.sensors.all().under(survey_id).values().map(it => (it, none))
+  (past + present).sorted_by(row => row.0.id[..])
 }
 
 pub fn is_refused(db: State, staff: Staff, spot_id: Str) -> Bool {

@@ -1,4 +1,5 @@
 // What the crew is shown, and what they record from the page. field_work.tests has the line.
+import calls { Seen }
 import csv
 import test_tabs { BrowserTab, css }
 import server/scenarios { becomes_true, wait }
@@ -6,6 +7,7 @@ import ../share/period { days }
 import ./account { signed_in }
 import ./field_work { Field, answer }
 import ./main { play }
+import ./spots
 import ./samples { add_valley, all_april, spot_of }
 
 with scenarios, test_tabs
@@ -254,5 +256,35 @@ test "the field sheet says what to do at each spot, and keeps a sensor's row whe
     tab.type("What if we start on", "2027-06-01")
     expect field_sheet(tab)
       == ["300|'007|{by_18th}", "600|S2|Collect now. The spot is refused.", "650||Lay"]
+  })
+}
+
+test "the log has every laying, oldest first, as it was at the time" {
+  play(() => {
+    field = Field()
+    field.lay("S2", 600)
+    field.lay("S1", 350)
+    wait(25h)
+    field.ines.send(field.collecting(600))
+    field.lay("S2", 600)
+    field.lay("S3", 300)
+    wait(1h)
+    field.raul.send(field.collecting(600))
+    field.ines.send(Server.spots.remove(Seen.of(field.spot(600))))
+    field.ines.send(Server.spots.change(Seen.of(field.spot(350)), spot_of("Di", 350, "The well")))
+    tab = field.open()
+    expect download(tab, "Sensor log")[1..].map(row => row.join("|")) == [
+      "S2|600|A field|Bo|Ines|2027-04-06 05:00|Ines|2027-04-07 06:00",
+      "S1|350|A field|Ann|Ines|2027-04-06 05:00||",
+      "S2|600|A field|Bo|Ines|2027-04-07 06:00|Raul|2027-04-07 07:00",
+      "S3|300|A field|Ann|Ines|2027-04-07 06:00||",
+    ]
+    expect download(field.ines.open_tab("/surveys/{add_valley(field.ines, [])}"), "Sensor log").size
+      == 1
+
+    tab.click("Delete survey")
+    expect tab.has_text(css("dialog"), "The sensor log goes too")
+    tab.click("Delete")
+    expect tab.has_text(css("body"), "First collect S3 (300 m), S1 (350 m).")
   })
 }

@@ -86,6 +86,36 @@ fn visit(db: State, tx: Tx) -> Visit {
   Visit { name: account.name_of(db, tx.user_id), day: local.date, time: local.time }
 }
 
+pub data LogRow {
+  serial: Text,
+  distance: Int,
+  place: Text,
+  owner_name: Text,
+  laid_by: Text,
+  laid_at: Text,
+  collected_by: Text,
+  collected_at: Text,
+}
+
+export query log(staff: Staff, db: State, survey_id: Text) -> List<LogRow> {
+  _ = access.survey(db, staff, survey_id)
+  access.layings(db, staff, survey_id).map(((laying, collected)) => LogRow {
+    serial: laying.serial,
+    distance: laying.distance,
+    place: laying.place,
+    owner_name: laying.owner_name,
+    laid_by: laying.laid.name,
+    laid_at: timestamp(laying.laid),
+    collected_by: collected?.name else "",
+    collected_at: collected.map(it => timestamp(it)) else "",
+  })
+}
+
+// A spreadsheet reads this as a time, whatever its language.
+fn timestamp(made: Visit) -> Text {
+  "{made.day} {made.time.hour.zero_pad(2)}:{made.time.minute.zero_pad(2)}"
+}
+
 // ## Changes that have to wait for a sensor to be collected
 
 pub fn check_none_at(db: State, spot: Spot) {

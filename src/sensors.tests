@@ -98,12 +98,13 @@ test "collecting from an outdated page never collects a later laying" {
   })
 }
 
-test "an owner can neither lay nor collect a sensor, even on their own land" {
+test "an owner can neither lay nor collect a sensor, even on their own land, nor read the log" {
   play(() => {
     field = Field()
     field.lay("S1", 300)
     expect field.ann.send(laying(field.spot(350), "S2")) fails e and e.kind is :forbidden
     expect field.ann.send(field.collecting(300)) fails e and e.kind is :forbidden
+    expect field.ann.send(Server.sensors.log(field.id)) fails e and e.kind is :forbidden
     expect field.serials() == ["S1"]
   })
 }

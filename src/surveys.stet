@@ -14,11 +14,12 @@ import ./sensors
 import ./state { database, State }
 
 // A survey, and how much would be lost with it.
-pub data Summary { id: Text, survey: Survey, spot_count: Int, answer_count: Int }
+pub data Summary { id: Text, survey: Survey, spot_count: Int, answer_count: Int, has_log: Bool }
 
-fn Summary.new(id: Str, survey: Survey, spots: [LineSpot]) -> Summary {
+fn Summary.new(db: State, id: Str, survey: Survey, spots: [LineSpot]) -> Summary {
   answer_count = spots.count(spot => spot.answer is not none)
-  Summary { id, survey, spot_count: spots.size, answer_count }
+  has_log = db.past_layings.count_under(id) > 0
+  Summary { id, survey, spot_count: spots.size, answer_count, has_log }
 }
 
 pub data ListedSurvey { summary: Summary, plan: Plan, is_over: Bool, in_ground: Int, due_now: Int }
@@ -36,7 +37,7 @@ fn list_in(db: State, accounts: Members, staff: Staff, now: Moment) -> List<List
     spots = access.line_spots(db, accounts, staff, id)
     laid = access.sensors(db, staff, id)
     ListedSurvey {
-      summary: Summary(id, survey, spots),
+      summary: Summary(db, id, survey, spots),
       plan: Plan(survey, spots),
       is_over: survey.period.is_over(today),
       in_ground: laid.size,
@@ -70,7 +71,7 @@ fn line_in(db: State, accounts: Members, staff: Staff, now: Moment, id: Str) -> 
   survey = access.survey(db, staff, id)
   spots = access.line_spots(db, accounts, staff, id)
   Line {
-    summary: Summary(id, survey, spots),
+    summary: Summary(db, id, survey, spots),
     spots,
     sensors: access.sensors(db, staff, id),
     today: calendar.today(now),
@@ -134,8 +135,8 @@ export mutation update(
 export mutation remove(staff: Staff, edit db: State, edit tx: Tx, seen: Seen<Summary>) {
   id = seen.value.id
   spots = access.line_spots(db, tx.members, staff, id)
-  seen.check_unchanged(Summary(id, access.survey(db, staff, id), spots))
   sensors.check_none_in(db, id)
+  seen.check_unchanged(Summary(db, id, access.survey(db, staff, id), spots))
   db.remove_survey(id)
 }
 

@@ -165,6 +165,16 @@
   "site/src/sensor_form.Say.save: Record as laid today": "Registrar como instalado hoy",
   "site/src/sensor_form.Say.serial: Serial": "Número de serie",
   "site/src/sensor_form.Say.was_collected: {serial} is recorded as collected.": "{serial} quedó registrado como retirado.",
+  "site/src/sensor_log.Say.collected_at: Collected (Chile time)": "Retiro (hora de Chile)",
+  "site/src/sensor_log.Say.collected_by: Collected by": "Retirado por",
+  "site/src/sensor_log.Say.distance: Distance (m)": "Distancia (m)",
+  "site/src/sensor_log.Say.download: Sensor log": "Registro de sensores",
+  "site/src/sensor_log.Say.laid_at: Laid (Chile time)": "Instalación (hora de Chile)",
+  "site/src/sensor_log.Say.laid_by: Laid by": "Instalado por",
+  "site/src/sensor_log.Say.owner: Owner": "Propietario",
+  "site/src/sensor_log.Say.place: Place": "Lugar",
+  "site/src/sensor_log.Say.serial: Serial": "Número de serie",
+  "site/src/sensor_log.Say.tip: Every sensor that has been laid, and who laid and collected it": "Todos los sensores que se han instalado, y quién instaló y retiró cada uno",
   "site/src/sensor_table.Say.distance: Distance": "Distancia",
   "site/src/sensor_table.Say.no_tasks: No sensor is in the ground, and no spot is usable yet.": "No hay sensores instalados, y aún no hay puntos utilizables.",
   "site/src/sensor_table.Say.owner: Owner": "Propietario",
@@ -229,6 +239,7 @@
   "site/src/survey_form.Say.create: Create survey": "Crear estudio",
   "site/src/survey_form.Say.delete: Delete": "Eliminar",
   "site/src/survey_form.Say.delete_detail: This also deletes {spots, plural, one {# spot} other {# spots}} and {answers, plural, one {# answer} other {# answers}}, and can't be undone.": "Esto también elimina {spots, plural, one {# punto} other {# puntos}} y {answers, plural, one {# respuesta} other {# respuestas}}, y no se puede deshacer.",
+  "site/src/survey_form.Say.delete_log: The sensor log goes too, so download it first if you need it.": "También se elimina el registro de sensores, así que descárguelo antes si lo necesita.",
   "site/src/survey_form.Say.delete_question: Delete {name}?": "¿Eliminar {name}?",
   "site/src/survey_form.Say.delete_survey: Delete survey": "Eliminar estudio",
   "site/src/survey_form.Say.edit_survey: Edit survey": "Editar estudio",

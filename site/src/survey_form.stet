@@ -31,6 +31,7 @@ table Say                                 | text: Literal? {
   delete_survey                           | `Delete survey`
   delete_question(name: Text)             | `Delete {name}?`
   delete_detail(spots: Int, answers: Int) | `This also deletes {spots, plural, one {# spot} other {# spots}} and {answers, plural, one {# answer} other {# answers}}, and can't be undone.`
+  delete_log                              | `The sensor log goes too, so download it first if you need it.`
   delete                                  | `Delete`
 }
 
@@ -72,7 +73,8 @@ pub view SurveyButtons(summary: Summary, spots: List<LineSpot>) {
     data-tip={say(:delete_survey)}
     on.click={
       question = say(:delete_question(summary.survey.name))
-      detail = say(:delete_detail(summary.spot_count, summary.answer_count))
+      var detail = say(:delete_detail(summary.spot_count, summary.answer_count))
+      if summary.has_log { detail += " {say(:delete_log)}" }
       if await dialog.confirm(question, detail, accept: say(:delete), is_destructive: true) {
         await Server.surveys.remove(@decision.seen)
         router.replace("/surveys")

@@ -14,6 +14,7 @@ import ./line_drawing { LineDrawing }
 import ./owner_table { OwnerTable }
 import ./paste_form { PasteButton }
 import ./sensor_form { LayDialog }
+import ./sensor_log { SensorLogButton }
 import ./sensor_table { SensorTable }
 import ./shell { Shell }
 import ./spot_dialog { SpotDialog }
@@ -74,6 +75,7 @@ view SurveyScreen(id: Text, edit tab: Tab = :gaps) at "/surveys/{id}" in Shell {
         landowners={@landowners}
         tasks={@tasks}
       />
+      <SensorLogButton survey_id={id} survey_name={@saved.name}/>
       <PasteButton survey_id={id}/>
       <button class="primary" on.click={start_adding(none)}>{say(:add_spot)}</button>
     </div>
