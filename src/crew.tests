@@ -229,6 +229,26 @@ test "Collected doesn't collect a laying that came after it was pressed" {
   })
 }
 
+test "the survey's form names the sensors that hold up a new start, and asks nothing first" {
+  play(() => {
+    field = Field()
+    field.lay("S2", 600)
+    tab = field.open()
+    tab.click("Edit survey")
+    tab.type("The line starts at", "North")
+    tab.click("Save")
+    expect tab.has_text(css("dialog"), "First collect S2 (600 m).")
+
+    tab.type("The line starts at", "West")
+    tab.type("What owners should know", "We will set off explosives")
+    wait(1s)
+    tab.click("Save")
+    expect tab.is_visible("End 4 permissions?")
+    tab.click("Save and end them")
+    expect listed(tab) == ["600 m: Collect now The spot is unanswered."]
+  })
+}
+
 // ## Sheets
 
 fn download(tab: BrowserTab, button: Str) -> List<List<Text>> {

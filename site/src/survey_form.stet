@@ -63,7 +63,7 @@ view NewSurveyDialog(on.close) {
   </FormDialog>
 }
 
-pub view SurveyButtons(summary: Summary, spots: List<LineSpot>) {
+pub view SurveyButtons(summary: Summary, spots: List<LineSpot>, has_sensors: Bool) {
   live decision = calls.deciding_on(summary)
   var is_editing = false
 
@@ -87,16 +87,25 @@ pub view SurveyButtons(summary: Summary, spots: List<LineSpot>) {
     <Icon name={icons.pencil}/>{say(:edit_survey)}
   </button>
   if @is_editing {
-    <SurveyEditor summary={summary} spots={spots} on.close={@is_editing = false}/>
+    <SurveyEditor
+      summary={summary}
+      spots={spots}
+      has_sensors={has_sensors}
+      on.close={@is_editing = false}
+    />
   }
 }
 
-view SurveyEditor(summary: Summary, spots: List<LineSpot>, on.close) {
+view SurveyEditor(summary: Summary, spots: List<LineSpot>, has_sensors: Bool, on.close) {
   var draft = Draft.of(summary.survey)
 
   fn save(change: Edit<Survey>) {
     allowed = spots.count(spot => spot.answer?.decision is some(:allow(_)))
-    ending = if @draft.value()?.terms() == summary.survey.terms() { 0 } else { allowed }
+    has_same_terms = @draft.value()?.terms() == summary.survey.terms()
+
+    // The server refuses this and names the sensors, so there's nothing to confirm.
+    is_held_up = has_sensors and @draft.value()?.start_name != summary.survey.start_name
+    ending = if has_same_terms or is_held_up { 0 } else { allowed }
     if ending == 0
         or await dialog.confirm(
           say(:end_question(ending)),

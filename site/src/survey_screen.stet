@@ -68,7 +68,11 @@ view SurveyScreen(id: Text, edit tab: Tab = :gaps) at "/surveys/{id}" in Shell {
   <header>
     <hgroup><h1>{@survey.name}</h1><p>{outline(@saved)}</p></hgroup>
     <div class="row">
-      <SurveyButtons summary={@line.summary} spots={@line.spots}/>
+      <SurveyButtons
+        summary={@line.summary}
+        spots={@line.spots}
+        has_sensors={not @line.sensors.is_empty()}
+      />
       <FieldSheetButton
         survey={@saved}
         spots={@line.spots}
