@@ -1,6 +1,7 @@
 // Who may see and do what. Queries and mutations get their rows from these functions, and don't
 // test the user themselves. Only a researcher's call has a `Staff` to pass.
 import calls
+import time { Date }
 import server/backend { Staff, User }
 import server/members { Member, Members }
 import server/private_rows { Private }
@@ -51,6 +52,12 @@ pub fn own_spot(db: State, user_id: Str, id: Str) -> Spot {
 pub fn own_terms(db: State, user_id: Str, spot_id: Str) -> Terms? {
   found = try db.spots.get(spot_id)
   if found.owner_id == user_id { db.surveys.get(found.survey_id)?.terms() } else { none }
+}
+
+// The day that the sensor on their spot was laid, which is all that they're told of it.
+pub fn own_sensor_day(db: State, user_id: Str, spot_id: Str) -> Date? {
+  found = try db.spots.get(spot_id)
+  if found.owner_id == user_id { db.sensors.get(found.position())?.laid.day } else { none }
 }
 
 // A survey, and the spots in it that one person owns.

@@ -128,6 +128,24 @@ test "a landowner can't tell where the other spots are, or whose" with scenarios
   })
 }
 
+test "a landowner can't tell whether their neighbor has a sensor" with scenarios {
+  set_time_limit(5m)
+  two_worlds.run(play, worlds => {
+    (admin, _, bo) = (signed_in("admin"), joined("ann"), joined("bo"))
+    id = add_valley(admin, [spot_of("ann", 400), spot_of("bo", 800)])
+    listed = spots_in(admin, id)
+    _ = admin.send(Server.sensors.lay(listed[1].id, 800, "S2", :unanswered))
+    laying = Server.sensors.lay(listed[0].id, 400, "S1", :unanswered)
+    _ = worlds.secretly(
+      owner: admin,
+      outsiders: [copy bo, anonymous()],
+      () => admin.post_call(laying),
+    )
+    bo.send(answering(bo, [800], :refuse))
+    pry(bo, id)
+  })
+}
+
 test "a former owner can't tell what the spot's new owner has answered" with scenarios {
   set_time_limit(5m)
   two_worlds.run(play, worlds => {

@@ -22,7 +22,12 @@ pub data Request {
   contact: Text,
   period: Period,
   spots: List<OwnSpot>,
+  sensors: List<OwnSensor>,
 }
+
+// This isn't part of an OwnSpot, since an answer is refused if that has changed, and a sensor must
+// never stop one.
+pub data OwnSensor { spot_id: Text, since: Date }
 
 pub data Land { requests: List<Request>, today: Date }
 
@@ -59,7 +64,12 @@ fn request_for(db: State, user: User, holding: Holding) -> Request {
     contact: holding.survey.contact,
     period: holding.survey.period,
     spots: holding.spot_ids.map(id => own_spot(db, user, id)).sorted_by(spot => spot.distance),
+    sensors: holding.spot_ids.filter_map(id => own_sensor(db, user, id)),
   }
+}
+
+fn own_sensor(db: State, user: User, spot_id: Str) -> OwnSensor? {
+  OwnSensor { spot_id, since: try access.own_sensor_day(db, user.id, spot_id) }
 }
 
 fn own_spot(db: State, user: User, id: Str) -> OwnSpot {
@@ -184,9 +194,9 @@ spec fn has_terms(db: State, spot_id: Str, terms: Terms) -> Bool {
     and terms.purpose == saved.purpose
 }
 
-// This and the next take a record apart, so a new field doesn't compile until they mention it.
+// These take a record apart, so a new field doesn't compile until they mention it.
 spec fn is_own_request(request: Request, db: State, user: User) -> Bool {
-  Request { survey_id, name, start_name, purpose, contact, period, spots } = request
+  Request { survey_id, name, start_name, purpose, contact, period, spots, sensors } = request
   db.surveys.row(survey_id) is some(saved)
     and name == saved.name
     and start_name == saved.start_name
@@ -197,6 +207,14 @@ spec fn is_own_request(request: Request, db: State, user: User) -> Bool {
     and every spot in spots {
       is_own_spot(spot, db, user) and db.spots.row(spot.id)?.survey_id == survey_id
     }
+    and every sensor in sensors { is_own_sensor(sensor, db, user) }
+}
+
+spec fn is_own_sensor(sensor: OwnSensor, db: State, user: User) -> Bool {
+  OwnSensor { spot_id, since } = sensor
+  db.spots.row(spot_id) is some(saved)
+    and saved.owner_id == user.id
+    and db.sensors.row((saved.survey_id, saved.distance))?.laid.day == since
 }
 
 spec fn is_own_spot(spot: OwnSpot, db: State, user: User) -> Bool {

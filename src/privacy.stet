@@ -3,7 +3,8 @@
 part of land
 
 // Whether two states agree on which spots are this person's, on those spots' details and answers,
-// and on the surveys that they're in. They may differ in anything else.
+// on the day that each one's sensor was laid, and on the surveys that they're in. They may differ
+// in anything else, including a serial.
 spec fn have_same_land(one: State, other: State, user_id: Str) -> Bool {
   every id: Text {
     if one.spots.row(id)?.owner_id == user_id or other.spots.row(id)?.owner_id == user_id {
@@ -11,6 +12,8 @@ spec fn have_same_land(one: State, other: State, user_id: Str) -> Bool {
         and other.spots.row(id) == spot
         and identical(one.answers.row(id), other.answers.row(id))
         and identical(one.refusals.row(spot.ground()), other.refusals.row(spot.ground()))
+        and one.sensors.row(spot.position())?.laid.day
+          == other.sensors.row(spot.position())?.laid.day
         and one.surveys.row(spot.survey_id) == other.surveys.row(spot.survey_id)
     }
   }

@@ -1,4 +1,5 @@
 // A landowner's own spots, survey by survey.
+import locale
 import messages
 import time { Date }
 import ../../share/own_spot { OwnSpot }
@@ -22,6 +23,7 @@ table Say                          | text: Literal? {
   refused                          | `You refused this spot.`
   allowed(dates: Text)             | `You allowed {dates}.`
   other_dates(dates: Text)         | `You allowed {dates}. That doesn't cover the whole survey, so this spot won't be used unless the dates change.`
+  sensor(date: Text)               | `A sensor has been here since {date}.`
   all_at_once(count: Int)          | `The same answer for all {count} that are waiting:`
 }
 
@@ -80,6 +82,9 @@ view SpotRow(spot: OwnSpot, request: Request) {
       <p class="answer">{describe_answer(spot, request.period)}</p>
       if spot.answer is some(answer) and not answer.note.is_blank() {
         <q class="typed muted">{answer.note}</q>
+      }
+      if request.sensors.first_where(it => it.spot_id == spot.id) is some(sensor) {
+        <p class="sensor"><b>{say(:sensor(locale.date(sensor.since)))}</b></p>
       }
     </div>
     <AnswerButtons spots={[spot]} request={request}/>
