@@ -25,6 +25,12 @@ pub type Obstacle =
 // When to collect a sensor.
 pub type Due = now(Obstacle) | by(Date)
 
+pub table Due.is_sooner_than(self, other: Due) -> Bool {
+  _         | :now(_)   => false
+  :now(_)   | :by(_)    => true
+  :by(mine) | :by(last) => mine < last
+}
+
 pub fn due_at(spot: LineSpot, period: Period, today: Date) -> Due {
   if spot.standing(period) is :owner_disabled { return :now(:owner_disabled) }
   due_under(spot.answer, period, today)

@@ -10,6 +10,7 @@ import ../share/period { Period }
 import ../share/permission { Answer, Decision }
 import ../share/survey { Note, Terms }
 import ./access { Holding, is_held_by }
+import ./alerts
 import ./calendar
 import ./state { Ground, State }
 
@@ -149,6 +150,8 @@ export mutation answer(
     db.answers.put(shown.id, Private(spot.owner_id, given))
     db.refusals.remove(spot.ground())
   }
+
+  alerts.queue_if_needed(db, edit tx, seen.value, given, today)
 }
 
 fn reason_to_refuse(

@@ -1,11 +1,8 @@
 // The mail that asks an owner for their answers. It's queued in the change that asks for it, so
 // it's still sent if the server restarts or the relay is down.
 import calls
-import error
 import json { Json }
-import smtp
 import server/jobs
-import server/mail
 import server/members { Member }
 import server/private_rows
 import server/saved_state { Tx }
@@ -74,16 +71,8 @@ fn send(mailer: Mailer, site_url: Href, letter: Letter) {
   standings = standings_for(db, letter, survey.period)
   if reason_not_to_send(owner, survey, standings, Clock.now()) is not none { return }
 
-  address =
-    smtp.Address.parse_international(owner.name) else fail jobs.give_up(error.other("bad address"))
-  message = smtp.Mail {
-    sender: smtp.Mailbox { name: "", address: mailer.sender },
-    to: [smtp.Mailbox { name: "", address }],
-    subject: "¿Podemos instalar sensores en su terreno? / May we place sensors on your land?",
-    text: text_for(survey, site_url),
-  }
-
-  with mail.Transport = mailer.relay { jobs.require_sent(mail.try_send("", message)) }
+  subject = "¿Podemos instalar sensores en su terreno? / May we place sensors on your land?"
+  mailer.send_from_job(owner.name, subject, text_for(survey, site_url))
 }
 
 // A job has no user to pass to access.open_answer, so this reads as the owner whom it's writing to.

@@ -3,6 +3,7 @@ import server/backend
 import server/http
 import ./account
 import ./account_mail
+import ./alerts
 import ./land
 import ./letters
 import ./owners
@@ -36,6 +37,7 @@ pub fn add(edit router: backend.Router) {
   router.background(() => account_mail.send_codes(database))
   router.background(() => account_mail.send_links(database))
   router.background(() => letters.send_queued())
+  router.background(() => alerts.send_queued())
 }
 
 // Says who sent each request.

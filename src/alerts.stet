@@ -1,0 +1,94 @@
+// The mail that tells researchers when an owner's answer means collecting a sensor sooner. It's
+// queued in the change that saves the answer, which therefore never waits for the relay.
+import json { Json }
+import time { Date }
+import server/jobs
+import server/members { Member }
+import server/saved_state { Tx }
+import ../share/own_spot { OwnSpot }
+import ../share/permission { Answer }
+import ../share/sensor { due_under }
+import ./mail_settings { Mailer }
+import ./roles { Role }
+import ./state { database, Position, State }
+
+// The sensors in one survey whose time has been cut short. It has no room for the owner's note.
+data Notice { survey_id: Text, survey_name: Text, distances: List<Int> }
+
+Notice is Json { is_saved = true }
+
+data Alert { reader_id: Text, notices: List<Notice> }
+
+Alert is Json { is_saved = true }
+
+data Alerts {}
+
+Alerts is jobs.Queue {
+  name = "alerts"
+  Value = Alert
+}
+
+// `answered` has the spots as they were before `given` replaced their answers.
+pub fn queue_if_needed(db: State, edit tx: Tx, answered: [OwnSpot], given: Answer, today: Date) {
+  positions = answered.filter_map(spot => cut_short(db, spot, given, today))
+  if positions.is_empty() { return }
+  notices = positions.sorted().group_by(it => it.0).map((survey_id, group) => Notice {
+    survey_id,
+    survey_name: db.surveys.get(survey_id)?.name else panic("a spot's survey exists"),
+    distances: group.map(it => it.1),
+  })
+
+  for reader in tx.members.list().items.filter(should_hear) {
+    Alerts {}.add(edit tx, reader.id, Alert { reader_id: reader.id, notices: copy notices })
+  }
+}
+
+// Where the spot is, if it has a sensor that the new answer makes due sooner.
+fn cut_short(db: State, spot: OwnSpot, given: Answer, today: Date) -> Position? {
+  position = (try db.spots.get(spot.id)).position()
+  if not db.sensors.has(position) { return none }
+  period = (try db.surveys.get(position.0)).period
+  is_sooner = due_under(given, period, today).is_sooner_than(due_under(spot.answer, period, today))
+  if is_sooner { position } else { none }
+}
+
+// Someone who is still invited has no password, so they can't sign in.
+fn should_hear(member: Member) -> Bool {
+  member.role >= Role.researcher.rank() and not member.disabled and not member.invited
+}
+
+// Runs until the server stops. account_mail.send_links logs what's wrong with the settings.
+pub fn send_queued() {
+  (mailer, site_url) = (mail_settings.mailer(), mail_settings.site_url()) catch _ { return }
+  Alerts {}.run_calls(
+    database,
+    :one_peer,
+    job => send(mailer, site_url, job.value, job.idempotency_key),
+    options: jobs.Options { give_up: :not_ever },
+  )
+}
+
+fn send(mailer: Mailer, site_url: Href, alert: Alert, key: Str) {
+  // They may have been demoted while this waited, and a landowner mustn't hear of a neighbor.
+  reader = database.members().get(alert.reader_id) else return
+  if not should_hear(reader) { return }
+
+  subject = "Hay que retirar sensores antes / Sensors have to be collected sooner"
+  mailer.send_from_job(reader.name, subject, text_for(alert.notices, site_url), key: key)
+}
+
+// The server doesn't know which language someone reads, so the mail has both.
+fn text_for(notices: [Notice], site_url: Href) -> Text {
+  listed = notices.map(notice => {
+    link: Href = "{site_url}/surveys/{notice.survey_id}?tab=sensors"
+    "{notice.survey_name}: {notice.distances.map(it => "{it} m").join(", ")}\n{link}"
+  })
+
+  """
+    Un propietario cambió su respuesta, así que hay que retirar antes los sensores de estos puntos, quizás de inmediato. El enlace indica cuándo.
+
+    An owner has changed their answer, so the sensors at these spots have to be collected sooner, perhaps now. The link says when.
+
+    {listed.join("\n\n")}
+    """
+}
