@@ -142,6 +142,11 @@ test "a landowner can't tell whether their neighbor has a sensor" with scenarios
       () => admin.post_call(laying),
     )
     bo.send(answering(bo, [800], :refuse))
+    for outsider in [copy bo, anonymous()] {
+      _ = outsider.post_call(Server.spots.change(Seen.of(listed[0]), spot_of("ann", 401)))
+      _ = outsider.post_call(Server.spots.remove(Seen.of(listed[0])))
+    }
+
     pry(bo, id)
   })
 }

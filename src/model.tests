@@ -1,11 +1,13 @@
 // Runs generated actions on both the real server and a plain list of spots, and compares what
 // everyone is sent after each one. The model follows NOTES.md, and calls none of the app's code.
 import calls { Edit, Seen }
-import server/scenarios { TestClient, kill, start }
+import server/scenarios { Checkpoint, TestClient, checkpoint, kill, start, wait }
+import ../share/laying { tasks_for }
 import ../share/own_spot { OwnSpot }
 import ../share/period { days }
 import ../share/permission { Decision }
 import ../share/plan { Verdict }
+import ../share/sensor { Serial }
 import ../share/spot { LineSpot }
 import ../share/survey { Distance, Name, Survey }
 import ./account { joined, signed_in }
@@ -13,12 +15,13 @@ import ./land { Reply }
 import ./main { play }
 import ./people
 import ./samples { own_spots, spot_of, spots_in, valley }
+import ./sensors
 import ./spots
 import ./surveys
 
 type Person = ann | bo | admin
 
-// The line is 1,000 m long, and its gaps may be up to 500 m.
+// The line is 1,000 m long, and its gaps may be up to 500 m. Today is April 6.
 table Site | distance: Distance {
   start    | 0
   west     | 300
@@ -26,17 +29,25 @@ table Site | distance: Distance {
   east     | 750
 }
 
-type Choice = april | may | refuse
+type Choice = april | may | until_tenth | refuse
 
 fn Choice.decision(self) -> Decision {
   match self {
     :april => :allow([days("04-01", "04-30")])
     :may => :allow([days("05-01", "05-31")])
+    :until_tenth => :allow([days("04-01", "04-10")])
     :refuse => :refuse
   }
 }
 
 type Wording = start_name | purpose | others
+
+// The first two are the same sensor.
+table Tag | serial: Serial | number: Int {
+  upper   | "S1"           | 1
+  lower   | " s1 "         | 1
+  other   | "S2"           | 2
+}
 
 type Action =
   | add(Site, owner: Person)
@@ -47,17 +58,47 @@ type Action =
   | switch_month
   | reword(Wording)
   | switch_account(Site)  // Disables the spot's owner, or enables them.
+  | lay(Site, Tag, is_confirmed: Bool)
+  | collect(Site)
   | restart
 
 type Actions = List<Action> where it.size <= 12
 
-data ModelSpot { site: Site, owner: Person, choice: Choice? = none }
+data ModelSpot { site: Site, owner: Person, choice: Choice? = none, sensor: Tag? = none }
 
 data Model {
   spots: List<ModelSpot> = [],
   month: Choice = :april,
   disabled: List<Person> = [],
   refusals: List<(Site, Person)> = [],  // Only an owner's answer changes these.
+  laid: List<Site> = [],
+  mails: Int = 0,
+}
+
+// The day in April by which to collect a sensor there, or 0 for now.
+fn Model.last_day(self, spot: ModelSpot) -> Int {
+  if @month is :may or @disabled.has(spot.owner) { return 0 }
+  match spot.choice {
+    some(:april) => 18
+    some(:until_tenth) => 10
+    else => 0
+  }
+}
+
+// Each usable spot is needed, apart from the one at the start, unless another can stand in.
+fn Model.to_lay(self) -> List<Site> {
+  usable = @spots.filter(it => it.choice == @month and not @disabled.has(it.owner))
+  (sites, held) =
+    (usable.map(it => it.site), usable.filter(it => it.sensor is not none).map(it => it.site))
+  needed: List<Site> = if not sites.has(:middle) {
+    sites.filter(it => it is not :start)
+  } else if held.has(:west) and sites.has(:east) and not held.has(:middle) {
+    [:east]
+  } else {
+    [:middle]
+  }
+
+  needed.filter(it => not held.has(it))
 }
 
 // A spot that has just been put there, or none if it may not be. The admin makes every change.
@@ -80,17 +121,24 @@ fn Model.apply(edit self, action: Action) -> Bool {
     :change(site, to, owner) => {
       at = @spots.find_where(it => it.site == site) else return false
       if to != site and @spots.any(it => it.site == to) { return false }
+      sensor = copy @spots[at].sensor
+      if to != site and sensor is not none { return false }
       if to != site or owner != @spots[at].owner {
         @spots[at] = @new_spot(to, owner) else return false
+        @spots[at].sensor = sensor
       }
     }
     :remove(site) => {
-      _ = @spots.remove(@spots.find_where(it => it.site == site) else return false)
+      _ = @spots.remove(
+        @spots.find_where(it => it.site == site and it.sensor is none) else return false
+      )
     }
     :answer(site, choice) => {
       at = @spots.find_where(it => it.site == site) else return false
       if @disabled.has(@spots[at].owner) { return false }
+      last_day = @last_day(@spots[at])
       @spots[at].choice = choice
+      if @spots[at].sensor is not none and @last_day(@spots[at]) < last_day { @mails += 1 }
       ground = (site, @spots[at].owner)
       @refusals.retain(it => it != ground)
       if choice is :refuse { @refusals.push(ground) }
@@ -98,6 +146,7 @@ fn Model.apply(edit self, action: Action) -> Bool {
     :answer_for_another(_, _) => return false
     :switch_month => @month = if @month is :april { :may } else { :april }
     :reword(:others) => {}
+    :reword(:start_name) if @spots.any(it => it.sensor is not none) => return false
     :reword(_) => for edit spot in @spots {
       if spot.choice != :refuse { spot.choice = none }
     }
@@ -105,6 +154,17 @@ fn Model.apply(edit self, action: Action) -> Bool {
       owner = @spots.first_where(it => it.site == site)?.owner else return false
       if owner is :admin { return false }
       if @disabled.has(owner) { @disabled.retain(it => it != owner) } else { @disabled.push(owner) }
+    }
+    :lay(site, tag, is_confirmed) => {
+      at = @spots.find_where(it => it.site == site and it.sensor is none) else return false
+      if @spots.any(it => it.sensor?.number == tag.number) { return false }
+      if not is_confirmed and @last_day(@spots[at]) != 18 { return false }
+      @spots[at].sensor = tag
+      @laid.push(site)
+    }
+    :collect(site) => {
+      at = @spots.find_where(it => it.site == site and it.sensor is not none) else return false
+      @spots[at].sensor = none
     }
     :restart => {}
   }
@@ -125,7 +185,7 @@ fn spans_line(sensors: [ModelSpot]) -> Bool {
   sites.has(:middle) or (sites.has(:west) and sites.has(:east))
 }
 
-data App { survey_id: Text, clients: List<TestClient> }
+data App { survey_id: Text, clients: List<TestClient>, since: Checkpoint }
 
 fn App.client(self, person: Person) -> TestClient { @clients[Int(person)] }
 
@@ -158,7 +218,8 @@ fn App.apply(edit self, action: Action) -> Bool {
     }
     :change(site, to, owner) => {
       spot = line.spots.first_where(it => it.distance == site.distance) else return false
-      if owner is :admin and (to == site or is_free(line.spots, to)) { refused_with = 403 }
+      may_move = is_free(line.spots, to) and line.sensors.all(it => it.distance != site.distance)
+      if owner is :admin and (to == site or may_move) { refused_with = 403 }
       admin.post_call(Server.spots.change(Seen.of(spot), spot_of(owner.name, to.distance)))
     }
     :remove(site) => {
@@ -211,6 +272,20 @@ fn App.apply(edit self, action: Action) -> Bool {
       if not @is_disabled(owner) { @clients[Int(owner)] = signed_in(owner.name) }
       return true
     }
+    :lay(site, tag, is_confirmed) => {
+      spot = line.spots.first_where(it => it.distance == site.distance) else return false
+      obstacle = admin.send(Server.sensors.lay(spot.id, spot.distance, tag.serial)) catch e {
+        expect e.kind is :invalid
+        return false
+      }
+
+      if obstacle is none or not is_confirmed { return obstacle is none }
+      admin.post_call(Server.sensors.lay(spot.id, spot.distance, tag.serial, obstacle))
+    }
+    :collect(site) => {
+      sensor = line.sensors.first_where(it => it.distance == site.distance) else return false
+      admin.post_call(Server.sensors.collect(@survey_id, Seen.of(sensor)))
+    }
     :restart => {
       kill()
       start([])
@@ -240,6 +315,36 @@ fn App.compare_with(self, model: Model) {
   expect admin.send(Server.surveys.list())[0].plan.verdict() == model.verdict()
 }
 
+fn App.compare_sensors_with(self, model: Model) {
+  held = model.spots.filter(it => it.sensor is not none)
+  for person in Person.all.filter(it => not model.disabled.has(it)) {
+    expect @client(person).send(Server.land.mine()).requests.sum(it => it.sensors.size)
+      == held.count(it => it.owner == person)
+  }
+
+  admin = @client(:admin)
+  line = admin.send(Server.surveys.line(@survey_id))
+  var last_days = List<(Distance, Int)>(), to_lay = List<Distance>()
+  for distance, task in tasks_for(line.summary.survey, line.spots, line.sensors, line.today) {
+    match task {
+      :collect(_, :now(_)) => last_days.push((distance, 0))
+      :collect(_, :by(last)) => last_days.push((distance, last.day))
+      :lay => to_lay.push(distance)
+      :spare => {}
+    }
+  }
+
+  expect last_days == held.map(it => (it.site.distance, model.last_day(it)))
+  expect to_lay == model.to_lay().map(it => it.distance)
+  listed = admin.send(Server.surveys.list())[0]
+  expect listed.in_ground == held.size
+    and listed.due_now == held.count(it => model.last_day(it) == 0)
+  expect admin.send(Server.sensors.log(@survey_id)).map(it => it.distance)
+    == model.laid.map(it => Int(it.distance))
+  wait(1s)
+  expect @since.outgoing_calls("MAIL").size == model.mails
+}
+
 fn outline(spot: ModelSpot) -> (Int, Decision?) {
   (spot.site.distance, spot.choice.map(choice => choice.decision()))
 }
@@ -250,20 +355,26 @@ const two_refusals: List<Action> = [
   :answer(:middle, :refuse),
 ]
 
-test "the server agrees with a plain list of spots" (has_refusals: Bool, actions: Actions)
-    with scenarios {
+test "the server agrees with a plain list of spots" (
+  has_refusals: Bool,
+  has_sensor: Bool,
+  actions: Actions,
+) with scenarios {
   set_time_limit(5m)
   play(() => {
+    wait(24h * 36)
     admin = signed_in("admin")
     survey_id = admin.send(Server.surveys.add(Survey { ..valley(), length: 1_000 }))
-    var app = App { survey_id, clients: [joined("ann"), joined("bo"), admin] }
+    var app = App { survey_id, clients: [joined("ann"), joined("bo"), admin], since: checkpoint() }
     var model = Model {}
     first: List<Action> = [
       :add(:west, :ann), :add(:east, :bo), :answer(:west, :april), :answer(:east, :april),
     ]
-    for action in first + (if has_refusals { two_refusals } else { [] }) + actions {
+    laying: List<Action> = if has_sensor { [:lay(:west, :upper, false)] } else { [] }
+    for action in first + (if has_refusals { two_refusals } else { [] }) + laying + actions {
       expect app.apply(action) == model.apply(action)
       app.compare_with(model)
+      app.compare_sensors_with(model)
     }
   })
 }

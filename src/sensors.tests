@@ -1,16 +1,16 @@
 import calls { Edit }
 import test_tabs { css }
-import server/scenarios { becomes_true, kill, start, stored_rows, wait }
+import server/scenarios { becomes_true, checkpoint, kill, power_loss, start, stored_rows, wait }
 import ../share/period { day, days }
 import ../share/survey { Survey }
 import ./account { joined }
 import ./field_work { Field, answer, by_april, laying, west_to_east }
 import ./main { play }
 import ./people
-import ./samples { spot_of, spots_in }
+import ./samples { answering, spot_of, spots_in }
 import ./spots
 import ./surveys
-import ./land
+import ./land { Delays, race }
 
 with scenarios, test_tabs
 
@@ -215,5 +215,66 @@ test "a sensor that's laid while an owner is refusing doesn't stop their answer"
     tab.click("Send refusal")
     tab.set_network(:ok)
     expect becomes_true(15s, () => field.due(600) == :now(:refused))
+  })
+}
+
+// ## At the same time, and when things fail
+
+test "a sensor that's laid as its spot is refused is either questioned or mailed about" (
+  delays: Delays,
+) {
+  set_time_limit(2m)
+  play(() => {
+    (field, since) = (Field(), checkpoint())
+    replies = race(delays, [
+      field.ines.new_call(laying(field.spot(600), "S2")),
+      field.bo.new_call(answering(field.bo, [600], :refuse)),
+    ])
+    wait(1m)
+    expect replies.all(reply => reply.status() == 200)
+    is_laid = field.serials() == ["S2"]
+    expect replies[0].contains("refused") != is_laid
+    expect since.outgoing_calls("MAIL").size == if is_laid { 3 } else { 0 }
+  })
+}
+
+type Rival = same_spot | same_serial | move | delete_survey
+
+test "of a laying and a change that clashes with it, just one is saved" (
+  delays: Delays,
+  rival: Rival,
+) {
+  set_time_limit(2m)
+  play(() => {
+    field = Field()
+    clashing = match rival {
+      :same_spot => field.raul.new_call(laying(field.spot(600), "S3"))
+      :same_serial => field.raul.new_call(laying(field.spot(650), "s2"))
+      :move =>
+        field.raul.new_call(Server.spots.change(Seen.of(field.spot(600)), spot_of("Bo", 610)))
+      :delete_survey => field.raul.new_call(Server.surveys.remove(Seen.of(field.line().summary)))
+    }
+
+    replies = race(delays, [field.ines.new_call(laying(field.spot(600), "S2")), clashing])
+    is_gone = rival is :delete_survey and replies[1].status() == 200
+    expect replies.map(reply => reply.status()).sorted() == [200, if is_gone { 404 } else { 400 }]
+    is_laid = replies[0].status() == 200 or rival is :same_spot | :same_serial
+    expect stored_rows("sensors").size == if is_laid { 1 } else { 0 }
+  })
+}
+
+test "whatever fails, a refusal under a sensor is mailed exactly if it's saved" {
+  set_time_limit(2m)
+  play(() => {
+    field = Field()
+    field.lay("S2", 600)
+    (refusal, since) = (answering(field.bo, [600], :refuse), checkpoint())
+    _ = simulate(() => field.bo.post_call(refusal))
+    power_loss()
+    start([])
+    wait(30m)
+    for reader in ["admin", "ines", "raul"] {
+      expect since.outgoing_calls("MAIL {reader}@").is_empty() == (field.due(600) == by_april(18))
+    }
   })
 }
