@@ -18,6 +18,7 @@
 
 main { overflow-wrap: break-word }
 main:has(> .reading) { max-width: 52rem; margin-inline: auto }
+[role=tablist] { flex-wrap: wrap; row-gap: 0 }
 .typed { white-space: pre-line; overflow-wrap: anywhere }
 .pasted { min-height: 10rem; max-height: 45vh }
 dialog:has(.pair, .pasted) { width: 36rem }

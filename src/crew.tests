@@ -154,6 +154,7 @@ test "a researcher lays a sensor and collects it, from a phone" {
     field = Field()
     tab = field.open()
     tab.resize(390, 800)
+    expect not tab.overflows_horizontally(css("[role=tablist]"))
     lay_by_form(tab, 300, "x".repeat(41))
     expect tab.is_visible("Enter a serial of 1 to 40 characters.")
     tab.type("Serial", " S1 ")
@@ -306,5 +307,24 @@ test "the log has every laying, oldest first, as it was at the time" {
     expect tab.has_text(css("dialog"), "The sensor log goes too")
     tab.click("Delete")
     expect tab.has_text(css("body"), "First collect S3 (300 m), S1 (350 m).")
+  })
+}
+
+test "the crew's words are in Spanish too" {
+  play(() => {
+    field = Field()
+    field.lay("S2", 600)
+    answer(field.bo, [600], :refuse)
+    tab = field.ines.open_tab("/surveys/{field.id}?tab=sensors&lang=es")
+    expect listed(tab) == [
+      "600 m: Retirar ahora El punto está rechazado.",
+      "350 m: Instalar",
+      "650 m: Instalar",
+      "300 m: De reserva",
+    ]
+    tab.click("Instalar un sensor a 350 m")
+    tab.type("Número de serie", "s2")
+    tab.click("Registrar como instalado hoy")
+    expect tab.has_text(css("dialog"), "S2 ya está instalado, a 600 m en Aconcagua crossing.")
   })
 }

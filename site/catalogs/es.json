@@ -156,14 +156,14 @@
   "site/src/sensor_form.Say.already_laid: It's already in the ground": "Ya está instalado",
   "site/src/sensor_form.Say.collect: Record as collected": "Registrar como retirado",
   "site/src/sensor_form.Say.collect_question: Has {serial} been taken out of the ground at {distance}?": "¿Ya se retiró {serial} del punto a {distance}?",
-  "site/src/sensor_form.Say.collected: Collected": "Retirado",
-  "site/src/sensor_form.Say.collected_at: Collected at {distance}": "Retirado a {distance}",
+  "site/src/sensor_form.Say.collected: Collected": "Marcar retirado",
+  "site/src/sensor_form.Say.collected_at: Collected at {distance}": "Marcar retirado a {distance}",
   "site/src/sensor_form.Say.laid: {serial} is recorded as laid.": "{serial} quedó registrado como instalado.",
   "site/src/sensor_form.Say.lay: Lay a sensor": "Instalar un sensor",
   "site/src/sensor_form.Say.lay_at: Lay a sensor at {distance}": "Instalar un sensor a {distance}",
   "site/src/sensor_form.Say.no_permission: There's no permission to lay a sensor here": "No hay permiso para instalar un sensor aquí",
   "site/src/sensor_form.Say.only_if_laid: {reason} Nothing has been saved. Only record this sensor if it's already in the ground.": "{reason} No se guardó nada. Registre este sensor solo si ya está instalado.",
-  "site/src/sensor_form.Say.save: Record as laid today": "Registrar como instalado hoy",
+  "site/src/sensor_form.Say.record: Record as laid today": "Registrar como instalado hoy",
   "site/src/sensor_form.Say.serial: Serial": "Número de serie",
   "site/src/sensor_form.Say.was_collected: {serial} is recorded as collected.": "{serial} quedó registrado como retirado.",
   "site/src/sensor_log.Say.collected_at: Collected (Chile time)": "Retiro (hora de Chile)",
@@ -182,7 +182,7 @@
   "site/src/sensor_table.Say.place: Place": "Lugar",
   "site/src/sensor_table.Say.record: Record": "Registrar",
   "site/src/sensor_table.Say.sensors: Sensors": "Sensores",
-  "site/src/sensor_table.Say.serial: Serial": "N.º de serie",
+  "site/src/sensor_table.Say.serial: Serial": "Número de serie",
   "site/src/sensor_table.Say.to_do: What to do": "Qué hacer",
   "site/src/shell.Say.land: My land": "Mi terreno",
   "site/src/shell.Say.people: People": "Personas",

@@ -16,7 +16,7 @@ table Say                      | text: Literal? {
   lay                          | `Lay a sensor`
   lay_at(distance: Text)       | `Lay a sensor at {distance}`
   serial                       | `Serial`
-  save                         | `Record as laid today`
+  record                       | `Record as laid today`
   no_permission                | `There's no permission to lay a sensor here`
   only_if_laid(reason: Text)   | `{reason} Nothing has been saved. Only record this sensor if it's already in the ground.`
   already_laid                 | `It's already in the ground`
@@ -97,7 +97,7 @@ pub view LayDialog(spot: LineSpot, on.close) {
         spellcheck="false"
         required
       />
-      <FormButtons label={say(:save)} on.cancel={on.close()}/>
+      <FormButtons label={say(:record)} on.cancel={on.close()}/>
     </form>
   </FormDialog>
 }
