@@ -1,5 +1,5 @@
 #!/usr/bin/env python3
-"""Runs a very long line through the built server: 2,000 spots and 200 owners."""
+"""Runs very long lines through the built server: 2,000 spots, with 200 owners or 1,000 sensors."""
 import http.cookiejar
 import json
 import os
@@ -51,12 +51,43 @@ def check_long_line():
     assert call("surveys/list") == []
 
 
+def check_many_sensors():
+    period = {"first": "2020-01-01", "last": "2099-01-31"}
+    terms = {"start_name": "Coast", "purpose": ""}
+    survey_id = call("surveys/add", survey={
+        "name": "Under way", "end_name": "Cordillera", "length": 100_000, "gap_limit": 100,
+        "contact": "", "period": period, **terms,
+    })
+    rows = [f"{50 * i}\tField {i}\t\t{EMAIL}" for i in range(2_000)]
+    call("pasting/add_spots", survey_id=survey_id, rows="\n".join(rows))
+
+    def answer_all(decision):
+        [request] = call("land/mine")["requests"]
+        call("land/answer", seen=request["spots"], terms=terms, reply={"decision": decision, "note": ""})
+        [listed] = call("surveys/list")
+        return listed["in_ground"], listed["due_now"]
+
+    assert answer_all({"allow": [period]}) == (0, 0)
+    for spot in call("surveys/line", id=survey_id)["spots"][::2]:
+        serial = f"{spot['distance']:040}"
+        assert call("sensors/lay", spot_id=spot["id"], distance=spot["distance"], serial=serial) is None
+
+    assert answer_all("refuse") == (1_000, 1_000)
+    for sensor in call("surveys/line", id=survey_id)["sensors"]:
+        call("sensors/collect", survey_id=survey_id, seen=sensor)
+
+    logged = call("sensors/log", survey_id=survey_id)
+    assert [row["distance"] for row in logged] == list(range(0, 100_000, 100))
+    call("surveys/remove", seen=call("surveys/list")[0]["summary"])
+
+
 with tempfile.TemporaryDirectory() as folder:
     settings = {"DATA": folder, "ADMIN_EMAIL": EMAIL, "ADMIN_PASSWORD": PASSWORD, "SMTP": "log"}
     server = subprocess.Popen([os.environ["PROGRAM"]], env=os.environ | settings)
     try:
         wait_for_server()
         check_long_line()
+        check_many_sensors()
     finally:
         server.kill()
         server.wait()
