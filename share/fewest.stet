@@ -77,9 +77,9 @@ pub spec fn runs_across(spots: [Distance], stretch: Stretch) -> Bool {
   }
 }
 
-spec fn count_through(spots: [Distance], end: Int) -> Int { spots.count(spot => spot <= end) }
+pub spec fn count_through(spots: [Distance], end: Int) -> Int { spots.count(spot => spot <= end) }
 
-proof fn count_grows(spots: [Distance], from: Int, to: Int) {
+pub proof fn count_grows(spots: [Distance], from: Int, to: Int) {
   require from <= to
   claim count_through(spots, from) <= count_through(spots, to)
   claim if any spot in spots { from < spot <= to } {

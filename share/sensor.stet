@@ -1,7 +1,7 @@
 // A sensor, whether it may be at its spot, and when it has to be collected.
 import time { Date }
 import unicode
-import ./period { Period, last_day_covered }
+import ./period { Period, has_day, last_day_covered }
 import ./permission { Answer, allowed_periods }
 import ./spot { LineSpot }
 import ./survey { Distance }
@@ -32,6 +32,27 @@ pub table Due.is_sooner_than(self, other: Due) -> Bool {
 }
 
 pub fn due_at(spot: LineSpot, period: Period, today: Date) -> Due {
+  claim (result is :now(_)) == (not is_permitted(spot, period, today.day_number()))
+
+  // It's never left past its permission, nor fetched before that ends.
+  claim if result is :by(last) {
+    today <= last
+      and not is_permitted(spot, period, last.day_number() + 1)
+      and every day in today.day_number()..=last.day_number() { is_permitted(spot, period, day) }
+  }
+
+  // The reason that's given is true.
+  claim match result {
+    :now(:refused) => spot.answer?.decision is some(:refuse)
+    :now(:owner_disabled) => spot.is_owner_disabled
+    :now(:unanswered) => spot.answer is none
+    :now(:not_started) => today < period.first
+    :now(:over) => period.last < today
+    :now(:not_today) => not is_allowed(spot.answer, today.day_number())
+    :now(:not_whole_period) => false
+    :by(_) => true
+  }
+
   if spot.standing(period) is :owner_disabled { return :now(:owner_disabled) }
   due_under(spot.answer, period, today)
 }
@@ -54,6 +75,26 @@ pub fn count_due_now(sensors: [Sensor], spots: [LineSpot], period: Period, today
 }
 
 pub fn obstacle_to_laying(spot: LineSpot, period: Period, today: Date) -> Obstacle? {
+  claim (result is none)
+    == (spot.standing(period) is :usable and period.first <= today <= period.last)
+
+  prove if spot.standing(period) is :usable and period.first <= today <= period.last {
+    is_permitted(spot, period, today.day_number())
+  }
+
   if due_at(spot, period, today) is :now(obstacle) { return obstacle }
   if spot.standing(period) is :usable { none } else { :not_whole_period }
+}
+
+// ## For the claims
+
+// Whether a sensor may be at this spot on the day with this number.
+pub spec fn is_permitted(spot: LineSpot, period: Period, day: Int) -> Bool {
+  not spot.is_owner_disabled
+    and period.first.day_number() <= day <= period.last.day_number()
+    and is_allowed(spot.answer, day)
+}
+
+spec fn is_allowed(answer: Answer?, day: Int) -> Bool {
+  answer?.decision is some(:allow(dates)) and has_day(dates, day)
 }

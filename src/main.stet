@@ -13,6 +13,8 @@ import server/http
 import server/private_rows
 import server/saved_state
 import ./access
+import ./alerts
+import ./land
 import ./letters
 import ./people
 import ./routes
@@ -25,6 +27,9 @@ claim never uses private_rows.read_as except [
   letters.standings_for,
   state.State.rules,
 ]
+
+// Only an owner's answer sends the mail about collecting sooner.
+claim never uses alerts.queue_if_needed except [land.answer]
 
 fn main() {
   system.private_file_modes()  // so that this machine's other users can't read what it saves

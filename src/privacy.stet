@@ -85,6 +85,15 @@ proof fn same_request(user: User, one: State, other: State, holding: Holding) {
     holding.spot_ids.map(id => own_spot(one, user, id)),
     holding.spot_ids.map(id => own_spot(other, user, id)),
   )
+
+  prove every id in holding.spot_ids {
+    identical(own_sensor(one, user, id), own_sensor(other, user, id))
+  }
+
+  prove identical(
+    holding.spot_ids.filter_map(id => own_sensor(one, user, id)),
+    holding.spot_ids.filter_map(id => own_sensor(other, user, id)),
+  )
 }
 
 proof fn same_reason(

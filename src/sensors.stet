@@ -20,6 +20,28 @@ export mutation lay(
   serial: Serial,
   confirmed: Obstacle? = none,
 ) -> Obstacle? {
+  // Unless it saves a sensor at that spot, which was empty, it changes nothing.
+  claim if succeeds and result is none {
+    (old db).spots.row(spot_id) is some(at)
+      and at.distance == distance
+      and (old db).sensors.row(at.position()) is none
+      and db.sensors.row(at.position())?.laid.day == calendar.today((old tx).now)
+      and db.sensors.differs_only_at((old db).sensors, at.position())
+  } else {
+    identical(db, old db)
+  }
+
+  // It's saved exactly if there's permission, or the reason that there's none has been confirmed.
+  claim if succeeds {
+    access.line_spot(old db, (old tx).members, staff, spot_id) returns shown
+      and (old db).spots.row(spot_id) is some(at)
+      and (old db).surveys.row(at.survey_id) is some(survey)
+      and match obstacle_to_laying(shown, survey.period, calendar.today((old tx).now)) {
+        some(reason) if reason != confirmed => result == reason
+        else => result is none
+      }
+  }
+
   spot = access.spot(db, staff, spot_id)
   if spot.distance != distance {
     fail calls.invalid(`That spot has been moved to {distance} m, so nothing was saved.`)
@@ -70,9 +92,16 @@ export mutation collect(
   survey_id: Text,
   seen: Seen<Sensor>,
 ) {
+  // It collects the laying that was shown, if that's still in the ground, and never another.
+  spec shown = (Text(survey_id), Int(seen.value.distance))
+  claim succeeds == ((old db).sensors.row(shown)?.id == seen.value.id)
+  claim db.sensors.differs_only_at((old db).sensors, shown)
+  claim if fails { identical(db, old db) } else { db.sensors.row(shown) is none }
+
   position: Position = (survey_id, seen.value.distance)
   laying = db.sensors.get(position) else fail already_collected()
   if laying.id != seen.value.id { fail already_collected() }
+  if laying.distance != position.1 { panic("a sensor is saved under its own distance") }
   db.past_layings.insert((survey_id, laying.id), PastLaying { laying, collected: visit(db, tx) })
   db.sensors.remove(position)
 }
@@ -123,6 +152,10 @@ pub fn check_none_at(db: State, spot: Spot) {
 }
 
 pub fn check_none_in(db: State, survey_id: Str) {
+  claim if succeeds {
+    every distance: Int { db.sensors.row((survey_id, distance)) is none }
+  }
+
   if db.sensors.count_under(survey_id) > 0 {
     fail collect_first(db.sensors.all().under(survey_id).values())
   }
