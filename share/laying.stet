@@ -1,9 +1,9 @@
 // What the crew has to do at each spot, and which of the usable ones need a sensor.
 import time { Date }
 import ./fewest { count_grows, count_through }
-import ./gaps { has_next }
+import ./gaps { Stretch, has_next, is_wide_gap }
 import ./plan { distances }
-import ./sensor { Due, Sensor, due_at }
+import ./sensor { Due, Sensor, distances_of, due_at }
 import ./spot { LineSpot }
 import ./survey { Distance, Survey, Width }
 
@@ -17,10 +17,40 @@ pub fn tasks_for(
   sensors: [Sensor],
   today: Date,
 ) -> Map<Distance, Task> {
+  // No sensor is left out, whatever has become of its spot's permission.
+  claim every spot in spots {
+    if sensors.any(it => it.distance == spot.distance) {
+      result.get(spot.distance) is some(:collect(_, _))
+    }
+  }
+
+  claim every distance, task in result {
+    if task is :collect(sensor, due) {
+      sensors.has(sensor) and sensor.distance == distance and any spot in spots {
+        spot.distance == distance and due == due_at(spot, survey.period, today)
+      }
+    }
+  }
+
+  claim every distance: Distance {
+    (result.get(distance) is some(:lay))
+      == spots_to_lay(survey, spots, distances_of(sensors), today).has(distance)
+  }
+
   in_ground = Map.of(sensors, it => (it.distance, it))
-  to_lay = Set.of(spots_to_lay(survey, spots, Set.of(in_ground.keys()), today))
+  to_lay = Set.of(spots_to_lay(survey, spots, distances_of(sensors), today))
+  prove every distance: Distance {
+    if to_lay.has(distance) { not in_ground.has(distance) }
+  }
+
   var tasks = Map<Distance, Task>()
-  for spot in spots {
+  for done, spot in spots {
+    invariant every i in 0..done {
+      if to_lay.has(spots[i].distance) and spots[i].standing(survey.period) is :usable {
+        tasks.get(spots[i].distance) is some(:lay)
+      }
+    }
+
     if in_ground.get(spot.distance) is some(sensor) {
       tasks[spot.distance] = :collect(sensor, due_at(spot, survey.period, today))
     } else if spot.standing(survey.period) is :usable {
@@ -121,6 +151,40 @@ fn fewest_to_lay(
 }
 
 // ## For the claims
+
+// With the sensors on usable spots, any choice that's enough leaves just the gaps that all the
+// usable spots do.
+pub proof fn enough_means_the_same_gaps(
+  chosen: [Distance],
+  laid: [Distance],
+  length: Width,
+  usable: [Distance],
+  occupied: Set<Distance>,
+  limit: Width,
+  gap: Stretch,
+) {
+  require is_enough(chosen, length, usable, occupied, limit)
+  require every spot: Distance {
+    laid.has(spot) == (chosen.has(spot) or (usable.has(spot) and occupied.has(spot)))
+  }
+
+  claim is_wide_gap(gap, length, laid, limit) == is_wide_gap(gap, length, usable, limit)
+
+  prove every point in 0..length - limit {
+    has_next(laid, point, limit) == has_next(usable, point, limit)
+  }
+
+  if is_wide_gap(gap, length, usable, limit) {
+    prove gap.from == 0 or has_next(usable, gap.from - 1, limit)
+    prove gap.to == length or has_next(usable, gap.to - limit, limit)
+  }
+
+  if is_wide_gap(gap, length, laid, limit) {
+    prove every spot in usable {
+      if gap.surrounds(spot) { has_next(laid, max(gap.from, spot - limit), limit) }
+    }
+  }
+}
 
 // They're enough, and no other choice that's enough has fewer, in all or up to any point. So in a
 // tie, each is as far along the line as it can be.

@@ -69,8 +69,10 @@ pub fn due_under(answer: Answer?, period: Period, today: Date) -> Due {
   }
 }
 
+pub fn distances_of(sensors: [Sensor]) -> Set<Distance> { Set.of(sensors.map(it => it.distance)) }
+
 pub fn count_due_now(sensors: [Sensor], spots: [LineSpot], period: Period, today: Date) -> Int {
-  occupied = Set.of(sensors.map(it => it.distance))
+  occupied = distances_of(sensors)
   spots.count(spot => occupied.has(spot.distance) and due_at(spot, period, today) is :now(_))
 }
 

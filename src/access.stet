@@ -169,6 +169,12 @@ pub fn spot(db: State, _: Staff, id: Str) -> Spot {
 
 // The sensors that a survey has in the ground, in order along the line.
 pub fn sensors(db: State, _: Staff, survey_id: Str) -> List<Sensor> {
+  claim every distance: Int {
+    if db.sensors.row((survey_id, distance)) is some(saved) {
+      any listed in result { listed.id == saved.id and listed.distance == saved.distance }
+    }
+  }
+
   db.sensors.all().under(survey_id).values().map(laying => Sensor {
     id: laying.id,
     serial: laying.serial,
