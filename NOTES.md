@@ -55,9 +55,9 @@
 - If there are several reasons to collect a sensor now, the one that's given is the first of: refused, owner disabled, unanswered, the survey hasn't started or is over, and not allowed today.
 - The Sensors tab lists "Collect now" by distance, the other sensors by date and distance, the spots to lay, and last the spares. A sensor on any other spot is recorded from that spot's details.
 - A change that a sensor stands in the way of is refused with the serial and distance of each one to collect first.
-- The field sheet has every spot that's usable or has a sensor. The sensor log has every laying, oldest first, with places and names as they were then, and times in mainland Chile.
+- The field sheet has every spot that's usable or has a sensor. The sensor log has every laying, oldest first, with places and names as they were then, and times in mainland Chile. In both, a serial that a spreadsheet would change as a number, such as 007, has a ' before it.
 - When an owner's answer brings a sensor's date forward, or turns it to "Collect now", every researcher and admin who can sign in gets one email, even if the answer is for several surveys. It names the surveys and distances, and never the note. Nothing else sends it.
-- If that email has to wait, it's still sent, whatever has become of the sensor, unless its reader has been demoted or disabled meanwhile.
+- If that email has to wait, it's tried until it's sent, whatever has become of the sensor, unless its reader has been demoted or disabled meanwhile.
 - A paste of several spots adds all of them or none. An owner is known by their email address, and a name only counts when they're first invited.
 - A paste's first row is skipped as a heading if it has four cells of words, with no digit or @. No other row is skipped unless it's blank.
 - A click outside a dialog doesn't close it. Cancel and Escape do, and discard what was typed.

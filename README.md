@@ -3,13 +3,15 @@
 A permission form for an earthquake imaging survey in Chile, which shows where refusals would leave too wide a gap between sensors. It's in Spanish and English, and works on a phone.
 
 - **Researchers** list the spots along a line, one at a time or pasted from a spreadsheet, which invites their owners by email. The app draws the usable line, and flags the fewest unanswered spots that would close each gap. They can try other dates, suppose that an owner refuses, have better dates suggested, email those who haven't answered, and download a sheet for the field crew.
-- **Landowners** see only their own spots. They refuse each one, or allow it for the dates that suit them, and can change their minds.
+- **In the field,** the Sensors tab says what to collect, by when, and where to lay. Researchers record each sensor there as laid and as collected, are emailed if an owner cuts its time short, and can download a log of every laying.
+- **Landowners** see only their own spots, and whether a sensor is on one. They refuse each one, or allow it for the dates that suit them, and can change their minds.
 
 NOTES.md has the rules.
 
 ## What it can't tell
 - **The app can't check who owns land.** A spot's owner is whoever a researcher says it is, so a refused spot can be given to another account, and allowed from there. Its details and the field sheet then say who refused it.
 - **A spot one meter away is a different spot.** A refusal at 600 m says nothing about 601 m, where its owner, or anyone else, can be asked afresh.
+- **It only knows of the sensors that are recorded.** Recording needs a connection, and is always for today. A mistyped serial is mended by collecting the sensor and laying it again, and both stay in the log.
 
 ## Starting it
 It's written in Stet. Its tests and `stet run --watch` need Node 22.15 or later, and some tests need Chromium and Python 3.
@@ -32,13 +34,22 @@ Open http://127.0.0.1:8081, sign in, and start a survey. Invite other researcher
 - If a line "needs N more approvals", the suggestions are N different unanswered spots that would leave no gap too wide, and no fewer would.
 - The place that's suggested for a new spot in a hole has no spot yet, and is within the limit of the hole's start. If one new spot could close the hole, that one does.
 
+**The sensors,** for every survey, list of spots and sensors, and day (share/sensor.stet and share/laying.stet):
+- Every sensor at one of the spots is given a time to collect it. That's "Collect now" exactly when today is outside the survey period, its spot's answer doesn't allow today, or its owner is disabled, and the reason that's given is true. Otherwise its date is the last of the unbroken run of permitted days from today.
+- The spots marked Lay are empty and usable. With the sensors on usable spots, they leave exactly the too-wide gaps that all the usable spots do. No fewer would bring a sensor within reach of every point that has a usable spot in reach, and in a tie each is as far along as it can be. Once the survey is over, none is Lay.
+
+**Recording a sensor** (src/sensors.stet):
+- A laying that isn't refused outright is saved exactly when its spot is usable and today is in the survey period, or the researcher has confirmed the present reason that there's no permission. It's saved for today, at a spot that was empty and is still at the distance that they saw. Otherwise nothing changes.
+- Collecting works exactly when the laying that was shown is still in the ground, and takes no other.
+
 **What owners are sent and can save,** by the two calls that they have for their land (src/land.stet and src/privacy.stet):
-- An owner is sent all of their own spots, as those are saved, and no others. Of a survey that has one, they're sent the id, name, starting place, description, contact and dates, and of any other survey, nothing.
-- That reply, with its counts and its order, stays the same whatever is saved about anyone else or their land. So does whether an answer is refused, and in what words.
-- An answer is accepted exactly when it names no spot twice, its spots are the sender's, those and their survey's starting place and description are still as the sender saw them, and it's a refusal or has a day that hasn't passed. It's then saved as given, for those spots, in place of any refusal of theirs there. No other spot, answer, refusal or survey changes.
+- An owner is sent all of their own spots, as those are saved, and no others. Of a survey that has one, they're sent the id, name, starting place, description, contact and dates, and of any other survey, nothing. Of a sensor, they're sent only which of their spots it's on and the day that it was laid.
+- That reply, with its counts and its order, stays the same whatever is saved about anyone else or their land, and whatever their own sensors' serials are. So does whether an answer is refused, and in what words.
+- An answer is accepted exactly when it names no spot twice, its spots are the sender's, those and their survey's starting place and description are still as the sender saw them, and it's a refusal or has a day that hasn't passed. It's then saved as given, for those spots, in place of any refusal of theirs there. No other spot, answer, refusal or survey changes, and no sensor does.
 
 **What researchers are sent** (src/surveys.stet and src/access.stet):
 - A survey's screen gets all of its spots and no others, each with whether its owner is disabled, and with its own saved answer, or else its owner's remembered refusal of that distance. Each plan in the list of surveys is made from the same.
+- The function that lists a survey's sensors, for its screen and for the list of surveys, leaves out none.
 - A saved answer can only be opened in three places. One is a function that opens it just for its owner, a researcher or an admin. The others are the rules on changes, and the job that checks whether a letter is still needed.
 
 **Every change** that the server can make (src/state.stet):
@@ -48,30 +59,34 @@ Open http://127.0.0.1:8081, sign in, and start a survey. Invite other researcher
 - No answer is erased unless one of those changes, or its spot changes or is removed, and no refusal while its spot has the same distance and owner.
 - When a refused spot is moved, removed or given away, its refusal is remembered as it was given. Nothing else is remembered as one, and it only ends when its owner answers there or the survey is deleted.
 - Nobody puts a spot under their own name at a distance that someone else has refused.
-- Only researchers and admins change surveys and spots.
+- Only researchers and admins change surveys, spots, sensors and the log.
+- A sensor's record only changes by moving, as it is, into the log. Nothing else is logged, and a logged row stays as it is until its survey is deleted.
+- While a sensor is in the ground, its spot isn't moved or removed, and its survey isn't deleted or given another starting place.
 - A spot is only added or moved to a point on its survey's line.
 
 ### Where the proofs stop
 - They take Stet's word for who is calling, for their role, for which accounts are disabled, and for how rows are stored. The two queries for the researchers' screens read the rows and the accounts one after the other, and pass them to the functions that are proved. They don't cover a call that panics, how long a reply takes, or what the page does with one.
-- The privacy proofs compare two sets of saved data in which the owner's own spots, answers and surveys are the same. So they'd miss a leak that's saved into those, such as an id that counts the neighbors, or a name that a researcher types in a description. A call that's added for owners needs a proof of its own.
+- The privacy proofs compare two sets of saved data in which the owner's own spots, answers and surveys are the same, as are the days that their sensors were laid. So they'd miss a leak that's saved into those, such as an id that counts the neighbors, or a name that a researcher types in a description. A call that's added for owners needs a proof of its own.
 - They cover the changes that this version makes, one at a time, and not rows that another saved. So a permission still counts if an earlier version let its survey be reworded, and a refusal that one erased is gone.
 
 ## What's only checked as the server runs
-On every change: that a survey isn't removed or shortened from under its spots, that each spot's owner has an account, and that only researchers set other people's names.
+On every change: that a survey isn't removed or shortened from under its spots, that each spot's owner has an account, that each sensor is at a spot, that no serial is in the ground twice, and that only researchers set other people's names.
 
 ## What's only tested
 - All that the page shows and sends. Page tests compare the drawing, the lists and the figures with a valley that was worked out by hand.
-- That the researchers' calls refuse everyone else, and that no other call tells a landowner of other people's spots, answers or email addresses. Tests compare what's sent with a secret and without it, to a visitor, a neighbor, a spot's former and new owners, and a demoted researcher.
+- That the researchers' calls refuse everyone else, and that no other call tells a landowner of other people's spots, answers, sensors or email addresses. Tests compare what's sent with a secret and without it, to a visitor, a neighbor, a spot's former and new owners, and a demoted researcher.
 - That spots and surveys are listed once each and in order, and that the researchers' list has every survey. One test compares the whole server with a plain list of spots, on generated actions.
 - That a researcher is told how many permissions a change would end, and has to confirm it. That a spot's details and the field sheet name the others who refused its distance.
 - Which spots have no stand-in, how many new spots a hole needs, the suggested dates, and what day it is in Chile.
 - Mail. The check before an email that asks for answers is proved to need a spot that's unanswered or allowed for other dates, and 24 hours since the last. Finding that owner's spots and last email is only tested, and so is checking again when an email has had to wait.
-- Pasting, the field sheet, accounts, races, lost replies, crashes and power cuts.
+- Which answers send the email about collecting sooner, who gets it and what it says. The compiler checks that only an owner's answer can queue it.
+- Which spots are Spare, the order of the Sensors tab, the counts in the list of surveys, that an owner is shown each sensor on their land, and that a refused change names the sensors to collect.
+- Pasting, the field sheet, the sensor log, accounts, races, lost replies, crashes and power cuts.
 
 The Spanish hasn't been read by a native speaker.
 
 ## Finding your way
-Start with share/plan.stet, which both the server and the page use to work out how a line stands. share/plan_proofs.stet says what its verdicts mean. In src/, state.stet has the saved data and its rules, access.stet says who sees what, and most other files export what the screens in site/src/ call. Each screen's words are in a table at the top of its file, and their Spanish is in site/catalogs/es.json.
+Start with share/plan.stet, which both the server and the page use to work out how a line stands. share/plan_proofs.stet says what its verdicts mean. share/sensor.stet says when to collect, and share/laying.stet where to lay. In src/, state.stet has the saved data and its rules, access.stet says who sees what, and most other files export what the screens in site/src/ call. Each screen's words are in a table at the top of its file, and their Spanish is in site/catalogs/es.json.
 
 The page uses Stet's look, data table, dialogs, tabs, menus, toasts, tooltips and comboboxes. It leaves out extra/zoomable, which would enlarge the pins along with the line, so that crowded ones would still overlap. The drawing's slider stretches only the distances.
 
