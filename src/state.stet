@@ -390,6 +390,19 @@ pub fn State.remove_survey(edit self, id: Str) {
 
   for ground in @refusals.all().under(id).keys() { @refusals.remove(ground) }
   for key in @asked.all().under(id).keys() { @asked.remove(key) }
-  for key in @past_layings.all().under(id).keys() { @past_layings.remove(key) }
+  @remove_log(id)
   @surveys.remove(id)
+}
+
+fn State.remove_log(edit self, survey_id: Str) {
+  claim identical(self, State { ..old self, past_layings: @past_layings })
+  claim every key: (Text, Text) {
+    if key.0 == survey_id {
+      @past_layings.row(key) is none
+    } else {
+      identical(@past_layings.row(key), (old @past_layings).row(key))
+    }
+  }
+
+  _ = @past_layings.remove_range(:under(survey_id))
 }
