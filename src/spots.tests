@@ -136,8 +136,8 @@ test "a researcher reads an answer, is warned before erasing it, and removes the
     ann.send(answering(ann, [400], all_april(), "Mind the dog"))
     tab = admin.open_tab("/surveys/{id}?tab=spots")
     tab.click("400 m")
-    expect tab.texts(css("dialog dd"))[..4]
-      == ["ann (ann@example.com)", "Usable", "Apr 1 – Apr 30, 2027", "Mind the dog"]
+    expect tab.texts(css("dialog dd"))[..5]
+      == ["ann (ann@example.com)", "Usable", "Lay", "Apr 1 – Apr 30, 2027", "Mind the dog"]
 
     tab.click("Edit")
     expect tab.has_text(css("dialog"), "Any change erases that answer")
