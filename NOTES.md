@@ -1,10 +1,13 @@
 # Notes
 
+## Open question
+- **If a spot changes hands with its sensor in the ground, should its former owner be shown that sensor too?** For now it's only shown to whoever owned the spot when it was collected, with the day that it was really laid. A former owner who gets the spot back afterward isn't shown it, since they'd learn when a sensor left someone else's land, which can give away a refusal.
+
 ## Rules that always hold
 
 ### Who may see and do what
 - A **visitor** can only sign in or join. Whoever joins is a landowner, with no land until a researcher lists some.
-- A **landowner** sees their own spots and answers, since what day a sensor has been on one, and the name, starting place, description, contact and dates of the surveys that those are in. They never see another owner, another owner's spots, answers or sensors, how many of those there are, a serial, where to lay, or the state of the line, so nobody is pressed by what a neighbor said.
+- A **landowner** sees their own spots and answers, since what day a sensor has been on one, the days that those collected from them there were laid and collected, and the name, starting place, description, contact and dates of the surveys that those are in. They never see another owner, another owner's spots, answers or sensors, how many of those there are, a serial, where to lay, or the state of the line, so nobody is pressed by what a neighbor said.
 - A **researcher** sets up surveys, lists spots, invites landowners, sees every answer, and records sensors as laid and collected. There's one research team, so every researcher works on every survey. A researcher who owns land answers for it like anyone else.
 - An **admin** is a researcher who also gives out roles.
 
@@ -27,6 +30,7 @@
 12. Unless a spot is usable and today is in the survey period, a sensor is only recorded there once the researcher has been told why there's no permission, and has confirmed that it's already in the ground. That's judged when it's saved.
 13. The spots marked Lay are the fewest empty usable ones that, with the sensors on usable spots, leave the same too-wide gaps as all the usable spots do. Once the survey is over, none is Lay.
 14. Neither a sensor nor a mail failure ever stops an owner's answer.
+15. The days that an owner is shown are those of a real laying, as the sensor log has them. No laying is shown as collected while its sensor is still in the ground.
 
 ## Other rules
 - Distances are whole meters from the start of the line. A gap that's exactly as wide as the limit is within it.
@@ -54,6 +58,9 @@
 - A confirmation that a sensor is already in the ground is for the reason that was given. If the reason has changed by then, the researcher is asked again. A sensor isn't recorded if its spot has been moved since the form was opened.
 - If there are several reasons to collect a sensor now, the one that's given is the first of: refused, owner disabled, unanswered, the survey hasn't started or is over, and not allowed today.
 - The Sensors tab lists "Collect now" by distance, the other sensors by date and distance, the spots to lay, and last the spares. A sensor on any other spot is recorded from that spot's details.
+- While any sensors are "Collect now", their number is beside the verdict, whatever the trial. It's a link that brings the Sensors tab into view with those first, even if the list had been searched, sorted or paged.
+- A collected sensor is remembered by survey, distance and the owner at its collection. Whenever that owner has a spot at that distance in that survey, it has a line for each such laying, the latest first, below the sensor that's there now. So a spot that's moved or given away leaves them behind, and no answer or edit of the survey hides them. Nobody is emailed about them.
+- Sensors that were collected before the log recorded owners' accounts are shown to no owner, since a name doesn't say whose they were.
 - A change that a sensor stands in the way of is refused with the serial and distance of each one to collect first.
 - The field sheet has every spot that's usable or has a sensor. The sensor log has every laying, oldest first, with places and names as they were then, and times in mainland Chile. In both, a serial that a spreadsheet would change as a number, such as 007, has a ' before it.
 - When an owner's answer brings a sensor's date forward, or turns it to "Collect now", every researcher and admin who can sign in gets one email, even if the answer is for several surveys. It names the surveys and distances, and never the note. Nothing else sends it.
