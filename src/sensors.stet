@@ -55,8 +55,10 @@ export mutation lay(
   obstacle = obstacle_to_laying(listed, access.survey(db, staff, spot.survey_id).period, laid.day)
   if obstacle is not none and obstacle != confirmed { return obstacle }
 
+  id = tx.new_id()
+  if db.past_layings.has((spot.survey_id, id)) { panic("a new id isn't in the log") }
   db.sensors.insert(spot.position(), Laying {
-    id: tx.new_id(),
+    id,
     serial: unicode.trim(serial),
     distance,
     place: spot.place,
@@ -102,7 +104,9 @@ export mutation collect(
   laying = db.sensors.get(position) else fail already_collected()
   if laying.id != seen.value.id { fail already_collected() }
   if laying.distance != position.1 { panic("a sensor is saved under its own distance") }
-  db.past_layings.insert((survey_id, laying.id), PastLaying { laying, collected: visit(db, tx) })
+  (_, spot) = db.spots.find(it => it.position, position) else panic("a sensor is at a spot")
+  logged = PastLaying { laying, collected: visit(db, tx), owner_id: spot.owner_id }
+  db.past_layings.insert((survey_id, laying.id), logged)
   db.sensors.remove(position)
 }
 

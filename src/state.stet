@@ -50,7 +50,17 @@ pub data Laying {
   laid: Visit,
 }
 
-pub data PastLaying { laying: Laying, collected: Visit }
+// `owner_id` is the spot's owner when the sensor was collected, which needn't be the one that it
+// was laid for. Rows that were saved before this field was added have none.
+pub data PastLaying { laying: Laying, collected: Visit, owner_id: Text? = none }
+
+pub data LogIndexes { ground: store.Index<Ground> }
+
+pub LogIndexes is store.Indexes<(Text, Text), PastLaying> {
+  fn add_keys(edit self, key: (Text, Text), row: PastLaying) {
+    if row.owner_id is some(owner_id) { @ground.add((key.0, row.laying.distance, owner_id)) }
+  }
+}
 
 pub data SensorIndexes { serial: store.Index<Text> }
 
@@ -80,7 +90,8 @@ pub type State {
   pub sensors: store.Table<Position, Laying, store.InMemory, SensorIndexes> = store.Table(),
 
   // A sensor moves here when it's collected. These are by survey id and then the laying's id.
-  pub past_layings: store.Table<(Text, Text), PastLaying> = store.Table(),
+  pub past_layings: store.Table<(Text, Text), PastLaying, store.InMemory, LogIndexes> =
+    store.Table(),
 }
 
 pub State is store.Tables
@@ -239,6 +250,16 @@ pub State is saved_state.Stored {
       tx.keeps_rule("the log has only real layings, and lasts as long as its survey", log_lasts)
     proved require kept_log
 
+    names_owner = past_layings.all_changes(before.past_layings, (key, _, new_row) => match new_row {
+      some(row) => key.1 == row.laying.id
+        and before.spots.find(it => it.position, (key.0, row.laying.distance)) is some((_, spot))
+        and row.owner_id == spot.owner_id
+      none => true
+    })
+
+    kept_owner = tx.keeps_rule("a laying is logged once, for its spot's present owner", names_owner)
+    proved require kept_owner
+
     spots_stay = spots.all_changes(before.spots, (_, old_spot, new_spot) => match old_spot {
       some(left) => new_spot?.position() == left.position() or not sensors.has(left.position())
       none => true
@@ -259,7 +280,7 @@ pub State is saved_state.Stored {
   }
 
   fn invariants(before: State, after: State, edit checks: saved_state.Checks) {
-    State { names, surveys, spots, sensors, .. } = after
+    State { names, surveys, spots, sensors, past_layings, .. } = after
 
     is_on_line = spots.all_new_values(
       before.spots,
@@ -286,6 +307,20 @@ pub State is saved_state.Stored {
     })
 
     checks.guard_rule("a sensor is at a spot", is_at_spot)
+
+    has_left = past_layings.all_changes(before.past_layings, (key, _, new_row) => match new_row {
+      some(row) => sensors.get((key.0, row.laying.distance))?.id != row.laying.id
+      none => true
+    })
+
+    stays_out = sensors.all_changes(before.sensors, (position, _, new_laying) => match new_laying {
+      some(laying) => not past_layings.has((position.0, laying.id))
+      none => true
+    })
+
+    kept_apart =
+      checks.keeps_rule("a laying that's logged isn't in the ground", has_left and stays_out)
+    proved require kept_apart
   }
 }
 

@@ -21,11 +21,7 @@ fn sample_state() -> State {
   db.surveys.insert("coast", valley())
   db.spots.insert("gate", gate())
   db.sensors.insert(gate().position(), at_gate("second"))
-  db.past_layings.insert(("coast", "first"), PastLaying {
-    laying: at_gate("first"),
-    collected: visit(),
-  })
-
+  db.past_layings.insert(("coast", "first"), from_gate("first"))
   db
 }
 
@@ -41,12 +37,13 @@ fn at_gate(id: Str) -> Laying {
   Laying { id, serial: id, distance: 100, place: "Gate", owner_name: "Someone", laid: visit() }
 }
 
+fn from_gate(id: Str) -> PastLaying {
+  PastLaying { laying: at_gate(id), collected: visit(), owner_id: "ann" }
+}
+
 fn State.collect_at_gate(edit self) {
   @sensors.remove(gate().position())
-  @past_layings.put(("coast", "second"), PastLaying {
-    laying: at_gate("second"),
-    collected: visit(),
-  })
+  @past_layings.put(("coast", "second"), from_gate("second"))
 }
 
 fn barn() -> Spot {
@@ -212,9 +209,33 @@ test "a sensor's record only changes by being logged as collected" {
 
 test "the log has only real layings, and lasts as long as its survey" {
   expect not is_allowed("admin", db => db.past_layings.remove(("coast", "first")))
-  (id, laying) = each(("first", at_gate("second")), ("third", at_gate("third")))
+  (id, row) = each(("first", from_gate("second")), ("third", from_gate("third")))
+  expect not is_allowed("admin", db => db.past_layings.put(("coast", id), row))
+}
+
+test "a laying is logged once, for its spot's present owner" {
+  owner_id: Text? = each("ann", "bo", none)
+  expect (owner_id == "ann") == is_allowed("admin", db => {
+    db.sensors.remove(gate().position())
+    db.past_layings.put(("coast", "second"), PastLaying { ..from_gate("second"), owner_id })
+  })
+
   expect not is_allowed("admin", db => {
-    db.past_layings.put(("coast", id), PastLaying { laying, collected: visit() })
+    db.collect_at_gate()
+    db.past_layings.put(("coast", "again"), from_gate("second"))
+  })
+}
+
+test "a laying that's logged isn't in the ground" {
+  expect not is_allowed(
+    "admin",
+    db => db.past_layings.put(("coast", "second"), from_gate("second")),
+  )
+
+  id = each("first", "third")
+  expect (id == "third") == is_allowed("admin", db => {
+    db.spots.put("stile", Spot { ..gate(), distance: 200 })
+    db.sensors.put(("coast", 200), Laying { ..at_gate(id), distance: 200 })
   })
 }
 
