@@ -60,6 +60,15 @@ pub fn own_sensor_day(db: State, user_id: Str, spot_id: Str) -> Date? {
   if found.owner_id == user_id { db.sensors.get(found.position())?.laid.day } else { none }
 }
 
+// The days of laying and collecting, for each sensor that was collected there while the ground was
+// theirs, with the latest first.
+pub fn own_past_days(db: State, user_id: Str, spot_id: Str) -> List<(Date, Date)> {
+  found = db.spots.get(spot_id) else return []
+  if found.owner_id != user_id { return [] }
+  logged = db.past_layings.all_with_key(it => it.ground, found.ground()).values()
+  logged.map(row => (row.laying.laid.day, row.collected.day)).reversed()
+}
+
 // A survey, and the spots in it that one person owns.
 pub data Holding { survey_id: Text, survey: Survey, spot_ids: List<Text> }
 

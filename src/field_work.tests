@@ -1,6 +1,6 @@
 // The line that the tests of sensors share. It's 1,000 m long, with gaps of up to 400 m, for April
 // 5 to 18. Ann has spots at 300 and 350 m, Bo at 600 m and Cy at 650 m, all allowed for April.
-import calls { ExportCall, Seen }
+import calls { Edit, ExportCall, Seen }
 import server/scenarios { TestClient, wait }
 import ../share/period { day }
 import ../share/permission { Decision }
@@ -49,6 +49,10 @@ pub fn answer(owner: TestClient, distances: [Int], decision: Decision, note: Not
 }
 
 pub fn Field.line(self) -> Line { @ines.send(Server.surveys.line(@id)) }
+
+pub fn Field.update(self, survey: Survey, confirmed: Int = 0) {
+  _ = @ines.send(Server.surveys.update(@id, Edit.of(@line().summary.survey, survey), confirmed))
+}
 
 pub fn Field.spot(self, distance: Int) -> LineSpot {
   copy spots_in(@ines, @id).first_where(it => it.distance == distance) else panic("no spot there")

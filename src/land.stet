@@ -24,11 +24,13 @@ pub data Request {
   period: Period,
   spots: List<OwnSpot>,
   sensors: List<OwnSensor>,
+  past_sensors: List<PastSensor>,  // Each spot's latest comes first.
 }
 
-// This isn't part of an OwnSpot, since an answer is refused if that has changed, and a sensor must
-// never stop one.
+// These aren't part of an OwnSpot, since an answer is refused if that has changed, and a sensor
+// must never stop one.
 pub data OwnSensor { spot_id: Text, since: Date }
+pub data PastSensor { spot_id: Text, laid: Date, collected: Date }
 
 pub data Land { requests: List<Request>, today: Date }
 
@@ -66,11 +68,17 @@ fn request_for(db: State, user: User, holding: Holding) -> Request {
     period: holding.survey.period,
     spots: holding.spot_ids.map(id => own_spot(db, user, id)).sorted_by(spot => spot.distance),
     sensors: holding.spot_ids.filter_map(id => own_sensor(db, user, id)),
+    past_sensors: holding.spot_ids.flat_map(id => past_sensors_at(db, user, id)),
   }
 }
 
 fn own_sensor(db: State, user: User, spot_id: Str) -> OwnSensor? {
   OwnSensor { spot_id, since: try access.own_sensor_day(db, user.id, spot_id) }
+}
+
+fn past_sensors_at(db: State, user: User, spot_id: Str) -> List<PastSensor> {
+  access.own_past_days(db, user.id, spot_id)
+    .map(((laid, collected)) => PastSensor { spot_id, laid, collected })
 }
 
 fn own_spot(db: State, user: User, id: Str) -> OwnSpot {
@@ -199,7 +207,8 @@ spec fn has_terms(db: State, spot_id: Str, terms: Terms) -> Bool {
 
 // These take a record apart, so a new field doesn't compile until they mention it.
 spec fn is_own_request(request: Request, db: State, user: User) -> Bool {
-  Request { survey_id, name, start_name, purpose, contact, period, spots, sensors } = request
+  Request { survey_id, name, start_name, purpose, contact, period, spots, sensors, past_sensors } =
+    request
   db.surveys.row(survey_id) is some(saved)
     and name == saved.name
     and start_name == saved.start_name
@@ -211,6 +220,7 @@ spec fn is_own_request(request: Request, db: State, user: User) -> Bool {
       is_own_spot(spot, db, user) and db.spots.row(spot.id)?.survey_id == survey_id
     }
     and every sensor in sensors { is_own_sensor(sensor, db, user) }
+    and every sensor in past_sensors { is_own_past_sensor(sensor, db, user) }
 }
 
 spec fn is_own_sensor(sensor: OwnSensor, db: State, user: User) -> Bool {
@@ -218,6 +228,18 @@ spec fn is_own_sensor(sensor: OwnSensor, db: State, user: User) -> Bool {
   db.spots.row(spot_id) is some(saved)
     and saved.owner_id == user.id
     and db.sensors.row((saved.survey_id, saved.distance))?.laid.day == since
+}
+
+spec fn is_own_past_sensor(sensor: PastSensor, db: State, user: User) -> Bool {
+  PastSensor { spot_id, laid, collected } = sensor
+  db.spots.row(spot_id) is some(saved) and saved.owner_id == user.id and any key: (Text, Text) {
+    key.0 == saved.survey_id
+      and db.past_layings.row(key) is some(logged)
+      and logged.owner_id == user.id
+      and logged.laying.distance == saved.distance
+      and logged.laying.laid.day == laid
+      and logged.collected.day == collected
+  }
 }
 
 spec fn is_own_spot(spot: OwnSpot, db: State, user: User) -> Bool {

@@ -1,4 +1,3 @@
-import calls { Edit }
 import test_tabs { css }
 import server/scenarios { becomes_true, checkpoint, kill, power_loss, start, stored_rows, wait }
 import ../share/period { day, days }
@@ -113,10 +112,6 @@ test "an owner can neither lay nor collect a sensor, even on their own land, nor
 }
 
 // ## While a sensor is in the ground
-
-fn Field.update(self, survey: Survey, confirmed: Int = 0) {
-  _ = @ines.send(Server.surveys.update(@id, Edit.of(@line().summary.survey, survey), confirmed))
-}
 
 fn names(refusal: calls.CallError, listed: Str) -> Bool {
   refusal.message == "That can't be done while a sensor is in the ground. First collect {listed}."

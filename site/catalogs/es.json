@@ -97,6 +97,8 @@
   "site/src/land_screen.Say.proposed: Proposed for {dates} ({days, plural, one {# day} other {# days}})": "Fechas propuestas: {dates} ({days, plural, one {# día} other {# días}})",
   "site/src/land_screen.Say.refused: You refused this spot.": "Usted rechazó este punto.",
   "site/src/land_screen.Say.sensor: A sensor has been here since {date}.": "Hay un sensor aquí desde el {date}.",
+  "site/src/land_screen.Say.sensor_from: A sensor was here from {first} to {last}, and has been collected.": "Hubo un sensor aquí del {first} al {last}, y ya fue retirado.",
+  "site/src/land_screen.Say.sensor_on: A sensor was here on {date}, and has been collected.": "Hubo un sensor aquí el {date}, y ya fue retirado.",
   "site/src/land_screen.Say.title: My land": "Mi terreno",
   "site/src/land_screen.Say.to_answer: {count, plural, =0 {All answered. Thank you!} one {# spot to answer} other {# spots to answer}}": "{count, plural, =0 {Todo respondido. ¡Gracias!} one {# punto por responder} other {# puntos por responder}}",
   "site/src/land_screen.Say.unanswered: Waiting for your answer.": "Esperamos su respuesta.",

@@ -5,26 +5,28 @@ import time { Date }
 import ../../share/own_spot { OwnSpot }
 import ../../share/period { Period }
 import ../../share/permission
-import ../../src/land { Request }
+import ../../src/land { PastSensor, Request }
 import ./answer_form { AnswerButtons }
 import ./shell { Shell }
 import ./standing { Mark }
 import ./words
 
-table Say                          | text: Literal? {
-  title                            | `My land`
-  privacy                          | `Only you and the researchers see your answers, and you can change them at any time.`
-  no_land                          | `Nobody has asked about your land yet. If you were expecting a request, check that the researchers have the email address that you signed in with.`
-  proposed(dates: Text, days: Int) | `Proposed for {dates} ({days, plural, one {# day} other {# days}})`
-  over                             | `The dates have passed`
-  to_answer(count: Int)            | `{count, plural, =0 {All answered. Thank you!} one {# spot to answer} other {# spots to answer}}`
-  contact(who: Text)               | `Questions? {who}`
-  unanswered                       | `Waiting for your answer.`
-  refused                          | `You refused this spot.`
-  allowed(dates: Text)             | `You allowed {dates}.`
-  other_dates(dates: Text)         | `You allowed {dates}. That doesn't cover the whole survey, so this spot won't be used unless the dates change.`
-  sensor(date: Text)               | `A sensor has been here since {date}.`
-  all_at_once(count: Int)          | `The same answer for all {count} that are waiting:`
+table Say                              | text: Literal? {
+  title                                | `My land`
+  privacy                              | `Only you and the researchers see your answers, and you can change them at any time.`
+  no_land                              | `Nobody has asked about your land yet. If you were expecting a request, check that the researchers have the email address that you signed in with.`
+  proposed(dates: Text, days: Int)     | `Proposed for {dates} ({days, plural, one {# day} other {# days}})`
+  over                                 | `The dates have passed`
+  to_answer(count: Int)                | `{count, plural, =0 {All answered. Thank you!} one {# spot to answer} other {# spots to answer}}`
+  contact(who: Text)                   | `Questions? {who}`
+  unanswered                           | `Waiting for your answer.`
+  refused                              | `You refused this spot.`
+  allowed(dates: Text)                 | `You allowed {dates}.`
+  other_dates(dates: Text)             | `You allowed {dates}. That doesn't cover the whole survey, so this spot won't be used unless the dates change.`
+  sensor(date: Text)                   | `A sensor has been here since {date}.`
+  sensor_on(date: Text)                | `A sensor was here on {date}, and has been collected.`
+  sensor_from(first: Text, last: Text) | `A sensor was here from {first} to {last}, and has been collected.`
+  all_at_once(count: Int)              | `The same answer for all {count} that are waiting:`
 }
 
 Say is translated
@@ -40,6 +42,7 @@ view LandScreen() at "/land" in Shell {
 
 view RequestCard(request: Request, today: Date) {
   live waiting = request.spots.filter(spot => spot.answer is none)
+  live past_by_spot = request.past_sensors.group_by(it => it.spot_id)
 
   <div class="card stack request">
     <div class="row heading">
@@ -62,7 +65,9 @@ view RequestCard(request: Request, today: Date) {
     if not request.purpose.is_blank() { <p class="typed">{request.purpose}</p> }
     if not request.contact.is_blank() { <p class="muted">{say(:contact(request.contact))}</p> }
     <ul>
-      for spot in request.spots { <SpotRow spot={spot} request={request}/> }
+      for spot in request.spots {
+        <SpotRow spot={spot} request={request} past={@past_by_spot.get(spot.id) else []}/>
+      }
     </ul>
     if @waiting.size > 1 {
       <footer class="row">
@@ -73,7 +78,7 @@ view RequestCard(request: Request, today: Date) {
   </div>
 }
 
-view SpotRow(spot: OwnSpot, request: Request) {
+view SpotRow(spot: OwnSpot, request: Request, past: List<PastSensor>) {
   <li>
     <Mark standing={permission.standing(spot.answer, request.period)}/>
     <div class="about">
@@ -86,9 +91,16 @@ view SpotRow(spot: OwnSpot, request: Request) {
       if request.sensors.first_where(it => it.spot_id == spot.id) is some(sensor) {
         <p class="sensor"><b>{say(:sensor(locale.date(sensor.since)))}</b></p>
       }
+      for i, sensor in past key i { <p class="past-sensor">{describe_past(sensor)}</p> }
     </div>
     <AnswerButtons spots={[spot]} request={request}/>
   </li>
+}
+
+fn describe_past(sensor: PastSensor) -> Text {
+  last = locale.date(sensor.collected)
+  if sensor.laid == sensor.collected { return say(:sensor_on(last)) }
+  say(:sensor_from(words.first_date(sensor.laid, sensor.collected), last))
 }
 
 fn describe_answer(spot: OwnSpot, period: Period) -> Text {

@@ -1,6 +1,7 @@
 // How every screen writes distances, periods and verdicts.
 import locale
 import messages
+import time { Date }
 import ../../share/period { Period }
 import ../../share/permission { Answer }
 import ../../share/plan { Plan }
@@ -23,13 +24,12 @@ pub fn position(distance: Int, start: Str) -> Text { say(:position(meters(distan
 
 pub fn dates(period: Period) -> Text {
   if period.first == period.last { return locale.date(period.first) }
-  style: messages.DateStyle = if period.first.year == period.last.year {
-    :month_and_day
-  } else {
-    :medium
-  }
+  "{first_date(period.first, period.last)} – {locale.date(period.last)}"
+}
 
-  "{locale.date(period.first, style)} – {locale.date(period.last)}"
+// The first of two dates, which leaves out a year that they share.
+pub fn first_date(first: Date, last: Date) -> Text {
+  locale.date(first, if first.year == last.year { :month_and_day } else { :medium })
 }
 
 pub fn allowed_dates(answer: Answer?) -> Text {

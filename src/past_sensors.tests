@@ -1,0 +1,204 @@
+// What owners are shown of the sensors that have been collected. field_work.tests has the line.
+import calls { Seen }
+import test_tabs { css }
+import server/scenarios { TestClient, anonymous, becomes_true, checkpoint, kill, start, wait }
+import ../share/period { days }
+import ../share/survey { Survey }
+import ./account { joined, mailed_code, signed_in }
+import ./field_work { Field, answer, west_to_east }
+import ./main { play }
+import ./samples { all_april, answering, spot_of }
+import ./spots { SpotDetails }
+import ./surveys
+import ./land
+import ./reset
+
+with scenarios, test_tabs
+
+// The lines about sensors on an owner's page, for each of their spots.
+fn shown_to(owner: TestClient, address: Str = "/land") -> List<List<Text>> {
+  tab = owner.open_tab(address)
+  lines = List.filled_by(tab.count(css(".request li")), i => {
+    tab.texts(css(".request li:nth-child({i + 1}) :is(.sensor, .past-sensor)"))
+  })
+
+  tab.close()
+  lines
+}
+
+fn was_here(when: Str) -> Text { "A sensor was here {when}, and has been collected." }
+
+fn Field.collect(self, distance: Int) { @raul.send(@collecting(distance)) }
+
+fn Field.change(self, distance: Int, details: SpotDetails) {
+  @ines.send(Server.spots.change(Seen.of(@spot(distance)), details))
+}
+
+test "an owner is shown that their sensor has been collected, even after the survey" {
+  set_time_limit(2m)
+  play(() => {
+    (field, since) = (Field(), checkpoint())
+    field.lay("S1", 300)
+    expect shown_to(field.ann) == [["A sensor has been here since Apr 6, 2027."], []]
+
+    wait(24h * 12)
+    field.collect(300)
+    gone: Text = "A sensor was here from Apr 6 to Apr 18, 2027, and has been collected."
+    expect shown_to(field.ann) == [[gone], []] and shown_to(field.bo) == [[]]
+    kill()
+    start([])
+    expect shown_to(field.ann) == [[gone], []]
+    wait(24h * 13)
+    expect shown_to(field.ann) == [[gone], []]
+    expect since.outgoing_calls("MAIL").is_empty()
+  })
+}
+
+test "each laying has a line, with the latest first, and only its days in Chile are sent" {
+  play(() => {
+    field = Field()
+    field.lay("S1", 300)
+    field.collect(300)
+    wait(24h)
+    field.lay("S1", 300)
+    wait(24h * 3 + 18h + 30m)  // It's 23:30 on April 10, and April 11 in UTC.
+    field.collect(300)
+    wait(25h)
+    field.lay("S2", 300)
+    expect shown_to(field.ann)[0] == [
+      "A sensor has been here since Apr 12, 2027.",
+      was_here("from Apr 7 to Apr 10, 2027"),
+      was_here("on Apr 6, 2027"),
+    ]
+    expect shown_to(field.ann, "/land?lang=es")[0][1..] == [
+      "Hubo un sensor aquí del 7 abr al 10 abr 2027, y ya fue retirado.",
+      "Hubo un sensor aquí el 6 abr 2027, y ya fue retirado.",
+    ]
+
+    (sent, id) = (field.ann.post_call(Server.land.mine()), field.spot(300).id)
+    expect sent.contains(
+      `"sensors":[{"spot_id":"`
+        + id
+        + `","since":"2027-04-12"}],"past_sensors":[`
+        + `{"spot_id":"`
+        + id
+        + `","laid":"2027-04-07","collected":"2027-04-10"},`
+        + `{"spot_id":"`
+        + id
+        + `","laid":"2027-04-06","collected":"2027-04-06"}]}`
+    )
+    for secret in ["S1", "S2", "Ines", "Raul", "23:30", "03:30"] {
+      expect not sent.contains(secret)
+    }
+  })
+}
+
+test "two layings on one day have a line each, on a page that's already open" {
+  play(() => {
+    field = Field()
+    tab = field.bo.open_tab("/land")
+    for count in 1..=2 {
+      field.lay("S2", 600)
+      field.collect(600)
+      lines = List.filled(count, was_here("on Apr 6, 2027"))
+      expect becomes_true(15s, () => tab.texts(css(".sensor, .past-sensor")) == lines)
+    }
+  })
+}
+
+test "a sensor that stayed into another year is shown with both years" {
+  set_time_limit(2m)
+  play(() => {
+    field = Field()
+    field.lay("S2", 600)
+    wait(24h * 272)
+    Field { ..field, ines: signed_in("Ines"), raul: signed_in("Raul") }.collect(600)
+    expect shown_to(signed_in("Bo")) == [[was_here("from Apr 6, 2027 to Jan 3, 2028")]]
+  })
+}
+
+test "the line stays whatever the answer is, and through edits of the spot and the survey" {
+  play(() => {
+    field = Field()
+    field.lay("S2", 600)
+    answer(field.bo, [600], :refuse)
+    wait(24h)
+    field.collect(600)
+    gone = was_here("from Apr 6 to Apr 7, 2027")
+    expect field.bo.open_tab("/land").texts(css(".about p")) == ["You refused this spot.", gone]
+
+    answer(field.bo, [600], all_april())
+    expect shown_to(field.bo) == [[gone]]
+    field.change(600, spot_of("Bo", 600, "The well"))
+    expect shown_to(field.bo) == [[gone]]
+    in_may = Survey { ..west_to_east(), period: days("05-05", "05-18") }
+    field.update(in_may)
+    expect shown_to(field.bo) == [[gone]]
+    field.update(Survey { ..in_may, start_name: "North" }, 3)
+    expect shown_to(field.bo) == [[gone]]
+  })
+}
+
+test "the line stays on its ground, whichever of the owner's spots is listed there" {
+  play(() => {
+    field = Field()
+    field.lay("S1", 300)
+    wait(48h)
+    field.collect(300)
+    gone = was_here("from Apr 6 to Apr 8, 2027")
+    field.change(300, spot_of("Ann", 310))
+    expect shown_to(field.ann) == [[], []]
+    field.change(310, spot_of("Ann", 300))
+    expect shown_to(field.ann) == [[gone], []]
+
+    field.ines.send(Server.spots.remove(Seen.of(field.spot(300))))
+    expect shown_to(field.ann) == [[]]
+    _ = field.ines.send(Server.spots.add(field.id, spot_of("Ann", 300)))
+    expect shown_to(field.ann) == [[gone], []]
+
+    second = field.ines.send(Server.surveys.add(Survey { ..west_to_east(), name: "Maipo" }))
+    _ = field.ines.send(Server.spots.add(second, spot_of("Ann", 300)))
+    tab = field.ann.open_tab("/land")
+    expect tab.texts(css(".request h2")) == ["Aconcagua crossing", "Maipo"]
+    expect tab.texts(css(".past-sensor")) == [gone]
+    expect tab.count(css(".request + .request .past-sensor")) == 0
+  })
+}
+
+test "a spot's next owner isn't shown what was collected before, even if they share a name" {
+  play(() => {
+    (field, since) = (Field(), checkpoint())
+    field.lay("S1", 300)
+    field.collect(300)
+    field.change(300, SpotDetails { ..spot_of("Di", 300), owner_name: "Ann" })
+    anonymous().send(Server.reset.set_password(mailed_code("Di", since), "a-password"))
+    expect shown_to(signed_in("Di")) == [[]] and shown_to(field.ann) == [[]]
+    field.change(300, spot_of("Ann", 300))
+    expect shown_to(field.ann) == [[was_here("on Apr 6, 2027")], []]
+  })
+}
+
+test "if a spot is given away with its sensor, only the new owner is told when that's collected" {
+  play(() => {
+    (field, di) = (Field(), joined("Di"))
+    field.lay("S1", 300)
+    wait(24h)
+    field.change(300, spot_of("Di", 300))
+    wait(24h)
+    field.collect(300)
+    expect shown_to(di) == [[was_here("from Apr 6 to Apr 8, 2027")]]
+    field.change(300, spot_of("Ann", 300))
+    expect shown_to(field.ann) == [[], []]
+  })
+}
+
+test "a sensor that's collected while an owner is refusing doesn't stop their answer" {
+  play(() => {
+    field = Field()
+    field.lay("S2", 600)
+    from_old_page = answering(field.bo, [600], :refuse)
+    field.collect(600)
+    field.bo.send(from_old_page)
+    expect field.spot(600).answer?.decision == :refuse
+  })
+}
