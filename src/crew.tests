@@ -163,11 +163,12 @@ test "a researcher lays a sensor and collects it, from a phone" {
     expect field.serials() == ["S1"] and not tab.overflows_horizontally(css("html"))
 
     wait(10s)
-    tab.click("Collected at 300 m")
+    expect tab.texts(css("tbody tr:first-child td:last-child button")) == ["Record as collected"]
+    tab.click("Record as collected at 300 m")
     tab.click("Cancel")
     expect field.serials() == ["S1"]
     wait(1s)
-    tab.click("Collected at 300 m")
+    tab.click("Record as collected at 300 m")
     tab.click("Record as collected")
     expect tab.is_visible("S1 is recorded as collected.") and field.serials().is_empty()
   })
@@ -206,19 +207,19 @@ test "a sensor on a spot that isn't usable is recorded and collected from its de
     wait(10s)
     tab.click("650 m")
     expect tab.texts(css("dialog dd"))[2..4] == ["S3, since Apr 6, 2027", "Collect by Apr 10, 2027"]
-    tab.click(css("dialog button", text: "Collected"))
+    tab.click(css("dialog button", text: "Record as collected"))
     tab.click("Record as collected")
     expect field.serials().is_empty()
   })
 }
 
-test "Collected doesn't collect a laying that came after it was pressed" {
+test "Record as collected doesn't collect a laying that came after it was pressed" {
   has_heard = each(false, true)
   play(() => {
     field = Field()
     field.lay("S2", 600)
     tab = field.raul.open_tab("/surveys/{field.id}?tab=sensors")
-    tab.click("Collected at 600 m")
+    tab.click("Record as collected at 600 m")
     if not has_heard { tab.set_network(:offline) }
     field.ines.send(field.collecting(600))
     field.lay("S2", 600)
@@ -322,6 +323,8 @@ test "the crew's words are in Spanish too" {
       "650 m: Instalar",
       "300 m: De reserva",
     ]
+    expect tab.texts(css("tbody tr:first-child td:last-child button"))
+      == ["Registrar como retirado"]
     tab.click("Instalar un sensor a 350 m")
     tab.type("Número de serie", "s2")
     tab.click("Registrar como instalado hoy")

@@ -157,9 +157,8 @@
   "site/src/reset_screens.Say.sign_in: Sign in with it": "Ingresar con ella",
   "site/src/sensor_form.Say.already_laid: It's already in the ground": "Ya está instalado",
   "site/src/sensor_form.Say.collect: Record as collected": "Registrar como retirado",
+  "site/src/sensor_form.Say.collect_at: Record as collected at {distance}": "Registrar como retirado a {distance}",
   "site/src/sensor_form.Say.collect_question: Has {serial} been taken out of the ground at {distance}?": "¿Ya se retiró {serial} del punto a {distance}?",
-  "site/src/sensor_form.Say.collected: Collected": "Marcar retirado",
-  "site/src/sensor_form.Say.collected_at: Collected at {distance}": "Marcar retirado a {distance}",
   "site/src/sensor_form.Say.laid: {serial} is recorded as laid.": "{serial} quedó registrado como instalado.",
   "site/src/sensor_form.Say.lay: Lay a sensor": "Instalar un sensor",
   "site/src/sensor_form.Say.lay_at: Lay a sensor at {distance}": "Instalar un sensor a {distance}",

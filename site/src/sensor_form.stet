@@ -21,10 +21,9 @@ table Say                      | text: Literal? {
   only_if_laid(reason: Text)   | `{reason} Nothing has been saved. Only record this sensor if it's already in the ground.`
   already_laid                 | `It's already in the ground`
   laid(serial: Text)           | `{serial} is recorded as laid.`
-  collected                    | `Collected`
-  collected_at(distance: Text) | `Collected at {distance}`
   collect_question(serial: Text, distance: Text) | `Has {serial} been taken out of the ground at {distance}?`
   collect                      | `Record as collected`
+  collect_at(distance: Text) | `Record as collected at {distance}`
   was_collected(serial: Text)  | `{serial} is recorded as collected.`
 }
 
@@ -56,8 +55,8 @@ view CollectButton(survey_id: Text, in_ground: Sensor) {
     }
   }
 
-  <button aria-label={say(:collected_at(@distance))} on.click={await collect()}>
-    {say(:collected)}
+  <button aria-label={say(:collect_at(@distance))} on.click={await collect()}>
+    {say(:collect)}
   </button>
 }
 

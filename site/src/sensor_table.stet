@@ -63,7 +63,7 @@ pub view SensorTable(
     column("owner", say(:owner)),
     column("serial", say(:serial)),
     column("to_do", say(:to_do), sortable: false, cell_class: "wrap"),
-    actions_column(say(:record), width: 170),
+    actions_column(say(:record), width: 220),
   ]
   live rows = rows_in_order(spots, tasks)
   live table = data_table.table(@rows, row => row.id, @columns)
