@@ -141,6 +141,87 @@ test "the drawing marks the sensors, and the list of surveys counts them" {
   })
 }
 
+// ## The count beside the verdict
+
+fn counts(tab: BrowserTab) -> List<Text> { tab.texts(css(".verdict a")) }
+
+// Whether all of it is between the bars at the top and the bottom of a phone.
+fn is_in_view(tab: BrowserTab, target: Str) -> Bool {
+  (top, bottom) =
+    (tab.bounding_box(css(".shell > header")), tab.bounding_box(css(".shell > header nav")))
+  box = tab.bounding_box(target)
+  top.y + top.height <= box.y and box.y + box.height <= bottom.y
+}
+
+test "on a phone, the count beside the verdict leads to the sensor to collect now" {
+  opened_at = each("gaps", "sensors")  // The email opens the second.
+  play(() => {
+    field = Field()
+    field.lay("S1", 300)
+    field.lay("S2", 600)
+    answer(field.bo, [600], :refuse)
+    tab = field.ines.open_tab("/surveys/{field.id}?tab={opened_at}")
+    tab.resize(390, 700)
+    expect tab.texts(css(".verdict h2")) == ["Ready"] and counts(tab) == ["1 sensor to collect now"]
+    expect is_in_view(tab, css(".verdict a")) and not tab.overflows_horizontally(css("html"))
+
+    row = css("tbody tr:first-child")
+    tab.click("1 sensor to collect now")
+    expect tab.has_text(row, "S2") and is_in_view(tab, row)
+
+    // It works again, though the address no longer changes.
+    wait(1s)
+    tab.click("1 sensor to collect now")
+    expect is_in_view(tab, row) and not is_in_view(tab, css(".verdict a"))
+
+    wait(1s)
+    tab.click("Record as collected at 600 m")
+    tab.click("Record as collected")
+    expect field.serials() == ["S1"] and counts(tab).is_empty()
+  })
+}
+
+test "the count follows the answers and the days, and no trial changes it" {
+  play(() => {
+    field = Field()
+    field.lay("S1", 300)
+    field.lay("S2", 600)
+    tab = field.open()
+    expect tab.texts(css("tbody td:last-child button"))[..2]
+      == List.filled(2, Text("Record as collected"))
+    expect counts(tab).is_empty()
+    tab.type("and these owners refuse", "ann")
+    tab.click(css("[role=option]", text: "Ann"))
+    expect tab.is_visible("Trial") and counts(tab).is_empty()
+
+    answer(field.bo, [600], :refuse)
+    expect becomes_true(15s, () => counts(tab) == ["1 sensor to collect now"])
+    tab.type("What if we start on", "2027-06-01")
+    tab.click("1 sensor to collect now")
+    expect tab.is_visible("Trial") and counts(tab) == ["1 sensor to collect now"]
+
+    tab.close()
+    wait(24h * 13)
+    expect counts(field.open()) == ["2 sensors to collect now"]
+  })
+}
+
+test "the count's link undoes a search or a sort that would hide what's due" {
+  play(() => {
+    field = Field()
+    field.lay("S1", 300)
+    field.lay("S2", 600)
+    answer(field.bo, [600], :refuse)
+    tab = field.open()
+    usual = listed(tab)
+    tab.click("Distance")
+    tab.type("Search", "Ann")
+    comes_to_list(tab, ["300 m: {by_18th}", "350 m: Spare"])
+    tab.click("1 sensor to collect now")
+    comes_to_list(tab, usual)
+  })
+}
+
 // ## Recording
 
 fn lay_by_form(tab: BrowserTab, distance: Int, serial: Str) {
@@ -325,6 +406,7 @@ test "the crew's words are in Spanish too" {
     ]
     expect tab.texts(css("tbody tr:first-child td:last-child button"))
       == ["Registrar como retirado"]
+    tab.click("1 sensor por retirar ahora")
     tab.click("Instalar un sensor a 350 m")
     tab.type("Número de serie", "s2")
     tab.click("Registrar como instalado hoy")

@@ -257,6 +257,7 @@
   "site/src/survey_form.Say.start_name: The line starts at": "La línea empieza en",
   "site/src/survey_screen.Say.add_spot: Add a spot": "Agregar un punto",
   "site/src/survey_screen.Say.dates: Dates": "Fechas",
+  "site/src/survey_screen.Say.due_now: {count, plural, one {# sensor} other {# sensors}} to collect now": "{count, plural, one {# sensor} other {# sensores}} por retirar ahora",
   "site/src/survey_screen.Say.first_step: Start by listing the possible spots": "Empiece por agregar los puntos posibles",
   "site/src/survey_screen.Say.first_step_help: Add them one at a time, or paste them from a spreadsheet.": "Agréguelos de a uno, o péguelos desde una planilla.",
   "site/src/survey_screen.Say.gaps: Gaps to close ({count})": "Brechas ({count})",

@@ -12,19 +12,19 @@ import ./layout { Field }
 import ./task
 import ./words
 
-table Say                      | text: Literal? {
-  lay                          | `Lay a sensor`
-  lay_at(distance: Text)       | `Lay a sensor at {distance}`
-  serial                       | `Serial`
-  record                       | `Record as laid today`
-  no_permission                | `There's no permission to lay a sensor here`
-  only_if_laid(reason: Text)   | `{reason} Nothing has been saved. Only record this sensor if it's already in the ground.`
-  already_laid                 | `It's already in the ground`
-  laid(serial: Text)           | `{serial} is recorded as laid.`
+table Say                     | text: Literal? {
+  lay                         | `Lay a sensor`
+  lay_at(distance: Text)      | `Lay a sensor at {distance}`
+  serial                      | `Serial`
+  record                      | `Record as laid today`
+  no_permission               | `There's no permission to lay a sensor here`
+  only_if_laid(reason: Text)  | `{reason} Nothing has been saved. Only record this sensor if it's already in the ground.`
+  already_laid                | `It's already in the ground`
+  laid(serial: Text)          | `{serial} is recorded as laid.`
   collect_question(serial: Text, distance: Text) | `Has {serial} been taken out of the ground at {distance}?`
-  collect                      | `Record as collected`
-  collect_at(distance: Text) | `Record as collected at {distance}`
-  was_collected(serial: Text)  | `{serial} is recorded as collected.`
+  collect                     | `Record as collected`
+  collect_at(distance: Text)  | `Record as collected at {distance}`
+  was_collected(serial: Text) | `{serial} is recorded as collected.`
 }
 
 Say is translated

@@ -25,16 +25,17 @@ import ./trial { Trial, TrialFields, TrialNotice }
 import ./verdict { Verdict }
 import ./words
 
-table Say            | text: Literal? {
+table Say             | text: Literal? {
   outline(dates: Text, length: Text, limit: Text) | `{dates} · {length} long · gaps of up to {limit}`
-  add_spot           | `Add a spot`
-  gaps(count: Int)   | `Gaps to close ({count})`
-  spots(count: Int)  | `Spots ({count})`
-  dates              | `Dates`
-  owners(count: Int) | `Owners ({count})`
-  sensors            | `Sensors`
-  first_step         | `Start by listing the possible spots`
-  first_step_help    | `Add them one at a time, or paste them from a spreadsheet.`
+  add_spot            | `Add a spot`
+  gaps(count: Int)    | `Gaps to close ({count})`
+  spots(count: Int)   | `Spots ({count})`
+  dates               | `Dates`
+  owners(count: Int)  | `Owners ({count})`
+  sensors             | `Sensors`
+  due_now(count: Int) | `{count, plural, one {# sensor} other {# sensors}} to collect now`
+  first_step          | `Start by listing the possible spots`
+  first_step_help     | `Add them one at a time, or paste them from a spreadsheet.`
 }
 
 Say is translated
@@ -46,6 +47,7 @@ view SurveyScreen(id: Text, edit tab: Tab = :gaps) at "/surveys/{id}" in Shell {
   live landowners = await Server.owners.list(id)
   live saved = @line.summary.survey
   live tasks = tasks_for(@saved, @line.spots, @line.sensors, @line.today)
+  live due_now = @tasks.count((_, task) => task.is_urgent())
 
   // The drawing and the tabs follow the trial. The heading, the dialogs and the tasks don't.
   var trial = Trial {}
@@ -57,6 +59,9 @@ view SurveyScreen(id: Text, edit tab: Tab = :gaps) at "/surveys/{id}" in Shell {
   var is_adding = false
   var suggested_distance: Int? = none
   var laying_at: LineSpot? = none
+
+  // Each one starts the table afresh, since a search, a sort or a later page could hide what's due.
+  var jumps_to_sensors = 0
 
   fn start_adding(distance: Int?) { (@is_adding, @suggested_distance) = (true, distance) }
 
@@ -93,7 +98,17 @@ view SurveyScreen(id: Text, edit tab: Tab = :gaps) at "/surveys/{id}" in Shell {
         plan={@plan}
         today={@line.today}
         is_trial={@trial.differs_from(@saved)}
-      />
+      >
+        if @due_now > 0 {
+          <a
+            class="button danger"
+            href="/surveys/{id}?tab=sensors#sensors"
+            on.click={@jumps_to_sensors += 1}
+          >
+            {say(:due_now(@due_now))}
+          </a>
+        }
+      </Verdict>
     }
     <LineDrawing
       survey={@survey}
@@ -139,13 +154,16 @@ view SurveyScreen(id: Text, edit tab: Tab = :gaps) at "/surveys/{id}" in Shell {
         today={@line.today}
         on.choose={@trial.period = value}
       />
-      :sensors => <SensorTable
-        survey_id={id}
-        spots={@line.spots}
-        tasks={@tasks}
-        on.open={@open_id = value}
-        on.lay={start_laying(value)}
-      />
+      :sensors => <div id="sensors" class="stack">
+        <SensorTable
+          key={@jumps_to_sensors}
+          survey_id={id}
+          spots={@line.spots}
+          tasks={@tasks}
+          on.open={@open_id = value}
+          on.lay={start_laying(value)}
+        />
+      </div>
     }
   </tabs.Panel>
 

@@ -16,7 +16,8 @@ table Say              | text: Literal? {
 
 Say is translated
 
-pub view Verdict(survey: Survey, plan: Plan, today: Date, is_trial: Bool) {
+// `children` go beside the verdict.
+pub view Verdict(survey: Survey, plan: Plan, today: Date, is_trial: Bool, children: view()) {
   is_over = survey.period.is_over(today)
   limit = words.meters(survey.gap_limit)
   (icon, reason) = match plan.verdict() {
@@ -30,5 +31,6 @@ pub view Verdict(survey: Survey, plan: Plan, today: Date, is_trial: Bool) {
     <span class={words.tone(plan, is_over)}><Icon name={icon}/></span>
     <hgroup><h2>{words.verdict(plan, is_over)}</h2><p>{reason}</p></hgroup>
     if is_trial { <strong class="badge primary">{say(:trial)}</strong> }
+    children()
   </div>
 }

@@ -1,0 +1,1 @@
+#sensors { scroll-margin-top: 4rem }  /* Clears the bar at the top. */
