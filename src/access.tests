@@ -151,6 +151,24 @@ test "a landowner can't tell whether their neighbor has a sensor" with scenarios
   })
 }
 
+test "an owner can't tell that a sensor was collected from their spot while it was another's"
+    with scenarios {
+  set_time_limit(5m)
+  two_worlds.run(play, worlds => {
+    (admin, _, bo) = (signed_in("admin"), joined("ann"), joined("bo"))
+    id = add_valley(admin, [spot_of("ann", 400), spot_of("bo", 800)])
+    _ = worlds.secretly(owner: admin, outsiders: [copy bo, anonymous()], () => {
+      _ = admin.send(Server.sensors.lay(spots_in(admin, id)[0].id, 400, "S1", :unanswered))
+      laid = admin.send(Server.surveys.line(id)).sensors[0]
+      admin.post_call(Server.sensors.collect(id, Seen.of(laid)))
+    })
+
+    admin.send(Server.spots.change(Seen.of(spots_in(admin, id)[0]), spot_of("bo", 400)))
+    bo.send(answering(bo, [400], all_april()))
+    pry(bo, id)
+  })
+}
+
 test "a former owner can't tell what the spot's new owner has answered" with scenarios {
   set_time_limit(5m)
   two_worlds.run(play, worlds => {

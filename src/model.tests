@@ -72,6 +72,7 @@ data Model {
   disabled: List<Person> = [],
   refusals: List<(Site, Person)> = [],  // Only an owner's answer changes these.
   laid: List<Site> = [],
+  collected: List<(Site, Person)> = [],
   mails: Int = 0,
 }
 
@@ -165,6 +166,7 @@ fn Model.apply(edit self, action: Action) -> Bool {
     :collect(site) => {
       at = @spots.find_where(it => it.site == site and it.sensor is not none) else return false
       @spots[at].sensor = none
+      @collected.push((site, @spots[at].owner))
     }
     :restart => {}
   }
@@ -318,8 +320,13 @@ fn App.compare_with(self, model: Model) {
 fn App.compare_sensors_with(self, model: Model) {
   held = model.spots.filter(it => it.sensor is not none)
   for person in Person.all.filter(it => not model.disabled.has(it)) {
-    expect @client(person).send(Server.land.mine()).requests.sum(it => it.sensors.size)
-      == held.count(it => it.owner == person)
+    requests = @client(person).send(Server.land.mine()).requests
+    expect requests.sum(it => it.sensors.size) == held.count(it => it.owner == person)
+
+    past = requests.flat_map(it => it.past_sensors)
+    theirs = model.spots.filter(it => it.owner == person)
+    expect requests.flat_map(it => it.spots).map(spot => past.count(it => it.spot_id == spot.id))
+      == theirs.map(spot => model.collected.count(it => it == (spot.site, person)))
   }
 
   admin = @client(:admin)
@@ -358,6 +365,7 @@ const two_refusals: List<Action> = [
 test "the server agrees with a plain list of spots" (
   has_refusals: Bool,
   has_sensor: Bool,
+  has_collected: Bool,
   actions: Actions,
 ) with scenarios {
   set_time_limit(5m)
@@ -371,7 +379,17 @@ test "the server agrees with a plain list of spots" (
       :add(:west, :ann), :add(:east, :bo), :answer(:west, :april), :answer(:east, :april),
     ]
     laying: List<Action> = if has_sensor { [:lay(:west, :upper, false)] } else { [] }
-    for action in first + (if has_refusals { two_refusals } else { [] }) + laying + actions {
+    visit: List<Action> = if has_collected {
+      [:lay(:east, :other, false), :collect(:east)]
+    } else {
+      []
+    }
+
+    for action in first
+        + (if has_refusals { two_refusals } else { [] })
+        + laying
+        + visit
+        + actions {
       expect app.apply(action) == model.apply(action)
       app.compare_with(model)
       app.compare_sensors_with(model)

@@ -1,7 +1,9 @@
 // What owners are shown of the sensors that have been collected. field_work.tests has the line.
 import calls { Seen }
 import test_tabs { css }
-import server/scenarios { TestClient, anonymous, becomes_true, checkpoint, kill, start, wait }
+import server/scenarios {
+  TestClient, anonymous, becomes_true, checkpoint, kill, power_loss, start, wait,
+}
 import ../share/period { days }
 import ../share/survey { Survey }
 import ./account { joined, mailed_code, signed_in }
@@ -10,7 +12,7 @@ import ./main { play }
 import ./samples { all_april, answering, spot_of }
 import ./spots { SpotDetails }
 import ./surveys
-import ./land
+import ./land { Delays, race }
 import ./reset
 
 with scenarios, test_tabs
@@ -200,5 +202,47 @@ test "a sensor that's collected while an owner is refusing doesn't stop their an
     field.collect(600)
     field.bo.send(from_old_page)
     expect field.spot(600).answer?.decision == :refuse
+  })
+}
+
+// ## At the same time, and when things fail
+
+fn count_past(owner: TestClient) -> Int {
+  owner.send(Server.land.mine()).requests.sum(it => it.past_sensors.size)
+}
+
+test "a sensor that's collected twice at once, or as its spot is given away, is shown once" (
+  delays: Delays,
+  is_given_away: Bool,
+) {
+  set_time_limit(2m)
+  play(() => {
+    field = Field()
+    field.lay("S2", 600)
+    rival = if is_given_away {
+      field.ines.new_call(Server.spots.change(Seen.of(field.spot(600)), spot_of("Cy", 600)))
+    } else {
+      field.ines.new_call(field.collecting(600))
+    }
+
+    replies = race(delays, [field.raul.new_call(field.collecting(600)), rival])
+    expect replies.map(reply => reply.status()).sorted()
+      == [200, if is_given_away { 200 } else { 404 }]
+    to_cy = count_past(field.cy)
+    field.change(600, spot_of("Bo", 600))
+    expect to_cy + count_past(field.bo) == 1
+  })
+}
+
+test "whatever fails, a sensor is shown as collected exactly if it has left the ground" {
+  set_time_limit(2m)
+  play(() => {
+    field = Field()
+    field.lay("S2", 600)
+    collection = field.collecting(600)
+    _ = simulate(() => field.raul.post_call(collection))
+    power_loss()
+    start([])
+    expect count_past(field.bo) == 1 - field.serials().size
   })
 }
