@@ -11,7 +11,7 @@ import ../share/spot { LineSpot, Refusal }
 import ../share/survey { Survey, Terms }
 import ./account
 import ./roles { Role }
-import ./state { Laying, Spot, State, Visit }
+import ./state { Laying, PastLaying, Spot, State, Visit }
 
 // This is the only way for a call to look inside a saved answer, as main.stet claims.
 pub fn open_answer(user: User, stored: Private<Answer>) -> Answer? {
@@ -63,10 +63,51 @@ pub fn own_sensor_day(db: State, user_id: Str, spot_id: Str) -> Date? {
 // The days of laying and collecting, for each sensor that was collected there while the ground was
 // theirs, with the latest first.
 pub fn own_past_days(db: State, user_id: Str, spot_id: Str) -> List<(Date, Date)> {
+  claim succeeds
+    and if db.spots.row(spot_id) is some(saved) and saved.owner_id == user_id {
+      identical(result, logged_days(db, saved).reversed())
+    } else {
+      result.is_empty()
+    }
+
   found = db.spots.get(spot_id) else return []
   if found.owner_id != user_id { return [] }
-  logged = db.past_layings.all_with_key(it => it.ground, found.ground()).values()
-  logged.map(row => (row.laying.laid.day, row.collected.day)).reversed()
+  rows = rows_logged_at(db, found)
+
+  // Both lists are in order of key, so the index gives just what a search of the whole log would.
+  spec wanted = db.past_layings.entries().filter(((key, row)) => is_logged_at(found, key, row))
+  prove every (key, _) in wanted { rows.map(it => it.0).has(key) }
+  prove every (key, _) in rows { wanted.map(it => it.0).has(key) }
+  proof same_members_sorted(rows.map(it => it.0), wanted.map(it => it.0), (a, b) => a < b)
+  prove identical(rows, wanted)
+
+  rows.map(((_, row)) => (row.laying.laid.day, row.collected.day)).reversed()
+}
+
+fn rows_logged_at(db: State, spot: Spot) -> List<((Text, Text), PastLaying)> {
+  claim every (key, row) in result {
+    identical(db.past_layings.row(key), some(row)) and is_logged_at(spot, key, row)
+  }
+
+  claim every key: (Text, Text) {
+    result.map(it => it.0).has(key)
+      == (db.past_layings.row(key) is some(row) and is_logged_at(spot, key, row))
+  }
+
+  claim result.map(it => it.0).strictly_sorted((a, b) => a < b)
+
+  db.past_layings.all_with_key(it => it.ground, spot.ground()).to_list()
+}
+
+// The days of each laying that's logged for this spot's ground, in the order that they were laid.
+pub spec fn logged_days(db: State, spot: Spot) -> List<(Date, Date)> {
+  db.past_layings.entries()
+    .filter(((key, row)) => is_logged_at(spot, key, row))
+    .map(((_, row)) => (row.laying.laid.day, row.collected.day))
+}
+
+spec fn is_logged_at(spot: Spot, key: (Text, Text), row: PastLaying) -> Bool {
+  key.0 == spot.survey_id and row.laying.distance == spot.distance and row.owner_id == spot.owner_id
 }
 
 // A survey, and the spots in it that one person owns.

@@ -59,6 +59,12 @@ fn request_for(db: State, user: User, holding: Holding) -> Request {
     }
   }
 
+  // Each laying is sent once, and in order, which privacy.stet relies on.
+  claim if is_held_by(holding, db, user.id) {
+    succeeds
+      and identical(result.past_sensors, holding.spot_ids.flat_map(id => logged_past(db, id)))
+  }
+
   Request {
     survey_id: holding.survey_id,
     name: holding.survey.name,
@@ -77,6 +83,10 @@ fn own_sensor(db: State, user: User, spot_id: Str) -> OwnSensor? {
 }
 
 fn past_sensors_at(db: State, user: User, spot_id: Str) -> List<PastSensor> {
+  claim if db.spots.row(spot_id)?.owner_id == user.id {
+    succeeds and identical(result, logged_past(db, spot_id))
+  }
+
   access.own_past_days(db, user.id, spot_id)
     .map(((laid, collected)) => PastSensor { spot_id, laid, collected })
 }
@@ -220,7 +230,17 @@ spec fn is_own_request(request: Request, db: State, user: User) -> Bool {
       is_own_spot(spot, db, user) and db.spots.row(spot.id)?.survey_id == survey_id
     }
     and every sensor in sensors { is_own_sensor(sensor, db, user) }
-    and every sensor in past_sensors { is_own_past_sensor(sensor, db, user) }
+    and is_whole_past(past_sensors, spots, db)
+}
+
+spec fn is_whole_past(sent: [PastSensor], spots: [OwnSpot], db: State) -> Bool {
+  has_no_others = every sensor in sent {
+    any spot in spots { logged_past(db, spot.id).has(sensor) }
+  }
+
+  has_no_others and every spot in spots {
+    every sensor in logged_past(db, spot.id) { sent.has(sensor) }
+  }
 }
 
 spec fn is_own_sensor(sensor: OwnSensor, db: State, user: User) -> Bool {
@@ -230,16 +250,12 @@ spec fn is_own_sensor(sensor: OwnSensor, db: State, user: User) -> Bool {
     and db.sensors.row((saved.survey_id, saved.distance))?.laid.day == since
 }
 
-spec fn is_own_past_sensor(sensor: PastSensor, db: State, user: User) -> Bool {
-  PastSensor { spot_id, laid, collected } = sensor
-  db.spots.row(spot_id) is some(saved) and saved.owner_id == user.id and any key: (Text, Text) {
-    key.0 == saved.survey_id
-      and db.past_layings.row(key) is some(logged)
-      and logged.owner_id == user.id
-      and logged.laying.distance == saved.distance
-      and logged.laying.laid.day == laid
-      and logged.collected.day == collected
-  }
+// One for each laying that's logged for the spot's ground, with the latest first.
+spec fn logged_past(db: State, spot_id: Str) -> List<PastSensor> {
+  saved = db.spots.row(spot_id) else return []
+  access.logged_days(db, saved)
+    .reversed()
+    .map(((laid, collected)) => PastSensor { spot_id, laid, collected })
 }
 
 spec fn is_own_spot(spot: OwnSpot, db: State, user: User) -> Bool {

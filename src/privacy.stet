@@ -3,8 +3,9 @@
 part of land
 
 // Whether two states agree on which spots are this person's, on those spots' details and answers,
-// on the day that each one's sensor was laid, and on the surveys that they're in. They may differ
-// in anything else, including a serial.
+// on the day that each one's sensor was laid, on the days of those that were collected from them
+// there, and on the surveys that they're in. They may differ in anything else, including a serial
+// and what was collected from another owner at the same spot.
 spec fn have_same_land(one: State, other: State, user_id: Str) -> Bool {
   every id: Text {
     if one.spots.row(id)?.owner_id == user_id or other.spots.row(id)?.owner_id == user_id {
@@ -14,6 +15,7 @@ spec fn have_same_land(one: State, other: State, user_id: Str) -> Bool {
         and identical(one.refusals.row(spot.ground()), other.refusals.row(spot.ground()))
         and one.sensors.row(spot.position())?.laid.day
           == other.sensors.row(spot.position())?.laid.day
+        and identical(access.logged_days(one, spot), access.logged_days(other, spot))
         and one.surveys.row(spot.survey_id) == other.surveys.row(spot.survey_id)
     }
   }
@@ -93,6 +95,15 @@ proof fn same_request(user: User, one: State, other: State, holding: Holding) {
   prove identical(
     holding.spot_ids.filter_map(id => own_sensor(one, user, id)),
     holding.spot_ids.filter_map(id => own_sensor(other, user, id)),
+  )
+
+  prove every id in holding.spot_ids { identical(logged_past(one, id), logged_past(other, id)) }
+
+  flat_map_same(
+    holding.spot_ids,
+    id => logged_past(one, id),
+    holding.spot_ids,
+    id => logged_past(other, id),
   )
 }
 
