@@ -78,6 +78,12 @@ def check_many_sensors():
 
     logged = call("sensors/log", survey_id=survey_id)
     assert [row["distance"] for row in logged] == list(range(0, 100_000, 100))
+
+    [request] = call("land/mine")["requests"]
+    distances = {spot["id"]: spot["distance"] for spot in request["spots"]}
+    shown = sorted((distances[it["spot_id"]], it["laid"], it["collected"]) for it in request["past_sensors"])
+    assert shown == [(row["distance"], row["laid_at"][:10], row["collected_at"][:10]) for row in logged]
+    assert request["sensors"] == []
     call("surveys/remove", seen=call("surveys/list")[0]["summary"])
 
 
