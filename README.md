@@ -3,8 +3,8 @@
 A permission form for an earthquake imaging survey in Chile, which shows where refusals would leave too wide a gap between sensors. It's in Spanish and English, and works on a phone.
 
 - **Researchers** list the spots along a line, one at a time or pasted from a spreadsheet, which invites their owners by email. The app draws the usable line, and flags the fewest unanswered spots that would close each gap. They can try other dates, suppose that an owner refuses, have better dates suggested, email those who haven't answered, and download a sheet for the field crew.
-- **In the field,** the Sensors tab says what to collect, by when, and where to lay. Researchers record each sensor there as laid and as collected, are emailed if an owner cuts its time short, and can download a log of every laying.
-- **Landowners** see only their own spots, and whether a sensor is on one. They refuse each one, or allow it for the dates that suit them, and can change their minds.
+- **In the field,** the Sensors tab says what to collect, by when, and where to lay. Researchers record each sensor there as laid and as collected, are emailed if an owner cuts its time short, and can download a log of every laying. Any to collect now are counted beside the verdict.
+- **Landowners** see only their own spots, whether a sensor is on one, and the days of those that have been collected. They refuse each one, or allow it for the dates that suit them, and can change their minds.
 
 NOTES.md has the rules.
 
@@ -43,8 +43,9 @@ Open http://127.0.0.1:8081, sign in, and start a survey. Invite other researcher
 - Collecting works exactly when the laying that was shown is still in the ground, and takes no other.
 
 **What owners are sent and can save,** by the two calls that they have for their land (src/land.stet and src/privacy.stet):
-- An owner is sent all of their own spots, as those are saved, and no others. Of a survey that has one, they're sent the id, name, starting place, description, contact and dates, and of any other survey, nothing. Of a sensor, they're sent only which of their spots it's on and the day that it was laid.
-- That reply, with its counts and its order, stays the same whatever is saved about anyone else or their land, and whatever their own sensors' serials are. So does whether an answer is refused, and in what words.
+- An owner is sent all of their own spots, as those are saved, and no others. Of a survey that has one, they're sent the id, name, starting place, description, contact and dates, and of any other survey, nothing. Of a sensor in the ground, they're sent only which of their spots it's on and the day that it was laid.
+- Of collected sensors, they're sent every laying that's logged for them at the survey and distance of one of their spots, and no other. Each has only that spot, and the log's days of laying and collecting.
+- That reply, with its counts and its order, stays the same whatever is saved about anyone else or their land, including the sensors collected from a spot's other owners, and whatever their own sensors' serials and times of day are, or who recorded them. So does whether an answer is refused, and in what words.
 - An answer is accepted exactly when it names no spot twice, its spots are the sender's, those and their survey's starting place and description are still as the sender saw them, and it's a refusal or has a day that hasn't passed. It's then saved as given, for those spots, in place of any refusal of theirs there. No other spot, answer, refusal or survey changes, and no sensor does.
 
 **What researchers are sent** (src/surveys.stet and src/access.stet):
@@ -61,12 +62,13 @@ Open http://127.0.0.1:8081, sign in, and start a survey. Invite other researcher
 - Nobody puts a spot under their own name at a distance that someone else has refused.
 - Only researchers and admins change surveys, spots, sensors and the log.
 - A sensor's record only changes by moving, as it is, into the log. Nothing else is logged, and a logged row stays as it is until its survey is deleted.
+- A laying is logged once, for whoever owns its spot at the time. None is in the log and in the ground at once, so none is sent as collected while it's buried. For a new laying, that rests on a check that its id is unused, which is made on every call.
 - While a sensor is in the ground, its spot isn't moved or removed, and its survey isn't deleted or given another starting place.
 - A spot is only added or moved to a point on its survey's line.
 
 ### Where the proofs stop
 - They take Stet's word for who is calling, for their role, for which accounts are disabled, and for how rows are stored. The two queries for the researchers' screens read the rows and the accounts one after the other, and pass them to the functions that are proved. They don't cover a call that panics, how long a reply takes, or what the page does with one.
-- The privacy proofs compare two sets of saved data in which the owner's own spots, answers and surveys are the same, as are the days that their sensors were laid. So they'd miss a leak that's saved into those, such as an id that counts the neighbors, or a name that a researcher types in a description. A call that's added for owners needs a proof of its own.
+- The privacy proofs compare two sets of saved data in which the owner's own spots, answers and surveys are the same, as are the days that their sensors were laid and collected. So they'd miss a leak that's saved into those, such as an id that counts the neighbors, or a name that a researcher types in a description. A call that's added for owners needs a proof of its own.
 - They cover the changes that this version makes, one at a time, and not rows that another saved. So a permission still counts if an earlier version let its survey be reworded, and a refusal that one erased is gone.
 
 ## What's only checked as the server runs
@@ -80,7 +82,7 @@ On every change: that a survey isn't removed or shortened from under its spots, 
 - Which spots have no stand-in, how many new spots a hole needs, the suggested dates, and what day it is in Chile.
 - Mail. The check before an email that asks for answers is proved to need a spot that's unanswered or allowed for other dates, and 24 hours since the last. Finding that owner's spots and last email is only tested, and so is checking again when an email has had to wait.
 - Which answers send the email about collecting sooner, who gets it and what it says. The compiler checks that only an owner's answer can queue it.
-- Which spots are Spare, the order of the Sensors tab, the counts in the list of surveys, that an owner is shown each sensor on their land, and that a refused change names the sensors to collect.
+- Which spots are Spare, the order of the Sensors tab, the counts in the list of surveys and beside the verdict, that an owner is shown each sensor that's still buried on their land, that a collection is logged for today, that the latest comes first, and that a refused change names the sensors to collect.
 - Pasting, the field sheet, the sensor log, accounts, races, lost replies, crashes and power cuts.
 
 The Spanish hasn't been read by a native speaker.
