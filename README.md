@@ -29,47 +29,53 @@ Open http://127.0.0.1:8081, sign in, and start a survey. Invite other researcher
 **The line,** for every survey, list of spots and set of answers (share/):
 - A spot is usable exactly when its owner isn't disabled and has allowed every day of the period. A disabled owner's spot never counts as unanswered, so it's never suggested.
 - The line is ready exactly when every gap between usable spots, including those at both ends, is within the limit. Every gap that's too wide is reported, once and in order, and no other.
-- It's blocked exactly when it wouldn't be ready even if every unanswered spot were allowed. Its holes, which the page counts and draws in red, are just the gaps that would then be too wide, once each. Every hole is in a blocked gap, and every blocked gap has one.
+- The line is blocked exactly when it wouldn't be ready even if every unanswered spot were allowed. The gaps that would still be too wide are its *holes*, which the page draws in red. Each is reported once, and nothing else is. Every hole is in a blocked gap, and every blocked gap has one.
 - The spots that are suggested for a gap are unanswered and would close it, and no fewer would. A gap is blocked only if all the unanswered spots together wouldn't close it.
 - If a line "needs N more approvals", the suggestions are N different unanswered spots that would leave no gap too wide, and no fewer would.
 - The place that's suggested for a new spot in a hole has no spot yet, and is within the limit of the hole's start. If one new spot could close the hole, that one does.
 
 **The sensors,** for every survey, list of spots and sensors, and day (share/sensor.stet and share/laying.stet):
 - Every sensor at one of the spots is given a time to collect it. That's "Collect now" exactly when today is outside the survey period, its spot's answer doesn't allow today, or its owner is disabled, and the reason that's given is true. Otherwise its date is the last of the unbroken run of permitted days from today.
-- The spots marked Lay are empty and usable. With the sensors on usable spots, they leave exactly the too-wide gaps that all the usable spots do. No fewer would bring a sensor within reach of every point that has a usable spot in reach, and in a tie each is as far along as it can be. Once the survey is over, none is Lay.
+- The spots marked Lay are empty and usable. Laying them, with the sensors already on usable spots, leaves the same too-wide gaps as laying every usable spot would. No fewer would cover as much of the line, and in a tie each is as far along as it can be. Once the survey is over, none is Lay.
 
 **Recording a sensor** (src/sensors.stet):
-- A laying that isn't refused outright is saved exactly when its spot is usable and today is in the survey period, or the researcher has confirmed the present reason that there's no permission. It's saved for today, at a spot that was empty and is still at the distance that they saw. Otherwise nothing changes.
+- A sensor is only recorded as laid if its spot is usable and today is in the survey period, or the researcher has confirmed the reason that there's no permission. They're only asked to confirm when there's none.
+- It's recorded for today, at a spot that was empty and is still at the distance that the researcher saw. If it isn't recorded, nothing changes.
 - Collecting works exactly when the laying that was shown is still in the ground, and takes no other.
+- It's only tested that a valid laying isn't turned down, that the reason given is the right one, and that the serial, place and names are saved correctly.
 
-**What owners are sent and can save,** by the two calls that they have for their land (src/land.stet and src/privacy.stet):
-- An owner is sent all of their own spots, as those are saved, and no others. Of a survey that has one, they're sent the id, name, starting place, description, contact and dates, and of any other survey, nothing. Of a sensor in the ground, they're sent only which of their spots it's on and the day that it was laid.
-- Of collected sensors, they're sent every laying that's logged for them at the survey and distance of one of their spots, and no other. Each has only that spot, and the log's days of laying and collecting.
-- That reply, with its counts and its order, stays the same whatever is saved about anyone else or their land, including the sensors collected from a spot's other owners, and whatever their own sensors' serials and times of day are, or who recorded them. So does whether an answer is refused, and in what words.
-- An answer is accepted exactly when it names no spot twice, its spots are the sender's, those and their survey's starting place and description are still as the sender saw them, and it's a refusal or has a day that hasn't passed. It's then saved as given, for those spots, in place of any refusal of theirs there. No other spot, answer, refusal or survey changes, and no sensor does.
+**What owners are sent and can save,** on the My land screen (src/land.stet and src/privacy.stet):
+- An owner is sent all of their own spots, as those are saved, and no others. Of a survey in which they have a spot, they're sent the id, name, starting place, description, contact and dates, and of any other survey, nothing. Of a sensor in the ground, they're sent only which of their spots it's on and the day that it was laid.
+- For each of their spots, they're sent every sensor that the log has as collected from them at that survey and distance, and no other. They get only the days of laying and collecting, as the log has them.
+- What they're sent tells them nothing of other owners or their land, even by a count, an order or an error message. Nor does it tell them a sensor's serial, its time of day or who recorded it. The exception is a spot that's given to them with a sensor in the ground: they're sent the day that it was laid, though the spot was someone else's then.
+- An answer is accepted exactly when all of these hold:
+  - Its spots are the sender's, and none is named twice.
+  - Those spots, and their survey's starting place and description, are still as the sender saw them.
+  - It's a refusal, or it allows a day that hasn't passed.
+- An accepted answer is saved as given, for those spots, in place of any refusal of theirs there. No other spot, answer, refusal or survey changes, and no sensor does.
 
 **What researchers are sent** (src/surveys.stet and src/access.stet):
-- A survey's screen gets all of its spots and no others, each with whether its owner is disabled, and with its own saved answer, or else its owner's remembered refusal of that distance. Each plan in the list of surveys is made from the same.
-- The function that lists a survey's sensors, for its screen and for the list of surveys, leaves out none.
-- A saved answer can only be opened in three places. One is a function that opens it just for its owner, a researcher or an admin. The others are the rules on changes, and the job that checks whether a letter is still needed.
+- A survey's screen gets all of its spots and no others, each with whether its owner is disabled, and with its own saved answer, or else its owner's remembered refusal of that distance. The list of surveys works out each verdict from the same spots and answers.
+- Looking up a survey's buried sensors finds every one. That they all reach the screen, with the right serials and days, is only tested.
+- A saved answer is only read for its owner, a researcher or an admin, or by the server itself, to check a change or whether an email is still needed.
 
-**Every change** that the server can make (src/state.stet):
+**Every change** that the server can make keeps these rules (src/state.stet). That the changes which they permit do go through is only tested, unless it's listed above.
 - Nobody but a spot's owner can answer for it.
 - A spot that changes loses its own answer, unless it's refused and only its description changes.
 - A change to a survey's starting place or description leaves it with no permissions.
-- No answer is erased unless one of those changes, or its spot changes or is removed, and no refusal while its spot has the same distance and owner.
+- An answer is only erased if its spot changes or is removed, or its survey's starting place or description changes. A refusal isn't erased while its spot has the same distance and owner.
 - When a refused spot is moved, removed or given away, its refusal is remembered as it was given. Nothing else is remembered as one, and it only ends when its owner answers there or the survey is deleted.
 - Nobody puts a spot under their own name at a distance that someone else has refused.
 - Only researchers and admins change surveys, spots, sensors and the log.
 - A sensor's record only changes by moving, as it is, into the log. Nothing else is logged, and a logged row stays as it is until its survey is deleted.
-- A laying is logged once, for whoever owns its spot at the time. None is in the log and in the ground at once, so none is sent as collected while it's buried. For a new laying, that rests on a check that its id is unused, which is made on every call.
+- A collected sensor is logged once, for whoever owns its spot when it's collected. No laying is in the log and in the ground at once, so none is sent as collected while it's on record as buried. That rests in part on each new laying having an unused id, which is checked on every call.
 - While a sensor is in the ground, its spot isn't moved or removed, and its survey isn't deleted or given another starting place.
 - A spot is only added or moved to a point on its survey's line.
 
 ### Where the proofs stop
 - They take Stet's word for who is calling, for their role, for which accounts are disabled, and for how rows are stored. The two queries for the researchers' screens read the rows and the accounts one after the other, and pass them to the functions that are proved. They don't cover a call that panics, how long a reply takes, or what the page does with one.
-- The privacy proofs compare two sets of saved data in which the owner's own spots, answers and surveys are the same, as are the days that their sensors were laid and collected. So they'd miss a leak that's saved into those, such as an id that counts the neighbors, or a name that a researcher types in a description. A call that's added for owners needs a proof of its own.
-- They cover the changes that this version makes, one at a time, and not rows that another saved. So a permission still counts if an earlier version let its survey be reworded, and a refusal that one erased is gone.
+- The privacy proofs let an owner see their own spots, answers and surveys, and the days of their own sensors. So they'd miss a secret that's saved into those, such as an id that counts the neighbors, or a name that a researcher types in a description. A call that's added for owners needs a proof of its own.
+- The proofs cover the changes that this version makes, one at a time, and not data that an earlier version saved. So a permission still counts if that version let its survey be reworded, a refusal that it erased is gone, and a collected sensor that it logged without its owner's account is shown to no owner.
 
 ## What's only checked as the server runs
 On every change: that a survey isn't removed or shortened from under its spots, that each spot's owner has an account, that each sensor is at a spot, that no serial is in the ground twice, and that only researchers set other people's names.
