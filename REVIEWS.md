@@ -24,3 +24,31 @@ Each of these was seen, and could be meant. The ones that could hurt most come f
 6. **Deleting a survey takes away its owners' record of having hosted a sensor.** The researcher is warned that the log goes, but not that owners lose their lines.
 7. **In a browser set to Chilean Spanish (es-CL), a range mixes two styles of date,** as in "Usted autorizó: 1 ene – 31-01-2027". The days are right, but most owners will see it that way.
 8. **Serials such as MAR12 and SEP-01 have no ' before them** in the sensor log, nor does MAR12 in the field sheet. Stet's csv guide says that a spreadsheet reads MAR12 as a date. No spreadsheet was at hand to try it.
+
+## 2027-01-08, second review, at b45a4b0
+**No bug was found.** This one looked where the first didn't, and doesn't repeat its eight points.
+
+### What was tried
+With the built server, Chromium and a stand-in mail relay:
+- Data saved by two earlier builds, from before refusals were remembered and before the log had owners' accounts. Also going back to the older build, a second server on one folder, and each data file cut short, damaged, emptied or missing. The server either kept every answer or refused to start.
+- Typing dates a key at a time, removing rows of dates around a half-typed one, distances such as 1.200 and 1,300 in both languages, and two researchers' edits that clash only when they're merged.
+- A reload or Back with a form open, 40 seconds offline while refusing, and a session that ends mid-answer, followed by the same owner or another signing in.
+- Two admins demoting each other at once, being invited halfway through joining, disabling someone who's invited, and addresses as they're copied from a mail program.
+- A relay that's over its quota, wants a login or knows no such user. The email about collecting sooner always arrived in the end. Also control characters in a survey's name, 300 sensors in one email, and missing mail settings.
+- Formulas, quotes and line breaks in both downloads, the tables' searches, and long words on a 360-pixel screen.
+- 5,000 spots with 300 owners, about 120 of whom gave their own dates. The survey opened within 4 s, and suggested dates took 1.2 s.
+- `stet release`, which passed. Its `--verify`, `stet deploy docker` and so out/backup couldn't be tried, since they need tools that weren't installed.
+
+### For the owner to decide
+Each of these was seen, and could be meant. The ones that could hurt most come first.
+1. **An owner can be told that a spot "won't be used" while its sensor stays to the end.** The survey is January 5 to 18. On January 8, with a sensor at 600 m, Bo changes his first day to January 8. His page says "That doesn't cover the whole survey, so this spot won't be used unless the dates change", just above "A sensor has been here since Jan 8". The crew is told "Collect by Jan 18", and isn't emailed. Those are days that he allowed, but he may take it that the sensor is going. Should that sentence differ while a sensor is there?
+2. **A pasted row with one person's name and another's address goes to the second, with no warning.** Two rows named Ann and Bo, both with Ann's address as after a slip in a spreadsheet, gave "Added 2 spots." Ann allowed both, and the line was Ready without Bo being asked. The screen does name Ann as the owner. NOTES.md says that a name only counts at the first invitation. Should a name that doesn't match be questioned?
+3. **"Adopt these dates" doesn't warn that it ends the buried sensors' permission.** With two in the ground on January 8, a trial that started on January 10 said Ready. Adopting it asked nothing, and both became "Collect now", since the survey hadn't started.
+4. **A refusal under a sensor that's waiting for the survey to start sends no email.** After point 3, Bo refused. His sensor was "Collect now" already, so nobody was mailed and the count stayed at 2. Only the reason in its row changed. NOTES.md allows that, but a team that's leaving its sensors in until the first day could miss it.
+5. **Researchers aren't shown that an owner's address was rejected.** The relay answered "550 5.1.1 No such user" to an invitation and to a request for answers, and neither was tried again. The rows said "Invited" and "Last emailed: now", as if both had gone, and the request couldn't be sent again for 24 hours. Only the server's log says so.
+6. **Two owners with the same name can't be told apart in a trial.** "and these owners refuse" lists José González twice, with no address, and the Spots tab's filter counts them as one.
+7. **Small things:**
+   - Searching the Spots or Sensors tab for "600 m", as it's shown, finds nothing. "600" works.
+   - On a phone, with a 3,000 m line that isn't zoomed, pressing the middle of the pin at 300 m opens the spot at 350 m.
+   - Disabling someone who's invited ends their link, and enabling them doesn't bring it back.
+   - NOTES.md says that nothing is saved if the number of permissions to end changes after the researcher is asked. If it falls to none, as when the only owner refuses meanwhile, the edit is saved. No permission is lost by that.
