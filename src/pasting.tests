@@ -1,6 +1,7 @@
 import test_tabs { css }
-import server/scenarios
+import server/scenarios { checkpoint, wait }
 import ./account { signed_in }
+import ./field_work { Field }
 import ./main { play }
 import ./people
 import ./samples { add_valley, spot_of, spots_in }
@@ -101,5 +102,72 @@ test "a paste adds all of its rows or none, and invites each owner once" with sc
     tab.type("Rows", "400,Well,Ann,ann@example.com\n800,Barn,,ann@example.com")
     tab.click("Add spots")
     expect tab.has_text(css("body"), "Added 2 spots.") and tab.is_visible("Owners (1)")
+  })
+}
+
+fn Field.paste(self, rows: [Str]) -> Int {
+  @ines.send(Server.pasting.add_spots(@id, rows.join("\n")))
+}
+
+fn Field.owners(self) -> List<Text> { @line().spots.map(it => "{it.distance} {it.owner_name}") }
+
+test "a row with Bo's name and Ann's address is refused" with scenarios, test_tabs {
+  (language, refusal) = each(
+    (
+      "en",
+      "Row 2 has the name “Bo”, but ann@example.com belongs to “Ann”. Correct the row, or leave its name blank.",
+    ),
+    (
+      "es",
+      "La fila 2 tiene el nombre «Bo», pero ann@example.com es de «Ann». Corrija la fila o deje su nombre en blanco.",
+    ),
+  )
+  play(() => {
+    field = Field()
+    tab = field.ines.open_tab("/surveys/{field.id}?lang={language}")
+    tab.click(if language == "en" { "Paste spots" } else { "Pegar puntos" })
+    tab.type(css("textarea"), "100,Well,Ann,ann@example.com\n900,Barn,Bo,ann@example.com")
+    tab.click(css("dialog .primary"))
+    expect tab.has_text(css("dialog"), refusal)
+    expect field.owners() == ["300 Ann", "350 Ann", "600 Bo", "650 Cy"]
+  })
+}
+
+test "a known address may have its name in another case, or no name" with scenarios {
+  name = each("ANN", "")
+  play(() => {
+    field = Field()
+    expect field.paste(["100,Well,Ann,ann@example.com", "900,Barn,{name},ann@example.com"]) == 2
+    expect field.owners() == ["100 Ann", "300 Ann", "350 Ann", "600 Bo", "650 Cy", "900 Ann"]
+  })
+}
+
+test "a new address keeps its first row's name, and a bad one is refused by row" with scenarios {
+  play(() => {
+    (field, since) = (Field(), checkpoint())
+    rows: List<Str> = [
+      "Distance,Place,Owner,Email",
+      "100,Well,José Muñoz,jm@example.com",
+      "200,Barn,jose  munoz,jm@example.com",
+    ]
+    for (address, refusal) in [
+      (
+        "jm@example.com",
+        "Row 4 has the name “Eva Rojas”, but jm@example.com belongs to “José Muñoz”.",
+      ),
+      ("", "Row 4 needs an email address."),
+      ("eva@", "Row 4 has “eva@”, which isn't an email address."),
+    ] {
+      last: Text = "900,Gate,Eva Rojas,{address}"
+      expect field.paste(rows + [last[..]]) fails e and e.message.starts_with(refusal)
+    }
+
+    wait(1m)
+    expect since.outgoing_calls("MAIL").is_empty() and field.owners().size == 4
+
+    expect field.paste(rows) == 2 and field.owners()[..2] == ["100 José Muñoz", "200 José Muñoz"]
+    wait(1m)
+    expect since.outgoing_calls("MAIL").size == 1
+    expect since.outgoing_calls("MAIL jm@example.com").size == 1
   })
 }
