@@ -1,6 +1,6 @@
 import test_tabs { css }
 import server/scenarios { checkpoint, wait }
-import ./account { signed_in }
+import ./account { joined, signed_in }
 import ./field_work { Field }
 import ./main { play }
 import ./people
@@ -169,5 +169,79 @@ test "a new address keeps its first row's name, and a bad one is refused by row"
     wait(1m)
     expect since.outgoing_calls("MAIL").size == 1
     expect since.outgoing_calls("MAIL jm@example.com").size == 1
+  })
+}
+
+// Spellings of one name have the same `person`, and a blank has 0. `:too_long` can't be an
+// account's.
+table Written | person: Int | text: Text {
+  blank       | 0           | ""
+  spaces      | 0           | " \u{a0}"
+  ann         | 1           | "Ann"
+  capitals    | 1           | "ÁNN"
+  anne        | 2           | "Anne"
+  jose        | 3           | "José Muñoz"
+  plain       | 3           | "jose  munoz"
+  decomposed  | 3           | "JOSE\u{301}\u{a0}MUN\u{303}OZ"
+  first_only  | 4           | "José"
+  joined_up   | 5           | "JoséMuñoz"
+  too_long    | 6           | "Ann".repeat(40)
+}
+
+// Spellings of one address have the same `mailbox`, and one that's no address has 0.
+table Address | mailbox: Int | text: Str {
+  ann         | 1            | "ann@example.com"
+  ann_upper   | 1            | "Ann@Example.com"
+  jm          | 2            | "jm@example.com"
+  jm_upper    | 2            | "JM@example.com"
+  eva         | 3            | "eva@example.com"
+  missing     | 0            | ""
+  malformed   | 0            | "eva@"
+}
+
+type Sheet = List<(Written, Address)> where it.size <= 8
+
+// Each row that should be refused is blanked in turn, until the rest can be added.
+test "every pasted row goes to the person whom it names, or the first that can't is refused" (
+  sheet: Sheet,
+) with scenarios {
+  set_time_limit(2m)
+  play(() => {
+    (admin, _) = (signed_in("admin"), joined("Ann"))
+    (id, since) = (add_valley(admin, []), checkpoint())
+    var lines =
+      List.filled_by(sheet.size, i => Text("{i},Well,{sheet[i].0.text},{sheet[i].1.text}"))
+    lines.push("100,Barn,,ann@example.com")
+
+    var holders = Map<Int, Written>(), owners = List<Text>()
+    holders[1] = :ann
+    for i, (name, address) in sheet {
+      holder = copy holders.get(address.mailbox)
+      var told = List<Text>()
+      if address.mailbox == 0 {
+        told = ["Row {i + 1} ", "email address"]
+      } else if holder is some(known) {
+        if name.person != 0 and name.person != known.person {
+          told = ["Row {i + 1} ", address.text, "“{name.text}”", "“{known.text}”"]
+        }
+      } else if name.person == 0 or name is :too_long {
+        told = ["{address.text} is new here"]
+      }
+
+      if told.is_empty() {
+        owners.push(holders.get_or_insert(address.mailbox, name).text)
+        continue
+      }
+
+      expect admin.send(Server.pasting.add_spots(id, lines.join("\n"))) fails e
+        and told.all(words => e.message.contains(words))
+      expect spots_in(admin, id).is_empty()
+      lines[i] = ""
+    }
+
+    _ = admin.send(Server.pasting.add_spots(id, lines.join("\n")))
+    expect spots_in(admin, id).map(it => it.owner_name) == owners + [Text("Ann")]
+    wait(1m)
+    expect since.outgoing_calls("MAIL").size == holders.size - 1
   })
 }
