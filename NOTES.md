@@ -16,7 +16,7 @@
 2. An answer is for the spot that its owner saw. A permission ends if the spot is moved, described differently or given to another owner. A refusal is remembered, with its note and date, by survey, distance and owner. Whenever that owner has a spot at that distance in that survey, it's refused, however it got there. That ends only when they answer differently there, or the survey is deleted, so nothing else that a researcher does ends it.
 3. Any change to a survey's starting place or description ends all of its permissions, and no refusal. Nothing else erases an answer and leaves its spot as it was.
 4. Only researchers change surveys and spots. A refused spot can go to another owner, for whom it's unanswered. But nobody, not even an admin, may put a spot under their own name at a distance that someone else has refused. Another researcher has to do that.
-5. Every spot is on the line of a survey that exists, and has an owner with an account.
+5. Every spot is on the line of a survey that exists, and has an owner with an account. No pasted row goes to an account with another name, even one that an earlier row has just invited.
 
 ### The line
 6. A spot is usable only if its owner's account is enabled, and they've allowed every day of the survey period, under its present starting place and description.
@@ -65,6 +65,7 @@
 - The field sheet has every spot that's usable or has a sensor. The sensor log has every laying, oldest first, with places and names as they were then, and times in mainland Chile. In both, a serial that a spreadsheet would change as a number, such as 007, has a ' before it.
 - When an owner's answer brings a sensor's date forward, or turns it to "Collect now", every researcher and admin who can sign in gets one email, even if the answer is for several surveys. It names the surveys and distances, and never the note. Nothing else sends it.
 - If that email has to wait, it's tried until it's sent, whatever has become of the sensor, unless its reader has been demoted or disabled meanwhile.
-- A paste of several spots adds all of them or none. An owner is known by their email address, and a name only counts when they're first invited.
+- A paste of several spots adds all of them or none. An owner is known by their email address. In the form for one spot, a name only counts when they're first invited.
+- A pasted name may differ from its address's in case, accents, tildes and extra spaces, and may be blank if the address is known. The first row with any other name is refused with its number, its address and both names. One with a missing or malformed address is refused with its number. Rows are numbered as they were pasted, counting a heading and blank lines.
 - A paste's first row is skipped as a heading if it has four cells of words, with no digit or @. No other row is skipped unless it's blank.
 - A click outside a dialog doesn't close it. Cancel and Escape do, and discard what was typed.

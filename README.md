@@ -10,6 +10,7 @@ NOTES.md has the rules.
 
 ## What it can't tell
 - **The app can't check who owns land.** A spot's owner is whoever a researcher says it is, so a refused spot can be given to another account, and allowed from there. Its details and the field sheet then say who refused it.
+- **A wrong address that's new here can't be caught.** A paste is refused if a row's name isn't the one that its address has, from an account or an earlier row. But a new address is invited under whatever name is beside it.
 - **A spot one meter away is a different spot.** A refusal at 600 m says nothing about 601 m, where its owner, or anyone else, can be asked afresh.
 - **It only knows of the sensors that are recorded.** Recording needs a connection, and is always for today. A mistyped serial is mended by collecting the sensor and laying it again, and both stay in the log.
 

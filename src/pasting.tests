@@ -6,25 +6,27 @@ import ./main { play }
 import ./people
 import ./samples { add_valley, spot_of, spots_in }
 
+fn spots_read(text: Str) -> List<SpotDetails> { read_rows(text).map(row => row.details) }
+
 test "rows may have tabs, commas or semicolons, a heading and blank lines" {
   text = each(
     "400\tWell, north side\tAnn\tann@example.com",
     "Distancia;Lugar;Dueño;Correo\r\n400;Well, north side;Ann;ann@example.com\r\n;;;\r\n",
     "\n 400 ,\"Well, north side\", Ann , ann@example.com\n\n",
   )
-  expect read_rows(text) == [spot_of("Ann", 400, "Well, north side")]
+  expect spots_read(text) == [spot_of("Ann", 400, "Well, north side")]
 }
 
-expect read_rows("5\tFundo \"El Sauce\"\tAnn\tann@example.com")[0].place == `Fundo "El Sauce"`
+expect spots_read("5\tFundo \"El Sauce\"\tAnn\tann@example.com")[0].place == `Fundo "El Sauce"`
 
 test "the no-break spaces that come with text from a web page are trimmed too" {
   cells = ["400\u{a0}", "\u{a0}Well", "Ann\u{a0}", "ann@example.com\u{a0}"]
-  expect read_rows(cells.join(each("\t", ";"))) == [spot_of("Ann", 400, "Well")]
+  expect spots_read(cells.join(each("\t", ";"))) == [spot_of("Ann", 400, "Well")]
 }
 
 test "a row with semicolons may have more commas than that in its cells" {
   row = "400;Parcela 3, lote B, norte, junto al canal;Tapia, Rosa;rosa@example.com"
-  expect read_rows(row)[0].place == "Parcela 3, lote B, norte, junto al canal"
+  expect spots_read(row)[0].place == "Parcela 3, lote B, norte, junto al canal"
 }
 
 table Piece | text: Str {
@@ -47,7 +49,7 @@ test "a row of a CSV file reads back as it was written, whatever its punctuation
 ) {
   var file = csv.Writer.for_programs(each(',', ';', '|'))
   file.write_row(["400", wording(place), wording(name), "ann@example.com"])
-  expect read_rows(file.take_text())
+  expect spots_read(file.take_text())
     == [SpotDetails { ..spot_of("ann", 400, wording(place)), owner_name: wording(name) }]
 }
 
@@ -66,7 +68,7 @@ test "a mistake is reported with its row, and is never taken for a heading" {
     ),
     (" ", "Paste at least one row."),
   )
-  expect read_rows(text) fails e and e.message.starts_with(reason)
+  expect spots_read(text) fails e and e.message.starts_with(reason)
 }
 
 test "whichever cells are left blank, no row is skipped without a word" (
@@ -82,9 +84,9 @@ test "whichever cells are left blank, no row is skipped without a word" (
   text.add(cells.join("\t"))
   begun = sheet.filter(is_filled => is_filled.has(true))
   if begun.all(is_filled => is_filled[0] and is_filled[1]) {
-    expect read_rows(text).size == begun.size + 1
+    expect spots_read(text).size == begun.size + 1
   } else {
-    expect read_rows(text) fails _
+    expect spots_read(text) fails _
   }
 }
 

@@ -22,23 +22,32 @@ pub data SpotDetails {
 
 export mutation add(_: Staff, survey_id: Text, details: SpotDetails) -> After<Addition, Int> {
   account_mail.check_can_send()
-  After(Addition { survey_id, listed: [details] })
+  After(Addition { survey_id, details })
 }
 
 // Saving this returns how many spots it added.
-pub data Addition { survey_id: Text, listed: List<SpotDetails> }
+data Addition { survey_id: Text, details: SpotDetails }
 
-pub Addition is backend.Change {
+Addition is backend.Change {
   fn save(self, staff: Staff, edit db: State, edit tx: Tx) -> Int {
     addition_id = tx.new_id()
-    for details in @listed {
-      spot = prepare(staff, edit db, edit tx, none, @survey_id, details)
-      access.check_may_place(db, tx.user_id, spot)
-      db.add_spot(new_spot_id(addition_id, details.distance), spot)
-    }
-
-    @listed.size
+    insert(staff, edit db, edit tx, addition_id, @survey_id, @details)
+    1
   }
+}
+
+// The spots that one change adds share an `addition_id`, from `tx.new_id`.
+pub fn insert(
+  staff: Staff,
+  edit db: State,
+  edit tx: Tx,
+  addition_id: Str,
+  survey_id: Str,
+  details: SpotDetails,
+) {
+  spot = prepare(staff, edit db, edit tx, none, survey_id, details)
+  access.check_may_place(db, tx.user_id, spot)
+  db.add_spot(new_spot_id(addition_id, details.distance), spot)
 }
 
 // Owners are sent their spots' ids, and those from `tx.new_id` count up, which would tell an owner

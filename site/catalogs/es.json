@@ -334,8 +334,11 @@
   "text: Remove": "Quitar",
   "text: Removed": "Se quitó",
   "text: Row {row} has a quotation mark out of place.": "La fila {row} tiene comillas fuera de lugar.",
+  "text: Row {row} has the name “{name}”, but {email} belongs to “{known}”. Correct the row, or leave its name blank.": "La fila {row} tiene el nombre «{name}», pero {email} es de «{known}». Corrija la fila o deje su nombre en blanco.",
+  "text: Row {row} has “{email}”, which isn't an email address.": "La fila {row} tiene «{email}», que no es una dirección de correo.",
   "text: Row {row} needs a distance in whole meters, such as 1200.": "La fila {row} necesita una distancia en metros enteros, como 1200.",
   "text: Row {row} needs a place, of up to 200 characters.": "La fila {row} necesita un lugar, de hasta 200 caracteres.",
+  "text: Row {row} needs an email address.": "La fila {row} necesita una dirección de correo.",
   "text: Row {row} needs four cells: distance, place, owner and email.": "La fila {row} necesita cuatro celdas: distancia, lugar, propietario y correo.",
   "text: Sign in again first.": "Primero vuelva a ingresar.",
   "text: Signing out. Please keep this page open while your changes are sent.": "Cerrando la sesión. Deje esta página abierta mientras se envían sus cambios.",
