@@ -56,6 +56,44 @@ test "an earlier date is mailed, and the passing of days isn't" {
   })
 }
 
+fn Field.postpone(self) {
+  @update(Survey { ..west_to_east(), period: days("04-10", "04-23") })
+}
+
+test "a new refusal is mailed though its sensor is to be collected now already" {
+  is_postponed = each(true, false)
+  play(() => {
+    field = Field()
+    field.lay("S2", 600)
+    if is_postponed { field.postpone() } else { wait(24h * 13) }
+    expect field.due(600) == :now(if is_postponed { :not_started } else { :over })
+
+    since = checkpoint()
+    answer(field.bo, [600], :refuse)
+    expect readers(since) == the_team
+    expect since.outgoing_calls("MAIL").all(it => it.contains("Aconcagua crossing: 600 m\n"))
+    answer(field.bo, [600], :refuse, "Lambing")
+    answer(field.cy, [650], :refuse)
+    expect readers(since) == the_team
+  })
+}
+
+test "before the survey starts, an answer is mailed if it would be on the first day" {
+  play(() => {
+    (field, since) = (Field(), checkpoint())
+    field.lay("S2", 600)
+    field.postpone()
+    answer(field.bo, [600], :allow([days("04-10", "04-30")]))
+    expect readers(since).is_empty()
+    answer(field.bo, [600], :allow([days("04-10", "04-12")]))
+    expect readers(since) == the_team and field.due(600) == :now(:not_started)
+    wait(24h * 3)
+    expect field.due(600) == :now(:not_started)
+    wait(24h)
+    expect readers(since) == the_team and field.due(600) == by_april(12)
+  })
+}
+
 test "nothing else sends that mail" {
   play(() => {
     field = with_two_sensors()
