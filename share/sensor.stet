@@ -97,6 +97,6 @@ pub spec fn is_permitted(spot: LineSpot, period: Period, day: Int) -> Bool {
     and is_allowed(spot.answer, day)
 }
 
-spec fn is_allowed(answer: Answer?, day: Int) -> Bool {
+pub spec fn is_allowed(answer: Answer?, day: Int) -> Bool {
   answer?.decision is some(:allow(dates)) and has_day(dates, day)
 }

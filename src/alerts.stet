@@ -6,8 +6,9 @@ import server/jobs
 import server/members { Member }
 import server/saved_state { Tx }
 import ../share/own_spot { OwnSpot }
+import ../share/period { Period }
 import ../share/permission { Answer }
-import ../share/sensor { due_under }
+import ../share/sensor { due_under, is_allowed }
 import ./mail_settings { Mailer }
 import ./roles { Role }
 import ./state { database, Position, State }
@@ -43,8 +44,22 @@ pub fn queue_if_needed(db: State, edit tx: Tx, answered: [OwnSpot], given: Answe
   }
 }
 
-// Where the spot is, if it has a sensor that the new answer makes due sooner.
+// Where the spot is, if it has a sensor that the new answer refuses or makes due sooner.
 fn cut_short(db: State, spot: OwnSpot, given: Answer, today: Date) -> Position? {
+  // No new refusal under a sensor goes unheard, whatever the dates.
+  spec is_new_refusal = given.decision is :refuse and spot.answer?.decision is not some(:refuse)
+  claim if is_new_refusal and site_of_sensor(db, spot.id) is some((position, _)) {
+    result == position
+  }
+
+  // Any other answer is heard exactly when it takes a day off the sensor's stay.
+  claim match site_of_sensor(db, spot.id) {
+    some((position, period)) => if not is_new_refusal {
+      result == if shortens_stay(spot.answer, given, period, today) { some(position) } else { none }
+    }
+    none => result is none
+  }
+
   position = (try db.spots.get(spot.id)).position()
   if not db.sensors.has(position) { return none }
   period = (try db.surveys.get(position.0)).period
@@ -91,4 +106,26 @@ fn text_for(notices: [Notice], site_url: Href) -> Text {
 
     {listed.join("\n\n")}
     """
+}
+
+// ## For the claims
+
+// Where the spot is, and its survey's period, if it has a sensor.
+spec fn site_of_sensor(db: State, spot_id: Str) -> (Position, Period)? {
+  saved = try db.spots.row(spot_id)
+  if db.sensors.row((saved.survey_id, saved.distance)) is none { return none }
+  ((saved.survey_id, saved.distance), (try db.surveys.row(saved.survey_id)).period)
+}
+
+spec fn shortens_stay(before: Answer?, after: Answer, period: Period, today: Date) -> Bool {
+  any last: Int {
+    may_stay_until(last, before, period, today) and not may_stay_until(last, after, period, today)
+  }
+}
+
+// Whether the answer allows all that's left of the survey, up to the day with this number.
+spec fn may_stay_until(last: Int, answer: Answer?, period: Period, today: Date) -> Bool {
+  first = max(today.day_number(), period.first.day_number())
+  first <= last <= period.last.day_number()
+    and every day in first..=last { is_allowed(answer, day) }
 }

@@ -86,6 +86,13 @@ fn Model.last_day(self, spot: ModelSpot) -> Int {
   }
 }
 
+// The day of the survey's month until which an answer lets a sensor stay, or 0 for none. May's
+// survey hasn't started, so that's judged as on its first day.
+fn Model.stay_under(self, choice: Choice?) -> Int {
+  if choice == @month { return 18 }
+  if choice == :until_tenth and @month is :april { 10 } else { 0 }
+}
+
 // Each usable spot is needed, apart from the one at the start, unless another can stand in.
 fn Model.to_lay(self) -> List<Site> {
   usable = @spots.filter(it => it.choice == @month and not @disabled.has(it.owner))
@@ -137,9 +144,10 @@ fn Model.apply(edit self, action: Action) -> Bool {
     :answer(site, choice) => {
       at = @spots.find_where(it => it.site == site) else return false
       if @disabled.has(@spots[at].owner) { return false }
-      last_day = @last_day(@spots[at])
-      @spots[at].choice = choice
-      if @spots[at].sensor is not none and @last_day(@spots[at]) < last_day { @mails += 1 }
+      earlier = replace(edit @spots[at].choice, choice)
+      is_news =
+        (choice is :refuse and earlier != :refuse) or @stay_under(choice) < @stay_under(earlier)
+      if @spots[at].sensor is not none and is_news { @mails += 1 }
       ground = (site, @spots[at].owner)
       @refusals.retain(it => it != ground)
       if choice is :refuse { @refusals.push(ground) }
@@ -366,6 +374,7 @@ test "the server agrees with a plain list of spots" (
   has_refusals: Bool,
   has_sensor: Bool,
   has_collected: Bool,
+  later_answers: [Choice; 2]?,
   actions: Actions,
 ) with scenarios {
   set_time_limit(5m)
@@ -385,10 +394,17 @@ test "the server agrees with a plain list of spots" (
       []
     }
 
+    // Few would get as far as answers under a sensor that's waiting for the survey, either.
+    postponing: List<Action> = match later_answers {
+      some([one, other]) => [:switch_month, :answer(:west, one), :answer(:west, other)]
+      none => []
+    }
+
     for action in first
         + (if has_refusals { two_refusals } else { [] })
         + laying
         + visit
+        + postponing
         + actions {
       expect app.apply(action) == model.apply(action)
       app.compare_with(model)
