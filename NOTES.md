@@ -31,6 +31,7 @@
 13. The spots marked Lay are the fewest empty usable ones that, with the sensors on usable spots, leave the same too-wide gaps as all the usable spots do. Once the survey is over, none is Lay.
 14. Neither a sensor nor a mail failure ever stops an owner's answer.
 15. The days that an owner is shown are those of a real laying, as the sensor log has them. No laying is shown as collected while its sensor is still in the ground.
+16. The team is emailed whenever an owner refuses a spot that has a sensor and wasn't already refused, even if it's "Collect now" already.
 
 ## Other rules
 - Distances are whole meters from the start of the line. A gap that's exactly as wide as the limit is within it.
@@ -63,7 +64,7 @@
 - Sensors that were collected before the log recorded owners' accounts are shown to no owner, since a name doesn't say whose they were.
 - A change that a sensor stands in the way of is refused with the serial and distance of each one to collect first.
 - The field sheet has every spot that's usable or has a sensor. The sensor log has every laying, oldest first, with places and names as they were then, and times in mainland Chile. In both, a serial that a spreadsheet would change as a number, such as 007, has a ' before it.
-- When an owner's answer brings a sensor's date forward, or turns it to "Collect now", every researcher and admin who can sign in gets one email, even if the answer is for several surveys. It names the surveys and distances, and never the note. Nothing else sends it.
+- The email about collecting sooner is sent for a new refusal under a sensor, and for an answer that brings a sensor's date forward or turns it to "Collect now". Before a survey starts, an answer is judged as it would be on the first day. Every researcher and admin who can sign in gets one email, even if the answer is for several surveys. It names the surveys and distances, and never the note. Nothing else sends it.
 - If that email has to wait, it's tried until it's sent, whatever has become of the sensor, unless its reader has been demoted or disabled meanwhile.
 - A paste of several spots adds all of them or none. An owner is known by their email address. In the form for one spot, a name only counts when they're first invited.
 - A pasted name may differ from its address's in case, accents, tildes and extra spaces, and may be blank if the address is known. The first row with any other name is refused with its number, its address and both names. One with a missing or malformed address is refused with its number. Rows are numbered as they were pasted, counting a heading and blank lines.

@@ -3,7 +3,7 @@
 A permission form for an earthquake imaging survey in Chile, which shows where refusals would leave too wide a gap between sensors. It's in Spanish and English, and works on a phone.
 
 - **Researchers** list the spots along a line, one at a time or pasted from a spreadsheet, which invites their owners by email. The app draws the usable line, and flags the fewest unanswered spots that would close each gap. They can try other dates, suppose that an owner refuses, have better dates suggested, email those who haven't answered, and download a sheet for the field crew.
-- **In the field,** the Sensors tab says what to collect, by when, and where to lay. Researchers record each sensor there as laid and as collected, are emailed if an owner cuts its time short, and can download a log of every laying. Any to collect now are counted beside the verdict.
+- **In the field,** the Sensors tab says what to collect, by when, and where to lay. Researchers record each sensor there as laid and as collected, are emailed if an owner refuses it or cuts its time short, and can download a log of every laying. Any to collect now are counted beside the verdict.
 - **Landowners** see only their own spots, whether a sensor is on one, and the days of those that have been collected. They refuse each one, or allow it for the dates that suit them, and can change their minds.
 
 NOTES.md has the rules.
@@ -44,6 +44,9 @@ Open http://127.0.0.1:8081, sign in, and start a survey. Invite other researcher
 - It's recorded for today, at a spot that was empty and is still at the distance that the researcher saw. If it isn't recorded, nothing changes.
 - Collecting works exactly when the laying that was shown is still in the ground, and takes no other.
 - It's only tested that a valid laying isn't turned down, that the reason given is the right one, and that the serial, place and names are saved correctly.
+
+**Which spots the team is emailed about,** after an owner's answer (src/alerts.stet):
+- A spot is picked exactly when it has a sensor, and the answer is a new refusal or shortens the sensor's stay. That's the unbroken run of allowed days in the survey period, from today, or from the first day if that's later. Sending the email is only tested.
 
 **What owners are sent and can save,** on the My land screen (src/land.stet and src/privacy.stet):
 - An owner is sent all of their own spots, as those are saved, and no others. Of a survey in which they have a spot, they're sent the id, name, starting place, description, contact and dates, and of any other survey, nothing. Of a sensor in the ground, they're sent only which of their spots it's on and the day that it was laid.
@@ -88,7 +91,7 @@ On every change: that a survey isn't removed or shortened from under its spots, 
 - That a researcher is told how many permissions a change would end, and has to confirm it. That a spot's details and the field sheet name the others who refused its distance.
 - Which spots have no stand-in, how many new spots a hole needs, the suggested dates, and what day it is in Chile.
 - Mail. The check before an email that asks for answers is proved to need a spot that's unanswered or allowed for other dates, and 24 hours since the last. Finding that owner's spots and last email is only tested, and so is checking again when an email has had to wait.
-- Which answers send the email about collecting sooner, who gets it and what it says. The compiler checks that only an owner's answer can queue it.
+- That the email about collecting sooner is sent for the spots that were picked, who gets it and what it says. The compiler checks that only an owner's answer can queue it.
 - Which spots are Spare, the order of the Sensors tab, the counts in the list of surveys and beside the verdict, that an owner is shown each sensor that's still buried on their land, that a collection is logged for today, that the latest comes first, and that a refused change names the sensors to collect.
 - Pasting, the field sheet, the sensor log, accounts, races, lost replies, crashes and power cuts.
 

@@ -63,7 +63,12 @@ fn cut_short(db: State, spot: OwnSpot, given: Answer, today: Date) -> Position? 
   position = (try db.spots.get(spot.id)).position()
   if not db.sensors.has(position) { return none }
   period = (try db.surveys.get(position.0)).period
-  is_sooner = due_under(given, period, today).is_sooner_than(due_under(spot.answer, period, today))
+  if given.decision is :refuse and spot.answer?.decision is not some(:refuse) { return position }
+
+  // Until the survey starts, every sensor is due now, whatever the answer.
+  day = max(today, period.first)
+  is_sooner = due_under(given, period, day).is_sooner_than(due_under(spot.answer, period, day))
+  proof sooner_is_shorter(spot.answer, given, period, today)
   if is_sooner { position } else { none }
 }
 
@@ -128,4 +133,26 @@ spec fn may_stay_until(last: Int, answer: Answer?, period: Period, today: Date) 
   first = max(today.day_number(), period.first.day_number())
   first <= last <= period.last.day_number()
     and every day in first..=last { is_allowed(answer, day) }
+}
+
+proof fn sooner_is_shorter(before: Answer?, after: Answer, period: Period, today: Date) {
+  spec day = max(today, period.first)
+  claim due_under(after, period, day).is_sooner_than(due_under(before, period, day))
+    == shortens_stay(before, after, period, today)
+
+  stay_ends_when_due(before, period, today)
+  stay_ends_when_due(after, period, today)
+  prove if due_under(before, period, day) is :by(last) {
+    may_stay_until(last.day_number(), before, period, today)
+  }
+}
+
+proof fn stay_ends_when_due(answer: Answer?, period: Period, today: Date) {
+  spec first = max(today, period.first)
+  claim if due_under(answer, period, first) is :by(end) { first <= end }
+  claim every last: Int {
+    may_stay_until(last, answer, period, today)
+      == (due_under(answer, period, first) is :by(end)
+        and first.day_number() <= last <= end.day_number())
+  }
 }

@@ -110,8 +110,11 @@ test "nothing else sends that mail" {
     answer(di, [300], :allow([days("04-01", "04-11")]))
     changed = Survey { ..west_to_east(), period: days("04-05", "04-07"), purpose: "" }
     _ = field.ines.send(Server.surveys.update(field.id, Edit.of(west_to_east(), changed), 2))
-    answer(di, [300], :refuse)
     expect readers(since).is_empty()
+
+    // A refusal is news even though the spot had no permission left.
+    answer(di, [300], :refuse)
+    expect readers(since) == the_team
   })
 }
 
