@@ -1,8 +1,11 @@
 // What an owner is told of a spot that's allowed for other dates. field_work.tests has the line.
 import test_tabs { css }
+import time
 import server/scenarios { wait }
-import ../share/period { days }
-import ./field_work { Field, answer }
+import ../share/period { Period, day, days }
+import ../share/permission { Dates }
+import ../share/survey { Survey }
+import ./field_work { Field, answer, west_to_east }
 import ./main { play }
 
 with scenarios, test_tabs
@@ -41,5 +44,45 @@ test "an owner is told how long the sensor may stay, until it's collected" {
 
     field.raul.send(field.collecting(600))
     expect field.told_to_bo() == "{allowed} {wont_be_used}"
+  })
+}
+
+type DayOfApril = Int where 1 <= it <= 25
+type DayCount = Int where 0 <= it <= 20
+
+fn in_april(day_of_month: Int) -> time.Date { day("04-{day_of_month.zero_pad(2)}") }
+
+// Ann's spots are given the same dates, and only the one at 300 m has a sensor.
+test "whatever the dates, an owner is told of a sensor's stay as the crew is" (
+  given: [(DayOfApril, DayOfApril); 2],
+  survey_start: DayOfApril,
+  days_passed: DayCount,
+) {
+  set_time_limit(3m)
+  play(() => {
+    field = Field()
+    field.lay("S1", 300)
+    periods =
+      given.map(((a, b)) => Period { first: in_april(min(a, b)), last: in_april(max(a, b)) })
+    allowed = Dates.of(periods + [days("05-01", "05-02")]) else never
+    answer(field.ann, [300, 350], :allow(allowed))
+    period = Period { first: in_april(survey_start), last: in_april(survey_start + 5) }
+    field.update(Survey { ..west_to_east(), period })
+    wait(24h * days_passed)
+
+    [with_sensor, without] = field.ann.open_tab("/land").texts(css(".answer")) else never
+    expect not with_sensor.contains("won't be used")
+    if period.first.through(period.last)
+        .all(date => periods.any(it => it.first <= date <= it.last)) {
+      expect with_sensor == without and without.ends_with("May 2, 2027.")
+    } else {
+      dates = without.strip_suffix(wont_be_used) else never
+      stay: Text = match field.due(300) {
+        :by(last) => "The sensor may stay until Apr {last.day}, 2027."
+        :now(_) => "The sensor is due to be collected now."
+      }
+
+      expect with_sensor == "{dates}{not_covered} {stay}"
+    }
   })
 }
