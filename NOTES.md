@@ -32,6 +32,7 @@
 14. Neither a sensor nor a mail failure ever stops an owner's answer.
 15. The days that an owner is shown are those of a real laying, as the sensor log has them. No laying is shown as collected while its sensor is still in the ground.
 16. The team is emailed whenever an owner refuses a spot that has a sensor and wasn't already refused, even if it's "Collect now" already.
+17. No owner is told that a spot won't be used while a sensor is on it. If it's allowed for other dates, they're told that the sensor may stay until the crew's "Collect by" date, or that it's due to be collected now.
 
 ## Other rules
 - Distances are whole meters from the start of the line. A gap that's exactly as wide as the limit is within it.

@@ -92,7 +92,7 @@ On every change: that a survey isn't removed or shortened from under its spots, 
 - Which spots have no stand-in, how many new spots a hole needs, the suggested dates, and what day it is in Chile.
 - Mail. The check before an email that asks for answers is proved to need a spot that's unanswered or allowed for other dates, and 24 hours since the last. Finding that owner's spots and last email is only tested, and so is checking again when an email has had to wait.
 - That the email about collecting sooner is sent for the spots that were picked, who gets it and what it says. The compiler checks that only an owner's answer can queue it.
-- Which spots are Spare, the order of the Sensors tab, the counts in the list of surveys and beside the verdict, that an owner is shown each sensor that's still buried on their land, that a collection is logged for today, that the latest comes first, and that a refused change names the sensors to collect.
+- Which spots are Spare, the order of the Sensors tab, the counts in the list of surveys and beside the verdict, that an owner is shown each sensor that's still buried on their land, that the day until which it may stay is the crew's, that a collection is logged for today, that the latest comes first, and that a refused change names the sensors to collect.
 - Pasting, the field sheet, the sensor log, accounts, races, lost replies, crashes and power cuts.
 
 The Spanish hasn't been read by a native speaker.

@@ -90,8 +90,10 @@
   "site/src/land_screen.Say.all_at_once: The same answer for all {count} that are waiting:": "La misma respuesta para los {count} pendientes:",
   "site/src/land_screen.Say.allowed: You allowed {dates}.": "Usted autorizó: {dates}.",
   "site/src/land_screen.Say.contact: Questions? {who}": "¿Preguntas? {who}",
+  "site/src/land_screen.Say.due_now: The sensor is due to be collected now.": "Corresponde retirar el sensor ahora.",
   "site/src/land_screen.Say.no_land: Nobody has asked about your land yet. If you were expecting a request, check that the researchers have the email address that you signed in with.": "Nadie ha preguntado por su terreno todavía. Si esperaba una solicitud, confirme que el equipo tenga el correo con el que usted ingresó.",
   "site/src/land_screen.Say.other_dates: You allowed {dates}. That doesn't cover the whole survey, so this spot won't be used unless the dates change.": "Usted autorizó: {dates}. Eso no cubre todo el estudio, así que este punto no se usará salvo que cambien las fechas.",
+  "site/src/land_screen.Say.other_dates_laid: You allowed {dates}. That doesn't cover the whole survey.": "Usted autorizó: {dates}. Eso no cubre todo el estudio.",
   "site/src/land_screen.Say.over: The dates have passed": "Las fechas ya pasaron",
   "site/src/land_screen.Say.privacy: Only you and the researchers see your answers, and you can change them at any time.": "Solo usted y el equipo de investigación ven sus respuestas, y puede cambiarlas cuando quiera.",
   "site/src/land_screen.Say.proposed: Proposed for {dates} ({days, plural, one {# day} other {# days}})": "Fechas propuestas: {dates} ({days, plural, one {# día} other {# días}})",
@@ -99,6 +101,7 @@
   "site/src/land_screen.Say.sensor: A sensor has been here since {date}.": "Hay un sensor aquí desde el {date}.",
   "site/src/land_screen.Say.sensor_from: A sensor was here from {first} to {last}, and has been collected.": "Hubo un sensor aquí del {first} al {last}, y ya fue retirado.",
   "site/src/land_screen.Say.sensor_on: A sensor was here on {date}, and has been collected.": "Hubo un sensor aquí el {date}, y ya fue retirado.",
+  "site/src/land_screen.Say.stays_until: The sensor may stay until {date}.": "El sensor puede quedarse hasta el {date}.",
   "site/src/land_screen.Say.title: My land": "Mi terreno",
   "site/src/land_screen.Say.to_answer: {count, plural, =0 {All answered. Thank you!} one {# spot to answer} other {# spots to answer}}": "{count, plural, =0 {Todo respondido. ¡Gracias!} one {# punto por responder} other {# puntos por responder}}",
   "site/src/land_screen.Say.unanswered: Waiting for your answer.": "Esperamos su respuesta.",

@@ -5,6 +5,7 @@ import time { Date }
 import ../../share/own_spot { OwnSpot }
 import ../../share/period { Period }
 import ../../share/permission
+import ../../share/sensor { due_under }
 import ../../src/land { PastSensor, Request }
 import ./answer_form { AnswerButtons }
 import ./shell { Shell }
@@ -23,6 +24,9 @@ table Say                              | text: Literal? {
   refused                              | `You refused this spot.`
   allowed(dates: Text)                 | `You allowed {dates}.`
   other_dates(dates: Text)             | `You allowed {dates}. That doesn't cover the whole survey, so this spot won't be used unless the dates change.`
+  other_dates_laid(dates: Text)        | `You allowed {dates}. That doesn't cover the whole survey.`
+  stays_until(date: Text)              | `The sensor may stay until {date}.`
+  due_now                              | `The sensor is due to be collected now.`
   sensor(date: Text)                   | `A sensor has been here since {date}.`
   sensor_on(date: Text)                | `A sensor was here on {date}, and has been collected.`
   sensor_from(first: Text, last: Text) | `A sensor was here from {first} to {last}, and has been collected.`
@@ -66,7 +70,12 @@ view RequestCard(request: Request, today: Date) {
     if not request.contact.is_blank() { <p class="muted">{say(:contact(request.contact))}</p> }
     <ul>
       for spot in request.spots {
-        <SpotRow spot={spot} request={request} past={@past_by_spot.get(spot.id) else []}/>
+        <SpotRow
+          spot={spot}
+          request={request}
+          past={@past_by_spot.get(spot.id) else []}
+          today={today}
+        />
       }
     </ul>
     if @waiting.size > 1 {
@@ -78,18 +87,22 @@ view RequestCard(request: Request, today: Date) {
   </div>
 }
 
-view SpotRow(spot: OwnSpot, request: Request, past: List<PastSensor>) {
+view SpotRow(spot: OwnSpot, request: Request, past: List<PastSensor>, today: Date) {
+  live buried_since = request.sensors.first_where(it => it.spot_id == spot.id)?.since
+
   <li>
     <Mark standing={permission.standing(spot.answer, request.period)}/>
     <div class="about">
       <h3>{spot.place}</h3>
       <small class="muted">{words.position(spot.distance, request.start_name)}</small>
-      <p class="answer">{describe_answer(spot, request.period)}</p>
+      <p class="answer">
+        {describe_answer(spot, @buried_since is not none, request.period, today)}
+      </p>
       if spot.answer is some(answer) and not answer.note.is_blank() {
         <q class="typed muted">{answer.note}</q>
       }
-      if request.sensors.first_where(it => it.spot_id == spot.id) is some(sensor) {
-        <p class="sensor"><b>{say(:sensor(locale.date(sensor.since)))}</b></p>
+      if @buried_since is some(since) {
+        <p class="sensor"><b>{say(:sensor(locale.date(since)))}</b></p>
       }
       for i, sensor in past key i { <p class="past-sensor">{describe_past(sensor)}</p> }
     </div>
@@ -103,11 +116,19 @@ fn describe_past(sensor: PastSensor) -> Text {
   say(:sensor_from(words.first_date(sensor.laid, sensor.collected), last))
 }
 
-fn describe_answer(spot: OwnSpot, period: Period) -> Text {
+fn describe_answer(spot: OwnSpot, has_sensor: Bool, period: Period, today: Date) -> Text {
   match permission.standing(spot.answer, period) {
     :unanswered => say(:unanswered)
     :refused => say(:refused)
     :usable => say(:allowed(words.allowed_dates(spot.answer)))
+    :other_dates if has_sensor => {
+      stay = match due_under(spot.answer, period, today) {
+        :by(last) => say(:stays_until(locale.date(last)))
+        :now(_) => say(:due_now)
+      }
+
+      "{say(:other_dates_laid(words.allowed_dates(spot.answer)))} {stay}"
+    }
     :other_dates => say(:other_dates(words.allowed_dates(spot.answer)))
     :owner_disabled => panic("an answer alone never stands that way")
   }
