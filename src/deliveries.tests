@@ -1,10 +1,12 @@
 // What researchers are shown of mail that the relay didn't take. field_work.tests has the line.
 import test_tabs { BrowserTab, css }
-import server/scenarios { PeerResponse, checkpoint, kill, set_peer, start, wait }
+import server/scenarios { PeerResponse, anonymous, checkpoint, kill, set_peer, start, wait }
+import ./account { joined, signed_in }
 import ./field_work { Field }
 import ./main { play }
 import ./owners
-import ./samples { spot_of }
+import ./reset
+import ./samples { add_valley, spot_of, spots_in }
 import ./spots
 import ../share/survey { Distance }
 
@@ -84,6 +86,63 @@ test "an outage shows while it lasts, and afterward if the emails were given up"
     expect field.undelivered() == if is_given_up { ["Ann", "Di"] } else { [] }
     for name in ["ann", "di"] {
       expect since.outgoing_calls("MAIL {name}@").size == if is_given_up { 0 } else { 1 }
+    }
+  })
+}
+
+table Relay | response: PeerResponse | takes_mail: Bool {
+  working   | :ok                    | true
+  slow      | :slow(2m)              | true
+  rejecting | :status(550)           | false
+  deferring | :status(451)           | false
+  down      | :down                  | false
+  hanging   | :stall                 | false
+  dropping  | :drop                  | false
+}
+
+// Di hasn't accepted her invitation, so she's sent another for either reason. Ann has an account.
+type Mailing = ask_di | reset_di | ask_ann | reset_ann
+
+type Rounds = List<(Mailing, Relay, Bool)> where it.size <= 4
+
+// In each round the relay is mended after a while, so only a rejection lasts until the next day.
+test "however a try ends, a row says so just while its owner's latest one has failed" (
+  rounds: Rounds,
+) {
+  set_time_limit(5m)
+  play(() => {
+    (admin, _) = (signed_in("admin"), joined("ann"))
+    ids = [0, 1].map(_ => add_valley(admin, [spot_of("ann", 100), spot_of("di", 200)]))
+    listed = spots_in(admin, ids[0])
+    other_survey: Text = "/surveys/{ids[1]}?tab=owners"
+    var has_failed = [false, false]
+    wait(1h)
+
+    for (mailing, relay, is_restarted) in rounds {
+      set_peer("smtp", relay.response, optional: true)
+      at = if mailing is :ask_ann | :reset_ann { 0 } else { 1 }
+      if mailing is :ask_ann | :ask_di {
+        admin.send(Server.owners.ask(ids[0], listed[at].owner_id))
+      } else {
+        anonymous().send(Server.reset.send_link("{listed[at].owner_name}@example.com"))
+      }
+
+      for is_mended in [false, true] {
+        if is_mended { set_peer("smtp", :ok, optional: true) }
+        wait(if is_mended { 24h } else { 20m })
+        if is_restarted and is_mended {
+          kill()
+          start([])
+        }
+
+        if mailing is not :reset_ann {
+          has_failed[at] = if is_mended { relay is :rejecting } else { not relay.takes_mail }
+        }
+
+        tab = admin.open_tab(other_survey)
+        expect rows_saying(tab) == [0, 1].filter(i => has_failed[i]).map(i => listed[i].owner_name)
+        tab.close()
+      }
     }
   })
 }
