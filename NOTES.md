@@ -7,7 +7,7 @@
 
 ### Who may see and do what
 - A **visitor** can only sign in or join. Whoever joins is a landowner, with no land until a researcher lists some.
-- A **landowner** sees their own spots and answers, since what day a sensor has been on one, the days that those collected from them there were laid and collected, and the name, starting place, description, contact and dates of the surveys that those are in. They never see another owner, another owner's spots, answers or sensors, how many of those there are, a serial, where to lay, or the state of the line, so nobody is pressed by what a neighbor said.
+- A **landowner** sees their own spots and answers, since what day a sensor has been on one, the days that those collected from them there were laid and collected, and the name, starting place, description, contact and dates of the surveys that those are in. They never see another owner, another owner's spots, answers or sensors, how many of those there are, a serial, whether an email was delivered, where to lay, or the state of the line, so nobody is pressed by what a neighbor said.
 - A **researcher** sets up surveys, lists spots, invites landowners, sees every answer, and records sensors as laid and collected. There's one research team, so every researcher works on every survey. A researcher who owns land answers for it like anyone else.
 - An **admin** is a researcher who also gives out roles.
 
@@ -55,6 +55,8 @@
 - A researcher can email an owner about a survey once in 24 hours, while it isn't over, and only if they have a spot that's unanswered or allowed for other dates. A refused spot is never a reason to email them.
 - An owner who hasn't accepted their invitation gets a new one in place of that email, which ends their earlier link. If they were invited as a researcher or an admin, only an admin can send it.
 - If an email that asks for answers has to wait, as when the mail relay is down, it's dropped once the owner has nothing left to answer, their account is disabled or the survey is over. A newer one replaces it.
+- An owner's row on the Owners tab, in every survey of theirs, says "Email not delivered" while the latest try at mailing them an invitation or a request for answers has failed. That includes a try that the relay never confirmed. Of two tries that overlap, the latest is the one that began last.
+- Only a later try at one of those emails ends that. Signing in or answering doesn't, and nor does dropping an email, or sending another kind. A failed request still counts toward the 24 hours.
 - In a tie, each spot marked Lay is as far along the line as it can be. Every other empty usable spot is Spare, as all of them are once the survey is over. Trials change neither that nor when to collect, and sensors don't change the verdict or whom to ask.
 - A serial has 1 to 40 characters, ignoring case and surrounding spaces. It's shown as it was typed, without those spaces.
 - A confirmation that a sensor is already in the ground is for the reason that was given. If the reason has changed by then, the researcher is asked again. A sensor isn't recorded if its spot has been moved since the form was opened.

@@ -12,6 +12,7 @@ NOTES.md has the rules.
 - **The app can't check who owns land.** A spot's owner is whoever a researcher says it is, so a refused spot can be given to another account, and allowed from there. Its details and the field sheet then say who refused it.
 - **A wrong address that's new here can't be caught.** A paste is refused if a row's name isn't the one that its address has, from an account or an earlier row. But a new address is invited under whatever name is beside it.
 - **A spot one meter away is a different spot.** A refusal at 600 m says nothing about 601 m, where its owner, or anyone else, can be asked afresh.
+- **An email that bounces after the relay has taken it isn't noticed.** An owner's row says "Email not delivered" while the latest try at handing their invitation or request to the relay has failed. Such an email is given up at once if the relay rejects the address or the message, and otherwise after three days of tries. A researcher then has to send it again. Failures from before the app recorded them aren't shown.
 - **It only knows of the sensors that are recorded.** Recording needs a connection, and is always for today. A mistyped serial is mended by collecting the sensor and laying it again, and both stay in the log.
 
 ## Starting it
@@ -90,7 +91,7 @@ On every change: that a survey isn't removed or shortened from under its spots, 
 - That spots and surveys are listed once each and in order, and that the researchers' list has every survey. One test compares the whole server with a plain list of spots, on generated actions.
 - That a researcher is told how many permissions a change would end, and has to confirm it. That a spot's details and the field sheet name the others who refused its distance.
 - Which spots have no stand-in, how many new spots a hole needs, the suggested dates, and what day it is in Chile.
-- Mail. The check before an email that asks for answers is proved to need a spot that's unanswered or allowed for other dates, and 24 hours since the last. Finding that owner's spots and last email is only tested, and so is checking again when an email has had to wait.
+- Mail. The check before an email that asks for answers is proved to need a spot that's unanswered or allowed for other dates, and 24 hours since the last. Finding that owner's spots and last email is only tested, and so are checking again when an email has had to wait, and "Email not delivered".
 - That the email about collecting sooner is sent for the spots that were picked, who gets it and what it says. The compiler checks that only an owner's answer can queue it.
 - Which spots are Spare, the order of the Sensors tab, the counts in the list of surveys and beside the verdict, that an owner is shown each sensor that's still buried on their land, that the day until which it may stay is the crew's, that a collection is logged for today, that the latest comes first, and that a refused change names the sensors to collect.
 - Pasting, the field sheet, the sensor log, accounts, races, lost replies, crashes and power cuts.

@@ -1,8 +1,11 @@
 import calls { Edit, Seen }
 import test_tabs
 import server/access_test { Customer }
-import server/scenarios { TestClient, anonymous, becomes_true, checkpoint, wait }
+import server/scenarios {
+  PeerResponse, Reply, TestClient, anonymous, becomes_true, checkpoint, set_peer, wait,
+}
 import server/two_worlds
+import ../share/spot { LineSpot }
 import ./account { email_of, joined, mailed_code, signed_in }
 import ./main { play }
 import ./people { invited }
@@ -111,6 +114,37 @@ test "a landowner can't tell whether or what their neighbor has answered" with s
     bo.send(answering(bo, [800], all_april()))
     pry(bo, id)
   })
+}
+
+// A sign-in that's held back for 29 s gets another random token in each world, so it's left out.
+test "a landowner can't tell whether an email was delivered, even their own" with scenarios {
+  set_time_limit(5m)
+  two_worlds.run(
+    play,
+    worlds => {
+      (admin, _, bo) = (signed_in("admin"), joined("ann"), joined("bo"))
+      id = add_valley(admin, [spot_of("ann", 400), spot_of("bo", 800)])
+      listed = spots_in(admin, id)
+      _ = worlds.secretly_either(
+        owner: admin,
+        outsiders: [copy bo, anonymous()],
+        () => ask_through(:ok, admin, id, listed),
+        () => ask_through(:status(550), admin, id, listed),
+      )
+      pry(bo, id)
+    },
+    except: ["POST /_calls/account/sign_in"],
+  )
+}
+
+// Emails both owners, while the relay responds like this.
+fn ask_through(relay: PeerResponse, admin: TestClient, id: Str, listed: [LineSpot]) -> Reply {
+  set_peer("smtp", relay, optional: true)
+  admin.send(Server.owners.ask(id, listed[0].owner_id))
+  reply = admin.post_call(Server.owners.ask(id, listed[1].owner_id))
+  wait(7s)
+  set_peer("smtp", :ok, optional: true)
+  reply
 }
 
 test "a landowner can't tell where the other spots are, or whose" with scenarios {

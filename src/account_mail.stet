@@ -8,6 +8,7 @@ import server/jobs
 import server/mail
 import server/members
 import server/password_reset
+import ./deliveries
 import ./mail_settings { Mailer }
 
 // Keeps someone from waiting for a mail that can't come.
@@ -42,15 +43,21 @@ pub fn send_links<D: members.Database>(database: D) {
     return
   }
 
-  with mail.Transport = mailer.relay {
-    password_reset.mail_codes(
-      mailer.sender.as_str(),
-      database,
-      code => link_text(site_url, code, about_reset),
-      subject: "Cambie su contraseña / Reset your password",
-      invitation_text: code => link_text(site_url, code, about_invitation),
-      invitation_subject: "Permisos para un estudio sísmico / Permissions for an earthquake survey",
-    )
+  password_reset.send_codes(
+    database,
+    (member, code) => send_link(mailer, site_url, member, code),
+    goes_to_name: true,
+  )
+}
+
+// If this fails, it's called again later, with a new code.
+fn send_link(mailer: Mailer, site_url: Href, member: members.Member, code: Str) {
+  if member.invited {
+    subject = "Permisos para un estudio sísmico / Permissions for an earthquake survey"
+    deliveries.send(mailer, member, subject, link_text(site_url, code, about_invitation))
+  } else {
+    subject = "Cambie su contraseña / Reset your password"
+    mailer.send_from_job(member.name, subject, link_text(site_url, code, about_reset))
   }
 }
 

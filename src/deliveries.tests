@@ -1,10 +1,13 @@
 // What researchers are shown of mail that the relay didn't take. field_work.tests has the line.
 import test_tabs { BrowserTab, css }
-import server/scenarios { PeerResponse, anonymous, checkpoint, kill, set_peer, start, wait }
+import server/scenarios {
+  PeerResponse, anonymous, becomes_true, checkpoint, kill, set_peer, start, wait,
+}
 import ./account { joined, signed_in }
-import ./field_work { Field }
+import ./field_work { Field, answer }
 import ./main { play }
 import ./owners
+import ./pasting
 import ./reset
 import ./samples { add_valley, spot_of, spots_in }
 import ./spots
@@ -87,6 +90,69 @@ test "an outage shows while it lasts, and afterward if the emails were given up"
     for name in ["ann", "di"] {
       expect since.outgoing_calls("MAIL {name}@").size == if is_given_up { 0 } else { 1 }
     }
+  })
+}
+
+test "an open page follows the tries, in Spanish too" {
+  play(() => {
+    field = Field()
+    tab = field.raul.open_tab("/surveys/{field.id}?tab=owners&lang=es")
+    set_peer("smtp", :down)
+    field.mail_di_and_ann()
+    expect rows_saying(tab, "Correo no entregado") == ["Ann", "Di"]
+    set_peer("smtp", :ok)
+    expect becomes_true(10m, () => rows_saying(tab, "Correo no entregado").is_empty())
+  })
+}
+
+test "every owner in a long paste is marked while the relay is down" {
+  play(() => {
+    admin = signed_in("admin")
+    id = add_valley(admin, [])
+    set_peer("smtp", :down)
+    rows = List.filled_by(40, i => Text("{i},Well,Owner,owner{i}@example.com"))
+    _ = admin.send(Server.pasting.add_spots(id, rows.join("\n")))
+    wait(10m)
+    expect admin.send(Server.owners.list(id)).count(it => it.is_undelivered) == 40
+    set_peer("smtp", :ok)
+    wait(2h)
+    expect admin.send(Server.owners.list(id)).count(it => it.is_undelivered) == 0
+  })
+}
+
+test "a try that ends after a newer one doesn't count" {
+  (first, second, expected) = each<(PeerResponse, PeerResponse, List<Text>)>(
+    (:stall, :ok, []),
+    (:slow(5m), rejecting, ["Di"]),
+  )
+  play(() => {
+    field = Field()
+    set_peer("smtp", first)
+    field.list("Di", 900)
+    wait(1m)
+    set_peer("smtp", second)
+    field.email(900)
+    wait(1h)
+    expect field.undelivered() == expected
+  })
+}
+
+test "a researcher's email about collecting sooner doesn't count for their land" {
+  play(() => {
+    field = Field()
+    field.lay("S2", 600)
+    set_peer("smtp", rejecting)
+    field.list("Ines", 100)
+    field.list("Raul", 200)
+    field.email(100)
+    answer(field.bo, [600], :refuse)
+    wait(1m)
+    expect field.undelivered() == ["Ines"]
+
+    since = checkpoint()
+    set_peer("smtp", :ok)
+    wait(1h)
+    expect since.outgoing_calls("MAIL ines@").size == 1 and field.undelivered() == ["Ines"]
   })
 }
 

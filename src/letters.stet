@@ -10,6 +10,7 @@ import ../share/period { Period }
 import ../share/permission { Standing }
 import ../share/survey { Survey }
 import ./calendar
+import ./deliveries
 import ./mail_settings { Mailer }
 import ./state { database, State }
 
@@ -72,7 +73,7 @@ fn send(mailer: Mailer, site_url: Href, letter: Letter) {
   if reason_not_to_send(owner, survey, standings, Clock.now()) is not none { return }
 
   subject = "¿Podemos instalar sensores en su terreno? / May we place sensors on your land?"
-  mailer.send_from_job(owner.name, subject, text_for(survey, site_url))
+  deliveries.send(mailer, owner, subject, text_for(survey, site_url))
 }
 
 // A job has no user to pass to access.open_answer, so this reads as the owner whom it's writing to.

@@ -18,6 +18,7 @@ pub data Owner {
   is_invited: Bool,
   is_disabled: Bool,
   asked_at: Moment?,
+  is_undelivered: Bool,  // The latest try at mailing them, for any survey, has failed.
   may_ask: Bool,
 }
 
@@ -35,6 +36,7 @@ export query list(staff: Staff, now: Now, survey_id: Text) -> List<Owner> {
       is_invited: member.invited,
       is_disabled: member.disabled,
       asked_at,
+      is_undelivered: db.mail_tries.get(id)?.has_failed == true,
       may_ask: reason_not_to_ask(staff, member, survey, own_spots, asked_at, now) is none,
     }
   })

@@ -70,6 +70,9 @@ pub SensorIndexes is store.Indexes<Position, Laying> {
   }
 }
 
+// One try at handing an email to the relay.
+pub data MailTry { began: Moment, has_failed: Bool }
+
 pub type State {
   // By user id. Show these to others, and not email addresses.
   pub names: store.Table<Text, Name> = store.Table(),
@@ -85,6 +88,9 @@ pub type State {
 
   // When each owner was last asked by mail, by survey id and then user id.
   pub asked: store.Table<(Text, Text), Moment> = store.Table(),
+
+  // The latest try at mailing each person an invitation or a request for answers, by user id.
+  pub mail_tries: store.Table<Text, MailTry> = store.Table(),
 
   // The sensors that are in the ground.
   pub sensors: store.Table<Position, Laying, store.InMemory, SensorIndexes> = store.Table(),
@@ -117,7 +123,18 @@ pub State is saved_state.Stored {
   // This runs after every change, whichever mutation, job or sign-up made it. If a rule is broken,
   // nothing is saved. state.tests breaks each one on purpose.
   fn rules(before: State, after: State, edit tx: saved_state.Tx) {
-    State { names, surveys, spots, answers, refusals, asked: _, sensors, past_layings } = after
+    State {
+      names,
+      surveys,
+      spots,
+      answers,
+      refusals,
+      asked: _,
+      mail_tries: _,
+      sensors,
+      past_layings,
+    } = after
+
     is_researcher = tx.role >= Role.researcher.rank()
 
     only_own_name = names.all_changes(before.names, (member_id, _, _) => member_id == tx.user_id)

@@ -122,6 +122,7 @@
   "site/src/owner_table.Say.sent: An email is on its way to {name}.": "Va un correo en camino a {name}.",
   "site/src/owner_table.Say.spots: Spots": "Puntos",
   "site/src/owner_table.Say.unanswered: Unanswered": "Sin respuesta",
+  "site/src/owner_table.Say.undelivered: Email not delivered": "Correo no entregado",
   "site/src/paste_form.Say.add: Add spots": "Agregar puntos",
   "site/src/paste_form.Say.added: Added {count, plural, one {# spot} other {# spots}}.": "{count, plural, one {Se agregó # punto} other {Se agregaron # puntos}}.",
   "site/src/paste_form.Say.example: 1200, Walnut grove, Rosa Tapia, rosa@example.com": "1200, Nogales, Rosa Tapia, rosa@example.com",

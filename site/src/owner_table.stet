@@ -18,6 +18,7 @@ table Say              | text: Literal? {
   unanswered           | `Unanswered`
   flagged              | `Ask next`
   asked                | `Last emailed`
+  undelivered          | `Email not delivered`
   email                | `Send email`
   email_to(name: Text) | `Send email to {name}`
   sent(name: Text)     | `An email is on its way to {name}.`
@@ -55,12 +56,17 @@ pub view OwnerTable(survey_id: Text, listed: List<Owner>, spots: List<LineSpot>,
   <DataTable table={@table} label={say(:owners)} empty={say(:no_owners)}>
     view cell(row, field) {
       match field {
-        "owner.name" => <Identity
-          name={row.owner.name}
-          email={row.owner.email}
-          is_invited={row.owner.is_invited}
-          is_disabled={row.owner.is_disabled}
-        />
+        "owner.name" => {
+          <Identity
+            name={row.owner.name}
+            email={row.owner.email}
+            is_invited={row.owner.is_invited}
+            is_disabled={row.owner.is_disabled}
+          />
+          if row.owner.is_undelivered {
+            <div><span class="badge danger">{say(:undelivered)}</span></div>
+          }
+        }
         "owner.asked_at" => if row.owner.asked_at is some(at) {
           <RelativeTime at={at} is_past={true}/>
         }
