@@ -1,9 +1,14 @@
 // How dates are written in each country's Spanish. field_work.tests has the line.
+import calls { Seen }
 import test_tabs { BrowserTab, css, open_blank_tab }
-import server/scenarios { wait }
+import server/scenarios { checkpoint, wait }
+import ../share/period { days }
 import ./account { email_of }
-import ./field_work { Field }
+import ./field_work { Field, answer }
 import ./main { play }
+import ./owners
+import ./samples { spot_of }
+import ./spots
 
 with scenarios, test_tabs
 
@@ -29,5 +34,59 @@ test "in Chilean Spanish, both ends of a range have the month's name" {
     expect tab.texts(css(".answer"))[0] == "Usted autorizó: 1 abr – 30 abr 2027."
     expect tab.texts(css(".past-sensor"))
       == ["Hubo un sensor aquí del 6 abr al 8 abr 2027, y ya fue retirado."]
+  })
+}
+
+// Whether the text has a year, and each one follows a day and a month, as in "30 abr 2027".
+fn names_its_months(text: Str) -> Bool {
+  pieces = text.split_text("2027").list()
+  pieces.size > 1 and pieces[..pieces.size - 1].all(piece => {
+    piece.strip_suffix(" abr ")?.bytes.last()?.is_digit() == true
+  })
+}
+
+// These countries' browsers each have another style, such as 30/04/2027 or 30 de abr.
+test "in any Spanish, every screen and the request for answers name the month" {
+  set_time_limit(5m)
+  language = each("es", "es-CL", "es-CO", "es-PA", "es-PE")
+  play(() => {
+    field = Field()
+    field.lay("S1", 300)
+    field.raul.send(field.collecting(300))
+    field.lay("S2", 300)
+    answer(field.ann, [300], :allow([days("04-01", "04-10"), days("04-12", "04-12")]))
+    answer(field.cy, [650], :refuse)
+    field.ines.send(Server.spots.change(Seen.of(field.spot(650)), spot_of("Bo", 650)))
+    since = checkpoint()
+    field.ines.send(Server.owners.ask(field.id, field.spot(300).owner_id))
+    wait(1m)
+    letter = since.outgoing_calls("MAIL ann@")[0]
+    expect letter.contains("del 5 abr 2027 al 18 abr 2027.")
+      and letter.contains("from 2027-04-05 to 2027-04-18.")
+
+    land = tab_in(language, "Ann")
+    expect names_its_months(land.screen())
+    expect land.texts(css(".answer"))[0]
+      .starts_with("Usted autorizó: 1 abr – 10 abr 2027 y 12 abr 2027.")
+
+    tab = tab_in(language, "Ines")
+    expect names_its_months(tab.screen())
+    for name in ["gaps", "spots", "dates", "owners", "sensors"] {
+      tab.visit("/surveys/{field.id}?tab={name}")
+      expect names_its_months(tab.screen())
+      if name == "dates" { expect tab.texts(css(".chart .rule")) == ["22 mar", "3 may"] }
+      if name == "owners" {
+        expect tab.attribute(css("time"), "title")?.starts_with("6 abr 2027, 5:0") == true
+      }
+    }
+
+    tab.click("Hoja de terreno")
+    expect names_its_months(tab.downloads()[0].text())
+    tab.visit("/surveys/{field.id}?tab=spots")
+    for distance in ["300 m", "650 m"] {
+      tab.click(css("td button", text: distance))
+      expect names_its_months(tab.texts(css("dialog"))[0])
+      tab.click("Cerrar")
+    }
   })
 }
