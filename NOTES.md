@@ -72,4 +72,5 @@
 - A paste of several spots adds all of them or none. An owner is known by their email address. In the form for one spot, a name only counts when they're first invited.
 - A pasted name may differ from its address's in case, accents, tildes and extra spaces, and may be blank if the address is known. The first row with any other name is refused with its number, its address and both names. One with a missing or malformed address is refused with its number. Rows are numbered as they were pasted, counting a heading and blank lines.
 - A paste's first row is skipped as a heading if it has four cells of words, with no digit or @. No other row is skipped unless it's blank.
+- In any Spanish, ranges and single days have the month by name, as in "1 abr – 30 abr 2027". That includes the times of answers, the field sheet, and the Spanish half of the email that asks for answers. Date fields, the sensor log and the names of downloads keep their digits.
 - A click outside a dialog doesn't close it. Cancel and Escape do, and discard what was typed.

@@ -8,6 +8,7 @@ import server/private_rows
 import server/saved_state { Tx }
 import ../share/period { Period }
 import ../share/permission { Standing }
+import ../share/spanish
 import ../share/survey { Survey }
 import ./calendar
 import ./deliveries
@@ -94,7 +95,7 @@ fn text_for(survey: Survey, site_url: Href) -> Text {
   link: Href = "{site_url}/land"
   (first, last) = (survey.period.first, survey.period.last)
   """
-    El estudio sísmico «{survey.name}» le pide permiso para instalar sensores en su terreno, del {first} al {last}. Usted puede autorizar o rechazar cada punto.
+    El estudio sísmico «{survey.name}» le pide permiso para instalar sensores en su terreno, del {spanish.date(first)} al {spanish.date(last)}. Usted puede autorizar o rechazar cada punto.
 
     The earthquake imaging survey “{survey.name}” asks for permission to place sensors on your land, from {first} to {last}. You can allow or refuse each spot.
 

@@ -65,18 +65,19 @@ test "in any Spanish, every screen and the request for answers name the month" {
       and letter.contains("from 2027-04-05 to 2027-04-18.")
 
     land = tab_in(language, "Ann")
-    expect names_its_months(land.screen())
+    expect names_its_months(land.texts(css("main"))[0])
     expect land.texts(css(".answer"))[0]
       .starts_with("Usted autorizó: 1 abr – 10 abr 2027 y 12 abr 2027.")
 
     tab = tab_in(language, "Ines")
-    expect names_its_months(tab.screen())
+    expect names_its_months(tab.texts(css("main"))[0])
     for name in ["gaps", "spots", "dates", "owners", "sensors"] {
       tab.visit("/surveys/{field.id}?tab={name}")
-      expect names_its_months(tab.screen())
+      expect names_its_months(tab.texts(css("main"))[0])
       if name == "dates" { expect tab.texts(css(".chart .rule")) == ["22 mar", "3 may"] }
       if name == "owners" {
-        expect tab.attribute(css("time"), "title")?.starts_with("6 abr 2027, 5:0") == true
+        expect tab.attribute(css("span:has(> time)"), "title")?.starts_with("6 abr 2027, 5:0")
+          == true
       }
     }
 

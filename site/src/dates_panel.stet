@@ -1,5 +1,4 @@
 // When each spot is available, and whether other dates would do better.
-import locale
 import messages
 import time { Date }
 import ../../share/period { Period }
@@ -58,7 +57,7 @@ view Availability(survey: Survey, spots: List<LineSpot>) {
       it => it
     ) {
       (top, _) = extent(Period { first: day, last: day }, survey.period) else continue
-      <div class="rule" style.top="{top}%">{locale.date(day, :month_and_day)}</div>
+      <div class="rule" style.top="{top}%">{words.day_and_month(day)}</div>
     }
     for spot in spots if not spot.is_owner_disabled {
       for i, allowed in allowed_periods(spot.answer) key i {

@@ -1,5 +1,4 @@
 // A landowner's own spots, survey by survey.
-import locale
 import messages
 import time { Date }
 import ../../share/own_spot { OwnSpot }
@@ -102,7 +101,7 @@ view SpotRow(spot: OwnSpot, request: Request, past: List<PastSensor>, today: Dat
         <q class="typed muted">{answer.note}</q>
       }
       if @buried_since is some(since) {
-        <p class="sensor"><b>{say(:sensor(locale.date(since)))}</b></p>
+        <p class="sensor"><b>{say(:sensor(words.date(since)))}</b></p>
       }
       for i, sensor in past key i { <p class="past-sensor">{describe_past(sensor)}</p> }
     </div>
@@ -111,7 +110,7 @@ view SpotRow(spot: OwnSpot, request: Request, past: List<PastSensor>, today: Dat
 }
 
 fn describe_past(sensor: PastSensor) -> Text {
-  last = locale.date(sensor.collected)
+  last = words.date(sensor.collected)
   if sensor.laid == sensor.collected { return say(:sensor_on(last)) }
   say(:sensor_from(words.first_date(sensor.laid, sensor.collected), last))
 }
@@ -123,7 +122,7 @@ fn describe_answer(spot: OwnSpot, has_sensor: Bool, period: Period, today: Date)
     :usable => say(:allowed(words.allowed_dates(spot.answer)))
     :other_dates if has_sensor => {
       stay = match due_under(spot.answer, period, today) {
-        :by(last) => say(:stays_until(locale.date(last)))
+        :by(last) => say(:stays_until(words.date(last)))
         :now(_) => say(:due_now)
       }
 

@@ -9,6 +9,7 @@ import ../../share/spot { LineSpot }
 import ../../share/survey { Distance }
 import ../../src/owners { Owner }
 import ./identity { Identity }
+import ./words
 
 table Say              | text: Literal? {
   owners               | `Owners`
@@ -68,7 +69,10 @@ pub view OwnerTable(survey_id: Text, listed: List<Owner>, spots: List<LineSpot>,
           }
         }
         "owner.asked_at" => if row.owner.asked_at is some(at) {
-          <RelativeTime at={at} is_past={true}/>
+          // RelativeTime's own title is in the browser's style of date, and can't be replaced.
+          <span title={words.date_time(at)}>
+            <RelativeTime at={at} is_past={true} style.pointer-events="none"/>
+          </span>
         }
         "actions" => if row.owner.may_ask { <AskButton survey_id={survey_id} owner={row.owner}/> }
         else => "{@table.cell_text(row, field)}"

@@ -1,6 +1,5 @@
 // One spot, its owner's answer and its sensor, with the buttons that change or remove it.
 import calls
-import locale
 import messages
 import widgets/dialog
 import ../../share/laying { Task }
@@ -98,7 +97,7 @@ view Facts(spot: LineSpot, owner_email: Str, period: Period, wanted: Task?) {
     <dd><StandingLabel standing={spot.standing(period)}/></dd>
     if wanted is some(:collect(in_ground, _)) {
       <dt>{say(:sensor)}</dt>
-      <dd>{say(:in_ground(in_ground.serial, locale.date(in_ground.since)))}</dd>
+      <dd>{say(:in_ground(in_ground.serial, words.date(in_ground.since)))}</dd>
     }
     if wanted is some(to_do) {
       <dt>{say(:to_do)}</dt>
@@ -114,7 +113,7 @@ view Facts(spot: LineSpot, owner_email: Str, period: Period, wanted: Task?) {
         <dd class="typed">{answer.note}</dd>
       }
       <dt>{say(:answered)}</dt>
-      <dd>{locale.date_time(answer.given_at)}</dd>
+      <dd>{words.date_time(answer.given_at)}</dd>
     }
     if not spot.refused_by_others.is_empty() {
       <dt>{say(:refused_by)}</dt>

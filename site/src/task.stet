@@ -1,8 +1,8 @@
 // How the crew's tasks are worded.
-import locale
 import messages
 import ../../share/laying { Task }
 import ../../share/sensor { Obstacle }
+import ./words
 
 table Say                | text: Literal? {
   lay                    | `Lay`
@@ -23,7 +23,7 @@ Say is translated
 fn label(task: Task) -> Text {
   match task {
     :collect(_, :now(_)) => say(:collect_now)
-    :collect(_, :by(last)) => say(:collect_by(locale.date(last)))
+    :collect(_, :by(last)) => say(:collect_by(words.date(last)))
     :lay => say(:lay)
     :spare => say(:spare)
   }
