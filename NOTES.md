@@ -1,8 +1,5 @@
 # Notes
 
-## Open question
-- **If a spot changes hands with its sensor in the ground, should its former owner be shown that sensor too?** For now it's only shown to whoever owned the spot when it was collected, with the day that it was really laid. A former owner who gets the spot back afterward isn't shown it, since they'd learn when a sensor left someone else's land, which can give away a refusal.
-
 ## Rules that always hold
 
 ### Who may see and do what
@@ -64,6 +61,7 @@
 - The Sensors tab lists "Collect now" by distance, the other sensors by date and distance, the spots to lay, and last the spares. A sensor on any other spot is recorded from that spot's details.
 - While any sensors are "Collect now", their number is beside the verdict, whatever the trial. It's a link that brings the Sensors tab into view with those first, even if the list had been searched, sorted or paged.
 - A collected sensor is remembered by survey, distance and the owner at its collection. Whenever that owner has a spot at that distance in that survey, it has a line for each such laying, the latest first, below the sensor that's there now. So a spot that's moved or given away leaves them behind, and no answer or edit of the survey hides them. Nobody is emailed about them.
+- If a spot changes hands with its sensor in the ground, the collected sensor is shown only to its owner at collection, with the day that it was really laid. A former owner isn't shown it, even if they get the spot back.
 - Sensors that were collected before the log recorded owners' accounts are shown to no owner, since a name doesn't say whose they were.
 - A change that a sensor stands in the way of is refused with the serial and distance of each one to collect first.
 - The field sheet has every spot that's usable or has a sensor. The sensor log has every laying, oldest first, with places and names as they were then, and times in mainland Chile. In both, a serial that a spreadsheet would change as a number, such as 007, has a ' before it.
