@@ -2,6 +2,7 @@ import test_tabs { css }
 import server/scenarios { checkpoint, wait }
 import ./account { joined, signed_in }
 import ./field_work { Field }
+import ./land { Delays, race }
 import ./main { play }
 import ./people
 import ./samples { add_valley, spot_of, spots_in }
@@ -171,6 +172,23 @@ test "a new address keeps its first row's name, and a bad one is refused by row"
     wait(1m)
     expect since.outgoing_calls("MAIL").size == 1
     expect since.outgoing_calls("MAIL jm@example.com").size == 1
+  })
+}
+
+test "of two pastes at once that give a new address different names, just one is added" (
+  delays: Delays,
+) with scenarios {
+  set_time_limit(2m)
+  play(() => {
+    admin = signed_in("admin")
+    id = add_valley(admin, [])
+    replies = race(delays, [
+      admin.new_call(Server.pasting.add_spots(id, "100,Well,Di,new@example.com")),
+      admin.new_call(Server.pasting.add_spots(id, "200,Barn,Eva,new@example.com")),
+    ])
+    expect replies.map(reply => reply.status()).sorted() == [200, 400]
+    [added] = spots_in(admin, id) else never
+    expect added.owner_name == if added.distance == 100 { "Di" } else { "Eva" }
   })
 }
 
