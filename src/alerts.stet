@@ -140,6 +140,7 @@ proof fn sooner_is_shorter(before: Answer?, after: Answer, period: Period, today
   claim due_under(after, period, day).is_sooner_than(due_under(before, period, day))
     == shortens_stay(before, after, period, today)
 
+  // Each stay runs up to its due day, so the old one's last day is lost if any is.
   stay_ends_when_due(before, period, today)
   stay_ends_when_due(after, period, today)
   prove if due_under(before, period, day) is :by(last) {
