@@ -180,7 +180,6 @@ test "however a try ends, a row says so just while its owner's latest one has fa
     (admin, _) = (signed_in("admin"), joined("ann"))
     ids = [0, 1].map(_ => add_valley(admin, [spot_of("ann", 100), spot_of("di", 200)]))
     listed = spots_in(admin, ids[0])
-    other_survey: Text = "/surveys/{ids[1]}?tab=owners"
     var has_failed = [false, false]
     wait(1h)
 
@@ -205,9 +204,7 @@ test "however a try ends, a row says so just while its owner's latest one has fa
           has_failed[at] = if is_mended { relay is :rejecting } else { not relay.takes_mail }
         }
 
-        tab = admin.open_tab(other_survey)
-        expect rows_saying(tab) == [0, 1].filter(i => has_failed[i]).map(i => listed[i].owner_name)
-        tab.close()
+        expect admin.send(Server.owners.list(ids[1])).map(it => it.is_undelivered) == has_failed
       }
     }
   })
