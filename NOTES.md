@@ -32,43 +32,54 @@
 17. No owner is told that a spot won't be used while a sensor is on it. If it's allowed for other dates, they're told that the sensor may stay until the crew's "Collect by" date, or that it's due to be collected now.
 
 ## Other rules
-- Distances are whole meters from the start of the line. A gap that's exactly as wide as the limit is within it.
-- The limit has to be shorter than the line, or a line with no sensors would count as ready.
-- No two spots of a survey are at the same distance.
+SPEC.md and README.md give the rest.
+
+### Distances and dates
+- Distances are whole meters from the start of the line, and no two spots of a survey have the same one.
+- A gap that's exactly as wide as the limit is within it. The limit has to be shorter than the line, or a line with no sensors would count as ready.
 - A period includes its first and last days. An owner may give several, and those that touch or overlap count together.
-- A spot that's allowed for other dates has been answered, so it's neither usable nor suggested.
-- While an account is disabled, its spots are neither usable nor suggested, for any dates. Researchers see them as "Owner disabled", unless they're refused. The answers are kept, and count again once it's enabled. Meanwhile the chart of dates leaves them out, and those spots aren't counted as unanswered.
-- An owner can change their answer at any time, even during the survey. One answer for several spots is saved for all of them or none, and is refused if it names any spot twice.
-- Before a change to a survey ends any permissions, the researcher is told how many, and confirms or cancels. That counts those for other dates, and those of disabled owners. If the number changes meanwhile, nothing is saved. Changing the words back brings none back, and nobody is mailed.
-- An answer from a page that showed another starting place or description isn't saved, even if it's a refusal. The form for an answer shows both, so the owner sees the new ones.
-- Where a spot is at a distance that someone else has refused, its details and its row on the field sheet say who refused, and when. No landowner learns of that but the one who refused. A spot's former owner isn't mailed.
-- A researcher whom another has given such a spot may still describe it differently.
-- An owner's surveys are listed by their first day, with those that are over last. Of two that start on the same day, the one that was set up earlier is first.
+- "Today" is the date in mainland Chile. A survey can't be given dates that are over.
+
+### Answers and refusals
+- An owner can change their answer at any time, even during the survey. One answer for several spots is saved for all of them or none. Its form shows the survey's present starting place and description.
+- A spot that's allowed for other dates has been answered, so it isn't suggested.
+- Researchers see a disabled owner's spots as "Owner disabled", unless they're refused, and the chart of dates leaves them out. The answers count again once the account is enabled.
+- Before a change to a survey ends any permissions, the researcher is told how many, and confirms or cancels. That counts those for other dates, and those of disabled owners. If the number has changed by then, the edit is only saved if no permission is left to end. Changing the words back brings none back.
+- A spot's details and its row on the field sheet give each other person who has refused its distance, and when, with the oldest first.
+
+### Pasting
+- A paste adds all of its rows or none. Rows are numbered as they were pasted, counting a heading and blank lines.
+- Blank rows are skipped, and so is a first row that has four cells of words, with no digit or @.
+- An owner is known by their email address, and a new one has to be in ASCII. A pasted name may differ from its address's in case, accents, tildes and extra spaces, and may be blank if the address is known. In the form for one spot, a name only counts for a new address.
+- A row with any other name is refused with its number, its address and both names. One with a missing or malformed address is refused with its number.
+- Of several faults, only the first is reported. Every row is first read, for a stray quotation mark, four cells, a distance and a place. Then each row in turn is checked for a bad address or another person's name, a distance that's past the end or taken, a new address with no name, and last rule 4.
+
+### Suggestions
 - No spots are suggested for a blocked gap, until a new spot, a new answer or other dates unblock it.
 - A new spot is suggested where it would space a hole's sensors evenly. If a spot is there already, it's at the furthest free point within the limit of the hole's start.
-- "Today" is the date in mainland Chile. A survey can't be given dates that are over, and a permission needs at least one day that hasn't passed.
 - Suggested dates keep the survey's length. They leave the fewest meters blocked, and if that's none, need the fewest approvals. They assume that whoever hasn't answered could allow any dates. A survey whose dates are over is always offered some.
-- Listing a spot for a new email address, which has to be in ASCII, mails an invitation. Any other mail to an owner is sent when a researcher asks for it, so nobody is told by mail that a spot was added or the dates moved.
-- A researcher can email an owner about a survey once in 24 hours, while it isn't over, and only if they have a spot that's unanswered or allowed for other dates. A refused spot is never a reason to email them.
-- An owner who hasn't accepted their invitation gets a new one in place of that email, which ends their earlier link. If they were invited as a researcher or an admin, only an admin can send it.
-- If an email that asks for answers has to wait, as when the mail relay is down, it's dropped once the owner has nothing left to answer, their account is disabled or the survey is over. A newer one replaces it.
-- An owner's row on the Owners tab, in every survey of theirs, says "Email not delivered" while the latest try at mailing them an invitation or a request for answers has failed. That includes a try that the relay never confirmed. Of two tries that overlap, the latest is the one that began last.
-- Only a later try at one of those emails ends that. Signing in or answering doesn't, and nor does dropping an email, or sending another kind. A failed request still counts toward the 24 hours.
-- In a tie, each spot marked Lay is as far along the line as it can be. Every other empty usable spot is Spare, as all of them are once the survey is over. Trials change neither that nor when to collect, and sensors don't change the verdict or whom to ask.
+
+### Laying and collecting
 - A serial has 1 to 40 characters, ignoring case and surrounding spaces. It's shown as it was typed, without those spaces.
-- A confirmation that a sensor is already in the ground is for the reason that was given. If the reason has changed by then, the researcher is asked again. A sensor isn't recorded if its spot has been moved since the form was opened.
+- A confirmation that a sensor is already in the ground is for the reason that was given. If the reason has changed by then, the researcher is asked again.
 - If there are several reasons to collect a sensor now, the one that's given is the first of: refused, owner disabled, unanswered, the survey hasn't started or is over, and not allowed today.
-- The Sensors tab lists "Collect now" by distance, the other sensors by date and distance, the spots to lay, and last the spares. A sensor on any other spot is recorded from that spot's details.
-- While any sensors are "Collect now", their number is beside the verdict, whatever the trial. It's a link that brings the Sensors tab into view with those first, even if the list had been searched, sorted or paged.
-- A collected sensor is remembered by survey, distance and the owner at its collection. Whenever that owner has a spot at that distance in that survey, it has a line for each such laying, the latest first, below the sensor that's there now. So a spot that's moved or given away leaves them behind, and no answer or edit of the survey hides them. Nobody is emailed about them.
-- If a spot changes hands with its sensor in the ground, the collected sensor is shown only to its owner at collection, with the day that it was really laid. A former owner isn't shown it, even if they get the spot back.
-- Sensors that were collected before the log recorded owners' accounts are shown to no owner, since a name doesn't say whose they were.
+- The Sensors tab lists "Collect now" by distance, the other sensors by date and distance, the spots to lay, and last the other empty usable spots, as Spare. A sensor on any other spot is recorded from that spot's details.
+- The count beside the verdict is a link that brings the Sensors tab into view with "Collect now" first, even if the list had been searched, sorted or paged.
+- What the crew goes by follows the saved dates and answers, and never a trial. That's the survey's heading, a spot's details, where to lay, when to collect, the count beside the verdict and the field sheet.
 - A change that a sensor stands in the way of is refused with the serial and distance of each one to collect first.
 - The field sheet has every spot that's usable or has a sensor. The sensor log has every laying, oldest first, with places and names as they were then, and times in mainland Chile. In both, a serial that a spreadsheet would change as a number, such as 007, has a ' before it.
-- The email about collecting sooner is sent for a new refusal under a sensor, and for an answer that brings a sensor's date forward or turns it to "Collect now". Before a survey starts, an answer is judged as it would be on the first day. Every researcher and admin who can sign in gets one email, even if the answer is for several surveys. It names the surveys and distances, and never the note. Nothing else sends it.
-- If that email has to wait, it's tried until it's sent, whatever has become of the sensor, unless its reader has been demoted or disabled meanwhile.
-- A paste of several spots adds all of them or none. An owner is known by their email address. In the form for one spot, a name only counts when they're first invited.
-- A pasted name may differ from its address's in case, accents, tildes and extra spaces, and may be blank if the address is known. The first row with any other name is refused with its number, its address and both names. One with a missing or malformed address is refused with its number. Rows are numbered as they were pasted, counting a heading and blank lines.
-- A paste's first row is skipped as a heading if it has four cells of words, with no digit or @. No other row is skipped unless it's blank.
-- In any Spanish, ranges and single days have the month by name, as in "1 abr – 30 abr 2027". That includes the times of answers, the field sheet, and the Spanish half of the email that asks for answers. Date fields, the sensor log and the names of downloads keep their digits.
+
+### An owner's page
+- An owner's surveys are listed by their first day, with those that are over last. Of two that start on the same day, the one that was set up earlier is first.
+- A collected sensor is remembered by survey, distance and the owner at its collection, even if it was laid for another. Whenever that owner has a spot there, it has a line for each such laying, the latest first, below the sensor that's there now. No answer or edit of the survey hides them.
+
+### Mail
+- Apart from codes and links for accounts, an owner is only mailed when they're first listed, which invites them, and when a researcher asks for their answers. So nobody is told by mail that a spot was added or given away, that the dates moved, that a permission ended or that a sensor was collected.
+- A researcher can ask an owner about a survey once in 24 hours, even if that email fails. The survey mustn't be over, and the owner has to be enabled and have a spot that's unanswered or allowed for other dates. If the email has to wait, it's dropped once any of that stops being true, and a newer one replaces it.
+- An owner who hasn't accepted their invitation gets a new one in place of that email, which ends their earlier link. If they were invited as a researcher or an admin, only an admin can send it.
+- "Email not delivered" is on an owner's row in every survey of theirs, and only a later try at an invitation or a request for answers ends it. A try that the relay never confirmed has failed. Of two tries that overlap, the latest is the one that began last.
+- The email about collecting sooner goes once to every researcher and admin who can sign in, even if the answer is for several surveys. It names the surveys and distances, and never the note. If it has to wait, it's tried until it's sent, whatever has become of the sensor, unless its reader has been demoted or disabled meanwhile.
+
+### Every screen
+- In any Spanish, a date has its month by name, as in "1 abr – 30 abr 2027". That includes the times of answers, the field sheet, and the Spanish half of the email that asks for answers. Only date fields, the sensor log and the names of downloads use digits.
 - A click outside a dialog doesn't close it. Cancel and Escape do, and discard what was typed.
