@@ -5,6 +5,8 @@ pub fn day(month_and_day: Str) -> Date {
   Date.parse("2027-{month_and_day}") else panic("that isn't a date")
 }
 
+pub fn in_april(day_of_month: Int) -> Date { day("04-{day_of_month.zero_pad(2)}") }
+
 expect days("04-05", "04-05").day_count() == 1
 expect days("03-30", "04-02").day_count() == 4
 expect days("04-05", "04-18").starting_on(day("04-20")) == days("04-20", "05-03")

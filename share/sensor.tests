@@ -1,4 +1,4 @@
-import ./period { day, days }
+import ./period { day, days, in_april }
 import ./permission { Dates, Decision }
 import ./plan { spot_at }
 
@@ -32,13 +32,14 @@ test "a permission can run to the end of the calendar" {
   expect due_at(spot_at(600, :allow([forever])), forever, day("04-06")) == :by(forever.last)
 }
 
-type Offset = Int where 0 <= it <= 20
+type DayOfApril = Int where 1 <= it <= 21
 
-fn in_april(offset: Int) -> Date { day("04-01").plus_days(offset) else never }
-
-test "it agrees with a walk through the calendar" (given: [(Offset, Offset); 3], offset: Offset) {
+test "it agrees with a walk through the calendar" (
+  given: [(DayOfApril, DayOfApril); 3],
+  day_of_month: DayOfApril,
+) {
   periods = given.map(((a, b)) => Period { first: in_april(min(a, b)), last: in_april(max(a, b)) })
-  (spot, today) = (spot_at(600, :allow(Dates.of(periods) else never)), in_april(offset))
+  (spot, today) = (spot_at(600, :allow(Dates.of(periods) else never)), in_april(day_of_month))
   var last: Date? = none
   for date in today.through(day("04-18")) {
     if date < day("04-05") or not periods.any(it => it.first <= date <= it.last) { break }

@@ -2,7 +2,7 @@
 // 5 to 18. Ann has spots at 300 and 350 m, Bo at 600 m and Cy at 650 m, all allowed for April.
 import calls { Edit, ExportCall, Seen }
 import server/scenarios { TestClient, wait }
-import ../share/period { day }
+import ../share/period { in_april }
 import ../share/permission { Decision }
 import ../share/sensor { Due, Obstacle, Sensor, Serial, due_at }
 import ../share/spot { LineSpot }
@@ -69,7 +69,7 @@ pub fn Field.due(self, distance: Int) -> Due {
   due_at(@spot(@sensor(distance).distance), line.summary.survey.period, line.today)
 }
 
-pub fn by_april(day_of_month: Int) -> Due { :by(day("04-{day_of_month.zero_pad(2)}")) }
+pub fn by_april(day_of_month: Int) -> Due { :by(in_april(day_of_month)) }
 
 pub fn laying(
   spot: LineSpot,

@@ -1,11 +1,10 @@
-import sim
-import tasks
 import test_tabs { open_tab, css, in_row }
-import server/scenarios { Call, anonymous, checkpoint, kill, power_loss, start, wait }
+import server/scenarios { anonymous, checkpoint, kill, power_loss, start, wait }
 import ../share/period { day, days }
 import ../share/survey { Survey }
 import ./account { joined, mailed_code, signed_in }
 import ./main { play }
+import ./races { Delays, race }
 import ./samples { add_valley, all_april, answering, own_spots, spot_of, spots_in, valley }
 import ./spots
 import ./surveys
@@ -213,18 +212,6 @@ test "of two answers that share a spot and are sent at the same time, just one i
 
     expect own_spots(ann).map(spot => spot.answer?.decision) == expected
   })
-}
-
-pub type Milliseconds = Int where 0 <= it <= 4
-pub type Delays = [Milliseconds; 2]
-
-// Sends two calls, each after its own delay. Starting the server makes a run so long that
-// `simulate` only tries a few orders, but it tries more for each pair of delays that's generated.
-pub fn race(delays: Delays, racing: [Call; 2]) -> List<scenarios.Reply> {
-  simulate(only: [], () => tasks.map_index(2, i => {
-    if delays[i] > 0 { sim.sleep(1ms * delays[i]) }
-    racing[i].send()
-  }))
 }
 
 test "a refusal is saved for all of its spots, through a crash and a restart" {

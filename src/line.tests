@@ -1,21 +1,16 @@
 // What researchers are shown about the line. The answers are worked out by hand, from the picture
 // of the busy valley in samples.tests.
 import csv
-import test_tabs { BrowserTab, css }
+import test_tabs { css }
 import server/scenarios { becomes_true }
 import ../share/period { days }
 import ./account { signed_in }
 import ./main { play }
-import ./samples { add_busy_valley, add_valley, all_april, answering, spot_of }
+import ./samples { add_valley, all_april, answering, open_busy_valley, spot_of }
 import ./surveys
 import ./land
 
 with scenarios, test_tabs
-
-pub fn open_busy_valley() -> BrowserTab {
-  admin = signed_in("admin")
-  admin.open_tab("/surveys/{add_busy_valley(admin)}")
-}
 
 test "the drawing has each spot, gap and hole in its place" {
   play(() => {

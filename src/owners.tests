@@ -2,12 +2,11 @@ import test_tabs { css }
 import server/scenarios { TestClient, anonymous, checkpoint, last_as_reply, wait }
 import ../share/period { days }
 import ./account { mailed_code, signed_in }
-import ./line { open_busy_valley }
 import ./main { play }
 import ./people { invited }
 import ./reset
 import ./roles { Role }
-import ./samples { add_busy_valley, add_valley, own_spots, spot_of, valley }
+import ./samples { add_busy_valley, add_valley, open_busy_valley, own_spots, spot_of, valley }
 import ./surveys
 
 with scenarios

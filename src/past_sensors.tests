@@ -9,10 +9,11 @@ import ../share/survey { Survey }
 import ./account { joined, mailed_code, signed_in }
 import ./field_work { Field, answer, west_to_east }
 import ./main { play }
+import ./races { Delays, race }
 import ./samples { all_april, answering, spot_of }
 import ./spots { SpotDetails }
 import ./surveys
-import ./land { Delays, race }
+import ./land
 import ./reset
 
 with scenarios, test_tabs

@@ -2,9 +2,9 @@ import test_tabs { css }
 import server/scenarios { checkpoint, wait }
 import ./account { joined, signed_in }
 import ./field_work { Field }
-import ./land { Delays, race }
 import ./main { play }
 import ./people
+import ./races { Delays, race }
 import ./samples { add_valley, spot_of, spots_in }
 
 fn spots_read(text: Str) -> List<SpotDetails> { read_rows(text).map(row => row.details) }

@@ -1,12 +1,13 @@
 // The survey that most tests share.
 import calls { ExportCall, Seen }
+import test_tabs { BrowserTab }
 import server/scenarios { TestClient }
 import ../share/own_spot { OwnSpot }
 import ../share/period { days }
 import ../share/permission { Decision }
 import ../share/spot { LineSpot, Place }
 import ../share/survey { Distance, Note, Survey, Terms }
-import ./account { email_of, joined }
+import ./account { email_of, joined, signed_in }
 import ./land { Reply }
 import ./spots { SpotDetails }
 import ./surveys
@@ -87,4 +88,9 @@ pub fn add_busy_valley(researcher: TestClient) -> Text {
   pedro.send(answering(pedro, [1_950], :refuse))
   elena.send(answering(elena, [2_150], :allow([days("04-12", "05-10")])))
   id
+}
+
+pub fn open_busy_valley() -> BrowserTab {
+  admin = signed_in("admin")
+  admin.open_tab("/surveys/{add_busy_valley(admin)}")
 }

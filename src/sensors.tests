@@ -6,10 +6,11 @@ import ./account { joined }
 import ./field_work { Field, answer, by_april, laying, west_to_east }
 import ./main { play }
 import ./people
+import ./races { Delays, race }
 import ./samples { answering, spot_of, spots_in }
 import ./spots
 import ./surveys
-import ./land { Delays, race }
+import ./land
 
 with scenarios, test_tabs
 

@@ -1,8 +1,7 @@
 // What an owner is told of a spot that's allowed for other dates. field_work.tests has the line.
 import test_tabs { css }
-import time
 import server/scenarios { wait }
-import ../share/period { Period, day, days }
+import ../share/period { Period, days, in_april }
 import ../share/permission { Dates }
 import ../share/survey { Survey }
 import ./field_work { Field, answer, west_to_east }
@@ -49,8 +48,6 @@ test "an owner is told how long the sensor may stay, until it's collected" {
 
 type DayOfApril = Int where 1 <= it <= 25
 type DayCount = Int where 0 <= it <= 20
-
-fn in_april(day_of_month: Int) -> time.Date { day("04-{day_of_month.zero_pad(2)}") }
 
 // Ann's spots are given the same dates, and only the one at 300 m has a sensor.
 test "whatever the dates, an owner is told of a sensor's stay as the crew is" (
