@@ -8,7 +8,6 @@ import ./field_work { Field, answer, by_april, west_to_east }
 import ./main { play }
 import ./people { invited }
 import ./samples { all_april, spot_of }
-import ./spots
 import ./surveys
 
 with scenarios
@@ -56,8 +55,8 @@ test "an earlier date is mailed, and the passing of days isn't" {
   })
 }
 
-fn Field.postpone(self) {
-  @update(Survey { ..west_to_east(), period: days("04-10", "04-23") })
+fn postpone(field: Field) {
+  field.update(Survey { ..west_to_east(), period: days("04-10", "04-23") })
 }
 
 test "a new refusal is mailed though its sensor is to be collected now already" {
@@ -65,7 +64,7 @@ test "a new refusal is mailed though its sensor is to be collected now already" 
   play(() => {
     field = Field()
     field.lay("S2", 600)
-    if is_postponed { field.postpone() } else { wait(24h * 13) }
+    if is_postponed { postpone(field) } else { wait(24h * 13) }
     expect field.due(600) == :now(if is_postponed { :not_started } else { :over })
 
     since = checkpoint()
@@ -82,7 +81,7 @@ test "before the survey starts, an answer is mailed if it would be on the first 
   play(() => {
     (field, since) = (Field(), checkpoint())
     field.lay("S2", 600)
-    field.postpone()
+    postpone(field)
     answer(field.bo, [600], :allow([days("04-10", "04-30")]))
     expect readers(since).is_empty()
     answer(field.bo, [600], :allow([days("04-10", "04-12")]))
@@ -101,11 +100,9 @@ test "nothing else sends that mail" {
     answer(field.cy, [650], :refuse)
     answer(field.ann, [350], :refuse)
     answer(field.bo, [600], :allow([days("04-06", "04-18")]), "The same last day")
-    for is_disabled in [true, false] {
-      field.ines.send(Server.people.set_disabled(field.spot(600).owner_id, is_disabled))
-    }
+    for is_disabled in [true, false] { field.set_owner_disabled(600, is_disabled) }
 
-    field.ines.send(Server.spots.change(Seen.of(field.spot(300)), spot_of("Di", 300)))
+    field.change(300, spot_of("Di", 300))
     answer(di, [300], :allow([days("04-01", "04-10")]))
     answer(di, [300], :allow([days("04-01", "04-11")]))
     changed = Survey { ..west_to_east(), period: days("04-05", "04-07"), purpose: "" }
@@ -126,9 +123,7 @@ test "one answer for several spots and surveys is one mail, with just the sensor
       id: field.ines.send(Server.surveys.add(Survey { ..west_to_east(), name: "Maipo" })),
     }
 
-    for distance in [100, 200, 900] {
-      _ = field.ines.send(Server.spots.add(other.id, spot_of("Ann", distance)))
-    }
+    for distance in [100, 200, 900] { other.add(spot_of("Ann", distance)) }
 
     answer(field.ann, [100, 200, 900], all_april())
     for distance in [900, 100, 200] { other.lay(Serial.of("M{distance}") else never, distance) }

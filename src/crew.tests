@@ -1,18 +1,13 @@
 // What the crew is shown, and what they record from the page. field_work.tests has the line.
-import calls { Seen }
-import csv
 import test_tabs { BrowserTab, css }
 import server/scenarios { becomes_true, wait }
 import ../share/period { days }
 import ./account { signed_in }
-import ./field_work { Field, answer }
+import ./field_work { Field, answer, download, field_sheet, verdict }
 import ./main { play }
-import ./spots
 import ./samples { add_valley, all_april, spot_of }
 
 with scenarios, test_tabs
-
-fn Field.open(self) -> BrowserTab { @ines.open_tab("/surveys/{@id}?tab=sensors") }
 
 // The rows of the Sensors tab, each as its distance and what to do.
 fn listed(tab: BrowserTab) -> List<Text> {
@@ -31,7 +26,7 @@ const by_18th = "Collect by Apr 18, 2027"
 test "the spots to lay follow the sensors, and no trial changes them" {
   play(() => {
     field = Field()
-    tab = field.open()
+    tab = field.open("sensors")
     expect listed(tab) == ["350 m: Lay", "650 m: Lay", "300 m: Spare", "600 m: Spare"]
     field.lay("S1", 300)
     comes_to_list(tab, ["300 m: {by_18th}", "650 m: Lay", "350 m: Spare", "600 m: Spare"])
@@ -52,7 +47,7 @@ test "on a blocked line, the spots to lay leave the gap no wider" {
     field = Field()
     answer(field.bo, [600], :refuse)
     answer(field.cy, [650], :refuse)
-    tab = field.open()
+    tab = field.open("sensors")
     expect listed(tab) == ["350 m: Lay", "300 m: Spare"]
     field.lay("S1", 300)
     comes_to_list(tab, ["300 m: {by_18th}", "350 m: Lay"])
@@ -66,14 +61,14 @@ test "a sensor whose owner withdraws is listed first, until they allow it again"
     field.lay("S1", 300)
     field.lay("S2", 600)
     answer(field.bo, [600], :refuse, "Lambing")
-    tab = field.open()
+    tab = field.open("sensors")
     expect listed(tab) == [
       "600 m: Collect now The spot is refused.",
       "300 m: {by_18th}",
       "650 m: Lay",
       "350 m: Spare",
     ]
-    expect tab.texts(css(".verdict h2")) == ["Ready"]
+    expect verdict(tab) == "Ready"
     answer(field.bo, [600], all_april())
     comes_to_list(tab, ["300 m: {by_18th}", "600 m: {by_18th}", "350 m: Spare", "650 m: Spare"])
   })
@@ -91,7 +86,7 @@ test "an open page follows the days in Chile" {
     empty: List<Text> = ["650 m: Lay", "350 m: Spare"]
 
     wait(24h * 6 + 18h + 50m)  // It's ten to midnight on April 12.
-    tab = field.open()
+    tab = field.open("sensors")
     expect listed(tab) == ["600 m: Collect by Apr 12, 2027", "300 m: {by_18th}"] + empty
     wait(10m)
     comes_to_list(
@@ -100,12 +95,12 @@ test "an open page follows the days in Chile" {
     )
     tab.close()
     wait(24h)
-    on_14th = field.open()
+    on_14th = field.open("sensors")
     expect listed(on_14th) == ["300 m: {by_18th}", "600 m: {by_18th}"] + empty
     on_14th.close()
     wait(24h * 5)
     over = "Collect now The survey is over."
-    expect listed(field.open())
+    expect listed(field.open("sensors"))
       == ["300 m: {over}", "600 m: {over}", "350 m: Spare", "650 m: Spare"]
   })
 }
@@ -127,7 +122,7 @@ test "the drawing marks the sensors, and the list of surveys counts them" {
     field.lay("S2", 600)
     answer(field.bo, [600], :refuse)
     answer(field.cy, [650], :refuse)
-    tab = field.open()
+    tab = field.open("sensors")
     expect tab.is_visible("300 m · Ann · Usable · S1 · {by_18th}")
     expect tab.is_visible("600 m · Bo · Refused · S2 · Collect now. The spot is refused.")
     expect tab.texts(css(".legend li:has(.sensor) b")) == ["2", "1"]
@@ -160,9 +155,9 @@ test "on a phone, the count beside the verdict leads to the sensor to collect no
     field.lay("S1", 300)
     field.lay("S2", 600)
     answer(field.bo, [600], :refuse)
-    tab = field.ines.open_tab("/surveys/{field.id}?tab={opened_at}")
+    tab = field.open(opened_at)
     tab.resize(390, 700)
-    expect tab.texts(css(".verdict h2")) == ["Ready"] and counts(tab) == ["1 sensor to collect now"]
+    expect verdict(tab) == "Ready" and counts(tab) == ["1 sensor to collect now"]
     expect is_in_view(tab, css(".verdict a")) and not tab.overflows_horizontally(css("html"))
 
     row = css("tbody tr:first-child")
@@ -186,7 +181,7 @@ test "the count follows the answers and the days, and no trial changes it" {
     field = Field()
     field.lay("S1", 300)
     field.lay("S2", 600)
-    tab = field.open()
+    tab = field.open("sensors")
     expect tab.texts(css("tbody td:last-child button"))[..2]
       == List.filled(2, Text("Record as collected"))
     expect counts(tab).is_empty()
@@ -202,7 +197,7 @@ test "the count follows the answers and the days, and no trial changes it" {
 
     tab.close()
     wait(24h * 13)
-    expect counts(field.open()) == ["2 sensors to collect now"]
+    expect counts(field.open("sensors")) == ["2 sensors to collect now"]
   })
 }
 
@@ -212,7 +207,7 @@ test "the count's link undoes a search or a sort that would hide what's due" {
     field.lay("S1", 300)
     field.lay("S2", 600)
     answer(field.bo, [600], :refuse)
-    tab = field.open()
+    tab = field.open("sensors")
     usual = listed(tab)
     tab.click("Distance")
     tab.type("Search", "Ann")
@@ -233,7 +228,7 @@ fn lay_by_form(tab: BrowserTab, distance: Int, serial: Str) {
 test "a researcher lays a sensor and collects it, from a phone" {
   play(() => {
     field = Field()
-    tab = field.open()
+    tab = field.open("sensors")
     tab.resize(390, 800)
     expect not tab.overflows_horizontally(css("[role=tablist]"))
     lay_by_form(tab, 300, "x".repeat(41))
@@ -258,7 +253,7 @@ test "a researcher lays a sensor and collects it, from a phone" {
 test "if the owner refuses while the form is open, nothing is saved until that's confirmed" {
   play(() => {
     field = Field()
-    tab = field.open()
+    tab = field.open("sensors")
     tab.click("Lay a sensor at 650 m")
     answer(field.cy, [650], :refuse)
     wait(5s)
@@ -279,7 +274,7 @@ test "a sensor on a spot that isn't usable is recorded and collected from its de
   play(() => {
     field = Field()
     answer(field.cy, [650], :allow([days("04-01", "04-10")]))
-    tab = field.open()
+    tab = field.open("sensors")
     tab.click("650 m · Cy · Other dates")
     lay_by_form(tab, 650, "S3")
     expect tab.has_text(css("[role=alertdialog]"), "hasn't allowed every day of the survey.")
@@ -316,7 +311,7 @@ test "the survey's form names the sensors that hold up a new start, and asks not
   play(() => {
     field = Field()
     field.lay("S2", 600)
-    tab = field.open()
+    tab = field.open("sensors")
     tab.click("Edit survey")
     tab.type("The line starts at", "North")
     tab.click("Save")
@@ -334,22 +329,17 @@ test "the survey's form names the sensors that hold up a new start, and asks not
 
 // ## Sheets
 
-fn download(tab: BrowserTab, button: Str) -> List<List<Text>> {
-  tab.click(button)
-  csv.rows(tab.downloads().last()?.text() else "", ',')
-}
-
-// Each row's distance, and its last two cells.
-fn field_sheet(tab: BrowserTab) -> List<Text> {
-  download(tab, "Field sheet")[1..].map(row => "{row[0]}|{row[7..].join("|")}")
+// The distance and the last two cells of each row of the field sheet.
+fn to_do_on_sheet(tab: BrowserTab) -> List<Text> {
+  field_sheet(tab).map(row => "{row[0]}|{row[7..].join("|")}")
 }
 
 test "the field sheet says what to do at each spot, and keeps a sensor's row when it's refused" {
   play(() => {
     field = Field()
-    tab = field.open()
+    tab = field.open("sensors")
     expect download(tab, "Field sheet")[0][7..] == ["Serial", "What to do"]
-    expect field_sheet(tab) == ["300||Spare", "350||Lay", "600||Spare", "650||Lay"]
+    expect to_do_on_sheet(tab) == ["300||Spare", "350||Lay", "600||Spare", "650||Lay"]
 
     field.lay("007", 300)
     field.lay("S2", 600)
@@ -357,7 +347,7 @@ test "the field sheet says what to do at each spot, and keeps a sensor's row whe
     answer(field.bo, [600], :refuse)
     wait(15s)
     tab.type("What if we start on", "2027-06-01")
-    expect field_sheet(tab)
+    expect to_do_on_sheet(tab)
       == ["300|'007|{by_18th}", "600|S2|Collect now. The spot is refused.", "650||Lay"]
   })
 }
@@ -372,10 +362,10 @@ test "the log has every laying, oldest first, as it was at the time" {
     field.lay("S2", 600)
     field.lay("S3", 300)
     wait(1h)
-    field.raul.send(field.collecting(600))
-    field.ines.send(Server.spots.remove(Seen.of(field.spot(600))))
-    field.ines.send(Server.spots.change(Seen.of(field.spot(350)), spot_of("Di", 350, "The well")))
-    tab = field.open()
+    field.collect(600)
+    field.remove(600)
+    field.change(350, spot_of("Di", 350, "The well"))
+    tab = field.open("sensors")
     expect download(tab, "Sensor log")[1..].map(row => row.join("|")) == [
       "S2|600|A field|Bo|Ines|2027-04-06 05:00|Ines|2027-04-07 06:00",
       "S1|350|A field|Ann|Ines|2027-04-06 05:00||",

@@ -10,25 +10,16 @@ import ./owners
 import ./pasting
 import ./reset
 import ./samples { add_valley, spot_of, spots_in }
-import ./spots
-import ../share/survey { Distance }
 
 with scenarios, test_tabs
 
 const rejecting: PeerResponse = :status(550)
 
-fn Field.list(self, owner: Str, distance: Distance) {
-  _ = @ines.send(Server.spots.add(@id, spot_of(owner, distance)))
-}
-
-// Emails the owner of this spot.
-fn Field.email(self, distance: Int) { @ines.send(Server.owners.ask(@id, @spot(distance).owner_id)) }
-
 // Di is invited, and Ann is asked for an answer.
-fn Field.mail_di_and_ann(self) {
-  @list("Di", 900)
-  @list("Ann", 100)
-  @email(100)
+fn mail_di_and_ann(field: Field) {
+  field.add(spot_of("Di", 900))
+  field.add(spot_of("Ann", 100))
+  field.email_owner(100)
   wait(1m)
 }
 
@@ -42,8 +33,8 @@ fn rows_saying(tab: BrowserTab, words: Str = "Email not delivered") -> List<Text
   names.sorted()
 }
 
-fn Field.undelivered(self) -> List<Text> {
-  tab = @raul.open_tab("/surveys/{@id}?tab=owners")
+fn undelivered(field: Field) -> List<Text> {
+  tab = field.raul.open_tab("/surveys/{field.id}?tab=owners")
   names = rows_saying(tab)
   tab.close()
   names
@@ -54,22 +45,22 @@ test "a rejected email shows in its owner's row, until another one is delivered"
   play(() => {
     field = Field()
     set_peer("smtp", rejecting)
-    field.mail_di_and_ann()
-    expect field.undelivered() == ["Ann", "Di"]
+    mail_di_and_ann(field)
+    expect undelivered(field) == ["Ann", "Di"]
     kill()
     start([])
-    expect field.undelivered() == ["Ann", "Di"]
+    expect undelivered(field) == ["Ann", "Di"]
 
     set_peer("smtp", :ok)
-    field.email(900)
-    expect field.email(100) fails e and e.message.contains("in the last 24 hours")
+    field.email_owner(900)
+    expect field.email_owner(100) fails e and e.message.contains("in the last 24 hours")
     wait(1m)
-    expect field.undelivered() == ["Ann"]
+    expect undelivered(field) == ["Ann"]
     wait(24h * 2)
-    expect field.undelivered() == ["Ann"]
-    field.email(100)
+    expect undelivered(field) == ["Ann"]
+    field.email_owner(100)
     wait(1m)
-    expect field.undelivered().is_empty()
+    expect undelivered(field).is_empty()
   })
 }
 
@@ -79,14 +70,14 @@ test "an outage shows while it lasts, and afterward if the emails were given up"
   play(() => {
     (field, since) = (Field(), checkpoint())
     set_peer("smtp", :down)
-    field.mail_di_and_ann()
-    expect field.undelivered() == ["Ann", "Di"]
+    mail_di_and_ann(field)
+    expect undelivered(field) == ["Ann", "Di"]
     wait(outage)
-    expect field.undelivered() == ["Ann", "Di"]
+    expect undelivered(field) == ["Ann", "Di"]
 
     set_peer("smtp", :ok)
     wait(2h)
-    expect field.undelivered() == if is_given_up { ["Ann", "Di"] } else { [] }
+    expect undelivered(field) == if is_given_up { ["Ann", "Di"] } else { [] }
     for name in ["ann", "di"] {
       expect since.outgoing_calls("MAIL {name}@").size == if is_given_up { 0 } else { 1 }
     }
@@ -98,7 +89,7 @@ test "an open page follows the tries, in Spanish too" {
     field = Field()
     tab = field.raul.open_tab("/surveys/{field.id}?tab=owners&lang=es")
     set_peer("smtp", :down)
-    field.mail_di_and_ann()
+    mail_di_and_ann(field)
     expect rows_saying(tab, "Correo no entregado") == ["Ann", "Di"]
     set_peer("smtp", :ok)
     expect becomes_true(10m, () => rows_saying(tab, "Correo no entregado").is_empty())
@@ -128,12 +119,12 @@ test "a try that ends after a newer one doesn't count" {
   play(() => {
     field = Field()
     set_peer("smtp", first)
-    field.list("Di", 900)
+    field.add(spot_of("Di", 900))
     wait(1m)
     set_peer("smtp", second)
-    field.email(900)
+    field.email_owner(900)
     wait(1h)
-    expect field.undelivered() == expected
+    expect undelivered(field) == expected
   })
 }
 
@@ -142,17 +133,17 @@ test "a researcher's email about collecting sooner doesn't count for their land"
     field = Field()
     field.lay("S2", 600)
     set_peer("smtp", rejecting)
-    field.list("Ines", 100)
-    field.list("Raul", 200)
-    field.email(100)
+    field.add(spot_of("Ines", 100))
+    field.add(spot_of("Raul", 200))
+    field.email_owner(100)
     answer(field.bo, [600], :refuse)
     wait(1m)
-    expect field.undelivered() == ["Ines"]
+    expect undelivered(field) == ["Ines"]
 
     since = checkpoint()
     set_peer("smtp", :ok)
     wait(1h)
-    expect since.outgoing_calls("MAIL ines@").size == 1 and field.undelivered() == ["Ines"]
+    expect since.outgoing_calls("MAIL ines@").size == 1 and undelivered(field) == ["Ines"]
   })
 }
 

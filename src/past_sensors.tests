@@ -31,12 +31,6 @@ fn shown_to(owner: TestClient, address: Str = "/land") -> List<List<Text>> {
 
 fn was_here(when: Str) -> Text { "A sensor was here {when}, and has been collected." }
 
-fn Field.collect(self, distance: Int) { @raul.send(@collecting(distance)) }
-
-fn Field.change(self, distance: Int, details: SpotDetails) {
-  @ines.send(Server.spots.change(Seen.of(@spot(distance)), details))
-}
-
 test "an owner is shown that their sensor has been collected, even after the survey" {
   set_time_limit(2m)
   play(() => {
@@ -154,9 +148,9 @@ test "the line stays on its ground, whichever of the owner's spots is listed the
     field.change(310, spot_of("Ann", 300))
     expect shown_to(field.ann) == [[gone], []]
 
-    field.ines.send(Server.spots.remove(Seen.of(field.spot(300))))
+    field.remove(300)
     expect shown_to(field.ann) == [[]]
-    _ = field.ines.send(Server.spots.add(field.id, spot_of("Ann", 300)))
+    field.add(spot_of("Ann", 300))
     expect shown_to(field.ann) == [[gone], []]
 
     second = field.ines.send(Server.surveys.add(Survey { ..west_to_east(), name: "Maipo" }))

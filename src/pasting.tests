@@ -108,11 +108,9 @@ test "a paste adds all of its rows or none, and invites each owner once" with sc
   })
 }
 
-fn Field.paste(self, rows: [Str]) -> Int {
-  @ines.send(Server.pasting.add_spots(@id, rows.join("\n")))
+fn owners_along(field: Field) -> List<Text> {
+  field.line().spots.map(it => "{it.distance} {it.owner_name}")
 }
-
-fn Field.owners(self) -> List<Text> { @line().spots.map(it => "{it.distance} {it.owner_name}") }
 
 test "a row with Bo's name and Ann's address is refused" with scenarios, test_tabs {
   (language, refusal) = each(
@@ -132,7 +130,7 @@ test "a row with Bo's name and Ann's address is refused" with scenarios, test_ta
     tab.type(css("textarea"), "100,Well,Ann,ann@example.com\n900,Barn,Bo,ann@example.com")
     tab.click(css("dialog .primary"))
     expect tab.has_text(css("dialog"), refusal)
-    expect field.owners() == ["300 Ann", "350 Ann", "600 Bo", "650 Cy"]
+    expect owners_along(field) == ["300 Ann", "350 Ann", "600 Bo", "650 Cy"]
   })
 }
 
@@ -141,7 +139,7 @@ test "a known address may have its name in another case, or no name" with scenar
   play(() => {
     field = Field()
     expect field.paste(["100,Well,Ann,ann@example.com", "900,Barn,{name},ann@example.com"]) == 2
-    expect field.owners() == ["100 Ann", "300 Ann", "350 Ann", "600 Bo", "650 Cy", "900 Ann"]
+    expect owners_along(field) == ["100 Ann", "300 Ann", "350 Ann", "600 Bo", "650 Cy", "900 Ann"]
   })
 }
 
@@ -166,9 +164,10 @@ test "a new address keeps its first row's name, and a bad one is refused by row"
     }
 
     wait(1m)
-    expect since.outgoing_calls("MAIL").is_empty() and field.owners().size == 4
+    expect since.outgoing_calls("MAIL").is_empty() and owners_along(field).size == 4
 
-    expect field.paste(rows) == 2 and field.owners()[..2] == ["100 José Muñoz", "200 José Muñoz"]
+    expect field.paste(rows) == 2
+      and owners_along(field)[..2] == ["100 José Muñoz", "200 José Muñoz"]
     wait(1m)
     expect since.outgoing_calls("MAIL").size == 1
     expect since.outgoing_calls("MAIL jm@example.com").size == 1

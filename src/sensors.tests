@@ -5,7 +5,6 @@ import ../share/survey { Survey }
 import ./account { joined }
 import ./field_work { Field, answer, by_april, laying, west_to_east }
 import ./main { play }
-import ./people
 import ./races { Delays, race }
 import ./samples { answering, spot_of, spots_in }
 import ./spots
@@ -26,7 +25,7 @@ test "a sensor is on record from the day it's laid until it's collected, through
       == [("s1", 300, day("04-06")), ("S2", 600, day("04-06"))]
     expect field.due(300) == by_april(18) and field.due(600) == by_april(18)
 
-    field.raul.send(field.collecting(300))
+    field.collect(300)
     expect field.serials() == ["S2"]
   })
 }
@@ -50,7 +49,7 @@ test "a spot holds one sensor, and a serial is in the ground once across all sur
   play(() => {
     field = Field()
     other = Field { ..field, id: field.ines.send(Server.surveys.add(samples.valley())) }
-    _ = field.ines.send(Server.spots.add(other.id, spot_of("Ann", 900)))
+    other.add(spot_of("Ann", 900))
     answer(field.ann, [900], samples.all_april())
     field.lay("S3", 650)
     answer(field.cy, [650], :refuse)
@@ -132,9 +131,9 @@ test "its spot, its survey and the line's start stay, and each refusal names wha
     expect field.update(Survey { ..west_to_east(), start_name: "North" }, each(0, 4)) fails e
       and names(e, both)
 
-    field.raul.send(field.collecting(600))
+    field.collect(600)
     field.ines.send(Server.spots.remove(spot))
-    field.raul.send(field.collecting(300))
+    field.collect(300)
     field.update(Survey { ..west_to_east(), start_name: "North" }, 3)
     field.ines.send(Server.surveys.remove(Seen.of(field.line().summary)))
     expect stored_rows("past_layings").is_empty()
@@ -146,12 +145,12 @@ test "every other change works, even one that ends its permission" {
     field = Field()
     field.lay("S1", 300)
     field.lay("S2", 600)
-    field.ines.send(Server.people.set_disabled(field.spot(600).owner_id, true))
+    field.set_owner_disabled(600, true)
     expect field.due(600) == :now(:owner_disabled)
-    field.ines.send(Server.people.set_disabled(field.spot(600).owner_id, false))
+    field.set_owner_disabled(600, false)
     expect field.due(600) == by_april(18)
 
-    field.ines.send(Server.spots.change(Seen.of(field.spot(300)), spot_of("Ann", 300, "The well")))
+    field.change(300, spot_of("Ann", 300, "The well"))
     expect field.due(300) == :now(:unanswered)
     field.update(Survey { ..west_to_east(), period: days("04-07", "04-18") })
     expect field.due(600) == :now(:not_started)
@@ -172,7 +171,7 @@ test "a spot's present owner is shown its sensor, and not the serial" {
     expect anns.texts(css("li:first-child .sensor")) == shown and anns.count(css(".sensor")) == 1
     expect not anns.received_text().contains("ZX-4821")
 
-    field.ines.send(Server.spots.change(Seen.of(field.spot(300)), spot_of("Di", 300)))
+    field.change(300, spot_of("Di", 300))
     expect field.due(300) == :now(:unanswered)
     dis = di.open_tab("/land")
     expect dis.texts(css(".sensor")) == shown
@@ -180,7 +179,7 @@ test "a spot's present owner is shown its sensor, and not the serial" {
     answer(di, [300], :allow([days("04-01", "04-10")]))
     expect field.due(300) == by_april(10)
 
-    field.raul.send(field.collecting(300))
+    field.collect(300)
     expect becomes_true(15s, () => dis.count(css(".sensor")) == 0)
   })
 }

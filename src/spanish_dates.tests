@@ -1,14 +1,11 @@
 // How dates are written in each country's Spanish. field_work.tests has the line.
-import calls { Seen }
 import test_tabs { BrowserTab, css, open_blank_tab }
 import server/scenarios { checkpoint, wait }
 import ../share/period { days }
 import ./account { email_of }
 import ./field_work { Field, answer }
 import ./main { play }
-import ./owners
 import ./samples { spot_of }
-import ./spots
 
 with scenarios, test_tabs
 
@@ -29,7 +26,7 @@ test "in Chilean Spanish, both ends of a range have the month's name" {
     field = Field()
     field.lay("S1", 300)
     wait(24h * 2)
-    field.raul.send(field.collecting(300))
+    field.collect(300)
     tab = tab_in("es-CL", "Ann")
     expect tab.texts(css(".answer"))[0] == "Usted autorizó: 1 abr – 30 abr 2027."
     expect tab.texts(css(".past-sensor"))
@@ -52,13 +49,13 @@ test "in any Spanish, every screen and the request for answers name the month" {
   play(() => {
     field = Field()
     field.lay("S1", 300)
-    field.raul.send(field.collecting(300))
+    field.collect(300)
     field.lay("S2", 300)
     answer(field.ann, [300], :allow([days("04-01", "04-10"), days("04-12", "04-12")]))
     answer(field.cy, [650], :refuse)
-    field.ines.send(Server.spots.change(Seen.of(field.spot(650)), spot_of("Bo", 650)))
+    field.change(650, spot_of("Bo", 650))
     since = checkpoint()
-    field.ines.send(Server.owners.ask(field.id, field.spot(300).owner_id))
+    field.email_owner(300)
     wait(1m)
     letter = since.outgoing_calls("MAIL ann@")[0]
     expect letter.contains("del 5 abr 2027 al 18 abr 2027.")
