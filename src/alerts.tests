@@ -1,4 +1,4 @@
-import calls { Edit, Seen }
+import calls { Edit }
 import server/scenarios { Checkpoint, checkpoint, kill, set_peer, start, wait }
 import ../share/period { days }
 import ../share/sensor { Serial }

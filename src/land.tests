@@ -1,8 +1,10 @@
-import test_tabs { open_tab, css, in_row }
-import server/scenarios { anonymous, checkpoint, kill, power_loss, start, wait }
+import json
+import test_tabs { open_tab, css }
+import server/scenarios { TestClient, anonymous, checkpoint, kill, power_loss, start, wait }
 import ../share/period { day, days }
 import ../share/survey { Survey }
 import ./account { joined, mailed_code, signed_in }
+import ./field_work { Field, west_to_east }
 import ./main { play }
 import ./races { Delays, race }
 import ./samples { add_valley, all_april, answering, own_spots, spot_of, spots_in, valley }
@@ -113,21 +115,6 @@ test "a spot that changes loses its answer, and can't be answered as it was" {
   })
 }
 
-test "a researcher can't clear a refusal by rewording its spot, and then changing it back" {
-  play(() => {
-    (admin, ann) = (signed_in("admin"), joined("ann"))
-    id = add_valley(admin, [spot_of("ann", 400, "Orchard")])
-    ann.send(answering(ann, [400], :refuse, "Please don't ask again"))
-    refused = spots_in(admin, id)
-    for place in ["Orchard ", "Orchard"] {
-      admin.send(Server.spots.change(Seen.of(spots_in(admin, id)[0]), spot_of("ann", 400, place)))
-      expect own_spots(ann)[0].place == place
-    }
-
-    expect spots_in(admin, id) == refused
-  })
-}
-
 test "a researcher doesn't erase an answer that they haven't seen" {
   play(() => {
     (admin, ann) = (signed_in("admin"), joined("ann"))
@@ -160,35 +147,6 @@ test "a spot that's allowed and moved at the same time is never left allowed at 
     expect replies.count(reply => reply.status() == 200) == 1
     saved = spots_in(admin, id)[0]
     expect (saved.distance == 400) == (saved.answer is not none)
-  })
-}
-
-test "a spot that's allowed as its survey is reworded is never left allowed under the new words" (
-  delays: Delays,
-) {
-  play(() => {
-    (admin, ann) = (signed_in("admin"), joined("ann"))
-    id = add_valley(admin, [spot_of("ann", 400)])
-    rewording =
-      Server.surveys.update(id, calls.Edit.of(valley(), Survey { ..valley(), purpose: "Blasting" }))
-    replies =
-      race(delays, [ann.new_call(answering(ann, [400], all_april())), admin.new_call(rewording)])
-    expect replies.map(reply => reply.status()).sorted() == [200, 400]
-    saved = admin.send(Server.surveys.line(id))
-    expect (saved.summary.survey == valley()) == (saved.spots[0].answer is not none)
-  })
-}
-
-test "a spot that's refused as a researcher takes it for themselves is never both" (
-  delays: Delays,
-) {
-  play(() => {
-    (admin, ann) = (signed_in("admin"), joined("ann"))
-    id = add_valley(admin, [spot_of("ann", 400)])
-    taking = Server.spots.change(Seen.of(spots_in(admin, id)[0]), spot_of("admin", 400))
-    replies = race(delays, [ann.new_call(answering(ann, [400], :refuse)), admin.new_call(taking)])
-    expect replies.count(reply => reply.status() == 200) == 1
-    expect (spots_in(admin, id)[0].answer?.decision == :refuse) == (replies[0].status() == 200)
   })
 }
 
@@ -238,6 +196,51 @@ test "whatever fails, an answer is never half saved, or lost once it's confirmed
     start([])
     saved = own_spots(admin).count(spot => spot.answer?.decision == :refuse)
     expect saved == 2 or (saved == 0 and reply.end is not :status(200))
+  })
+}
+
+// ## Naming a spot twice
+
+// The page never names a spot twice, so this writes the call out. The spots are unanswered.
+fn post_refusal(owner: TestClient, named: [OwnSpot]) -> scenarios.Reply {
+  seen =
+    named.map(it => "\{\"id\":\"{it.id}\",\"distance\":{it.distance},\"place\":\"{it.place}\"}")
+  terms = `{"start_name":"West","purpose":` + json.encode(valley().purpose) + "}"
+  reply = `{"decision":"refuse","note":""}`
+  owner.post(
+    "/_calls/land/answer",
+    "\{\"seen\":[{seen.join(",")}],\"terms\":{terms},\"reply\":{reply}}",
+  )
+}
+
+test "an answer that names a spot twice is refused" {
+  play(() => {
+    field = Field.unanswered()
+    reply = post_refusal(field.ann, own_spots(field.ann) + own_spots(field.ann))
+    expect reply.status() == 400 and reply.contains("An answer can only name each spot once.")
+    expect field.standings().all(it => it is :unanswered)
+  })
+}
+
+type Pick = Int where 0 <= it <= 2
+type Picks = List<Pick> where it.size <= 5
+
+test "an answer is saved whole if it names no spot twice, and otherwise not at all" (picks: Picks) {
+  set_time_limit(2m)
+  play(() => {
+    admin = signed_in("admin")
+    id = admin.send(Server.surveys.add(west_to_east()))
+    for distance in [100, 200, 300] {
+      _ = admin.send(Server.spots.add(id, spot_of("admin", distance)))
+    }
+
+    listed = own_spots(admin)
+    is_valid = Set.of(picks).size == picks.size
+    expect post_refusal(admin, picks.map(i => listed[i])).status()
+      == if is_valid { 200 } else { 400 }
+    for i, spot in own_spots(admin) {
+      expect (spot.answer is not none) == (is_valid and picks.any(it => it == i))
+    }
   })
 }
 

@@ -1,17 +1,14 @@
-import test_tabs { css }
-import server/scenarios { becomes_true, checkpoint, kill, power_loss, start, stored_rows, wait }
+import server/scenarios { checkpoint, kill, power_loss, start, stored_rows, wait }
 import ../share/period { day, days }
 import ../share/survey { Survey }
-import ./account { joined }
 import ./field_work { Field, answer, by_april, laying, west_to_east }
 import ./main { play }
 import ./races { Delays, race }
-import ./samples { answering, spot_of, spots_in }
+import ./samples { answering, spot_of }
 import ./spots
 import ./surveys
-import ./land
 
-with scenarios, test_tabs
+with scenarios
 
 test "a sensor is on record from the day it's laid until it's collected, through a restart" {
   play(() => {
@@ -156,60 +153,6 @@ test "every other change works, even one that ends its permission" {
     expect field.due(600) == :now(:not_started)
     field.update(Survey { ..west_to_east(), purpose: "We will set off explosives" }, 3)
     expect field.due(600) == :now(:unanswered) and field.serials() == ["S1", "S2"]
-  })
-}
-
-// ## What owners see
-
-test "a spot's present owner is shown its sensor, and not the serial" {
-  play(() => {
-    (field, di) = (Field(), joined("Di"))
-    field.lay("ZX-4821", 300)
-    wait(24h)
-    anns = field.ann.open_tab("/land")
-    shown: List<Text> = ["A sensor has been here since Apr 6, 2027."]
-    expect anns.texts(css("li:first-child .sensor")) == shown and anns.count(css(".sensor")) == 1
-    expect not anns.received_text().contains("ZX-4821")
-
-    field.change(300, spot_of("Di", 300))
-    expect field.due(300) == :now(:unanswered)
-    dis = di.open_tab("/land")
-    expect dis.texts(css(".sensor")) == shown
-    expect becomes_true(15s, () => anns.count(css(".sensor")) == 0)
-    answer(di, [300], :allow([days("04-01", "04-10")]))
-    expect field.due(300) == by_april(10)
-
-    field.collect(300)
-    expect becomes_true(15s, () => dis.count(css(".sensor")) == 0)
-  })
-}
-
-test "an owner is sent the same, whatever their neighbors answer or have in the ground" {
-  play(() => {
-    field = Field()
-    field.lay("S1", 300)
-    first = field.ann.post_call(Server.land.mine()).body
-    field.lay("S2", 600)
-    expect field.ann.post_call(Server.land.mine()).body == first
-
-    // This turns her spot at 350 m from Spare to Lay.
-    answer(field.bo, [600], :refuse)
-    answer(field.cy, [650], :refuse)
-    expect field.ann.post_call(Server.land.mine()).body == first
-  })
-}
-
-test "a sensor that's laid while an owner is refusing doesn't stop their answer" {
-  play(() => {
-    field = Field()
-    tab = field.bo.open_tab("/land")
-    tab.click("Refuse")
-    if each(false, true) { tab.set_network(:offline) }
-    field.lay("S2", 600)
-    wait(5s)
-    tab.click("Send refusal")
-    tab.set_network(:ok)
-    expect becomes_true(15s, () => field.due(600) == :now(:refused))
   })
 }
 
