@@ -1,7 +1,7 @@
 // Scenes get their users from `joined`, `signed_in` and `join_by_form`, and from people.tests.
-import test_tabs { BrowserTab, open_tab }
+import test_tabs { BrowserTab, open_blank_tab, open_tab }
 import server/scenarios {
-  Checkpoint, Reply, TestClient, anonymous, as_user, becomes_true, checkpoint, last_as_reply,
+  Checkpoint, Reply, TestClient, anonymous, as_user, becomes_true, checkpoint, last_as_reply, wait,
 }
 import ./main { play }
 import ./people { invited }
@@ -57,6 +57,18 @@ pub fn sign_in_by_form(tab: BrowserTab, name: Str, password: Str) {
   tab.click("Sign in")
 }
 
+// Signs in from a browser that's set to this kind of Spanish, such as "es-CL".
+pub fn tab_in(language: Str, name: Str) -> BrowserTab {
+  tab = open_blank_tab(browser: name)
+  tab.set_language(language)
+  tab.set_time_zone("America/Santiago")
+  tab.visit("/")
+  tab.type("Correo", email_of(name))
+  tab.type("Contraseña", "a-password")
+  tab.click("Ingresar")
+  tab
+}
+
 test "signing in takes the right password, which its owner can change" with scenarios, test_tabs {
   play(() => {
     (_, tab) = (joined("ann"), open_tab("/"))
@@ -79,5 +91,28 @@ test "nobody joins without the code that was mailed to their address" with scena
     refusal = if anyone_may_join { "That code is wrong" } else { "You need an invitation" }
     expect post_join("bo", code).contains(refusal)
     expect anonymous().send(Server.account.sign_in("bo@example.com", "a-password")) fails _
+  })
+}
+
+test "someone who asks to join is mailed a code, and what to do with it in both languages"
+    with scenarios {
+  play(() => {
+    since = checkpoint()
+    _ = post_join("Di", none)
+    wait(10m)
+    [sent] = since.outgoing_calls("MAIL") else never
+    expect sent.header("from") == "app@example.com" and sent.header("to") == "di@example.com"
+    expect sent.header("subject") == "Su código / Your code to join"
+    lines = last_as_reply(since.outgoing_calls("MAIL")).body.lines()
+    expect lines[1..] == [
+      "",
+      "Ingrese este código dentro de una hora.",
+      "Enter that code within an hour.",
+      "",
+      "Si no esperaba este correo, ignórelo.",
+      "If you didn't expect it, ignore it.",
+    ]
+    _ = post_join("Di", Text(lines[0]))
+    expect signed_in("Di").send(Server.account.my_name()) == "Di"
   })
 }

@@ -1,8 +1,9 @@
 // What the crew is shown, and what they record from the page. field_work.tests has the line.
+import csv
 import test_tabs { BrowserTab, css }
 import server/scenarios { becomes_true, wait }
 import ../share/period { days }
-import ./account { signed_in }
+import ./account { signed_in, tab_in }
 import ./field_work { Field, answer, download, field_sheet, verdict }
 import ./main { play }
 import ./samples { add_valley, all_april, spot_of }
@@ -133,6 +134,19 @@ test "the drawing marks the sensors, and the list of surveys counts them" {
 
     tab.click("Surveys")
     expect tab.texts(css(".sensors .badge")) == ["2 sensors in the ground", "1 to collect now"]
+  })
+}
+
+test "a trial changes the verdict and the pins, but not the heading or a spot's details" {
+  play(() => {
+    field = Field()
+    field.lay("S2", 600)
+    tab = field.open()
+    tab.type("What if we start on", "2027-06-01")
+    expect verdict(tab) == "Blocked in 1 place"
+    expect tab.is_visible("Apr 5 – Apr 18, 2027 · 1,000 m long · gaps of up to 400 m")
+    tab.click("600 m · Bo · Other dates · S2 · {by_18th}")
+    expect tab.texts(css("dialog dd"))[1..4] == ["Usable", "S2, since Apr 6, 2027", by_18th]
   })
 }
 
@@ -379,6 +393,26 @@ test "the log has every laying, oldest first, as it was at the time" {
     expect tab.has_text(css("dialog"), "The sensor log goes too")
     tab.click("Delete")
     expect tab.has_text(css("body"), "First collect S3 (300 m), S1 (350 m).")
+  })
+}
+
+test "in Chile, both sheets have semicolons, and keep a serial's zeros" {
+  play(() => {
+    field = Field()
+    field.lay("007", 600)
+    tab = tab_in("es-CL", "Ines")
+    tab.visit("/surveys/{field.id}")
+    tab.click("Registro de sensores")
+    tab.click("Hoja de terreno")
+    [log, sheet] = tab.downloads() else never
+    expect log.name == "Aconcagua crossing Registro de sensores.csv"
+    expect log.body.starts_with("\u{feff}") and sheet.body.starts_with("\u{feff}")
+    expect csv.rows(log.text(), ';')[1..]
+      == [["'007", "600", "A field", "Bo", "Ines", "2027-04-06 05:00", "", ""]]
+
+    [headings, _, _, at_600, _] = csv.rows(sheet.text(), ';') else never
+    expect at_600[headings.find("Número de serie") else never] == "'007"
+    expect at_600[headings.find("Distancia (m)") else never] == "600"
   })
 }
 

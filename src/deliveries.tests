@@ -9,7 +9,7 @@ import ./main { play }
 import ./owners
 import ./pasting
 import ./reset
-import ./samples { add_valley, spot_of, spots_in }
+import ./samples { add_valley, all_april, spot_of, spots_in }
 
 with scenarios, test_tabs
 
@@ -61,6 +61,21 @@ test "a rejected email shows in its owner's row, until another one is delivered"
     field.email_owner(100)
     wait(1m)
     expect undelivered(field).is_empty()
+  })
+}
+
+test "a rejected email still shows after its owner has signed in and answered" {
+  play(() => {
+    field = Field()
+    set_peer("smtp", rejecting)
+    field.add(spot_of("Ann", 100))
+    field.email_owner(100)
+    wait(1m)
+    set_peer("smtp", :ok)
+    answer(signed_in("Ann"), [100], all_april())
+    wait(24h * 2)
+    tab = field.open("owners")
+    expect rows_saying(tab) == ["Ann"] and rows_saying(tab, "Send email").is_empty()
   })
 }
 

@@ -174,6 +174,32 @@ test "a new address keeps its first row's name, and a bad one is refused by row"
   })
 }
 
+test "of two faults in a paste, the one that's checked first is reported" with scenarios {
+  play(() => {
+    field = Field()
+    for (rows, refusal) in [
+      (
+        "100,Well,,di@example.com\n200,Barn,Bo,ann@example.com",
+        "di@example.com is new here, so give their name too.",
+      ),
+      (
+        "100,Well,Bo,ann@example.com\nfar,Barn,Bo,bo@example.com",
+        "Row 2 needs a distance in whole meters, such as 1200.",
+      ),
+      ("1200,Well,Di,di@", "Row 1 has “di@”, which isn't an email address."),
+      ("1200,Well,,di@example.com", "1200 m is past the end of the line, which is 1000 m long."),
+      ("600,Well,,di@example.com", "Two spots can't both be at 600 m."),
+      ("600,Well,Di,", "Row 1 needs an email address."),
+    ] {
+      expect field.paste([rows]) fails e and e.message == refusal
+    }
+
+    expect field.paste(["1200,Well,Bo,ann@example.com"]) fails e
+      and e.message.starts_with("Row 1 has the name “Bo”")
+    expect field.line().spots.size == 4
+  })
+}
+
 test "of two pastes at once that give a new address different names, just one is added" (
   delays: Delays,
 ) with scenarios {

@@ -153,6 +153,23 @@ test "a refused spot can go to another owner, and the researchers still see the 
   })
 }
 
+test "a spot's details name each owner who has refused it, with the oldest first" {
+  play(() => {
+    field = Field()
+    answer(field.bo, [600], :refuse)
+    field.change(600, spot_of("Ann", 600))
+    wait(24h)
+    answer(field.ann, [600], :refuse)
+    field.change(600, spot_of("Cy", 600))
+    tab = field.open()
+    tab.click("600 m · Cy · Unanswered")
+    expect tab.texts(css("dialog dt")).last() == "Refused earlier by"
+    refusals = copy tab.texts(css("dialog dd")).last() else never
+    [first, second] = refusals.split_text("; ").list() else never
+    expect first.starts_with("Bo, on Apr 6, 2027") and second.starts_with("Ann, on Apr 7, 2027")
+  })
+}
+
 test "a spot that's refused as a researcher takes it for themselves is never both" (
   delays: Delays,
 ) {

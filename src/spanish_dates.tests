@@ -1,25 +1,13 @@
 // How dates are written in each country's Spanish. field_work.tests has the line.
-import test_tabs { BrowserTab, css, open_blank_tab }
+import test_tabs { css }
 import server/scenarios { checkpoint, wait }
 import ../share/period { days }
-import ./account { email_of }
+import ./account { tab_in }
 import ./field_work { Field, answer }
 import ./main { play }
 import ./samples { spot_of }
 
 with scenarios, test_tabs
-
-// Signs in from a browser that's set to this language.
-fn tab_in(language: Str, name: Str) -> BrowserTab {
-  tab = open_blank_tab(browser: name)
-  tab.set_language(language)
-  tab.set_time_zone("America/Santiago")
-  tab.visit("/")
-  tab.type("Correo", email_of(name))
-  tab.type("Contraseña", "a-password")
-  tab.click("Ingresar")
-  tab
-}
 
 test "in Chilean Spanish, both ends of a range have the month's name" {
   play(() => {

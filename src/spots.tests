@@ -54,6 +54,12 @@ test "a spot that can't be added is explained, and nobody is invited for it" {
         "bo@example.com is new here, so give their name too.",
       ),
       (SpotDetails { ..spot_of("bo", 5), owner_email: "bo" }, "“bo” isn't an email address."),
+
+      // Unlike a paste, the form reports the distance before the address.
+      (
+        SpotDetails { ..spot_of("bo", 400), owner_email: "bo" },
+        "Two spots can't both be at 400 m.",
+      ),
     )
     expect admin.send(Server.spots.add(id, details)) fails e and e.message == reason
     expect admin.send(Server.people.list()).size == 2

@@ -85,6 +85,24 @@ test "permissions only end if the researcher was told how many, whatever dates a
   })
 }
 
+test "an edit is saved if the last permission is refused while the researcher is being asked" {
+  play(() => {
+    field = Field()
+    answer(field.ann, [300, 350], :refuse)
+    answer(field.cy, [650], :refuse)
+    tab = field.open()
+    edit_survey(tab, "What owners should know", "We come by truck")
+    expect tab.is_visible("End 1 permission?")
+
+    answer(field.bo, [600], :refuse)
+    wait(5s)
+    tab.click("Save and end it")
+    expect field.line().summary.survey.purpose == "We come by truck"
+    expect tab.count(css("dialog")) == 0
+    expect field.standings() == [:refused, :refused, :refused, :refused]
+  })
+}
+
 test "an answer from a page that showed the old words isn't saved, and the new ones are shown" {
   set_time_limit(2m)
   (changed, new_words) = each(
