@@ -1,63 +1,41 @@
 // The mail that shows that an address is someone's: a code to join, and a link to choose a
 // password. The server doesn't know which language someone reads, so each is in both.
-import calls
-import logging
 import smtp
 import server/email_codes
-import server/jobs
-import server/mail
 import server/members
 import server/password_reset
 import ./deliveries
 import ./mail_settings { Mailer }
+import ./state { database }
 
-// Keeps someone from waiting for a mail that can't come.
-pub fn check_can_send() {
-  _ = read_settings() catch _ { fail calls.forbidden("This site can't send email yet.") }
-}
-
-fn read_settings() -> (Mailer, Href) { (mail_settings.mailer(), mail_settings.site_url()) }
-
-// Sends the codes to join until the server stops. `send_links` logs what's wrong with the settings.
-pub fn send_codes<D: email_codes.Database>(database: D) {
-  (mailer, _) = read_settings() catch _ { return }
+// Sends the codes to join until the server stops.
+pub fn send_codes(mailer: Mailer) {
   email_codes.send_codes(database, (address, code) => send_code(mailer, address, code))
 }
 
 // If this fails, it's called again later.
 fn send_code(mailer: Mailer, address: smtp.Address, code: Str) {
-  message = smtp.Mail {
-    sender: smtp.Mailbox { name: "", address: mailer.sender },
-    to: [smtp.Mailbox { name: "", address }],
-    subject: "Su código / Your code to join",
-    text: "{code}\n\nIngrese este código dentro de una hora.\nEnter that code within an hour.\n\n{closing}",
-  }
-
-  with mail.Transport = mailer.relay { jobs.require_sent(mail.try_send("", message)) }
+  text: Text = "{code}\n\n{about_code}\n\n{closing}"
+  mailer.send_from_job(address.as_str(), "Su código / Your code to join", text)
 }
 
 // Sends the links to choose a password until the server stops.
-pub fn send_links<D: members.Database>(database: D) {
-  (mailer, site_url) = read_settings() catch e {
-    logging.warn("nobody can join, be invited or reset a password, since mail can't be sent: {e}")
-    return
-  }
-
+pub fn send_links(mailer: Mailer) {
   password_reset.send_codes(
     database,
-    (member, code) => send_link(mailer, site_url, member, code),
+    (member, code) => send_link(mailer, member, code),
     goes_to_name: true,
   )
 }
 
 // If this fails, it's called again later, with a new code.
-fn send_link(mailer: Mailer, site_url: Href, member: members.Member, code: Str) {
+fn send_link(mailer: Mailer, member: members.Member, code: Str) {
   if member.invited {
     subject = "Permisos para un estudio sísmico / Permissions for an earthquake survey"
-    deliveries.send(mailer, member, subject, link_text(site_url, code, about_invitation))
+    deliveries.send(mailer, member, subject, link_text(mailer.site_url, code, about_invitation))
   } else {
     subject = "Cambie su contraseña / Reset your password"
-    mailer.send_from_job(member.name, subject, link_text(site_url, code, about_reset))
+    mailer.send_from_job(member.name, subject, link_text(mailer.site_url, code, about_reset))
   }
 }
 
@@ -66,6 +44,11 @@ fn link_text(site_url: Href, code: Str, about: Str) -> Text {
   link: Href = "{site_url}/reset#{code}"
   "{about}\n\n{link}\n\n{closing}"
 }
+
+const about_code = """
+  Ingrese este código dentro de una hora.
+  Enter that code within an hour.
+  """
 
 const about_invitation = """
   Un equipo que estudia los sismos le invita a Permisos en la Línea, donde cada propietario decide si se pueden instalar sensores en su terreno, y cuándo. Para elegir una contraseña, abra este enlace dentro de una semana.

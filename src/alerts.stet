@@ -1,5 +1,6 @@
-// The mail that tells researchers when an owner's answer means collecting a sensor sooner. It's
-// queued in the change that saves the answer, which therefore never waits for the relay.
+// The mail that tells researchers when an owner refuses a spot that has a sensor, or leaves the
+// sensor less time. It's queued in the change that saves the answer, which therefore never waits
+// for the relay.
 import json { Json }
 import time { Date }
 import server/jobs
@@ -13,7 +14,8 @@ import ./mail_settings { Mailer }
 import ./roles { Role }
 import ./state { database, Position, State }
 
-// The sensors in one survey whose time has been cut short. It has no room for the owner's note.
+// The sensors in one survey that an answer has refused or made due sooner. It has no room for the
+// owner's note.
 data Notice { survey_id: Text, survey_name: Text, distances: List<Int> }
 
 Notice is Json { is_saved = true }
@@ -31,7 +33,7 @@ Alerts is jobs.Queue {
 
 // `answered` has the spots as they were before `given` replaced their answers.
 pub fn queue_if_needed(db: State, edit tx: Tx, answered: [OwnSpot], given: Answer, today: Date) {
-  positions = answered.filter_map(spot => cut_short(db, spot, given, today))
+  positions = answered.filter_map(spot => position_to_report(db, spot, given, today))
   if positions.is_empty() { return }
   notices = positions.sorted().group_by(it => it.0).map((survey_id, group) => Notice {
     survey_id,
@@ -44,8 +46,9 @@ pub fn queue_if_needed(db: State, edit tx: Tx, answered: [OwnSpot], given: Answe
   }
 }
 
-// Where the spot is, if it has a sensor that the new answer refuses or makes due sooner.
-fn cut_short(db: State, spot: OwnSpot, given: Answer, today: Date) -> Position? {
+// Where the spot is, if it has a sensor that the new answer makes due sooner, or newly refuses. A
+// refusal is reported even if it shortens nothing, since the sensor is due now already.
+fn position_to_report(db: State, spot: OwnSpot, given: Answer, today: Date) -> Position? {
   // No new refusal under a sensor goes unheard, whatever the dates.
   spec is_new_refusal = given.decision is :refuse and spot.answer?.decision is not some(:refuse)
   claim if is_new_refusal and site_of_sensor(db, spot.id) is some((position, _)) {
@@ -77,24 +80,23 @@ fn should_hear(member: Member) -> Bool {
   member.role >= Role.researcher.rank() and not member.disabled and not member.invited
 }
 
-// Runs until the server stops. account_mail.send_links logs what's wrong with the settings.
-pub fn send_queued() {
-  (mailer, site_url) = (mail_settings.mailer(), mail_settings.site_url()) catch _ { return }
+// Runs until the server stops.
+pub fn send_queued(mailer: Mailer) {
   Alerts {}.run_calls(
     database,
     :one_peer,
-    job => send(mailer, site_url, job.value, job.idempotency_key),
+    job => send(mailer, job.value, job.idempotency_key),
     options: jobs.Options { give_up: :not_ever },
   )
 }
 
-fn send(mailer: Mailer, site_url: Href, alert: Alert, key: Str) {
+fn send(mailer: Mailer, alert: Alert, key: Str) {
   // They may have been demoted while this waited, and a landowner mustn't hear of a neighbor.
   reader = database.members().get(alert.reader_id) else return
   if not should_hear(reader) { return }
 
   subject = "Hay que retirar sensores antes / Sensors have to be collected sooner"
-  mailer.send_from_job(reader.name, subject, text_for(alert.notices, site_url), key: key)
+  mailer.send_from_job(reader.name, subject, text_for(alert.notices, mailer.site_url), key: key)
 }
 
 // The server doesn't know which language someone reads, so the mail has both.

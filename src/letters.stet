@@ -58,13 +58,12 @@ pub fn queue(edit tx: Tx, survey_id: Str, owner_id: Str) {
   Letters {}.add(edit tx, addressee, Letter { survey_id, owner_id })
 }
 
-// Runs until the server stops. account_mail.send_links logs what's wrong with the settings.
-pub fn send_queued() {
-  (mailer, site_url) = (mail_settings.mailer(), mail_settings.site_url()) catch _ { return }
-  Letters {}.run_calls(database, :one_peer, job => send(mailer, site_url, job.value))
+// Runs until the server stops.
+pub fn send_queued(mailer: Mailer) {
+  Letters {}.run_calls(database, :one_peer, job => send(mailer, job.value))
 }
 
-fn send(mailer: Mailer, site_url: Href, letter: Letter) {
+fn send(mailer: Mailer, letter: Letter) {
   db = database.state()
   survey = db.surveys.get(letter.survey_id) else return
   owner = database.members().get(letter.owner_id) else return
@@ -74,7 +73,7 @@ fn send(mailer: Mailer, site_url: Href, letter: Letter) {
   if reason_not_to_send(owner, survey, standings, Clock.now()) is not none { return }
 
   subject = "¿Podemos instalar sensores en su terreno? / May we place sensors on your land?"
-  deliveries.send(mailer, owner, subject, text_for(survey, site_url))
+  deliveries.send(mailer, owner, subject, text_for(survey, mailer.site_url))
 }
 
 // A job has no user to pass to access.open_answer, so this reads as the owner whom it's writing to.

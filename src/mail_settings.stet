@@ -4,27 +4,42 @@
 //   set it to log. `stet run` does that by itself if none of these is set.
 // - SMTP_LOGIN: user:password@HOST, if the relay needs a login.
 // - MAIL_FROM: the sender's address.
-// - SITE_URL: where links lead, if a mail has any, such as https://app.example.com. To use it in
-//   place of HOSTS as well, pass it as `public_url` in `http.Config`.
+// - SITE_URL: where a mail's links lead, such as https://app.example.com.
 //
-// To have the server refuse to start without them, call `mailer` in main too.
+// If they're incomplete, the server still starts, so that owners can answer. It sends no mail at
+// all, and what's queued waits for a start that has them.
+import calls
 import error
+import logging
 import settings
 import smtp
 import web
 import server/jobs
 import server/mail
 
-pub type Mailer { pub readonly relay: mail.Relay, pub readonly sender: smtp.Address }
+pub type Mailer { relay: mail.Relay, sender: smtp.Address, pub readonly site_url: Href }
+
+// The one Mailer for all the jobs that send mail, or none, with a warning that says what's wrong.
+pub fn mailer_for_jobs() -> Mailer? {
+  read_settings() catch e {
+    logging.warn("nobody can join, be invited or reset a password, since mail can't be sent: {e}")
+    none
+  }
+}
+
+// Keeps someone from waiting for a mail that can't come.
+pub fn check_can_send() {
+  _ = read_settings() catch _ { fail calls.forbidden("This site can't send email yet.") }
+}
 
 // Fails if a setting is missing or wrong, with a message that names it.
-pub fn mailer() -> Mailer {
+fn read_settings() -> Mailer {
   relay = relay_from_settings()
   sender = Env.get("MAIL_FROM") else if prints_mail() { "app@example.com" } else { "" }
   address = smtp.Address.parse(sender)
     else fail error.new(500, "mail: set MAIL_FROM to the sender's address, such as app@example.com")
 
-  Mailer { relay, sender: address }
+  Mailer { relay, sender: address, site_url: site_url_from_settings() }
 }
 
 // If this fails, its job is tried again. Only pass a `key` if every try sends the same mail.
@@ -40,8 +55,7 @@ pub fn Mailer.send_from_job(self, to: Str, subject: Str, text: Str, key: Str = "
   with mail.Transport = @relay { jobs.require_sent(mail.try_send(key, message)) }
 }
 
-// Start a link with this, as in "{site_url}/items/{id}", which escapes the values.
-pub fn site_url() -> Href {
+fn site_url_from_settings() -> Href {
   url = settings.url("SITE_URL") catch invalid { fail error.other("mail: {invalid}") }
   if url is some(public_url) { return "{public_url}" }
   if not prints_mail() {

@@ -16,6 +16,7 @@ import ./access
 import ./alerts
 import ./land
 import ./letters
+import ./mail_settings
 import ./people
 import ./routes
 import ./state { database }
@@ -41,6 +42,7 @@ fn main() {
     // After a deploy, a returning visitor then downloads only what has changed in the scripts.
     earlier_pages.remember(edit page, database.upload_folder().path)
     people.add_first_admin()
+    mailer = mail_settings.mailer_for_jobs()
 
     // Up to four cores serve requests. They share what's provided above, and each has its own
     // copy of anything that's created inside this call (stet doc SERVICE.cores).
@@ -54,6 +56,7 @@ fn main() {
         store: database.upkeep(),
         router => {
           routes.add(edit router)
+          if mailer is some(ready) { routes.add_mail_jobs(edit router, ready) }
 
           router.public_page("GET /*", page)
           router.health("/healthz", () => true)

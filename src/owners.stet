@@ -7,8 +7,8 @@ import ../share/spot { LineSpot }
 import ../share/survey { Survey }
 import ./access
 import ./account
-import ./account_mail
 import ./letters
+import ./mail_settings
 import ./state { database, State }
 
 pub data Owner {
@@ -77,7 +77,7 @@ fn reason_not_to_ask(
 }
 
 export mutation ask(_: Staff, survey_id: Text, owner_id: Text) -> After<Asking, ()> {
-  account_mail.check_can_send()
+  mail_settings.check_can_send()
   After(Asking { survey_id, owner_id })
 }
 

@@ -9,13 +9,13 @@ import server/members { Members }
 import ../share/spot { Place }
 import ../share/survey { Distance, Name }
 import ./account
-import ./account_mail
+import ./mail_settings
 import ./spots { SpotDetails }
 import ./state { State }
 
 // Adds every row or none, and returns how many.
 export mutation add_spots(_: Staff, survey_id: Text, rows: Text) -> After<Paste, Int> {
-  account_mail.check_can_send()
+  mail_settings.check_can_send()
   After(Paste { survey_id, rows: read_rows(rows) })
 }
 

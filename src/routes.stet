@@ -1,4 +1,4 @@
-// The server's routes.
+// The server's routes, and its background jobs.
 import server/backend
 import server/http
 import ./account
@@ -6,6 +6,7 @@ import ./account_mail
 import ./alerts
 import ./land
 import ./letters
+import ./mail_settings { Mailer }
 import ./owners
 import ./pasting
 import ./people
@@ -34,10 +35,16 @@ pub fn add(edit router: backend.Router) {
   spots.add_routes(edit router)
   surveys.add_routes(edit router)
   backend.add_sign_out(edit router, database)
-  router.background(() => account_mail.send_codes(database))
-  router.background(() => account_mail.send_links(database))
-  router.background(() => letters.send_queued())
-  router.background(() => alerts.send_queued())
+}
+
+// Each job has a task of its own, so one that's stopped is restarted without the others.
+pub fn add_mail_jobs(edit router: backend.Router, mailer: Mailer) {
+  from mailer
+
+  router.background(() => account_mail.send_codes(mailer))
+  router.background(() => account_mail.send_links(mailer))
+  router.background(() => letters.send_queued(mailer))
+  router.background(() => alerts.send_queued(mailer))
 }
 
 // Says who sent each request.

@@ -7,7 +7,7 @@ import server/backend { After, Staff, Tx }
 import ../share/spot { LineSpot, Place }
 import ../share/survey { Distance, Name }
 import ./access
-import ./account_mail
+import ./mail_settings
 import ./people
 import ./sensors
 import ./state { Spot, State }
@@ -21,7 +21,7 @@ pub data SpotDetails {
 }
 
 export mutation add(_: Staff, survey_id: Text, details: SpotDetails) -> After<Addition, Int> {
-  account_mail.check_can_send()
+  mail_settings.check_can_send()
   After(Addition { survey_id, details })
 }
 
@@ -63,7 +63,7 @@ export mutation change(
   seen: Seen<LineSpot>,
   details: SpotDetails,
 ) -> After<Revision, ()> {
-  account_mail.check_can_send()
+  mail_settings.check_can_send()
   After(Revision { seen, details })
 }
 
