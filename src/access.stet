@@ -11,7 +11,7 @@ import ../share/spot { LineSpot, Refusal }
 import ../share/survey { Survey, Terms }
 import ./account
 import ./roles { Role }
-import ./state { Laying, PastLaying, Spot, State, Visit }
+import ./state { Laying, LogKey, PastLaying, Spot, State, Visit }
 
 // This is the only way for a call to look inside a saved answer, as main.stet claims.
 pub fn open_answer(user: User, stored: Private<Answer>) -> Answer? {
@@ -84,12 +84,12 @@ pub fn own_past_days(db: State, user_id: Str, spot_id: Str) -> List<(Date, Date)
   rows.map(((_, row)) => (row.laying.laid.day, row.collected.day)).reversed()
 }
 
-fn rows_logged_at(db: State, spot: Spot) -> List<((Text, Text), PastLaying)> {
+fn rows_logged_at(db: State, spot: Spot) -> List<(LogKey, PastLaying)> {
   claim every (key, row) in result {
     identical(db.past_layings.row(key), some(row)) and is_logged_at(spot, key, row)
   }
 
-  claim every key: (Text, Text) {
+  claim every key: LogKey {
     result.map(it => it.0).has(key)
       == (db.past_layings.row(key) is some(row) and is_logged_at(spot, key, row))
   }
@@ -106,8 +106,11 @@ pub spec fn logged_days(db: State, spot: Spot) -> List<(Date, Date)> {
     .map(((_, row)) => (row.laying.laid.day, row.collected.day))
 }
 
-spec fn is_logged_at(spot: Spot, key: (Text, Text), row: PastLaying) -> Bool {
-  key.0 == spot.survey_id and row.laying.distance == spot.distance and row.owner_id == spot.owner_id
+spec fn is_logged_at(spot: Spot, key: LogKey, row: PastLaying) -> Bool {
+  (survey_id, _) = key
+  survey_id == spot.survey_id
+    and row.laying.distance == spot.distance
+    and row.owner_id == spot.owner_id
 }
 
 // A survey, and the spots in it that one person owns.

@@ -35,10 +35,11 @@ Alerts is jobs.Queue {
 pub fn queue_if_needed(db: State, edit tx: Tx, answered: [OwnSpot], given: Answer, today: Date) {
   positions = answered.filter_map(spot => position_to_report(db, spot, given, today))
   if positions.is_empty() { return }
-  notices = positions.sorted().group_by(it => it.0).map((survey_id, group) => Notice {
+  by_survey = positions.sorted().group_by(((survey_id, _)) => survey_id)
+  notices = by_survey.map((survey_id, group) => Notice {
     survey_id,
     survey_name: db.surveys.get(survey_id)?.name else panic("a spot's survey exists"),
-    distances: group.map(it => it.1),
+    distances: group.map(((_, distance)) => distance),
   })
 
   for reader in tx.members.list().items.filter(should_hear) {
@@ -63,9 +64,10 @@ fn position_to_report(db: State, spot: OwnSpot, given: Answer, today: Date) -> P
     none => result is none
   }
 
-  position = (try db.spots.get(spot.id)).position()
+  listed = try db.spots.get(spot.id)
+  position = listed.position()
   if not db.sensors.has(position) { return none }
-  period = (try db.surveys.get(position.0)).period
+  period = (try db.surveys.get(listed.survey_id)).period
   if given.decision is :refuse and spot.answer?.decision is not some(:refuse) { return position }
 
   // Until the survey starts, every sensor is due now, whatever the answer.

@@ -103,7 +103,7 @@ export mutation collect(
   position: Position = (survey_id, seen.value.distance)
   laying = db.sensors.get(position) else fail already_collected()
   if laying.id != seen.value.id { fail already_collected() }
-  if laying.distance != position.1 { panic("a sensor is saved under its own distance") }
+  if laying.distance != seen.value.distance { panic("a sensor is saved under its own distance") }
   (_, spot) = db.spots.find(it => it.position, position) else panic("a sensor is at a spot")
   logged = PastLaying { laying, collected: visit(db, tx), owner_id: spot.owner_id }
   db.past_layings.insert((survey_id, laying.id), logged)
