@@ -1,26 +1,30 @@
 // Adding many spots at once, from rows that are pasted out of a spreadsheet.
 import calls
 import csv
-import email { Email }
 import text_search
 import unicode
 import server/backend { After, Staff, Tx }
-import server/members { Members }
 import ../share/spot { Place }
 import ../share/survey { Distance, Name }
 import ./account
 import ./mail_settings
-import ./spots { SpotDetails }
+import ./people { Addressee }
+import ./spots { Listing }
 import ./state { State }
 
-// Adds every row or none, and returns how many.
+// Adds every row or none, and returns how many. Only the first fault is reported, in this order:
+// 1. `read_rows` goes through all the rows, for a stray quotation mark, four cells, a distance and
+//    a place.
+// 2. Each row in turn is then checked by `check_name_and_address`, and added by `spots.insert`.
+//    That refuses a distance that's past the end or taken, then a new owner with no name, and last
+//    a researcher's own spot where someone else has refused.
 export mutation add_spots(_: Staff, survey_id: Text, rows: Text) -> After<Paste, Int> {
   mail_settings.check_can_send()
   After(Paste { survey_id, rows: read_rows(rows) })
 }
 
-// `name` is as it was pasted, since `details` leaves out one that's too long for an account.
-data Row { number: Text, name: Text, details: SpotDetails }
+// `name` may be blank, or too long for an account.
+data Row { number: Int, distance: Distance, place: Place, name: Text, email: Text }
 
 data Paste { survey_id: Text, rows: List<Row> }
 
@@ -29,33 +33,39 @@ Paste is backend.Change {
     addition_id = tx.new_id()
     for row in @rows {
       // An earlier row's new owner has an account by now.
-      check_owner(db, tx.members, row)
-      spots.insert(staff, edit db, edit tx, addition_id, @survey_id, row.details)
+      owner = people.look_up(tx.members, row.email, Name.of(row.name))
+      check_name_and_address(db, row, owner)
+      listing = Listing { distance: row.distance, place: row.place, owner }
+      spots.insert(staff, edit db, edit tx, addition_id, @survey_id, listing)
     }
 
     @rows.size
   }
 }
 
-fn check_owner(db: State, accounts: Members, row: Row) {
-  address = row.details.owner_email
-  if accounts.by_name(address) is some(member) {
-    known = account.name_of(db, member.id)
-    if not row.name.is_empty() and plain_words(row.name) != plain_words(known) {
-      fail calls.invalid(
-        `Row {row} has the name “{name}”, but {email} belongs to “{known}”. Correct the row, or leave its name blank.`
-      )
-        .with_value("row", row.number)
-        .with_value("name", row.name)
-        .with_value("email", address)
-        .with_value("known", known)
+// Refuses a row whose address is nobody's, or belongs to someone with another name.
+fn check_name_and_address(db: State, row: Row, owner: Addressee) {
+  match owner {
+    :known(id) => {
+      known = account.name_of(db, id)
+      if not row.name.is_empty() and plain_words(row.name) != plain_words(known) {
+        fail calls.invalid(
+          `Row {row} has the name “{name}”, but {email} belongs to “{known}”. Correct the row, or leave its name blank.`
+        )
+          .with_value("row", "{row.number}")
+          .with_value("name", row.name)
+          .with_value("email", row.email)
+          .with_value("known", known)
+      }
     }
-  } else if address.is_empty() {
-    fail calls.invalid(`Row {row} needs an email address.`).with_value("row", row.number)
-  } else if Email.read(address) is none {
-    fail calls.invalid(`Row {row} has “{email}”, which isn't an email address.`)
-      .with_value("row", row.number)
+    :malformed("") =>
+      fail calls.invalid(`Row {row} needs an email address.`).with_value("row", "{row.number}")
+    :malformed(address) => fail calls.invalid(
+      `Row {row} has “{email}”, which isn't an email address.`
+    )
+      .with_value("row", "{row.number}")
       .with_value("email", address)
+    :new(_, _) => {}
   }
 }
 
@@ -65,9 +75,10 @@ fn plain_words(name: Str) -> Text { unicode.words(text_search.fold(name)).join("
 fn read_rows(text: Str) -> List<Row> {
   var listed = List<Row>(), is_first = true
   for index, line in text.lines() {
-    cells = split_cells(line, index + 1)
+    number = index + 1
+    cells = split_cells(line, number)
     if cells.all(cell => cell.is_empty()) { continue }
-    if not (is_first and is_heading(cells)) { listed.push(read_row(cells, "{index + 1}")) }
+    if not (is_first and is_heading(cells)) { listed.push(read_row(cells, number)) }
     is_first = false
   }
 
@@ -103,20 +114,19 @@ fn split_cells(line: Str, row: Int) -> List<Text> {
   parsed.flat_map(cells => cells.map(cell => Text(unicode.trim(cell))))
 }
 
-fn read_row(cells: [Text], row: Str) -> Row {
-  [meters, described, name, owner_email] = cells
+fn read_row(cells: [Text], row: Int) -> Row {
+  [meters, described, name, email] = cells
     else fail calls.invalid(`Row {row} needs four cells: distance, place, owner and email.`)
-      .with_value("row", row)
+      .with_value("row", "{row}")
 
   // 1.200 means different things in Spanish and in English, so it isn't guessed at.
   distance = Distance.of(meters.to_int() else -1)
     else fail calls.invalid(`Row {row} needs a distance in whole meters, such as 1200.`)
-      .with_value("row", row)
+      .with_value("row", "{row}")
 
   place = Place.of(described)
     else fail calls.invalid(`Row {row} needs a place, of up to 200 characters.`)
-      .with_value("row", row)
+      .with_value("row", "{row}")
 
-  details = SpotDetails { distance, place, owner_email, owner_name: Name.of(name) }
-  Row { number: row, name, details }
+  Row { number: row, distance, place, name, email }
 }

@@ -6,8 +6,16 @@ import ./main { play }
 import ./people
 import ./races { Delays, race }
 import ./samples { add_valley, spot_of, spots_in }
+import ./spots { SpotDetails }
 
-fn spots_read(text: Str) -> List<SpotDetails> { read_rows(text).map(row => row.details) }
+fn spots_read(text: Str) -> List<SpotDetails> {
+  read_rows(text).map(row => SpotDetails {
+    distance: row.distance,
+    place: row.place,
+    owner_email: row.email,
+    owner_name: Name.of(row.name),
+  })
+}
 
 test "rows may have tabs, commas or semicolons, a heading and blank lines" {
   text = each(

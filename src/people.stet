@@ -8,7 +8,7 @@ import calls
 import email { Email }
 import unicode
 import server/backend { After, Staff, Tx }
-import server/members
+import server/members { Members }
 import server/password_reset
 import ./access
 import ./account
@@ -71,31 +71,37 @@ Invitation is backend.Change {
   }
 }
 
-// Returns the id of whoever has this address. If nobody has, they're invited as a landowner.
-pub fn find_or_invite(
-  staff: Staff,
-  edit db: State,
-  edit tx: Tx,
-  email: Str,
-  name: UserName?,
-) -> Text {
-  // Nobody who has an account is turned away.
-  claim if (old tx).members.by_name(unicode.trim(email)) is some(known) {
-    succeeds and result == known.id
-  }
+// Whom a typed address stands for. Only someone who is new needs the name that was typed with it.
+pub type Addressee =
+  | known(id: Text)
+  | new(address: Text, name: UserName?)
+  | malformed(address: Text)
+
+pub fn look_up(accounts: Members, email: Str, name: UserName?) -> Addressee {
+  // Nobody who has an account is turned away, here or by `id_or_invite`.
+  claim if accounts.by_name(unicode.trim(email)) is some(member) { result == :known(member.id) }
 
   address = unicode.trim(email)
-  if tx.members.by_name(address) is some(member) { return member.id }
-  if Email.read(address) is none {
-    fail calls.invalid(`“{email}” isn't an email address.`).with_value("email", address)
-  }
+  if accounts.by_name(address) is some(member) { return :known(member.id) }
+  if Email.read(address) is none { :malformed(address) } else { :new(address, name) }
+}
 
-  new_name = name
-    else fail calls.invalid(`{email} is new here, so give their name too.`)
+// Returns their account's id. If they have none, they're invited as a landowner.
+pub fn id_or_invite(staff: Staff, edit db: State, edit tx: Tx, person: Addressee) -> Text {
+  claim if person is :known(id) { succeeds and result == id }
+
+  match person {
+    :known(id) => id
+    :malformed(address) =>
+      fail calls.invalid(`“{email}” isn't an email address.`).with_value("email", address)
+    :new(address, none) => fail calls.invalid(`{email} is new here, so give their name too.`)
       .with_value("email", address)
-  member = password_reset.invite(edit tx, address, members.as_staff(staff), database)
-  db.names.put(member.id, new_name)
-  member.id
+    :new(address, some(name)) => {
+      member = password_reset.invite(edit tx, address, members.as_staff(staff), database)
+      db.names.put(member.id, name)
+      member.id
+    }
+  }
 }
 
 // Removes someone who hasn't accepted, which ends their link and frees their address.

@@ -4,11 +4,12 @@ import calls { Seen }
 import codec
 import sha256
 import server/backend { After, Staff, Tx }
+import server/members { Members }
 import ../share/spot { LineSpot, Place }
 import ../share/survey { Distance, Name }
 import ./access
 import ./mail_settings
-import ./people
+import ./people { Addressee }
 import ./sensors
 import ./state { Spot, State }
 
@@ -18,6 +19,14 @@ pub data SpotDetails {
   place: Place,
   owner_email: Text,
   owner_name: Name? = none,
+}
+
+// A spot's details, once its owner's address has been looked up.
+pub data Listing { distance: Distance, place: Place, owner: Addressee }
+
+fn SpotDetails.listing(self, accounts: Members) -> Listing {
+  owner = people.look_up(accounts, @owner_email, @owner_name)
+  Listing { distance: @distance, place: @place, owner }
 }
 
 export mutation add(_: Staff, survey_id: Text, details: SpotDetails) -> After<Addition, Int> {
@@ -31,7 +40,8 @@ data Addition { survey_id: Text, details: SpotDetails }
 Addition is backend.Change {
   fn save(self, staff: Staff, edit db: State, edit tx: Tx) -> Int {
     addition_id = tx.new_id()
-    insert(staff, edit db, edit tx, addition_id, @survey_id, @details)
+    listing = @details.listing(tx.members)
+    insert(staff, edit db, edit tx, addition_id, @survey_id, listing)
     1
   }
 }
@@ -43,11 +53,11 @@ pub fn insert(
   edit tx: Tx,
   addition_id: Str,
   survey_id: Str,
-  details: SpotDetails,
+  listing: Listing,
 ) {
-  spot = prepare(staff, edit db, edit tx, none, survey_id, details)
+  spot = prepare(staff, edit db, edit tx, none, survey_id, listing)
   access.check_may_place(db, tx.user_id, spot)
-  db.add_spot(new_spot_id(addition_id, details.distance), spot)
+  db.add_spot(new_spot_id(addition_id, listing.distance), spot)
 }
 
 // Owners are sent their spots' ids, and those from `tx.new_id` count up, which would tell an owner
@@ -75,7 +85,8 @@ Revision is backend.Change {
     @seen.check_unchanged(access.line_spot(db, tx.members, staff, id))
     saved = access.spot(db, staff, id)
     if @details.distance != saved.distance { sensors.check_none_at(db, saved) }
-    spot = prepare(staff, edit db, edit tx, id, saved.survey_id, @details)
+    listing = @details.listing(tx.members)
+    spot = prepare(staff, edit db, edit tx, id, saved.survey_id, listing)
     db.change_spot(id, spot, access.is_refused(db, staff, id))
 
     // This comes last, so that it sees a refusal that has just been taken off the spot.
@@ -91,18 +102,19 @@ export mutation remove(staff: Staff, edit db: State, edit tx: Tx, seen: Seen<Lin
   db.remove_spot(id, access.is_refused(db, staff, id))
 }
 
-// Checks a spot's details, and finds or invites its owner. `id` is none for a new spot.
+// Checks a spot's distance and then its owner, who is invited if they're new. `id` is none for a
+// new spot.
 fn prepare(
   staff: Staff,
   edit db: State,
   edit tx: Tx,
   id: Str?,
   survey_id: Str,
-  details: SpotDetails,
+  listing: Listing,
 ) -> Spot {
-  check_position(staff, db, id, survey_id, details.distance)
-  owner_id = people.find_or_invite(staff, edit db, edit tx, details.owner_email, details.owner_name)
-  Spot { survey_id, distance: details.distance, place: details.place, owner_id }
+  check_position(staff, db, id, survey_id, listing.distance)
+  owner_id = people.id_or_invite(staff, edit db, edit tx, listing.owner)
+  Spot { survey_id, distance: listing.distance, place: listing.place, owner_id }
 }
 
 fn check_position(staff: Staff, db: State, id: Str?, survey_id: Str, distance: Distance) {
