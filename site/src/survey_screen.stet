@@ -1,12 +1,13 @@
 // One survey, as researchers see it.
 import messages
 import widgets/tabs
-import ../../share/laying { tasks_for }
+import ../../share/laying { Task, tasks_for }
+import ../../share/period { Period }
 import ../../share/plan { Plan }
 import ../../share/spot { LineSpot }
-import ../../share/survey { Survey }
-import ../../src/owners
-import ../../src/surveys
+import ../../share/survey { Distance, Survey }
+import ../../src/owners { Owner }
+import ../../src/surveys { Line, Summary }
 import ./dates_panel { DatesPanel }
 import ./field_sheet { FieldSheetButton }
 import ./gap_list { GapList }
@@ -42,68 +43,118 @@ Say is translated
 
 type Tab = gaps | spots | owners | dates | sensors
 
+// The line as it would be under the trial. A crew goes by `line` and `tasks`, and never by this.
+data Tried { survey: Survey, spots: List<LineSpot>, plan: Plan }
+
+type OpenDialog = new_spot(suggested: Int?) | details(spot_id: Text) | laying(LineSpot)
+
 view SurveyScreen(id: Text, edit tab: Tab = :gaps) at "/surveys/{id}" in Shell {
   live line = await Server.surveys.line(id)
   live landowners = await Server.owners.list(id)
-  live saved = @line.summary.survey
-  live tasks = tasks_for(@saved, @line.spots, @line.sensors, @line.today)
-  live due_now = @tasks.count((_, task) => task.is_urgent())
+  live survey = @line.summary.survey
+  live tasks = tasks_for(@survey, @line.spots, @line.sensors, @line.today)
 
-  // The drawing and the tabs follow the trial. The heading, the dialogs and the tasks don't.
   var trial = Trial {}
-  live survey = @trial.survey(@saved)
-  live spots = @trial.spots(@line.spots)
-  live plan = Plan(@survey, @spots)
+  live tried_survey = @trial.survey(@survey)
+  live tried_spots = @trial.spots(@line.spots)
+  live tried = Tried {
+    survey: @tried_survey,
+    spots: @tried_spots,
+    plan: Plan(@tried_survey, @tried_spots),
+  }
 
-  var open_id: Text? = none
-  var is_adding = false
-  var suggested_distance: Int? = none
-  var laying_at: LineSpot? = none
+  var open: OpenDialog? = none
 
   // Each one starts the table afresh, since a search, a sort or a later page could hide what's due.
   var jumps_to_sensors = 0
 
-  fn start_adding(distance: Int?) { (@is_adding, @suggested_distance) = (true, distance) }
-
   fn start_laying(spot_id: Str) {
-    (@open_id, @laying_at) = (none, @line.spots.first_where(it => it.id == spot_id))
+    @open = @line.spots.first_where(it => it.id == spot_id).map(spot => OpenDialog.laying(spot))
   }
 
   <title>{@survey.name}</title>
+  <Heading line={@line} landowners={@landowners} tasks={@tasks} on.add={@open = :new_spot(none)}/>
+  <LineCard
+    line={@line}
+    tasks={@tasks}
+    tried={@tried}
+    trial={edit @trial}
+    on.open={@open = :details(value)}
+    on.jump={@jumps_to_sensors += 1}
+  />
+  <TabBar line={@line} owner_count={@landowners.size} tried={@tried} tab={edit @tab}/>
+  <TabPanel
+    tab={@tab}
+    line={@line}
+    landowners={@landowners}
+    tasks={@tasks}
+    tried={@tried}
+    jumps_to_sensors={@jumps_to_sensors}
+    on.open={@open = :details(value)}
+    on.add={@open = :new_spot(value)}
+    on.lay={start_laying(value)}
+    on.try_dates={@trial.period = value}
+  />
+  <Dialogs
+    open={@open}
+    line={@line}
+    landowners={@landowners}
+    tasks={@tasks}
+    on.lay={start_laying(value)}
+    on.close={@open = none}
+  />
+}
+
+view Heading(line: Line, landowners: List<Owner>, tasks: Map<Distance, Task>, on.add) {
+  Summary { id, survey, .. } = line.summary
+
   <header>
-    <hgroup><h1>{@survey.name}</h1><p>{outline(@saved)}</p></hgroup>
+    <hgroup><h1>{survey.name}</h1><p>{outline(survey)}</p></hgroup>
     <div class="row">
       <SurveyButtons
-        summary={@line.summary}
-        spots={@line.spots}
-        has_sensors={not @line.sensors.is_empty()}
+        summary={line.summary}
+        spots={line.spots}
+        has_sensors={not line.sensors.is_empty()}
       />
-      <FieldSheetButton
-        survey={@saved}
-        spots={@line.spots}
-        landowners={@landowners}
-        tasks={@tasks}
-      />
-      <SensorLogButton survey_id={id} survey_name={@saved.name}/>
+      <FieldSheetButton survey={survey} spots={line.spots} landowners={landowners} tasks={tasks}/>
+      <SensorLogButton survey_id={id} survey_name={survey.name}/>
       <PasteButton survey_id={id}/>
-      <button class="primary" on.click={start_adding(none)}>{say(:add_spot)}</button>
+      <button class="primary" on.click={on.add()}>{say(:add_spot)}</button>
     </div>
   </header>
+}
+
+fn outline(survey: Survey) -> Text {
+  (length, limit) = (words.meters(survey.length), words.meters(survey.gap_limit))
+  say(:outline(words.dates(survey.period), length, limit))
+}
+
+// The verdict, the drawing and the trial. `on.open` gets a spot's id.
+view LineCard(
+  line: Line,
+  tasks: Map<Distance, Task>,
+  tried: Tried,
+  edit trial: Trial,
+  on.open: Text,
+  on.jump,
+) {
+  live due_now = tasks.count((_, task) => task.is_urgent())
+
   <div class="card stack">
-    if @spots.is_empty() {
+    if line.spots.is_empty() {
       <hgroup><h2>{say(:first_step)}</h2><p>{say(:first_step_help)}</p></hgroup>
     } else {
       <Verdict
-        survey={@survey}
-        plan={@plan}
-        today={@line.today}
-        is_trial={@trial.differs_from(@saved)}
+        survey={tried.survey}
+        plan={tried.plan}
+        today={line.today}
+        is_trial={@trial.differs_from(line.summary.survey)}
       >
         if @due_now > 0 {
           <a
             class="button danger"
-            href="/surveys/{id}?tab=sensors#sensors"
-            on.click={@jumps_to_sensors += 1}
+            href="/surveys/{line.summary.id}?tab=sensors#sensors"
+            on.click={on.jump()}
           >
             {say(:due_now(@due_now))}
           </a>
@@ -111,80 +162,122 @@ view SurveyScreen(id: Text, edit tab: Tab = :gaps) at "/surveys/{id}" in Shell {
       </Verdict>
     }
     <LineDrawing
-      survey={@survey}
-      spots={@spots}
-      plan={@plan}
-      tasks={@tasks}
-      on.open={@open_id = value}
+      survey={tried.survey}
+      spots={tried.spots}
+      plan={tried.plan}
+      tasks={tasks}
+      on.open={on.open(value)}
     />
-    <TrialFields trial={edit @trial} saved={@saved.period} spots={@line.spots}/>
-    <TrialNotice trial={edit @trial} summary={@line.summary}/>
+    <TrialFields trial={edit @trial} saved={line.summary.survey.period} spots={line.spots}/>
+    <TrialNotice trial={edit @trial} summary={line.summary}/>
   </div>
+}
+
+view TabBar(line: Line, owner_count: Int, tried: Tried, edit tab: Tab) {
   <tabs.Tabs
     id="survey"
-    aria-label={@survey.name}
+    aria-label={line.summary.survey.name}
     items={Tab.all}
     selected={@tab}
     on.select={@tab = value}
   >
     view label(item) {
       match item {
-        :gaps => "{say(:gaps(@plan.gaps.size))}"
-        :spots => "{say(:spots(@line.spots.size))}"
-        :owners => "{say(:owners(@landowners.size))}"
+        :gaps => "{say(:gaps(tried.plan.gaps.size))}"
+        :spots => "{say(:spots(line.spots.size))}"
+        :owners => "{say(:owners(owner_count))}"
         :dates => "{say(:dates)}"
         :sensors => "{say(:sensors)}"
       }
     }
   </tabs.Tabs>
+}
+
+// Every tab but Sensors follows the trial. `on.open` and `on.lay` get a spot's id, and `on.add` a
+// distance to suggest.
+view TabPanel(
+  tab: Tab,
+  line: Line,
+  landowners: List<Owner>,
+  tasks: Map<Distance, Task>,
+  tried: Tried,
+  jumps_to_sensors: Int,
+  on.open: Text,
+  on.add: Int,
+  on.lay: Text,
+  on.try_dates: Period,
+) {
+  id = line.summary.id
+
   <tabs.Panel id="survey" class="stack">
-    match @tab {
+    match tab {
       :gaps => <GapList
-        survey={@survey}
-        spots={@spots}
-        plan={@plan}
-        on.open={@open_id = value}
-        on.add={start_adding(value)}
+        survey={tried.survey}
+        spots={tried.spots}
+        plan={tried.plan}
+        on.open={on.open(value)}
+        on.add={on.add(value)}
       />
-      :spots => <SpotTable spots={@spots} period={@survey.period} on.open={@open_id = value}/>
-      :owners => <OwnerTable survey_id={id} listed={@landowners} spots={@spots} plan={@plan}/>
+      :spots => <SpotTable
+        spots={tried.spots}
+        period={tried.survey.period}
+        on.open={on.open(value)}
+      />
+      :owners => <OwnerTable
+        survey_id={id}
+        listed={landowners}
+        spots={tried.spots}
+        plan={tried.plan}
+      />
       :dates => <DatesPanel
-        survey={@survey}
-        spots={@spots}
-        today={@line.today}
-        on.choose={@trial.period = value}
+        survey={tried.survey}
+        spots={tried.spots}
+        today={line.today}
+        on.choose={on.try_dates(value)}
       />
       :sensors => <div id="sensors" class="stack">
         <SensorTable
-          key={@jumps_to_sensors}
+          key={jumps_to_sensors}
           survey_id={id}
-          spots={@line.spots}
-          tasks={@tasks}
-          on.open={@open_id = value}
-          on.lay={start_laying(value)}
+          spots={line.spots}
+          tasks={tasks}
+          on.open={on.open(value)}
+          on.lay={on.lay(value)}
         />
       </div>
     }
   </tabs.Panel>
-
-  if @is_adding {
-    <NewSpotDialog survey_id={id} suggested={@suggested_distance} on.close={@is_adding = false}/>
-  }
-  if @line.spots.first_where(it => it.id == @open_id) is some(spot) {
-    <SpotDialog
-      survey_id={id}
-      spot={spot}
-      owner_email={@landowners.first_where(it => it.id == spot.owner_id)?.email else ""}
-      period={@saved.period}
-      wanted={@tasks.get(spot.distance)}
-      on.lay={start_laying(spot.id)}
-      on.close={@open_id = none}
-    />
-  }
-  if @laying_at is some(spot) { <LayDialog spot={spot} on.close={@laying_at = none}/> }
 }
 
-fn outline(survey: Survey) -> Text {
-  (length, limit) = (words.meters(survey.length), words.meters(survey.gap_limit))
-  say(:outline(words.dates(survey.period), length, limit))
+// `on.lay` gets a spot's id.
+view Dialogs(
+  open: OpenDialog?,
+  line: Line,
+  landowners: List<Owner>,
+  tasks: Map<Distance, Task>,
+  on.lay: Text,
+  on.close,
+) {
+  Summary { id, survey, .. } = line.summary
+
+  match open {
+    none => {}
+    some(:new_spot(suggested)) => <NewSpotDialog
+      survey_id={id}
+      suggested={suggested}
+      on.close={on.close()}
+    />
+    some(:details(spot_id)) => if line.spots.first_where(it => it.id == spot_id) is some(spot) {
+      <SpotDialog
+        survey_id={id}
+        spot={spot}
+        owner_email={landowners.first_where(it => it.id == spot.owner_id)?.email else ""}
+        period={survey.period}
+        wanted={tasks.get(spot.distance)}
+        on.lay={on.lay(spot_id)}
+        on.close={on.close()}
+      />
+    }
+    some(:laying(spot)) => <LayDialog spot={spot} on.close={on.close()}/>
+  }
 }
