@@ -5,7 +5,7 @@ import ../../share/laying { Task }
 import ../../share/spot { LineSpot }
 import ../../share/survey { Distance, Survey }
 import ../../src/owners { Owner }
-import ./sheet
+import ./sheet { Column, column, serial_column }
 import ./task
 import ./words
 
@@ -37,11 +37,25 @@ pub view FieldSheetButton(
     data-tip={say(:tip)}
     on.click={
       name = "{survey.name} {survey.period.first} {survey.period.last}.csv"
-      sheet.download(name, rows_for(spots, landowners, tasks), serial_column: 7)
+      sheet.download(name, columns(), rows_for(spots, landowners, tasks))
     }
   >
     <Icon name={icons.download}/>{say(:download)}
   </button>
+}
+
+fn columns() -> List<Column> {
+  [
+    column(say(:distance)),
+    column(say(:place)),
+    column(say(:owner)),
+    column(say(:email)),
+    column(say(:available)),
+    column(say(:note)),
+    column(say(:refused_by)),
+    serial_column(say(:serial)),
+    column(say(:to_do)),
+  ]
 }
 
 fn rows_for(
@@ -50,10 +64,6 @@ fn rows_for(
   tasks: Map<Distance, Task>,
 ) -> List<List<Text>> {
   var rows = List<List<Text>>()
-  rows.push([
-    say(:distance), say(:place), say(:owner), say(:email), say(:available), say(:note),
-    say(:refused_by), say(:serial), say(:to_do),
-  ])
   for spot in spots {
     wanted = tasks.get(spot.distance) else continue
     email = landowners.first_where(owner => owner.id == spot.owner_id)?.email else ""

@@ -2,7 +2,7 @@
 import icons { Icon }
 import messages
 import ../../src/sensors { LogRow }
-import ./sheet
+import ./sheet { Column, column, serial_column }
 
 table Say      | text: Literal? {
   download     | `Sensor log`
@@ -25,25 +25,35 @@ pub view SensorLogButton(survey_id: Text, survey_name: Text) {
     data-tip={say(:tip)}
     on.click={
       logged = await Server.sensors.log(survey_id)
-      sheet.download("{survey_name} {say(:download)}.csv", rows_for(logged), serial_column: 0)
+      sheet.download("{survey_name} {say(:download)}.csv", columns(), logged.map(cells))
     }
   >
     <Icon name={icons.download}/>{say(:download)}
   </button>
 }
 
-fn rows_for(logged: [LogRow]) -> List<List<Text>> {
-  var rows = List<List<Text>>()
-  rows.push([
-    say(:serial), say(:distance), say(:place), say(:owner), say(:laid_by), say(:laid_at),
-    say(:collected_by), say(:collected_at),
-  ])
-  for row in logged {
-    rows.push([
-      row.serial, "{row.distance}", row.place, row.owner_name, row.laid_by, row.laid_at,
-      row.collected_by, row.collected_at,
-    ])
-  }
+fn columns() -> List<Column> {
+  [
+    serial_column(say(:serial)),
+    column(say(:distance)),
+    column(say(:place)),
+    column(say(:owner)),
+    column(say(:laid_by)),
+    column(say(:laid_at)),
+    column(say(:collected_by)),
+    column(say(:collected_at)),
+  ]
+}
 
-  rows
+fn cells(row: LogRow) -> List<Text> {
+  [
+    row.serial,
+    "{row.distance}",
+    row.place,
+    row.owner_name,
+    row.laid_by,
+    row.laid_at,
+    row.collected_by,
+    row.collected_at,
+  ]
 }
