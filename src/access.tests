@@ -18,8 +18,7 @@ import ./pasting
 import ./reset
 
 // This fails if a user can see or change what's another's, or use what's only for staff. It finds
-// each export by itself. If the app is meant to share
-// something, list that here.
+// each export by itself. Only joining and choosing a password are open to everyone.
 test "each route keeps users apart" with scenarios {
   set_time_limit(5m)
   access_test.run(play, set_up_users, [
@@ -317,14 +316,14 @@ fn pry(landowner: TestClient, survey_id: Str) {
   }
 }
 
-// List what a lower role may use after `except`, so that a route that's added later is refused too.
+// What a researcher may use is listed after `except`, so a new route is taken to be for admins.
 const only_for_admins = """
   /_calls/people/* except /_calls/people/list /_calls/people/invite /_calls/people/withdraw
   /_calls/people/set_disabled
   """
 
-// This is called for each of two users, on one server. If the test can't make an export work, it
-// prints a line to add here, and a release waits for that.
+// This is called for each of two users, on one server. It calls the exports whose arguments the
+// test can't make up.
 fn set_up_users(name: Str) -> Customer {
   (user, signed_out, admin) = (joined(name), joined("old-{name}"), signed_in("admin"))
   expect signed_out.post("/_calls/sign_out", "").status() == 204

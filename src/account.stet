@@ -1,7 +1,5 @@
 // Joining, signing in, and a user's own account.
-import calls
 import server/backend { Password, Session, User }
-import ../share/joining { anyone_may_join }
 import ../share/survey
 import ./mail_settings
 import ./roles { Role }
@@ -17,9 +15,8 @@ export query is_researcher(user: User) -> Bool { user.role >= Role.researcher.ra
 export query is_admin(user: User) -> Bool { user.role >= Role.admin.rank() }
 
 // The page calls this twice: the first call mails a code, and the second brings it. Without that, a
-// stranger could take someone's address, and be given their records by staff who go by it. The
-// function that's passed last runs in the transaction that adds the user. It can refuse them or
-// save rows.
+// stranger could take someone's address, and be given their records by staff who go by it. Their
+// name is saved in the transaction that adds the account.
 export mutation join(
   edit session: Session,
   name: UserName,
@@ -29,7 +26,6 @@ export mutation join(
 ) by anyone {
   safe to repeat
 
-  if not anyone_may_join { fail calls.forbidden("You need an invitation to join.") }
   mail_settings.check_can_send()
   backend.sign_up_with_code(edit session, email, password, code, database, (draft, user) => {
     draft.state.names.insert(user.id, name)

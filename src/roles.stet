@@ -4,7 +4,7 @@ import calls
 
 pub type Role = landowner | researcher | admin
 
-// The gap is for roles that you add later, since a saved rank can't change its meaning.
+// Accounts are saved with these numbers, so none can change its meaning. 2 to 4 are unused.
 pub table Role.rank(self) -> Int {
   :landowner  => 0
   :researcher => 1

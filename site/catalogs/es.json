@@ -428,7 +428,6 @@
   "text: What you're being asked has changed since you saw it. Please read it, and answer again.": "Lo que se le pide cambió desde que usted lo vio. Léalo y responda de nuevo.",
   "text: You aren't allowed to do that.": "Usted no tiene permiso para hacer eso.",
   "text: You don't have enough storage left for that.": "No le queda espacio suficiente para eso.",
-  "text: You need an invitation to join.": "Necesita una invitación para registrarse.",
   "text: You sign in with your organization's account, so you can't add another way to sign in.": "Usted ingresa con la cuenta de su organización, así que no puede agregar otra forma de ingresar.",
   "text: You're signed in now. Please try again.": "Su sesión ya está abierta. Inténtelo de nuevo.",
   "text: You're signed out on this device. Waiting for the server.": "Su sesión se cerró en este dispositivo. Esperando al servidor.",

@@ -1,7 +1,6 @@
 // Signing in and joining. Either one loads the page afresh, at the same address.
 import calls
 import messages
-import ../../share/joining { anyone_may_join }
 import ../../src/account
 import ./layout { Field }
 
@@ -47,11 +46,9 @@ pub view SignInForm() {
         <a href="/forgot-password" rel="external">{say(:forgot)}</a>
       </form>
     }
-    if anyone_may_join {
-      <button on.click={@is_joining = not @is_joining}>
-        if @is_joining { {say(:back)} } else { {say(:create_account)} }
-      </button>
-    }
+    <button on.click={@is_joining = not @is_joining}>
+      if @is_joining { {say(:back)} } else { {say(:create_account)} }
+    </button>
   </div>
 }
 
