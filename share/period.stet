@@ -21,14 +21,7 @@ pub fn covers(periods: [Period], wanted: Period) -> Bool {
     any period in periods { period.first.day_number() <= day <= period.last.day_number() }
   }
 
-  var next: Int = wanted.first.day_number()
-  while next <= wanted.last.day_number() {
-    found = periods.first_where(it => it.first.day_number() <= next <= it.last.day_number())
-      else return false
-    next = found.last.day_number() + 1
-  }
-
-  true
+  first_day_missing(periods, wanted) > wanted.last.day_number()
 }
 
 // How far `periods` cover `wanted` without a break, or none if they don't have its first day.
@@ -40,22 +33,25 @@ pub fn last_day_covered(periods: [Period], wanted: Period) -> Date? {
       and every day in wanted.first.day_number()..=end.day_number() { has_day(periods, day) }
   }
 
-  var last: Date? = none, next: Int = wanted.first.day_number()
-  while next <= wanted.last.day_number() {
-    invariant every day in wanted.first.day_number()..next { has_day(periods, day) }
-    invariant match last {
-      some(end) =>
-        wanted.first <= end and end.day_number() == min(next - 1, wanted.last.day_number())
-      none => next == wanted.first.day_number()
-    }
+  missing = first_day_missing(periods, wanted)
+  if missing > wanted.last.day_number() { return wanted.last }
+  if missing > wanted.first.day_number() { Date.from_day_number(missing - 1) } else { none }
+}
 
+// The number of the first day of `wanted` that no period has, or of a later day if there's none.
+fn first_day_missing(periods: [Period], wanted: Period) -> Int {
+  claim wanted.first.day_number() <= result
+  claim result > wanted.last.day_number() or not has_day(periods, result)
+  claim every day in wanted.first.day_number()..result { has_day(periods, day) }
+
+  var next: Int = wanted.first.day_number()
+  while next <= wanted.last.day_number() {
     found =
       periods.first_where(it => it.first.day_number() <= next <= it.last.day_number()) else break
-    last = if found.last < wanted.last { found.last } else { wanted.last }
     next = found.last.day_number() + 1
   }
 
-  last
+  next
 }
 
 pub spec fn has_day(periods: [Period], day: Int) -> Bool {
