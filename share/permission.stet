@@ -18,12 +18,26 @@ pub fn allowed_periods(answer: Answer?) -> List<Period> {
   if answer?.decision is some(:allow(dates)) { dates } else { [] }
 }
 
-// `other_dates` is for a spot that's allowed, but not for the whole period.
+// How a spot stands for a period. `other_dates` is for one that's allowed, but not for all of it.
 pub type Standing = usable | unanswered | other_dates | refused | owner_disabled
 
-// This goes by the answer alone. LineSpot.standing also goes by the owner's account.
-pub fn standing(answer: Answer?, period: Period) -> Standing {
-  claim result is not :owner_disabled
+// The same, as far as an answer alone can tell.
+pub type AnswerStanding = usable | unanswered | other_dates | refused
+
+// How the spot stands while its owner's account is enabled.
+pub fn AnswerStanding.if_enabled(self) -> Standing {
+  claim result.name == @name
+
+  match self {
+    :usable => :usable
+    :unanswered => :unanswered
+    :other_dates => :other_dates
+    :refused => :refused
+  }
+}
+
+// LineSpot.standing also goes by whether the owner is disabled.
+pub fn standing_ignoring_account(answer: Answer?, period: Period) -> AnswerStanding {
   claim (result is :unanswered) == (answer is none)
   claim (result is :refused) == (answer?.decision is some(:refuse))
   claim (result is :usable)

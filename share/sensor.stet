@@ -54,11 +54,11 @@ pub fn due_at(spot: LineSpot, period: Period, today: Date) -> Due {
   }
 
   if spot.standing(period) is :owner_disabled { return :now(:owner_disabled) }
-  due_under(spot.answer, period, today)
+  due_ignoring_account(spot.answer, period, today)
 }
 
-// This goes by the answer alone. `due_at` also goes by the owner's account.
-pub fn due_under(answer: Answer?, period: Period, today: Date) -> Due {
+// `due_at` also goes by whether the owner is disabled.
+pub fn due_ignoring_account(answer: Answer?, period: Period, today: Date) -> Due {
   if answer is none { return :now(:unanswered) }
   if answer?.decision is some(:refuse) { return :now(:refused) }
   if today < period.first { return :now(:not_started) }

@@ -1,5 +1,5 @@
 // A place where a sensor could go.
-import ./permission { Answer, Standing }
+import ./permission { Answer, Standing, standing_ignoring_account }
 import ./period { Period }
 import ./survey { Distance }
 
@@ -23,11 +23,12 @@ pub data LineSpot {
 pub fn LineSpot.standing(self, period: Period) -> Standing {
   claim (result is :owner_disabled)
     == (@is_owner_disabled and @answer?.decision is not some(:refuse))
-  claim result is :owner_disabled or result == permission.standing(@answer, period)
+  claim result is :owner_disabled
+    or result == standing_ignoring_account(@answer, period).if_enabled()
 
   // Someone who can't sign in to withdraw or to answer is neither counted on nor suggested.
   claim if result is :usable | :unanswered { not @is_owner_disabled }
 
-  by_answer = permission.standing(@answer, period)
+  by_answer = standing_ignoring_account(@answer, period).if_enabled()
   if @is_owner_disabled and by_answer is not :refused { :owner_disabled } else { by_answer }
 }

@@ -9,7 +9,7 @@ import server/saved_state { Tx }
 import ../share/own_spot { OwnSpot }
 import ../share/period { Period }
 import ../share/permission { Answer }
-import ../share/sensor { due_under, is_allowed }
+import ../share/sensor { due_ignoring_account, is_allowed }
 import ./mail_settings { Mailer }
 import ./roles { Role }
 import ./state { database, Position, State }
@@ -72,7 +72,8 @@ fn position_to_report(db: State, spot: OwnSpot, given: Answer, today: Date) -> P
 
   // Until the survey starts, every sensor is due now, whatever the answer.
   day = max(today, period.first)
-  is_sooner = due_under(given, period, day).is_sooner_than(due_under(spot.answer, period, day))
+  is_sooner = due_ignoring_account(given, period, day)
+    .is_sooner_than(due_ignoring_account(spot.answer, period, day))
   proof sooner_is_shorter(spot.answer, given, period, today)
   if is_sooner { position } else { none }
 }
@@ -141,23 +142,24 @@ spec fn may_stay_until(last: Int, answer: Answer?, period: Period, today: Date) 
 
 proof fn sooner_is_shorter(before: Answer?, after: Answer, period: Period, today: Date) {
   spec day = max(today, period.first)
-  claim due_under(after, period, day).is_sooner_than(due_under(before, period, day))
+  claim due_ignoring_account(after, period, day)
+      .is_sooner_than(due_ignoring_account(before, period, day))
     == shortens_stay(before, after, period, today)
 
   // Each stay runs up to its due day, so the old one's last day is lost if any is.
   stay_ends_when_due(before, period, today)
   stay_ends_when_due(after, period, today)
-  prove if due_under(before, period, day) is :by(last) {
+  prove if due_ignoring_account(before, period, day) is :by(last) {
     may_stay_until(last.day_number(), before, period, today)
   }
 }
 
 proof fn stay_ends_when_due(answer: Answer?, period: Period, today: Date) {
   spec first = max(today, period.first)
-  claim if due_under(answer, period, first) is :by(end) { first <= end }
+  claim if due_ignoring_account(answer, period, first) is :by(end) { first <= end }
   claim every last: Int {
     may_stay_until(last, answer, period, today)
-      == (due_under(answer, period, first) is :by(end)
+      == (due_ignoring_account(answer, period, first) is :by(end)
         and first.day_number() <= last <= end.day_number())
   }
 }

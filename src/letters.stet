@@ -7,7 +7,7 @@ import server/members { Member }
 import server/private_rows
 import server/saved_state { Tx }
 import ../share/period { Period }
-import ../share/permission { Standing }
+import ../share/permission { Standing, standing_ignoring_account }
 import ../share/spanish
 import ../share/survey { Survey }
 import ./calendar
@@ -83,7 +83,7 @@ fn standings_for(db: State, letter: Letter, period: Period) -> List<Standing> {
   for (id, spot) in db.spots.all_with_key(it => it.owner, letter.owner_id).to_list() {
     if spot.survey_id != letter.survey_id { continue }
     stored = db.answer_for(id)
-    standings.push(permission.standing(stored?.read(reader), period))
+    standings.push(standing_ignoring_account(stored?.read(reader), period).if_enabled())
   }
 
   standings

@@ -1,10 +1,11 @@
-// A landowner's own spots, survey by survey.
+// A landowner's own spots, survey by survey. Nobody who is disabled can sign in, so this goes by
+// their answers alone.
 import messages
 import time { Date }
 import ../../share/own_spot { OwnSpot }
 import ../../share/period { Period }
-import ../../share/permission
-import ../../share/sensor { due_under }
+import ../../share/permission { standing_ignoring_account }
+import ../../share/sensor { due_ignoring_account }
 import ../../src/land { PastSensor, Request }
 import ./answer_form { AnswerButtons }
 import ./shell { Shell }
@@ -90,7 +91,7 @@ view SpotRow(spot: OwnSpot, request: Request, past: List<PastSensor>, today: Dat
   live buried_since = request.sensors.first_where(it => it.spot_id == spot.id)?.since
 
   <li>
-    <Mark standing={permission.standing(spot.answer, request.period)}/>
+    <Mark standing={standing_ignoring_account(spot.answer, request.period).if_enabled()}/>
     <div class="about">
       <h3>{spot.place}</h3>
       <small class="muted">{words.position(spot.distance, request.start_name)}</small>
@@ -116,12 +117,12 @@ fn describe_past(sensor: PastSensor) -> Text {
 }
 
 fn describe_answer(spot: OwnSpot, has_sensor: Bool, period: Period, today: Date) -> Text {
-  match permission.standing(spot.answer, period) {
+  match standing_ignoring_account(spot.answer, period) {
     :unanswered => say(:unanswered)
     :refused => say(:refused)
     :usable => say(:allowed(words.allowed_dates(spot.answer)))
     :other_dates if has_sensor => {
-      stay = match due_under(spot.answer, period, today) {
+      stay = match due_ignoring_account(spot.answer, period, today) {
         :by(last) => say(:stays_until(words.date(last)))
         :now(_) => say(:due_now)
       }
@@ -129,6 +130,5 @@ fn describe_answer(spot: OwnSpot, has_sensor: Bool, period: Period, today: Date)
       "{say(:other_dates_laid(words.allowed_dates(spot.answer)))} {stay}"
     }
     :other_dates => say(:other_dates(words.allowed_dates(spot.answer)))
-    :owner_disabled => panic("an answer alone never stands that way")
   }
 }
