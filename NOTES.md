@@ -52,7 +52,7 @@ SPEC.md and README.md give the rest.
 - Blank rows are skipped, and so is a first row that has four cells of words, with no digit or @.
 - An owner is known by their email address, and a new one has to be in ASCII. A pasted name may differ from its address's in case, accents, tildes and extra spaces, and may be blank if the address is known. In the form for one spot, a name only counts for a new address.
 - A row with any other name is refused with its number, its address and both names. One with a missing or malformed address is refused with its number.
-- Of several faults, only the first is reported. Every row is first read, for a stray quotation mark, four cells, a distance and a place. Then each row in turn is checked for a bad address or another person's name, a distance that's past the end or taken, a new address with no name, and last rule 4.
+- Of several faults, only the first is reported. Every row is first read, for a stray quotation mark, four cells, a distance and a place. Then each row in turn is checked for a bad address or another person's name, a distance that's past the end or taken, a new address with no name, and last a researcher's own spot where someone else has refused.
 
 ### Suggestions
 - No spots are suggested for a blocked gap, until a new spot, a new answer or other dates unblock it.
